@@ -1,0 +1,74 @@
+// Who is calling, and which rows they may reach. The whole crew reads every episode, and each role
+// makes its own kind of change. A statement takes each table from one of these functions.
+
+import json { Json }
+import keys
+import sql { Row }
+import server/auth
+import server/http { SignedIn, Staff }
+import server/row_ids
+import server/tables
+
+// ## Callers
+
+// The library knows a role by its number, and takes the last one here for its `Staff`.
+pub type Role = writer | assistant_director | editor | producer
+pub Role is Json
+pub Role is Row
+
+pub type Crew = SignedIn<Text>
+pub type Producer = Staff<Text>
+
+// The first migration adds this account, which is a producer's.
+const admin_id: Str = "1"
+
+data TokenOwner is Row { id: Int, role: Role }
+
+// The admin's token is a setting. Every other is stored, as its hash.
+pub fn sign_in(request: http.SignInRequest, admin_token: keys.Key) -> auth.SignIn<Text> {
+  proof = auth.verify_key("ADMIN_TOKEN", request.bearer(), admin_token) catch e {
+    return auth.key_unavailable(e)
+  }
+
+  if proof is not none {
+    return auth.by_proof_lookup(proof, _ => :found(copy admin_id, Int(Role.producer)))
+  }
+
+  auth.by_hash(request.bearer(), hash => {
+    owner = Accounts.whole().find_by_token<TokenOwner>("token_hash", hash) else return :unknown
+    :found("{owner.id}", Int(owner.role))
+  })
+}
+
+// ## Accounts
+
+pub type Accounts {}
+
+Accounts is tables.OfMember {
+  name = "account"
+  member_column = "id"
+}
+
+pub fn accounts(producer: Producer) -> sql.Writable<Accounts, sql.Everyone> {
+  Accounts.whole().for_staff(producer)
+}
+
+// ## Episodes
+
+pub type Episodes {}
+
+Episodes is tables.Shared {
+  name = "episode"
+  fixed = ["number"]
+}
+
+pub Episodes is row_ids.Table {
+  Key = Int
+  fn column() -> row_ids.Column { Episodes.whole().ids_in("number") }
+}
+
+pub type EpisodeNumber = row_ids.Id<Episodes>
+
+pub fn episodes() -> sql.Rows<Episodes> { Episodes.rows().read_only() }
+
+pub fn episodes_to_plan(_: Producer) -> sql.Writable<Episodes, sql.Everyone> { Episodes.rows() }
