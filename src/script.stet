@@ -1,0 +1,71 @@
+// An episode's script, as writers issue it: scenes in order, each made of parts.
+import json { Json }
+import ./spelling { Line, Name }
+
+// An episode runs to about 150 pages, so these sizes are generous.
+const max_parts = 2000
+
+pub type Eighths = Int where 1 <= it <= 8000
+pub type Cast = Set<Name> where it.size <= 200
+pub type Dialogue = List<Line> where it.size <= 500
+
+const label_bytes = ascii_set_where(c => c is 'a'..='z' | 'A'..='Z' | '0'..='9' | '-' | '_')
+
+// Writers choose it, and keep it for as long as the part is in the episode.
+pub type PartId = Text
+  where 1 <= it.size <= 64 and it.bytes.all(c => label_bytes.has(c)),
+    "must be 1 to 64 ASCII letters, digits, hyphens or underscores"
+
+// Such as "12A". It only means something within one revision.
+pub type SceneNumber = Text where 1 <= it.char_count() <= 16
+
+pub type Space = interior | exterior | both
+pub type Light = dawn | day | dusk | night
+pub data Setting { location: Name, space: Space, light: Light }
+pub Setting is Json
+
+pub data ScenePart { id: PartId, eighths: Eighths, cast: Cast, dialogue: Dialogue }
+
+pub type SceneParts = List<ScenePart> where not it.is_empty(), "can't be empty"
+pub data Scene { number: SceneNumber, setting: Setting, parts: SceneParts }
+pub Scene is Json
+
+// All that footage has to agree with. A part's scene, position and length aren't here, since
+// changing those calls for no new footage.
+pub data Content { setting: Setting, cast: Cast, dialogue: Dialogue }
+pub Content is Json
+
+// The unit that's filmed, reviewed and counted.
+pub data Part { id: PartId, scene: SceneNumber, eighths: Eighths, content: Content }
+
+pub fn Scene.part(self, written: ScenePart) -> Part {
+  Part {
+    id: written.id,
+    scene: @number,
+    eighths: written.eighths,
+    content: Content { setting: @setting, cast: written.cast, dialogue: written.dialogue },
+  }
+}
+
+// The parts of all the scenes, in order.
+pub type Script { pub readonly parts: List<Part> = [] }
+
+pub type Flaw = repeated_scene(SceneNumber) | repeated_part(PartId) | too_many_parts
+
+pub fn Script.of(scenes: [Scene]) -> Script {
+  parts = scenes.flat_map(scene => scene.parts.map(written => scene.part(written)))
+  if parts.size > max_parts { fail Flaw.too_many_parts }
+
+  var numbers = Set<SceneNumber>(), ids = Set<PartId>()
+  for scene in scenes {
+    if not numbers.add(scene.number) { fail Flaw.repeated_scene(scene.number) }
+  }
+
+  for part in parts {
+    if not ids.add(part.id) { fail Flaw.repeated_part(part.id) }
+  }
+
+  Script { parts }
+}
+
+pub fn Script.length(self) -> Int { @parts.sum(part => part.eighths) }

@@ -1,0 +1,43 @@
+// Names and lines of dialogue are given one spelling as they're read, so that retyping a page on
+// another keyboard isn't taken for a change to the script.
+import unicode
+
+const max_name_chars = 100
+
+// Composes accents, and leaves one space between words.
+fn tidy(typed: Str) -> Text { unicode.nfc(unicode.words(typed).join(" ")) }
+
+// An actor or a location, in capitals as on a call sheet.
+pub type Name { capitals: Text }
+
+pub Name is Ordered
+
+pub Name is Shown {
+  fn text(self) -> Text { @capitals }
+}
+
+pub Name is FromText {
+  misfit = "must be a name of 1 to 100 characters"
+
+  fn read(text: Str) -> Name? {
+    // In Turkish the capital of i is İ. Unicode's default rules already take ı to I.
+    capitals = unicode.nfc(unicode.upper(tidy(text).replace("i", "İ")))
+    if 1 <= capitals.char_count() <= max_name_chars { Name { capitals } } else { none }
+  }
+}
+
+// One speech, as in "DEFNE: Gitme."
+pub type Line { words: Text }
+
+pub Line is Shown {
+  fn text(self) -> Text { @words }
+}
+
+pub Line is FromText {
+  misfit = "can't be blank"
+
+  fn read(text: Str) -> Line? {
+    words = tidy(text)
+    if words.is_empty() { none } else { Line { words } }
+  }
+}

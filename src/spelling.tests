@@ -1,0 +1,23 @@
+fn name(typed: Str) -> Text? { Name.read(typed).map(found => "{found}") }
+
+test "a name is put in capitals by Turkish rules" {
+  expect name(each("İpek Işık", " ipek  ışık ", "İPEK IŞIK", "I\u{307}pek Is\u{327}ık"))
+    == "İPEK IŞIK"
+  expect name("Sıla") != name("Sila")
+}
+
+test "a name has 1 to 100 characters" {
+  expect name(each("", " \u{a0}")) is none and name("ş".repeat(101)) is none
+  expect name("ş".repeat(100)) is not none
+}
+
+test "a line keeps its case and punctuation, but not its spacing" {
+  expect Line.read(" Gitme,\n  Go\u{308}ksu. ") == Line.read("Gitme, Göksu.")
+  expect Line.read(each("GİTME.", "Gitme?")) != Line.read("Gitme.")
+  expect Line.read(" ") is none
+}
+
+test "what's saved reads back the same" (typed: Text) {
+  if Name.read(typed) is some(found) { expect Name.read("{found}") == found }
+  if Line.read(typed) is some(found) { expect Line.read("{found}") == found }
+}
