@@ -1,13 +1,16 @@
 // Who is calling, and which rows they may reach. The whole crew reads every episode, and each role
 // makes its own kind of change. A statement takes each table from one of these functions.
 
+import error
 import json { Json }
 import keys
 import sql { Row }
 import server/auth
+import server/db { Tx }
 import server/http { SignedIn, Staff }
 import server/row_ids
 import server/tables
+import server/verbs
 
 // ## Callers
 
@@ -18,6 +21,21 @@ pub Role is Row
 
 pub type Crew = SignedIn<Text>
 pub type Producer = Staff<Text>
+
+// Returns the caller's account id. These roles aren't ranks, so none stands in for another.
+fn id_in_role(caller: Crew, role: Role) -> Int {
+  if caller.role != Int(role) { fail error.forbidden("this needs the role {role}") }
+  caller.id.to_int() else panic("sign_in gives each caller their account's id")
+}
+
+pub check Writer { pub id: Int }
+
+pub Writer is verbs.Caller<Text> {
+  checks = ["writer"]
+  fn admit(take by: Crew, _given: (), edit _tx: verbs.NoDatabase) -> Writer {
+    Writer { id: id_in_role(by, :writer) }
+  }
+}
 
 // The first migration adds this account, which is a producer's.
 const admin_id: Str = "1"
@@ -72,3 +90,33 @@ pub type EpisodeNumber = row_ids.Id<Episodes>
 pub fn episodes() -> sql.Rows<Episodes> { Episodes.rows().read_only() }
 
 pub fn episodes_to_plan(_: Producer) -> sql.Writable<Episodes, sql.Everyone> { Episodes.rows() }
+
+// Changes to one episode take turns, so what one has read is still true when it commits.
+pub check Locked { pub episode: EpisodeNumber }
+
+// Fails with 404 if there's no such episode.
+pub fn lock_episode(edit tx: Tx, episode: EpisodeNumber) -> Locked {
+  _ = error.found(
+    tx.one<Int>("select number from {Episodes.rows()} where number = {episode} for update")
+  )
+  Locked { episode }
+}
+
+pub fn Locked.episode_row(self) -> sql.Writable<Episodes, sql.Everyone> {
+  Episodes.rows().where("number = {@episode}")
+}
+
+// ## Revisions
+
+pub type Revisions {}
+
+Revisions is tables.Shared {
+  name = "revision"
+  fixed = ["episode", "number", "scenes"]
+}
+
+pub fn revisions(episode: EpisodeNumber) -> sql.Rows<Revisions> {
+  Revisions.rows().where("episode = {episode}").read_only()
+}
+
+pub fn revisions_to_issue(_: Writer) -> sql.Writable<Revisions, sql.Everyone> { Revisions.rows() }

@@ -26,5 +26,19 @@ pub Migrations is db.Schema {
       "create_episode",
       "create table episode (number bigint primary key, title text not null, airs_on date not null)",
     ),
+    db.step(
+      "create_revision",
+      """
+        alter table episode add revision bigint not null default 0;
+        create table revision (
+          episode bigint not null references episode,
+          number bigint not null,
+          issued_by bigint not null references account,
+          issued_at timestamptz not null default now(),
+          note text not null,
+          scenes jsonb not null,
+          primary key (episode, number))
+        """,
+    ),
   ]
 }

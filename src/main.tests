@@ -1,9 +1,13 @@
 // These tests run the real server beside an empty database, on a simulated network and clock.
 import json
 import keys { FakeKeys }
+import tasks
+import server/access_test { Customer }
 import server/db { Schema }
 import server/scenarios { Reply, TestClient, anonymous, as_user }
 import server/test_db
+import ./samples { part, scene }
+import ./script { Scene }
 
 with scenarios
 
@@ -50,4 +54,110 @@ test "an episode's number is used once" {
     expect plan(12).text_at("code") == "number_taken"
     expect plan(0).status() == 400 and plan(13, "2027-02-30").status() == 400
   })
+}
+
+test "episodes are listed by air date, which a producer can move" {
+  with_server(() => {
+    _ = (plan(12, "2027-03-05"), plan(13, "2027-03-12"))
+    expect producer().get("/episodes").int_at("items.0.number") == 12
+    expect producer().patch("/episodes/12", `{"airs_on":"2027-03-19"}`).text_at("title") == "Lodos"
+    expect producer().get("/episodes").int_at("items.0.number") == 13
+    expect producer().get("/episodes/14").status() == 404
+  })
+}
+
+// ## Revisions
+
+// Plans episode 12, which the scenes below are about, and hires its crew.
+data Unit { writer: TestClient, director: TestClient, editor: TestClient }
+
+fn Unit.new() -> Unit {
+  _ = plan(12)
+  Unit {
+    writer: hire("ece", :writer),
+    director: hire("mert", :assistant_director),
+    editor: hire("nil", :editor),
+  }
+}
+
+fn Unit.issue(self, based_on: Int, scenes: List<Scene>) -> Reply {
+  body = json.object().int("based_on", based_on).put("scenes", scenes).finish()
+  @writer.post("/episodes/12/revisions", body)
+}
+
+fn Unit.get(self, path: Str) -> Reply { @director.get("/episodes/12{path}") }
+
+fn first_draft() -> List<Scene> {
+  [
+    scene("1", "Yalı", [part("a", 3), part("b", 9, ["İpek", "Can"], ["Neden?", "Bilmem."])]),
+    scene("2", "Vapur", [part("c", 4, ["Can"])]),
+  ]
+}
+
+test "each revision is kept as it was issued" {
+  with_server(() => {
+    unit = Unit()
+    expect unit.issue(0, first_draft()).int_at("number") == 1
+    expect unit.issue(1, []).int_at("number") == 2
+    expect unit.get("").int_at("revision") == 2
+    expect unit.get("/revisions").int_at("items.size") == 2
+    expect unit.get("/revisions/1").json_at("scenes") == json.encode(first_draft())
+    expect unit.get("/revisions/3").status() == 404
+  })
+}
+
+test "a flawed revision is refused, and the reply says where" {
+  with_server(() => {
+    unit = Unit()
+    refused = unit.issue(0, [scene("1", "Yalı", [part("a", 3), part("a", 1)])])
+    expect refused.status() == 400 and refused.text_at("field") == "part a"
+    expect unit.get("").int_at("revision") == 0
+  })
+}
+
+test "when two writers revise the same pages at once, one is told to start again" {
+  with_server(() => {
+    unit = Unit()
+    statuses = tasks.map_index(2, _ => unit.issue(0, first_draft()).status())
+    expect statuses.sorted() == [201, 409]
+  })
+}
+
+// ## Roles
+
+fn with_episode(steps: fn()) {
+  with_server(() => {
+    _ = plan(12)
+    steps()
+  })
+}
+
+fn set_up_crew(name: Str) -> Customer {
+  unit = Unit {
+    writer: hire("{name} writer", :writer),
+    director: hire("{name} director", :assistant_director),
+    editor: hire("{name} editor", :editor),
+  }
+
+  _ = unit.issue(unit.get("").int_at("revision"), first_draft())
+
+  Customer {
+    people: [unit.writer, unit.director, unit.editor],
+    staff: [producer()],
+    staff_only: ["/accounts", "POST /episodes", "PATCH /episodes/:episode"],
+    refused: [
+      (unit.writer, "POST PATCH DELETE /* except /episodes/:episode/revisions"),
+      (unit.director, "POST PATCH DELETE /*"),
+      (unit.editor, "POST PATCH DELETE /*"),
+    ],
+  }
+}
+
+// This finds each route by itself. The crew shares all episodes, so it's only the roles that count.
+test "each role makes only its own kind of change" {
+  set_time_limit(5m)
+  access_test.run(with_episode, set_up_crew, [
+    :shared("/*"),
+    :untested("/accounts/:id/token"),  // It would sign this test's crew out. A scene above has it.
+  ])
 }

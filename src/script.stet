@@ -3,7 +3,7 @@ import json { Json }
 import ./spelling { Line, Name }
 
 // An episode runs to about 150 pages, so these sizes are generous.
-const max_parts = 2000
+pub const max_parts = 2000
 
 pub type Eighths = Int where 1 <= it <= 8000
 pub type Cast = Set<Name> where it.size <= 200
@@ -48,7 +48,12 @@ pub fn Scene.part(self, written: ScenePart) -> Part {
 }
 
 // The parts of all the scenes, in order.
-pub type Script { pub readonly parts: List<Part> = [] }
+pub type Script { pub readonly parts: List<Part> }
+  claim every i in 0..@parts.size {
+    every j in 0..i { @parts[i].id != @parts[j].id }
+  }
+
+pub fn Script.empty() -> Script { Script { parts: [] } }
 
 pub type Flaw = repeated_scene(SceneNumber) | repeated_part(PartId) | too_many_parts
 
