@@ -120,3 +120,20 @@ pub fn revisions(episode: EpisodeNumber) -> sql.Rows<Revisions> {
 }
 
 pub fn revisions_to_issue(_: Writer) -> sql.Writable<Revisions, sql.Everyone> { Revisions.rows() }
+
+// ## Parts
+
+pub type Parts {}
+
+Parts is tables.Shared {
+  name = "part"
+  fixed = ["episode", "id"]
+}
+
+pub fn parts(episode: EpisodeNumber) -> sql.Rows<Parts> {
+  Parts.rows().where("episode = {episode}").read_only()
+}
+
+pub fn Locked.parts(self) -> sql.Writable<Parts, sql.Everyone> {
+  Parts.rows().restrict_to("part.episode = {@episode}")
+}

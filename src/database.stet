@@ -1,5 +1,6 @@
 // The tables. The tests check every statement in the program against them.
 import server/db
+import server/db_rules
 import server/idempotency_sql
 
 pub type Migrations {}
@@ -39,6 +40,35 @@ pub Migrations is db.Schema {
           scenes jsonb not null,
           primary key (episode, number))
         """,
+    ),
+    db.step(
+      "create_part",
+      """
+        alter table episode
+          add length bigint not null default 0,
+          add finished bigint not null default 0,
+          add open bigint not null default 0,
+          add constraint eighths_add_up check (length = finished + open);
+        create table part (
+          episode bigint not null references episode,
+          id text not null,
+          content text not null,
+          accepted bigint[] not null,
+          rejected bigint[] not null,
+          primary key (episode, id))
+        """,
+    ),
+
+    // A request loads all of an episode's parts, so there's a quota.
+    db_rules.always(
+      "parts_fit",
+      "episode",
+      """
+        (select count(*) from part where part.episode = episode.number) <= 10000 and
+        (select coalesce(sum(octet_length(content)), 0) from part
+          where part.episode = episode.number) <= 8000000
+        """,
+      message: "an episode keeps at most 10,000 parts or 8 MB of them, including cut ones",
     ),
   ]
 }

@@ -8,6 +8,7 @@ import server/http { Created }
 import server/owned
 import server/verbs { Verbs }
 import ./access { Crew, EpisodeNumber, Producer }
+import ./board { Totals }
 
 pub fn add_routes(edit router: http.Router<Text>) {
   router.change("POST /episodes", add_episode)
@@ -26,7 +27,14 @@ type Title = Text where 1 <= it.char_count() <= 200
 data NewEpisode is Json { number: Number, title: Title, airs_on: Date }
 
 // `revision` is the latest one's number, or 0 before the first draft.
-pub data Episode { number: EpisodeNumber, title: Title, airs_on: Date, revision: Int }
+pub data Episode {
+  number: EpisodeNumber,
+  title: Title,
+  airs_on: Date,
+  revision: Int,
+  eighths: Totals,
+}
+
 pub Episode is Json
 pub Episode is Row
 

@@ -87,6 +87,12 @@ fn Unit.issue(self, based_on: Int, scenes: List<Scene>) -> Reply {
 
 fn Unit.get(self, path: Str) -> Reply { @director.get("/episodes/12{path}") }
 
+// The episode's length, finished and open eighths.
+fn Unit.eighths(self) -> (Int, Int, Int) {
+  reply = @get("")
+  (reply.int_at("eighths.length"), reply.int_at("eighths.finished"), reply.int_at("eighths.open"))
+}
+
 fn first_draft() -> List<Scene> {
   [
     scene("1", "Yalı", [part("a", 3), part("b", 9, ["İpek", "Can"], ["Neden?", "Bilmem."])]),
@@ -103,6 +109,18 @@ test "each revision is kept as it was issued" {
     expect unit.get("/revisions").int_at("items.size") == 2
     expect unit.get("/revisions/1").json_at("scenes") == json.encode(first_draft())
     expect unit.get("/revisions/3").status() == 404
+  })
+}
+
+test "an episode's length follows its own script" {
+  with_server(() => {
+    unit = Unit()
+    _ = plan(13)
+    expect unit.eighths() == (0, 0, 0)
+    expect unit.issue(0, first_draft()).int_at("eighths.open") == 16
+    _ = unit.issue(1, [first_draft()[1]])
+    expect unit.eighths() == (4, 0, 4)
+    expect unit.writer.get("/episodes").int_at("items.1.eighths.length") == 0
   })
 }
 

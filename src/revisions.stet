@@ -7,8 +7,10 @@ import server/db { Page, Tx }
 import server/http { Created }
 import server/verbs { Verbs }
 import ./access { Crew, EpisodeNumber, Writer }
+import ./board { Totals }
 import ./episodes { Note, Paging }
 import ./script { Flaw, Scene, Script }
+import ./storage
 
 pub fn add_routes(edit router: http.Router<Text>) {
   router.with(http.Options { max_body: 2 << 20 }, group => {
@@ -21,24 +23,28 @@ pub fn add_routes(edit router: http.Router<Text>) {
 
 // `based_on` is the revision that the writer started from, or 0 for a first draft.
 data NewRevision is Json { based_on: Int, note: Note = "", scenes: List<Scene> }
-data Issued is Json { number: Int }
+data Issued is Json { number: Int, eighths: Totals }
 
 fn issue(writer: Writer, edit tx: Tx, episode: EpisodeNumber, new: NewRevision) -> Created<Issued> {
   locked = access.lock_episode(edit tx, episode)
-  latest = episodes.find(edit tx, episode).revision
-  if new.based_on != latest {
-    fail error.conflict("the latest revision is {latest}", code: "stale_revision")
+  current = episodes.find(edit tx, episode)
+  if new.based_on != current.revision {
+    fail error.conflict("the latest revision is {current.revision}", code: "stale_revision")
   }
 
-  _ = Script.of(new.scenes) catch flaw { fail refusal(flaw) }
+  pages = Script.of(new.scenes) catch flaw { fail refusal(flaw) }
+  before = storage.load(edit tx, current)
+  var after = copy before
+  after.revise(pages)
+  storage.save(edit tx, locked, before, after)
 
-  number = latest + 1
+  number = current.revision + 1
   tx.execute("""
     insert into {access.revisions_to_issue(writer)} (episode, number, issued_by, note, scenes)
     values ({episode}, {number}, {writer.id}, {new.note}, {json.AsText(new.scenes)})
     """)
   tx.must_change("update {locked.episode_row()} set revision = {number}")
-  Created(Issued { number })
+  Created(Issued { number, eighths: after.totals() })
 }
 
 fn refusal(flaw: Flaw) -> error.Error {
@@ -60,12 +66,5 @@ fn list_revisions(_: Crew, edit tx: Tx, episode: EpisodeNumber, paging: Paging) 
 data Pages is Json { scenes: List<Scene> }
 
 fn show_revision(_: Crew, edit tx: Tx, episode: EpisodeNumber, number: Int) -> Pages {
-  Pages { scenes: error.found(scenes_of(edit tx, episode, number)) }
-}
-
-pub fn scenes_of(edit tx: Tx, episode: EpisodeNumber, number: Int) -> List<Scene>? {
-  stored = try tx.one<json.AsText<List<Scene>>>(
-    "select scenes from {access.revisions(episode)} where number = {number}"
-  )
-  stored.value
+  Pages { scenes: error.found(storage.scenes(edit tx, episode, number)) }
 }
