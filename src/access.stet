@@ -37,6 +37,15 @@ pub Writer is verbs.Caller<Text> {
   }
 }
 
+pub check AssistantDirector { pub id: Int }
+
+pub AssistantDirector is verbs.Caller<Text> {
+  checks = ["assistant_director"]
+  fn admit(take by: Crew, _given: (), edit _tx: verbs.NoDatabase) -> AssistantDirector {
+    AssistantDirector { id: id_in_role(by, :assistant_director) }
+  }
+}
+
 // The first migration adds this account, which is a producer's.
 const admin_id: Str = "1"
 
@@ -136,4 +145,32 @@ pub fn parts(episode: EpisodeNumber) -> sql.Rows<Parts> {
 
 pub fn Locked.parts(self) -> sql.Writable<Parts, sql.Everyone> {
   Parts.rows().restrict_to("part.episode = {@episode}")
+}
+
+// ## Reports and their takes
+
+pub type Reports {}
+Reports is tables.Shared { name = "report" }
+
+pub fn reports(episode: EpisodeNumber) -> sql.Rows<Reports> {
+  Reports.rows().where("episode = {episode}").read_only()
+}
+
+pub fn reports_to_file(_: AssistantDirector) -> sql.Writable<Reports, sql.Everyone> {
+  Reports.rows()
+}
+
+pub type Takes {}
+
+Takes is tables.Shared {
+  name = "take"
+  fixed = ["episode", "id", "part", "content"]
+}
+
+pub fn takes(episode: EpisodeNumber) -> sql.Rows<Takes> {
+  Takes.rows().where("episode = {episode}").read_only()
+}
+
+pub fn Locked.takes(self) -> sql.Writable<Takes, sql.Everyone> {
+  Takes.rows().restrict_to("take.episode = {@episode}")
 }

@@ -63,9 +63,7 @@ pub fn Board.revise(edit self, script: Script) {
   @script = script
 }
 
-// ## Filming and reviewing
-
-pub fn Board.add_take(edit self, footage: Take) { @takes[footage.id] = footage }
+// ## Reviewing
 
 pub type Refusal = unknown_take | outdated_take
 

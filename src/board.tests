@@ -7,7 +7,7 @@ fn Board.issue(edit self, scenes: [Scene]) { @revise(Script.of(scenes)) }
 fn Board.film(edit self, id: Str) -> TakeId {
   written = @script.parts.first_where(found => found.id == id) else panic("no such part")
   footage = Take { id: @takes.size + 1, part: id, content: written.content }
-  @add_take(footage)
+  @takes[footage.id] = footage
   footage.id
 }
 

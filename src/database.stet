@@ -59,7 +59,7 @@ pub Migrations is db.Schema {
         """,
     ),
 
-    // A request loads all of an episode's parts, so there's a quota.
+    // A request loads all of an episode's parts and takes, so each has a quota.
     db_rules.always(
       "parts_fit",
       "episode",
@@ -69,6 +69,40 @@ pub Migrations is db.Schema {
           where part.episode = episode.number) <= 8000000
         """,
       message: "an episode keeps at most 10,000 parts or 8 MB of them, including cut ones",
+    ),
+    db.step(
+      "create_report",
+      """
+        create table report (
+          episode bigint not null,
+          number bigint not null,
+          revision bigint not null,
+          shot_on date not null,
+          filed_by bigint not null references account,
+          note text not null,
+          primary key (episode, number),
+          foreign key (episode, revision) references revision);
+        create table take (
+          episode bigint not null,
+          id bigint not null,
+          report bigint not null,
+          scene text not null,
+          part text not null,
+          content text not null,
+          primary key (episode, id),
+          foreign key (episode, report) references report,
+          foreign key (episode, part) references part)
+        """,
+    ),
+    db_rules.always(
+      "takes_fit",
+      "episode",
+      """
+        (select count(*) from take where take.episode = episode.number) <= 10000 and
+        (select coalesce(sum(octet_length(content)), 0) from take
+          where take.episode = episode.number) <= 16000000
+        """,
+      message: "an episode keeps at most 10,000 takes, or 16 MB of their pages",
     ),
   ]
 }

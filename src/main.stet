@@ -12,12 +12,14 @@ import ./access { Role }
 import ./accounts
 import ./database
 import ./episodes
+import ./reports
 import ./revisions
 
 fn add_routes(edit router: http.Router<Text>) {
   accounts.add_routes(edit router)
   episodes.add_routes(edit router)
   revisions.add_routes(edit router)
+  reports.add_routes(edit router)
   router.health("/healthz", () => true)
 }
 

@@ -141,6 +141,58 @@ test "when two writers revise the same pages at once, one is told to start again
   })
 }
 
+// ## Reports
+
+fn Unit.report(self, revision: Int, scenes: Str) -> Reply {
+  body = "\{\"shot_on\":\"2027-03-01\",\"revision\":{revision},\"scenes\":{scenes}}"
+  @director.post("/episodes/12/reports", body)
+}
+
+test "a report makes a take of each part that it names, or of all of a scene's" {
+  with_server(() => {
+    unit = Unit()
+    _ = unit.issue(0, first_draft())
+    expect unit.report(1, `[{"number":"1","parts":["b"]}]`).json_at("takes")
+      == `[{"id":1,"report":1,"scene":"1","part":"b"}]`
+    expect unit.report(1, `[{"number":"1"},{"number":"2"}]`).int_at("takes.2.id") == 4
+    expect unit.get("/reports").text_at("items.1.shot_on") == "2027-03-01"
+    expect unit.get("/takes?report=2").int_at("items.size") == 3
+  })
+}
+
+test "a report's scene numbers are those of the revision that was on set" {
+  with_server(() => {
+    unit = Unit()
+    _ = unit.issue(0, first_draft())
+    _ = unit.issue(1, [Scene { ..first_draft()[0], number: "2" }])
+    expect unit.report(1, `[{"number":"2"}]`).text_at("takes.0.part") == "c"
+  })
+}
+
+test "a report that doesn't match its pages is refused whole" {
+  with_server(() => {
+    unit = Unit()
+    _ = unit.issue(0, first_draft())
+    expect unit.report(2, `[{"number":"1"}]`).text_at("field") == "revision"
+    expect unit.report(1, `[{"number":"1"},{"number":"3"}]`).text_at("field") == "scene 3"
+    expect unit.report(1, `[{"number":"1","parts":["c"]}]`).text_at("field") == "part c"
+    expect unit.report(1, `[{"number":"2"},{"number":"2"}]`).text_at("field") == "part c"
+    expect unit.report(1, `[{"number":"2","parts":[]}]`).status() == 400
+    expect unit.get("/reports").int_at("items.size") == 0
+  })
+}
+
+test "a report that's sent again is filed once, even if a reply was lost" {
+  with_server(() => {
+    var unit = Unit()
+    _ = unit.issue(0, first_draft())
+    unit.director = unit.director.with_header("idempotency-key", "monday")
+    _ = simulate(only: [:lost_reply], () => unit.report(1, `[{"number":"2"}]`))
+    expect unit.report(1, `[{"number":"2"}]`).int_at("number") == 1
+    expect unit.get("/takes").int_at("items.size") == 1
+  })
+}
+
 // ## Roles
 
 fn with_episode(steps: fn()) {
@@ -158,6 +210,7 @@ fn set_up_crew(name: Str) -> Customer {
   }
 
   _ = unit.issue(unit.get("").int_at("revision"), first_draft())
+  _ = unit.report(1, `[{"number":"1","parts":["a","b"]},{"number":"2"}]`)
 
   Customer {
     people: [unit.writer, unit.director, unit.editor],
@@ -165,7 +218,7 @@ fn set_up_crew(name: Str) -> Customer {
     staff_only: ["/accounts", "POST /episodes", "PATCH /episodes/:episode"],
     refused: [
       (unit.writer, "POST PATCH DELETE /* except /episodes/:episode/revisions"),
-      (unit.director, "POST PATCH DELETE /*"),
+      (unit.director, "POST PATCH DELETE /* except /episodes/:episode/reports"),
       (unit.editor, "POST PATCH DELETE /*"),
     ],
   }

@@ -3,7 +3,7 @@ import json
 import sql { Row }
 import server/db { Tx }
 import ./access { EpisodeNumber, Locked }
-import ./board { Board, TakeId, Work }
+import ./board { Board, Take, TakeId, Work }
 import ./episodes { Episode }
 import ./script { Content, PartId, Scene, Script }
 
@@ -24,6 +24,10 @@ fn PartRow.work(self) -> Work {
   Work { content: @content.value, accepted: @accepted, rejected: @rejected }
 }
 
+data TakeRow is Row { id: TakeId, part: PartId, content: json.AsText<Content> }
+
+fn TakeRow.footage(self) -> Take { Take { id: @id, part: @part, content: @content.value } }
+
 pub fn scenes(edit tx: Tx, episode: EpisodeNumber, revision: Int) -> List<Scene>? {
   stored = try tx.one<json.AsText<List<Scene>>>(
     "select scenes from {access.revisions(episode)} where number = {revision}"
@@ -37,9 +41,12 @@ pub fn load(edit tx: Tx, episode: Episode) -> Board {
   latest =
     scenes(edit tx, episode.number, episode.revision) else panic("revisions are never deleted")
   parts = tx.all<PartRow>("select * from {access.parts(episode.number)}")
+  takes =
+    tx.all<TakeRow>("select id, part, content from {access.takes(episode.number)} order by id")
   Board {
     script: Script.of(latest) catch _ { panic("a script is checked before it's saved") },
     work: Map.of(parts, row => (row.id, row.work())),
+    takes: Map.of(takes, row => (row.id, row.footage())),
   }
 }
 

@@ -1,0 +1,112 @@
+// Assistant directors report what was filmed each day. A report names the revision that was on set,
+// which may no longer be the latest, and uses that revision's scene numbers.
+import error
+import json { Json }
+import sql { Row }
+import time { Date }
+import server/db { Page, Tx }
+import server/http { Created }
+import server/row
+import server/row_ids
+import server/verbs { Verbs }
+import ./access { AssistantDirector, Crew, EpisodeNumber }
+import ./board { TakeId }
+import ./episodes { Note, Paging }
+import ./script { Content, Part, PartId, Scene, SceneNumber }
+import ./storage
+
+pub fn add_routes(edit router: http.Router<Text>) {
+  router.change("POST /episodes/:episode/reports", file_report)
+  router.query("GET /episodes/:episode/reports", list_reports)
+  router.query("GET /episodes/:episode/takes", list_takes)
+}
+
+type PartIds = List<PartId> where not it.is_empty(), "can't be empty"
+
+// With no `parts`, the whole scene was filmed.
+data Filmed { number: SceneNumber, parts: PartIds? }
+data NewReport is Json { shot_on: Date, revision: Int, note: Note = "", scenes: List<Filmed> }
+
+// Finds the parts that a report names, in the pages that they were filmed from.
+fn match_parts(pages: [Scene], report: [Filmed]) -> List<Part> {
+  var matched = Map<PartId, Part>()
+  for filmed in report {
+    scene = pages.first_where(found => found.number == filmed.number) else fail error.with_field(
+      error.bad_request("isn't in that revision"),
+      "scene {filmed.number}",
+    )
+
+    for id in filmed.parts else scene.parts.map(written => written.id) {
+      written = scene.parts.first_where(found => found.id == id)
+        else fail error.with_field(error.bad_request("isn't in that scene"), "part {id}")
+      if matched.has(id) {
+        fail error.with_field(error.bad_request("is listed twice"), "part {id}")
+      }
+
+      matched[id] = scene.part(written)
+    }
+  }
+
+  matched.values()
+}
+
+// `scene` is the number that was on the slate.
+data Slate is Json, Row { id: TakeId, report: Int, scene: Text, part: Text }
+data TakeRow is Row { episode: EpisodeNumber, slate: Slate, content: json.AsText<Content> }
+
+data Filed is Json { number: Int, takes: List<Slate> }
+Filed is row_ids.Searchable { skip takes }  // Takes are never deleted, so a repeat may show them.
+
+fn file_report(
+  director: AssistantDirector,
+  edit tx: Tx,
+  episode: EpisodeNumber,
+  new: NewReport,
+) -> Created<Filed> {
+  locked = access.lock_episode(edit tx, episode)
+  pages = error.check_field(
+    "revision",
+    storage.scenes(edit tx, episode, new.revision),
+    "hasn't been issued",
+  )
+  parts = match_parts(pages, new.scenes)
+
+  number = row.required(tx.one<Int>("select count(*) + 1 from {access.reports(episode)}"))
+  tx.execute("""
+    insert into {access.reports_to_file(director)} (episode, number, revision, shot_on, filed_by, note)
+    values ({episode}, {number}, {new.revision}, {new.shot_on}, {director.id}, {new.note})
+    """)
+
+  first_id = row.required(tx.one<Int>("select count(*) + 1 from {access.takes(episode)}"))
+  var rows = List<TakeRow>()
+  for at, part in parts {
+    slate = Slate { id: first_id + at, report: number, scene: part.scene, part: part.id }
+    rows.push(TakeRow { episode, slate, content: json.AsText(part.content) })
+  }
+
+  // The episode's totals stay as they are, since no editor has accepted these yet.
+  _ = tx.insert_all(locked.takes(), rows)
+  Created(Filed { number, takes: rows.map(added => added.slate) })
+}
+
+data Report is Json, Row { number: Int, revision: Int, shot_on: Date, filed_by: Int, note: Text }
+
+fn list_reports(_: Crew, edit tx: Tx, episode: EpisodeNumber, paging: Paging) -> Page<Report> {
+  _ = episodes.find(edit tx, episode)
+  tx.page<Report>(access.reports(episode), "number", paging.page())
+}
+
+data Filter is http.Query { report: Int? = none }
+
+fn list_takes(
+  _: Crew,
+  edit tx: Tx,
+  episode: EpisodeNumber,
+  filter: Filter,
+  paging: Paging,
+) -> Page<Slate> {
+  _ = episodes.find(edit tx, episode)
+  var rows = access.takes(episode)
+  if filter.report is some(report) { rows = rows.where("report = {report}") }
+  tx.page<Slate>(rows, "id", paging.page())
+}
