@@ -46,6 +46,15 @@ pub AssistantDirector is verbs.Caller<Text> {
   }
 }
 
+pub check Editor { pub id: Int }
+
+pub Editor is verbs.Caller<Text> {
+  checks = ["editor"]
+  fn admit(take by: Crew, _given: (), edit _tx: verbs.NoDatabase) -> Editor {
+    Editor { id: id_in_role(by, :editor) }
+  }
+}
+
 // The first migration adds this account, which is a producer's.
 const admin_id: Str = "1"
 
@@ -174,3 +183,14 @@ pub fn takes(episode: EpisodeNumber) -> sql.Rows<Takes> {
 pub fn Locked.takes(self) -> sql.Writable<Takes, sql.Everyone> {
   Takes.rows().restrict_to("take.episode = {@episode}")
 }
+
+// ## Reviews
+
+pub type Reviews {}
+Reviews is tables.Shared { name = "review" }
+
+pub fn reviews(episode: EpisodeNumber) -> sql.Rows<Reviews> {
+  Reviews.rows().where("episode = {episode}").read_only()
+}
+
+pub fn reviews_to_add(_: Editor) -> sql.Writable<Reviews, sql.Everyone> { Reviews.rows() }

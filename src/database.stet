@@ -104,5 +104,20 @@ pub Migrations is db.Schema {
         """,
       message: "an episode keeps at most 10,000 takes, or 16 MB of their pages",
     ),
+    db.step(
+      "create_review",
+      """
+        create table review (
+          id bigserial primary key,
+          episode bigint not null,
+          take bigint not null,
+          verdict text not null,
+          note text not null,
+          reviewed_by bigint not null references account,
+          reviewed_at timestamptz not null default now(),
+          foreign key (episode, take) references take);
+        create index review_by_take on review (episode, take, id)
+        """,
+    ),
   ]
 }

@@ -13,6 +13,7 @@ import ./accounts
 import ./database
 import ./episodes
 import ./reports
+import ./reviews
 import ./revisions
 
 fn add_routes(edit router: http.Router<Text>) {
@@ -20,6 +21,7 @@ fn add_routes(edit router: http.Router<Text>) {
   episodes.add_routes(edit router)
   revisions.add_routes(edit router)
   reports.add_routes(edit router)
+  reviews.add_routes(edit router)
   router.health("/healthz", () => true)
 }
 

@@ -4,7 +4,7 @@ import keys { FakeKeys }
 import tasks
 import server/access_test { Customer }
 import server/db { Schema }
-import server/scenarios { Reply, TestClient, anonymous, as_user }
+import server/scenarios { Reply, TestClient, anonymous, as_user, kill, start }
 import server/test_db
 import ./samples { part, scene }
 import ./script { Scene }
@@ -193,6 +193,79 @@ test "a report that's sent again is filed once, even if a reply was lost" {
   })
 }
 
+// ## Reviews
+
+fn Unit.review(self, id: Int, verdict: Str) -> Reply {
+  body = json.object().text("verdict", verdict).text("note", "Seen at rushes").finish()
+  @editor.post("/episodes/12/takes/{id}/reviews", body)
+}
+
+test "an editor's latest verdict on a take counts, and the earlier ones are kept" {
+  with_server(() => {
+    unit = Unit()
+    _ = unit.issue(0, first_draft())
+    _ = unit.report(1, `[{"number":"1"}]`)
+    expect unit.review(2, "accept").int_at("eighths.finished") == 9
+    expect unit.eighths() == (16, 9, 7)
+    _ = unit.review(2, "retake")
+    expect unit.eighths() == (16, 0, 16)
+    expect unit.get("/takes/2/reviews").text_at("items.0.verdict") == "accept"
+    expect unit.get("/takes/1/reviews").int_at("items.size") == 0
+    expect unit.review(3, "accept").status() == 404 and unit.get("/takes/3/reviews").status() == 404
+  })
+}
+
+test "footage from old pages can be accepted only for the parts that haven't changed" {
+  with_server(() => {
+    unit = Unit()
+    _ = unit.issue(0, first_draft())
+    _ = unit.issue(1, [first_draft()[0], scene("2", "Vapur", [part("c", 4, ["Sıla"])])])
+    _ = unit.report(1, `[{"number":"1"},{"number":"2"}]`)
+    expect unit.review(1, "accept").status() == 201
+    expect unit.review(3, "accept").text_at("code") == "outdated_take"
+    expect unit.eighths() == (16, 3, 13)
+  })
+}
+
+test "a cut scene's footage outlasts a restart, and counts when the scene returns" {
+  with_server(() => {
+    unit = Unit()
+    _ = unit.issue(0, first_draft())
+    _ = unit.report(1, `[{"number":"2"}]`)
+    _ = unit.review(1, "accept")
+    _ = unit.issue(1, [first_draft()[0]])
+    expect unit.eighths() == (12, 0, 12)
+
+    kill()
+    start([])
+    _ = unit.issue(2, first_draft())
+    expect unit.eighths() == (16, 4, 12)
+  })
+}
+
+test "a revision, reports and reviews that are sent at once all take effect" {
+  with_server(() => {
+    unit = Unit()
+    _ = unit.issue(0, first_draft())
+    _ = unit.report(1, `[{"number":"1"},{"number":"2"}]`)
+    recast = [first_draft()[0], scene("2", "Vapur", [part("c", 5, ["Sıla"])])]
+    statuses = tasks.map_index(6, i => {
+      reply = match i {
+        0 => unit.issue(1, recast)
+        1 | 2 => unit.report(1, `[{"number":"2"}]`)
+        else => unit.review(i - 2, "accept")
+      }
+
+      reply.status()
+    })
+
+    // The last review is of the recast part, which ends up open whichever of the two came first.
+    expect statuses[..5].all(status => status == 201) and statuses[5] is 201 | 409
+    expect unit.eighths() == (17, 12, 5)
+    expect unit.get("/takes").int_at("items.size") == 5
+  })
+}
+
 // ## Roles
 
 fn with_episode(steps: fn()) {
@@ -211,6 +284,7 @@ fn set_up_crew(name: Str) -> Customer {
 
   _ = unit.issue(unit.get("").int_at("revision"), first_draft())
   _ = unit.report(1, `[{"number":"1","parts":["a","b"]},{"number":"2"}]`)
+  _ = unit.review(1, "accept")
 
   Customer {
     people: [unit.writer, unit.director, unit.editor],
@@ -219,7 +293,7 @@ fn set_up_crew(name: Str) -> Customer {
     refused: [
       (unit.writer, "POST PATCH DELETE /* except /episodes/:episode/revisions"),
       (unit.director, "POST PATCH DELETE /* except /episodes/:episode/reports"),
-      (unit.editor, "POST PATCH DELETE /*"),
+      (unit.editor, "POST PATCH DELETE /* except /episodes/:episode/takes/:id/reviews"),
     ],
   }
 }

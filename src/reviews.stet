@@ -1,0 +1,65 @@
+// Editors accept takes, or call for retakes.
+import error
+import json { Json }
+import sql { Row }
+import server/db { Page, Tx }
+import server/http { Created }
+import server/verbs { Verbs }
+import ./access { Crew, Editor, EpisodeNumber }
+import ./board { TakeId, Totals, Verdict }
+import ./episodes { Note, Paging }
+import ./storage
+
+pub fn add_routes(edit router: http.Router<Text>) {
+  router.change("POST /episodes/:episode/takes/:id/reviews", review)
+  router.query("GET /episodes/:episode/takes/:id/reviews", list_reviews)
+}
+
+data NewReview is Json { verdict: Verdict, note: Note = "" }
+data Reviewed is Json { eighths: Totals }
+
+fn review(
+  editor: Editor,
+  edit tx: Tx,
+  episode: EpisodeNumber,
+  id: TakeId,
+  new: NewReview,
+) -> Created<Reviewed> {
+  locked = access.lock_episode(edit tx, episode)
+  current = episodes.find(edit tx, episode)
+  before = storage.load(edit tx, current)
+  var after = copy before
+  after.review(id, new.verdict) catch refusal {
+    fail match refusal {
+      :unknown_take => error.not_found()
+      :outdated_take =>
+        error.conflict("the part has changed since those pages", code: "outdated_take")
+    }
+  }
+
+  storage.save(edit tx, locked, before, after)
+  tx.execute("""
+    insert into {access.reviews_to_add(editor)} (episode, take, verdict, note, reviewed_by)
+    values ({episode}, {id}, {new.verdict}, {new.note}, {editor.id})
+    """)
+  Created(Reviewed { eighths: after.totals() })
+}
+
+data Review is Json, Row {
+  id: Int,
+  verdict: Verdict,
+  note: Text,
+  reviewed_by: Int,
+  reviewed_at: Moment,
+}
+
+fn list_reviews(
+  _: Crew,
+  edit tx: Tx,
+  episode: EpisodeNumber,
+  id: TakeId,
+  paging: Paging,
+) -> Page<Review> {
+  _ = error.found(tx.one<Int>("select id from {access.takes(episode)} where id = {id}"))
+  tx.page<Review>(access.reviews(episode).where("take = {id}"), "id", paging.page())
+}
