@@ -12,6 +12,7 @@ import ./access { Role }
 import ./accounts
 import ./database
 import ./episodes
+import ./progress_routes
 import ./reports
 import ./reviews
 import ./revisions
@@ -22,6 +23,7 @@ fn add_routes(edit router: http.Router<Text>) {
   revisions.add_routes(edit router)
   reports.add_routes(edit router)
   reviews.add_routes(edit router)
+  progress_routes.add_routes(edit router)
   router.health("/healthz", () => true)
 }
 

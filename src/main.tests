@@ -266,6 +266,44 @@ test "a revision, reports and reviews that are sent at once all take effect" {
   })
 }
 
+// ## Remaining work
+
+test "a part's status says why it's open" {
+  with_server(() => {
+    unit = Unit()
+    _ = unit.issue(0, [scene("2", "Vapur", [part("c", 4)])])
+    expect unit.get("/parts").text_at("parts.0.status") == "not_filmed"
+    _ = unit.report(1, `[{"number":"2"}]`)
+    expect unit.get("/parts").text_at("parts.0.status") == "in_review"
+    _ = unit.review(1, "retake")
+    expect unit.get("/parts").text_at("parts.0.status") == "retake"
+    _ = unit.report(1, `[{"number":"2"}]`)
+    expect unit.get("/parts").text_at("parts.0.status") == "in_review"
+    _ = unit.review(2, "accept")
+    expect unit.get("/parts").text_at("parts.0.status") == "finished"
+    expect unit.get("/parts").json_at("parts.0.takes") == "[1,2]"
+    _ = unit.issue(1, [scene("2", "İskele", [part("c", 4)])])
+    expect unit.get("/parts").text_at("parts.0.status") == "changed"
+  })
+}
+
+test "open parts are listed by location and by actor" {
+  with_server(() => {
+    unit = Unit()
+    expect unit.get("/remaining").int_at("parts.size") == 0
+    _ = unit.issue(0, first_draft() + [scene("3", "yalı", [part("d", 1, [], [])])])
+    _ = unit.report(1, `[{"number":"1"}]`)
+    _ = unit.review(1, "accept")
+
+    left = unit.get("/remaining")
+    expect left.int_at("eighths.open") == 14 and left.int_at("parts.size") == 3
+    expect left.json_at("by_location.YALI") == `{"open":10,"to_film":1,"parts":["b","d"]}`
+    expect left.json_at("by_location.VAPUR") == `{"open":4,"to_film":4,"parts":["c"]}`
+    expect left.json_at("by_actor.İPEK") == `{"open":9,"to_film":0,"parts":["b"]}`
+    expect left.json_at("by_actor.CAN") == `{"open":13,"to_film":4,"parts":["b","c"]}`
+  })
+}
+
 // ## Roles
 
 fn with_episode(steps: fn()) {
