@@ -1,7 +1,7 @@
 // The rules that match an episode's footage to its script. Nothing here touches the database.
 import json { Json }
 import sql { Row }
-import ./script { Content, Part, PartId, Script }
+import ./script { Content, Flaw, Part, PartId, Script }
 
 pub type TakeId = Int
 
@@ -12,11 +12,20 @@ pub type Verdict = accept | retake
 pub Verdict is Json
 pub Verdict is Row
 
-// What editors have decided about a part, as it was last written.
-pub data Work { content: Content, accepted: List<TakeId> = [], rejected: List<TakeId> = [] }
+// What editors have decided about a part, as it was last written. If it's a piece of another part,
+// `wholes` has that one, and any that it in turn was split from.
+pub data Work {
+  content: Content,
+  wholes: List<PartId> = [],
+  accepted: List<TakeId> = [],
+  rejected: List<TakeId> = [],
+}
 
 // Whether this footage is of the part `id`, as `work` has it.
-pub fn Take.shows(self, id: Str, work: Work) -> Bool { @part == id and @content == work.content }
+pub fn Take.shows(self, id: Str, work: Work) -> Bool {
+  (@part == id and @content == work.content)
+    or (work.wholes.has(@part) and @content.includes(work.content))
+}
 
 // `work` also has the parts that were cut, so that their footage counts again if they return.
 pub data Board {
@@ -29,17 +38,36 @@ pub data Board {
 
 // Returns the work that counts for `part`, which may be from the current script or a new one.
 pub fn Board.work_for(self, part: Part) -> Work {
-  known = @work.get(part.id) else return Work { content: part.content }
+  known = @work.get(part.id) else return @first_work_for(part)
 
   // A change ends every acceptance, so even a change back to an earlier version reopens the part.
   accepted: List<TakeId> = if known.content == part.content { known.accepted } else { [] }
   Work { ..known, content: part.content, accepted }
 }
 
+// A new part starts with nothing, unless it's a piece of an earlier one.
+fn Board.first_work_for(self, part: Part) -> Work {
+  if part.split_from is some(id) and @work.get(id) is some(whole) {
+    accepted: List<TakeId> = if whole.content.includes(part.content) { whole.accepted } else { [] }
+    return Work { ..whole, content: part.content, wholes: whole.wholes + [id], accepted }
+  }
+
+  Work { content: part.content }
+}
+
+// A `split_from` that would have no effect is refused, so that a slip doesn't lose work unnoticed.
+fn Board.check_split(self, part: Part) {
+  whole = part.split_from else return
+  if not @work.has(whole) { fail Flaw.unknown_whole(part.id) }
+  if @work.get(part.id) is some(known) and not known.wholes.has(whole) {
+    fail Flaw.piece_is_not_new(part.id)
+  }
+}
+
 pub fn Board.is_finished(self, part: Part) -> Bool {
   // Nothing is finished without footage of these actors saying these lines in this setting.
   claim if result {
-    any _, footage in @takes { footage.content == part.content }
+    any _, footage in @takes { footage.content.includes(part.content) }
   }
 
   work = @work_for(part)
@@ -47,15 +75,18 @@ pub fn Board.is_finished(self, part: Part) -> Bool {
 }
 
 pub fn Board.revise(edit self, script: Script) {
-  claim identical(@script, script) and identical(@takes, old @takes)
+  claim identical(@takes, old @takes)
+  claim if succeeds { identical(@script, script) } else { identical(self, old self) }
   claim every part in script.parts {
-    identical(@work.get(part.id), some((old self).work_for(part)))
+    fails or identical(@work.get(part.id), some((old self).work_for(part)))
   }
 
   // The work on a part that's cut is kept as it was.
   claim every id: PartId {
     script.parts.any(part => part.id == id) or identical(@work.get(id), (old @work).get(id))
   }
+
+  for part in script.parts { @check_split(part) }
 
   var work = copy @work
   for part in script.parts { work[part.id] = @work_for(part) }
@@ -65,13 +96,32 @@ pub fn Board.revise(edit self, script: Script) {
 
 // ## Reviewing
 
-pub type Refusal = unknown_take | outdated_take
+pub type Refusal = unknown_take | not_in_take | outdated_take
 
-pub fn Board.review(edit self, id: TakeId, verdict: Verdict) {
-  footage = @takes.get(id) else fail Refusal.unknown_take
-  edit work = @work.get(footage.part) else panic("a take is of a part that some revision had")
-  if verdict is :accept and not footage.shows(footage.part, work) { fail Refusal.outdated_take }
-  work.record(id, verdict)
+// Whether the part `id` is `whole`, or a piece of it.
+fn is_within(id: Str, work: Work, whole: PartId) -> Bool { id == whole or work.wholes.has(whole) }
+
+// The verdict is on the part that was filmed and on all of its pieces, or else on just `piece`.
+pub fn Board.review(edit self, take_id: TakeId, verdict: Verdict, piece: PartId? = none) {
+  footage = @takes.get(take_id) else fail Refusal.unknown_take
+  judged: PartId = piece else footage.part
+  judged_work = @work.get(judged) else fail Refusal.not_in_take
+  if not is_within(judged, judged_work, footage.part) { fail Refusal.not_in_take }
+
+  var reached = List<PartId>()
+  for id, work in @work {
+    applies = match verdict {
+      :accept => is_within(id, work, judged) and footage.shows(id, work)
+
+      // A fault in a piece is a fault in the whole, which would count again if the split is undone.
+      :retake => is_within(id, work, judged) or judged_work.wholes.has(id)
+    }
+
+    if applies { reached.push(id) }
+  }
+
+  if reached.is_empty() { fail Refusal.outdated_take }
+  for id in reached { @work[id].record(take_id, verdict) }
 }
 
 // Replaces any earlier verdict on the take.

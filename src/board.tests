@@ -1,5 +1,5 @@
-import ./samples { part, scene }
-import ./script { Scene, Setting }
+import ./samples { part, piece, scene }
+import ./script { Scene, ScenePart, Setting }
 
 fn Board.issue(edit self, scenes: [Scene]) { @revise(Script.of(scenes)) }
 
@@ -112,4 +112,77 @@ test "a new part gets nothing from one that looks the same" {
   var board = finished_board()
   board.issue([ferry(), scene("3", "Vapur", [part("d", 4)])])
   expect board.open_ids() == ["d"]
+}
+
+// ## Splitting a scene in the middle of a part
+
+fn quarrel() -> List<Scene> {
+  [scene("1", "Yalı", [part("q", 6, lines: ["Bir.", "İki.", "Üç."])])]
+}
+
+fn split_quarrel(second: ScenePart = piece("q2", "q", 4, ["İki.", "Üç."])) -> List<Scene> {
+  [scene("1A", "Yalı", [piece("q1", "q", 2, ["Bir."])]), scene("1B", "Yalı", [second])]
+}
+
+// Its one take is number 1.
+fn filmed_quarrel() -> Board {
+  var board = Board {}
+  board.issue(quarrel())
+  _ = board.film("q")
+  board
+}
+
+test "the pieces of a finished part are finished, and so are their pieces" {
+  var board = filmed_quarrel()
+  board.review(1, :accept)
+  board.issue(split_quarrel())
+  expect board.totals() == Totals { length: 6, finished: 6, open: 0 }
+  board.issue(split_quarrel(piece("q3", "q2", 2, ["Üç."])))
+  expect board.totals() == Totals { length: 4, finished: 4, open: 0 }
+}
+
+test "a piece that's changed as it's split off is open" {
+  var board = filmed_quarrel()
+  board.review(1, :accept)
+  board.issue(
+    split_quarrel(
+      each(
+        piece("q2", "q", 4, ["İki.", "Dört."]),
+        piece("q2", "q", 4, ["Üç.", "İki."]),
+        piece("q2", "q", 4, ["Bir.", "Üç."]),
+        piece("q2", "q", 4, ["Bir.", "İki.", "Üç.", "Dört.", "Beş."]),
+        ScenePart { ..piece("q2", "q", 4, ["İki."]), cast: samples.cast(["Can"]) },
+      )
+    )
+  )
+  expect board.open_ids() == ["q2"]
+  expect board.review(1, :accept, "q2") fails :outdated_take
+}
+
+test "a verdict on a take reaches the pieces that its part has become" {
+  var board = filmed_quarrel()
+  board.issue(split_quarrel())
+  board.review(1, :accept)
+  expect board.open_ids() == []
+  board.review(1, :retake)
+  expect board.open_ids() == ["q1", "q2"]
+}
+
+test "a retake of one piece leaves the other finished, and isn't lost if the split is undone" {
+  var board = filmed_quarrel()
+  board.review(1, :accept)
+  board.issue(split_quarrel() + [ferry()])
+  expect board.review(1, :retake, each("c", "z")) fails :not_in_take
+  board.review(1, :retake, "q2")
+  expect board.open_ids() == ["q2", "c"]
+  board.issue(quarrel())
+  expect board.open_ids() == ["q"]
+}
+
+test "a piece is a new part, and replaces a whole that an earlier revision had" {
+  var board = finished_board()
+  expect board.issue(split_quarrel()) fails :unknown_whole("q1")
+  board.issue(quarrel())
+  expect board.issue(quarrel() + split_quarrel()) fails :whole_remains("q1")
+  expect board.issue(split_quarrel(piece("a", "q", 4, []))) fails :piece_is_not_new("a")
 }

@@ -119,5 +119,12 @@ pub Migrations is db.Schema {
         create index review_by_take on review (episode, take, id)
         """,
     ),
+    db.step(
+      "split_parts",
+      """
+        alter table part add wholes text[] not null default array[]::text[];
+        alter table review add piece text, add foreign key (episode, piece) references part
+        """,
+    ),
   ]
 }

@@ -6,7 +6,7 @@ import server/access_test { Customer }
 import server/db { Schema }
 import server/scenarios { Reply, TestClient, anonymous, as_user, kill, start }
 import server/test_db
-import ./samples { part, scene }
+import ./samples { part, piece, scene }
 import ./script { Scene }
 
 with scenarios
@@ -266,6 +266,24 @@ test "a revision, reports and reviews that are sent at once all take effect" {
   })
 }
 
+test "a part that was split while it was being filmed counts for its pieces" {
+  with_server(() => {
+    unit = Unit()
+    _ = unit.issue(0, [scene("1", "Yalı", [part("q", 6, lines: ["Bir.", "İki."])])])
+    _ = unit.issue(1, [
+      scene("1A", "Yalı", [piece("q1", "q", 2, ["Bir."])]),
+      scene("1B", "Yalı", [piece("q2", "q", 4, ["İki."])]),
+    ])
+    _ = unit.report(1, `[{"number":"1"}]`)
+    expect unit.get("/parts").text_at("parts.1.status") == "in_review"
+    _ = unit.review(1, "accept")
+    expect unit.eighths() == (6, 6, 0)
+    _ = unit.editor.post("/episodes/12/takes/1/reviews", `{"verdict":"retake","piece":"q2"}`)
+    expect unit.eighths() == (6, 2, 4)
+    expect unit.get("/takes/1/reviews").text_at("items.1.piece") == "q2"
+  })
+}
+
 // ## Remaining work
 
 test "a part's status says why it's open" {
@@ -323,6 +341,8 @@ fn set_up_crew(name: Str) -> Customer {
   _ = unit.issue(unit.get("").int_at("revision"), first_draft())
   _ = unit.report(1, `[{"number":"1","parts":["a","b"]},{"number":"2"}]`)
   _ = unit.review(1, "accept")
+  _ = unit.issue(unit.get("").int_at("revision"), [scene("2", "Vapur", [piece("c1", "c", 1, [])])])
+  _ = unit.editor.post("/episodes/12/takes/3/reviews", `{"verdict":"retake","piece":"c1"}`)
 
   Customer {
     people: [unit.writer, unit.director, unit.editor],

@@ -29,7 +29,7 @@ pub Standing is Json
 // `filmed` has each part's takes.
 fn standing(board: Board, part: Part, filmed: Map<PartId, List<TakeId>>) -> Standing {
   work = board.work_for(part)
-  all_takes: List<TakeId> = filmed.get(part.id) else []
+  all_takes = (work.wholes + [part.id]).flat_map(id => filmed.get(id) else List<TakeId>())
   takes = all_takes.filter(id => board.takes[id].shows(part.id, work))
   status: Status = if board.is_finished(part) {
     :finished

@@ -12,6 +12,7 @@ import server/verbs { Verbs }
 import ./access { AssistantDirector, Crew, EpisodeNumber }
 import ./board { TakeId }
 import ./episodes { Note, Paging }
+import ./refusals { bad_part, bad_scene }
 import ./script { Content, Part, PartId, Scene, SceneNumber }
 import ./storage
 
@@ -31,17 +32,13 @@ data NewReport is Json { shot_on: Date, revision: Int, note: Note = "", scenes: 
 fn match_parts(pages: [Scene], report: [Filmed]) -> List<Part> {
   var matched = Map<PartId, Part>()
   for filmed in report {
-    scene = pages.first_where(found => found.number == filmed.number) else fail error.with_field(
-      error.bad_request("isn't in that revision"),
-      "scene {filmed.number}",
-    )
+    scene = pages.first_where(found => found.number == filmed.number)
+      else fail bad_scene(filmed.number, "isn't in that revision")
 
     for id in filmed.parts else scene.parts.map(written => written.id) {
       written = scene.parts.first_where(found => found.id == id)
-        else fail error.with_field(error.bad_request("isn't in that scene"), "part {id}")
-      if matched.has(id) {
-        fail error.with_field(error.bad_request("is listed twice"), "part {id}")
-      }
+        else fail bad_part(id, "isn't in that scene")
+      if matched.has(id) { fail bad_part(id, "is listed twice") }
 
       matched[id] = scene.part(written)
     }

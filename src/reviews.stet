@@ -8,6 +8,7 @@ import server/verbs { Verbs }
 import ./access { Crew, Editor, EpisodeNumber }
 import ./board { TakeId, Totals, Verdict }
 import ./episodes { Note, Paging }
+import ./script { PartId }
 import ./storage
 
 pub fn add_routes(edit router: http.Router<Text>) {
@@ -15,7 +16,8 @@ pub fn add_routes(edit router: http.Router<Text>) {
   router.query("GET /episodes/:episode/takes/:id/reviews", list_reviews)
 }
 
-data NewReview is Json { verdict: Verdict, note: Note = "" }
+// If the part has been split since it was filmed, `piece` limits the verdict to one of its pieces.
+data NewReview is Json { verdict: Verdict, piece: PartId?, note: Note = "" }
 data Reviewed is Json { eighths: Totals }
 
 fn review(
@@ -29,9 +31,10 @@ fn review(
   current = episodes.find(edit tx, episode)
   before = storage.load(edit tx, current)
   var after = copy before
-  after.review(id, new.verdict) catch refusal {
+  after.review(id, new.verdict, new.piece) catch refusal {
     fail match refusal {
       :unknown_take => error.not_found()
+      :not_in_take => error.with_field(error.bad_request("isn't in that take"), "piece")
       :outdated_take =>
         error.conflict("the part has changed since those pages", code: "outdated_take")
     }
@@ -39,8 +42,8 @@ fn review(
 
   storage.save(edit tx, locked, before, after)
   tx.execute("""
-    insert into {access.reviews_to_add(editor)} (episode, take, verdict, note, reviewed_by)
-    values ({episode}, {id}, {new.verdict}, {new.note}, {editor.id})
+    insert into {access.reviews_to_add(editor)} (episode, take, piece, verdict, note, reviewed_by)
+    values ({episode}, {id}, {new.piece}, {new.verdict}, {new.note}, {editor.id})
     """)
   Created(Reviewed { eighths: after.totals() })
 }
@@ -48,6 +51,7 @@ fn review(
 data Review is Json, Row {
   id: Int,
   verdict: Verdict,
+  piece: Text?,
   note: Text,
   reviewed_by: Int,
   reviewed_at: Moment,

@@ -9,6 +9,7 @@ import server/verbs { Verbs }
 import ./access { Crew, EpisodeNumber, Writer }
 import ./board { Totals }
 import ./episodes { Note, Paging }
+import ./refusals { bad_part, bad_scene }
 import ./script { Flaw, Scene, Script }
 import ./storage
 
@@ -32,10 +33,9 @@ fn issue(writer: Writer, edit tx: Tx, episode: EpisodeNumber, new: NewRevision) 
     fail error.conflict("the latest revision is {current.revision}", code: "stale_revision")
   }
 
-  pages = Script.of(new.scenes) catch flaw { fail refusal(flaw) }
   before = storage.load(edit tx, current)
   var after = copy before
-  after.revise(pages)
+  after.revise(Script.of(new.scenes)) catch flaw { fail refusal(flaw) }
   storage.save(edit tx, locked, before, after)
 
   number = current.revision + 1
@@ -49,10 +49,12 @@ fn issue(writer: Writer, edit tx: Tx, episode: EpisodeNumber, new: NewRevision) 
 
 fn refusal(flaw: Flaw) -> error.Error {
   match flaw {
-    :repeated_scene(number) =>
-      error.with_field(error.bad_request("is listed twice"), "scene {number}")
-    :repeated_part(id) => error.with_field(error.bad_request("is listed twice"), "part {id}")
+    :repeated_scene(number) => bad_scene(number, "is listed twice")
+    :repeated_part(id) => bad_part(id, "is listed twice")
     :too_many_parts => error.bad_request("a script has at most {script.max_parts} parts")
+    :whole_remains(id) => bad_part(id, "is split from a part that's still in the script")
+    :unknown_whole(id) => bad_part(id, "is split from a part that no revision had")
+    :piece_is_not_new(id) => bad_part(id, "needs a new id, to be split from that part")
   }
 }
 

@@ -1,5 +1,5 @@
 // Short ways to write a script in a test.
-import ./script { Cast, Dialogue, Eighths, Scene, ScenePart, Setting }
+import ./script { Cast, Dialogue, Eighths, PartId, Scene, ScenePart, Setting }
 import ./spelling { Line, Name }
 
 pub fn name(typed: Str) -> Name { Name.read(typed) else panic("not a name") }
@@ -22,4 +22,8 @@ pub fn part(
 pub fn scene(number: Str, location: Str, parts: [ScenePart]) -> Scene {
   setting = Setting { location: name(location), space: :interior, light: :day }
   Scene { number, setting, parts: copy parts }
+}
+
+pub fn piece(id: Str, whole: PartId, eighths: Eighths, lines: [Str]) -> ScenePart {
+  ScenePart { ..part(id, eighths, lines: lines), split_from: whole }
 }

@@ -24,7 +24,15 @@ pub type Light = dawn | day | dusk | night
 pub data Setting { location: Name, space: Space, light: Light }
 pub Setting is Json
 
-pub data ScenePart { id: PartId, eighths: Eighths, cast: Cast, dialogue: Dialogue }
+// When a scene is split in the middle of a part, each piece gets a new id, and names that whole
+// part as its `split_from`.
+pub data ScenePart {
+  id: PartId,
+  eighths: Eighths,
+  cast: Cast,
+  dialogue: Dialogue,
+  split_from: PartId? = none,
+}
 
 pub type SceneParts = List<ScenePart> where not it.is_empty(), "can't be empty"
 pub data Scene { number: SceneNumber, setting: Setting, parts: SceneParts }
@@ -35,8 +43,22 @@ pub Scene is Json
 pub data Content { setting: Setting, cast: Cast, dialogue: Dialogue }
 pub Content is Json
 
+// Whether `piece` is an unbroken run of these lines, with the same cast and setting.
+pub fn Content.includes(self, piece: Content) -> Bool {
+  if @setting != piece.setting or @cast != piece.cast { return false }
+
+  size = piece.dialogue.size
+  any start in 0..=@dialogue.size - size { @dialogue[start..start + size] == piece.dialogue }
+}
+
 // The unit that's filmed, reviewed and counted.
-pub data Part { id: PartId, scene: SceneNumber, eighths: Eighths, content: Content }
+pub data Part {
+  id: PartId,
+  scene: SceneNumber,
+  eighths: Eighths,
+  content: Content,
+  split_from: PartId?,
+}
 
 pub fn Scene.part(self, written: ScenePart) -> Part {
   Part {
@@ -44,6 +66,7 @@ pub fn Scene.part(self, written: ScenePart) -> Part {
     scene: @number,
     eighths: written.eighths,
     content: Content { setting: @setting, cast: written.cast, dialogue: written.dialogue },
+    split_from: written.split_from,
   }
 }
 
@@ -55,7 +78,13 @@ pub type Script { pub readonly parts: List<Part> }
 
 pub fn Script.empty() -> Script { Script { parts: [] } }
 
-pub type Flaw = repeated_scene(SceneNumber) | repeated_part(PartId) | too_many_parts
+pub type Flaw =
+  | repeated_scene(SceneNumber)
+  | repeated_part(PartId)
+  | too_many_parts
+  | whole_remains(PartId)
+  | unknown_whole(PartId)
+  | piece_is_not_new(PartId)
 
 pub fn Script.of(scenes: [Scene]) -> Script {
   parts = scenes.flat_map(scene => scene.parts.map(written => scene.part(written)))
@@ -68,6 +97,10 @@ pub fn Script.of(scenes: [Scene]) -> Script {
 
   for part in parts {
     if not ids.add(part.id) { fail Flaw.repeated_part(part.id) }
+  }
+
+  for part in parts {
+    if part.split_from is some(whole) and ids.has(whole) { fail Flaw.whole_remains(part.id) }
   }
 
   Script { parts }

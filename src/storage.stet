@@ -11,17 +11,18 @@ data PartRow is Row {
   episode: EpisodeNumber,
   id: PartId,
   content: json.AsText<Content>,
+  wholes: List<PartId>,
   accepted: List<TakeId>,
   rejected: List<TakeId>,
 }
 
 fn PartRow.of(episode: EpisodeNumber, id: PartId, work: Work) -> PartRow {
-  Work { content, accepted, rejected } = work
-  PartRow { episode, id, content: json.AsText(content), accepted, rejected }
+  Work { content, wholes, accepted, rejected } = work
+  PartRow { episode, id, content: json.AsText(content), wholes, accepted, rejected }
 }
 
 fn PartRow.work(self) -> Work {
-  Work { content: @content.value, accepted: @accepted, rejected: @rejected }
+  Work { content: @content.value, wholes: @wholes, accepted: @accepted, rejected: @rejected }
 }
 
 data TakeRow is Row { id: TakeId, part: PartId, content: json.AsText<Content> }

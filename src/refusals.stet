@@ -1,0 +1,10 @@
+// Errors that tell a caller which scene or part of their request is wrong.
+import error
+
+pub fn bad_scene(number: Str, take reason: error.Sentence) -> error.Error {
+  error.with_field(error.bad_request(reason), "scene {number}")
+}
+
+pub fn bad_part(id: Str, take reason: error.Sentence) -> error.Error {
+  error.with_field(error.bad_request(reason), "part {id}")
+}
