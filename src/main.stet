@@ -20,10 +20,15 @@ import ./revisions
 fn add_routes(edit router: http.Router<Text>) {
   accounts.add_routes(edit router)
   episodes.add_routes(edit router)
-  revisions.add_routes(edit router)
-  reports.add_routes(edit router)
-  reviews.add_routes(edit router)
-  progress_routes.add_routes(edit router)
+
+  // These load a whole script or episode, which can take a second and 300 MB at the quotas.
+  router.with(http.Options { cpu: 10s, memory: 512 << 20 }, group => {
+    revisions.add_routes(edit group)
+    reports.add_routes(edit group)
+    reviews.add_routes(edit group)
+    progress_routes.add_routes(edit group)
+  })
+
   router.health("/healthz", () => true)
 }
 

@@ -6,7 +6,7 @@ import server/db { Page, Tx }
 import server/http { Created }
 import server/verbs { Verbs }
 import ./access { Crew, Editor, EpisodeNumber }
-import ./board { TakeId, Totals, Verdict }
+import ./board { Refusal, TakeId, Totals, Verdict }
 import ./episodes { Note, Paging }
 import ./script { PartId }
 import ./storage
@@ -28,24 +28,24 @@ fn review(
   new: NewReview,
 ) -> Created<Reviewed> {
   locked = access.lock_episode(edit tx, episode)
-  current = episodes.find(edit tx, episode)
-  before = storage.load(edit tx, current)
-  var after = copy before
-  after.review(id, new.verdict, new.piece) catch refusal {
-    fail match refusal {
-      :unknown_take => error.not_found()
-      :not_in_take => error.with_field(error.bad_request("isn't in that take"), "piece")
-      :outdated_take =>
-        error.conflict("the part has changed since those pages", code: "outdated_take")
-    }
-  }
+  eighths = storage.update(edit tx, locked, board => {
+    board.review(id, new.verdict, new.piece) catch reason { fail refusal(reason) }
+  })
 
-  storage.save(edit tx, locked, before, after)
   tx.execute("""
     insert into {access.reviews_to_add(editor)} (episode, take, piece, verdict, note, reviewed_by)
     values ({episode}, {id}, {new.piece}, {new.verdict}, {new.note}, {editor.id})
     """)
-  Created(Reviewed { eighths: after.totals() })
+  Created(Reviewed { eighths })
+}
+
+fn refusal(reason: Refusal) -> error.Error {
+  match reason {
+    :unknown_take => error.not_found()
+    :not_in_take => error.with_field(error.bad_request("isn't in that take"), "piece")
+    :outdated_take =>
+      error.conflict("the part has changed since it was filmed", code: "outdated_take")
+  }
 }
 
 data Review is Json, Row {

@@ -28,23 +28,22 @@ data Issued is Json { number: Int, eighths: Totals }
 
 fn issue(writer: Writer, edit tx: Tx, episode: EpisodeNumber, new: NewRevision) -> Created<Issued> {
   locked = access.lock_episode(edit tx, episode)
-  current = episodes.find(edit tx, episode)
-  if new.based_on != current.revision {
-    fail error.conflict("the latest revision is {current.revision}", code: "stale_revision")
+  latest = episodes.find(edit tx, episode).revision
+  if new.based_on != latest {
+    fail error.conflict("the latest revision is {latest}", code: "stale_revision")
   }
 
-  before = storage.load(edit tx, current)
-  var after = copy before
-  after.revise(Script.of(new.scenes)) catch flaw { fail refusal(flaw) }
-  storage.save(edit tx, locked, before, after)
+  eighths = storage.update(edit tx, locked, board => {
+    board.revise(Script.of(new.scenes)) catch flaw { fail refusal(flaw) }
+  })
 
-  number = current.revision + 1
+  number = latest + 1
   tx.execute("""
     insert into {access.revisions_to_issue(writer)} (episode, number, issued_by, note, scenes)
     values ({episode}, {number}, {writer.id}, {new.note}, {json.AsText(new.scenes)})
     """)
   tx.must_change("update {locked.episode_row()} set revision = {number}")
-  Created(Issued { number, eighths: after.totals() })
+  Created(Issued { number, eighths })
 }
 
 fn refusal(flaw: Flaw) -> error.Error {

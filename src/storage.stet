@@ -1,9 +1,10 @@
 // Loads an episode's board from the database, and saves what a change did to it.
+import error
 import json
 import sql { Row }
 import server/db { Tx }
 import ./access { EpisodeNumber, Locked }
-import ./board { Board, Take, TakeId, Work }
+import ./board { Board, Take, TakeId, Totals, Work }
 import ./episodes { Episode }
 import ./script { Content, PartId, Scene, Script }
 
@@ -51,21 +52,35 @@ pub fn load(edit tx: Tx, episode: Episode) -> Board {
   }
 }
 
-// Saves the work that differs, and the totals that the list of episodes shows.
-pub fn save(edit tx: Tx, locked: Locked, before: Board, after: Board) {
+// Makes a change to the episode's board, and returns its new totals.
+pub fn update(
+  edit tx: Tx,
+  locked: Locked,
+  change: pure fn(edit Board) fails error.Error,
+) -> Totals {
+  episode = episodes.find(edit tx, locked.episode)
+  var loaded = load(edit tx, episode)
+  before = copy loaded.work
+  change(edit loaded)
+  save_work(edit tx, locked, before, loaded.work)
+
+  // These are kept so that a list of episodes doesn't have to load each one.
+  totals = loaded.totals()
+  tx.must_change("""
+    update {locked.episode_row()}
+    set length = {totals.length}, finished = {totals.finished}, open = {totals.open}
+    """)
+  totals
+}
+
+fn save_work(edit tx: Tx, locked: Locked, before: Map<PartId, Work>, after: Map<PartId, Work>) {
   var changed = List<PartRow>()
-  for id, work in after.work {
-    if before.work.get(id) != work { changed.push(PartRow.of(locked.episode, id, work)) }
+  for id, work in after {
+    if before.get(id) != work { changed.push(PartRow.of(locked.episode, id, work)) }
   }
 
   _ = tx.insert_all(locked.parts(), changed, on_conflict: """
     (episode, id) do update
     set content = excluded.content, accepted = excluded.accepted, rejected = excluded.rejected
-    """)
-
-  totals = after.totals()
-  tx.must_change("""
-    update {locked.episode_row()}
-    set length = {totals.length}, finished = {totals.finished}, open = {totals.open}
     """)
 }

@@ -1,0 +1,118 @@
+#!/usr/bin/env python3
+"""Runs the built server on the largest episodes that its limits allow, and with a busy crew."""
+import json
+import os
+import subprocess
+import time
+import urllib.error
+import urllib.request
+from concurrent.futures import ThreadPoolExecutor
+
+ADMIN = "the admin token for this script"
+URL = os.environ["URL"]
+
+
+def call(token, path, body=None, expect=None):
+    data = None if body is None else json.dumps(body, ensure_ascii=False, separators=",:").encode()
+    headers = {"authorization": f"Bearer {token}", "content-type": "application/json"}
+    began = time.time()
+    try:
+        reply = urllib.request.urlopen(urllib.request.Request(URL + path, data, headers), timeout=60)
+    except urllib.error.HTTPError as refusal:
+        reply = refusal
+    text = reply.read()
+    if time.time() - began > 0.2:
+        print(f"{time.time() - began:.2f}s {path}: sent {len(data or '')}, got {len(text)}")
+    assert reply.status == (expect or (200 if body is None else 201)), (path, reply.status, text[:300])
+    return json.loads(text)
+
+
+def wait_until_up():
+    for _ in range(300):
+        try:
+            return urllib.request.urlopen(URL + "/healthz")
+        except OSError:
+            time.sleep(0.1)
+    raise SystemExit("the server didn't start")
+
+
+def hire(role):
+    account = call(ADMIN, "/accounts", {"name": role, "role": role})
+    return call(ADMIN, f"/accounts/{account['id']}/token", {})["token"]
+
+
+def script(scenes, cast, dialogue, prefix="p"):
+    """Scenes of ten parts, each part two eighths long."""
+    return [
+        {
+            "number": str(scene),
+            "setting": {"location": f"Yalı {scene % 40}", "space": "interior", "light": "day"},
+            "parts": [
+                {"id": f"{prefix}{n}", "eighths": 2, "cast": cast(n), "dialogue": dialogue}
+                for n in range(scene * 10, scene * 10 + 10)
+            ],
+        }
+        for scene in range(scenes)
+    ]
+
+
+class Episode:
+    def __init__(self, number):
+        call(ADMIN, "/episodes", {"number": number, "title": "Lodos", "airs_on": "2027-03-05"})
+        self.path = f"/episodes/{number}"
+        self.writer, self.director, self.editor = map(hire, ["writer", "assistant_director", "editor"])
+
+    def issue(self, based_on, scenes, expect=201):
+        body = {"based_on": based_on, "scenes": scenes}
+        return call(self.writer, f"{self.path}/revisions", body, expect)
+
+    def film(self, scenes, expect=201):
+        body = {"shot_on": "2027-03-01", "revision": 1, "scenes": [{"number": str(n)} for n in range(scenes)]}
+        return call(self.director, f"{self.path}/reports", body, expect)
+
+    def accept(self, take):
+        return call(self.editor, f"{self.path}/takes/{take}/reviews", {"verdict": "accept"})
+
+    def get(self, path):
+        return call(self.director, self.path + path)
+
+
+def fill_to_the_quotas(number, cast, dialogue):
+    episode = Episode(number)
+    for revision, prefix in enumerate("pqr"):
+        episode.issue(revision, script(200, cast, dialogue, prefix))
+    assert "at most" in episode.issue(3, script(200, cast, dialogue, "s"), expect=409)["error"]
+    episode.issue(3, script(200, cast, dialogue))
+    for _ in range(5):
+        episode.film(200)
+    assert "at most" in episode.film(1, expect=409)["error"]
+
+    assert episode.accept(10_000)["eighths"] == {"length": 4000, "finished": 2, "open": 3998}
+    assert sum(owed["open"] for owed in episode.get("/remaining")["by_location"].values()) == 3998
+    assert len(episode.get("/parts")["parts"]) == 2000
+    assert len(episode.get("/revisions/4")["scenes"]) == 200
+    assert len(episode.get("/takes?report=5")["items"]) == 100
+
+
+def review_all_at_once(number):
+    episode = Episode(number)
+    episode.issue(0, script(60, lambda n: ["İpek", "Can"], ["DEFNE: Gitme, ne olur gitme."] * 4))
+    episode.film(6)
+    with ThreadPoolExecutor(12) as editors:
+        list(editors.map(episode.accept, range(1, 61)))
+    expected = {"length": 1200, "finished": 120, "open": 1080}
+    assert episode.get("")["eighths"] == episode.get("/remaining")["eighths"] == expected
+
+
+server = subprocess.Popen([os.environ["PROGRAM"]], env={**os.environ, "ADMIN_TOKEN": ADMIN})
+try:
+    wait_until_up()
+    review_all_at_once(1)
+
+    # Each of these scripts is nearly 2 MiB: of long speeches, of tiny ones, and of actors.
+    fill_to_the_quotas(2, lambda n: ["İpek", "Can"], ["DEFNE: Şu ışığı söndür de öyle git, üşüyorum."] * 16)
+    fill_to_the_quotas(3, lambda n: [], ["ş"] * 190)
+    fill_to_the_quotas(4, lambda n: [f"ş{n * 100 + i:x}" for i in range(96)], [])
+finally:
+    server.terminate()
+    server.wait()
