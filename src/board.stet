@@ -27,11 +27,35 @@ pub fn Take.shows(self, id: Str, work: Work) -> Bool {
     or (work.wholes.has(@part) and @content.includes(work.content))
 }
 
+pub fn Work.is_done(self, part: Str, takes: Map<TakeId, Take>) -> Bool {
+  @accepted.any(id => takes.get(id) is some(footage) and footage.shows(part, self))
+}
+
 // `work` also has the parts that were cut, so that their footage counts again if they return.
-pub data Board {
-  script: Script = Script.empty(),
-  work: Map<PartId, Work> = Map(),
-  takes: Map<TakeId, Take> = Map(),
+pub type Board {
+  pub readonly script: Script,
+  pub readonly work: Map<PartId, Work>,
+  pub readonly takes: Map<TakeId, Take>,
+}
+  claim every part in @script.parts { is_tracked(@work, part) }
+
+fn is_tracked(work: Map<PartId, Work>, part: Part) -> Bool {
+  work.get(part.id) is some(known) and known.content == part.content
+}
+
+pub fn Board.new() -> Board { Board { script: Script.empty(), work: Map(), takes: Map() } }
+
+// Returns none unless `work` has each of the script's parts, as `revise` leaves it.
+pub fn Board.restore(
+  take script: Script,
+  take work: Map<PartId, Work>,
+  take takes: Map<TakeId, Take>,
+) -> Board? {
+  if script.parts.all(part => is_tracked(work, part)) {
+    Board { script, work, takes }
+  } else {
+    none
+  }
 }
 
 // ## Carrying work from one revision to the next
@@ -65,21 +89,26 @@ fn Board.check_split(self, part: Part) {
 }
 
 pub fn Board.is_finished(self, part: Part) -> Bool {
-  // Nothing is finished without footage of these actors saying these lines in this setting.
+  // Nothing is finished without accepted footage of these actors saying these lines in this
+  // setting.
   claim if result {
-    any _, footage in @takes { footage.content.includes(part.content) }
+    any id in @work_for(part).accepted {
+      @takes.get(id) is some(footage) and footage.content.includes(part.content)
+    }
   }
 
-  work = @work_for(part)
-  work.accepted.any(id => @takes.get(id) is some(footage) and footage.shows(part.id, work))
+  @work_for(part).is_done(part.id, @takes)
 }
 
 pub fn Board.revise(edit self, script: Script) {
+  claim succeeds or script.parts.any(part => part.split_from is not none)
   claim identical(@takes, old @takes)
   claim if succeeds { identical(@script, script) } else { identical(self, old self) }
   claim every part in script.parts {
     fails or identical(@work.get(part.id), some((old self).work_for(part)))
   }
+
+  claim every part in script.parts { fails or @is_finished(part) == (old self).is_finished(part) }
 
   // The work on a part that's cut is kept as it was.
   claim every id: PartId {
@@ -144,6 +173,7 @@ pub Totals is Row
 pub fn Board.totals(self) -> Totals {
   claim result.length == result.finished + result.open
   claim result.length == @script.parts.sum(part => part.eighths)
+  claim result.open == @script.parts.sum(part => if @is_finished(part) { 0 } else { part.eighths })
 
   // An episode never looks ready to air while a part is owed.
   claim (result.open == 0) == @script.parts.all(part => @is_finished(part))

@@ -22,7 +22,7 @@ fn mansion() -> Scene {
 fn ferry() -> Scene { scene("2", "Vapur", [part("c", 4)]) }
 
 fn finished_board() -> Board {
-  var board = Board {}
+  var board = Board()
   board.issue([mansion(), ferry()])
   for id in ["a", "b", "c"] {
     filmed = board.film(id)
@@ -33,7 +33,7 @@ fn finished_board() -> Board {
 }
 
 test "a part is open until an editor accepts it, and again after a call for a retake" {
-  var board = Board {}
+  var board = Board()
   board.issue([mansion(), ferry()])
   filmed = board.film("b")
   expect board.totals() == Totals { length: 16, finished: 0, open: 16 }
@@ -126,7 +126,7 @@ fn split_quarrel(second: ScenePart = piece("q2", "q", 4, ["İki.", "Üç."])) ->
 
 // Its one take is number 1.
 fn filmed_quarrel() -> Board {
-  var board = Board {}
+  var board = Board()
   board.issue(quarrel())
   _ = board.film("q")
   board

@@ -28,6 +28,9 @@ pub Standing is Json
 
 // `filmed` has each part's takes.
 fn standing(board: Board, part: Part, filmed: Map<PartId, List<TakeId>>) -> Standing {
+  claim (result.status is :finished) == board.is_finished(part)
+  claim result.eighths == part.eighths
+
   work = board.work_for(part)
   all_takes = (work.wholes + [part.id]).flat_map(id => filmed.get(id) else List<TakeId>())
   takes = all_takes.filter(id => board.takes[id].shows(part.id, work))
@@ -56,6 +59,9 @@ fn standing(board: Board, part: Part, filmed: Map<PartId, List<TakeId>>) -> Stan
 
 // In script order.
 pub fn standings(board: Board) -> List<Standing> {
+  claim result.sum(part => if part.status is :finished { 0 } else { part.eighths })
+    == board.script.parts.sum(part => if board.is_finished(part) { 0 } else { part.eighths })
+
   var filmed = Map<PartId, List<TakeId>>()
   for id, footage in board.takes { filmed.get_or_insert(footage.part, []).push(id) }
 
@@ -73,6 +79,8 @@ fn Owed.add(edit self, part: Standing) {
 }
 
 fn by_location(parts: [Standing]) -> Map<Name, Owed> {
+  claim result.values().sum(owed => owed.open) == parts.sum(part => part.eighths)
+
   var owed = Map<Name, Owed>()
   for part in parts { owed.get_or_insert(part.setting.location, Owed {}).add(part) }
 
@@ -98,7 +106,13 @@ pub data Remaining {
 pub Remaining is Json
 
 pub fn remaining(board: Board) -> Remaining {
-  parts = standings(board).filter(part => part.status is not :finished)
+  // No open eighth is left out of the locations, or counted at two.
+  claim result.by_location.values().sum(owed => owed.open) == result.eighths.open
+
+  all_parts = standings(board)
+  parts = all_parts.filter(part => part.status is not :finished)
+  prove parts.sum(part => part.eighths)
+    == all_parts.sum(part => if part.status is :finished { 0 } else { part.eighths })
   Remaining {
     eighths: board.totals(),
     by_location: by_location(parts),

@@ -45,10 +45,28 @@ pub Content is Json
 
 // Whether `piece` is an unbroken run of these lines, with the same cast and setting.
 pub fn Content.includes(self, piece: Content) -> Bool {
-  if @setting != piece.setting or @cast != piece.cast { return false }
+  @setting == piece.setting
+    and @cast == piece.cast
+    and find_run(@dialogue, piece.dialogue) is not none
+}
 
-  size = piece.dialogue.size
-  any start in 0..=@dialogue.size - size { @dialogue[start..start + size] == piece.dialogue }
+// Returns where `run` starts in `lines`.
+pub fn find_run(lines: [Line], run: [Line]) -> Int? {
+  claim if result is some(start) {
+    is_run_at(lines, run, start)
+  } else {
+    every start: Int { not is_run_at(lines, run, start) }
+  }
+
+  for start in 0..lines.size - run.size + 1 {
+    if lines[start..start + run.size] == run { return start }
+  }
+
+  none
+}
+
+pub spec fn is_run_at(lines: [Line], run: [Line], start: Int) -> Bool {
+  0 <= start <= lines.size - run.size and lines[start..start + run.size] == run
 }
 
 // The unit that's filmed, reviewed and counted.

@@ -38,18 +38,19 @@ pub fn scenes(edit tx: Tx, episode: EpisodeNumber, revision: Int) -> List<Scene>
 }
 
 pub fn load(edit tx: Tx, episode: Episode) -> Board {
-  if episode.revision == 0 { return Board {} }
+  if episode.revision == 0 { return Board() }
 
   latest =
     scenes(edit tx, episode.number, episode.revision) else panic("revisions are never deleted")
   parts = tx.all<PartRow>("select * from {access.parts(episode.number)}")
   takes =
     tx.all<TakeRow>("select id, part, content from {access.takes(episode.number)} order by id")
-  Board {
-    script: Script.of(latest) catch _ { panic("a script is checked before it's saved") },
-    work: Map.of(parts, row => (row.id, row.work())),
-    takes: Map.of(takes, row => (row.id, row.footage())),
-  }
+  pages = Script.of(latest) catch _ { panic("a script is checked before it's saved") }
+  Board.restore(
+    pages,
+    Map.of(parts, row => (row.id, row.work())),
+    Map.of(takes, row => (row.id, row.footage())),
+  ) else panic("a revision is saved along with its parts")
 }
 
 // Makes a change to the episode's board, and returns its new totals.
