@@ -48,6 +48,13 @@ test "only producers hand out tokens, and a new token ends the last one" {
   })
 }
 
+test "a producer can look up whose token to replace" {
+  with_server(() => {
+    _ = hire("ece", :writer)
+    expect producer().get("/accounts").json_at("items.1") == `{"id":2,"name":"ece","role":"writer"}`
+  })
+}
+
 test "an episode's number is used once" {
   with_server(() => {
     expect plan(12).status() == 201
@@ -121,6 +128,16 @@ test "an episode's length follows its own script" {
     _ = unit.issue(1, [first_draft()[1]])
     expect unit.eighths() == (4, 0, 4)
     expect unit.writer.get("/episodes").int_at("items.1.eighths.length") == 0
+  })
+}
+
+test "a producer can't stand in for the other roles" {
+  with_server(() => {
+    _ = plan(12)
+    unit = Unit { writer: producer(), director: producer(), editor: producer() }
+    expect unit.issue(0, []).status() == 403
+    expect unit.report(1, "[]").status() == 403
+    expect unit.review(1, "accept").status() == 403
   })
 }
 
