@@ -14,3 +14,16 @@
 5. Nothing is called finished unless an editor accepted footage of it as it's now written.
 6. Every open part is listed under its location and under each of its actors, and no other part is.
 7. Nobody's revision, report or review is lost because someone else sent theirs at the same time.
+
+## Other rules
+- A part that's filmed is still open until an editor accepts it.
+- A part is finished while any take that fits it is accepted, so to reopen it, call for a retake of each accepted one. The latest verdict on a take counts.
+- Footage from old pages is recorded, but accepting it gets 409 `outdated_take` if the part has changed. A cut part's takes can still be reported and reviewed.
+- A part whose length alone changes stays finished, at its new length.
+- Names are put in capitals by Turkish rules, so "ipek" is İPEK, and "Maria" is MARİA. Spacing, how an accent was typed and the order of a cast aren't changes. Case and punctuation in dialogue are.
+- A revision that isn't based on the latest gets 409 `stale_revision`.
+- A revision or a report with a mistake in it is refused whole. Either may have no scenes.
+- A `split_from` has to be given when the piece first appears, and name a part that an earlier revision had and this one doesn't.
+- If a split is undone, the whole has its own takes back, less any that a piece needed a retake of. Takes of the pieces don't count for it, so to keep those, put the pieces in one scene.
+- Nothing closes on the air date, and nothing is deleted. A take that was reported by mistake is set aside by calling for a retake.
+- A revision is at most 2 MiB and 2,000 parts, and other requests 64 KiB. A part has 1 to 8,000 eighths, and at most 200 actors and 500 lines. An episode keeps at most 10,000 parts (8 MB) and 10,000 takes (16 MB), and a write past that gets 409.
