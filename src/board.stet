@@ -97,6 +97,9 @@ pub fn Board.is_finished(self, part: Part) -> Bool {
     }
   }
 
+  // Nor is a part that differs from how it was last written.
+  claim if result and @work.get(part.id) is some(known) { known.content == part.content }
+
   @work_for(part).is_done(part.id, @takes)
 }
 

@@ -22,8 +22,9 @@ pub fn changing_reopens(edit board: Board, next: Script, before: Part, after: Pa
     or after.content.dialogue != before.content.dialogue
   claim if succeeds { result }
 
+  inherits = board.is_finished(after)
   board.revise(next)
-  not board.is_finished(after)
+  not inherits and not board.is_finished(after)
 }
 
 // The part stays out for any number of revisions.
