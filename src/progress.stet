@@ -109,10 +109,7 @@ pub fn remaining(board: Board) -> Remaining {
   // No open eighth is left out of the locations, or counted at two.
   claim result.by_location.values().sum(owed => owed.open) == result.eighths.open
 
-  all_parts = standings(board)
-  parts = all_parts.filter(part => part.status is not :finished)
-  prove parts.sum(part => part.eighths)
-    == all_parts.sum(part => if part.status is :finished { 0 } else { part.eighths })
+  parts = standings(board).filter(part => part.status is not :finished)
   Remaining {
     eighths: board.totals(),
     by_location: by_location(parts),

@@ -1,6 +1,6 @@
 // SPEC.md's rules about revisions, proved for every board and every script. Each function plays out
 // one story, and claims that it always ends as promised. The server never calls them.
-import ./board { Board, Take, TakeId, Work }
+import ./board { Board }
 import ./script { Content, Part, Script, find_run, is_run_at }
 
 // `after` may be anywhere in any scene, so this covers renumbering, moving, splitting and merging.
