@@ -60,4 +60,4 @@ Proved of the rules in src/board.stet and src/progress.stet, for every script (s
 - A finished part has a take that's marked accepted, and has its cast, setting and lines. That the marks follow editors' verdicts is only tested.
 - The locations' open eighths add up to the episode's. Which parts are under each location and actor is only tested, against a plain model.
 
-The database checks on each write that the saved length is finished plus open. The rest is only tested: saving and loading, matching a report to its pages, the reason that a part is open, spelling, roles, retries, simultaneous changes, and the largest episodes (test/largest.py).
+The database checks on each write that the saved length is finished plus open. The rest is only tested: reading a revision's scenes into parts, saving and loading, matching a report to its pages, the reason that a part is open, spelling, roles, retries, simultaneous changes, and the largest episodes (test/largest.py).

@@ -45,6 +45,11 @@ pub Content is Json
 
 // Whether `piece` is an unbroken run of these lines, with the same cast and setting.
 pub fn Content.includes(self, piece: Content) -> Bool {
+  claim result
+    == (@setting == piece.setting
+      and @cast == piece.cast
+      and any start: Int { is_run_at(@dialogue, piece.dialogue, start) })
+
   @setting == piece.setting
     and @cast == piece.cast
     and find_run(@dialogue, piece.dialogue) is not none
