@@ -141,12 +141,10 @@ pub fn Board.review(edit self, take_id: TakeId, verdict: Verdict, piece: PartId?
   if not is_within(judged, judged_work, footage.part) { fail Refusal.not_in_take }
 
   var reached = List<PartId>()
-  for id, work in @work {
+  for id, _ in @work {
     applies = match verdict {
-      :accept => is_within(id, work, judged) and footage.shows(id, work)
-
-      // A fault in a piece is a fault in the whole, which would count again if the split is undone.
-      :retake => is_within(id, work, judged) or judged_work.wholes.has(id)
+      :accept => @acceptance_reaches(footage, judged, id)
+      :retake => @retake_reaches(footage, judged, id)
     }
 
     if applies { reached.push(id) }
@@ -154,6 +152,26 @@ pub fn Board.review(edit self, take_id: TakeId, verdict: Verdict, piece: PartId?
 
   if reached.is_empty() { fail Refusal.outdated_take }
   for id in reached { @work[id].record(take_id, verdict) }
+}
+
+// A piece may have been given lines from elsewhere in the take, which the editor didn't judge.
+fn Board.acceptance_reaches(self, footage: Take, judged: PartId, id: PartId) -> Bool {
+  work = @work[id]
+  is_within(id, work, judged)
+    and footage.shows(id, work)
+    and (judged == footage.part or @work[judged].content.includes(work.content))
+}
+
+// A fault in a piece is also a fault in its whole, and in any piece of another split that has the
+// same footage. Those would count again if they returned.
+fn Board.retake_reaches(self, footage: Take, judged: PartId, id: PartId) -> Bool {
+  work = @work[id]
+  if is_within(id, work, judged) or @work[judged].wholes.has(id) { return true }
+
+  are_side_by_side = @script.has(judged) and @script.has(id)
+  not are_side_by_side
+    and footage.shows(id, work)
+    and @work[judged].content.may_overlap(work.content)
 }
 
 // Replaces any earlier verdict on the take.

@@ -186,3 +186,69 @@ test "a piece is a new part, and replaces a whole that an earlier revision had" 
   expect board.issue(quarrel() + split_quarrel()) fails :whole_remains("q1")
   expect board.issue(split_quarrel(piece("a", "q", 4, []))) fails :piece_is_not_new("a")
 }
+
+// ## Splits that are undone, or made again
+
+const four_lines: [Str] = ["Bir.", "İki.", "Üç.", "Dört."]
+
+fn whole_q(lines: [Str] = four_lines) -> List<Scene> {
+  [scene("1", "Yalı", [part("q", 8, lines: lines)])]
+}
+
+fn pieces_of_q(first: Str, second: Str, after: Int, lines: [Str] = four_lines) -> List<Scene> {
+  [
+    scene("1A", "Yalı", [piece(first, "q", 4, lines[..after])]),
+    scene("1B", "Yalı", [piece(second, "q", 4, lines[after..])]),
+  ]
+}
+
+// Its one take is number 1.
+fn filmed_q(lines: [Str] = four_lines) -> Board {
+  var board = Board()
+  board.issue(whole_q(lines))
+  _ = board.film("q")
+  board
+}
+
+fn finished_q(lines: [Str] = four_lines) -> Board {
+  var board = filmed_q(lines)
+  board.review(1, :accept)
+  board
+}
+
+test "a retake of a piece reaches the same footage in another split" {
+  var board = finished_q()
+  board.issue(pieces_of_q("q1", "q2", 2))
+  board.issue(pieces_of_q("q3", "q4", 2))
+  board.review(1, :retake, each("q4", "q2"))
+  expect board.open_ids() == ["q4"]
+  board.issue(pieces_of_q("q1", "q2", 2))
+  expect board.open_ids() == ["q2"]
+}
+
+test "a retake of a piece reaches each piece of another split that it may overlap" {
+  var board = finished_q()
+  board.issue(pieces_of_q("q1", "q2", 2))
+  board.issue(pieces_of_q("q3", "q4", each(1, 4)))  // After line 4, q4 is silent.
+  board.review(1, :retake, "q4")
+  board.issue(pieces_of_q("q1", "q2", 2))
+  expect board.open_ids() == ["q1", "q2"]
+}
+
+test "a retake of a piece spares the one beside it, even if they look alike" {
+  lines = ["Git.", "Git."][..each(0, 2)]
+  var board = finished_q(lines)
+  board.issue(pieces_of_q("q1", "q2", lines.size / 2, lines))
+  board.review(1, :retake, "q2")
+  expect board.open_ids() == ["q2"]
+}
+
+test "accepting a piece accepts no lines outside it" {
+  var board = filmed_q()
+  board.issue(pieces_of_q("q1", "q2", 2))
+  board.issue([
+    scene("1", "Yalı", [piece("q3", "q2", 2, ["Bir."]), piece("q4", "q2", 2, ["Dört."])]),
+  ])
+  board.review(1, :accept, "q2")
+  expect board.open_ids() == ["q3"]
+}

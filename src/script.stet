@@ -55,6 +55,14 @@ pub fn Content.includes(self, piece: Content) -> Bool {
     and find_run(@dialogue, piece.dialogue) is not none
 }
 
+pub fn Content.is_silent(self) -> Bool { @dialogue.is_empty() }
+
+// Whether two pieces of one part could be the same footage. A silent one could be from anywhere.
+pub fn Content.may_overlap(self, other: Content) -> Bool {
+  lines = Set.of(@dialogue)
+  @is_silent() or other.is_silent() or other.dialogue.any(line => lines.has(line))
+}
+
 // Returns where `run` starts in `lines`.
 pub fn find_run(lines: [Line], run: [Line]) -> Int? {
   claim if result is some(start) {
@@ -94,12 +102,16 @@ pub fn Scene.part(self, written: ScenePart) -> Part {
 }
 
 // The parts of all the scenes, in order.
-pub type Script { pub readonly parts: List<Part> }
+pub type Script { pub readonly parts: List<Part>, ids: Set<PartId> }
+  claim every id in @ids { @parts.any(part => part.id == id) }
+  claim every part in @parts { @ids.has(part.id) }
   claim every i in 0..@parts.size {
     every j in 0..i { @parts[i].id != @parts[j].id }
   }
 
-pub fn Script.empty() -> Script { Script { parts: [] } }
+pub fn Script.empty() -> Script { Script { parts: [], ids: Set() } }
+
+pub fn Script.has(self, id: PartId) -> Bool { @ids.has(id) }
 
 pub type Flaw =
   | repeated_scene(SceneNumber)
@@ -126,7 +138,7 @@ pub fn Script.of(scenes: [Scene]) -> Script {
     if part.split_from is some(whole) and ids.has(whole) { fail Flaw.whole_remains(part.id) }
   }
 
-  Script { parts }
+  Script { parts, ids }
 }
 
 pub fn Script.length(self) -> Int { @parts.sum(part => part.eighths) }
