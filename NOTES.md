@@ -3,6 +3,7 @@
 ## Open questions
 - **What makes a part the same part in the next revision?** SPEC.md doesn't say, and text alone can't, since two silent shots of one street look alike. So writers give each part an id, and keep it wherever the part goes in its episode. A part that moves to another episode is new there.
 - **What if a cast is changed, and then changed back?** "Changing its cast always" reopens a part, so it's open. The first take fits again, so an editor can accept it again without a reshoot. The same goes for setting and dialogue.
+- **What if a split is moved to another line?** If the whole returns first, or the pieces get new ids, that's a new split, and it keeps the whole's work (rule 2). Otherwise the same pieces have other dialogue, so they reopen (rule 3), and an editor can accept the whole's take again.
 - **Whose cast is it, the scene's or the part's?** The part's. Otherwise merging two scenes would change the cast of both, and lose their work.
 - **Is there more than one production?** One server holds one serial, and all of its crew can read all of its episodes.
 

@@ -62,21 +62,46 @@ pub fn Board.restore(
 
 // Returns the work that counts for `part`, which may be from the current script or a new one.
 pub fn Board.work_for(self, part: Part) -> Work {
-  known = @work.get(part.id) else return @first_work_for(part)
+  own = @own_work_for(part)
+  if not @is_split_off(part) { return own }
+  id = part.split_from else return own
+  whole = @work.get(id) else return own
+
+  inherited: List<TakeId> = if whole.content.includes(part.content) { whole.accepted } else { [] }
+  accepted = union(own.accepted, inherited)
+
+  // A piece that returns unchanged has had its own verdicts. The whole's may be for another piece.
+  rejected = if is_tracked(@work, part) {
+    own.rejected
+  } else {
+    union(own.rejected, whole.rejected)
+  }
+
+  Work {
+    ..own,
+    wholes: union(own.wholes, whole.wholes + [id]),
+    accepted,
+    rejected: rejected.filter(take_id => not accepted.has(take_id)),
+  }
+}
+
+fn Board.own_work_for(self, part: Part) -> Work {
+  known = @work.get(part.id) else return Work { content: part.content }
 
   // A change ends every acceptance, so even a change back to an earlier version reopens the part.
   accepted: List<TakeId> = if known.content == part.content { known.accepted } else { [] }
   Work { ..known, content: part.content, accepted }
 }
 
-// A new part starts with nothing, unless it's a piece of an earlier one.
-fn Board.first_work_for(self, part: Part) -> Work {
-  if part.split_from is some(id) and @work.get(id) is some(whole) {
-    accepted: List<TakeId> = if whole.content.includes(part.content) { whole.accepted } else { [] }
-    return Work { ..whole, content: part.content, wholes: whole.wholes + [id], accepted }
-  }
+// Whether `part` is a piece that the next revision makes: a new one, or one from a split that was
+// undone, which replaces its whole again.
+pub fn Board.is_split_off(self, part: Part) -> Bool {
+  whole = part.split_from else return false
+  not @work.has(part.id) or (@script.has(whole) and not @script.has(part.id))
+}
 
-  Work { content: part.content }
+fn union<T: Equal + Copy>(first: [T], second: [T]) -> List<T> {
+  first + second.filter(item => not first.has(item))
 }
 
 // A `split_from` that would have no effect is refused, so that a slip doesn't lose work unnoticed.
@@ -97,8 +122,8 @@ pub fn Board.is_finished(self, part: Part) -> Bool {
     }
   }
 
-  // Nor is a part that differs from how it was last written.
-  claim if result and @work.get(part.id) is some(known) { known.content == part.content }
+  // Nor is a part that differs from how it was last written, unless it's split off anew.
+  claim if result and not @is_split_off(part) { is_tracked(@work, part) }
 
   @work_for(part).is_done(part.id, @takes)
 }

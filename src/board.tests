@@ -252,3 +252,31 @@ test "accepting a piece accepts no lines outside it" {
   board.review(1, :accept, "q2")
   expect board.open_ids() == ["q3"]
 }
+
+test "a finished part can be split again at any line, with the same ids" {
+  var board = finished_q()
+  board.issue(pieces_of_q("q1", "q2", 2))
+  board.issue(whole_q())
+  board.issue(pieces_of_q("q1", "q2", each(0..=4)))
+  expect board.totals() == Totals { length: 8, finished: 8, open: 0 }
+}
+
+test "splitting again keeps an unchanged piece's own work, and doesn't undo a retake" {
+  var board = finished_q()
+  board.issue(pieces_of_q("q1", "q2", 2))
+  board.review(1, :retake, "q2")
+  board.issue(whole_q())
+  after = each(2, 3)
+  board.issue(pieces_of_q("q1", "q2", after))
+  expect board.open_ids().join(" ") == if after == 2 { "q2" } else { "q1 q2" }
+}
+
+test "moving lines between pieces is a change of dialogue, if the split isn't undone first" {
+  var board = finished_q()
+  board.issue(pieces_of_q("q1", "q2", 2))
+  if each(true, false) { board.issue([]) }
+  board.issue(pieces_of_q("q1", "q2", 3))
+  expect board.open_ids() == ["q1", "q2"]
+  board.review(1, :accept)
+  expect board.open_ids() == []
+}

@@ -53,13 +53,18 @@ pub fn returning_restores_work(
 
   prove board.is_finished(before) == was_finished
   proof equal_content_is_equally_finished(board, before, after)
+  gains_from_whole = board.is_split_off(after)
   board.revise(next)
-  board.is_finished(after) == was_finished
+  if was_finished {
+    board.is_finished(after)
+  } else {
+    gains_from_whole or not board.is_finished(after)
+  }
 }
 
 pub fn pieces_stay_finished(edit board: Board, next: Script, whole: Part, piece: Part) -> Bool {
   require board.script.parts.has(whole), board.is_finished(whole)
-  require next.parts.has(piece), not board.work.has(piece.id)
+  require next.parts.has(piece), not board.script.has(piece.id)
   require piece.split_from == some(whole.id), whole.content.includes(piece.content)
   claim if succeeds { result }
 
@@ -92,7 +97,7 @@ proof fn includes_is_transitive(outer: Content, middle: Content, inner: Content)
 }
 
 proof fn piece_of_finished_is_finished(board: Board, whole: Part, piece: Part) {
-  require board.script.parts.has(whole), board.is_finished(whole), not board.work.has(piece.id)
+  require board.script.parts.has(whole), board.is_finished(whole), not board.script.has(piece.id)
   require piece.split_from == some(whole.id), whole.content.includes(piece.content)
   claim board.is_finished(piece)
 
