@@ -27,6 +27,11 @@ pub fn Take.shows(self, id: Str, work: Work) -> Bool {
     or (work.wholes.has(@part) and @content.includes(work.content))
 }
 
+// Whether this footage can finish all of `parts` at once. Any but its own part is a piece of that.
+fn Take.is_enough_for(self, parts: [Part]) -> Bool {
+  parts.all(part => part.id == @part) or @content.has_lines_for(parts)
+}
+
 pub fn Work.is_done(self, part: Str, takes: Map<TakeId, Take>) -> Bool {
   @accepted.any(id => takes.get(id) is some(footage) and footage.shows(part, self))
 }
@@ -113,6 +118,29 @@ fn Board.check_split(self, part: Part) {
   }
 }
 
+// The parts of `script` that this take finishes.
+fn finished_by(id: TakeId, footage: Take, script: Script, work: Map<PartId, Work>) -> List<Part> {
+  script.parts.filter(part => {
+    work.get(part.id) is some(known) and known.accepted.has(id) and footage.shows(part.id, known)
+  })
+}
+
+// Only a take that's accepted for a piece can be used twice.
+fn check_footage(script: Script, work: Map<PartId, Work>, takes: Map<TakeId, Take>) {
+  var of_pieces = Set<TakeId>()
+  for part in script.parts {
+    if work.get(part.id) is some(known) and not known.wholes.is_empty() {
+      of_pieces.extend(known.accepted)
+    }
+  }
+
+  for id, footage in takes {
+    if of_pieces.has(id) and not footage.is_enough_for(finished_by(id, footage, script, work)) {
+      fail Flaw.footage_used_twice(footage.part)
+    }
+  }
+}
+
 pub fn Board.is_finished(self, part: Part) -> Bool {
   // Nothing is finished without accepted footage of these actors saying these lines in this
   // setting.
@@ -129,7 +157,10 @@ pub fn Board.is_finished(self, part: Part) -> Bool {
 }
 
 pub fn Board.revise(edit self, script: Script) {
-  claim succeeds or script.parts.any(part => part.split_from is not none)
+  claim succeeds
+    or script.parts.any(
+      part => part.split_from is not none or not (old self).work_for(part).wholes.is_empty()
+    )
   claim identical(@takes, old @takes)
   claim if succeeds { identical(@script, script) } else { identical(self, old self) }
   claim every part in script.parts {
@@ -147,13 +178,15 @@ pub fn Board.revise(edit self, script: Script) {
 
   var work = copy @work
   for part in script.parts { work[part.id] = @work_for(part) }
+  check_footage(script, work, @takes)
+
   @work = work
   @script = script
 }
 
 // ## Reviewing
 
-pub type Refusal = unknown_take | not_in_take | outdated_take
+pub type Refusal = unknown_take | not_in_take | outdated_take | footage_used_twice
 
 // Whether the part `id` is `whole`, or a piece of it.
 fn is_within(id: Str, work: Work, whole: PartId) -> Bool { id == whole or work.wholes.has(whole) }
@@ -176,6 +209,10 @@ pub fn Board.review(edit self, take_id: TakeId, verdict: Verdict, piece: PartId?
   }
 
   if reached.is_empty() { fail Refusal.outdated_take }
+  if verdict is :accept and not footage.is_enough_for(@finished_if_accepted(take_id, judged)) {
+    fail Refusal.footage_used_twice
+  }
+
   for id in reached { @work[id].record(take_id, verdict) }
 }
 
@@ -185,6 +222,15 @@ fn Board.acceptance_reaches(self, footage: Take, judged: PartId, id: PartId) -> 
   is_within(id, work, judged)
     and footage.shows(id, work)
     and (judged == footage.part or @work[judged].content.includes(work.content))
+}
+
+fn Board.finished_if_accepted(self, take_id: TakeId, judged: PartId) -> List<Part> {
+  footage = @takes[take_id]
+  @script.parts.filter(part => {
+    work = @work[part.id]
+    @acceptance_reaches(footage, judged, part.id)
+      or (work.accepted.has(take_id) and footage.shows(part.id, work))
+  })
 }
 
 // A fault in a piece is also a fault in its whole, and in any piece of another split that has the

@@ -280,3 +280,38 @@ test "moving lines between pieces is a change of dialogue, if the split isn't un
   board.review(1, :accept)
   expect board.open_ids() == []
 }
+
+// ## Using the same footage twice
+
+fn copies_of_q() -> List<Scene> {
+  [scene("1", "Yalı", [piece("q1", "q", 8, four_lines), piece("q2", "q", 8, four_lines)])]
+}
+
+test "a revision can't finish two pieces with the same line of a take" {
+  var board = finished_q()
+  overlapping = [pieces_of_q("q1", "q2", 3)[0], pieces_of_q("q1", "q2", 2)[1]]
+  expect board.issue(each(copies_of_q(), overlapping)) fails :footage_used_twice("q")
+  expect board.totals() == Totals { length: 8, finished: 8, open: 0 }
+}
+
+test "nor can a later one, by adding a piece or bringing back the whole" {
+  var board = finished_q()
+  board.issue(pieces_of_q("q1", "q2", 2))
+  first = scene("1A", "Yalı", [part("q1", 4, lines: four_lines[..2])])  // It's still a piece.
+  again = each(whole_q(), [scene("2", "Yalı", [piece("q3", "q", 1, ["İki."])])])
+  expect board.issue([first] + again) fails :footage_used_twice("q")
+}
+
+test "an editor has to say which piece a line is for, if two have it" {
+  var board = filmed_q()
+  board.issue(copies_of_q())
+  expect board.review(1, :accept) fails :footage_used_twice
+  board.review(1, :accept, "q1")
+  expect board.review(1, :accept, "q2") fails :footage_used_twice
+  expect board.open_ids() == ["q2"]
+
+  reshot = board.film("q2")
+  board.review(reshot, :accept)
+  board.issue(copies_of_q())
+  expect board.open_ids() == []
+}

@@ -301,6 +301,24 @@ test "a part that was split while it was being filmed counts for its pieces" {
   })
 }
 
+test "a take's lines aren't counted twice, whether it's accepted before the split or after" {
+  with_server(() => {
+    unit = Unit()
+    copies = [scene("1", "Yalı", [piece("q1", "q", 3, ["Git."]), piece("q2", "q", 3, ["Git."])])]
+    _ = unit.issue(0, [scene("1", "Yalı", [part("q", 3, lines: ["Git."])])])
+    _ = unit.report(1, `[{"number":"1"}]`)
+    _ = unit.review(1, "accept")
+    refused = unit.issue(1, copies)
+    expect refused.status() == 400 and refused.text_at("field") == "part q"
+    expect unit.eighths() == (3, 3, 0)
+
+    _ = unit.review(1, "retake")
+    _ = unit.issue(1, copies)
+    expect unit.review(1, "accept").text_at("code") == "footage_used_twice"
+    expect unit.eighths() == (6, 0, 6) and unit.get("/takes/1/reviews").int_at("items.size") == 2
+  })
+}
+
 // ## Remaining work
 
 test "a part's status says why it's open" {

@@ -45,6 +45,8 @@ fn refusal(reason: Refusal) -> error.Error {
     :not_in_take => error.with_field(error.bad_request("isn't in that take"), "piece")
     :outdated_take =>
       error.conflict("the part has changed since it was filmed", code: "outdated_take")
+    :footage_used_twice =>
+      error.conflict("more than one piece would count the same line", code: "footage_used_twice")
   }
 }
 

@@ -63,6 +63,15 @@ pub fn Content.may_overlap(self, other: Content) -> Bool {
   @is_silent() or other.is_silent() or other.dialogue.any(line => lines.has(line))
 }
 
+// Whether there are enough of each line here for all of `parts`, with none used twice.
+pub fn Content.has_lines_for(self, parts: [Part]) -> Bool {
+  var spare = Map<Line, Int>()
+  for line in @dialogue { spare.increment(line) }
+  for line in parts.flat_map(part => part.content.dialogue) { spare.get_or_insert(line, 0) -= 1 }
+
+  spare.all((_, count) => count >= 0)
+}
+
 // Returns where `run` starts in `lines`.
 pub fn find_run(lines: [Line], run: [Line]) -> Int? {
   claim if result is some(start) {
@@ -120,6 +129,7 @@ pub type Flaw =
   | whole_remains(PartId)
   | unknown_whole(PartId)
   | piece_is_not_new(PartId)
+  | footage_used_twice(PartId)
 
 pub fn Script.of(scenes: [Scene]) -> Script {
   parts = scenes.flat_map(scene => scene.parts.map(written => scene.part(written)))
