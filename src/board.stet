@@ -1,7 +1,7 @@
 // The rules that match an episode's footage to its script. Nothing here touches the database.
 import json { Json }
 import sql { Row }
-import ./script { Content, Flaw, Part, PartId, Script }
+import ./script { Content, Eighths, Flaw, Part, PartId, Script }
 
 pub type TakeId = Int
 
@@ -16,6 +16,7 @@ pub Verdict is Row
 // `wholes` has that one, and any that it in turn was split from.
 pub data Work {
   content: Content,
+  eighths: Eighths,
   wholes: List<PartId> = [],
   accepted: List<TakeId> = [],
   rejected: List<TakeId> = [],
@@ -91,11 +92,11 @@ pub fn Board.work_for(self, part: Part) -> Work {
 }
 
 fn Board.own_work_for(self, part: Part) -> Work {
-  known = @work.get(part.id) else return Work { content: part.content }
+  known = @work.get(part.id) else return Work { content: part.content, eighths: part.eighths }
 
   // A change ends every acceptance, so even a change back to an earlier version reopens the part.
   accepted: List<TakeId> = if known.content == part.content { known.accepted } else { [] }
-  Work { ..known, content: part.content, accepted }
+  Work { ..known, content: part.content, eighths: part.eighths, accepted }
 }
 
 // Whether `part` is a piece that the next revision makes: a new one, or one from a split that was
@@ -115,6 +116,33 @@ fn Board.check_split(self, part: Part) {
   if not @work.has(whole) { fail Flaw.unknown_whole(part.id) }
   if @work.get(part.id) is some(known) and not known.wholes.has(whole) {
     fail Flaw.piece_is_not_new(part.id)
+  }
+}
+
+// The parts of `script` that are unchanged pieces of the part `id`, or of its pieces.
+fn pieces_of(id: PartId, script: Script, work: Map<PartId, Work>) -> List<Part> {
+  whole = work.get(id) else return []
+  script.parts.filter(part => {
+    work.get(part.id) is some(known)
+      and known.wholes.has(id)
+      and whole.content.includes(part.content)
+  })
+}
+
+// Only its length can show that a silent piece was in its whole. Lengths are rounded up, so the
+// pieces may come to an eighth more.
+fn Board.check_lengths(self, script: Script, work: Map<PartId, Work>) {
+  var checked = Set<PartId>()
+  for part in script.parts {
+    id = part.split_from else continue
+    whole = work.get(id) else continue
+    if part.content.is_silent()
+        and @is_split_off(part)
+        and whole.content.includes(part.content)
+        and checked.add(id)
+        and pieces_of(id, script, work).sum(piece => piece.eighths) > whole.eighths + 1 {
+      fail Flaw.longer_than_whole(part.id)
+    }
   }
 }
 
@@ -179,6 +207,7 @@ pub fn Board.revise(edit self, script: Script) {
   var work = copy @work
   for part in script.parts { work[part.id] = @work_for(part) }
   check_footage(script, work, @takes)
+  @check_lengths(script, work)
 
   @work = work
   @script = script

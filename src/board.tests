@@ -315,3 +315,29 @@ test "an editor has to say which piece a line is for, if two have it" {
   board.issue(copies_of_q())
   expect board.open_ids() == []
 }
+
+fn with_silence(eighths: Eighths) -> List<Scene> {
+  [scene("1", "Yalı", [piece("q1", "q", 6, four_lines), piece("q2", "q", eighths, [])])]
+}
+
+test "a silent piece is split off only if its whole has room for it" {
+  var board = each(filmed_q(), finished_q())
+  if each(true, false) { board.issue([]) }
+  expect board.issue(with_silence(each(4, 400))) fails :longer_than_whole("q2")
+  expect board.issue(with_silence(3)) succeeds
+}
+
+test "two copies and a long silence don't turn 8 finished eighths into 416" {
+  var board = finished_q()
+  expect board.issue(copies_of_q() + [scene("2", "Yalı", [piece("q3", "q", 400, [])])]) fails _
+  expect board.totals() == Totals { length: 8, finished: 8, open: 0 }
+}
+
+test "a piece's length can change like any part's, and a piece with lines can have any" {
+  var board = finished_q()
+  board.issue(with_silence(2))
+  board.issue(with_silence(5))
+  expect board.totals() == Totals { length: 11, finished: 11, open: 0 }
+  board.issue([scene("1", "Yalı", [piece("q3", "q", 20, four_lines)])])
+  expect board.totals() == Totals { length: 20, finished: 20, open: 0 }
+}

@@ -126,5 +126,22 @@ pub Migrations is db.Schema {
         alter table review add piece text, add foreign key (episode, piece) references part
         """,
     ),
+
+    // Each part gets its length from the last revision that had it. The default lets the last build
+    // go on adding parts during a deploy, and they get their lengths at the next revision.
+    db.step(
+      "measure_parts",
+      """
+        alter table part add eighths bigint not null default 1;
+        update part set eighths = latest.eighths
+        from (
+          select distinct on (episode, written ->> 'id')
+            episode, written ->> 'id' as id, (written ->> 'eighths')::bigint as eighths
+          from revision, jsonb_array_elements(scenes) scene,
+            jsonb_array_elements(scene -> 'parts') written
+          order by episode, written ->> 'id', number desc) latest
+        where part.episode = latest.episode and part.id = latest.id
+        """,
+    ),
   ]
 }

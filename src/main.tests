@@ -1,6 +1,7 @@
 // These tests run the real server beside an empty database, on a simulated network and clock.
 import json
 import keys { FakeKeys }
+import sql
 import tasks
 import server/access_test { Customer }
 import server/db { Schema }
@@ -316,6 +317,44 @@ test "a take's lines aren't counted twice, whether it's accepted before the spli
     _ = unit.issue(1, copies)
     expect unit.review(1, "accept").text_at("code") == "footage_used_twice"
     expect unit.eighths() == (6, 0, 6) and unit.get("/takes/1/reviews").int_at("items.size") == 2
+  })
+}
+
+// Part q has 3 eighths, then 8, and then it's cut. Episode 13 has a q of its own.
+test "parts that were saved without a length get the one that they were last written with" {
+  inserts: List<sql.Sql> = [
+    """
+      insert into episode (number, title, airs_on, revision)
+      values (12, 'Lodos', '2027-03-05', 3), (13, 'Poyraz', '2027-03-12', 1)
+      """,
+    `
+      insert into revision (episode, number, issued_by, note, scenes) values
+      (12, 1, 1, '', '[{"parts":[{"id":"q","eighths":3}]}]'),
+      (12, 2, 1, '', '[{"parts":[{"id":"a","eighths":2}]},{"parts":[{"id":"q","eighths":8}]}]'),
+      (12, 3, 1, '', '[]'),
+      (13, 1, 1, '', '[{"parts":[{"id":"q","eighths":5}]}]')
+      `,
+    `
+      insert into part (episode, id, content, accepted, rejected)
+      values (12, 'a', '', '{}', '{}'), (12, 'q', '', '{}', '{}'), (13, 'q', '', '{}', '{}')
+      `,
+  ]
+  test_db.run(main, database.Migrations.steps[..11], inserts: inserts, () => {
+    expect test_db.rows("select eighths from part order by episode, id") == [["2"], ["8"], ["5"]]
+  })
+}
+
+test "a silent piece has to fit the length that its whole was last saved with" {
+  with_server(() => {
+    unit = Unit()
+    _ = unit.issue(0, [scene("1", "Yalı", [part("q", 3)])])
+    _ = unit.issue(1, [scene("1", "Yalı", [part("q", 8)])])
+    _ = unit.issue(2, [])
+    expect test_db.rows("select scenes->0->'parts'->0->>'eighths' from revision where number = 2")
+      == [["8"]]
+    expect unit.issue(3, [scene("1", "Yalı", [piece("q1", "q", 10, [])])]).text_at("field")
+      == "part q1"
+    expect unit.issue(3, [scene("1", "Yalı", [piece("q1", "q", 9, [])])]).status() == 201
   })
 }
 

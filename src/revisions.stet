@@ -55,6 +55,7 @@ fn refusal(flaw: Flaw) -> error.Error {
     :unknown_whole(id) => bad_part(id, "is split from a part that no revision had")
     :piece_is_not_new(id) => bad_part(id, "needs a new id, to be split from that part")
     :footage_used_twice(id) => bad_part(id, "has a line that more than one piece would count")
+    :longer_than_whole(id) => bad_part(id, "has no lines, and there's no room for it in its whole")
   }
 }
 

@@ -130,6 +130,7 @@ pub type Flaw =
   | unknown_whole(PartId)
   | piece_is_not_new(PartId)
   | footage_used_twice(PartId)
+  | longer_than_whole(PartId)
 
 pub fn Script.of(scenes: [Scene]) -> Script {
   parts = scenes.flat_map(scene => scene.parts.map(written => scene.part(written)))

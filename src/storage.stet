@@ -6,24 +6,31 @@ import server/db { Tx }
 import ./access { EpisodeNumber, Locked }
 import ./board { Board, Take, TakeId, Totals, Work }
 import ./episodes { Episode }
-import ./script { Content, PartId, Scene, Script }
+import ./script { Content, Eighths, PartId, Scene, Script }
 
 data PartRow is Row {
   episode: EpisodeNumber,
   id: PartId,
   content: json.AsText<Content>,
+  eighths: Eighths,
   wholes: List<PartId>,
   accepted: List<TakeId>,
   rejected: List<TakeId>,
 }
 
 fn PartRow.of(episode: EpisodeNumber, id: PartId, work: Work) -> PartRow {
-  Work { content, wholes, accepted, rejected } = work
-  PartRow { episode, id, content: json.AsText(content), wholes, accepted, rejected }
+  Work { content, eighths, wholes, accepted, rejected } = work
+  PartRow { episode, id, content: json.AsText(content), eighths, wholes, accepted, rejected }
 }
 
 fn PartRow.work(self) -> Work {
-  Work { content: @content.value, wholes: @wholes, accepted: @accepted, rejected: @rejected }
+  Work {
+    content: @content.value,
+    eighths: @eighths,
+    wholes: @wholes,
+    accepted: @accepted,
+    rejected: @rejected,
+  }
 }
 
 data TakeRow is Row { id: TakeId, part: PartId, content: json.AsText<Content> }
@@ -82,6 +89,7 @@ fn save_work(edit tx: Tx, locked: Locked, before: Map<PartId, Work>, after: Map<
 
   _ = tx.insert_all(locked.parts(), changed, on_conflict: """
     (episode, id) do update
-    set content = excluded.content, accepted = excluded.accepted, rejected = excluded.rejected
+    set content = excluded.content, eighths = excluded.eighths, wholes = excluded.wholes,
+      accepted = excluded.accepted, rejected = excluded.rejected
     """)
 }
