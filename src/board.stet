@@ -185,6 +185,15 @@ pub fn Board.is_finished(self, part: Part) -> Bool {
 }
 
 pub fn Board.revise(edit self, script: Script) {
+  credited = @credited_work()
+  earlier = replace(edit @work, credited)
+  @carry_work_to(script) catch flaw {
+    @work = earlier
+    fail flaw
+  }
+}
+
+fn Board.carry_work_to(edit self, script: Script) {
   claim succeeds
     or script.parts.any(
       part => part.split_from is not none or not (old self).work_for(part).wholes.is_empty()
@@ -211,6 +220,62 @@ pub fn Board.revise(edit self, script: Script) {
 
   @work = work
   @script = script
+}
+
+// ## Crediting a whole with its pieces
+
+// Whether the script has all of the part `id` in pieces, and this take is accepted for each.
+pub fn Board.pieces_make_up(self, id: PartId, take_id: TakeId) -> Bool {
+  whole = @work.get(id) else return false
+  footage = @takes.get(take_id) else return false
+  pieces = pieces_of(id, @script, @work)
+  length = pieces.sum(piece => piece.eighths)
+
+  not pieces.is_empty()
+    and pieces.all(piece => @work[piece.id].accepted.has(take_id))
+    and footage.shows(id, whole)
+    and whole.content.has_lines_for(pieces)
+    and pieces.sum(piece => piece.content.dialogue.size) == whole.content.dialogue.size
+    // Lines can't show that a silent stretch is missing, or was turned down and then cut.
+    and @work.all((_, work) => {
+      not (work.wholes.has(id)
+          and work.content.is_silent()
+          and whole.content.includes(work.content))
+        or (length >= whole.eighths and not work.rejected.has(take_id))
+    })
+}
+
+// Each whole, with each take that's accepted for a piece of it in the script but not for it.
+fn Board.partly_accepted(self) -> Set<(PartId, TakeId)> {
+  var found = Set<(PartId, TakeId)>()
+  for part in @script.parts {
+    work = @work[part.id]
+    for id in work.wholes {
+      for take_id in work.accepted {
+        if @work.get(id) is some(whole) and not whole.accepted.has(take_id) {
+          found.add((id, take_id))
+        }
+      }
+    }
+  }
+
+  found
+}
+
+// Accepting a take for every piece is as good as accepting it for their whole. That's recorded
+// before the pieces leave the script, and it only concerns parts that are cut.
+fn Board.credited_work(self) -> Map<PartId, Work> {
+  var credited = copy @work
+  for (whole, take_id) in @partly_accepted() {
+    if not @pieces_make_up(whole, take_id) { continue }
+    for id, _ in @work {
+      if not @script.has(id) and @acceptance_reaches(@takes[take_id], whole, id) {
+        credited[id].record(take_id, :accept)
+      }
+    }
+  }
+
+  credited
 }
 
 // ## Reviewing

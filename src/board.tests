@@ -341,3 +341,53 @@ test "a piece's length can change like any part's, and a piece with lines can ha
   board.issue([scene("1", "Yalı", [piece("q3", "q", 20, four_lines)])])
   expect board.totals() == Totals { length: 20, finished: 20, open: 0 }
 }
+
+// ## Accepting a take piece by piece
+
+test "a take that's accepted for each piece counts for their whole, and for its other splits" {
+  lines = each(four_lines, ["Git.", "Git.", "Git.", "Git."], [])
+  var board = filmed_q(lines)
+  board.issue(pieces_of_q("q3", "q4", lines.size / 4, lines))
+  board.issue(pieces_of_q("q1", "q2", lines.size / 2, lines))
+  board.review(1, :accept, "q1")
+  board.review(1, :accept, "q2")
+  if each(true, false) { board.issue([]) }
+  board.issue(
+    each(
+      whole_q(lines),
+      pieces_of_q("q3", "q4", lines.size / 4, lines),
+      pieces_of_q("q5", "q6", lines.size, lines),
+    )
+  )
+  expect board.totals() == Totals { length: 8, finished: 8, open: 0 }
+}
+
+test "it doesn't count for the whole while a piece is unreviewed, turned down or missing" {
+  lines = each(four_lines, ["Git.", "Git."], [])
+  var board = filmed_q(lines)
+  pieces = pieces_of_q("q1", "q2", each(lines.size / 2, lines.size), lines)
+  board.issue(pieces)
+  board.review(1, :accept, "q1")
+  if each(true, false) { board.review(1, :retake, "q2") }
+  if each(true, false) { board.issue(pieces[..1]) }
+  board.issue(whole_q(lines))
+  expect board.open_ids() == ["q"]
+}
+
+test "nor if a silent piece was turned down, and the others have grown to fill its place" {
+  var board = finished_q()
+  board.issue(with_silence(2))
+  board.review(1, :retake, "q2")
+  board.issue([scene("1", "Yalı", [piece("q1", "q", 8, four_lines)])])
+  board.issue(whole_q())
+  expect board.open_ids() == ["q"]
+}
+
+test "a piece that's accepted after all gives the whole its take back" {
+  var board = finished_q()
+  board.issue(pieces_of_q("q1", "q2", 2))
+  board.review(1, :retake, "q2")
+  board.review(1, :accept, "q2")
+  board.issue(whole_q())
+  expect board.open_ids() == []
+}
