@@ -1,0 +1,493 @@
+// A plain model of an episode, written from NOTES.md. It shares none of the board's code. A test
+// plays generated actions on it, sends the same requests to the real thing, and compares the two.
+import json { Json }
+import random
+import ./board { Verdict }
+import ./samples { part, scene }
+import ./script { Scene, ScenePart }
+
+// ## The pages
+
+// q can be split into q1 and q2 or into q3 and q4, and q2 into r1 and r2.
+pub type Beat = a | q | q1 | q2 | q3 | q4 | r1 | r2
+
+pub table Split | whole: Beat | first: Beat | second: Beat {
+  usual         | :q          | :q1         | :q2
+  other         | :q          | :q3         | :q4
+  nested        | :q2         | :r1         | :r2
+}
+
+fn Beat.whole(self) -> Beat? {
+  Split.all.first_where(split => split.first == self or split.second == self)?.whole
+}
+
+fn Beat.is_piece_of(self, other: Beat) -> Bool {
+  @whole() is some(whole) and (whole == other or whole.is_piece_of(other))
+}
+
+fn Beat.is_within(self, other: Beat) -> Bool { self == other or @is_piece_of(other) }
+
+// Each letter of `lines` is a line of dialogue.
+data Look { location: Text = "YALI", actors: Text = "İPEK CAN", lines: Text }
+
+fn Look.includes(self, piece: Look) -> Bool {
+  @location == piece.location and @actors == piece.actors and @lines.contains(piece.lines)
+}
+
+fn letters(text: Str) -> List<Text> { text.char_list().map(letter => "{letter}") }
+
+data Written { beat: Beat, look: Look, eighths: Int, names_whole: Bool = false }
+
+fn Written.shows(self, written: Written) -> Bool {
+  if @beat == written.beat { return @look == written.look }
+  written.beat.is_piece_of(@beat) and @look.includes(written.look)
+}
+
+fn Written.as_scene(self, number: Int) -> Scene {
+  plain = part(@beat.name, @eighths, @look.actors.words().list(), letters(@look.lines))
+  whole = if @names_whole { @beat.whole() } else { none }
+  scene("{number}", @look.location, [ScenePart { ..plain, split_from: whole?.name }])
+}
+
+fn uses_a_line_twice(filmed: Look, parts: [Written]) -> Bool {
+  used = parts.map(written => written.look.lines).join("")
+  letters(used).any(line => used.count(line) > filmed.lines.count(line))
+}
+
+// ## What the crew can do
+
+pub table Dialogue | lines: Str {
+  plain            | "abcd"
+  repeating        | "abab"
+  silent           | ""
+}
+
+// Each but the last two undoes itself when it's made again.
+pub type Change = recast | relocate | rewrite | lengthen | first_half | all_lines
+
+// A u8 picks among the parts, revisions or takes that there are.
+pub type Action =
+  | split(Split, u8)
+  | undo(Split)
+  | change(u8, Change)
+  | cut(u8)
+  | bring_back(Beat, Bool)
+  | reorder
+  | film(u8, u8)
+  | judge(u8, Verdict)
+  | judge_piece(u8, Verdict, u8)
+  | accept_each(u8)
+
+pub type Request =
+  | revise(based_on: Int, scenes: List<Scene>)
+  | report(revision: Int, filmed: Scene)
+  | review(take_id: Int, verdict: Verdict, piece: Text?)
+
+pub data Step { request: Request, is_allowed: Bool, view: View }
+
+// ## What the crew should see
+
+pub data Eighths is Json { length: Int, finished: Int, open: Int }
+pub data Owed is Json { open: Int, to_film: Int, parts: List<Text> }
+pub data Standing is Json { id: Text, scene: Text, eighths: Int, status: Text, takes: Set<Int> }
+
+pub data Remaining is Json {
+  eighths: Eighths,
+  by_location: Map<Text, Owed>,
+  by_actor: Map<Text, Owed>,
+  parts: List<Standing>,
+}
+
+pub data View { parts: List<Standing>, remaining: Remaining }
+
+// ## The rules
+
+// The lines that an editor's verdict on a take was about.
+data Judged { take_id: Int, verdict: Verdict, lines: Text }
+
+// `last` has each part as it was last written, and `verdicts` what counts for it now.
+type Diary {
+  revisions: List<List<Written>> = [[]],
+  last: Map<Beat, Written> = Map(),
+  takes: Map<Int, Written> = Map(),
+  verdicts: Map<(Beat, Int), Verdict> = Map(),
+  log: List<Judged> = [],
+  steps: List<Step> = [],
+}
+
+fn Diary.pages(self) -> List<Written> { @revisions[@revisions.size - 1] }
+
+fn Diary.has(self, beat: Beat) -> Bool { @pages().any(written => written.beat == beat) }
+
+fn Diary.finishes(self, id: Int, written: Written) -> Bool {
+  @verdicts.get((written.beat, id)) is some(:accept) and @takes[id].shows(written)
+}
+
+fn Diary.is_finished(self, written: Written) -> Bool {
+  @takes.any((id, _) => @finishes(id, written))
+}
+
+fn Diary.pieces_of(self, whole: Written) -> List<Written> {
+  @pages().filter(written => written.beat != whole.beat and whole.shows(written))
+}
+
+fn Diary.counts_a_line_twice(self) -> Bool {
+  @takes.any((id, filmed) => {
+    uses_a_line_twice(filmed.look, @pages().filter(written => @finishes(id, written)))
+  })
+}
+
+fn Diary.is_accepted_in_pieces(self, whole: Written, id: Int) -> Bool {
+  pieces = @pieces_of(whole)
+  silent = @last.values().filter(written => {
+    written.beat != whole.beat and whole.shows(written) and written.look.lines == ""
+  })
+
+  not pieces.is_empty()
+    and @takes[id].shows(whole)
+    and not @finishes(id, whole)
+    and pieces.all(written => @finishes(id, written))
+    and pieces.flat_map(written => letters(written.look.lines)).sorted()
+      == letters(whole.look.lines).sorted()
+    and (silent.is_empty() or pieces.sum(written => written.eighths) >= whole.eighths)
+    and silent.all(written => @verdicts.get((written.beat, id)) is not some(:retake))
+}
+
+// The diary, with each take that's accepted for all of a whole's pieces accepted for the whole.
+fn Diary.settled(self) -> Diary {
+  var next = copy self
+  for _, whole in @last {
+    for id, _ in @takes {
+      if not @is_accepted_in_pieces(whole, id) { continue }
+      for beat in @reached(id, :accept, whole.beat) {
+        if not @has(beat) { next.verdicts[(beat, id)] = :accept }
+      }
+    }
+  }
+
+  next
+}
+
+fn Diary.is_split_off(self, written: Written) -> Bool {
+  written.names_whole
+    and written.beat.whole() is some(whole)
+    and (not @last.has(written.beat) or (@has(whole) and not @has(written.beat)))
+}
+
+fn Diary.verdict_carried(self, written: Written, id: Int) -> Verdict? {
+  is_unchanged = @last.get(written.beat)?.look == written.look
+  if @is_split_off(written) and written.beat.whole() is some(whole) {
+    match @verdicts.get((whole, id)) {
+      some(:accept) if @last[whole].look.includes(written.look) => return :accept
+      some(:retake) if not is_unchanged => return :retake
+      else => {}
+    }
+  }
+
+  own = try @verdicts.get((written.beat, id))
+  if own is :accept and not is_unchanged { none } else { own }
+}
+
+// Returns none if the revision should be refused.
+fn Diary.revised(self, pages: List<Written>) -> Diary? {
+  before = @settled()
+  var next = copy before
+  next.revisions.push(pages)
+  for written in pages {
+    next.last[written.beat] = written
+    for id, _ in @takes {
+      _ = next.verdicts.swap_remove((written.beat, id))
+      if before.verdict_carried(written, id) is some(verdict) {
+        next.verdicts[(written.beat, id)] = verdict
+      }
+    }
+  }
+
+  for written in pages.filter(written => written.names_whole) {
+    whole = @last[written.beat.whole() else continue]
+    if next.has(whole.beat) { return none }
+
+    is_silent_piece = @is_split_off(written) and written.look.lines == "" and whole.shows(written)
+    length = next.pieces_of(whole).sum(piece => piece.eighths)
+    if is_silent_piece and length > whole.eighths + 1 { return none }
+  }
+
+  if next.counts_a_line_twice() { none } else { next }
+}
+
+fn Diary.reached(self, id: Int, verdict: Verdict, judged: Beat) -> List<Beat> {
+  (filmed, look) = (@takes[id], @last[judged].look)
+  @last.keys().filter(beat => {
+    other = @last[beat]
+    if verdict is :accept {
+      return beat.is_within(judged)
+        and filmed.shows(other)
+        and (judged == filmed.beat or look.includes(other.look))
+    }
+
+    may_overlap = look.lines == ""
+      or other.look.lines == ""
+      or letters(look.lines).any(line => other.look.lines.contains(line))
+    beat.is_within(judged)
+      or judged.is_piece_of(beat)
+      or (filmed.shows(other) and may_overlap and not (@has(judged) and @has(beat)))
+  })
+}
+
+// Returns none if the review should be refused.
+fn Diary.reviewed(self, id: Int, verdict: Verdict, judged: Beat) -> Diary? {
+  if not judged.is_within(@takes[id].beat) { return none }
+  reached = @reached(id, verdict, judged)
+  var next = copy self
+  for beat in reached { next.verdicts[(beat, id)] = verdict }
+  if reached.is_empty() or next.counts_a_line_twice() { return none }
+
+  // A line that's also in a part beside the piece may be that part's.
+  var lines = letters(
+    if judged == @takes[id].beat { @takes[id].look.lines } else { @last[judged].look.lines }
+  )
+  if verdict is :retake and judged != @takes[id].beat and @has(judged) {
+    lines.retain(
+      line => @pages().all(other => other.beat == judged or not other.look.lines.contains(line))
+    )
+  }
+
+  next.log.push(Judged { take_id: id, verdict, lines: lines.join("") })
+  next
+}
+
+fn Diary.standing(self, at: Int, written: Written) -> Standing {
+  fitting = @takes.keys().filter(id => @takes[id].shows(written))
+  status = if @is_finished(written) {
+    "finished"
+  } else if fitting.any(id => @verdicts.get((written.beat, id)) is none) {
+    "in_review"
+  } else if not fitting.is_empty() {
+    "retake"
+  } else if @takes.any((_, filmed) => written.beat.is_within(filmed.beat)) {
+    "changed"
+  } else {
+    "not_filmed"
+  }
+
+  Standing {
+    id: written.beat.name,
+    scene: "{at}",
+    eighths: written.eighths,
+    status,
+    takes: Set.of(fitting),
+  }
+}
+
+fn Diary.view(self) -> View {
+  pages = @pages()
+  parts = List.filled_by(pages.size, at => @standing(at, pages[at]))
+  open = parts.filter(found => found.status != "finished")
+  var by_location = Map<Text, Owed>(), by_actor = Map<Text, Owed>()
+  for at, written in pages {
+    if parts[at].status == "finished" { continue }
+    owe(edit by_location, written.look.location, parts[at])
+    for actor in written.look.actors.words() { owe(edit by_actor, actor, parts[at]) }
+  }
+
+  eighths = Eighths {
+    length: parts.sum(found => found.eighths),
+    finished: parts.sum(found => if found.status == "finished" { found.eighths } else { 0 }),
+    open: open.sum(found => found.eighths),
+  }
+
+  View { parts, remaining: Remaining { eighths, by_location, by_actor, parts: open } }
+}
+
+fn owe(edit listed: Map<Text, Owed>, under: Str, open: Standing) {
+  edit owed = listed.get_or_insert(under, Owed { open: 0, to_film: 0, parts: [] })
+  owed.open += open.eighths
+  if open.status != "in_review" { owed.to_film += open.eighths }
+  owed.parts.push(open.id)
+}
+
+// ## Harm that must never happen, whatever the rules above say
+
+// Each finished part has a take, and the last verdict on each of its lines there accepts it.
+fn Diary.expect_only_accepted_lines(self) {
+  for written in @pages().filter(written => @is_finished(written)) {
+    expect @takes.any((id, filmed) => {
+      verdicts = @log.filter(judged => judged.take_id == id)
+      filmed.look.includes(written.look)
+        and verdicts.any(judged => judged.verdict is :accept)
+        and letters(written.look.lines).all(line => {
+          verdicts.last_where(judged => judged.lines.contains(line))?.verdict is some(:accept)
+        })
+    })
+  }
+}
+
+// Splitting a finished part is allowed, and leaves both pieces finished.
+fn Diary.expect_split_is_free(self, before: Diary, split: Split) {
+  if before.has(split.whole)
+      and before.is_finished(before.last[split.whole])
+      and before.pages().all(written => not written.beat.is_piece_of(split.whole)) {
+    expect @has(split.first)
+      and @is_finished(@last[split.first])
+      and @is_finished(@last[split.second])
+  }
+}
+
+// Undoing a split leaves the whole finished, if one of its takes finished all of its lines.
+fn Diary.expect_undoing_is_free(self, before: Diary, whole: Written) {
+  pieces = before.pages().filter(written => written.beat.is_piece_of(whole.beat))
+  if before.last.all((_, written) => written.look.lines != "")
+      and pieces.map(written => written.look.lines).join("") == whole.look.lines
+      and before.takes.any((id, filmed) => {
+        filmed.shows(whole) and pieces.all(written => before.finishes(id, written))
+      }) {
+    expect @has(whole.beat) and @is_finished(whole)
+  }
+}
+
+// ## Playing a story
+
+fn Diary.send(edit self, request: Request, take outcome: Diary?) {
+  is_allowed = outcome is not none
+  if take outcome is some(next) { self = next }
+  @expect_only_accepted_lines()
+  @steps.push(Step { request, is_allowed, view: @view() })
+}
+
+fn Diary.issue(edit self, pages: List<Written>) {
+  scenes = List.filled_by(pages.size, at => pages[at].as_scene(at))
+  @send(:revise(based_on: @revisions.size - 1, scenes: scenes), @revised(pages))
+}
+
+fn Diary.judge(edit self, id: Int, verdict: Verdict, piece: Beat?) {
+  request = Request.review(take_id: id, verdict: verdict, piece: piece?.name)
+  @send(request, @reviewed(id, verdict, piece else @takes[id].beat))
+}
+
+fn pick<T: Copy>(items: [T], n: u8) -> T? {
+  if items.is_empty() { none } else { items[Int(n) % items.size] }
+}
+
+fn Written.changed(self, change: Change) -> Written {
+  var next = copy self
+  edit look = next.look
+  match change {
+    :recast => look.actors = if look.actors == "CAN" { "İPEK CAN" } else { "CAN" }
+    :relocate => look.location = if look.location == "VAPUR" { "YALI" } else { "VAPUR" }
+    :rewrite => look.lines = if look.lines.ends_with("x") {
+      look.lines.trim_suffix("x")
+    } else {
+      look.lines + "x"
+    }
+    :lengthen => next.eighths = if @eighths > 8 { @eighths - 8 } else { @eighths + 8 }
+    :first_half => look.lines = "ab"
+    :all_lines => look.lines = "abcd"
+  }
+
+  next
+}
+
+fn Diary.act(edit self, action: Action) {
+  before = copy self
+  var pages = @pages()
+  match action {
+    :split(split, n) => {
+      whole = before.last.get(split.whole) else return
+      at = (Int(n) + whole.look.lines.size / 2) % (whole.look.lines.size + 1)
+      pages.retain(written => not written.beat.is_within(split.whole))
+      for (beat, lines) in [
+        (split.first, whole.look.lines[..at]),
+        (split.second, whole.look.lines[at..]),
+      ] {
+        pages.push(Written {
+          beat,
+          look: Look { ..whole.look, lines },
+          eighths: whole.eighths.ceil_div(2),
+          names_whole: true,
+        })
+      }
+
+      @issue(pages)
+      if before.pages()
+          .all(written => written.beat == :a or written.beat.whole() == split.whole.whole()) {
+        @expect_split_is_free(before, split)
+      }
+    }
+    :undo(split) => {
+      whole = before.last.get(split.whole) else return
+      if @has(whole.beat) { return }
+      @issue(pages.filter(written => not written.beat.is_piece_of(whole.beat)) + [whole])
+      if split.whole is :q { @expect_undoing_is_free(before, whole) }
+    }
+    :change(n, change) => {
+      chosen = pick(pages, n) else return
+      @issue(pages.map(written => if written == chosen {
+        written.changed(change)
+      } else {
+        written
+      }))
+    }
+    :cut(n) => @issue(pages.filter(written => written != pick(pages, n)))
+    :bring_back(beat, names_whole) => if not @has(beat) and before.last.get(beat) is some(written) {
+      @issue(pages + [Written { ..written, names_whole }])
+    }
+    :reorder => @issue(pages.reversed())
+    :film(n, age) => {
+      revision = @revisions.size - 1 - Int(age) % (@revisions.size - 1)
+      on_set = before.revisions[revision]
+      filmed = pick(on_set, n) else return
+      var next = copy self
+      next.takes[@takes.size + 1] = filmed
+      @send(:report(revision: revision, filmed: filmed.as_scene(Int(n) % on_set.size)), next)
+    }
+    :judge(n, verdict) => @judge(pick(@takes.keys(), n) else return, verdict, none)
+    :judge_piece(n, verdict, piece) => {
+      id = pick(@takes.keys(), n) else return
+      @judge(id, verdict, pick(@last.keys().reversed(), piece))
+    }
+    :accept_each(n) => {
+      id = pick(@takes.keys(), n) else return
+      for written in pages.filter(written => written.beat.is_piece_of(before.takes[id].beat)) {
+        @judge(id, :accept, written.beat)
+      }
+    }
+  }
+}
+
+// Returns each request of a story that begins with q written and filmed, and how it should end.
+pub fn play(dialogue: Dialogue, actions: [Action]) -> List<Step> {
+  var diary = Diary {}
+  diary.issue([
+    Written { beat: :q, look: Look { lines: dialogue.lines }, eighths: 8 },
+    Written { beat: :a, look: Look { lines: "yz" }, eighths: 3 },
+  ])
+  diary.act(:film(0, 0))
+  for action in actions { diary.act(action) }
+
+  diary.steps
+}
+
+// Generated lists are mostly short. This draws a long one, with many splits and verdicts.
+pub fn long_story(seed: u64, length: Int) -> List<Action> {
+  var rng = random.new(seed)
+  List.filled_by(length, _ => {
+    (n, m) = (u8(rng.below(256)), u8(rng.below(256)))
+    split = Split.all[Int(m) % Split.all.size]
+
+    // Most verdicts are on the first take, so that they meet.
+    take_n = if rng.below(3) == 0 { n } else { 0 }
+    verdict: Verdict = if rng.below(2) == 0 { :accept } else { :retake }
+    match rng.below(20) {
+      0..=2 => :split(split, 0)
+      3..=4 => :split(split, n)
+      5..=7 => :undo(split)
+      8..=9 => :change(n, Change.all[Int(m) % Change.all.size])
+      10 => if m < 128 { :cut(n) } else { :reorder }
+      11 => :bring_back(Beat.all[Int(n) % Beat.all.size], m < 128)
+      12 => :film(n, if m < 128 { 0 } else { m })
+      13..=14 => :judge(take_n, verdict)
+      15..=17 => :judge_piece(take_n, verdict, m)
+      else => :accept_each(take_n)
+    }
+  })
+}
