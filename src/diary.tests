@@ -83,7 +83,8 @@ pub type Request =
   | report(revision: Int, filmed: Scene)
   | review(take_id: Int, verdict: Verdict, piece: Text?)
 
-pub data Step { request: Request, is_allowed: Bool, view: View }
+// `status` is the one that the request should get.
+pub data Step { request: Request, status: Int, view: View }
 
 // ## What the crew should see
 
@@ -347,11 +348,11 @@ fn Diary.expect_undoing_is_free(self, before: Diary, whole: Written) {
 
 // ## Playing a story
 
-fn Diary.send(edit self, request: Request, take outcome: Diary?) {
-  is_allowed = outcome is not none
+fn Diary.send(edit self, request: Request, take outcome: Diary?, if_refused: Int = 400) {
+  status = if outcome is none { if_refused } else { 201 }
   if take outcome is some(next) { self = next }
   @expect_only_accepted_lines()
-  @steps.push(Step { request, is_allowed, view: @view() })
+  @steps.push(Step { request, status, view: @view() })
 }
 
 fn Diary.issue(edit self, pages: List<Written>) {
@@ -361,7 +362,9 @@ fn Diary.issue(edit self, pages: List<Written>) {
 
 fn Diary.judge(edit self, id: Int, verdict: Verdict, piece: Beat?) {
   request = Request.review(take_id: id, verdict: verdict, piece: piece?.name)
-  @send(request, @reviewed(id, verdict, piece else @takes[id].beat))
+  judged = piece else @takes[id].beat
+  if_refused = if judged.is_within(@takes[id].beat) { 409 } else { 400 }
+  @send(request, @reviewed(id, verdict, judged), if_refused)
 }
 
 fn pick<T: Copy>(items: [T], n: u8) -> T? {

@@ -7,6 +7,7 @@ import server/access_test { Customer }
 import server/db { Schema }
 import server/scenarios { Reply, TestClient, anonymous, as_user, kill, start }
 import server/test_db
+import ./diary { Action, Dialogue, Request, View }
 import ./samples { part, piece, scene }
 import ./script { Scene }
 
@@ -394,6 +395,46 @@ test "open parts are listed by location and by actor" {
     expect left.json_at("by_actor.İPEK") == `{"open":9,"to_film":0,"parts":["b"]}`
     expect left.json_at("by_actor.CAN") == `{"open":13,"to_film":4,"parts":["b","c"]}`
   })
+}
+
+// ## The diary, through the routes and the database
+
+fn Unit.send(self, request: Request) -> Reply {
+  match request {
+    :revise(based_on, scenes) => @issue(based_on, scenes)
+    :report(revision, filmed) => @report(revision, "[\{\"number\":\"{filmed.number}\"}]")
+    :review(id, verdict, piece) => {
+      var body = json.object().text("verdict", verdict.name)
+      if piece is some(named) { body = body.text("piece", named) }
+      @editor.post("/episodes/12/takes/{id}/reviews", body.finish())
+    }
+  }
+}
+
+fn Unit.view(self) -> View {
+  View {
+    parts: json.decode<List<diary.Standing>>(@get("/parts").json_at("parts")),
+    remaining: json.decode<diary.Remaining>(@get("/remaining").body),
+  }
+}
+
+fn expect_agreement(dialogue: Dialogue, actions: [Action]) {
+  with_server(() => {
+    unit = Unit()
+    for step in diary.play(dialogue, actions) {
+      status = unit.send(step.request).status()
+      expect status == step.status
+      expect unit.view() == step.view
+
+      saved = step.view.remaining.eighths
+      expect unit.eighths() == (saved.length, saved.finished, saved.open)
+    }
+  })
+}
+
+test "the server agrees with a diary" (dialogue: Dialogue, seed: u64) {
+  set_time_limit(120s)
+  expect_agreement(dialogue, diary.long_story(seed, 30))
 }
 
 // ## Roles

@@ -27,7 +27,7 @@ fn expect_agreement(dialogue: Dialogue, actions: [Action]) {
       false
     }
 
-    expect is_allowed == step.is_allowed
+    expect is_allowed == (step.status == 201)
     expect step.view == View {
       parts: json.decode<List<diary.Standing>>(json.encode(standings(board))),
       remaining: json.decode<diary.Remaining>(json.encode(remaining(board))),
