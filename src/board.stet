@@ -116,15 +116,17 @@ pub fn Board.is_finished(self, part: Part) -> Bool {
   // Nothing is finished without accepted footage of these actors saying these lines in this
   // setting.
   claim if result {
-    any id in @work_for(part).accepted {
+    any id in @work[part.id].accepted {
       @takes.get(id) is some(footage) and footage.content.includes(part.content)
     }
   }
 
-  // Nor is a part that differs from how it was last written, unless it's split off anew.
-  claim if result and not @is_split_off(part) { is_tracked(@work, part) }
+  // Nor is a part that differs from how it was last written.
+  claim if result {
+    @work.get(part.id) is some(known) and known.content == part.content
+  }
 
-  @work_for(part).is_done(part.id, @takes)
+  is_tracked(@work, part) and @work[part.id].is_done(part.id, @takes)
 }
 
 // ## Totals

@@ -59,18 +59,39 @@ pub fn Content.is_silent(self) -> Bool { @dialogue.is_empty() }
 
 // Whether two pieces of one part could be the same footage. A silent one could be from anywhere.
 pub fn Content.may_overlap(self, other: Content) -> Bool {
+  claim result
+    == (@dialogue.size == 0
+      or other.dialogue.size == 0
+      or any line in @dialogue { other.dialogue.has(line) })
+
   lines = Set.of(@dialogue)
   @is_silent() or other.is_silent() or other.dialogue.any(line => lines.has(line))
 }
 
 // Whether there are enough of each line here for all of `parts`, with none used twice.
 pub fn Content.has_lines_for(self, parts: [Part]) -> Bool {
+  claim result == every line: Line { lines_of(parts).count_of(line) <= @dialogue.count_of(line) }
+
   var spare = Map<Line, Int>()
-  for line in @dialogue { spare.increment(line) }
-  for line in parts.flat_map(part => part.content.dialogue) { spare.get_or_insert(line, 0) -= 1 }
+  for at, line in @dialogue {
+    invariant every other: Line { (spare.get(other) else 0) == @dialogue[..at].count_of(other) }
+
+    spare.increment(line)
+  }
+
+  used = parts.flat_map(part => part.content.dialogue)
+  for at, line in used {
+    invariant every other: Line {
+      (spare.get(other) else 0) == @dialogue.count_of(other) - used[..at].count_of(other)
+    }
+
+    spare.get_or_insert(line, 0) -= 1
+  }
 
   spare.all((_, count) => count >= 0)
 }
+
+pub spec fn lines_of(parts: [Part]) -> [Line] { parts.flat_map(part => part.content.dialogue) }
 
 // Returns where `run` starts in `lines`.
 pub fn find_run(lines: [Line], run: [Line]) -> Int? {
@@ -100,7 +121,20 @@ pub data Part {
   split_from: PartId?,
 }
 
+// Whether `part` has all that the writers gave for it, in this scene.
+pub spec fn is_as_written(part: Part, scene: Scene, written: ScenePart) -> Bool {
+  part.id == written.id
+    and part.scene == scene.number
+    and part.eighths == written.eighths
+    and part.split_from == written.split_from
+    and part.content.setting == scene.setting
+    and identical(part.content.cast, written.cast)
+    and part.content.dialogue == written.dialogue
+}
+
 pub fn Scene.part(self, written: ScenePart) -> Part {
+  claim is_as_written(result, self, written)
+
   Part {
     id: written.id,
     scene: @number,
@@ -120,7 +154,11 @@ pub type Script { pub readonly parts: List<Part>, ids: Set<PartId> }
 
 pub fn Script.empty() -> Script { Script { parts: [], ids: Set() } }
 
-pub fn Script.has(self, id: PartId) -> Bool { @ids.has(id) }
+pub fn Script.has(self, id: PartId) -> Bool {
+  claim result == @parts.any(part => part.id == id)
+
+  @ids.has(id)
+}
 
 pub type Flaw =
   | repeated_scene(SceneNumber)
@@ -132,16 +170,65 @@ pub type Flaw =
   | footage_used_twice(PartId)
   | longer_than_whole(PartId)
 
+spec fn parts_of(scenes: [Scene]) -> [Part] {
+  scenes.flat_map(scene => scene.parts.map(written => scene.part(written)))
+}
+
+spec fn is_well_formed(scenes: [Scene]) -> Bool {
+  parts = parts_of(scenes)
+  parts.size <= 2000
+    and (every i in 0..scenes.size {
+      every j in 0..i { scenes[i].number != scenes[j].number }
+    })
+    and (every i in 0..parts.size {
+      every j in 0..i { parts[i].id != parts[j].id }
+    })
+    and every piece in parts {
+      every other in parts { piece.split_from != some(other.id) }
+    }
+}
+
 pub fn Script.of(scenes: [Scene]) -> Script {
+  claim succeeds == is_well_formed(scenes)
+
+  // Every part is kept as it was written and in its order, and none is added.
+  claim if succeeds { identical(result.parts, parts_of(scenes)) }
+  claim if succeeds {
+    every scene in scenes {
+      every written in scene.parts {
+        any part in result.parts { is_as_written(part, scene, written) }
+      }
+    }
+  }
+
   parts = scenes.flat_map(scene => scene.parts.map(written => scene.part(written)))
+  prove identical(parts, parts_of(scenes))
   if parts.size > max_parts { fail Flaw.too_many_parts }
 
   var numbers = Set<SceneNumber>(), ids = Set<PartId>()
-  for scene in scenes {
+  for at, scene in scenes {
+    invariant every number in numbers {
+      any earlier in scenes[..at] { earlier.number == number }
+    }
+
+    invariant every earlier in scenes[..at] { numbers.has(earlier.number) }
+    invariant every i in 0..at {
+      every j in 0..i { scenes[i].number != scenes[j].number }
+    }
+
     if not numbers.add(scene.number) { fail Flaw.repeated_scene(scene.number) }
   }
 
-  for part in parts {
+  for at, part in parts {
+    invariant every id in ids {
+      any earlier in parts[..at] { earlier.id == id }
+    }
+
+    invariant every earlier in parts[..at] { ids.has(earlier.id) }
+    invariant every i in 0..at {
+      every j in 0..i { parts[i].id != parts[j].id }
+    }
+
     if not ids.add(part.id) { fail Flaw.repeated_part(part.id) }
   }
 

@@ -8,6 +8,23 @@ fn is_within(id: Str, work: Work, whole: PartId) -> Bool { id == whole or work.w
 
 // The verdict is on the part that was filmed and on all of its pieces, or else on just `piece`.
 pub fn Board.review(edit self, take_id: TakeId, verdict: Verdict, piece: PartId? = none) {
+  claim identical(@takes, old @takes) and identical(@script, old @script)
+  claim if fails { identical(self, old self) }
+
+  // It changes nothing but the verdicts on this take.
+  claim every id: PartId { @work.has(id) == (old @work).has(id) }
+  claim every id, was in old @work { differs_only_in(take_id, was, @work[id]) }
+
+  // The parts that it's about get the verdict, and no others do.
+  claim every id, was in old @work {
+    if succeeds and is_about(old self, take_id, verdict, piece, id) {
+      @work[id].accepted.has(take_id) == (verdict is :accept)
+        and @work[id].rejected.has(take_id) == (verdict is :retake)
+    } else {
+      identical(@work[id], was)
+    }
+  }
+
   footage = @takes.get(take_id) else fail Refusal.unknown_take
   judged: PartId = piece else footage.part
   judged_work = @work.get(judged) else fail Refusal.not_in_take
@@ -15,6 +32,11 @@ pub fn Board.review(edit self, take_id: TakeId, verdict: Verdict, piece: PartId?
 
   var reached = List<PartId>()
   for id, _ in @work {
+    invariant every other: PartId {
+      reached.has(other)
+        == (not _rest.has(other) and is_about(self, take_id, verdict, piece, other))
+    }
+
     applies = match verdict {
       :accept => @acceptance_reaches(footage, judged, id)
       :retake => @retake_reaches(footage, judged, id)
@@ -28,7 +50,61 @@ pub fn Board.review(edit self, take_id: TakeId, verdict: Verdict, piece: PartId?
     fail Refusal.footage_used_twice
   }
 
-  for id in reached { @work[id].record(take_id, verdict) }
+  for at, id in reached {
+    invariant identical(@takes, old @takes) and identical(@script, old @script)
+    invariant every other: PartId { @work.has(other) == (old @work).has(other) }
+    invariant every other, was in old @work { differs_only_in(take_id, was, @work[other]) }
+    invariant every other, was in old @work {
+      if reached[..at].has(other) {
+        @work[other].accepted.has(take_id) == (verdict is :accept)
+          and @work[other].rejected.has(take_id) == (verdict is :retake)
+      } else {
+        identical(@work[other], was)
+      }
+    }
+
+    @work[id].record(take_id, verdict)
+  }
+}
+
+pub spec fn differs_only_in(take_id: TakeId, was: Work, now: Work) -> Bool {
+  identical(now.content, was.content)
+    and now.eighths == was.eighths
+    and now.wholes == was.wholes
+    and every other: TakeId {
+      other == take_id
+        or (now.accepted.has(other) == was.accepted.has(other)
+          and now.rejected.has(other) == was.rejected.has(other))
+    }
+}
+
+// NOTES.md's rule for which parts a verdict is about.
+pub spec fn is_about(
+  board: Board,
+  take_id: TakeId,
+  verdict: Verdict,
+  piece: PartId?,
+  id: PartId,
+) -> Bool {
+  footage = board.takes.get(take_id) else return false
+  judged: PartId = piece else footage.part
+  named = board.work.get(judged) else return false
+  work = board.work.get(id) else return false
+  is_inside = id == judged or work.wholes.has(judged)
+  if verdict is :accept {
+    return is_inside
+      and footage.shows(id, work)
+      and (judged == footage.part or named.content.includes(work.content))
+  }
+
+  may_be_the_same = named.content.dialogue.size == 0
+    or work.content.dialogue.size == 0
+    or any line in named.content.dialogue { work.content.dialogue.has(line) }
+  is_inside
+    or named.wholes.has(id)
+    or (footage.shows(id, work)
+      and may_be_the_same
+      and not (board.script.has(judged) and board.script.has(id)))
 }
 
 // A piece may have been given lines from elsewhere in the take, which the editor didn't judge.
@@ -62,6 +138,9 @@ fn Board.retake_reaches(self, footage: Take, judged: PartId, id: PartId) -> Bool
 
 // Replaces any earlier verdict on the take.
 fn Work.record(edit self, id: TakeId, verdict: Verdict) {
+  claim differs_only_in(id, old self, self)
+  claim @accepted.has(id) == (verdict is :accept) and @rejected.has(id) == (verdict is :retake)
+
   @accepted.retain(other => other != id)
   @rejected.retain(other => other != id)
   match verdict {

@@ -21,7 +21,9 @@ fn Board.carry_work_to(edit self, script: Script) {
     fails or identical(@work.get(part.id), some((old self).work_for(part)))
   }
 
-  claim every part in script.parts { fails or @is_finished(part) == (old self).is_finished(part) }
+  claim every part in script.parts {
+    fails or @is_finished(part) == (old self).work_for(part).is_done(part.id, @takes)
+  }
 
   // The work on a part that's cut is kept as it was.
   claim every id: PartId {
