@@ -1,9 +1,10 @@
 // The rules that match an episode's footage to its script. Nothing here touches the database.
-part board/reviewing, board/revising
+part board/lemmas, board/reviewing, board/revising
 
 import json { Json }
 import sql { Row }
-import ./script { Content, Eighths, Flaw, Part, PartId, Script }
+import ./script { Content, Eighths, Flaw, Part, PartId, Script, uses_of }
+import ./spelling { Line }
 
 pub type TakeId = Int
 
@@ -26,13 +27,23 @@ pub data Work {
 
 // Whether this footage is of the part `id`, as `work` has it.
 pub fn Take.shows(self, id: Str, work: Work) -> Bool {
+  claim if result { @content.includes(work.content) }
+
   (@part == id and @content == work.content)
     or (work.wholes.has(@part) and @content.includes(work.content))
 }
 
 // Whether this footage can finish all of `parts` at once. Any but its own part is a piece of that.
 fn Take.is_enough_for(self, parts: [Part]) -> Bool {
+  claim result == uses_no_line_twice(self, parts)
+
   parts.all(part => part.id == @part) or @content.has_lines_for(parts)
+}
+
+pub spec fn uses_no_line_twice(footage: Take, parts: [Part]) -> Bool {
+  (every part in parts { part.id == footage.part }) or every line: Line {
+    uses_of(line, parts) <= footage.content.dialogue.count_of(line)
+  }
 }
 
 pub fn Work.is_done(self, part: Str, takes: Map<TakeId, Take>) -> Bool {
@@ -126,7 +137,23 @@ pub fn Board.is_finished(self, part: Part) -> Bool {
     @work.get(part.id) is some(known) and known.content == part.content
   }
 
+  // But accepted footage of a part, as it's now written, always finishes it.
+  claim every id, footage in @takes {
+    if is_tracked(@work, part)
+        and @work[part.id].accepted.has(id)
+        and footage.shows(part.id, @work[part.id]) {
+      result
+    }
+  }
+
   is_tracked(@work, part) and @work[part.id].is_done(part.id, @takes)
+}
+
+// No line of a take finishes two parts of the script.
+pub spec fn counts_no_line_twice(board: Board) -> Bool {
+  every id, footage in board.takes {
+    uses_no_line_twice(footage, finished_by(id, footage, board.script, board.work))
+  }
 }
 
 // ## Totals

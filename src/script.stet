@@ -70,28 +70,54 @@ pub fn Content.may_overlap(self, other: Content) -> Bool {
 
 // Whether there are enough of each line here for all of `parts`, with none used twice.
 pub fn Content.has_lines_for(self, parts: [Part]) -> Bool {
-  claim result == every line: Line { lines_of(parts).count_of(line) <= @dialogue.count_of(line) }
+  claim result == every line: Line { uses_of(line, parts) <= @dialogue.count_of(line) }
 
-  var spare = Map<Line, Int>()
-  for at, line in @dialogue {
-    invariant every other: Line { (spare.get(other) else 0) == @dialogue[..at].count_of(other) }
-
-    spare.increment(line)
-  }
-
-  used = parts.flat_map(part => part.content.dialogue)
-  for at, line in used {
-    invariant every other: Line {
-      (spare.get(other) else 0) == @dialogue.count_of(other) - used[..at].count_of(other)
-    }
-
-    spare.get_or_insert(line, 0) -= 1
-  }
-
-  spare.all((_, count) => count >= 0)
+  @spare_lines(parts).all((_, count) => count >= 0)
 }
 
-pub spec fn lines_of(parts: [Part]) -> [Line] { parts.flat_map(part => part.content.dialogue) }
+// Whether `parts` have just these lines between them.
+pub fn Content.has_the_lines_of(self, parts: [Part]) -> Bool {
+  claim result == every line: Line { uses_of(line, parts) == @dialogue.count_of(line) }
+
+  @spare_lines(parts).all((_, count) => count == 0)
+}
+
+pub spec fn uses_of(line: Line, parts: [Part]) -> Int {
+  parts.sum(part => part.content.dialogue.count_of(line))
+}
+
+fn Content.spare_lines(self, parts: [Part]) -> Map<Line, Int> {
+  claim every line: Line {
+    (result.get(line) else 0) == @dialogue.count_of(line) - uses_of(line, parts)
+  }
+
+  var spare = Map<Line, Int>()
+  tally(edit spare, @dialogue, 1)
+  for at, part in parts {
+    invariant every line: Line {
+      (spare.get(line) else 0) == @dialogue.count_of(line) - uses_of(line, parts[..at])
+    }
+
+    tally(edit spare, part.content.dialogue, -1)
+  }
+
+  spare
+}
+
+fn tally(edit counts: Map<Line, Int>, lines: [Line], step: Int) {
+  claim every line: Line {
+    (counts.get(line) else 0) == ((old counts).get(line) else 0) + step * lines.count_of(line)
+  }
+
+  for at, counted in lines {
+    invariant every line: Line {
+      (counts.get(line) else 0)
+        == ((old counts).get(line) else 0) + step * lines[..at].count_of(line)
+    }
+
+    counts.get_or_insert(counted, 0) += step
+  }
+}
 
 // Returns where `run` starts in `lines`.
 pub fn find_run(lines: [Line], run: [Line]) -> Int? {
@@ -148,6 +174,7 @@ pub fn Scene.part(self, written: ScenePart) -> Part {
 pub type Script { pub readonly parts: List<Part>, ids: Set<PartId> }
   claim every id in @ids { @parts.any(part => part.id == id) }
   claim every part in @parts { @ids.has(part.id) }
+  claim every part in @parts { not (part.split_from is some(whole) and @ids.has(whole)) }
   claim every i in 0..@parts.size {
     every j in 0..i { @parts[i].id != @parts[j].id }
   }

@@ -25,6 +25,23 @@ pub fn Board.review(edit self, take_id: TakeId, verdict: Verdict, piece: PartId?
     }
   }
 
+  claim if counts_no_line_twice(old self) { counts_no_line_twice(self) }
+
+  // A call for a retake is never refused, if the take is of that part or its whole. Nor is an
+  // acceptance that's about some part, unless a line would be counted twice.
+  claim if (old self).takes.get(take_id) is some(filmed)
+      and is_in_take(old self, filmed, piece else filmed.part) {
+    succeeds
+      == (verdict is :retake
+        or ((any id, _ in old @work { is_about(old self, take_id, verdict, piece, id) })
+          and uses_no_line_twice(
+            filmed,
+            (old self).finished_if_accepted(take_id, filmed, piece else filmed.part),
+          )))
+  } else {
+    fails
+  }
+
   footage = @takes.get(take_id) else fail Refusal.unknown_take
   judged: PartId = piece else footage.part
   judged_work = @work.get(judged) else fail Refusal.not_in_take
@@ -46,7 +63,9 @@ pub fn Board.review(edit self, take_id: TakeId, verdict: Verdict, piece: PartId?
   }
 
   if reached.is_empty() { fail Refusal.outdated_take }
-  if verdict is :accept and not footage.is_enough_for(@finished_if_accepted(take_id, judged)) {
+  prove @work.has(reached[0]) and is_about(self, take_id, verdict, piece, reached[0])
+  if verdict is :accept
+      and not footage.is_enough_for(@finished_if_accepted(take_id, footage, judged)) {
     fail Refusal.footage_used_twice
   }
 
@@ -65,6 +84,14 @@ pub fn Board.review(edit self, take_id: TakeId, verdict: Verdict, piece: PartId?
 
     @work[id].record(take_id, verdict)
   }
+
+  prove if counts_no_line_twice(old self) { counts_no_line_twice(self) } by {
+    verdict_counts_no_line_twice(old self, self, take_id, verdict, judged)
+  }
+}
+
+pub spec fn is_in_take(board: Board, footage: Take, id: PartId) -> Bool {
+  board.work.get(id) is some(work) and (id == footage.part or work.wholes.has(footage.part))
 }
 
 pub spec fn differs_only_in(take_id: TakeId, was: Work, now: Work) -> Bool {
@@ -109,18 +136,16 @@ pub spec fn is_about(
 
 // A piece may have been given lines from elsewhere in the take, which the editor didn't judge.
 fn Board.acceptance_reaches(self, footage: Take, judged: PartId, id: PartId) -> Bool {
-  work = @work[id]
-  is_within(id, work, judged)
+  @work.get(id) is some(work)
+    and is_within(id, work, judged)
     and footage.shows(id, work)
-    and (judged == footage.part or @work[judged].content.includes(work.content))
+    and (judged == footage.part
+      or (@work.get(judged) is some(named) and named.content.includes(work.content)))
 }
 
-fn Board.finished_if_accepted(self, take_id: TakeId, judged: PartId) -> List<Part> {
-  footage = @takes[take_id]
+fn Board.finished_if_accepted(self, take_id: TakeId, footage: Take, judged: PartId) -> List<Part> {
   @script.parts.filter(part => {
-    work = @work[part.id]
-    @acceptance_reaches(footage, judged, part.id)
-      or (work.accepted.has(take_id) and footage.shows(part.id, work))
+    @acceptance_reaches(footage, judged, part.id) or finishes(take_id, footage, part, @work)
   })
 }
 

@@ -2,6 +2,8 @@
 part of board
 
 pub fn Board.revise(edit self, script: Script) {
+  claim if succeeds { counts_no_line_twice(self) }
+
   credited = @credited_work()
   earlier = replace(edit @work, credited)
   @carry_work_to(script) catch flaw {
@@ -24,6 +26,8 @@ fn Board.carry_work_to(edit self, script: Script) {
   claim every part in script.parts {
     fails or @is_finished(part) == (old self).work_for(part).is_done(part.id, @takes)
   }
+
+  claim if succeeds { counts_no_line_twice(self) }
 
   // The work on a part that's cut is kept as it was.
   claim every id: PartId {
@@ -79,20 +83,37 @@ fn Board.check_lengths(self, script: Script, work: Map<PartId, Work>) {
   }
 }
 
+fn finishes(id: TakeId, footage: Take, part: Part, work: Map<PartId, Work>) -> Bool {
+  work.get(part.id) is some(known) and known.accepted.has(id) and footage.shows(part.id, known)
+}
+
 // The parts of `script` that this take finishes.
 fn finished_by(id: TakeId, footage: Take, script: Script, work: Map<PartId, Work>) -> List<Part> {
-  script.parts.filter(part => {
-    work.get(part.id) is some(known) and known.accepted.has(id) and footage.shows(part.id, known)
-  })
+  script.parts.filter(part => finishes(id, footage, part, work))
 }
 
 // Only a take that's accepted for a piece can be used twice.
 fn check_footage(script: Script, work: Map<PartId, Work>, takes: Map<TakeId, Take>) {
+  claim succeeds == every id, footage in takes {
+    uses_no_line_twice(footage, finished_by(id, footage, script, work))
+  }
+
   var of_pieces = Set<TakeId>()
-  for part in script.parts {
+  for at, part in script.parts {
+    invariant every earlier in script.parts[..at] {
+      if work.get(earlier.id) is some(known) and not known.wholes.is_empty() {
+        every id in known.accepted { of_pieces.has(id) }
+      }
+    }
+
     if work.get(part.id) is some(known) and not known.wholes.is_empty() {
       of_pieces.extend(known.accepted)
     }
+  }
+
+  prove every id, footage in takes {
+    of_pieces.has(id)
+      or every part in finished_by(id, footage, script, work) { part.id == footage.part }
   }
 
   for id, footage in takes {
@@ -114,8 +135,7 @@ pub fn Board.pieces_make_up(self, id: PartId, take_id: TakeId) -> Bool {
   not pieces.is_empty()
     and pieces.all(piece => @work[piece.id].accepted.has(take_id))
     and footage.shows(id, whole)
-    and whole.content.has_lines_for(pieces)
-    and pieces.sum(piece => piece.content.dialogue.size) == whole.content.dialogue.size
+    and whole.content.has_the_lines_of(pieces)
     // Lines can't show that a silent stretch is missing, or was turned down and then cut.
     and @work.all((_, work) => {
       not (work.wholes.has(id)
