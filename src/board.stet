@@ -1,9 +1,9 @@
 // The rules that match an episode's footage to its script. Nothing here touches the database.
-part board/lemmas, board/reviewing, board/revising
+part board/lemmas, board/reviewing, board/revising, board/terms
 
 import json { Json }
 import sql { Row }
-import ./script { Content, Eighths, Flaw, Part, PartId, Script, uses_of }
+import ./script { Content, Eighths, Flaw, Part, PartId, Script, find_run, is_run_at, uses_of }
 import ./spelling { Line }
 
 pub type TakeId = Int
@@ -38,12 +38,6 @@ fn Take.is_enough_for(self, parts: [Part]) -> Bool {
   claim result == uses_no_line_twice(self, parts)
 
   parts.all(part => part.id == @part) or @content.has_lines_for(parts)
-}
-
-pub spec fn uses_no_line_twice(footage: Take, parts: [Part]) -> Bool {
-  (every part in parts { part.id == footage.part }) or every line: Line {
-    uses_of(line, parts) <= footage.content.dialogue.count_of(line)
-  }
 }
 
 pub fn Work.is_done(self, part: Str, takes: Map<TakeId, Take>) -> Bool {
@@ -81,6 +75,8 @@ pub fn Board.restore(
 
 // Returns the work that counts for `part`, which may be from the current script or a new one.
 pub fn Board.work_for(self, part: Part) -> Work {
+  claim is_carried(self, part, result)
+
   own = @own_work_for(part)
   if not @is_split_off(part) { return own }
   id = part.split_from else return own
@@ -120,6 +116,8 @@ pub fn Board.is_split_off(self, part: Part) -> Bool {
 }
 
 fn union<T: Equal + Copy>(first: [T], second: [T]) -> List<T> {
+  claim every item: T { result.has(item) == (first.has(item) or second.has(item)) }
+
   first + second.filter(item => not first.has(item))
 }
 
@@ -147,13 +145,6 @@ pub fn Board.is_finished(self, part: Part) -> Bool {
   }
 
   is_tracked(@work, part) and @work[part.id].is_done(part.id, @takes)
-}
-
-// No line of a take finishes two parts of the script.
-pub spec fn counts_no_line_twice(board: Board) -> Bool {
-  every id, footage in board.takes {
-    uses_no_line_twice(footage, finished_by(id, footage, board.script, board.work))
-  }
 }
 
 // ## Totals

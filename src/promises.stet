@@ -1,7 +1,7 @@
 // SPEC.md's rules about revisions, proved for every board and every script. Each function plays out
 // one story, and claims that it always ends as promised. The server never calls them.
-import ./board { Board }
-import ./script { Content, Part, Script, find_run, is_run_at }
+import ./board { Board, TakeId, is_cut_from, is_accepted_in_pieces, is_plain, mentions }
+import ./script { Part, Script }
 
 // `after` may be anywhere in any scene, so this covers renumbering, moving, splitting and merging.
 pub fn moving_keeps_work(edit board: Board, next: Script, before: Part, after: Part) -> Bool {
@@ -10,7 +10,6 @@ pub fn moving_keeps_work(edit board: Board, next: Script, before: Part, after: P
   claim if succeeds { result }
 
   was_finished = board.is_finished(before)
-  proof equal_content_is_equally_finished(board, before, after)
   board.revise(next)
   board.is_finished(after) == was_finished
 }
@@ -22,9 +21,9 @@ pub fn changing_reopens(edit board: Board, next: Script, before: Part, after: Pa
     or after.content.dialogue != before.content.dialogue
   claim if succeeds { result }
 
-  inherits = board.is_finished(after)
+  prove not board.is_finished(after)
   board.revise(next)
-  not inherits and not board.is_finished(after)
+  not board.is_finished(after)
 }
 
 // The part stays out for any number of revisions.
@@ -45,68 +44,79 @@ pub fn returning_restores_work(
 
   was_finished = board.is_finished(before)
   for script in without {
-    invariant identical(board.work.get(before.id), (old board).work.get(before.id))
+    invariant board.is_finished(before) or not was_finished
+
+    board.revise(script)
+  }
+
+  board.revise(next)
+  board.is_finished(after) or not was_finished
+}
+
+// Pieces and their wholes can gain from each other. Any other part that was open when it was cut is
+// open when it returns, and so is one that returns changed.
+pub fn returning_adds_no_work(
+  edit board: Board,
+  without: [Script],
+  next: Script,
+  after: Part,
+) -> Bool {
+  require next.parts.has(after)
+  proved require is_plain(board.work, after.id)
+  proved require every script in without { not mentions(script, after.id) }
+  claim if succeeds { result }
+
+  was_finished = board.is_finished(after)
+  for script in without {
+    invariant is_plain(board.work, after.id)
+    invariant identical(board.work.get(after.id), (old board).work.get(after.id))
     invariant identical(board.takes, (old board).takes)
 
     board.revise(script)
   }
 
-  prove board.is_finished(before) == was_finished
-  proof equal_content_is_equally_finished(board, before, after)
-  gains_from_whole = board.is_split_off(after)
-  board.revise(next)
-  if was_finished {
-    board.is_finished(after)
-  } else {
-    gains_from_whole or not board.is_finished(after)
+  prove every written in next.parts {
+    written != after or board.is_finished(written) == was_finished
   }
+
+  board.revise(next)
+  prove any written in next.parts {
+    written == after and board.is_finished(written) == was_finished
+  }
+
+  board.is_finished(after) == was_finished
 }
 
+// The piece's id may be new, or from a split that was undone.
 pub fn pieces_stay_finished(edit board: Board, next: Script, whole: Part, piece: Part) -> Bool {
   require board.script.parts.has(whole), board.is_finished(whole)
   require next.parts.has(piece), not board.script.has(piece.id)
   require piece.split_from == some(whole.id), whole.content.includes(piece.content)
   claim if succeeds { result }
 
-  proof piece_of_finished_is_finished(board, whole, piece)
-  inherits = board.is_finished(piece)
+  prove every written in next.parts { written != piece or is_cut_from(whole, written) }
+  prove any written in board.script.parts {
+    written == whole
+      and board.is_finished(written)
+      and every other in next.parts { other != piece or is_cut_from(written, other) }
+  }
+
   board.revise(next)
-  inherits and board.is_finished(piece)
+  prove any written in next.parts { written == piece and board.is_finished(written) }
+  board.is_finished(piece)
 }
 
-// ## Lemmas
+pub fn undoing_a_split_keeps_work(
+  edit board: Board,
+  next: Script,
+  whole: Part,
+  take_id: TakeId,
+) -> Bool {
+  require next.parts.has(whole), not board.script.has(whole.id)
+  require board.work.get(whole.id) is some(work) and work.content == whole.content
+  proved require is_accepted_in_pieces(board, whole.id, take_id)
+  claim if succeeds { result }
 
-// Equal contents aren't identical, since a cast may be in any order.
-proof fn equal_content_is_equally_finished(board: Board, a: Part, b: Part) {
-  require a.id == b.id, a.content == b.content, board.work.has(a.id)
-  claim board.is_finished(a) == board.is_finished(b)
-
-  prove board.work_for(a).accepted == board.work_for(b).accepted
-  prove every _, footage in board.takes {
-    footage.shows(a.id, board.work_for(a)) == footage.shows(b.id, board.work_for(b))
-  }
-}
-
-proof fn includes_is_transitive(outer: Content, middle: Content, inner: Content) {
-  claim if outer.includes(middle) and middle.includes(inner) { outer.includes(inner) }
-
-  if find_run(outer.dialogue, middle.dialogue) is some(first)
-      and find_run(middle.dialogue, inner.dialogue) is some(second) {
-    prove is_run_at(outer.dialogue, inner.dialogue, first + second)
-  }
-}
-
-proof fn piece_of_finished_is_finished(board: Board, whole: Part, piece: Part) {
-  require board.script.parts.has(whole), board.is_finished(whole), not board.script.has(piece.id)
-  require piece.split_from == some(whole.id), whole.content.includes(piece.content)
-  claim board.is_finished(piece)
-
-  prove board.work_for(whole).accepted == board.work_for(piece).accepted
-  prove every _, footage in board.takes {
-    if footage.shows(whole.id, board.work_for(whole)) {
-      footage.shows(piece.id, board.work_for(piece))
-    }
-  } by {
-    includes_is_transitive(footage.content, whole.content, piece.content)
-  }
+  board.revise(next)
+  board.is_finished(whole)
 }

@@ -90,50 +90,6 @@ pub fn Board.review(edit self, take_id: TakeId, verdict: Verdict, piece: PartId?
   }
 }
 
-pub spec fn is_in_take(board: Board, footage: Take, id: PartId) -> Bool {
-  board.work.get(id) is some(work) and (id == footage.part or work.wholes.has(footage.part))
-}
-
-pub spec fn differs_only_in(take_id: TakeId, was: Work, now: Work) -> Bool {
-  identical(now.content, was.content)
-    and now.eighths == was.eighths
-    and now.wholes == was.wholes
-    and every other: TakeId {
-      other == take_id
-        or (now.accepted.has(other) == was.accepted.has(other)
-          and now.rejected.has(other) == was.rejected.has(other))
-    }
-}
-
-// NOTES.md's rule for which parts a verdict is about.
-pub spec fn is_about(
-  board: Board,
-  take_id: TakeId,
-  verdict: Verdict,
-  piece: PartId?,
-  id: PartId,
-) -> Bool {
-  footage = board.takes.get(take_id) else return false
-  judged: PartId = piece else footage.part
-  named = board.work.get(judged) else return false
-  work = board.work.get(id) else return false
-  is_inside = id == judged or work.wholes.has(judged)
-  if verdict is :accept {
-    return is_inside
-      and footage.shows(id, work)
-      and (judged == footage.part or named.content.includes(work.content))
-  }
-
-  may_be_the_same = named.content.dialogue.size == 0
-    or work.content.dialogue.size == 0
-    or any line in named.content.dialogue { work.content.dialogue.has(line) }
-  is_inside
-    or named.wholes.has(id)
-    or (footage.shows(id, work)
-      and may_be_the_same
-      and not (board.script.has(judged) and board.script.has(id)))
-}
-
 // A piece may have been given lines from elsewhere in the take, which the editor didn't judge.
 fn Board.acceptance_reaches(self, footage: Take, judged: PartId, id: PartId) -> Bool {
   @work.get(id) is some(work)

@@ -2,42 +2,163 @@
 part of board
 
 pub fn Board.revise(edit self, script: Script) {
+  claim identical(@takes, old @takes)
+  claim if succeeds { identical(@script, script) } else { identical(self, old self) }
+
+  // A revision is accepted if its splits are fair, and only if they're within these limits.
+  claim if is_fair(old self, script) { succeeds }
   claim if succeeds { counts_no_line_twice(self) }
+  claim if succeeds {
+    every part in script.parts {
+      names_its_whole(old self, part) and has_room(old self, part, script, @work)
+    }
+  }
+
+  // It calls no footage accepted that wasn't before.
+  claim accepts_nothing_new(old @work, @work)
+  claim if marks_fit(old self) { marks_fit(self) }
+
+  // A part that stays in the script is finished if it was, with the same cast, setting and lines.
+  claim every part in script.parts {
+    if succeeds and (old @script).has(part.id) {
+      @is_finished(part) == (old self).is_finished(part)
+    }
+  }
+
+  // A finished part that isn't changed stays finished, even as it's cut or returns.
+  claim every part: Part {
+    if (old self).is_finished(part) and is_left_unchanged(part, script) { @is_finished(part) }
+  }
+
+  // The work on a part that has nothing to do with a split is kept as it was while it's cut, and
+  // is all that it has when it returns.
+  claim every id: PartId {
+    if is_plain(old @work, id) and not mentions(script, id) {
+      is_plain(@work, id) and identical(@work.get(id), (old @work).get(id))
+    }
+  }
+
+  claim every part in script.parts {
+    if succeeds and is_plain(old @work, part.id) {
+      @is_finished(part) == (old self).is_finished(part)
+    }
+  }
+
+  // Splitting a part keeps its work, and so does undoing a split.
+  claim every piece in script.parts {
+    every whole in (old @script).parts {
+      if succeeds
+          and (old self).is_finished(whole)
+          and is_cut_from(whole, piece)
+          and not (old @script).has(piece.id) {
+        @is_finished(piece)
+      }
+    }
+  }
+
+  claim every whole in script.parts {
+    every take_id: TakeId {
+      if succeeds
+          and is_tracked(old @work, whole)
+          and not (old @script).has(whole.id)
+          and is_accepted_in_pieces(old self, whole.id, take_id) {
+        @is_finished(whole)
+      }
+    }
+  }
 
   credited = @credited_work()
   earlier = replace(edit @work, credited)
+  spec between = self
+  proof crediting_keeps_a_script_fair(old self, between, script)
   @carry_work_to(script) catch flaw {
     @work = earlier
     fail flaw
   }
+
+  proof revising_accepts_nothing_new(old self, between, script, self)
+  proof revising_keeps_marks_fitting(old self, between, script, self)
+  prove every part in script.parts {
+    names_its_whole(old self, part) and has_room(old self, part, script, @work)
+  }
+
+  prove every part in script.parts {
+    if (old @script).has(part.id) or is_plain(old @work, part.id) {
+      @is_finished(part) == (old self).is_finished(part)
+    }
+  } by {
+    own_work_is_kept(old self, between, script, self, part)
+  }
+
+  prove every part: Part {
+    if (old self).is_finished(part) and is_left_unchanged(part, script) { @is_finished(part) }
+  } by {
+    finished_stays_finished(old self, between, script, self, part)
+  }
+
+  prove every id: PartId {
+    if is_plain(old @work, id) and not mentions(script, id) {
+      is_plain(@work, id) and identical(@work.get(id), (old @work).get(id))
+    }
+  } by {
+    plain_stays_plain(old self, between, script, self, id)
+  }
+
+  prove every piece in script.parts {
+    every whole in (old @script).parts {
+      if (old self).is_finished(whole)
+          and is_cut_from(whole, piece)
+          and not (old @script).has(piece.id) {
+        @is_finished(piece)
+      }
+    }
+  } by {
+    piece_of_finished_is_finished(old self, between, script, self, whole, piece)
+  }
+
+  prove every whole in script.parts {
+    every take_id: TakeId {
+      if is_tracked(old @work, whole)
+          and not (old @script).has(whole.id)
+          and is_accepted_in_pieces(old self, whole.id, take_id) {
+        @is_finished(whole)
+      }
+    }
+  } by {
+    credited_whole_is_finished(old self, between, script, self, whole, take_id)
+  }
 }
 
 fn Board.carry_work_to(edit self, script: Script) {
-  claim succeeds
-    or script.parts.any(
-      part => part.split_from is not none or not (old self).work_for(part).wholes.is_empty()
-    )
-  claim identical(@takes, old @takes)
-  claim if succeeds { identical(@script, script) } else { identical(self, old self) }
-  claim every part in script.parts {
-    fails or identical(@work.get(part.id), some((old self).work_for(part)))
+  claim if succeeds {
+    identical(@script, script) and is_revised(old self, script, self)
+  } else {
+    identical(self, old self)
   }
 
-  claim every part in script.parts {
-    fails or @is_finished(part) == (old self).work_for(part).is_done(part.id, @takes)
-  }
-
+  claim if is_fair(old self, script) { succeeds }
   claim if succeeds { counts_no_line_twice(self) }
-
-  // The work on a part that's cut is kept as it was.
-  claim every id: PartId {
-    script.parts.any(part => part.id == id) or identical(@work.get(id), (old @work).get(id))
+  claim if succeeds {
+    every part in script.parts {
+      names_its_whole(old self, part) and has_room(old self, part, script, @work)
+    }
   }
 
   for part in script.parts { @check_split(part) }
 
   var work = copy @work
-  for part in script.parts { work[part.id] = @work_for(part) }
+  for at, part in script.parts {
+    invariant every done in script.parts[..at] {
+      work.get(done.id) is some(carried) and is_carried(self, done, carried)
+    }
+
+    invariant every id: PartId { script.has(id) or identical(work.get(id), @work.get(id)) }
+
+    work[part.id] = @work_for(part)
+  }
+
+  proof fair_splits_use_no_line_twice(self, script, work)
+  proof fair_splits_have_room(self, script, work)
   check_footage(script, work, @takes)
   @check_lengths(script, work)
 
@@ -49,6 +170,8 @@ fn Board.carry_work_to(edit self, script: Script) {
 
 // A `split_from` that would have no effect is refused, so that a slip doesn't lose work unnoticed.
 fn Board.check_split(self, part: Part) {
+  claim succeeds == names_its_whole(self, part)
+
   whole = part.split_from else return
   if not @work.has(whole) { fail Flaw.unknown_whole(part.id) }
   if @work.get(part.id) is some(known) and not known.wholes.has(whole) {
@@ -69,8 +192,16 @@ fn pieces_of(id: PartId, script: Script, work: Map<PartId, Work>) -> List<Part> 
 // Only its length can show that a silent piece was in its whole. Lengths are rounded up, so the
 // pieces may come to an eighth more.
 fn Board.check_lengths(self, script: Script, work: Map<PartId, Work>) {
+  claim succeeds == every part in script.parts { has_room(self, part, script, work) }
+
   var checked = Set<PartId>()
-  for part in script.parts {
+  for at, part in script.parts {
+    invariant every done in script.parts[..at] { has_room(self, done, script, work) }
+    invariant every id in checked {
+      work.get(id) is some(whole)
+        and pieces_of(id, script, work).sum(piece => piece.eighths) <= whole.eighths + 1
+    }
+
     id = part.split_from else continue
     whole = work.get(id) else continue
     if part.content.is_silent()
@@ -127,10 +258,16 @@ fn check_footage(script: Script, work: Map<PartId, Work>, takes: Map<TakeId, Tak
 
 // Whether the script has all of the part `id` in pieces, and this take is accepted for each.
 pub fn Board.pieces_make_up(self, id: PartId, take_id: TakeId) -> Bool {
+  claim if is_accepted_in_pieces(self, id, take_id) { result }
+  claim if result {
+    @work.get(id) is some(work) and may_gain(self, id, work, take_id) and not is_plain(@work, id)
+  }
+
   whole = @work.get(id) else return false
   footage = @takes.get(take_id) else return false
   pieces = pieces_of(id, @script, @work)
   length = pieces.sum(piece => piece.eighths)
+  proof accepted_pieces_back_their_whole(self, pieces, whole.content, take_id)
 
   not pieces.is_empty()
     and pieces.all(piece => @work[piece.id].accepted.has(take_id))
@@ -147,6 +284,14 @@ pub fn Board.pieces_make_up(self, id: PartId, take_id: TakeId) -> Bool {
 
 // Each whole, with each take that's accepted for a piece of it in the script but not for it.
 fn Board.partly_accepted(self) -> Set<(PartId, TakeId)> {
+  claim every part in @script.parts {
+    every id in @work[part.id].wholes {
+      every take_id in @work[part.id].accepted {
+        result.has((id, take_id)) or not @work.has(id) or @work[id].accepted.has(take_id)
+      }
+    }
+  }
+
   var found = Set<(PartId, TakeId)>()
   for part in @script.parts {
     work = @work[part.id]
@@ -165,15 +310,68 @@ fn Board.partly_accepted(self) -> Set<(PartId, TakeId)> {
 // Accepting a take for every piece is as good as accepting it for their whole. That's recorded
 // before the pieces leave the script, and it only concerns parts that are cut.
 fn Board.credited_work(self) -> Map<PartId, Work> {
-  var credited = copy @work
-  for (whole, take_id) in @partly_accepted() {
-    if not @pieces_make_up(whole, take_id) { continue }
-    for id, _ in @work {
-      if not @script.has(id) and @acceptance_reaches(@takes[take_id], whole, id) {
-        credited[id].record(take_id, :accept)
+  claim is_credited(self, result)
+  claim every id, _ in @work {
+    every take_id: TakeId {
+      if is_accepted_in_pieces(self, id, take_id) and not @script.has(id) {
+        result[id].accepted.has(take_id)
       }
     }
   }
 
+  var credited = copy @work
+  candidates = @partly_accepted()
+  for (whole, take_id) in candidates {
+    invariant is_credited(self, credited)
+    invariant every (id, done) in candidates {
+      if not _rest.has((id, done))
+          and is_accepted_in_pieces(self, id, done)
+          and not @script.has(id) {
+        credited[id].accepted.has(done)
+      }
+    }
+
+    if @pieces_make_up(whole, take_id) { @credit(edit credited, whole, take_id) }
+  }
+
+  prove every id, work in @work {
+    every take_id: TakeId {
+      if is_accepted_in_pieces(self, id, take_id) {
+        candidates.has((id, take_id)) or work.accepted.has(take_id)
+      }
+    }
+  } by {
+    if is_accepted_in_pieces(self, id, take_id) {
+      first = pieces_of(id, @script, @work)[0]
+      prove @script.parts.has(first)
+        and @work[first.id].wholes.has(id)
+        and @work[first.id].accepted.has(take_id)
+    }
+  }
+
   credited
+}
+
+fn Board.credit(self, edit credited: Map<PartId, Work>, whole: PartId, take_id: TakeId) {
+  proved require is_credited(self, credited)
+  proved require @work.get(whole) is some(work)
+    and may_gain(self, whole, work, take_id)
+    and not is_plain(@work, whole)
+  claim is_credited(self, credited)
+  claim every id, was in old credited { only_gains(was, credited[id]) }
+  claim @script.has(whole) or credited[whole].accepted.has(take_id)
+
+  footage = @takes[take_id]
+  for id, work in @work {
+    invariant is_credited(self, credited)
+    invariant every other, was in old credited { only_gains(was, credited[other]) }
+    invariant _rest.has(whole) or @script.has(whole) or credited[whole].accepted.has(take_id)
+
+    is_covered = is_within(id, work, whole) and @work[whole].content.includes(work.content)
+    if is_covered and footage.shows(id, work) and not @script.has(id) {
+      proof includes_has_lines(@work[whole].content, work.content)
+      prove may_gain(self, id, work, take_id) and not is_plain(@work, id)
+      credited[id].record(take_id, :accept)
+    }
+  }
 }

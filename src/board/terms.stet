@@ -1,0 +1,260 @@
+// The terms that the board's claims use. None of this runs.
+part of board
+
+// ## Of a board
+
+// No line of a take finishes two parts of the script.
+pub spec fn counts_no_line_twice(board: Board) -> Bool {
+  every id, footage in board.takes {
+    uses_no_line_twice(footage, finished_by(id, footage, board.script, board.work))
+  }
+}
+
+pub spec fn uses_no_line_twice(footage: Take, parts: [Part]) -> Bool {
+  (every part in parts { part.id == footage.part }) or every line: Line {
+    uses_of(line, parts) <= footage.content.dialogue.count_of(line)
+  }
+}
+
+// A take is only accepted for parts that it shows.
+pub spec fn marks_fit(board: Board) -> Bool {
+  every id, work in board.work {
+    every take_id in work.accepted {
+      board.takes.get(take_id) is some(footage) and footage.shows(id, work)
+    }
+  }
+}
+
+// Whether the take is accepted for any part, even one that's cut.
+pub spec fn is_take_accepted(work: Map<PartId, Work>, take_id: TakeId) -> Bool {
+  any _, known in work { known.accepted.has(take_id) }
+}
+
+pub spec fn is_line_accepted(work: Map<PartId, Work>, take_id: TakeId, line: Line) -> Bool {
+  any _, known in work {
+    known.accepted.has(take_id) and known.content.dialogue.has(line)
+  }
+}
+
+// Whether the part `id` isn't a piece, and has never been split.
+pub spec fn is_plain(work: Map<PartId, Work>, id: PartId) -> Bool {
+  work.get(id) is some(known)
+    and known.wholes.size == 0
+    and every _, other in work { not other.wholes.has(id) }
+}
+
+// Whether the script's pieces of `id` have all of its lines, and this take of it is accepted for
+// each. It has never had a silent piece.
+pub spec fn is_accepted_in_pieces(board: Board, id: PartId, take_id: TakeId) -> Bool {
+  whole = board.work.get(id) else return false
+  footage = board.takes.get(take_id) else return false
+  pieces = pieces_of(id, board.script, board.work)
+  footage.shows(id, whole)
+    and pieces.size > 0
+    and (every piece in pieces {
+      board.work.get(piece.id) is some(work) and work.accepted.has(take_id)
+    })
+    and (every line: Line {
+      uses_of(line, pieces) == whole.content.dialogue.count_of(line)
+    })
+    and every _, work in board.work { not work.wholes.has(id) or work.content.dialogue.size > 0 }
+}
+
+// ## Of a revision
+
+// Whether each `split_from` names a part's real whole, the pieces of a whole with a silent one are
+// at most an eighth longer than it, and no line is in two parts that come from one whole.
+pub spec fn is_fair(board: Board, script: Script) -> Bool {
+  (every part in script.parts { names_its_whole(board, part) })
+    and (every part in script.parts {
+      if part.content.dialogue.size == 0
+          and board.is_split_off(part)
+          and part.split_from is some(id)
+          and board.work.get(id) is some(whole) {
+        length_from(board, script, id) <= whole.eighths + 1
+      }
+    })
+    and every a in script.parts {
+      every b in script.parts {
+        a.id == b.id or not share_a_line(a, b) or not are_related(board, a, b)
+      }
+    }
+}
+
+pub spec fn length_from(board: Board, script: Script, id: PartId) -> Int {
+  script.parts.sum(part => if descends_from(board, part, id) { part.eighths } else { 0 })
+}
+
+pub spec fn share_a_line(a: Part, b: Part) -> Bool {
+  any line in a.content.dialogue { b.content.dialogue.has(line) }
+}
+
+pub spec fn are_related(board: Board, a: Part, b: Part) -> Bool {
+  any id: PartId {
+    (a.id == id or descends_from(board, a, id)) and (b.id == id or descends_from(board, b, id))
+  }
+}
+
+pub spec fn names_its_whole(board: Board, part: Part) -> Bool {
+  id = part.split_from else return true
+  known = board.work.get(part.id) else return board.work.has(id)
+  board.work.has(id) and known.wholes.has(id)
+}
+
+// If `part` is a silent piece that's split off, its whole's pieces are at most an eighth longer
+// than the whole. `work` is from after the revision.
+pub spec fn has_room(board: Board, part: Part, script: Script, work: Map<PartId, Work>) -> Bool {
+  id = part.split_from else return true
+  whole = work.get(id) else return true
+  not (part.content.dialogue.size == 0
+      and board.is_split_off(part)
+      and whole.content.includes(part.content))
+    or pieces_of(id, script, work).sum(piece => piece.eighths) <= whole.eighths + 1
+}
+
+pub spec fn is_cut_from(whole: Part, piece: Part) -> Bool {
+  piece.split_from == some(whole.id) and whole.content.includes(piece.content)
+}
+
+pub spec fn is_left_unchanged(part: Part, script: Script) -> Bool {
+  every other in script.parts { other.id != part.id or other.content == part.content }
+}
+
+pub spec fn mentions(script: Script, id: PartId) -> Bool {
+  any part in script.parts { part.id == id or part.split_from == some(id) }
+}
+
+// Whether `work` already has the take accepted, for each line of `content`.
+pub spec fn is_backed(work: Map<PartId, Work>, take_id: TakeId, content: Content) -> Bool {
+  is_take_accepted(work, take_id)
+    and every line in content.dialogue { is_line_accepted(work, take_id, line) }
+}
+
+pub spec fn accepts_nothing_new(was: Map<PartId, Work>, now: Map<PartId, Work>) -> Bool {
+  every _, work in now {
+    every take_id in work.accepted { is_backed(was, take_id, work.content) }
+  }
+}
+
+spec fn only_gains(was: Work, now: Work) -> Bool {
+  identical(now.content, was.content)
+    and now.eighths == was.eighths
+    and now.wholes == was.wholes
+    and every take_id in was.accepted { now.accepted.has(take_id) }
+}
+
+// Whether `part` is a piece of the part `id`, or will be once it's in the script.
+pub spec fn descends_from(board: Board, part: Part, id: PartId) -> Bool {
+  (board.work.get(part.id) is some(own) and own.wholes.has(id))
+    or (board.is_split_off(part)
+      and part.split_from is some(from)
+      and board.work.get(from) is some(whole)
+      and (id == from or whole.wholes.has(id)))
+}
+
+spec fn inherits(board: Board, part: Part, take_id: TakeId) -> Bool {
+  (board.work.get(part.id) is some(own)
+      and own.content == part.content
+      and own.accepted.has(take_id))
+    or (board.is_split_off(part)
+      and part.split_from is some(from)
+      and board.work.get(from) is some(whole)
+      and whole.content.includes(part.content)
+      and whole.accepted.has(take_id))
+}
+
+spec fn is_carried(board: Board, part: Part, work: Work) -> Bool {
+  identical(work.content, part.content)
+    and work.eighths == part.eighths
+    and (every id: PartId { work.wholes.has(id) == descends_from(board, part, id) })
+    and every take_id: TakeId { work.accepted.has(take_id) == inherits(board, part, take_id) }
+}
+
+// `now` is `was` with each part of `script` carried into it, and every other part as it was.
+spec fn is_revised(was: Board, script: Script, now: Board) -> Bool {
+  identical(now.takes, was.takes)
+    and (every part in script.parts {
+      now.work.get(part.id) is some(work) and is_carried(was, part, work)
+    })
+    and every id: PartId {
+      script.has(id) or identical(now.work.get(id), was.work.get(id))
+    }
+}
+
+// `work` is the board's, with wholes credited for their pieces.
+spec fn is_credited(board: Board, work: Map<PartId, Work>) -> Bool {
+  (every id: PartId { work.has(id) == board.work.has(id) }) and every id, was in board.work {
+    work.get(id) is some(now)
+      and only_gains(was, now)
+      and (identical(now, was) or not (board.script.has(id) or is_plain(board.work, id)))
+      and every take_id in now.accepted {
+        was.accepted.has(take_id) or may_gain(board, id, was, take_id)
+      }
+  }
+}
+
+spec fn is_credited_board(was: Board, now: Board) -> Bool {
+  identical(now.script, was.script)
+    and identical(now.takes, was.takes)
+    and is_credited(was, now.work)
+}
+
+// A revision's two steps.
+spec fn goes_through(was: Board, between: Board, script: Script, now: Board) -> Bool {
+  is_credited_board(was, between)
+    and identical(now.script, script)
+    and is_revised(between, script, now)
+    and every part in script.parts { names_its_whole(between, part) }
+}
+
+spec fn may_gain(board: Board, id: PartId, work: Work, take_id: TakeId) -> Bool {
+  board.takes.get(take_id) is some(footage)
+    and footage.shows(id, work)
+    and is_backed(board.work, take_id, work.content)
+}
+
+// ## Of a review
+
+pub spec fn is_in_take(board: Board, footage: Take, id: PartId) -> Bool {
+  board.work.get(id) is some(work) and (id == footage.part or work.wholes.has(footage.part))
+}
+
+pub spec fn differs_only_in(take_id: TakeId, was: Work, now: Work) -> Bool {
+  identical(now.content, was.content)
+    and now.eighths == was.eighths
+    and now.wholes == was.wholes
+    and every other: TakeId {
+      other == take_id
+        or (now.accepted.has(other) == was.accepted.has(other)
+          and now.rejected.has(other) == was.rejected.has(other))
+    }
+}
+
+// NOTES.md's rule for which parts a verdict is about.
+pub spec fn is_about(
+  board: Board,
+  take_id: TakeId,
+  verdict: Verdict,
+  piece: PartId?,
+  id: PartId,
+) -> Bool {
+  footage = board.takes.get(take_id) else return false
+  judged: PartId = piece else footage.part
+  named = board.work.get(judged) else return false
+  work = board.work.get(id) else return false
+  is_inside = id == judged or work.wholes.has(judged)
+  if verdict is :accept {
+    return is_inside
+      and footage.shows(id, work)
+      and (judged == footage.part or named.content.includes(work.content))
+  }
+
+  may_be_the_same = named.content.dialogue.size == 0
+    or work.content.dialogue.size == 0
+    or any line in named.content.dialogue { work.content.dialogue.has(line) }
+  is_inside
+    or named.wholes.has(id)
+    or (footage.shows(id, work)
+      and may_be_the_same
+      and not (board.script.has(judged) and board.script.has(id)))
+}
