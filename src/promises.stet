@@ -1,7 +1,9 @@
 // SPEC.md's rules about revisions, proved for every board and every script. Each function plays out
 // one story, and claims that it always ends as promised. The server never calls them.
-import ./board { Board, TakeId, is_cut_from, is_accepted_in_pieces, is_plain, mentions }
-import ./script { Part, Script }
+import ./board {
+  Board, TakeId, are_related, is_cut_from, share_a_line, is_accepted_in_pieces, is_plain, mentions,
+}
+import ./script { Part, PartId, Script }
 
 // `after` may be anywhere in any scene, so this covers renumbering, moving, splitting and merging.
 pub fn moving_keeps_work(edit board: Board, next: Script, before: Part, after: Part) -> Bool {
@@ -119,4 +121,46 @@ pub fn undoing_a_split_keeps_work(
 
   board.revise(next)
   board.is_finished(whole)
+}
+
+// ## Revisions that are never refused, so that the promises above don't hold by refusing
+
+pub fn unsplit_scripts_are_accepted(edit board: Board, next: Script) {
+  proved require every part in next.parts {
+    part.split_from is none and not (board.work.get(part.id) is some(work) and work.wholes.size > 0)
+  }
+
+  claim succeeds
+
+  board.revise(next)
+}
+
+// The pieces may have any lengths, and any lines so long as they share none. Their ids may be new,
+// or from an earlier split of that whole.
+pub fn splitting_is_accepted(edit board: Board, next: Script, whole: PartId) {
+  require board.work.has(whole)
+  proved require every part in next.parts {
+    if part.split_from is some(id) {
+      id == whole
+        and part.content.dialogue.size > 0
+        and (board.work.get(part.id) is none or board.work[part.id].wholes.has(whole))
+        and every other in next.parts {
+          other.id == part.id or other.split_from is none or not share_a_line(part, other)
+        }
+    } else {
+      is_plain(board.work, part.id)
+    }
+  }
+
+  claim succeeds
+
+  prove every a in next.parts {
+    every b in next.parts {
+      a.id == b.id
+        or a.split_from is not none
+        or not (are_related(board, a, b) or are_related(board, b, a))
+    }
+  }
+
+  board.revise(next)
 }

@@ -26,6 +26,7 @@ pub fn Board.review(edit self, take_id: TakeId, verdict: Verdict, piece: PartId?
   }
 
   claim if counts_no_line_twice(old self) { counts_no_line_twice(self) }
+  claim if marks_fit(old self) { marks_fit(self) }
 
   // A call for a retake is never refused, if the take is of that part or its whole. Nor is an
   // acceptance that's about some part, unless a line would be counted twice.
