@@ -285,6 +285,42 @@ test "a revision, reports and reviews that are sent at once all take effect" {
   })
 }
 
+test "in any order, a split and the verdicts and reports that race it all take effect" {
+  with_server(() => {
+    unit = Unit()
+    _ = unit.issue(0, [scene("1", "Yalı", [part("q", 6, lines: ["Bir.", "İki."]), part("a", 1)])])
+    _ = unit.report(1, `[{"number":"1"}]`)
+    _ = unit.report(1, `[{"number":"1","parts":["q"]}]`)
+    split = [
+      scene("1", "Yalı", [
+        piece("q1", "q", 2, ["Bir."]),
+        piece("q2", "q", 4, ["İki."]),
+        part("a", 1),
+      ]),
+    ]
+    statuses = simulate(only: [], () => tasks.map_index(7, i => {
+      reply = match i {
+        0 | 1 => unit.issue(1, split)
+        2 | 3 => unit.report(1, `[{"number":"1","parts":["a"]}]`)
+        4 => unit.review(1, "accept")
+        5 => unit.review(2, "accept")
+        else => unit.review(3, "retake")
+      }
+
+      reply.status()
+    }))
+
+    expect statuses[..2].sorted() == [201, 409] and statuses[2..].all(status => status == 201)
+    expect unit.eighths() == (7, 7, 0) and unit.get("/remaining").int_at("parts.size") == 0
+    expect unit.get("/reports").int_at("items.size") == 4
+    expect unit.get("/parts").json_at("parts.2.takes") == "[2,4,5]"
+
+    // Each piece got both verdicts on q, whether they came before the split or after it.
+    _ = unit.review(1, "retake")
+    expect unit.view().parts.map(found => found.status) == ["retake", "retake", "finished"]
+  })
+}
+
 test "a part that was split while it was being filmed counts for its pieces" {
   with_server(() => {
     unit = Unit()

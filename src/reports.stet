@@ -13,7 +13,7 @@ import ./access { AssistantDirector, Crew, EpisodeNumber }
 import ./board { TakeId }
 import ./episodes { Note, Paging }
 import ./refusals { bad_part, bad_scene }
-import ./script { Content, Part, PartId, Scene, SceneNumber }
+import ./script { Content, Part, PartId, Scene, SceneNumber, is_as_written }
 import ./storage
 
 pub fn add_routes(edit router: http.Router<Text>) {
@@ -28,14 +28,35 @@ type PartIds = List<PartId> where not it.is_empty(), "can't be empty"
 data Filmed { number: SceneNumber, parts: PartIds? }
 data NewReport is Json { shot_on: Date, revision: Int, note: Note = "", scenes: List<Filmed> }
 
+spec fn names(filmed: Filmed, scene: Scene, id: PartId) -> Bool {
+  listed = filmed.parts else return filmed.number == scene.number
+  filmed.number == scene.number and listed.has(id)
+}
+
+// Whether `part` is one that the report names, just as the pages have it.
+spec fn was_filmed(part: Part, pages: [Scene], report: [Filmed]) -> Bool {
+  any scene in pages {
+    (any filmed in report { names(filmed, scene, part.id) })
+      and any written in scene.parts { is_as_written(part, scene, written) }
+  }
+}
+
 // Finds the parts that a report names, in the pages that they were filmed from.
 fn match_parts(pages: [Scene], report: [Filmed]) -> List<Part> {
+  claim if succeeds {
+    every part in result { was_filmed(part, pages, report) }
+  }
+
   var matched = Map<PartId, Part>()
   for filmed in report {
+    invariant every _, part in matched { was_filmed(part, pages, report) }
+
     scene = pages.first_where(found => found.number == filmed.number)
       else fail bad_scene(filmed.number, "isn't in that revision")
 
     for id in filmed.parts else scene.parts.map(written => written.id) {
+      invariant every _, part in matched { was_filmed(part, pages, report) }
+
       written = scene.parts.first_where(found => found.id == id)
         else fail bad_part(id, "isn't in that scene")
       if matched.has(id) { fail bad_part(id, "is listed twice") }

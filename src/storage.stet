@@ -19,6 +19,8 @@ data PartRow is Row {
 }
 
 fn PartRow.of(episode: EpisodeNumber, id: PartId, work: Work) -> PartRow {
+  claim result.episode == episode and result.id == id and identical(result.work(), work)
+
   Work { content, eighths, wholes, accepted, rejected } = work
   PartRow { episode, id, content: json.AsText(content), eighths, wholes, accepted, rejected }
 }
