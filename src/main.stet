@@ -21,7 +21,7 @@ fn add_routes(edit router: http.Router<Text>) {
   accounts.add_routes(edit router)
   episodes.add_routes(edit router)
 
-  // These load a whole script or episode, which can take a second and 300 MB at the quotas.
+  // These load a whole script or episode, which can take 2 s and 400 MB at the quotas.
   router.with(http.Options { cpu: 10s, memory: 512 << 20 }, group => {
     revisions.add_routes(edit group)
     reports.add_routes(edit group)

@@ -70,8 +70,12 @@ class Episode:
         body = {"shot_on": "2027-03-01", "revision": 1, "scenes": [{"number": str(n)} for n in range(scenes)]}
         return call(self.director, f"{self.path}/reports", body, expect)
 
+    def review(self, take, verdict, piece=None):
+        body = {"verdict": verdict, "piece": piece}
+        return call(self.editor, f"{self.path}/takes/{take}/reviews", body)
+
     def accept(self, take):
-        return call(self.editor, f"{self.path}/takes/{take}/reviews", {"verdict": "accept"})
+        return self.review(take, "accept")
 
     def get(self, path):
         return call(self.director, self.path + path)
@@ -89,9 +93,52 @@ def fill_to_the_quotas(number, cast, dialogue):
 
     assert episode.accept(10_000)["eighths"] == {"length": 4000, "finished": 2, "open": 3998}
     assert sum(owed["open"] for owed in episode.get("/remaining")["by_location"].values()) == 3998
+    assert episode.issue(4, script(200, cast, dialogue))["eighths"]["finished"] == 2
     assert len(episode.get("/parts")["parts"]) == 2000
     assert len(episode.get("/revisions/4")["scenes"]) == 200
     assert len(episode.get("/takes?report=5")["items"]) == 100
+
+
+def split(scenes, prefix, size):
+    """Cuts each part into pieces of one eighth, with `size` lines in each."""
+    return [
+        {
+            **scene,
+            "parts": [
+                {
+                    **part,
+                    "id": f"{part['id']}{prefix}{at}",
+                    "eighths": 1,
+                    "dialogue": part["dialogue"][at : at + size],
+                    "split_from": part["id"],
+                }
+                for part in scene["parts"]
+                for at in range(0, len(part["dialogue"]), size)
+            ],
+        }
+        for scene in scenes
+    ]
+
+
+def split_twice_and_undo(number, wholes, size):
+    """`wholes` are cut into 2,000 pieces, and each was filmed ten times."""
+    episode = Episode(number)
+    episode.issue(0, wholes)
+    for _ in range(10):
+        episode.film(len(wholes))
+    episode.accept(1)
+    pieces = split(wholes, "a", size)
+    of_first = [part["id"] for part in pieces[0]["parts"] if part["split_from"] == "p0"]
+    totals = {"length": 2000, "finished": len(of_first), "open": 2000 - len(of_first)}
+    assert episode.issue(1, pieces)["eighths"] == totals
+    assert episode.issue(2, split(wholes, "b", size))["eighths"] == totals
+
+    # A piece of the first split is turned down, which reaches the second, and then is accepted.
+    assert episode.review(1, "retake", "p0a0")["eighths"]["finished"] == len(of_first) - 1
+    assert episode.review(1, "accept", "p0b0")["eighths"] == totals
+    assert episode.get("/remaining")["eighths"] == totals
+    assert episode.issue(3, wholes)["eighths"]["finished"] == 2
+    assert episode.issue(4, pieces)["eighths"] == totals
 
 
 def review_all_at_once(number):
@@ -113,6 +160,11 @@ try:
     fill_to_the_quotas(2, lambda n: ["İpek", "Can"], ["DEFNE: Şu ışığı söndür de öyle git, üşüyorum."] * 16)
     fill_to_the_quotas(3, lambda n: [], ["ş"] * 190)
     fill_to_the_quotas(4, lambda n: [f"ş{n * 100 + i:x}" for i in range(96)], [])
+
+    # A thousand parts are cut in two, and ten are cut in 200.
+    lines = [f"{n:x}" for n in range(400)]
+    split_twice_and_undo(5, script(100, lambda n: ["Can"], lines[:256]), 128)
+    split_twice_and_undo(6, script(1, lambda n: ["Can"], lines), 2)
 finally:
     server.terminate()
     server.wait()
