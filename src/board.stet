@@ -27,7 +27,12 @@ pub data Work {
 
 // Whether this footage is of the part `id`, as `work` has it.
 pub fn Take.shows(self, id: Str, work: Work) -> Bool {
-  claim if result { @content.includes(work.content) }
+  claim if result {
+    @content.includes(work.content) and (@part == id or work.wholes.has(@part))
+  }
+
+  claim if @part == id and @content == work.content { result }
+  claim if work.wholes.has(@part) and @content.includes(work.content) { result }
 
   (@part == id and @content == work.content)
     or (work.wholes.has(@part) and @content.includes(work.content))

@@ -410,6 +410,12 @@ fn Diary.act(edit self, action: Action) {
         })
       }
 
+      // Now and then, the pieces come to much more than their whole.
+      if n >= 224 {
+        pages[pages.size - 1].eighths += 8
+        return @issue(pages)
+      }
+
       @issue(pages)
       if before.pages()
           .all(written => written.beat == :a or written.beat.whole() == split.whole.whole()) {

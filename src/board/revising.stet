@@ -181,6 +181,16 @@ fn Board.check_split(self, part: Part) {
 
 // The parts of `script` that are unchanged pieces of the part `id`, or of its pieces.
 fn pieces_of(id: PartId, script: Script, work: Map<PartId, Work>) -> List<Part> {
+  claim every part in result {
+    script.parts.has(part) and work.get(part.id) is some(known) and known.wholes.has(id)
+  }
+
+  claim every part in script.parts {
+    if work.get(id) is some(earlier) and work.get(part.id) is some(known) and known.wholes.has(id) {
+      result.has(part) == earlier.content.includes(part.content)
+    }
+  }
+
   whole = work.get(id) else return []
   script.parts.filter(part => {
     work.get(part.id) is some(known)
@@ -220,6 +230,13 @@ fn finishes(id: TakeId, footage: Take, part: Part, work: Map<PartId, Work>) -> B
 
 // The parts of `script` that this take finishes.
 fn finished_by(id: TakeId, footage: Take, script: Script, work: Map<PartId, Work>) -> List<Part> {
+  claim every part in script.parts {
+    result.has(part)
+      == (work.get(part.id) is some(known)
+        and known.accepted.has(id)
+        and footage.shows(part.id, known))
+  }
+
   script.parts.filter(part => finishes(id, footage, part, work))
 }
 
