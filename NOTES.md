@@ -4,6 +4,9 @@
 - **What makes a part the same part in the next revision?** SPEC.md doesn't say, and text alone can't, since two silent shots of one street look alike. So writers give each part an id, and keep it wherever the part goes in its episode. A part that moves to another episode is new there.
 - **What if a cast is changed, and then changed back?** "Changing its cast always" reopens a part, so it's open. The first take fits again, so an editor can accept it again without a reshoot. The same goes for setting and dialogue.
 - **What if a split is moved to another line?** If the whole returns first, or the pieces get new ids, that's a new split, and it keeps the whole's work (rule 2). Otherwise the same pieces have other dialogue, so they reopen (rule 3), and an editor can accept the whole's take again.
+- **What if pieces claim more footage than their whole had?** The revision is refused, rather than guessing which piece the footage is for. Lines identify a piece that has any, so its length is free. A silent piece has only its length, which is checked when it's split off.
+- **Which footage is a silent piece?** Nothing says where in its whole it comes. So once the scene is split another way, rule 5 wins over rules 2 and 4: a retake may reopen more than was at fault, and an editor can accept the rest again.
+- **Do takes of the pieces count for their whole, if a split is undone?** No, since nobody filmed the whole, though rule 2 could be read to ask for it. To keep that work, merge the scenes and leave the pieces as they are.
 - **Whose cast is it, the scene's or the part's?** The part's. Otherwise merging two scenes would change the cast of both, and lose their work.
 - **Is there more than one production?** One server holds one serial, and all of its crew can read all of its episodes.
 
@@ -28,6 +31,6 @@
 - A line of a take finishes only one part of the script. A revision that would count it for two gets 400, so give one of them a new id and no `split_from`. An acceptance that would gets 409 `footage_used_twice`, so name the piece that it's for.
 - When a silent piece is split off, its whole's unchanged pieces can come to at most an eighth more than the whole, or the revision gets 400. After that, their lengths can change like any part's.
 - A retake of one piece spares the pieces that are in the script beside it. Of the take's other pieces, such as those of an earlier split, it reaches any that shares a line with it, and all of them if either is silent. Accepting one piece reaches only the pieces that were split from it and have a run of its lines.
-- If a split is undone, the whole has its own takes back, less any that a piece needs a retake of. A take that's accepted for every piece in the script counts for the whole and its other splits, if those pieces have all of its lines. If it has ever had a silent piece, they also need all of its length, and no silent piece may have been turned down. Takes of the pieces don't count for it, so to keep those, put the pieces in one scene.
+- If a split is undone, the whole has its own takes back, less any that a piece needs a retake of. A take that's accepted for every piece in the script counts for the whole and its other splits, if those pieces have all of its lines. If it has ever had a silent piece, they also need all of its length, and no silent piece may have been turned down.
 - Nothing closes on the air date, and nothing is deleted. A take that was reported by mistake is set aside by calling for a retake.
 - A revision is at most 2 MiB and 2,000 parts, and other requests 64 KiB. A part has 1 to 8,000 eighths, and at most 200 actors and 500 lines. An episode keeps at most 10,000 parts (8 MB) and 10,000 takes (16 MB), and a write past that gets 409.

@@ -49,15 +49,30 @@ Each call takes a bearer token, except `GET /healthz`. Send an `Idempotency-Key`
 
 A setting's `space` is `interior`, `exterior` or `both`, and its `light` is `dawn`, `day`, `dusk` or `night`. A part's status is `finished`, or else says why it's open: `not_filmed`, `in_review`, `retake` or `changed`.
 
-To split or merge scenes, move their parts. To split **in the middle of a part**, replace it with pieces that have new ids and `"split_from":"quarrel"`. A piece keeps the whole's work if it has the same cast and setting, and an unbroken run of its lines. A verdict on the whole's take reaches all the pieces, unless it names one `piece`.
+To split or merge scenes, move their parts. To split **in the middle of a part**, replace it with pieces that have new ids and `"split_from":"quarrel"`. A piece keeps the whole's work if it has the same cast and setting, and an unbroken run of its lines. Two pieces can't count the same line of a take, and a silent piece has to fit in its whole's length. A verdict on the whole's take reaches all the pieces, unless it names one `piece`.
 
 ## What's proved, and what's tested
-Proved of the rules in src/board.stet and src/progress.stet, for every script (see also src/promises.stet):
-- An episode's length is its finished eighths plus its open ones, and none are open only if every part is finished.
-- A part with the same id, cast, setting and dialogue stays finished, or open, in any scene and position. That's also so if it returns after being cut for any number of revisions.
-- A part whose cast, setting or dialogue changes from one revision to the next is open.
-- An unchanged piece of a finished part is finished.
-- A finished part has a take that's marked accepted, and has its cast, setting and lines. That the marks follow editors' verdicts is only tested.
-- The locations' open eighths add up to the episode's. Which parts are under each location and actor is only tested, against a plain model.
+The proofs are about one episode in memory, for every script and every take. The numbers are those of the rules in NOTES.md. src/promises.stet and src/histories.stet tell most of them as short stories.
 
-The database checks on each write that the saved length is finished plus open. The rest is only tested: reading a revision's scenes into parts, saving and loading, matching a report to its pages, the reason that a part is open, spelling, roles, retries, simultaneous changes, and the largest episodes (test/largest.py).
+**Proved**
+- (1) An episode's length is its finished eighths plus its open ones, and none are open only if every part is finished.
+- (2) A part that stays in the script with the same cast, setting and dialogue stays finished, or open, in any scene and position.
+- (2) When a revision replaces a finished part with pieces, each unchanged piece is finished, even if its id is from a split that was undone.
+- (2) When a whole replaces its pieces, unchanged, it's finished if those have all of its lines and one of its takes is accepted for each. That's only tested for a whole that has had a silent piece.
+- (3) A part whose cast, setting or dialogue changes from one revision to the next is open.
+- (4) A finished part is finished when it returns unchanged, after any number of revisions. One that was open, or returns changed, is open, unless it's a piece or has been split.
+- (5) A finished part has an accepted take with its cast, setting and lines. A take is only accepted if an editor accepted it, and no revision makes another of its lines accepted.
+- (5) A verdict marks just its own take, on just the parts that NOTES.md says it reaches. A take that's turned down finishes nothing until it's accepted again. If it's turned down for one piece, the same goes for each of that piece's lines, however the scene is split later, except a line that's also in a part beside it.
+- (6) Every open part is listed under its location and each of its actors, and no other part is. Each entry has its parts in script order and adds up their eighths, and the locations add up to the episode's open eighths.
+- A revision's scenes are read into parts just as they were written, and are refused only for a repeated number or id, a piece beside its whole, or more than 2,000 parts.
+- Those promises don't hold by refusing. A revision is accepted if each `split_from` names the part's own whole, no line is in two parts that come from one whole, and the pieces beside a new silent one come to at most an eighth more than their whole. That a whole with repeated lines can be split is only tested. A call for a retake of a part that's in the take is always accepted. So is an acceptance, unless it fits no part or would count a line twice.
+- Each part that a report is matched to is one that it names, as its pages have it. That none is left out is only tested.
+
+**Checked on every call**
+- (5) No line of a take finishes two parts, and a silent piece fits in its whole when it's split off. It's proved that no revision or verdict gets past these checks.
+- (1) The database refuses a saved length that isn't finished plus open.
+
+**Only tested**
+- Saving and loading, the routes, and the reason that a part is open, which `to_film` depends on. src/diary.tests is a plain model with splits, verdicts on pieces and old pages. Generated stories are played on it, on the board, and through the server and its database, and compared after each request.
+- (7) Simultaneous changes, in simulated orders and on the built server.
+- Spelling, roles, retries, the migration of parts' lengths, and the largest episodes (test/largest.py).
