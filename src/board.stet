@@ -168,7 +168,10 @@ pub fn Board.totals(self) -> Totals {
   claim (result.open == 0) == @script.parts.all(part => @is_finished(part))
 
   var finished = 0, open = 0
-  for part in @script.parts {
+  for at, part in @script.parts {
+    // The proof is much quicker with this.
+    invariant finished + open == @script.parts[..at].sum(counted => counted.eighths)
+
     if @is_finished(part) { finished += part.eighths } else { open += part.eighths }
   }
 

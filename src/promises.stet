@@ -154,13 +154,5 @@ pub fn splitting_is_accepted(edit board: Board, next: Script, whole: PartId) {
 
   claim succeeds
 
-  prove every a in next.parts {
-    every b in next.parts {
-      a.id == b.id
-        or a.split_from is not none
-        or not (are_related(board, a, b) or are_related(board, b, a))
-    }
-  }
-
   board.revise(next)
 }

@@ -55,8 +55,6 @@ fn match_parts(pages: [Scene], report: [Filmed]) -> List<Part> {
       else fail bad_scene(filmed.number, "isn't in that revision")
 
     for id in filmed.parts else scene.parts.map(written => written.id) {
-      invariant every _, part in matched { was_filmed(part, pages, report) }
-
       written = scene.parts.first_where(found => found.id == id)
         else fail bad_part(id, "isn't in that scene")
       if matched.has(id) { fail bad_part(id, "is listed twice") }

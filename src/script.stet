@@ -93,13 +93,7 @@ fn Content.spare_lines(self, parts: [Part]) -> Map<Line, Int> {
 
   var spare = Map<Line, Int>()
   tally(edit spare, @dialogue, 1)
-  for at, part in parts {
-    invariant every line: Line {
-      (spare.get(line) else 0) == @dialogue.count_of(line) - uses_of(line, parts[..at])
-    }
-
-    tally(edit spare, part.content.dialogue, -1)
-  }
+  for part in parts { tally(edit spare, part.content.dialogue, -1) }
 
   spare
 }

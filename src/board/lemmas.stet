@@ -10,10 +10,6 @@ proof fn fewer_parts_use_fewer_lines(
   require every part in parts { more(part) or not fewer(part) }
   require uses_no_line_twice(footage, parts.filter(more))
   claim uses_no_line_twice(footage, parts.filter(fewer))
-
-  prove every line: Line {
-    uses_of(line, parts.filter(fewer)) <= uses_of(line, parts.filter(more))
-  }
 }
 
 // A verdict can only finish more parts with its own take, and only those that were checked.
@@ -88,10 +84,6 @@ proof fn includes_is_transitive(outer: Content, middle: Content, inner: Content)
   }
 }
 
-proof fn used_line_is_in_a_part(line: Line, parts: [Part]) {
-  claim uses_of(line, parts) == 0 or any part in parts { part.content.dialogue.has(line) }
-}
-
 proof fn accepted_pieces_back_their_whole(
   board: Board,
   pieces: [Part],
@@ -103,14 +95,6 @@ proof fn accepted_pieces_back_their_whole(
       and (every piece in pieces { board.work[piece.id].accepted.has(take_id) })
       and every line: Line { uses_of(line, pieces) == whole.dialogue.count_of(line) } {
     is_backed(board.work, take_id, whole)
-  }
-
-  prove every line in whole.dialogue {
-    if uses_of(line, pieces) == whole.dialogue.count_of(line) {
-      any piece in pieces { board.work[piece.id].content.dialogue.has(line) }
-    }
-  } by {
-    used_line_is_in_a_part(line, pieces)
   }
 }
 
@@ -129,16 +113,6 @@ proof fn crediting_keeps_a_script_fair(was: Board, now: Board, script: Script) {
   prove every part: Part { names_its_whole(now, part) == names_its_whole(was, part) }
   prove every a: Part {
     every b: Part { are_related(now, a, b) == are_related(was, a, b) }
-  }
-}
-
-proof fn run_has_no_more_of_a_line(outer: Content, inner: Content, line: Line) {
-  require outer.includes(inner)
-  claim inner.dialogue.count_of(line) <= outer.dialogue.count_of(line)
-
-  if find_run(outer.dialogue, inner.dialogue) is some(start) {
-    prove outer.dialogue
-      == outer.dialogue[..start] + inner.dialogue + outer.dialogue[start + inner.dialogue.size..]
   }
 }
 
@@ -214,14 +188,6 @@ proof fn take_has_each_line(
     <= footage.content.dialogue.count_of(line)
 
   limit = footage.content.dialogue.count_of(line)
-  prove every part in script.parts {
-    if finishes(id, footage, part, work) {
-      part.content.dialogue.count_of(line) <= limit
-        and (part.id == footage.part or descends_from(board, part, footage.part))
-    }
-  } by {
-    run_has_no_more_of_a_line(footage.content, work[part.id].content, line)
-  }
 
   line_of_one_part(line, script.parts, part => finishes(id, footage, part, work), limit)
 }
