@@ -321,6 +321,23 @@ test "in any order, a split and the verdicts and reports that race it all take e
   })
 }
 
+// This is short, so that the simulation can try more orders.
+test "in either order, a part that's recast as its take is accepted ends up open" {
+  with_server(() => {
+    unit = Unit()
+    _ = unit.issue(0, [scene("2", "Vapur", [part("c", 4)])])
+    _ = unit.report(1, `[{"number":"2"}]`)
+    recast = [scene("2", "Vapur", [part("c", 5, ["Sıla"])])]
+    statuses = simulate(only: [], () => tasks.map_index(2, i => {
+      if i == 0 { unit.issue(1, recast).status() } else { unit.review(1, "accept").status() }
+    }))
+
+    reviews = unit.get("/takes/1/reviews").int_at("items.size")
+    expect statuses == [201, if reviews == 1 { 201 } else { 409 }]
+    expect unit.eighths() == (5, 0, 5) and unit.view().parts[0].status == "changed"
+  })
+}
+
 test "a part that was split while it was being filmed counts for its pieces" {
   with_server(() => {
     unit = Unit()

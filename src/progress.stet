@@ -190,6 +190,10 @@ pub fn remaining(board: Board) -> Remaining {
   claim result.by_location.values().sum(owed => owed.open) == result.eighths.open
 
   parts = standings(board).filter(part => part.status is not :finished)
+
+  // The proof that the locations add up is much quicker with this.
+  prove parts.sum(part => part.eighths) == board.totals().open
+
   Remaining {
     eighths: board.totals(),
     by_location: by_location(parts),
