@@ -391,3 +391,14 @@ test "a piece that's accepted after all gives the whole its take back" {
   board.issue(whole_q())
   expect board.open_ids() == []
 }
+
+test "a silent piece that wasn't accepted still holds its whole back once it's rewritten" {
+  var board = filmed_q()
+  board.issue(with_silence(2))
+  board.review(1, :accept, "q1")
+  if each(true, false) { board.review(1, :retake, "q2") }
+  rewritten = each(piece("q2", "q", 2, ["Beş."]), part("q2", 2, ["Can"], []))
+  board.issue([scene("1", "Yalı", [piece("q1", "q", 6, four_lines), rewritten])])
+  board.issue(whole_q())
+  expect board.open_ids() == ["q"]
+}
