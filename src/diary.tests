@@ -323,6 +323,15 @@ fn Diary.expect_only_accepted_lines(self) {
   }
 }
 
+// A take whose last verdict found a fault anywhere in it doesn't finish the part that was filmed.
+fn Diary.expect_faults_to_last(self) {
+  for id, filmed in @takes {
+    if @log.last_where(judged => judged.take_id == id)?.verdict is some(:retake) {
+      expect not @finishes(id, @last[filmed.beat])
+    }
+  }
+}
+
 // Splitting a finished part is allowed, and leaves both pieces finished.
 fn Diary.expect_split_is_free(self, before: Diary, split: Split) {
   if before.has(split.whole)
@@ -352,6 +361,7 @@ fn Diary.send(edit self, request: Request, take outcome: Diary?, if_refused: Int
   status = if outcome is none { if_refused } else { 201 }
   if take outcome is some(next) { self = next }
   @expect_only_accepted_lines()
+  @expect_faults_to_last()
   @steps.push(Step { request, status, view: @view() })
 }
 

@@ -1,7 +1,7 @@
 // Compares the board with the diary in diary.tests, after each request.
 import json
 import ./board { Take }
-import ./diary { Action, Dialogue, Request, View }
+import ./diary { Action, Change, Dialogue, Request, View }
 import ./script { Script }
 
 fn send(edit board: Board, request: Request) {
@@ -42,4 +42,14 @@ test "the remaining work agrees with a diary" (dialogue: Dialogue, actions: List
 test "it still does after a long run of splits and verdicts" (dialogue: Dialogue, seed: u64) {
   set_time_limit(120s)
   expect_agreement(dialogue, diary.long_story(seed, 60))
+}
+
+test "it does whatever becomes of a piece that was turned down" {
+  expect_agreement(each(Dialogue.all), [
+    :judge(0, :accept),
+    :split(:usual, u8(each(0..5))),
+    :judge_piece(0, :retake, u8(each(0, 1))),
+    :change(u8(each(1, 2)), each(Change.all)),
+    :undo(:usual),
+  ])
 }
