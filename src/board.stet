@@ -16,14 +16,18 @@ pub Verdict is Json
 pub Verdict is Row
 
 // What editors have decided about a part, as it was last written. If it's a piece of another part,
-// `wholes` has that one, and any that it in turn was split from.
+// `wholes` has that one, and any that it in turn was split from. `was_silent` says that an earlier
+// version of it had no lines.
 pub data Work {
   content: Content,
   eighths: Eighths,
   wholes: List<PartId> = [],
+  was_silent: Bool = false,
   accepted: List<TakeId> = [],
   rejected: List<TakeId> = [],
 }
+
+fn Work.has_been_silent(self) -> Bool { @was_silent or @content.is_silent() }
 
 // Whether this footage is of the part `id`, as `work` has it.
 pub fn Take.shows(self, id: Str, work: Work) -> Bool {
@@ -110,7 +114,8 @@ fn Board.own_work_for(self, part: Part) -> Work {
 
   // A change ends every acceptance, so even a change back to an earlier version reopens the part.
   accepted: List<TakeId> = if known.content == part.content { known.accepted } else { [] }
-  Work { ..known, content: part.content, eighths: part.eighths, accepted }
+  was_silent = known.has_been_silent()
+  Work { ..known, content: part.content, eighths: part.eighths, was_silent, accepted }
 }
 
 // Whether `part` is a piece that the next revision makes: a new one, or one from a split that was

@@ -143,5 +143,17 @@ pub Migrations is db.Schema {
         where part.episode = latest.episode and part.id = latest.id
         """,
     ),
+    db.step(
+      "remember_silence",
+      """
+        alter table part add was_silent boolean not null default false;
+        update part set was_silent = true
+        where (episode, id) in (
+          select episode, written ->> 'id'
+          from revision, jsonb_array_elements(scenes) scene,
+            jsonb_array_elements(scene -> 'parts') written
+          where jsonb_array_length(written -> 'dialogue') = 0)
+        """,
+    ),
   ]
 }

@@ -140,8 +140,8 @@ fn Diary.counts_a_line_twice(self) -> Bool {
 
 fn Diary.is_accepted_in_pieces(self, whole: Written, id: Int) -> Bool {
   pieces = @pieces_of(whole)
-  silent = @last.values().filter(written => {
-    written.beat != whole.beat and whole.shows(written) and written.look.lines == ""
+  silent = @revisions.flat_map(pages => {
+    pages.filter(written => written.beat.is_piece_of(whole.beat) and written.look.lines == "")
   })
 
   not pieces.is_empty()

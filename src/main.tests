@@ -398,6 +398,42 @@ test "parts that were saved without a length get the one that they were last wri
   })
 }
 
+// Part s is silent and then gets a line. Part q is cut, and returns.
+test "parts that were saved without their history get it from the revisions" {
+  inserts: List<sql.Sql> = [
+    "insert into episode (number, title, airs_on, revision) values (12, 'Lodos', '2027-03-05', 3)",
+    `
+      insert into revision (episode, number, issued_by, note, scenes) values
+      (12, 1, 1, '', '[{"parts":[{"id":"q","dialogue":["Git."]},{"id":"s","dialogue":[]}]}]'),
+      (12, 2, 1, '', '[{"parts":[{"id":"s","dialogue":["Dur."]}]}]'),
+      (12, 3, 1, '', '[{"parts":[{"id":"q","dialogue":["Git."]},{"id":"s","dialogue":["Dur."]}]}]')
+      `,
+    `
+      insert into part (episode, id, content, accepted, rejected)
+      values (12, 'q', '', '{}', '{}'), (12, 's', '', '{}', '{}')
+      `,
+  ]
+  test_db.run(main, database.Migrations.steps[..12], inserts: inserts, () => {
+    expect test_db.rows("select id from part where was_silent") == [["s"]]
+  })
+}
+
+test "a silent piece that was turned down is remembered after it's given a line" {
+  with_server(() => {
+    unit = Unit()
+    whole: List<Scene> = [scene("1", "Yalı", [part("q", 8)])]
+    spoken = piece("q1", "q", 4, ["Gitme."])
+    _ = unit.issue(0, whole)
+    _ = unit.report(1, `[{"number":"1"}]`)
+    _ = unit.review(1, "accept")
+    _ = unit.issue(1, [scene("1", "Yalı", [spoken, piece("q2", "q", 4, [])])])
+    _ = unit.editor.post("/episodes/12/takes/1/reviews", `{"verdict":"retake","piece":"q2"}`)
+    _ = unit.issue(2, [scene("1", "Yalı", [spoken, piece("q2", "q", 4, ["Dur."])])])
+    _ = unit.issue(3, whole)
+    expect unit.eighths() == (8, 0, 8)
+  })
+}
+
 test "a silent piece has to fit the length that its whole was last saved with" {
   with_server(() => {
     unit = Unit()

@@ -14,6 +14,7 @@ data PartRow is Row {
   content: json.AsText<Content>,
   eighths: Eighths,
   wholes: List<PartId>,
+  was_silent: Bool,
   accepted: List<TakeId>,
   rejected: List<TakeId>,
 }
@@ -21,8 +22,17 @@ data PartRow is Row {
 fn PartRow.of(episode: EpisodeNumber, id: PartId, work: Work) -> PartRow {
   claim result.episode == episode and result.id == id and identical(result.work(), work)
 
-  Work { content, eighths, wholes, accepted, rejected } = work
-  PartRow { episode, id, content: json.AsText(content), eighths, wholes, accepted, rejected }
+  Work { content, eighths, wholes, was_silent, accepted, rejected } = work
+  PartRow {
+    episode,
+    id,
+    content: json.AsText(content),
+    eighths,
+    wholes,
+    was_silent,
+    accepted,
+    rejected,
+  }
 }
 
 fn PartRow.work(self) -> Work {
@@ -30,6 +40,7 @@ fn PartRow.work(self) -> Work {
     content: @content.value,
     eighths: @eighths,
     wholes: @wholes,
+    was_silent: @was_silent,
     accepted: @accepted,
     rejected: @rejected,
   }
@@ -92,6 +103,6 @@ fn save_work(edit tx: Tx, locked: Locked, before: Map<PartId, Work>, after: Map<
   _ = tx.insert_all(locked.parts(), changed, on_conflict: """
     (episode, id) do update
     set content = excluded.content, eighths = excluded.eighths, wholes = excluded.wholes,
-      accepted = excluded.accepted, rejected = excluded.rejected
+      was_silent = excluded.was_silent, accepted = excluded.accepted, rejected = excluded.rejected
     """)
 }

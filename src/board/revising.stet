@@ -290,11 +290,9 @@ pub fn Board.pieces_make_up(self, id: PartId, take_id: TakeId) -> Bool {
     and pieces.all(piece => @work[piece.id].accepted.has(take_id))
     and footage.shows(id, whole)
     and whole.content.has_the_lines_of(pieces)
-    // Lines can't show that a silent stretch is missing, or was turned down and then cut.
+    // Lines can't show that a silent stretch is missing, or was turned down and then rewritten.
     and @work.all((_, work) => {
-      not (work.wholes.has(id)
-          and work.content.is_silent()
-          and whole.content.includes(work.content))
+      not (work.wholes.has(id) and work.has_been_silent())
         or (length >= whole.eighths and not work.rejected.has(take_id))
     })
 }

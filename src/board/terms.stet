@@ -57,7 +57,9 @@ pub spec fn is_accepted_in_pieces(board: Board, id: PartId, take_id: TakeId) -> 
     and (every line: Line {
       uses_of(line, pieces) == whole.content.dialogue.count_of(line)
     })
-    and every _, work in board.work { not work.wholes.has(id) or work.content.dialogue.size > 0 }
+    and every _, work in board.work {
+      not work.wholes.has(id) or (work.content.dialogue.size > 0 and not work.was_silent)
+    }
 }
 
 // ## Of a revision
