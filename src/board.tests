@@ -261,6 +261,15 @@ test "a finished part can be split again at any line, with the same ids" {
   expect board.totals() == Totals { length: 8, finished: 8, open: 0 }
 }
 
+test "so can one that was cut after its first split was undone" {
+  var board = finished_q()
+  board.issue(pieces_of_q("q1", "q2", 2))
+  board.issue(whole_q())
+  board.issue([])
+  board.issue(pieces_of_q("q1", "q2", 3))
+  expect board.open_ids() == []
+}
+
 test "splitting again keeps an unchanged piece's own work, and doesn't undo a retake" {
   var board = finished_q()
   board.issue(pieces_of_q("q1", "q2", 2))
