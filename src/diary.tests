@@ -332,11 +332,13 @@ fn Diary.expect_faults_to_last(self) {
   }
 }
 
-// Splitting a finished part is allowed, and leaves both pieces finished.
+// Splitting a finished part is allowed, and leaves both pieces finished, even if it was cut first.
 fn Diary.expect_split_is_free(self, before: Diary, split: Split) {
-  if before.has(split.whole)
-      and before.is_finished(before.last[split.whole])
-      and before.pages().all(written => not written.beat.is_piece_of(split.whole)) {
+  last_seen = before.revisions.last_where(pages => {
+    pages.any(written => written.beat.is_within(split.whole))
+  }) else return
+  if before.is_finished(before.last[split.whole])
+      and last_seen.all(written => not written.beat.is_piece_of(split.whole)) {
     expect @has(split.first)
       and @is_finished(@last[split.first])
       and @is_finished(@last[split.second])

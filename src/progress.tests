@@ -53,3 +53,13 @@ test "it does whatever becomes of a piece that was turned down" {
     :undo(:usual),
   ])
 }
+
+test "it does whatever comes between undoing a split and making it again" {
+  expect_agreement(each(Dialogue.all), [
+    :judge(0, :accept),
+    :split(:usual, 0),
+    :undo(:usual),
+    each(:reorder, :cut(1), :split(:other, 0), :change(1, :lengthen), :change(1, :recast)),
+    :split(:usual, u8(each(0..5))),
+  ])
+}
