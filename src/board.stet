@@ -17,12 +17,13 @@ pub Verdict is Row
 
 // What editors have decided about a part, as it was last written. If it's a piece of another part,
 // `wholes` has that one, and any that it in turn was split from. `was_silent` says that an earlier
-// version of it had no lines.
+// version of it had no lines. `arrival` is higher for a part that last joined the script later.
 pub data Work {
   content: Content,
   eighths: Eighths,
   wholes: List<PartId> = [],
   was_silent: Bool = false,
+  arrival: Int = 0,
   accepted: List<TakeId> = [],
   rejected: List<TakeId> = [],
 }
@@ -82,11 +83,12 @@ pub fn Board.restore(
 
 // ## Carrying work from one revision to the next
 
-// Returns the work that counts for `part`, which may be from the current script or a new one.
-pub fn Board.work_for(self, part: Part) -> Work {
+// Returns the work that counts for `part` in the next revision, whose newcomers get `arrival`.
+fn Board.work_for(self, part: Part, arrival: Int) -> Work {
   claim is_carried(self, part, result)
 
-  own = @own_work_for(part)
+  var own = @own_work_for(part)
+  if not @script.has(part.id) { own.arrival = arrival }
   if not @is_split_off(part) { return own }
   id = part.split_from else return own
   whole = @work.get(id) else return own
@@ -119,10 +121,12 @@ fn Board.own_work_for(self, part: Part) -> Work {
 }
 
 // Whether `part` is a piece that the next revision makes: a new one, or one from a split that was
-// undone, which replaces its whole again.
+// undone, since its whole has been back in the script.
 pub fn Board.is_split_off(self, part: Part) -> Bool {
   whole = part.split_from else return false
-  not @work.has(part.id) or (@script.has(whole) and not @script.has(part.id))
+  own = @work.get(part.id) else return true
+  not @script.has(part.id)
+    and (@script.has(whole) or (@work.get(whole) is some(cut) and cut.arrival > own.arrival))
 }
 
 fn union<T: Equal + Copy>(first: [T], second: [T]) -> List<T> {

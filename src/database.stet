@@ -155,5 +155,20 @@ pub Migrations is db.Schema {
           where jsonb_array_length(written -> 'dialogue') = 0)
         """,
     ),
+
+    // The last revision that had each part shows whether a whole has been back since its pieces.
+    db.step(
+      "order_parts",
+      """
+        alter table part add arrival bigint not null default 0;
+        update part set arrival = latest.number
+        from (
+          select episode, written ->> 'id' as id, max(number) as number
+          from revision, jsonb_array_elements(scenes) scene,
+            jsonb_array_elements(scene -> 'parts') written
+          group by episode, written ->> 'id') latest
+        where part.episode = latest.episode and part.id = latest.id
+        """,
+    ),
   ]
 }

@@ -169,10 +169,21 @@ fn Diary.settled(self) -> Diary {
   next
 }
 
+// The last revision that brought the part into the script, or 0.
+fn Diary.joined_at(self, beat: Beat) -> Int {
+  is_in = @revisions.map(pages => pages.any(written => written.beat == beat))
+  for at in reverse 1..is_in.size {
+    if is_in[at] and not is_in[at - 1] { return at }
+  }
+
+  0
+}
+
 fn Diary.is_split_off(self, written: Written) -> Bool {
   written.names_whole
     and written.beat.whole() is some(whole)
-    and (not @last.has(written.beat) or (@has(whole) and not @has(written.beat)))
+    and not @has(written.beat)
+    and (@has(whole) or @joined_at(whole) > @joined_at(written.beat))
 }
 
 fn Diary.verdict_carried(self, written: Written, id: Int) -> Verdict? {
@@ -337,6 +348,7 @@ fn Diary.expect_split_is_free(self, before: Diary, split: Split) {
   last_seen = before.revisions.last_where(pages => {
     pages.any(written => written.beat.is_within(split.whole))
   }) else return
+
   if before.is_finished(before.last[split.whole])
       and last_seen.all(written => not written.beat.is_piece_of(split.whole)) {
     expect @has(split.first)

@@ -398,7 +398,7 @@ test "parts that were saved without a length get the one that they were last wri
   })
 }
 
-// Part s is silent and then gets a line. Part q is cut, and returns.
+// Part s is silent, gets a line and is cut. Part q is cut, and returns.
 test "parts that were saved without their history get it from the revisions" {
   inserts: List<sql.Sql> = [
     "insert into episode (number, title, airs_on, revision) values (12, 'Lodos', '2027-03-05', 3)",
@@ -406,7 +406,7 @@ test "parts that were saved without their history get it from the revisions" {
       insert into revision (episode, number, issued_by, note, scenes) values
       (12, 1, 1, '', '[{"parts":[{"id":"q","dialogue":["Git."]},{"id":"s","dialogue":[]}]}]'),
       (12, 2, 1, '', '[{"parts":[{"id":"s","dialogue":["Dur."]}]}]'),
-      (12, 3, 1, '', '[{"parts":[{"id":"q","dialogue":["Git."]},{"id":"s","dialogue":["Dur."]}]}]')
+      (12, 3, 1, '', '[{"parts":[{"id":"q","dialogue":["Git."]}]}]')
       `,
     `
       insert into part (episode, id, content, accepted, rejected)
@@ -415,6 +415,7 @@ test "parts that were saved without their history get it from the revisions" {
   ]
   test_db.run(main, database.Migrations.steps[..12], inserts: inserts, () => {
     expect test_db.rows("select id from part where was_silent") == [["s"]]
+    expect test_db.rows("select arrival from part order by id") == [["3"], ["2"]]
   })
 }
 

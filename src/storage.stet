@@ -15,6 +15,7 @@ data PartRow is Row {
   eighths: Eighths,
   wholes: List<PartId>,
   was_silent: Bool,
+  arrival: Int,
   accepted: List<TakeId>,
   rejected: List<TakeId>,
 }
@@ -22,7 +23,7 @@ data PartRow is Row {
 fn PartRow.of(episode: EpisodeNumber, id: PartId, work: Work) -> PartRow {
   claim result.episode == episode and result.id == id and identical(result.work(), work)
 
-  Work { content, eighths, wholes, was_silent, accepted, rejected } = work
+  Work { content, eighths, wholes, was_silent, arrival, accepted, rejected } = work
   PartRow {
     episode,
     id,
@@ -30,6 +31,7 @@ fn PartRow.of(episode: EpisodeNumber, id: PartId, work: Work) -> PartRow {
     eighths,
     wholes,
     was_silent,
+    arrival,
     accepted,
     rejected,
   }
@@ -41,6 +43,7 @@ fn PartRow.work(self) -> Work {
     eighths: @eighths,
     wholes: @wholes,
     was_silent: @was_silent,
+    arrival: @arrival,
     accepted: @accepted,
     rejected: @rejected,
   }
@@ -103,6 +106,7 @@ fn save_work(edit tx: Tx, locked: Locked, before: Map<PartId, Work>, after: Map<
   _ = tx.insert_all(locked.parts(), changed, on_conflict: """
     (episode, id) do update
     set content = excluded.content, eighths = excluded.eighths, wholes = excluded.wholes,
-      was_silent = excluded.was_silent, accepted = excluded.accepted, rejected = excluded.rejected
+      was_silent = excluded.was_silent, arrival = excluded.arrival,
+      accepted = excluded.accepted, rejected = excluded.rejected
     """)
 }

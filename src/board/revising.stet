@@ -146,6 +146,7 @@ fn Board.carry_work_to(edit self, script: Script) {
 
   for part in script.parts { @check_split(part) }
 
+  arrival = (@work.map((_, known) => known.arrival).max() else 0) + 1
   var work = copy @work
   for at, part in script.parts {
     invariant every done in script.parts[..at] {
@@ -154,7 +155,7 @@ fn Board.carry_work_to(edit self, script: Script) {
 
     invariant every id: PartId { script.has(id) or identical(work.get(id), @work.get(id)) }
 
-    work[part.id] = @work_for(part)
+    work[part.id] = @work_for(part, arrival)
   }
 
   proof fair_splits_use_no_line_twice(self, script, work)

@@ -142,6 +142,7 @@ spec fn only_gains(was: Work, now: Work) -> Bool {
   identical(now.content, was.content)
     and now.eighths == was.eighths
     and now.wholes == was.wholes
+    and now.arrival == was.arrival
     and every take_id in was.accepted { now.accepted.has(take_id) }
 }
 
