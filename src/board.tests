@@ -235,6 +235,18 @@ test "a retake of a piece reaches each piece of another split that it may overla
   expect board.open_ids() == ["q1", "q2"]
 }
 
+test "a retake of a piece that has been rewritten still reaches its footage in another split" {
+  var board = finished_q()
+  board.issue(pieces_of_q("q3", "q4", 2))
+  pieces = pieces_of_q("q1", "q2", 2)
+  board.issue(pieces)
+  board.issue([pieces[0], scene("1B", "Yalı", [piece("q2", "q", 4, ["Beş."])])])
+  board.review(1, :retake, "q2")
+  expect board.open_ids() == ["q2"]
+  board.issue(pieces_of_q("q3", "q4", 2))
+  expect board.open_ids().has("q4")
+}
+
 test "a retake of a piece spares the one beside it, even if they look alike" {
   lines = ["Git.", "Git."][..each(0, 2)]
   var board = finished_q(lines)
