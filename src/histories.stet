@@ -4,7 +4,7 @@
 import ./board {
   Board, TakeId, Verdict, counts_no_line_twice, is_line_accepted, is_take_accepted, marks_fit,
 }
-import ./script { PartId, Script }
+import ./script { PartId, Script, find_run }
 import ./spelling { Line }
 
 pub type Event = revision(Script) | review(TakeId, Verdict, PartId?)
@@ -73,7 +73,8 @@ pub fn a_retake_lasts(edit board: Board, take_id: TakeId, later: [Event]) {
 }
 
 // If it's turned down for one piece, it finishes no part that has one of that piece's lines,
-// however the scene is split later. That leaves out a line that's also in a part beside the piece.
+// however the scene is split later. A rewritten piece may have had any line. That leaves out a line
+// that's also in a part beside the piece.
 pub fn a_retake_of_a_piece_lasts(
   edit board: Board,
   take_id: TakeId,
@@ -82,7 +83,10 @@ pub fn a_retake_of_a_piece_lasts(
   later: [Event],
 ) {
   proved require marks_fit(board), every event in later { not accepts(event, take_id) }
-  proved require board.work.get(piece) is some(work) and work.content.dialogue.has(line)
+  proved require board.work.get(piece) is some(work)
+    and (work.content.dialogue.has(line)
+      or (board.takes.get(take_id) is some(footage)
+        and find_run(footage.content.dialogue, work.content.dialogue) is none))
   proved require not board.script.has(piece)
     or every part in board.script.parts { part.id == piece or not part.content.dialogue.has(line) }
   claim if succeeds { not is_line_accepted(board.work, take_id, line) }
