@@ -62,7 +62,7 @@ The proofs are about one episode in memory, for every script and every take. The
 - (3) A part whose cast, setting or dialogue changes from one revision to the next is open.
 - (4) A finished part is finished when it returns unchanged, after any number of revisions. One that was open, or returns changed, is open, unless it's a piece or has been split.
 - (5) A finished part has an accepted take with its cast, setting and lines. A take is only accepted if an editor accepted it, and no revision makes another of its lines accepted.
-- (5) A verdict marks just its own take, on just the parts that NOTES.md says it reaches. A take that's turned down finishes nothing until it's accepted again. If it's turned down for one piece, the same goes for each of that piece's lines, however the scene is split later, except a line that's also in a part beside it.
+- (5) A verdict marks just its own take, on just the parts that NOTES.md says it reaches. A take that's turned down finishes nothing until it's accepted again. If it's turned down for one piece, the same goes for each of that piece's lines, however the scene is split later, and for all of the take's lines if the piece's are no longer a run of them, except a line that's also in a part beside it.
 - (6) Every open part is listed under its location and each of its actors, and no other part is. Each entry has its parts in script order and adds up their eighths, and the locations add up to the episode's open eighths.
 - A revision's scenes are read into parts just as they were written, and are refused only for a repeated number or id, a piece beside its whole, or more than 2,000 parts.
 - Those promises don't hold by refusing. A revision is accepted if each `split_from` names the part's own whole, no line is in two parts that come from one whole, and the pieces beside a new silent one come to at most an eighth more than their whole. That a whole with repeated lines can be split is only tested. A call for a retake of a part that's in the take is always accepted. So is an acceptance, unless it fits no part or would count a line twice.

@@ -239,6 +239,7 @@ fn Diary.reached(self, id: Int, verdict: Verdict, judged: Beat) -> List<Beat> {
 
     may_overlap = look.lines == ""
       or other.look.lines == ""
+      or not filmed.look.lines.contains(look.lines)
       or letters(look.lines).any(line => other.look.lines.contains(line))
     beat.is_within(judged)
       or judged.is_piece_of(beat)

@@ -107,15 +107,18 @@ fn Board.finished_if_accepted(self, take_id: TakeId, footage: Take, judged: Part
 }
 
 // A fault in a piece is also a fault in its whole, and in any piece of another split that has the
-// same footage. Those would count again if they returned.
+// same footage. Those would count again if they returned. A piece whose lines aren't the take's any
+// more could have been anywhere in it.
 fn Board.retake_reaches(self, footage: Take, judged: PartId, id: PartId) -> Bool {
   work = @work[id]
   if is_within(id, work, judged) or @work[judged].wholes.has(id) { return true }
 
+  faulty = @work[judged].content
   are_side_by_side = @script.has(judged) and @script.has(id)
   not are_side_by_side
     and footage.shows(id, work)
-    and @work[judged].content.may_overlap(work.content)
+    and (faulty.may_overlap(work.content)
+      or find_run(footage.content.dialogue, faulty.dialogue) is none)
 }
 
 // Replaces any earlier verdict on the take.

@@ -254,6 +254,7 @@ pub spec fn is_about(
 
   may_be_the_same = named.content.dialogue.size == 0
     or work.content.dialogue.size == 0
+    or find_run(footage.content.dialogue, named.content.dialogue) is none
     or any line in named.content.dialogue { work.content.dialogue.has(line) }
   is_inside
     or named.wholes.has(id)
