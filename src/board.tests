@@ -423,3 +423,30 @@ test "a silent piece that wasn't accepted still holds its whole back once it's r
   board.issue(whole_q())
   expect board.open_ids() == ["q"]
 }
+
+// ## Lines that are said twice
+
+const refrain: [Str] = ["Bir.", "Git.", "İki.", "Git."]
+
+test "pieces that overlap don't make up a whole whose ending nobody accepted" {
+  var board = filmed_q(refrain)
+  board.issue([
+    scene("1", "Yalı", [piece("q1", "q", 4, refrain[..2]), piece("q2", "q", 4, refrain[1..3])]),
+  ])
+  board.review(1, :accept, "q1")
+  board.review(1, :accept, "q2")
+  board.issue(whole_q(refrain))
+  expect board.open_ids() == ["q"]
+}
+
+test "a piece's line can't stand in for the same words in a piece that was turned down" {
+  var board = finished_q(refrain)
+  board.issue(pieces_of_q("q1", "q2", 3, refrain))
+  board.review(1, :retake, "q2")
+  again = [scene("1", "Yalı", [piece("r1", "q1", 4, refrain[..3]), piece("r2", "q1", 4, ["Git."])])]
+  expect board.issue(again) fails :footage_used_twice("q1")
+
+  board.review(1, :retake)
+  board.issue(again)
+  expect board.review(1, :accept, "q1") fails :footage_used_twice
+}
