@@ -450,3 +450,34 @@ test "a piece's line can't stand in for the same words in a piece that was turne
   board.issue(again)
   expect board.review(1, :accept, "q1") fails :footage_used_twice
 }
+
+fn each_run_of(lines: [Str]) -> [Str] {
+  start = each(0..lines.size)
+  lines[start..each(start + 1..=lines.size)]
+}
+
+test "two accepted pieces make up their whole just if they can be joined into it" {
+  lines = each(refrain, four_lines, ["Git.", "Dur.", "Git.", "Dur."])
+  (first, second) = (each_run_of(lines), each_run_of(lines))
+  var board = filmed_q(lines)
+  board.issue([scene("1", "Yalı", [piece("q1", "q", 4, first), piece("q2", "q", 4, second)])])
+  board.review(1, :accept, "q1")
+  board.review(1, :accept, "q2") catch :footage_used_twice {}
+  board.issue(whole_q(lines))
+  expect board.open_ids().is_empty() == (first + second == lines or second + first == lines)
+}
+
+test "an accepted piece finishes two of its own just if it has the lines for both" {
+  accepted = refrain[..each(1..=4)]
+  (first, second) = (each_run_of(accepted), each_run_of(accepted))
+  var board = filmed_q(refrain)
+  board.issue([scene("1", "Yalı", [piece("q1", "q", 4, accepted)])])
+  if each(true, false) { board.review(1, :accept, "q1") }
+  again = scene("1", "Yalı", [piece("r1", "q1", 3, first), piece("r2", "q1", 3, second)])
+  board.issue([again]) catch :footage_used_twice(_) {}
+  board.review(1, :accept, "q1") catch :footage_used_twice {}
+
+  used = first + second
+  expect (board.totals().finished == 6)
+    == used.all(line => used.count(said => said == line) <= accepted.count(said => said == line))
+}
