@@ -28,9 +28,9 @@
 - A revision that isn't based on the latest gets 409 `stale_revision`.
 - A revision or a report with a mistake in it is refused whole. Either may have no scenes.
 - A `split_from` has to be given when the piece first appears, and name a part that an earlier revision had and this one doesn't.
-- A line of a take finishes only one part of the script. A revision that would count it for two gets 400, so give one of them a new id and no `split_from`. An acceptance that would gets 409 `footage_used_twice`, so name the piece that it's for.
+- A line of a take finishes only one part of the script. A revision that would count it for two gets 400, so give one of them a new id and no `split_from`. An acceptance that would gets 409 `footage_used_twice`, so name the piece that it's for. Likewise, when an accepted piece is split, or a split piece is accepted, its pieces can't count a line more often than it has it.
 - When a silent piece is split off, its whole's unchanged pieces can come to at most an eighth more than the whole, or the revision gets 400. After that, their lengths can change like any part's.
 - A retake of one piece spares the pieces that are in the script beside it. Of the take's other pieces, such as those of an earlier split, it reaches any that shares a line with it, and all of them if either is silent, or if its lines have been rewritten and aren't a run of the take's. Accepting one piece reaches only the pieces that were split from it and have a run of its lines.
-- If a split is undone, the whole has its own takes back, less any that a piece needs a retake of. A take that's accepted for every piece in the script counts for the whole and its other splits, if those pieces have all of its lines. If it has ever had a silent piece, even one that has since been rewritten, they also need all of its length, and no silent piece may have been turned down.
+- If a split is undone, the whole has its own takes back, less any that a piece needs a retake of. A take that's accepted for every piece in the script counts for the whole and its other splits, if those pieces join up into its lines. If it repeats a line, they're joined in script order or else longest first, and no other order is tried. If it has ever had a silent piece, even one that has since been rewritten, they also need all of its length, and no silent piece may have been turned down.
 - Nothing closes on the air date, and nothing is deleted. A take that was reported by mistake is set aside by calling for a retake.
 - A revision is at most 2 MiB and 2,000 parts, and other requests 64 KiB. A part has 1 to 8,000 eighths, and at most 200 actors and 500 lines. An episode keeps at most 10,000 parts (8 MB) and 10,000 takes (16 MB), and a write past that gets 409.

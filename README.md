@@ -58,7 +58,7 @@ The proofs are about one episode in memory, for every script and every take. The
 - (1) An episode's length is its finished eighths plus its open ones, and none are open only if every part is finished.
 - (2) A part that stays in the script with the same cast, setting and dialogue stays finished, or open, in any scene and position.
 - (2) When a revision replaces a finished part with pieces, each unchanged piece is finished, even if its id is from a split that was undone.
-- (2) When a whole replaces its pieces, unchanged, it's finished if those have all of its lines and one of its takes is accepted for each. That's only tested for a whole that has had a silent piece.
+- (2) When a whole replaces its pieces, unchanged, it's finished if those have all of its lines and one of its takes is accepted for each. That's only tested for a whole that has had a silent piece, or that repeats a line and has its pieces out of order. So is the check that overlapping pieces don't make up a whole.
 - (3) A part whose cast, setting or dialogue changes from one revision to the next is open.
 - (4) A finished part is finished when it returns unchanged, after any number of revisions. One that was open, or returns changed, is open, unless it's a piece or has been split.
 - (5) A finished part has an accepted take with its cast, setting and lines. A take is only accepted if an editor accepted it, and no revision makes another of its lines accepted.

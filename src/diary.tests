@@ -54,6 +54,17 @@ fn uses_a_line_twice(filmed: Look, parts: [Written]) -> Bool {
   letters(used).any(line => used.count(line) > filmed.lines.count(line))
 }
 
+// Whether some order of `runs` spells `lines`.
+fn can_join(runs: [Text], lines: Str) -> Bool {
+  for at, run in runs {
+    if lines.strip_prefix(run) is some(rest) and can_join(runs[..at] + runs[at + 1..], rest) {
+      return true
+    }
+  }
+
+  runs.is_empty() and lines == ""
+}
+
 // ## What the crew can do
 
 pub table Dialogue | lines: Str {
@@ -148,8 +159,7 @@ fn Diary.is_accepted_in_pieces(self, whole: Written, id: Int) -> Bool {
     and @takes[id].shows(whole)
     and not @finishes(id, whole)
     and pieces.all(written => @finishes(id, written))
-    and pieces.flat_map(written => letters(written.look.lines)).sorted()
-      == letters(whole.look.lines).sorted()
+    and can_join(pieces.map(written => written.look.lines), whole.look.lines)
     and (silent.is_empty() or pieces.sum(written => written.eighths) >= whole.eighths)
     and silent.all(written => @verdicts.get((written.beat, id)) is not some(:retake))
 }
@@ -224,6 +234,17 @@ fn Diary.revised(self, pages: List<Written>) -> Diary? {
     if is_silent_piece and length > whole.eighths + 1 { return none }
   }
 
+  for beat, whole in next.last {
+    if not pages.any(written => @is_split_off(written) and written.beat.is_piece_of(beat)) {
+      continue
+    }
+
+    for id, _ in @takes {
+      heirs = pages.filter(written => whole.shows(written) and next.finishes(id, written))
+      if next.finishes(id, whole) and uses_a_line_twice(whole.look, heirs) { return none }
+    }
+  }
+
   if next.counts_a_line_twice() { none } else { next }
 }
 
@@ -254,6 +275,13 @@ fn Diary.reviewed(self, id: Int, verdict: Verdict, judged: Beat) -> Diary? {
   var next = copy self
   for beat in reached { next.verdicts[(beat, id)] = verdict }
   if reached.is_empty() or next.counts_a_line_twice() { return none }
+
+  heirs = @pages().filter(written => reached.has(written.beat))
+  if verdict is :accept
+      and judged != @takes[id].beat
+      and uses_a_line_twice(@last[judged].look, heirs) {
+    return none
+  }
 
   // A line that's also in a part beside the piece may be that part's.
   var lines = letters(

@@ -75,8 +75,38 @@ pub fn Content.has_lines_for(self, parts: [Part]) -> Bool {
   @spare_lines(parts).all((_, count) => count >= 0)
 }
 
+// Whether `parts` are found to join up into these lines. If none is said twice, counting will do.
+pub fn Content.is_made_of(self, parts: [Part]) -> Bool {
+  claim if result {
+    every line: Line { uses_of(line, parts) == @dialogue.count_of(line) }
+  }
+
+  claim if (every line: Line { uses_of(line, parts) == @dialogue.count_of(line) })
+      and (not @repeats_a_line() or parts.flat_map(part => part.content.dialogue) == @dialogue) {
+    result
+  }
+
+  @has_the_lines_of(parts)
+    and (not @repeats_a_line()
+      or parts.flat_map(part => part.content.dialogue) == @dialogue
+      or joins_longest_first(@dialogue, parts))
+}
+
+pub fn Content.repeats_a_line(self) -> Bool { Set.of(@dialogue).size < @dialogue.size }
+
+// Trying every order could take too long. If this misses one, an editor can accept the whole.
+fn joins_longest_first(lines: [Line], parts: [Part]) -> Bool {
+  var runs = parts.map(part => part.content.dialogue).sorted_by(run => -run.size), at = 0
+  while at < lines.size {
+    next = runs.find_where(run => lines[at..].first_items(run.size) == run) else return false
+    at += runs.remove(next).size
+  }
+
+  true
+}
+
 // Whether `parts` have just these lines between them.
-pub fn Content.has_the_lines_of(self, parts: [Part]) -> Bool {
+fn Content.has_the_lines_of(self, parts: [Part]) -> Bool {
   claim result == every line: Line { uses_of(line, parts) == @dialogue.count_of(line) }
 
   @spare_lines(parts).all((_, count) => count == 0)

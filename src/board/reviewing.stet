@@ -35,6 +35,7 @@ pub fn Board.review(edit self, take_id: TakeId, verdict: Verdict, piece: PartId?
     succeeds
       == (verdict is :retake
         or ((any id, _ in old @work { is_about(old self, take_id, verdict, piece, id) })
+          and (old self).has_lines_for_its_pieces(filmed, piece else filmed.part)
           and uses_no_line_twice(
             filmed,
             (old self).finished_if_accepted(take_id, filmed, piece else filmed.part),
@@ -66,7 +67,8 @@ pub fn Board.review(edit self, take_id: TakeId, verdict: Verdict, piece: PartId?
   if reached.is_empty() { fail Refusal.outdated_take }
   prove @work.has(reached[0]) and is_about(self, take_id, verdict, piece, reached[0])
   if verdict is :accept
-      and not footage.is_enough_for(@finished_if_accepted(take_id, footage, judged)) {
+      and not (@has_lines_for_its_pieces(footage, judged)
+        and footage.is_enough_for(@finished_if_accepted(take_id, footage, judged))) {
     fail Refusal.footage_used_twice
   }
 
@@ -98,6 +100,15 @@ fn Board.acceptance_reaches(self, footage: Take, judged: PartId, id: PartId) -> 
     and footage.shows(id, work)
     and (judged == footage.part
       or (@work.get(judged) is some(named) and named.content.includes(work.content)))
+}
+
+// The rest of the take may say the same words again, but the editor didn't judge those.
+fn Board.has_lines_for_its_pieces(self, footage: Take, judged: PartId) -> Bool {
+  judged == footage.part
+    or (@work.get(judged) is some(named)
+      and named.content.has_lines_for(
+        @script.parts.filter(part => @acceptance_reaches(footage, judged, part.id))
+      ))
 }
 
 fn Board.finished_if_accepted(self, take_id: TakeId, footage: Take, judged: PartId) -> List<Part> {

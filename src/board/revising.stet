@@ -161,6 +161,7 @@ fn Board.carry_work_to(edit self, script: Script) {
   proof fair_splits_use_no_line_twice(self, script, work)
   proof fair_splits_have_room(self, script, work)
   check_footage(script, work, @takes)
+  @check_heirs(script, work)
   @check_lengths(script, work)
 
   @work = work
@@ -272,6 +273,44 @@ fn check_footage(script: Script, work: Map<PartId, Work>, takes: Map<TakeId, Tak
   }
 }
 
+// A take may be accepted for just one piece. When that's split, its pieces have to make do with its
+// lines, even if the same words are said again elsewhere in the take.
+fn Board.check_heirs(self, script: Script, work: Map<PartId, Work>) {
+  proved require every part in script.parts {
+    work.get(part.id) is some(carried) and is_carried(self, part, carried)
+  }
+
+  claim if is_fair(self, script) { succeeds }
+
+  var being_split = Set<PartId>()
+  for part in script.parts {
+    if @is_split_off(part) { being_split.extend(work[part.id].wholes) }
+  }
+
+  for id in being_split {
+    whole = work[id]
+    if whole.wholes.is_empty() { continue }  // Its takes have just its lines.
+
+    // The stretch of each take that was accepted for this piece.
+    var share = Take { id: 0, part: id, content: whole.content }
+    for take_id in whole.accepted {
+      share.id = take_id
+      prove every line: Line {
+        if is_fair(self, script) {
+          uses_of(line, finished_by(take_id, share, script, work))
+            <= share.content.dialogue.count_of(line)
+        }
+      } by {
+        take_has_each_line(self, script, work, take_id, share, line)
+      }
+
+      if not share.is_enough_for(finished_by(take_id, share, script, work)) {
+        fail Flaw.footage_used_twice(id)
+      }
+    }
+  }
+}
+
 // ## Crediting a whole with its pieces
 
 // Whether the script has all of the part `id` in pieces, and this take is accepted for each.
@@ -290,7 +329,7 @@ pub fn Board.pieces_make_up(self, id: PartId, take_id: TakeId) -> Bool {
   not pieces.is_empty()
     and pieces.all(piece => @work[piece.id].accepted.has(take_id))
     and footage.shows(id, whole)
-    and whole.content.has_the_lines_of(pieces)
+    and whole.content.is_made_of(pieces)
     // Lines can't show that a silent stretch is missing, or was turned down and then rewritten.
     and @work.all((_, work) => {
       not (work.wholes.has(id) and work.has_been_silent())

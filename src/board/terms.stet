@@ -44,7 +44,7 @@ pub spec fn is_plain(work: Map<PartId, Work>, id: PartId) -> Bool {
 }
 
 // Whether the script's pieces of `id` have all of its lines, and this take of it is accepted for
-// each. It has never had a silent piece.
+// each. It has never had a silent piece, and if it repeats a line, its pieces are in order.
 pub spec fn is_accepted_in_pieces(board: Board, id: PartId, take_id: TakeId) -> Bool {
   whole = board.work.get(id) else return false
   footage = board.takes.get(take_id) else return false
@@ -57,6 +57,8 @@ pub spec fn is_accepted_in_pieces(board: Board, id: PartId, take_id: TakeId) -> 
     and (every line: Line {
       uses_of(line, pieces) == whole.content.dialogue.count_of(line)
     })
+    and (not whole.content.repeats_a_line()
+      or pieces.flat_map(piece => piece.content.dialogue) == whole.content.dialogue)
     and every _, work in board.work {
       not work.wholes.has(id) or (work.content.dialogue.size > 0 and not work.was_silent)
     }
