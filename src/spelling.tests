@@ -6,6 +6,8 @@ test "a name is put in capitals by Turkish rules" {
   expect name("Sıla") != name("Sila")
 }
 
+test "an i with its dot typed as an accent is still an i" { expect name("i\u{307}pek") == "İPEK" }
+
 test "a name has 1 to 100 characters" {
   expect name(each("", " \u{a0}")) is none and name("ş".repeat(101)) is none
   expect name("ş".repeat(100)) is not none
