@@ -8,6 +8,13 @@ test "a name is put in capitals by Turkish rules" {
 
 test "an i with its dot typed as an accent is still an i" { expect name("i\u{307}pek") == "İPEK" }
 
+// Only I is left out, since Unicode's default rules lower it to another Turkish letter.
+test "each capital reads the same when it's lowered or decomposed" {
+  capital = "{each("ABCÇDEFGĞHİJKLMNOÖPQRSŞTUÜVWXYZÂÎÛ".char_list())}"
+  typed = each(capital, unicode.lower(capital))
+  expect name(each(typed, unicode.nfd(typed))) == capital
+}
+
 test "a name has 1 to 100 characters" {
   expect name(each("", " \u{a0}")) is none and name("ş".repeat(101)) is none
   expect name("ş".repeat(100)) is not none
