@@ -378,7 +378,9 @@ fn Diary.expect_split_is_free(self, before: Diary, split: Split) {
     pages.any(written => written.beat.is_within(split.whole))
   }) else return
 
-  if before.is_finished(before.last[split.whole])
+  // Another split may have taken a cut part's place, and be using its footage.
+  if (before.has(split.whole) or before.pages().all(written => written.beat == :a))
+      and before.is_finished(before.last[split.whole])
       and last_seen.all(written => not written.beat.is_piece_of(split.whole)) {
     expect @has(split.first)
       and @is_finished(@last[split.first])

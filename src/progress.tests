@@ -63,3 +63,12 @@ test "it does whatever comes between undoing a split and making it again" {
     :split(:usual, u8(each(0..5))),
   ])
 }
+
+test "it does when a cut piece is split beside the pieces that replaced it" {
+  expect_agreement(:plain, [
+    :judge(0, :accept),
+    :split(:usual, 0),
+    :split(:other, 0),
+    :split(:nested, 0),
+  ])
+}
