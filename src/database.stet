@@ -170,5 +170,25 @@ pub Migrations is db.Schema {
         where part.episode = latest.episode and part.id = latest.id
         """,
     ),
+
+    // An İ with a second dot now reads as İ, so a cast can't have a name in both spellings.
+    db.step(
+      "one_dot",
+      """
+        create function with_one_dot(written jsonb) returns jsonb language sql as $$
+          select jsonb_set(written, array['cast'], coalesce(
+            jsonb_agg(distinct regexp_replace(actor, 'İ\u{307}+', 'İ', 'g')), '[]'))
+          from jsonb_array_elements_text(written -> 'cast') actor $$;
+        update part set content = with_one_dot(content::jsonb)::text where content like '%İ\u{307}%';
+        update take set content = with_one_dot(content::jsonb)::text where content like '%İ\u{307}%';
+        update revision set scenes = (
+          select jsonb_agg(jsonb_set(scene, array['parts'], (
+            select jsonb_agg(with_one_dot(written) order by p)
+            from jsonb_array_elements(scene -> 'parts') with ordinality as parts (written, p))) order by s)
+          from jsonb_array_elements(scenes) with ordinality as pages (scene, s))
+        where scenes::text like '%İ\u{307}%';
+        drop function with_one_dot
+        """,
+    ),
   ]
 }

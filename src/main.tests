@@ -419,6 +419,34 @@ test "parts that were saved without their history get it from the revisions" {
   })
 }
 
+test "a cast that was saved with both spellings of İ can still be read" {
+  inserts: List<sql.Sql> = [
+    "insert into episode (number, title, airs_on, revision) values (12, 'Lodos', '2027-03-05', 1)",
+    `
+      insert into part (episode, id, content, accepted, rejected) values (12, 'q',
+      '{"setting":{"location":"YALI","space":"both","light":"day"},
+        "cast":["İPEK","İ\u0307PEK"],"dialogue":[]}'::jsonb::text, '{1}', '{}')
+      `,
+    `
+      insert into revision (episode, number, issued_by, note, scenes) values (12, 1, 1, '',
+      '[{"number":"1","setting":{"location":"YALI","space":"both","light":"day"},"parts":[
+        {"id":"q","eighths":1,"cast":["İPEK","İ\u0307PEK"],"dialogue":[]},
+        {"id":"a","eighths":1,"cast":[],"dialogue":[]}]}]')
+      `,
+    `
+      insert into part (episode, id, content, accepted, rejected)
+      select 12, 'a', (content::jsonb || '{"cast":[]}')::text, '{}', '{}' from part
+      `,
+    "insert into report values (12, 1, 1, '2027-03-01', 1, '')",
+    "insert into take select 12, 1, 1, '1', id, content from part where id = 'q'",
+  ]
+  test_db.run(main, database.Migrations.steps[..14], inserts: inserts, () => {
+    parts = producer().get("/episodes/12/parts")
+    expect parts.json_at("parts.0.cast") == `["İPEK"]` and parts.json_at("parts.1.cast") == "[]"
+    expect parts.text_at("parts.0.status") == "finished"
+  })
+}
+
 test "a silent piece that was turned down is remembered after it's given a line" {
   with_server(() => {
     unit = Unit()

@@ -21,7 +21,11 @@ pub Name is FromText {
 
   fn read(text: Str) -> Name? {
     // In Turkish the capital of i is İ. Unicode's default rules already take ı to I.
-    capitals = unicode.nfc(unicode.upper(tidy(text).replace("i", "İ")))
+    var capitals = unicode.nfc(unicode.upper(tidy(text).replace("i", "İ")))
+    if capitals.char_count() > 2 * max_name_chars { return none }  // This bounds the loop.
+
+    // Those rules lower İ to an i and a combining dot, which mustn't become a second dot.
+    while capitals.contains("İ\u{307}") { capitals = capitals.replace("İ\u{307}", "İ") }
     if 1 <= capitals.char_count() <= max_name_chars { Name { capitals } } else { none }
   }
 }
