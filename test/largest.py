@@ -141,6 +141,21 @@ def split_twice_and_undo(number, wholes, size):
     assert episode.issue(4, pieces)["eighths"] == totals
 
 
+def one_scene(ids, dialogue, whole=None):
+    parts = [{"id": id, "eighths": 1, "cast": [], "dialogue": dialogue, "split_from": whole} for id in ids]
+    return [{"number": "0", "setting": {"location": "Yalı", "space": "both", "light": "day"}, "parts": parts}]
+
+
+def split_a_chant(number):
+    """Each of 2,000 pieces nearly matches each of 100 takes, at every line."""
+    episode = Episode(number)
+    episode.issue(0, one_scene(["q"], ["a"] * 500))
+    for _ in range(100):
+        episode.film(1)
+    episode.issue(1, one_scene([f"q{n}" for n in range(2000)], ["a"] * 229 + ["b"], "q"))
+    assert [part["status"] for part in episode.get("/remaining")["parts"]] == ["changed"] * 2000
+
+
 def review_all_at_once(number):
     episode = Episode(number)
     episode.issue(0, script(60, lambda n: ["İpek", "Can"], ["DEFNE: Gitme, ne olur gitme."] * 4))
@@ -165,6 +180,7 @@ try:
     lines = [f"{n:x}" for n in range(400)]
     split_twice_and_undo(5, script(100, lambda n: ["Can"], lines[:256]), 128)
     split_twice_and_undo(6, script(1, lambda n: ["Can"], lines), 2)
+    split_a_chant(7)
 finally:
     server.terminate()
     server.wait()
