@@ -3,7 +3,8 @@ part board/lemmas, board/reviewing, board/revising, board/terms
 
 import json { Json }
 import sql { Row }
-import ./script { Content, Eighths, Flaw, Part, PartId, Script, find_run, is_run_at, uses_of }
+import ./runs { find_run, is_run_at }
+import ./script { Content, Eighths, Flaw, Part, PartId, Script, uses_of }
 import ./spelling { Line }
 
 pub type TakeId = Int

@@ -4,7 +4,8 @@
 import ./board {
   Board, TakeId, Verdict, counts_no_line_twice, is_line_accepted, is_take_accepted, marks_fit,
 }
-import ./script { PartId, Script, find_run }
+import ./runs { find_run }
+import ./script { PartId, Script }
 import ./spelling { Line }
 
 pub type Event = revision(Script) | review(TakeId, Verdict, PartId?)

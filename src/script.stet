@@ -1,5 +1,6 @@
 // An episode's script, as writers issue it: scenes in order, each made of parts.
 import json { Json }
+import ./runs { find_run, is_run_at }
 import ./spelling { Line, Name }
 
 // An episode runs to about 150 pages, so these sizes are generous.
@@ -141,25 +142,6 @@ fn tally(edit counts: Map<Line, Int>, lines: [Line], step: Int) {
 
     counts.get_or_insert(counted, 0) += step
   }
-}
-
-// Returns where `run` starts in `lines`.
-pub fn find_run(lines: [Line], run: [Line]) -> Int? {
-  claim if result is some(start) {
-    is_run_at(lines, run, start)
-  } else {
-    every start: Int { not is_run_at(lines, run, start) }
-  }
-
-  for start in 0..lines.size - run.size + 1 {
-    if lines[start..start + run.size] == run { return start }
-  }
-
-  none
-}
-
-pub spec fn is_run_at(lines: [Line], run: [Line], start: Int) -> Bool {
-  0 <= start <= lines.size - run.size and lines[start..start + run.size] == run
 }
 
 // The unit that's filmed, reviewed and counted.
