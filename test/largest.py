@@ -156,6 +156,18 @@ def split_a_chant(number):
     assert [part["status"] for part in episode.get("/remaining")["parts"]] == ["changed"] * 2000
 
 
+def fill_with_the_smallest_values(number, cast, dialogue):
+    """These take the most memory for each byte that the quotas count."""
+    episode = Episode(number)
+    for revision, prefix in enumerate("pqrs"):
+        episode.issue(revision, script(200, lambda n: cast, dialogue, prefix))
+    for _ in range(5):
+        episode.film(200)
+    episode.accept(1)
+    assert episode.issue(4, script(200, lambda n: cast, dialogue))["eighths"]["finished"] == 2
+    assert len(episode.get("/remaining")["parts"]) == 1999
+
+
 def review_all_at_once(number):
     episode = Episode(number)
     episode.issue(0, script(60, lambda n: ["İpek", "Can"], ["DEFNE: Gitme, ne olur gitme."] * 4))
@@ -181,6 +193,10 @@ try:
     split_twice_and_undo(5, script(100, lambda n: ["Can"], lines[:256]), 128)
     split_twice_and_undo(6, script(1, lambda n: ["Can"], lines), 2)
     split_a_chant(7)
+
+    # A list or a set has the most spare room just after it has doubled.
+    names = [chr(c) for c in range(35, 92)] + [f"{n:02}" for n in range(72)]
+    fill_with_the_smallest_values(8, names, ["a"] * 65)
 finally:
     server.terminate()
     server.wait()
