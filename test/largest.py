@@ -154,6 +154,7 @@ def split_a_chant(number):
         episode.film(1)
     episode.issue(1, one_scene([f"q{n}" for n in range(2000)], ["a"] * 229 + ["b"], "q"))
     assert [part["status"] for part in episode.get("/remaining")["parts"]] == ["changed"] * 2000
+    assert "at most" in episode.film(1, expect=409)["error"]
 
 
 def fill_with_the_smallest_values(number, cast, dialogue):
@@ -166,6 +167,17 @@ def fill_with_the_smallest_values(number, cast, dialogue):
     episode.accept(1)
     assert episode.issue(4, script(200, lambda n: cast, dialogue))["eighths"]["finished"] == 2
     assert len(episode.get("/remaining")["parts"]) == 1999
+
+
+def split_over_and_over(number):
+    """Each piece remembers every part that it came from."""
+    episode = Episode(number)
+    ids = [f"{n:064}" for n in range(301)]
+    for revision, id in enumerate(ids):
+        episode.issue(revision, one_scene([id], ["a"], ids[revision - 1] if revision else None))
+    pieces = [f"q{n}" for n in range(2000)]
+    assert "at most" in episode.issue(301, one_scene(pieces, ["b"], ids[300]), expect=409)["error"]
+    assert episode.issue(301, one_scene(pieces, ["b"], ids[26]))["eighths"]["open"] == 2000
 
 
 def review_all_at_once(number):
@@ -197,6 +209,7 @@ try:
     # A list or a set has the most spare room just after it has doubled.
     names = [chr(c) for c in range(35, 92)] + [f"{n:02}" for n in range(72)]
     fill_with_the_smallest_values(8, names, ["a"] * 65)
+    split_over_and_over(9)
 finally:
     server.terminate()
     server.wait()
