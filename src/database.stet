@@ -190,5 +190,22 @@ pub Migrations is db.Schema {
         drop function with_one_dot
         """,
     ),
+
+    // A piece keeps each of its wholes' ids, and may have a verdict on each of their takes.
+    db_rules.always(
+      "splits_fit",
+      "episode",
+      """
+        (select coalesce(sum(cardinality(part.wholes)), 0) from part
+          where part.episode = episode.number) <= 100000 and
+        (select coalesce(sum(counts.pieces * counts.takes), 0) from (
+          select sum(links.piece) as pieces, sum(1 - links.piece) as takes from (
+            select unnest(part.wholes) as whole, 1 as piece from part where part.episode = episode.number
+            union all
+            select take.part, 0 from take where take.episode = episode.number) links
+          group by links.whole) counts) <= 200000
+        """,
+      message: "an episode's pieces have at most 100,000 wholes and 200,000 takes of those, in all",
+    ),
   ]
 }
