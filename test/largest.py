@@ -7,6 +7,7 @@ import time
 import urllib.error
 import urllib.request
 from concurrent.futures import ThreadPoolExecutor
+from contextlib import contextmanager
 
 ADMIN = "the admin token for this script"
 URL = os.environ["URL"]
@@ -141,45 +142,6 @@ def split_twice_and_undo(number, wholes, size):
     assert episode.issue(4, pieces)["eighths"] == totals
 
 
-def one_scene(ids, dialogue, whole=None):
-    parts = [{"id": id, "eighths": 1, "cast": [], "dialogue": dialogue, "split_from": whole} for id in ids]
-    return [{"number": "0", "setting": {"location": "Yalı", "space": "both", "light": "day"}, "parts": parts}]
-
-
-def split_a_chant(number):
-    """Each of 2,000 pieces nearly matches each of 100 takes, at every line."""
-    episode = Episode(number)
-    episode.issue(0, one_scene(["q"], ["a"] * 500))
-    for _ in range(100):
-        episode.film(1)
-    episode.issue(1, one_scene([f"q{n}" for n in range(2000)], ["a"] * 229 + ["b"], "q"))
-    assert [part["status"] for part in episode.get("/remaining")["parts"]] == ["changed"] * 2000
-    assert "at most" in episode.film(1, expect=409)["error"]
-
-
-def fill_with_the_smallest_values(number, cast, dialogue):
-    """These take the most memory for each byte that the quotas count."""
-    episode = Episode(number)
-    for revision, prefix in enumerate("pqrs"):
-        episode.issue(revision, script(200, lambda n: cast, dialogue, prefix))
-    for _ in range(5):
-        episode.film(200)
-    episode.accept(1)
-    assert episode.issue(4, script(200, lambda n: cast, dialogue))["eighths"]["finished"] == 2
-    assert len(episode.get("/remaining")["parts"]) == 1999
-
-
-def split_over_and_over(number):
-    """Each piece remembers every part that it came from."""
-    episode = Episode(number)
-    ids = [f"{n:064}" for n in range(301)]
-    for revision, id in enumerate(ids):
-        episode.issue(revision, one_scene([id], ["a"], ids[revision - 1] if revision else None))
-    pieces = [f"q{n}" for n in range(2000)]
-    assert "at most" in episode.issue(301, one_scene(pieces, ["b"], ids[300]), expect=409)["error"]
-    assert episode.issue(301, one_scene(pieces, ["b"], ids[26]))["eighths"]["open"] == 2000
-
-
 def review_all_at_once(number):
     episode = Episode(number)
     episode.issue(0, script(60, lambda n: ["İpek", "Can"], ["DEFNE: Gitme, ne olur gitme."] * 4))
@@ -190,9 +152,18 @@ def review_all_at_once(number):
     assert episode.get("")["eighths"] == episode.get("/remaining")["eighths"] == expected
 
 
-server = subprocess.Popen([os.environ["PROGRAM"]], env={**os.environ, "ADMIN_TOKEN": ADMIN})
-try:
-    wait_until_up()
+@contextmanager
+def serving():
+    server = subprocess.Popen([os.environ["PROGRAM"]], env={**os.environ, "ADMIN_TOKEN": ADMIN})
+    try:
+        wait_until_up()
+        yield
+    finally:
+        server.terminate()
+        server.wait()
+
+
+def main():
     review_all_at_once(1)
 
     # Each of these scripts is nearly 2 MiB: of long speeches, of tiny ones, and of actors.
@@ -204,12 +175,8 @@ try:
     lines = [f"{n:x}" for n in range(400)]
     split_twice_and_undo(5, script(100, lambda n: ["Can"], lines[:256]), 128)
     split_twice_and_undo(6, script(1, lambda n: ["Can"], lines), 2)
-    split_a_chant(7)
 
-    # A list or a set has the most spare room just after it has doubled.
-    names = [chr(c) for c in range(35, 92)] + [f"{n:02}" for n in range(72)]
-    fill_with_the_smallest_values(8, names, ["a"] * 65)
-    split_over_and_over(9)
-finally:
-    server.terminate()
-    server.wait()
+
+if __name__ == "__main__":
+    with serving():
+        main()

@@ -1,0 +1,54 @@
+#!/usr/bin/env python3
+"""Runs the built server on the episodes that cost it the most for their size."""
+import sys
+
+sys.dont_write_bytecode = True
+from largest import Episode, script, serving
+
+
+def one_scene(ids, dialogue, whole=None):
+    parts = [{"id": id, "eighths": 1, "cast": [], "dialogue": dialogue, "split_from": whole} for id in ids]
+    return [{"number": "0", "setting": {"location": "Yalı", "space": "both", "light": "day"}, "parts": parts}]
+
+
+def split_a_chant(number):
+    """Each of 2,000 pieces nearly matches each of 100 takes, at every line."""
+    episode = Episode(number)
+    episode.issue(0, one_scene(["q"], ["a"] * 500))
+    for _ in range(100):
+        episode.film(1)
+    episode.issue(1, one_scene([f"q{n}" for n in range(2000)], ["a"] * 229 + ["b"], "q"))
+    assert [part["status"] for part in episode.get("/remaining")["parts"]] == ["changed"] * 2000
+    assert "at most" in episode.film(1, expect=409)["error"]
+
+
+def fill_with_the_smallest_values(number, cast, dialogue):
+    """These take the most memory for each byte that the quotas count."""
+    episode = Episode(number)
+    for revision, prefix in enumerate("pqrs"):
+        episode.issue(revision, script(200, lambda n: cast, dialogue, prefix))
+    for _ in range(5):
+        episode.film(200)
+    episode.accept(1)
+    assert episode.issue(4, script(200, lambda n: cast, dialogue))["eighths"]["finished"] == 2
+    assert len(episode.get("/remaining")["parts"]) == 1999
+
+
+def split_over_and_over(number):
+    """Each piece remembers every part that it came from."""
+    episode = Episode(number)
+    ids = [f"{n:064}" for n in range(301)]
+    for revision, id in enumerate(ids):
+        episode.issue(revision, one_scene([id], ["a"], ids[revision - 1] if revision else None))
+    pieces = [f"q{n}" for n in range(2000)]
+    assert "at most" in episode.issue(301, one_scene(pieces, ["b"], ids[300]), expect=409)["error"]
+    assert episode.issue(301, one_scene(pieces, ["b"], ids[26]))["eighths"]["open"] == 2000
+
+
+with serving():
+    split_a_chant(7)
+
+    # A list or a set has the most spare room just after it has doubled.
+    names = [chr(c) for c in range(35, 92)] + [f"{n:02}" for n in range(72)]
+    fill_with_the_smallest_values(8, names, ["a"] * 65)
+    split_over_and_over(9)
