@@ -45,6 +45,19 @@ def split_over_and_over(number):
     assert episode.issue(301, one_scene(pieces, ["b"], ids[26]))["eighths"]["open"] == 2000
 
 
+def accept_the_last_of_many_splits(number):
+    """Each of 100 takes is accepted for a piece that makes up each of its 200 wholes."""
+    episode, lines = Episode(number), [str(n) for n in range(500)]
+    episode.issue(0, one_scene(["q0"], lines))
+    for _ in range(100):
+        episode.film(1)
+    for n in range(1, 201):
+        episode.issue(n, one_scene([f"q{n}"], lines, f"q{n - 1}"))
+    for take in range(1, 101):
+        episode.review(take, "accept", "q200")
+    assert episode.issue(201, one_scene(["q0"], lines))["eighths"]["open"] == 0
+
+
 with serving():
     split_a_chant(7)
 
@@ -52,3 +65,4 @@ with serving():
     names = [chr(c) for c in range(35, 92)] + [f"{n:02}" for n in range(72)]
     fill_with_the_smallest_values(8, names, ["a"] * 65)
     split_over_and_over(9)
+    accept_the_last_of_many_splits(10)
