@@ -386,7 +386,10 @@ fn Board.credited_work(self) -> Map<PartId, Work> {
       }
     }
 
-    if @pieces_make_up(whole, take_id) { @credit(edit credited, whole, take_id) }
+    // Crediting a whole also credits those inside it, which then needn't be looked at.
+    if not credited[whole].accepted.has(take_id) and @pieces_make_up(whole, take_id) {
+      @credit(edit credited, whole, take_id)
+    }
   }
 
   prove every id, work in @work {
