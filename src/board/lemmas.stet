@@ -12,6 +12,11 @@ proof fn fewer_parts_use_fewer_lines(
   claim uses_no_line_twice(footage, parts.filter(fewer))
 }
 
+proof fn verdict_keeps_footage(footage: Take, id: PartId, take_id: TakeId, was: Work, now: Work) {
+  require differs_only_in(take_id, was, now)
+  claim footage.shows(id, was) == footage.shows(id, now)
+}
+
 // A verdict can only finish more parts with its own take, and only those that were checked.
 proof fn verdict_counts_no_line_twice(
   was: Board,
@@ -46,27 +51,66 @@ proof fn verdict_counts_no_line_twice(
     uses_no_line_twice(footage, finished_by(id, footage, now.script, now.work))
   } by {
     prove every part in was.script.parts {
-      footage.shows(part.id, was.work[part.id]) == footage.shows(part.id, now.work[part.id])
+      if finishes(id, footage, part, now.work) {
+        finishes(id, footage, part, was.work)
+          or (id == take_id
+            and verdict is :accept
+            and was.acceptance_reaches(footage, judged, part.id))
+      }
+    } by {
+      verdict_keeps_footage(footage, part.id, take_id, was.work[part.id], now.work[part.id])
     }
+
+    prove uses_no_line_twice(footage, finished_by(id, footage, was.script, was.work))
 
     if id == take_id and verdict is :accept {
       prove identical(footage, was.takes[take_id])
-      fewer_parts_use_fewer_lines(
-        footage,
-        was.script.parts,
-        part => was.acceptance_reaches(footage, judged, part.id)
-          or finishes(id, footage, part, was.work),
-        part => finishes(id, footage, part, now.work),
-      )
+      only_checked_parts_finish(was, now.work, id, footage, judged)
     } else {
-      fewer_parts_use_fewer_lines(
-        footage,
-        was.script.parts,
-        part => finishes(id, footage, part, was.work),
-        part => finishes(id, footage, part, now.work),
-      )
+      no_more_parts_finish(was, now.work, id, footage)
     }
   }
+}
+
+proof fn only_checked_parts_finish(
+  was: Board,
+  work: Map<PartId, Work>,
+  id: TakeId,
+  footage: Take,
+  judged: PartId,
+) {
+  require uses_no_line_twice(footage, was.finished_if_accepted(id, footage, judged))
+  require every part in was.script.parts {
+    was.acceptance_reaches(footage, judged, part.id)
+      or finishes(id, footage, part, was.work)
+      or not finishes(id, footage, part, work)
+  }
+
+  claim uses_no_line_twice(footage, finished_by(id, footage, was.script, work))
+
+  fewer_parts_use_fewer_lines(
+    footage,
+    was.script.parts,
+    part => was.acceptance_reaches(footage, judged, part.id)
+      or finishes(id, footage, part, was.work),
+    part => finishes(id, footage, part, work),
+  )
+}
+
+proof fn no_more_parts_finish(was: Board, work: Map<PartId, Work>, id: TakeId, footage: Take) {
+  require uses_no_line_twice(footage, finished_by(id, footage, was.script, was.work))
+  require every part in was.script.parts {
+    finishes(id, footage, part, was.work) or not finishes(id, footage, part, work)
+  }
+
+  claim uses_no_line_twice(footage, finished_by(id, footage, was.script, work))
+
+  fewer_parts_use_fewer_lines(
+    footage,
+    was.script.parts,
+    part => finishes(id, footage, part, was.work),
+    part => finishes(id, footage, part, work),
+  )
 }
 
 proof fn includes_has_lines(outer: Content, inner: Content) {
