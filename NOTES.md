@@ -7,6 +7,11 @@
 - **What if pieces claim more footage than their whole had?** The revision is refused, rather than guessing which piece the footage is for. Lines identify a piece that has any, so its length is free. A silent piece has only its length, which is checked when it's split off.
 - **Which footage is a silent piece?** Nothing says where in its whole it comes. So once the scene is split another way, rule 5 wins over rules 2 and 4: a retake may reopen more than was at fault, and an editor can accept the rest again.
 - **Do takes of the pieces count for their whole, if a split is undone?** No, since nobody filmed the whole, though rule 2 could be read to ask for it. To keep that work, merge the scenes and leave the pieces as they are.
+- **Should a piece say where in its whole it comes?** It doesn't, so footage can still be counted twice where lines can't tell. Silent pieces that return unchanged count again (rule 4), even beside their whole or another split of it. A silent piece that's accepted and then lengthened to all of its whole counts for the whole, if the rest was cut without a verdict. And two overlapping pieces can both count a line that the take says twice. A position would settle these, but changes the API.
+- **Should a silent piece be refused when its whole has no takes, or over rounding?** It is, since a report may still come from the old pages, and the allowance is one eighth however many pieces there are. A new part with no `split_from` is always allowed.
+- **Does recasting a whole end its cut pieces' acceptances?** No (rule 4). So if it's changed back, it's open, but its old pieces return finished and then count for it.
+- **Does accepting a cut piece count for its whole?** Not until the pieces are in the script again. An editor can accept the whole instead.
+- **Are invisible characters a change?** Yes. A zero-width space or a soft hyphen that's pasted into a name or a line reopens the part. They could be dropped as spacing is.
 - **Whose cast is it, the scene's or the part's?** The part's. Otherwise merging two scenes would change the cast of both, and lose their work.
 - **Is there more than one production?** One server holds one serial, and all of its crew can read all of its episodes.
 

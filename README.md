@@ -10,7 +10,7 @@ Postgres 14 or later has to be installed.
     export ADMIN_TOKEN=$(openssl rand -hex 16)
     stet run    # http://127.0.0.1:8080, on a development database
 
-`stet release` builds it into out/. A release reads `DATABASE_URL`, `ADMIN_TOKEN`, and optionally `HOST`, `PORT` and `HOSTS` (the names that it answers to). In a shell with the same `ADMIN_TOKEN`:
+`stet release` builds it into out/. A release reads `DATABASE_URL`, `ADMIN_TOKEN`, and optionally `HOST`, `PORT` and `HOSTS` (the names that it answers to). A request on an episode at its quotas can need 750 MB. In a shell with the same `ADMIN_TOKEN`:
 
 ```sh
 api() { curl -s "127.0.0.1:8080$2" -H "Authorization: Bearer $1" ${3:+--json "$3"}; echo; }
@@ -37,7 +37,7 @@ Each call takes a bearer token, except `GET /healthz`. Send an `Idempotency-Key`
 | Call | Who | Body, or what it shows |
 |-|-|-|
 | `POST /accounts`, `GET /accounts`* | producer | `name`, and a `role`: `producer`, `writer`, `assistant_director` or `editor` |
-| `POST /accounts/:id/token` | producer | A new token. The last one stops working, so this also locks out someone who has left |
+| `POST /accounts/:id/token` | producer | A new token. The last one stops working, so this also locks out someone who has left. `ADMIN_TOKEN` only ends when that setting is changed |
 | `POST /episodes`, `PATCH /episodes/:n` | producer | `number` (which can't be changed), `title`, `airs_on` |
 | `POST /episodes/:n/revisions` | writer | `based_on` (the latest revision, or 0), `scenes`, and optionally a `note` |
 | `POST /episodes/:n/reports` | assistant director | `shot_on`, the `revision` that was on set, `scenes` by their numbers in it, and optionally a `note`. Give a scene `"parts":["quarrel"]` if only some were filmed |
@@ -69,10 +69,12 @@ The proofs are about one episode in memory, for every script and every take. The
 - Each part that a report is matched to is one that it names, as its pages have it. That none is left out is only tested.
 
 **Checked on every call**
-- (5) No line of a take finishes two parts, and a silent piece fits in its whole when it's split off. It's proved that no revision or verdict gets past these checks.
+- (5) The parts that a take finishes have no line more often than the take does, and a silent piece fits in its whole when it's split off. It's proved that no revision or verdict gets past these checks. They count lines by their words, and not by where they come. NOTES.md says what that lets through.
 - (1) The database refuses a saved length that isn't finished plus open.
 
 **Only tested**
 - Saving and loading, the routes, and the reason that a part is open, which `to_film` depends on. src/diary.tests is a plain model with splits, verdicts on pieces and old pages. Generated stories are played on it, on the board, and through the server and its database, and compared after each request.
+- (2) That a part keeps its work if it's cut, and returns in pieces.
+- (5) That a silent piece holds its whole back, even once it's rewritten, and that splitting an accepted piece counts none of its lines twice.
 - (7) Simultaneous changes, in simulated orders and on the built server.
-- Spelling, roles, retries, the migration of parts' lengths, and the largest episodes (test/largest.py).
+- Spelling, roles, retries, the migrations of saved parts, and the largest and costliest episodes (test/).

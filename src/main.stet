@@ -21,7 +21,7 @@ fn add_routes(edit router: http.Router<Text>) {
   accounts.add_routes(edit router)
   episodes.add_routes(edit router)
 
-  // These load a whole script or episode, which can take 3 s and 700 MB at the quotas.
+  // These load a whole script or episode, which can take 2 s and 750 MB at the quotas.
   router.with(http.Options { cpu: 10s, memory: 1 << 30 }, group => {
     revisions.add_routes(edit group)
     reports.add_routes(edit group)
