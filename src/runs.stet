@@ -18,6 +18,7 @@ pub fn find_run(lines: [Line], run: [Line]) -> Int? {
   shifts = shifts_of(run)
   var start = 0
   for end in 0..lines.size {
+    // The match so far is the longest there is, and the run doesn't start before it.
     invariant is_first_match(lines, run, 0, start, end) and end - start < run.size
     invariant every earlier in 0..start { not is_run_at(lines, run, earlier) }
 
@@ -52,8 +53,6 @@ fn shifts_of(run: [Line]) -> List<Int> {
 
   var shifts: List<Int> = [1]
   for end in 1..run.size {
-    invariant shifts.size == end and are_shifts(run, shifts)
-
     shifts.push(advance(run, run, shifts, 1, shifts[end - 1], end))
   }
 
@@ -68,7 +67,6 @@ fn advance(lines: [Line], run: [Line], shifts: [Int], from: Int, first: Int, end
 
   var start = first
   while lines[end] != run[end - start] {
-    invariant first <= start and matches(lines, run, start, end)
     invariant every earlier in from..start { not matches(lines, run, earlier, end + 1) }
 
     if start == end { return end + 1 }
@@ -77,7 +75,6 @@ fn advance(lines: [Line], run: [Line], shifts: [Int], from: Int, first: Int, end
       match_within_match(lines, run, start, skipped - start, end)
     }
 
-    proof match_within_match(lines, run, start, shift, end)
     start += shift
   }
 

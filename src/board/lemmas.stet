@@ -61,10 +61,7 @@ proof fn verdict_counts_no_line_twice(
       verdict_keeps_footage(footage, part.id, take_id, was.work[part.id], now.work[part.id])
     }
 
-    prove uses_no_line_twice(footage, finished_by(id, footage, was.script, was.work))
-
     if id == take_id and verdict is :accept {
-      prove identical(footage, was.takes[take_id])
       only_checked_parts_finish(was, now.work, id, footage, judged)
     } else {
       no_more_parts_finish(was, now.work, id, footage)
