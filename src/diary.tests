@@ -115,7 +115,7 @@ pub data View { parts: List<Standing>, remaining: Remaining }
 // ## The rules
 
 // The lines that an editor's verdict on a take was about.
-data Judged { take_id: Int, verdict: Verdict, lines: Text }
+data Judged { take_id: Int, verdict: Verdict, lines: Text, finds_fault: Bool }
 
 // `last` has each part as it was last written, and `verdicts` what counts for it now.
 type Diary {
@@ -293,8 +293,18 @@ fn Diary.reviewed(self, id: Int, verdict: Verdict, judged: Beat) -> Diary? {
     )
   }
 
-  next.log.push(Judged { take_id: id, verdict, lines: lines.join("") })
+  finds_fault = verdict is :retake and not next.is_spare(id, @last[judged])
+  next.log.push(Judged { take_id: id, verdict, lines: lines.join(""), finds_fault })
   next
+}
+
+// Whether a piece has no footage of its own, as finished parts have each line that it could be.
+fn Diary.is_spare(self, id: Int, piece: Written) -> Bool {
+  filmed = @takes[id].look.lines
+  used = @pages().filter(other => @finishes(id, other)).map(other => other.look.lines).join("")
+  piece.look.lines != ""
+    and letters(if filmed.contains(piece.look.lines) { piece.look.lines } else { filmed })
+      .all(line => used.count(line) == filmed.count(line))
 }
 
 fn Diary.standing(self, at: Int, written: Written) -> Standing {
@@ -366,7 +376,7 @@ fn Diary.expect_only_accepted_lines(self) {
 // A take whose last verdict found a fault anywhere in it doesn't finish the part that was filmed.
 fn Diary.expect_faults_to_last(self) {
   for id, filmed in @takes {
-    if @log.last_where(judged => judged.take_id == id)?.verdict is some(:retake) {
+    if @log.last_where(judged => judged.take_id == id)?.finds_fault is some(true) {
       expect not @finishes(id, @last[filmed.beat])
     }
   }

@@ -72,3 +72,7 @@ test "it does when a cut piece is split beside the pieces that replaced it" {
     :split(:nested, 0),
   ])
 }
+
+test "it does when a leftover piece is turned down beside a whole split" {
+  expect_agreement(:repeating, diary.long_story(10, 60))
+}
