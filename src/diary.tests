@@ -401,7 +401,7 @@ fn Diary.expect_split_is_free(self, before: Diary, split: Split) {
 // Undoing a split leaves the whole finished, if one of its takes finished all of its lines.
 fn Diary.expect_undoing_is_free(self, before: Diary, whole: Written) {
   pieces = before.pages().filter(written => written.beat.is_piece_of(whole.beat))
-  if before.last.all((_, written) => written.look.lines != "")
+  if before.revisions.all(pages => pages.all(written => written.look.lines != ""))
       and pieces.map(written => written.look.lines).join("") == whole.look.lines
       and before.takes.any((id, filmed) => {
         filmed.shows(whole) and pieces.all(written => before.finishes(id, written))

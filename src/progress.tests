@@ -76,3 +76,14 @@ test "it does when a cut piece is split beside the pieces that replaced it" {
 test "it does when a leftover piece is turned down beside a whole split" {
   expect_agreement(:repeating, diary.long_story(10, 60))
 }
+
+test "it does when a retake reaches a cut piece that was once silent" {
+  expect_agreement(:plain, [
+    :split(:other, 3),
+    :split(:other, 1),
+    :split(:usual, 0),
+    :judge(0, :retake),
+    :accept_each(0),
+    :undo(:usual),
+  ])
+}
