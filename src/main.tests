@@ -9,7 +9,7 @@ import server/scenarios { Reply, TestClient, anonymous, as_user, kill, start }
 import server/test_db
 import ./diary { Action, Dialogue, Request, View }
 import ./samples { part, piece, scene }
-import ./script { Scene }
+import ./script { Scene, ScenePart }
 
 with scenarios
 
@@ -474,6 +474,48 @@ test "a silent piece has to fit the length that its whole was last saved with" {
     expect unit.issue(3, [scene("1", "Yalı", [piece("q1", "q", 10, [])])]).text_at("field")
       == "part q1"
     expect unit.issue(3, [scene("1", "Yalı", [piece("q1", "q", 9, [])])]).status() == 201
+  })
+}
+
+// ## One part, as it's retyped, split and rejoined
+
+const four_lines: [Str] = ["Bir.", "İki.", "Üç.", "Dört."]
+
+fn whole_q(lines: [Str] = four_lines) -> ScenePart { part("q", 8, ["İpek", "Can"], lines) }
+
+// Issues a revision with just these parts, and returns its status.
+fn Unit.offer(self, parts: [ScenePart]) -> Int {
+  scenes = parts.map(written => scene(written.id, "Yalı", [written]))
+  @issue(@get("").int_at("revision"), scenes).status()
+}
+
+fn Unit.write(self, parts: [ScenePart]) { expect @offer(parts) == 201 }
+
+fn Unit.film(self, revision: Int, id: Str) {
+  expect @report(revision, "[\{\"number\":\"{id}\"}]").status() == 201
+}
+
+fn Unit.statuses(self) -> List<Text> { @view().parts.map(found => found.status) }
+
+fn Unit.finish_q(self, lines: [Str] = four_lines) {
+  @write([whole_q(lines)])
+  @film(1, "q")
+  expect @review(1, "accept").status() == 201
+}
+
+test "characters that nobody can see reopen nothing, and make no second actor" {
+  with_server(() => {
+    unit = Unit()
+    unit.finish_q()
+    pasted = part("q", 8, ["İpek\u{200b}", "Can"], ["Bi\u{ad}r.", "İki.", "Üç.", "Dört."])
+    unit.write([pasted, part("r", 2)])
+    expect unit.statuses() == ["finished", "not_filmed"]
+    expect unit.get("/remaining").json_at("by_actor")
+      == `{"İPEK":{"open":2,"to_film":2,"parts":["r"]}}`
+
+    blank = json.encode([scene("1", "Yalı", [whole_q()])]).replace("Bir.", "\u{200b}")
+    body = "\{\"based_on\":2,\"scenes\":{blank}}"
+    expect unit.writer.post("/episodes/12/revisions", body).status() == 400
   })
 }
 
