@@ -26,6 +26,15 @@ test "a line keeps its case and punctuation, but not its spacing" {
   expect Line.read(" ") is none
 }
 
+test "an invisible character makes no difference, wherever it's pasted" {
+  typed = each("", " ", "i\u{307}pek  Is\u{327}ık", "Gitme, Göksu.").char_list()
+  invisible = each('\u{ad}', '\u{200b}', '\u{200e}', '\u{200f}', '\u{2060}', '\u{feff}')
+  at = each(0..=typed.size)
+  plain = typed.map(c => "{c}").join("")
+  pasted = (typed[..at] + [invisible] + typed[at..]).map(c => "{c}").join("")
+  expect Name.read(pasted) == Name.read(plain) and Line.read(pasted) == Line.read(plain)
+}
+
 test "what's saved reads back the same" (typed: Text) {
   if Name.read(typed) is some(found) { expect Name.read("{found}") == found }
   if Line.read(typed) is some(found) { expect Line.read("{found}") == found }
