@@ -11,7 +11,6 @@
 - **Should a silent piece be refused when its whole has no takes, or over rounding?** It is, since a report may still come from the old pages, and the allowance is one eighth however many pieces there are. A new part with no `split_from` is always allowed.
 - **Does recasting a whole end its cut pieces' acceptances?** No (rule 4). So if it's changed back, it's open, but its old pieces return finished and then count for it.
 - **Does accepting a cut piece count for its whole?** Not until the pieces are in the script again. An editor can accept the whole instead.
-- **Are invisible characters a change?** Yes. A zero-width space or a soft hyphen that's pasted into a name or a line reopens the part. They could be dropped as spacing is.
 - **Whose cast is it, the scene's or the part's?** The part's. Otherwise merging two scenes would change the cast of both, and lose their work.
 - **Is there more than one production?** One server holds one serial, and all of its crew can read all of its episodes.
 
@@ -30,6 +29,7 @@
 - Footage from old pages is recorded, but accepting it gets 409 `outdated_take` if the part has changed. A cut part's takes can still be reported and reviewed.
 - A part whose length alone changes stays finished, at its new length.
 - Names are put in capitals by Turkish rules, so "ipek" is İPEK, and "Maria" is MARİA. Spacing, how an accent was typed and the order of a cast aren't changes. Case and punctuation in dialogue are.
+- U+00AD, U+200B, U+200E, U+200F, U+2060 and U+FEFF are dropped from names, locations and dialogue before they're tidied, and one with nothing else is refused as blank. Where one like that was already saved, the actor or line is left out, and the location is `?`.
 - A revision that isn't based on the latest gets 409 `stale_revision`.
 - A revision or a report with a mistake in it is refused whole. Either may have no scenes.
 - A `split_from` has to be given when the piece first appears, and name a part that an earlier revision had and this one doesn't.

@@ -207,5 +207,51 @@ pub Migrations is db.Schema {
         """,
       message: "an episode's pieces have at most 100,000 wholes and 200,000 takes of those, in all",
     ),
+
+    // Invisible characters are now dropped, which could leave a saved cast with a name twice, or a
+    // name or a line blank. A blank actor or line is removed, and a blank location becomes "?".
+    // Parts and takes are written with no spaces in their JSON, since their quotas count its bytes.
+    db.step(
+      "drop_invisibles",
+      `
+        create function has_invisibles(saved jsonb) returns boolean language sql as $$
+          select saved::text ~ '[\u00ad\u200b\u200e\u200f\u2060\ufeff]' $$;
+        create function visible(typed text) returns text language sql as $$
+          select normalize(btrim(regexp_replace(
+            regexp_replace(typed, '[\u00ad\u200b\u200e\u200f\u2060\ufeff]', '', 'g'),
+            ' +', ' ', 'g')), nfc) $$;
+        create function visible_name(typed text) returns text language sql as $$
+          select nullif(regexp_replace(visible(typed), 'İ\u0307+', 'İ', 'g'), '') $$;
+        create function visible_setting(setting jsonb) returns json language sql as $$
+          select row_to_json(tidied) from (
+            select coalesce(visible_name(setting ->> 'location'), '?') as location,
+              setting -> 'space' as space, setting -> 'light' as light) tidied $$;
+        create function visible_content(setting jsonb, written jsonb) returns json language sql as $$
+          select row_to_json(tidied) from (
+            select visible_setting(setting) as setting,
+              array(
+                select visible_name(actor)
+                from jsonb_array_elements_text(written -> 'cast') with ordinality as actors (actor, n)
+                where visible_name(actor) is not null group by 1 order by min(n)) as "cast",
+              array(
+                select visible(said)
+                from jsonb_array_elements_text(written -> 'dialogue') with ordinality as lines (said, n)
+                where visible(said) <> '' order by n) as dialogue) tidied $$;
+        update part set content = visible_content(content::jsonb -> 'setting', content::jsonb)::text
+        where has_invisibles(content::jsonb);
+        update take set content = visible_content(content::jsonb -> 'setting', content::jsonb)::text
+        where has_invisibles(content::jsonb);
+        update revision set scenes = (
+          select jsonb_agg(scene || jsonb_build_object(
+            'setting', visible_setting(scene -> 'setting'),
+            'parts', (
+              select jsonb_agg(
+                written || (visible_content(scene -> 'setting', written)::jsonb - 'setting') order by p)
+              from jsonb_array_elements(scene -> 'parts') with ordinality as parts (written, p))) order by s)
+          from jsonb_array_elements(scenes) with ordinality as pages (scene, s))
+        where has_invisibles(scenes);
+        drop function has_invisibles, visible, visible_name, visible_setting, visible_content
+        `,
+    ),
   ]
 }

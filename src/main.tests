@@ -390,7 +390,7 @@ test "parts that were saved without a length get the one that they were last wri
       `,
     `
       insert into part (episode, id, content, accepted, rejected)
-      values (12, 'a', '', '{}', '{}'), (12, 'q', '', '{}', '{}'), (13, 'q', '', '{}', '{}')
+      values (12, 'a', '{}', '{}', '{}'), (12, 'q', '{}', '{}', '{}'), (13, 'q', '{}', '{}', '{}')
       `,
   ]
   test_db.run(main, database.Migrations.steps[..11], inserts: inserts, () => {
@@ -410,7 +410,7 @@ test "parts that were saved without their history get it from the revisions" {
       `,
     `
       insert into part (episode, id, content, accepted, rejected)
-      values (12, 'q', '', '{}', '{}'), (12, 's', '', '{}', '{}')
+      values (12, 'q', '{}', '{}', '{}'), (12, 's', '{}', '{}', '{}')
       `,
   ]
   test_db.run(main, database.Migrations.steps[..12], inserts: inserts, () => {
@@ -444,6 +444,41 @@ test "a cast that was saved with both spellings of İ can still be read" {
     parts = producer().get("/episodes/12/parts")
     expect parts.json_at("parts.0.cast") == `["İPEK"]` and parts.json_at("parts.1.cast") == "[]"
     expect parts.text_at("parts.0.status") == "finished"
+  })
+}
+
+test "an episode that was saved with invisible characters opens, and keeps its finished work" {
+  inserts: List<sql.Sql> = [
+    "insert into episode (number, title, airs_on, revision) values (12, 'Lodos', '2027-03-05', 1)",
+    `
+      insert into revision (episode, number, issued_by, note, scenes) values (12, 1, 1, '', '[
+        {"number":"1","setting":{"location":"YA\u00adLI","space":"interior","light":"day"},
+          "parts":[{"id":"q","eighths":8,
+            "cast":["İPEK","\u200b","İPEK \u200b","I\u200e\u0307PEK","İ\u200f\u0307PEK","CAN"],
+            "dialogue":["Gitme, \u2060 Go\u00ad\u0308ksu.","\u200b \ufeff","Dur."]}]},
+        {"number":"2","setting":{"location":"\ufeff","space":"interior","light":"day"},
+          "parts":[{"id":"a","eighths":1,"cast":["\u00ad"],"dialogue":["\u200b"]}]}]')
+      `,
+    `
+      insert into part (episode, id, content, accepted, rejected)
+      select 12, scene #>> '{parts,0,id}',
+        jsonb_build_object('setting', scene -> 'setting', 'cast', scene #> '{parts,0,cast}',
+          'dialogue', scene #> '{parts,0,dialogue}')::text,
+        array[(scene ->> 'number')::bigint], '{}'
+      from revision, jsonb_array_elements(scenes) scene
+      `,
+    "insert into report values (12, 1, 1, '2027-03-01', 1, '')",
+    "insert into take select 12, accepted[1], 1, '1', id, content from part",
+  ]
+  test_db.run(main, database.Migrations.steps[..16], inserts: inserts, () => {
+    tidied: List<Scene> = [
+      scene("1", "Yalı", [part("q", 8, ["İpek", "Can"], ["Gitme, Göksu.", "Dur."])]),
+      scene("2", "?", [part("a", 1, [], [])]),
+    ]
+    unit = Unit()
+    expect unit.statuses() == ["finished", "finished"]
+    expect unit.get("/revisions/1").json_at("scenes") == json.encode(tidied)
+    expect unit.issue(1, tidied).int_at("eighths.finished") == 9
   })
 }
 

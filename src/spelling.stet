@@ -4,8 +4,18 @@ import unicode
 
 const max_name_chars = 100
 
-// Composes accents, and leaves one space between words.
-fn tidy(typed: Str) -> Text { unicode.nfc(unicode.words(typed).join(" ")) }
+// A soft hyphen, a zero-width space, two direction marks, a word joiner and a byte order mark.
+const invisibles: [Str] = ["\u{ad}", "\u{200b}", "\u{200e}", "\u{200f}", "\u{2060}", "\u{feff}"]
+
+// Drops what nobody can see, and then composes accents and leaves one space between words.
+fn tidy(typed: Str) -> Text {
+  var visible: Text = typed
+  for invisible in invisibles {
+    if visible.contains(invisible) { visible = visible.replace(invisible, "") }
+  }
+
+  unicode.nfc(unicode.words(visible).join(" "))
+}
 
 // An actor or a location, in capitals as on a call sheet.
 pub type Name { capitals: Text }
