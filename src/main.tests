@@ -7,9 +7,10 @@ import server/access_test { Customer }
 import server/db { Schema }
 import server/scenarios { Reply, TestClient, anonymous, as_user, kill, start }
 import server/test_db
+import ./board { Verdict }
 import ./diary { Action, Dialogue, Request, View }
 import ./samples { part, piece, scene }
-import ./script { Scene, ScenePart }
+import ./script { Eighths, Scene, ScenePart }
 
 with scenarios
 
@@ -518,6 +519,10 @@ const four_lines: [Str] = ["Bir.", "İki.", "Üç.", "Dört."]
 
 fn whole_q(lines: [Str] = four_lines) -> ScenePart { part("q", 8, ["İpek", "Can"], lines) }
 
+fn piece_of_q(id: Str, eighths: Eighths, lines: [Str] = []) -> ScenePart {
+  ScenePart { ..whole_q(lines), id, eighths, split_from: "q" }
+}
+
 // Issues a revision with just these parts, and returns its status.
 fn Unit.offer(self, parts: [ScenePart]) -> Int {
   scenes = parts.map(written => scene(written.id, "Yalı", [written]))
@@ -530,12 +535,16 @@ fn Unit.film(self, revision: Int, id: Str) {
   expect @report(revision, "[\{\"number\":\"{id}\"}]").status() == 201
 }
 
+fn Unit.judge(self, id: Int, verdict: Verdict, named: Text? = none) {
+  expect @send(:review(take_id: id, verdict: verdict, piece: named)).status() == 201
+}
+
 fn Unit.statuses(self) -> List<Text> { @view().parts.map(found => found.status) }
 
 fn Unit.finish_q(self, lines: [Str] = four_lines) {
   @write([whole_q(lines)])
   @film(1, "q")
-  expect @review(1, "accept").status() == 201
+  @judge(1, :accept)
 }
 
 test "characters that nobody can see reopen nothing, and make no second actor" {
@@ -551,6 +560,22 @@ test "characters that nobody can see reopen nothing, and make no second actor" {
     blank = json.encode([scene("1", "Yalı", [whole_q()])]).replace("Bir.", "\u{200b}")
     body = "\{\"based_on\":2,\"scenes\":{blank}}"
     expect unit.writer.post("/episodes/12/revisions", body).status() == 400
+  })
+}
+
+test "lengthening an accepted piece doesn't finish the rest of its whole" {
+  with_server(() => {
+    unit = Unit()
+    unit.write([whole_q([])])
+    unit.film(1, "q")
+    unit.write([piece_of_q("q1", 4), piece_of_q("q2", 4)])
+    unit.judge(1, :accept, "q1")
+    unit.write([piece_of_q("q1", 8)])
+    expect unit.eighths() == (8, 8, 0)
+    unit.write([whole_q([])])
+    expect unit.statuses() == ["in_review"] and unit.eighths() == (8, 0, 8)
+    unit.judge(1, :accept)
+    expect unit.statuses() == ["finished"]
   })
 }
 
