@@ -481,3 +481,31 @@ test "an accepted piece finishes two of its own just if it has the lines for bot
   expect (board.totals().finished == 6)
     == used.all(line => used.count(said => said == line) <= accepted.count(said => said == line))
 }
+
+// ## Silent footage
+
+fn Board.write(edit self, parts: [ScenePart]) {
+  @issue(parts.map(written => scene(written.id, "Yalı", [written])))
+}
+
+test "however lengths change, a piece makes up a silent whole just if it was split off as all of it" {
+  (at_first, later) = (each(4, 7, 8), each(8, 9))
+  var board = filmed_q([])
+  board.write([piece("q1", "q", at_first, [])])
+  board.review(1, :accept, "q1")
+  board.write([piece("q1", "q", later, [])])
+
+  // The new length may go through another split, or the same one again.
+  match each(0..4) {
+    0 => {}
+    1 => board.write([piece("r1", "q1", later, [])])
+    2 => board.write([piece("r1", "q1", 4, []), piece("r2", "q1", later - 4, [])])
+    else => {
+      board.issue(whole_q([]))
+      board.write([piece("q1", "q", later, [])])
+    }
+  }
+
+  board.write([part("q", each(4, 8, 12), lines: [])])
+  expect board.open_ids().is_empty() == (at_first == 8)
+}
