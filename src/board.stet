@@ -16,6 +16,10 @@ pub type Verdict = accept | retake
 pub Verdict is Json
 pub Verdict is Row
 
+// The part that a piece was last split from, and how long each of them was then.
+pub data Origin { whole: PartId, whole_eighths: Eighths, eighths: Eighths }
+pub Origin is Json
+
 // What editors have decided about a part, as it was last written. If it's a piece of another part,
 // `wholes` has that one, and any that it in turn was split from. `was_silent` says that an earlier
 // version of it had no lines. `arrival` is higher for a part that last joined the script later.
@@ -23,6 +27,7 @@ pub data Work {
   content: Content,
   eighths: Eighths,
   wholes: List<PartId> = [],
+  origin: Origin? = none,
   was_silent: Bool = false,
   arrival: Int = 0,
   accepted: List<TakeId> = [],
@@ -30,6 +35,8 @@ pub data Work {
 }
 
 fn Work.has_been_silent(self) -> Bool { @was_silent or @content.is_silent() }
+
+fn Work.is_silence_in(self, whole: PartId) -> Bool { @has_been_silent() and @wholes.has(whole) }
 
 // Whether this footage is of the part `id`, as `work` has it.
 pub fn Take.shows(self, id: Str, work: Work) -> Bool {
@@ -107,9 +114,21 @@ fn Board.work_for(self, part: Part, arrival: Int) -> Work {
   Work {
     ..own,
     wholes: union(own.wholes, whole.wholes + [id]),
+    origin: Origin {
+      whole: id,
+      whole_eighths: whole.eighths,
+      eighths: @length_split_off(part, id),
+    },
     accepted,
     rejected: rejected.filter(take_id => not accepted.has(take_id)),
   }
+}
+
+// Splitting an open whole again doesn't make a finished piece's footage any longer.
+fn Board.length_split_off(self, piece: Part, whole: PartId) -> Eighths {
+  earlier = @work.get(piece.id)?.origin else return piece.eighths
+  brings_its_own = @is_finished(piece) and not @work[whole].is_done(whole, @takes)
+  if brings_its_own { min(earlier.eighths, piece.eighths) } else { piece.eighths }
 }
 
 fn Board.own_work_for(self, part: Part) -> Work {

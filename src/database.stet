@@ -253,5 +253,29 @@ pub Migrations is db.Schema {
         drop function has_invisibles, visible, visible_name, visible_setting, visible_content
         `,
     ),
+
+    // A piece was last split off by the first revision to name its whole since that was in the
+    // script.
+    db.step(
+      "remember_origins",
+      """
+        alter table part add origin jsonb not null default 'null';
+        with written as (
+          select episode, number, item ->> 'id' as id, item -> 'eighths' as eighths,
+            item ->> 'split_from' as split_from,
+            lag(number, 1, 0::bigint) over (partition by episode, item ->> 'id' order by number) as previous
+          from revision, jsonb_array_elements(scenes) scene, jsonb_array_elements(scene -> 'parts') item)
+        update part set origin = latest.origin
+        from (
+          select distinct on (piece.episode, piece.id) piece.episode, piece.id, jsonb_build_object(
+            'whole', whole.id, 'whole_eighths', whole.eighths, 'eighths', piece.eighths) as origin
+          from written piece join written whole
+            on whole.episode = piece.episode and whole.id = piece.split_from
+          where piece.previous < piece.number - 1
+            and whole.number between piece.previous + 1 and piece.number
+          order by piece.episode, piece.id, piece.number desc, whole.number desc) latest
+        where part.episode = latest.episode and part.id = latest.id
+        """,
+    ),
   ]
 }

@@ -117,10 +117,12 @@ pub data View { parts: List<Standing>, remaining: Remaining }
 // The lines that an editor's verdict on a take was about.
 data Judged { take_id: Int, verdict: Verdict, lines: Text, finds_fault: Bool }
 
-// `last` has each part as it was last written, and `verdicts` what counts for it now.
+// `last` has each part as it was last written, and `verdicts` what counts for it now. `split_at`
+// has each piece's length when it was split off, and its whole's.
 type Diary {
   revisions: List<List<Written>> = [[]],
   last: Map<Beat, Written> = Map(),
+  split_at: Map<Beat, (Int, Int)> = Map(),
   takes: Map<Int, Written> = Map(),
   verdicts: Map<(Beat, Int), Verdict> = Map(),
   log: List<Judged> = [],
@@ -136,7 +138,7 @@ fn Diary.finishes(self, id: Int, written: Written) -> Bool {
 }
 
 fn Diary.is_finished(self, written: Written) -> Bool {
-  @takes.any((id, _) => @finishes(id, written))
+  @last.get(written.beat)?.look == written.look and @takes.any((id, _) => @finishes(id, written))
 }
 
 fn Diary.pieces_of(self, whole: Written) -> List<Written> {
@@ -146,6 +148,21 @@ fn Diary.pieces_of(self, whole: Written) -> List<Written> {
 fn Diary.counts_a_line_twice(self) -> Bool {
   @takes.any((id, filmed) => {
     uses_a_line_twice(filmed.look, @pages().filter(written => @finishes(id, written)))
+  })
+}
+
+// How much of `beat` is in `pieces`.
+fn Diary.length_in(self, beat: Beat, pieces: [Written]) -> Int {
+  inside = @split_at.keys().filter(piece => piece.whole() == beat)
+  pieces.filter(written => written.beat == beat).sum(written => written.eighths)
+    + inside.sum(piece => min(@split_at[piece].0, @length_in(piece, pieces)))
+}
+
+fn Diary.is_filled_by(self, whole: Beat, pieces: [Written]) -> Bool {
+  @split_at.all((beat, lengths) => {
+    beat.whole() != whole
+      or not pieces.any(written => written.beat.is_within(beat))
+      or @length_in(whole, pieces) >= lengths.1
   })
 }
 
@@ -160,7 +177,7 @@ fn Diary.is_accepted_in_pieces(self, whole: Written, id: Int) -> Bool {
     and not @finishes(id, whole)
     and pieces.all(written => @finishes(id, written))
     and can_join(pieces.map(written => written.look.lines), whole.look.lines)
-    and (silent.is_empty() or pieces.sum(written => written.eighths) >= whole.eighths)
+    and (silent.is_empty() or @is_filled_by(whole.beat, pieces))
     and silent.all(written => @verdicts.get((written.beat, id)) is not some(:retake))
 }
 
@@ -217,6 +234,15 @@ fn Diary.revised(self, pages: List<Written>) -> Diary? {
   next.revisions.push(pages)
   for written in pages {
     next.last[written.beat] = written
+    if @is_split_off(written) and written.beat.whole() is some(whole) {
+      var eighths = written.eighths
+      if before.is_finished(written) and not before.is_finished(@last[whole]) {
+        eighths = min(eighths, @split_at[written.beat].0)
+      }
+
+      next.split_at[written.beat] = (eighths, @last[whole].eighths)
+    }
+
     for id, _ in @takes {
       _ = next.verdicts.swap_remove((written.beat, id))
       if before.verdict_carried(written, id) is some(verdict) {

@@ -420,6 +420,33 @@ test "parts that were saved without their history get it from the revisions" {
   })
 }
 
+// Part q is split, rejoined at another length and split again. Then q1 is lengthened.
+test "pieces that were saved without their origins get them from the revisions" {
+  inserts: List<sql.Sql> = [
+    "insert into episode (number, title, airs_on, revision) values (12, 'Lodos', '2027-03-05', 5)",
+    `
+      insert into revision (episode, number, issued_by, note, scenes) values
+      (12, 1, 1, '', '[{"parts":[{"id":"q","eighths":8}]}]'),
+      (12, 2, 1, '', '[{"parts":[
+        {"id":"q1","eighths":3,"split_from":"q"},{"id":"q2","eighths":5,"split_from":"q"}]}]'),
+      (12, 3, 1, '', '[{"parts":[{"id":"q","eighths":9}]}]'),
+      (12, 4, 1, '', '[{"parts":[{"id":"q1","eighths":4,"split_from":"q"}]}]'),
+      (12, 5, 1, '', '[{"parts":[{"id":"q1","eighths":9,"split_from":"q"}]}]')
+      `,
+    `
+      insert into part (episode, id, content, accepted, rejected)
+      select 12, id, '{}', '{}', '{}' from unnest(array['q', 'q1', 'q2']) id
+      `,
+  ]
+  test_db.run(main, database.Migrations.steps[..17], inserts: inserts, () => {
+    expect test_db.rows("select origin from part order by id") == [
+      ["null"],
+      [`{"whole": "q", "eighths": 4, "whole_eighths": 9}`],
+      [`{"whole": "q", "eighths": 5, "whole_eighths": 8}`],
+    ]
+  })
+}
+
 test "a cast that was saved with both spellings of İ can still be read" {
   inserts: List<sql.Sql> = [
     "insert into episode (number, title, airs_on, revision) values (12, 'Lodos', '2027-03-05', 1)",

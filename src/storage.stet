@@ -4,7 +4,7 @@ import json
 import sql { Row }
 import server/db { Tx }
 import ./access { EpisodeNumber, Locked }
-import ./board { Board, Take, TakeId, Totals, Work }
+import ./board { Board, Origin, Take, TakeId, Totals, Work }
 import ./episodes { Episode }
 import ./script { Content, Eighths, PartId, Scene, Script }
 
@@ -14,6 +14,7 @@ data PartRow is Row {
   content: json.AsText<Content>,
   eighths: Eighths,
   wholes: List<PartId>,
+  origin: json.AsText<Origin?>,
   was_silent: Bool,
   arrival: Int,
   accepted: List<TakeId>,
@@ -23,13 +24,14 @@ data PartRow is Row {
 fn PartRow.of(episode: EpisodeNumber, id: PartId, work: Work) -> PartRow {
   claim result.episode == episode and result.id == id and identical(result.work(), work)
 
-  Work { content, eighths, wholes, was_silent, arrival, accepted, rejected } = work
+  Work { content, eighths, wholes, origin, was_silent, arrival, accepted, rejected } = work
   PartRow {
     episode,
     id,
     content: json.AsText(content),
     eighths,
     wholes,
+    origin: json.AsText(origin),
     was_silent,
     arrival,
     accepted,
@@ -42,6 +44,7 @@ fn PartRow.work(self) -> Work {
     content: @content.value,
     eighths: @eighths,
     wholes: @wholes,
+    origin: @origin.value,
     was_silent: @was_silent,
     arrival: @arrival,
     accepted: @accepted,
@@ -106,7 +109,7 @@ fn save_work(edit tx: Tx, locked: Locked, before: Map<PartId, Work>, after: Map<
   _ = tx.insert_all(locked.parts(), changed, on_conflict: """
     (episode, id) do update
     set content = excluded.content, eighths = excluded.eighths, wholes = excluded.wholes,
-      was_silent = excluded.was_silent, arrival = excluded.arrival,
+      origin = excluded.origin, was_silent = excluded.was_silent, arrival = excluded.arrival,
       accepted = excluded.accepted, rejected = excluded.rejected
     """)
 }

@@ -323,7 +323,6 @@ pub fn Board.pieces_make_up(self, id: PartId, take_id: TakeId) -> Bool {
   whole = @work.get(id) else return false
   footage = @takes.get(take_id) else return false
   pieces = pieces_of(id, @script, @work)
-  length = pieces.sum(piece => piece.eighths)
   proof accepted_pieces_back_their_whole(self, pieces, whole.content, take_id)
 
   not pieces.is_empty()
@@ -331,10 +330,32 @@ pub fn Board.pieces_make_up(self, id: PartId, take_id: TakeId) -> Bool {
     and footage.shows(id, whole)
     and whole.content.is_made_of(pieces)
     // Lines can't show that a silent stretch is missing, or was turned down and then rewritten.
-    and @work.all((_, work) => {
-      not (work.wholes.has(id) and work.has_been_silent())
-        or (length >= whole.eighths and not work.rejected.has(take_id))
-    })
+    and (not @work.any((_, work) => work.is_silence_in(id))
+      or (have_the_length_of(id, pieces.map(piece => piece.id), @work)
+        and not @work.any((_, work) => work.is_silence_in(id) and work.rejected.has(take_id))))
+}
+
+// Whether `pieces` have all of the length that the part `id` had when it was split. Neither a piece
+// nor its own pieces count for more than it had when it was split off.
+fn have_the_length_of(id: PartId, pieces: [PartId], work: Map<PartId, Work>) -> Bool {
+  var uncounted = Map<PartId, Int>(), length = 0, needed = 1
+  for piece in pieces {
+    var through = piece, eighths: Int = work[piece].eighths
+    while work[through].origin is some(origin) {
+      edit left = uncounted.get_or_insert(through, origin.eighths)
+      eighths = min(eighths, left)
+      left -= eighths
+      if origin.whole == id {
+        length += eighths
+        needed = max(needed, origin.whole_eighths)
+        break
+      }
+
+      through = origin.whole
+    }
+  }
+
+  length >= needed
 }
 
 // Each whole, with each take that's accepted for a piece of it in the script but not for it.
