@@ -606,6 +606,22 @@ test "lengthening an accepted piece doesn't finish the rest of its whole" {
   })
 }
 
+test "silent pieces can't return beside another split, or beside their whole" {
+  with_server(() => {
+    unit = Unit()
+    pieces = ["q1", "q2", "q3", "q4"].map(id => piece_of_q(id, 4))
+    unit.finish_q([])
+    unit.write(pieces[..2])
+    unit.write(pieces[2..])
+    expect unit.offer(pieces) == 400
+
+    unnamed = pieces.map(written => ScenePart { ..written, split_from: none })
+    expect unit.offer([whole_q([])] + unnamed[2..]) == 400
+    unit.write(pieces[..2])
+    expect unit.eighths() == (8, 8, 0)
+  })
+}
+
 // ## Remaining work
 
 test "a part's status says why it's open" {
