@@ -509,3 +509,49 @@ test "however lengths change, a piece makes up a silent whole just if it was spl
   board.write([part("q", each(4, 8, 12), lines: [])])
   expect board.open_ids().is_empty() == (at_first == 8)
 }
+
+test "any of a silent part's splits can return together just if they fit in it" {
+  splits: List<List<ScenePart>> = [
+    [piece("q1", "q", 4, []), piece("q2", "q", 4, [])],
+    [piece("q1", "q", 4, []), piece("r1", "q2", 2, []), piece("r2", "q2", 2, [])],
+    [piece("q3", "q", 3, []), piece("q4", "q", 5, [])],
+  ]
+  var board = finished_q([])
+  for split in splits { board.write(split) }
+  if each(false, true) { board.write([]) }
+
+  all = [part("q", 8, lines: [])] + splits[0] + splits[1][1..] + splits[2]
+  var chosen = List<ScenePart>()
+  for written in all {
+    if each(false, true) { chosen.push(ScenePart { ..written, split_from: none }) }
+  }
+
+  in_q2 = chosen.filter(written => ["q2", "r1", "r2"].has(written.id))
+  if chosen.sum(written => written.eighths) <= 9 and in_q2.sum(written => written.eighths) <= 5 {
+    board.write(chosen)
+    expect board.open_ids() == []
+  } else {
+    expect board.write(chosen) fails :longer_than_whole(_)
+  }
+}
+
+test "silent footage isn't counted twice by recasting its whole, or by returning in pieces" {
+  (first, second) = (pieces_of_q("q1", "q2", 0, []), pieces_of_q("q3", "q4", 0, []))
+  var board = finished_q([])
+  board.issue(first)
+  board.issue(second)
+  if each(false, true) { board.write([part("q", 8, ["Can"], [])]) }
+  in_pieces: List<Scene> = [scene("2", "Yalı", [piece("r1", "q2", 4, [])])]
+  returning = each([Scene { ..first[1], number: "2" }], in_pieces)
+  expect board.issue(second + returning) fails :longer_than_whole(_)
+}
+
+test "silent pieces that have been side by side can return at any length" {
+  var board = finished_q([])
+  board.issue(pieces_of_q("q1", "q2", 0, []))
+  longer = [piece("q1", "q", 8, []), piece("q2", "q", 8, [])]
+  board.write(longer[..each(0..=2)])
+  board.write(longer[each(0..=2)..])
+  board.write(longer)
+  expect board.totals() == Totals { length: 16, finished: 16, open: 0 }
+}
