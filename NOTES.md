@@ -7,7 +7,7 @@
 - **What if pieces claim more footage than their whole had?** The revision is refused, rather than guessing which piece the footage is for. Lines identify a piece that has any, so its length is free. A silent piece has only its length, which is checked when it's split off.
 - **Which footage is a silent piece?** Nothing says where in its whole it comes. So once the scene is split another way, rule 5 wins over rules 2 and 4: a retake may reopen more than was at fault, and an editor can accept the rest again.
 - **Do takes of the pieces count for their whole, if a split is undone?** No, since nobody filmed the whole, though rule 2 could be read to ask for it. To keep that work, merge the scenes and leave the pieces as they are.
-- **Should a piece say where in its whole it comes?** It doesn't, so footage can still be counted twice where lines can't tell. Silent pieces that return unchanged count again (rule 4), even beside their whole or another split of it. And two overlapping pieces can both count a line that the take says twice. A position would settle these, but changes the API.
+- **Should a piece say where in its whole it comes?** It doesn't, so footage can still be counted twice where lines can't tell. Two overlapping pieces can both count a line that the take says twice. A position would settle these, but changes the API.
 - **Should a silent piece be refused when its whole has no takes, or over rounding?** It is, since a report may still come from the old pages, and the allowance is one eighth however many pieces there are. A new part with no `split_from` is always allowed.
 - **Does recasting a whole end its cut pieces' acceptances?** No (rule 4). So if it's changed back, it's open, but its old pieces return finished and then count for it.
 - **Does accepting a cut piece count for its whole?** Not until the pieces are in the script again. An editor can accept the whole instead.
@@ -35,6 +35,7 @@
 - A `split_from` has to be given when the piece first appears, and name a part that an earlier revision had and this one doesn't.
 - A line of a take finishes only one part of the script. A revision that would count it for two gets 400, so give one of them a new id and no `split_from`. An acceptance that would gets 409 `footage_used_twice`, so name the piece that it's for. Likewise, when an accepted piece is split, or a split piece is accepted, its pieces can't count a line more often than it has it.
 - When a silent piece is split off, its whole's unchanged pieces can come to at most an eighth more than the whole, or the revision gets 400. After that, their lengths can change like any part's.
+- Lengths are checked in the same way when a cut part returns, or comes back in new pieces, and that puts a silent piece beside its whole or beside a piece that it has never been in the script with. The whole is the smallest that they're both in. It counts too if it's there, with or without `split_from`. Changing it doesn't let its earlier pieces off.
 - A retake of one piece spares the pieces that are in the script beside it. Of the take's other pieces, such as those of an earlier split, it reaches any that shares a line with it, and all of them if either is silent, or if its lines have been rewritten and aren't a run of the take's. Accepting one piece reaches only the pieces that were split from it and have a run of its lines.
 - If a split is undone, the whole has its own takes back, less any that a piece needs a retake of. A take that's accepted for every piece in the script counts for the whole and its other splits, if those pieces join up into its lines. If it repeats a line, they're joined in script order or else longest first, and no other order is tried. If it has ever had a silent piece, even one that has since been rewritten, they also need all of its length, and no silent piece may have been turned down.
 - Toward its whole, a piece counts no more length than it had when it was split off, and nor do its own pieces between them. They need the length that the whole had then. Splitting an open whole again doesn't raise a finished piece's share. The piece itself stays finished at any length.

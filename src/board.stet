@@ -1,5 +1,5 @@
 // The rules that match an episode's footage to its script. Nothing here touches the database.
-part board/lemmas, board/reviewing, board/revising, board/terms
+part board/lemmas, board/returning, board/reviewing, board/revising, board/terms
 
 import json { Json }
 import sql { Row }
@@ -20,9 +20,14 @@ pub Verdict is Row
 pub data Origin { whole: PartId, whole_eighths: Eighths, eighths: Eighths }
 pub Origin is Json
 
+// A run of revisions that all had a piece.
+pub data Stay { first: Int, last: Int }
+pub Stay is Json
+
 // What editors have decided about a part, as it was last written. If it's a piece of another part,
 // `wholes` has that one, and any that it in turn was split from. `was_silent` says that an earlier
-// version of it had no lines. `arrival` is higher for a part that last joined the script later.
+// version of it had no lines. `arrival` is the last revision to bring it into the script, and
+// `changed_in` the last to change it or what it was split from. Only pieces have `stays`.
 pub data Work {
   content: Content,
   eighths: Eighths,
@@ -30,6 +35,8 @@ pub data Work {
   origin: Origin? = none,
   was_silent: Bool = false,
   arrival: Int = 0,
+  changed_in: Int = 0,
+  stays: List<Stay> = [],
   accepted: List<TakeId> = [],
   rejected: List<TakeId> = [],
 }
@@ -64,6 +71,7 @@ pub fn Work.is_done(self, part: Str, takes: Map<TakeId, Take>) -> Bool {
 
 // `work` also has the parts that were cut, so that their footage counts again if they return.
 pub type Board {
+  pub readonly revision: Int,
   pub readonly script: Script,
   pub readonly work: Map<PartId, Work>,
   pub readonly takes: Map<TakeId, Take>,
@@ -74,16 +82,19 @@ fn is_tracked(work: Map<PartId, Work>, part: Part) -> Bool {
   work.get(part.id) is some(known) and known.content == part.content
 }
 
-pub fn Board.new() -> Board { Board { script: Script.empty(), work: Map(), takes: Map() } }
+pub fn Board.new() -> Board {
+  Board { revision: 0, script: Script.empty(), work: Map(), takes: Map() }
+}
 
 // Returns none unless `work` has each of the script's parts, as `revise` leaves it.
 pub fn Board.restore(
+  revision: Int,
   take script: Script,
   take work: Map<PartId, Work>,
   take takes: Map<TakeId, Take>,
 ) -> Board? {
   if script.parts.all(part => is_tracked(work, part)) {
-    Board { script, work, takes }
+    Board { revision, script, work, takes }
   } else {
     none
   }
@@ -91,17 +102,23 @@ pub fn Board.restore(
 
 // ## Carrying work from one revision to the next
 
-// Returns the work that counts for `part` in the next revision, whose newcomers get `arrival`.
-fn Board.work_for(self, part: Part, arrival: Int) -> Work {
+// Returns the work that counts for `part` in the next revision.
+fn Board.work_for(self, part: Part) -> Work {
   claim is_carried(self, part, result)
 
   var own = @own_work_for(part)
-  if not @script.has(part.id) { own.arrival = arrival }
+  if not @script.has(part.id) { own.arrival = @revision + 1 }
+  if part.split_from is not none or not own.wholes.is_empty() {
+    stay_for(edit own.stays, @revision + 1)
+  }
+
   if not @is_split_off(part) { return own }
   id = part.split_from else return own
   whole = @work.get(id) else return own
 
-  inherited: List<TakeId> = if whole.content.includes(part.content) { whole.accepted } else { [] }
+  is_unchanged = whole.content.includes(part.content)
+  changed_in = if is_unchanged { whole.changed_in } else { @revision + 1 }
+  inherited: List<TakeId> = if is_unchanged { whole.accepted } else { [] }
   accepted = union(own.accepted, inherited)
 
   // A piece that returns unchanged has had its own verdicts. The whole's may be for another piece.
@@ -119,8 +136,17 @@ fn Board.work_for(self, part: Part, arrival: Int) -> Work {
       whole_eighths: whole.eighths,
       eighths: @length_split_off(part, id),
     },
+    changed_in: if is_tracked(@work, part) { min(own.changed_in, changed_in) } else { changed_in },
     accepted,
     rejected: rejected.filter(take_id => not accepted.has(take_id)),
+  }
+}
+
+fn stay_for(edit stays: List<Stay>, revision: Int) {
+  if edit stays.last() is some(stay) and stay.last == revision - 1 {
+    stay.last = revision
+  } else {
+    stays.push(Stay { first: revision, last: revision })
   }
 }
 
@@ -137,7 +163,8 @@ fn Board.own_work_for(self, part: Part) -> Work {
   // A change ends every acceptance, so even a change back to an earlier version reopens the part.
   accepted: List<TakeId> = if known.content == part.content { known.accepted } else { [] }
   was_silent = known.has_been_silent()
-  Work { ..known, content: part.content, eighths: part.eighths, was_silent, accepted }
+  changed_in = if known.content == part.content { known.changed_in } else { @revision + 1 }
+  Work { ..known, content: part.content, eighths: part.eighths, was_silent, changed_in, accepted }
 }
 
 // Whether `part` is a piece that the next revision makes: a new one, or one from a split that was

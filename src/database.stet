@@ -277,5 +277,40 @@ pub Migrations is db.Schema {
         where part.episode = latest.episode and part.id = latest.id
         """,
     ),
+
+    // An arrival becomes a revision's number. A piece starts with its whole's last change.
+    db.step(
+      "remember_stays",
+      """
+        alter table part
+          add changed_in bigint not null default 0,
+          add stays jsonb not null default '[]';
+        with written as (
+          select episode, number, item ->> 'id' as id, jsonb_build_array(
+            scene -> 'setting', item -> 'dialogue',
+            array(select jsonb_array_elements_text(item -> 'cast') order by 1)) as content
+          from revision, jsonb_array_elements(scenes) scene, jsonb_array_elements(scene -> 'parts') item),
+        compared as (
+          select episode, id, number, number - row_number() over history as absences,
+            content <> lag(content) over history as is_change
+          from written window history as (partition by episode, id order by number)),
+        stay as (
+          select episode, id, min(number) as first, max(number) as last,
+            max(number) filter (where is_change) as changed_in
+          from compared group by episode, id, absences)
+        update part set arrival = found.arrival, changed_in = found.changed_in,
+          stays = case when cardinality(wholes) > 0 then found.stays else '[]' end
+        from (
+          select episode, id, max(first) as arrival, coalesce(max(changed_in), 0) as changed_in,
+            jsonb_agg(jsonb_build_object('first', first, 'last', last) order by first) as stays
+          from stay group by episode, id) found
+        where part.episode = found.episode and part.id = found.id;
+        update part set changed_in = greatest(changed_in, (
+          select max(whole.changed_in) from part whole
+          where whole.episode = part.episode and whole.id = any(part.wholes)
+            and whole.changed_in < (part.stays -> 0 ->> 'first')::bigint))
+        where cardinality(wholes) > 0
+        """,
+    ),
   ]
 }

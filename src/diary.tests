@@ -117,12 +117,14 @@ pub data View { parts: List<Standing>, remaining: Remaining }
 // The lines that an editor's verdict on a take was about.
 data Judged { take_id: Int, verdict: Verdict, lines: Text, finds_fault: Bool }
 
-// `last` has each part as it was last written, and `verdicts` what counts for it now. `split_at`
+// `last` has each part as it was last written, and `verdicts` what counts for it now. `changed_at`
+// has the last revision to change it, or what it was split from. `split_at`
 // has each piece's length when it was split off, and its whole's.
 type Diary {
   revisions: List<List<Written>> = [[]],
   last: Map<Beat, Written> = Map(),
   split_at: Map<Beat, (Int, Int)> = Map(),
+  changed_at: Map<Beat, Int> = Map.of(Beat.all, beat => (beat, 0)),
   takes: Map<Int, Written> = Map(),
   verdicts: Map<(Beat, Int), Verdict> = Map(),
   log: List<Judged> = [],
@@ -227,6 +229,51 @@ fn Diary.verdict_carried(self, written: Written, id: Int) -> Verdict? {
   if own is :accept and not is_unchanged { none } else { own }
 }
 
+fn Diary.revisions_with(self, beat: Beat) -> List<Int> {
+  List
+    .filled_by(@revisions.size, at => at)
+    .filter(at => @revisions[at].any(written => written.beat == beat))
+}
+
+// Whether the part is the same footage as `whole`, or was until that was changed.
+fn Diary.is_footage_of(self, written: Written, whole: Written) -> Bool {
+  first = @revisions_with(written.beat)[0]
+  whole.shows(written)
+    or (written.beat.is_piece_of(whole.beat)
+      and @changed_at[written.beat] < min(first, @changed_at[whole.beat]))
+}
+
+// Whether a cut part's return puts a silent piece beside `other`, with no room in their whole.
+fn Diary.is_crowded(self, next: Diary, silent: Written, other: Beat) -> Bool {
+  var whole = silent.beat.whole() else return false
+  while not other.is_within(whole) { whole = whole.whole() else return false }
+
+  // A new piece stands for what it was split from.
+  known =
+    [silent.beat, other].map(beat => if @last.has(beat) { beat } else { beat.whole() else beat })
+  returns = [silent.beat, other].any(beat => {
+    if @last.has(beat) {
+      not @has(beat)
+    } else {
+      beat.whole() is some(from) and from != whole and not @has(from)
+    }
+  })
+
+  have_met = @revisions_with(known[0]).any(at => @revisions_with(known[1]).has(at))
+  now = next.last[whole]
+  counted = next.pages().filter(written => {
+    next.is_footage_of(written, now)
+      and now.look.includes(Look { ..written.look, lines: "" }) == now.look.includes(silent.look)
+  })
+
+  silent.look.lines == ""
+    and silent.beat != other
+    and returns
+    and (other == whole or not have_met)
+    and counted.has(silent)
+    and counted.sum(written => written.eighths) > now.eighths + 1
+}
+
 // Returns none if the revision should be refused.
 fn Diary.revised(self, pages: List<Written>) -> Diary? {
   before = @settled()
@@ -234,6 +281,10 @@ fn Diary.revised(self, pages: List<Written>) -> Diary? {
   next.revisions.push(pages)
   for written in pages {
     next.last[written.beat] = written
+    if @last.get(written.beat) is some(was) and was.look != written.look {
+      next.changed_at[written.beat] = @revisions.size
+    }
+
     if @is_split_off(written) and written.beat.whole() is some(whole) {
       var eighths = written.eighths
       if before.is_finished(written) and not before.is_finished(@last[whole]) {
@@ -241,6 +292,17 @@ fn Diary.revised(self, pages: List<Written>) -> Diary? {
       }
 
       next.split_at[written.beat] = (eighths, @last[whole].eighths)
+      var changed_at = if @last[whole].shows(written) {
+        @changed_at[whole]
+      } else {
+        @revisions.size
+      }
+
+      if @last.get(written.beat)?.look == written.look {
+        changed_at = min(changed_at, @changed_at[written.beat])
+      }
+
+      next.changed_at[written.beat] = changed_at
     }
 
     for id, _ in @takes {
@@ -259,6 +321,8 @@ fn Diary.revised(self, pages: List<Written>) -> Diary? {
     length = next.pieces_of(whole).sum(piece => piece.eighths)
     if is_silent_piece and length > whole.eighths + 1 { return none }
   }
+
+  if pages.any(silent => pages.any(other => @is_crowded(next, silent, other.beat))) { return none }
 
   for beat, whole in next.last {
     if not pages.any(written => @is_split_off(written) and written.beat.is_piece_of(beat)) {

@@ -416,12 +416,13 @@ test "parts that were saved without their history get it from the revisions" {
   ]
   test_db.run(main, database.Migrations.steps[..12], inserts: inserts, () => {
     expect test_db.rows("select id from part where was_silent") == [["s"]]
-    expect test_db.rows("select arrival from part order by id") == [["3"], ["2"]]
+    expect test_db.rows("select arrival from part order by id") == [["3"], ["1"]]
+    expect test_db.rows("select changed_in from part order by id") == [["0"], ["2"]]
   })
 }
 
 // Part q is split, rejoined at another length and split again. Then q1 is lengthened.
-test "pieces that were saved without their origins get them from the revisions" {
+test "pieces that were saved without their origins and stays get them from the revisions" {
   inserts: List<sql.Sql> = [
     "insert into episode (number, title, airs_on, revision) values (12, 'Lodos', '2027-03-05', 5)",
     `
@@ -434,8 +435,9 @@ test "pieces that were saved without their origins get them from the revisions" 
       (12, 5, 1, '', '[{"parts":[{"id":"q1","eighths":9,"split_from":"q"}]}]')
       `,
     `
-      insert into part (episode, id, content, accepted, rejected)
-      select 12, id, '{}', '{}', '{}' from unnest(array['q', 'q1', 'q2']) id
+      insert into part (episode, id, content, wholes, accepted, rejected)
+      select 12, id, '{}', array_remove(array['q'], id), '{}', '{}'
+      from unnest(array['q', 'q1', 'q2']) id
       `,
   ]
   test_db.run(main, database.Migrations.steps[..17], inserts: inserts, () => {
@@ -443,6 +445,11 @@ test "pieces that were saved without their origins get them from the revisions" 
       ["null"],
       [`{"whole": "q", "eighths": 4, "whole_eighths": 9}`],
       [`{"whole": "q", "eighths": 5, "whole_eighths": 8}`],
+    ]
+    expect test_db.rows("select arrival, stays from part order by id") == [
+      ["3", "[]"],
+      ["4", `[{"last": 2, "first": 2}, {"last": 5, "first": 4}]`],
+      ["2", `[{"last": 2, "first": 2}]`],
     ]
   })
 }

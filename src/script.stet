@@ -51,9 +51,11 @@ pub fn Content.includes(self, piece: Content) -> Bool {
       and @cast == piece.cast
       and any start: Int { is_run_at(@dialogue, piece.dialogue, start) })
 
-  @setting == piece.setting
-    and @cast == piece.cast
-    and find_run(@dialogue, piece.dialogue) is not none
+  @looks_like(piece) and find_run(@dialogue, piece.dialogue) is not none
+}
+
+pub fn Content.looks_like(self, other: Content) -> Bool {
+  @setting == other.setting and @cast == other.cast
 }
 
 pub fn Content.is_silent(self) -> Bool { @dialogue.is_empty() }

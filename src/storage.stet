@@ -4,7 +4,7 @@ import json
 import sql { Row }
 import server/db { Tx }
 import ./access { EpisodeNumber, Locked }
-import ./board { Board, Origin, Take, TakeId, Totals, Work }
+import ./board { Board, Origin, Stay, Take, TakeId, Totals, Work }
 import ./episodes { Episode }
 import ./script { Content, Eighths, PartId, Scene, Script }
 
@@ -17,6 +17,8 @@ data PartRow is Row {
   origin: json.AsText<Origin?>,
   was_silent: Bool,
   arrival: Int,
+  changed_in: Int,
+  stays: json.AsText<List<Stay>>,
   accepted: List<TakeId>,
   rejected: List<TakeId>,
 }
@@ -24,18 +26,19 @@ data PartRow is Row {
 fn PartRow.of(episode: EpisodeNumber, id: PartId, work: Work) -> PartRow {
   claim result.episode == episode and result.id == id and identical(result.work(), work)
 
-  Work { content, eighths, wholes, origin, was_silent, arrival, accepted, rejected } = work
   PartRow {
     episode,
     id,
-    content: json.AsText(content),
-    eighths,
-    wholes,
-    origin: json.AsText(origin),
-    was_silent,
-    arrival,
-    accepted,
-    rejected,
+    content: json.AsText(work.content),
+    eighths: work.eighths,
+    wholes: work.wholes,
+    origin: json.AsText(work.origin),
+    was_silent: work.was_silent,
+    arrival: work.arrival,
+    changed_in: work.changed_in,
+    stays: json.AsText(work.stays),
+    accepted: work.accepted,
+    rejected: work.rejected,
   }
 }
 
@@ -47,6 +50,8 @@ fn PartRow.work(self) -> Work {
     origin: @origin.value,
     was_silent: @was_silent,
     arrival: @arrival,
+    changed_in: @changed_in,
+    stays: @stays.value,
     accepted: @accepted,
     rejected: @rejected,
   }
@@ -73,6 +78,7 @@ pub fn load(edit tx: Tx, episode: Episode) -> Board {
     tx.all<TakeRow>("select id, part, content from {access.takes(episode.number)} order by id")
   pages = Script.of(latest) catch _ { panic("a script is checked before it's saved") }
   Board.restore(
+    episode.revision,
     pages,
     Map.of(parts, row => (row.id, row.work())),
     Map.of(takes, row => (row.id, row.footage())),
@@ -110,6 +116,7 @@ fn save_work(edit tx: Tx, locked: Locked, before: Map<PartId, Work>, after: Map<
     (episode, id) do update
     set content = excluded.content, eighths = excluded.eighths, wholes = excluded.wholes,
       origin = excluded.origin, was_silent = excluded.was_silent, arrival = excluded.arrival,
+      changed_in = excluded.changed_in, stays = excluded.stays,
       accepted = excluded.accepted, rejected = excluded.rejected
     """)
 }

@@ -146,7 +146,6 @@ fn Board.carry_work_to(edit self, script: Script) {
 
   for part in script.parts { @check_split(part) }
 
-  arrival = (@work.map((_, known) => known.arrival).max() else 0) + 1
   var work = copy @work
   for at, part in script.parts {
     invariant every done in script.parts[..at] {
@@ -155,7 +154,7 @@ fn Board.carry_work_to(edit self, script: Script) {
 
     invariant every id: PartId { script.has(id) or identical(work.get(id), @work.get(id)) }
 
-    work[part.id] = @work_for(part, arrival)
+    work[part.id] = @work_for(part)
   }
 
   proof fair_splits_use_no_line_twice(self, script, work)
@@ -163,7 +162,9 @@ fn Board.carry_work_to(edit self, script: Script) {
   check_footage(script, work, @takes)
   @check_heirs(script, work)
   @check_lengths(script, work)
+  @check_returns(script, work)
 
+  @revision += 1
   @work = work
   @script = script
 }

@@ -67,7 +67,8 @@ pub spec fn is_accepted_in_pieces(board: Board, id: PartId, take_id: TakeId) -> 
 // ## Of a revision
 
 // Whether each `split_from` names a part's real whole, the pieces of a whole with a silent one are
-// at most an eighth longer than it, and no line is in two parts that come from one whole.
+// at most an eighth longer than it when that's split off or any of them returns, and no line is in
+// two parts that come from one whole.
 pub spec fn is_fair(board: Board, script: Script) -> Bool {
   (every part in script.parts { names_its_whole(board, part) })
     and (every part in script.parts {
@@ -78,11 +79,28 @@ pub spec fn is_fair(board: Board, script: Script) -> Bool {
         length_from(board, script, id) <= whole.eighths + 1
       }
     })
+    and (every id: PartId { returns_fit(board, script, id) })
     and every a in script.parts {
       every b in script.parts {
         a.id == b.id or not share_a_line(a, b) or not are_related(board, a, b)
       }
     }
+}
+
+// If a cut part returns to a whole with a silent piece, that's only there in pieces, and they fit.
+pub spec fn returns_fit(board: Board, script: Script, id: PartId) -> Bool {
+  has_silence = any part in script.parts {
+    part.content.dialogue.size == 0 and descends_from(board, part, id)
+  }
+
+  has_a_return = any part in script.parts {
+    (part.id == id or descends_from(board, part, id)) and board.brings_back(part, id)
+  }
+
+  not (has_silence and has_a_return)
+    or (not script.has(id)
+      and board.work.get(id) is some(whole)
+      and length_from(board, script, id) <= whole.eighths + 1)
 }
 
 pub spec fn length_from(board: Board, script: Script, id: PartId) -> Int {
