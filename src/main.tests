@@ -629,6 +629,50 @@ test "silent pieces can't return beside another split, or beside their whole" {
   })
 }
 
+fn halves() -> List<ScenePart> {
+  [piece_of_q("q1", 4, four_lines[..2]), piece_of_q("q2", 4, four_lines[2..])]
+}
+
+// The halves are takes 1 and 2.
+fn Unit.film_apart(self, accepted: [Int] = [1, 2]) {
+  @write([whole_q()])
+  @write(halves())
+  for id in ["q1", "q2"] { @film(2, id) }
+  for id in accepted { @judge(id, :accept) }
+}
+
+test "finished pieces finish their whole, until one needs a retake" {
+  with_server(() => {
+    unit = Unit()
+    unit.film_apart()
+    unit.write([whole_q()])
+    expect unit.eighths() == (8, 8, 0) and unit.get("/parts").json_at("parts.0.takes") == "[1,2]"
+    expect unit.get("/remaining").int_at("parts.size") == 0
+    unit.write([])
+    unit.write([whole_q()])
+    expect unit.statuses() == ["finished"]
+
+    unit.judge(2, :retake)
+    expect unit.statuses() == ["retake"]
+    for listed in ["by_location.YALI", "by_actor.İPEK", "by_actor.CAN"] {
+      expect unit.get("/remaining").json_at(listed) == `{"open":8,"to_film":8,"parts":["q"]}`
+    }
+  })
+}
+
+test "a whole is finished when only its ending was reshot" {
+  with_server(() => {
+    unit = Unit()
+    unit.finish_q()
+    unit.write(halves())
+    unit.judge(1, :retake, "q2")
+    unit.film(2, "q2")
+    unit.judge(2, :accept)
+    unit.write([whole_q()])
+    expect unit.statuses() == ["finished"]
+  })
+}
+
 // ## Remaining work
 
 test "a part's status says why it's open" {
