@@ -555,3 +555,35 @@ test "silent pieces that have been side by side can return at any length" {
   board.write(longer)
   expect board.totals() == Totals { length: 16, finished: 16, open: 0 }
 }
+
+// ## Rejoining pieces that were filmed apart
+
+fn thirds_of_q(lines: [Str], first: Int, second: Int) -> List<ScenePart> {
+  [
+    piece("q1", "q", 2, lines[..first]),
+    piece("q2", "q", 3, lines[first..second]),
+    piece("q3", "q", 3, lines[second..]),
+  ]
+}
+
+test "a whole is finished just if each piece has an accepted take, whenever the verdicts come" {
+  lines = each(four_lines, refrain, ["Git.", "Git.", "Git."], [])
+  first = each(0..=lines.size)
+  pieces = thirds_of_q(lines, first, each(first..=lines.size))
+  var board = filmed_q(lines), has_all = true
+  board.write(pieces)
+  for written in pieces { _ = board.film(written.id) }
+
+  is_rejoined_first = each(false, true)
+  if is_rejoined_first { board.issue(whole_q(lines)) }
+  for at, written in pieces {
+    match each(0..3) {
+      0 => board.review(2 + at, :accept)
+      1 => board.review(1, :accept, written.id)
+      else => has_all = false
+    }
+  }
+
+  if not is_rejoined_first { board.issue(whole_q(lines)) }
+  expect board.open_ids().is_empty() == has_all
+}
