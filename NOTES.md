@@ -6,11 +6,9 @@
 - **What if a split is moved to another line?** If the whole returns first, even to be cut again, or the pieces get new ids, that's a new split, and it keeps the whole's work (rule 2). Otherwise the same pieces have other dialogue, so they reopen (rule 3), and an editor can accept the whole's take again.
 - **What if pieces claim more footage than their whole had?** The revision is refused, rather than guessing which piece the footage is for. Lines identify a piece that has any, so its length is free. A silent piece has only its length, which is checked when it's split off.
 - **Which footage is a silent piece?** Nothing says where in its whole it comes. So once the scene is split another way, rule 5 wins over rules 2 and 4: a retake may reopen more than was at fault, and an editor can accept the rest again.
-- **Do takes of the pieces count for their whole, if a split is undone?** No, since nobody filmed the whole, though rule 2 could be read to ask for it. To keep that work, merge the scenes and leave the pieces as they are.
 - **Should a piece say where in its whole it comes?** It doesn't, so footage can still be counted twice where lines can't tell. Two overlapping pieces can both count a line that the take says twice. A position would settle these, but changes the API.
 - **Should a silent piece be refused when its whole has no takes, or over rounding?** It is, since a report may still come from the old pages, and the allowance is one eighth however many pieces there are. A new part with no `split_from` is always allowed.
 - **Does recasting a whole end its cut pieces' acceptances?** No (rule 4). So if it's changed back, it's open, but its old pieces return finished and then count for it.
-- **Does accepting a cut piece count for its whole?** Not until the pieces are in the script again. An editor can accept the whole instead.
 - **Whose cast is it, the scene's or the part's?** The part's. Otherwise merging two scenes would change the cast of both, and lose their work.
 - **Is there more than one production?** One server holds one serial, and all of its crew can read all of its episodes.
 
@@ -38,6 +36,9 @@
 - Lengths are checked in the same way when a cut part returns, or comes back in new pieces, and that puts a silent piece beside its whole or beside a piece that it has never been in the script with. The whole is the smallest that they're both in. It counts too if it's there, with or without `split_from`. Changing it doesn't let its earlier pieces off.
 - A retake of one piece spares the pieces that are in the script beside it. Of the take's other pieces, such as those of an earlier split, it reaches any that shares a line with it, and all of them if either is silent, or if its lines have been rewritten and aren't a run of the take's. Accepting one piece reaches only the pieces that were split from it and have a run of its lines.
 - If a split is undone, the whole has its own takes back, less any that a piece needs a retake of. A take that's accepted for every piece in the script counts for the whole and its other splits, if those pieces join up into its lines. If it repeats a line, they're joined in script order or else longest first, and no other order is tried. If it has ever had a silent piece, even one that has since been rewritten, they also need all of its length, and no silent piece may have been turned down.
-- Toward its whole, a piece counts no more length than it had when it was split off, and nor do its own pieces between them. They need the length that the whole had then. Splitting an open whole again doesn't raise a finished piece's share. The piece itself stays finished at any length.
+- A whole is finished when unchanged pieces join up into it in the same way, cut or not, and each has an accepted take, its own or the whole's. If it repeats a line or has had a silent piece, they have to have been in the script together. A verdict counts for it at once, and it keeps that work even if a piece is changed later.
+- Once all those pieces are filmed, the whole's `takes` include theirs. It's `in_review` if accepting unreviewed takes would finish it, and otherwise `retake`. While one of them with lines is in the script beside it, it gains nothing from them.
+- Changing a whole ends its pieces' acceptances as far as it's concerned, until they're accepted again or return to the script. A whole that's rewritten as some of its old pieces, or as all of them in another order, is `changed`.
+- Toward its whole, a piece counts no more length than it had when it was split off, and nor do its own pieces between them. They need the length that the whole had then. Splitting the whole again doesn't raise the share of a piece that brings its own footage. The piece itself stays finished at any length.
 - Nothing closes on the air date, and nothing is deleted. A take that was reported by mistake is set aside by calling for a retake.
 - A revision is at most 2 MiB and 2,000 parts, and other requests 64 KiB. A part has 1 to 8,000 eighths, and at most 200 actors and 500 lines. An episode keeps at most 10,000 parts (8 MB) and 10,000 takes (16 MB), and a write past that gets 409. So does one that gives its pieces more than 100,000 wholes in all, or 200,000 takes of their wholes, where a piece of a piece has two wholes.

@@ -1,10 +1,16 @@
 // The rules that match an episode's footage to its script. Nothing here touches the database.
-part board/lemmas, board/returning, board/reviewing, board/revising, board/terms
+part board/joins
+part board/lemmas
+part board/rejoining
+part board/returning
+part board/reviewing
+part board/revising
+part board/terms
 
 import json { Json }
 import sql { Row }
 import ./runs { find_run, is_run_at }
-import ./script { Content, Eighths, Flaw, Part, PartId, Script, uses_of }
+import ./script { Content, Eighths, Flaw, Part, PartId, Script, join_up, uses_of }
 import ./spelling { Line }
 
 pub type TakeId = Int
@@ -27,7 +33,9 @@ pub Stay is Json
 // What editors have decided about a part, as it was last written. If it's a piece of another part,
 // `wholes` has that one, and any that it in turn was split from. `was_silent` says that an earlier
 // version of it had no lines. `arrival` is the last revision to bring it into the script, and
-// `changed_in` the last to change it or what it was split from. Only pieces have `stays`.
+// `changed_in` the last to change it or what it was split from. Only pieces have `stays`, and the
+// line of their whole that they're taken to `start` at. `accepted_in` has the revision that was the
+// latest when an editor last accepted each take.
 pub data Work {
   content: Content,
   eighths: Eighths,
@@ -37,7 +45,9 @@ pub data Work {
   arrival: Int = 0,
   changed_in: Int = 0,
   stays: List<Stay> = [],
+  start: Int = 0,
   accepted: List<TakeId> = [],
+  accepted_in: Map<TakeId, Int> = Map(),
   rejected: List<TakeId> = [],
 }
 
@@ -69,11 +79,28 @@ pub fn Work.is_done(self, part: Str, takes: Map<TakeId, Take>) -> Bool {
   @accepted.any(id => takes.get(id) is some(footage) and footage.shows(part, self))
 }
 
+pub fn takes_by_part(takes: Map<TakeId, Take>) -> Map<PartId, List<TakeId>> {
+  var filmed = Map<PartId, List<TakeId>>()
+  for id, footage in takes { filmed.get_or_insert(footage.part, []).push(id) }
+
+  filmed
+}
+
+// The takes of the part `id` and of its wholes, whether or not they fit it.
+pub fn Work.takes_of_any_version(
+  self,
+  id: PartId,
+  filmed: Map<PartId, List<TakeId>>,
+) -> List<TakeId> {
+  (@wholes + [id]).flat_map(part => filmed.get(part) else List<TakeId>())
+}
+
 // `work` also has the parts that were cut, so that their footage counts again if they return.
 pub type Board {
   pub readonly revision: Int,
   pub readonly script: Script,
   pub readonly work: Map<PartId, Work>,
+  pub readonly joins: Joins,
   pub readonly takes: Map<TakeId, Take>,
 }
   claim every part in @script.parts { is_tracked(@work, part) }
@@ -83,7 +110,7 @@ fn is_tracked(work: Map<PartId, Work>, part: Part) -> Bool {
 }
 
 pub fn Board.new() -> Board {
-  Board { revision: 0, script: Script.empty(), work: Map(), takes: Map() }
+  Board { revision: 0, script: Script.empty(), work: Map(), joins: Map(), takes: Map() }
 }
 
 // Returns none unless `work` has each of the script's parts, as `revise` leaves it.
@@ -91,10 +118,11 @@ pub fn Board.restore(
   revision: Int,
   take script: Script,
   take work: Map<PartId, Work>,
+  take joins: Joins,
   take takes: Map<TakeId, Take>,
 ) -> Board? {
   if script.parts.all(part => is_tracked(work, part)) {
-    Board { revision, script, work, takes }
+    Board { revision, script, work, joins, takes }
   } else {
     none
   }
@@ -150,10 +178,16 @@ fn stay_for(edit stays: List<Stay>, revision: Int) {
   }
 }
 
-// Splitting an open whole again doesn't make a finished piece's footage any longer.
+// Splitting a whole again doesn't make the footage that a piece brings with it any longer.
 fn Board.length_split_off(self, piece: Part, whole: PartId) -> Eighths {
   earlier = @work.get(piece.id)?.origin else return piece.eighths
-  brings_its_own = @is_finished(piece) and not @work[whole].is_done(whole, @takes)
+  brings_its_own = (@is_finished(piece) and not @work[whole].is_done(whole, @takes))
+    or @takes.any((id, footage) => {
+      footage.part == piece.id
+        and footage.content == piece.content
+        and not @work[piece.id].rejected.has(id)
+    })
+
   if brings_its_own { min(earlier.eighths, piece.eighths) } else { piece.eighths }
 }
 
@@ -205,7 +239,9 @@ pub fn Board.is_finished(self, part: Part) -> Bool {
     }
   }
 
-  is_tracked(@work, part) and @work[part.id].is_done(part.id, @takes)
+  is_tracked(@work, part)
+    and (@work[part.id].is_done(part.id, @takes)
+      or is_joined(part.id, part.content, @joins, @takes))
 }
 
 // ## Totals

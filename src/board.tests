@@ -8,6 +8,7 @@ fn Board.film(edit self, id: Str) -> TakeId {
   written = @script.parts.first_where(found => found.id == id) else panic("no such part")
   footage = Take { id: @takes.size + 1, part: id, content: written.content }
   @takes[footage.id] = footage
+  @rejoin()
   footage.id
 }
 
@@ -464,7 +465,8 @@ test "two accepted pieces make up their whole just if they can be joined into it
   board.review(1, :accept, "q1")
   board.review(1, :accept, "q2") catch :footage_used_twice {}
   board.issue(whole_q(lines))
-  expect board.open_ids().is_empty() == (first + second == lines or second + first == lines)
+  expect board.open_ids().is_empty()
+    == (first + second == lines or second + first == lines or first == four_lines)
 }
 
 test "an accepted piece finishes two of its own just if it has the lines for both" {
@@ -586,4 +588,117 @@ test "a whole is finished just if each piece has an accepted take, whenever the 
 
   if not is_rejoined_first { board.issue(whole_q(lines)) }
   expect board.open_ids().is_empty() == has_all
+}
+
+fn Board.finish(edit self, pieces: [ScenePart]) {
+  @write(pieces)
+  for written in pieces {
+    filmed = @film(written.id)
+    @review(filmed, :accept)
+  }
+}
+
+fn halves(lines: [Str] = four_lines) -> List<ScenePart> {
+  [piece("q1", "q", 4, lines[..lines.size / 2]), piece("q2", "q", 4, lines[lines.size / 2..])]
+}
+
+fn unfilmed_q(lines: [Str] = four_lines) -> Board {
+  var board = Board()
+  board.issue(whole_q(lines))
+  board
+}
+
+test "two pieces that were filmed apart finish their whole just if they can be joined into it" {
+  lines = each(refrain, four_lines, ["Git.", "Dur.", "Git.", "Dur."])
+  (first, second) = (each_run_of(lines), each_run_of(lines))
+  var board = unfilmed_q(lines)
+  board.finish([piece("q1", "q", 4, first), piece("q2", "q", 4, second)])
+  board.issue(whole_q(lines))
+  expect board.open_ids().is_empty()
+    == (first + second == lines or second + first == lines or [first, second].has(four_lines))
+}
+
+test "pieces of pieces join up, and so do the pieces of different splits" {
+  var board = unfilmed_q()
+  board.write(halves())
+  board.finish(halves()[..1])
+  whole = each("q", "q2")
+  board.finish([piece("r1", whole, 2, ["Üç."])])
+  board.finish([piece("r2", whole, 2, ["Dört."])])
+  board.issue(whole_q())
+  expect board.open_ids() == []
+}
+
+test "pieces that repeat a line join up once they've been in the right order" {
+  lines: [Str] = ["Git.", "Git.", "Dur.", "Git.", "Git."]
+  pieces = thirds_of_q(lines, 1, 3)
+  var board = unfilmed_q(lines)
+  board.finish(pieces.reversed())
+  board.write(pieces)
+  board.write(pieces.reversed())
+  board.issue(whole_q(lines))
+  expect board.open_ids() == []
+}
+
+test "a silent piece's own take counts for no more of its whole than it was filmed as" {
+  var board = unfilmed_q([])
+  board.finish(halves([]))
+  if each(false, true) {
+    board.issue(whole_q([]))
+    board.write([piece("q1", "q", 8, [])])
+    board.review(2, :retake)
+  } else {
+    board.review(2, :retake)
+    board.write([piece("q1", "q", 8, [])])
+  }
+
+  board.issue(whole_q([]))
+  expect board.open_ids() == ["q"]
+}
+
+test "a rejoined whole can't count the same take as a piece beside it" {
+  var board = unfilmed_q()
+  board.finish(halves())
+  beside = [part("q", 8, lines: four_lines), part("q1", 4, lines: four_lines[..2])]
+  expect board.write(beside) fails :footage_used_twice("q1")
+
+  board.review(2, :retake)
+  board.write(beside)
+  expect board.review(2, :accept) fails :footage_used_twice
+}
+
+test "after a change back, each piece has to be accepted again, by its own take or the whole's" {
+  var board = filmed_q()
+  board.finish(halves())
+  board.review(1, :accept)
+  if each(false, true) { board.issue(whole_q()) }
+  board.write([part("q", 8, ["Can"], four_lines)])
+  for id in 1..=3 { board.review(id, :accept) }
+  expect board.open_ids() == ["q"]
+
+  board.issue(whole_q())
+  for at, written in halves() {
+    expect board.open_ids() == ["q"]
+    if each(false, true) {
+      board.review(2 + at, :accept)
+    } else {
+      board.review(1, :accept, written.id)
+    }
+  }
+
+  expect board.open_ids() == []
+}
+
+test "a whole that takes on its pieces' changes is open until their takes are accepted again" {
+  rewritten = ["Bir.", "İki.", "Beş.", "Altı."]
+  var board = finished_q()
+  board.write(halves())
+  board.finish(halves(rewritten))
+  board.issue(whole_q(rewritten))
+  for id in [2, 3] {
+    expect board.open_ids() == ["q"]
+    board.review(id, :accept)
+  }
+
+  expect board.open_ids() == []
 }

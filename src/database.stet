@@ -312,5 +312,14 @@ pub Migrations is db.Schema {
         where cardinality(wholes) > 0
         """,
     ),
+    db.step(
+      "join_pieces",
+      """
+        alter table part
+          add start bigint not null default 0,
+          add accepted_in jsonb not null default '[]',
+          add joins text not null default 'null'
+        """,
+    ),
   ]
 }

@@ -88,6 +88,7 @@ pub type Action =
   | judge(u8, Verdict)
   | judge_piece(u8, Verdict, u8)
   | accept_each(u8)
+  | film_apart(u8)
 
 pub type Request =
   | revise(based_on: Int, scenes: List<Scene>)
@@ -119,7 +120,9 @@ data Judged { take_id: Int, verdict: Verdict, lines: Text, finds_fault: Bool }
 
 // `last` has each part as it was last written, and `verdicts` what counts for it now. `changed_at`
 // has the last revision to change it, or what it was split from. `split_at`
-// has each piece's length when it was split off, and its whole's.
+// has each piece's length when it was split off, and its whole's. `starts` has the line of its
+// whole that it starts at, and `accepted_at` the latest revision when a take was last accepted for
+// a part.
 type Diary {
   revisions: List<List<Written>> = [[]],
   last: Map<Beat, Written> = Map(),
@@ -127,6 +130,9 @@ type Diary {
   changed_at: Map<Beat, Int> = Map.of(Beat.all, beat => (beat, 0)),
   takes: Map<Int, Written> = Map(),
   verdicts: Map<(Beat, Int), Verdict> = Map(),
+  starts: Map<Beat, Int> = Map.of(Beat.all, beat => (beat, 0)),
+  accepted_at: Map<(Beat, Int), Int> = Map(),
+  joins: Map<Beat, List<Join>> = Map(),
   log: List<Judged> = [],
   steps: List<Step> = [],
 }
@@ -140,7 +146,9 @@ fn Diary.finishes(self, id: Int, written: Written) -> Bool {
 }
 
 fn Diary.is_finished(self, written: Written) -> Bool {
-  @last.get(written.beat)?.look == written.look and @takes.any((id, _) => @finishes(id, written))
+  @last.get(written.beat)?.look == written.look
+    and (@takes.any((id, _) => @finishes(id, written))
+      or not @finished_joins(written.beat).is_empty())
 }
 
 fn Diary.pieces_of(self, whole: Written) -> List<Written> {
@@ -150,6 +158,7 @@ fn Diary.pieces_of(self, whole: Written) -> List<Written> {
 fn Diary.counts_a_line_twice(self) -> Bool {
   @takes.any((id, filmed) => {
     uses_a_line_twice(filmed.look, @pages().filter(written => @finishes(id, written)))
+      or @is_overused(id)
   })
 }
 
@@ -170,10 +179,7 @@ fn Diary.is_filled_by(self, whole: Beat, pieces: [Written]) -> Bool {
 
 fn Diary.is_accepted_in_pieces(self, whole: Written, id: Int) -> Bool {
   pieces = @pieces_of(whole)
-  silent = @revisions.flat_map(pages => {
-    pages.filter(written => written.beat.is_piece_of(whole.beat) and written.look.lines == "")
-  })
-
+  silent = @silences_in(whole)
   not pieces.is_empty()
     and @takes[id].shows(whole)
     and not @finishes(id, whole)
@@ -287,7 +293,15 @@ fn Diary.revised(self, pages: List<Written>) -> Diary? {
 
     if @is_split_off(written) and written.beat.whole() is some(whole) {
       var eighths = written.eighths
-      if before.is_finished(written) and not before.is_finished(@last[whole]) {
+      has_own_take = @takes.any((id, filmed) => {
+        filmed.beat == written.beat
+          and filmed.look == written.look
+          and before.verdicts.get((written.beat, id)) is not some(:retake)
+      })
+
+      if has_own_take
+          or (before.is_finished(written)
+            and not @takes.any((id, _) => before.finishes(id, @last[whole]))) {
         eighths = min(eighths, @split_at[written.beat].0)
       }
 
@@ -335,7 +349,23 @@ fn Diary.revised(self, pages: List<Written>) -> Diary? {
     }
   }
 
+  for beat, start in @placed(pages) { next.starts[beat] = start }
+  next.rejoin(self)
+  for written in pages {
+    if @last.get(written.beat)?.look != written.look
+        and edit next.joins.get(written.beat) is some(joins) {
+      for edit join in joins { join.slots = without_acceptances(join.slots) }
+    }
+  }
+
   if next.counts_a_line_twice() { none } else { next }
+}
+
+fn may_overlap(filmed: Str, faulty: Str, other: Str) -> Bool {
+  faulty == ""
+    or other == ""
+    or not filmed.contains(faulty)
+    or letters(faulty).any(line => other.contains(line))
 }
 
 fn Diary.reached(self, id: Int, verdict: Verdict, judged: Beat) -> List<Beat> {
@@ -348,23 +378,28 @@ fn Diary.reached(self, id: Int, verdict: Verdict, judged: Beat) -> List<Beat> {
         and (judged == filmed.beat or look.includes(other.look))
     }
 
-    may_overlap = look.lines == ""
-      or other.look.lines == ""
-      or not filmed.look.lines.contains(look.lines)
-      or letters(look.lines).any(line => other.look.lines.contains(line))
     beat.is_within(judged)
       or judged.is_piece_of(beat)
-      or (filmed.shows(other) and may_overlap and not (@has(judged) and @has(beat)))
+      or (filmed.shows(other)
+        and may_overlap(filmed.look.lines, look.lines, other.look.lines)
+        and not (@has(judged) and @has(beat)))
   })
 }
 
 // Returns none if the review should be refused.
-fn Diary.reviewed(self, id: Int, verdict: Verdict, judged: Beat) -> Diary? {
+fn Diary.reviewed(self, id: Int, verdict: Verdict, piece: Beat?) -> Diary? {
+  judged = piece else @takes[id].beat
   if not judged.is_within(@takes[id].beat) { return none }
   reached = @reached(id, verdict, judged)
   var next = copy self
-  for beat in reached { next.verdicts[(beat, id)] = verdict }
-  if reached.is_empty() or next.counts_a_line_twice() { return none }
+  for beat in reached {
+    next.verdicts[(beat, id)] = verdict
+    if verdict is :accept { next.accepted_at[(beat, id)] = @revisions.size - 1 }
+  }
+
+  reaches_a_join = next.judge_joins(id, verdict, piece)
+  if (reached.is_empty() and not reaches_a_join) or next.counts_a_line_twice() { return none }
+  next.rejoin(self)
 
   heirs = @pages().filter(written => reached.has(written.beat))
   if verdict is :accept
@@ -399,13 +434,16 @@ fn Diary.is_spare(self, id: Int, piece: Written) -> Bool {
 
 fn Diary.standing(self, at: Int, written: Written) -> Standing {
   fitting = @takes.keys().filter(id => @takes[id].shows(written))
+  joins = @joins_at(written.beat)
   status = if @is_finished(written) {
     "finished"
-  } else if fitting.any(id => @verdicts.get((written.beat, id)) is none) {
+  } else if fitting.any(id => @verdicts.get((written.beat, id)) is none)
+      or joins.any(join => mark_of(join.slots) == unreviewed) {
     "in_review"
-  } else if not fitting.is_empty() {
+  } else if not fitting.is_empty() or not joins.is_empty() {
     "retake"
-  } else if @takes.any((_, filmed) => written.beat.is_within(filmed.beat)) {
+  } else if @takes.any((_, filmed) => written.beat.is_within(filmed.beat))
+      or @joins.has(written.beat) {
     "changed"
   } else {
     "not_filmed"
@@ -416,7 +454,7 @@ fn Diary.standing(self, at: Int, written: Written) -> Standing {
     scene: "{at}",
     eighths: written.eighths,
     status,
-    takes: Set.of(fitting),
+    takes: Set.of(fitting + joins.flat_map(join => join.slots.flat_map(slot => slot.marks.keys()))),
   }
 }
 
@@ -447,20 +485,346 @@ fn owe(edit listed: Map<Text, Owed>, under: Str, open: Standing) {
   owed.parts.push(open.id)
 }
 
+// ## Joining the pieces' takes
+
+// A take's mark in a slot. The higher, the further it has got.
+const turned_down = 1
+const unreviewed = 2
+const accepted = 3
+
+// The lines `from..to` of a part, with the marks of the takes that have them as `piece`.
+data Slot { piece: Beat, from: Int, to: Int, marks: Map<Int, Int> }
+data Join { look: Look, slots: List<Slot> }
+
+// This is 0 if a slot has no take.
+fn mark_of(slots: [Slot]) -> Int {
+  slots.map(slot => slot.marks.values().max() else 0).min() else 0
+}
+
+fn without_acceptances(slots: [Slot]) -> List<Slot> {
+  slots.map(slot => Slot {
+    ..slot,
+    marks: Map.of_pairs(slot.marks.map((id, mark) => (id, min(mark, unreviewed)))),
+  })
+}
+
+// The pieces in the order that spells `lines`: as they are, or else longest first.
+fn in_order(pieces: [Written], lines: Str) -> List<Written>? {
+  if pieces.map(written => written.look.lines).join("") == lines { return copy pieces }
+  var left = pieces.sorted_by(written => -written.look.lines.size)
+  var ordered = List<Written>()
+  var rest = lines
+  while left.find_where(written => rest.starts_with(written.look.lines)) is some(at) {
+    rest = rest[left[at].look.lines.size..]
+    ordered.push(left.remove(at))
+  }
+
+  if left.is_empty() and rest == "" { ordered } else { none }
+}
+
+fn every_way_to_spell(pieces: [Written], lines: Str) -> List<List<Written>> {
+  if lines == "" { return [[]] }
+  pieces.filter(first => lines.starts_with(first.look.lines)).flat_map(first => {
+    every_way_to_spell(pieces, lines[first.look.lines.size..]).map(rest => [first] + rest)
+  })
+}
+
+// Where the pieces of `pages` start, if they're new or now join up for the first time.
+fn Diary.placed(self, pages: [Written]) -> Map<Beat, Int> {
+  var starts = Map<Beat, Int>()
+  for _, whole in @last {
+    lines = whole.look.lines
+    pieces = pages.filter(written => written.beat.whole() == whole.beat and whole.shows(written))
+    is_new = pieces.any(written => @is_split_off(written))
+    as_before = pieces.sorted_by(written => @starts[written.beat])
+    if not is_new and as_before.map(written => written.look.lines).join("") == lines { continue }
+
+    ordered = in_order(pieces, lines)
+    if ordered is none and not is_new { continue }
+    var end = 0
+    for written in ordered else pieces {
+      run = written.look.lines
+      start = lines[end..].find_bytes(run).map(at => end + at) else lines.find_bytes(run) else 0
+      starts[written.beat] = start
+      end = start + run.size
+    }
+  }
+
+  starts
+}
+
+fn Diary.start_in_q(self, beat: Beat) -> Int {
+  if beat.whole() is some(whole) { @start_in_q(whole) + @starts[beat] } else { 0 }
+}
+
+// The joins that fit the part as it was last written.
+fn Diary.joins_at(self, beat: Beat) -> List<Join> {
+  (@joins.get(beat) else List<Join>()).filter(join => join.look == @last[beat].look)
+}
+
+fn Diary.finished_joins(self, beat: Beat) -> List<Join> {
+  @joins_at(beat).filter(join => mark_of(join.slots) == accepted)
+}
+
+fn Diary.predates(self, piece: Written, whole: Written) -> Bool {
+  piece != whole and @joined_at(piece.beat) <= @changed_at[whole.beat]
+}
+
+// The takes that show all of `piece`, as they count for `whole`.
+fn Diary.unjoined(self, whole: Written, piece: Written) -> List<Slot> {
+  marks = Map.of(@takes.keys().filter(id => @takes[id].shows(piece)), id => {
+    counts = not @predates(piece, whole)
+      or (@accepted_at.get((piece.beat, id)) else -1) >= @changed_at[whole.beat]
+    mark = match @verdicts.get((piece.beat, id)) {
+      some(:accept) if counts => accepted
+      some(:retake) => turned_down
+      else => unreviewed
+    }
+
+    (id, mark)
+  })
+
+  [Slot { piece: piece.beat, from: 0, to: piece.look.lines.size, marks }]
+}
+
+fn Diary.best_of(self, whole: Written, piece: Written) -> List<Slot> {
+  var best = @unjoined(whole, piece)
+  for join in @joins_at(piece.beat) {
+    slots = if @predates(piece, whole) { without_acceptances(join.slots) } else { join.slots }
+    if mark_of(slots) > mark_of(best) { best = slots }
+  }
+
+  best
+}
+
+fn Diary.is_filmed_apart(self, whole: Written, piece: Written) -> Bool {
+  @takes.any((_, filmed) => filmed.beat.is_piece_of(whole.beat) and filmed.shows(piece))
+}
+
+fn Diary.silences_in(self, whole: Written) -> List<Written> {
+  @revisions.flat_map(pages => {
+    pages.filter(written => written.beat.is_piece_of(whole.beat) and written.look.lines == "")
+  })
+}
+
+fn Diary.put_together(self, whole: Written, pieces: [Written], is_as_filmed: Bool) -> Join {
+  var slots = List<Slot>(), start = 0
+  for piece in pieces {
+    is_own = is_as_filmed and @is_filmed_apart(whole, piece)
+    for slot in if is_own { @unjoined(whole, piece) } else { @best_of(whole, piece) } {
+      from = if slot.from == slot.to { 0 } else { start + slot.from }
+      slots.push_unique(Slot { ..slot, from, to: from + slot.to - slot.from })
+    }
+
+    start += piece.look.lines.size
+  }
+
+  for id, filmed in @takes {
+    said = slots
+      .filter(slot => slot.marks.has(id))
+      .map(slot => whole.look.lines[slot.from..slot.to])
+      .join("")
+    is_held_back = @silences_in(whole).any(silent => {
+      @verdicts.get((silent.beat, id)) is some(:retake)
+        and not pieces.any(piece => piece.beat.is_within(silent.beat))
+    })
+
+    for edit slot in slots {
+      if is_held_back and slot.marks.has(id) { slot.marks[id] = turned_down }
+      if letters(said).any(line => said.count(line) > filmed.look.lines.count(line)) {
+        _ = slot.marks.swap_remove(id)
+      }
+    }
+  }
+
+  Join { look: whole.look, slots }
+}
+
+fn Diary.splits_of(self, whole: Written) -> List<List<Written>> {
+  unchanged = @last.values()
+    .filter(written => written.beat != whole.beat and whole.shows(written))
+    .sorted_by(written => (@start_in_q(written.beat), written.beat.name))
+
+  has_silence = not @silences_in(whole).is_empty()
+  var splits = List<List<Written>>()
+  for at in 0..@revisions.size {
+    together = unchanged.filter(written => @revisions_with(written.beat).has(at))
+    if not together.is_empty()
+        and (not has_silence or @is_filled_by(whole.beat, together))
+        and in_order(together, whole.look.lines) is some(pieces) {
+      splits.push_unique(pieces)
+    }
+  }
+
+  if has_silence or letters(whole.look.lines).any(line => whole.look.lines.count(line) > 1) {
+    return splits
+  }
+
+  // The best way, and of those the one whose rest is best.
+  var best = List<Written>(), rest = whole.look.lines[..]
+  while rest != "" {
+    way = every_way_to_spell(unchanged, rest)
+        .max_by(pieces => pieces.map(piece => mark_of(@best_of(whole, piece))).min() else 0)
+      else return splits
+
+    best.push(way[0])
+    rest = rest[way[0].look.lines.size..]
+  }
+
+  if not best.is_empty() { splits.push_unique(best) }
+  splits
+}
+
+fn Diary.joins_found(self, whole: Written) -> List<Join> {
+  is_changed = @standing(0, whole).status == "changed"
+  var found = List<Join>()
+  for pieces in @splits_of(whole) {
+    are_as_they_were = pieces.all(piece => {
+      @predates(piece, whole) and @changed_at[piece.beat] < @revisions_with(piece.beat)[0]
+    })
+
+    if is_changed and are_as_they_were { continue }
+    if pieces.any(piece => @is_filmed_apart(whole, piece)) {
+      found.push(@put_together(whole, pieces, true))
+    }
+
+    at_best = @put_together(whole, pieces, false)
+    so_far = found.map(join => join.slots) + [@best_of(whole, whole)]
+    if pieces.any(piece => not @has(piece.beat))
+        and so_far.all(slots => mark_of(at_best.slots) > mark_of(slots)) {
+      found.push(at_best)
+    }
+  }
+
+  found.filter(join => mark_of(join.slots) > 0)
+}
+
+fn Diary.add_join(edit self, beat: Beat, join: Join) {
+  edit joins = @joins.get_or_insert(beat, [])
+  shape = join.slots.map(slot => (slot.piece, slot.from, slot.to))
+  same = joins.find_where(known => {
+    known.look == join.look and known.slots.map(slot => (slot.piece, slot.from, slot.to)) == shape
+  }) else return joins.push(join)
+
+  for at, edit slot in joins[same].slots {
+    for id, mark in join.slots[at].marks { slot.marks[id] = max(mark, slot.marks.get(id) else 0) }
+  }
+}
+
+// The lines of the part that this take finishes through its joins.
+fn Diary.joined_lines(self, id: Int, written: Written) -> Text {
+  slots = @finished_joins(written.beat)
+    .flat_map(join => join.slots.filter(slot => slot.marks.get(id) == accepted))
+  var lines = ""
+  for at, line in letters(written.look.lines) {
+    if slots.any(slot => slot.from <= at < slot.to) { lines += line }
+  }
+
+  lines
+}
+
+fn Diary.is_overused(self, id: Int) -> Bool {
+  users = @pages().filter(written => @finishes(id, written) or @joined_lines(id, written) != "")
+  used = users
+    .map(written => if @finishes(id, written) {
+      written.look.lines
+    } else {
+      @joined_lines(id, written)
+    })
+    .join("")
+  users.any(written => @joined_lines(id, written) != "")
+    and letters(used).any(line => used.count(line) > @takes[id].look.lines.count(line))
+    and users.any(one => users.any(other => {
+      one != other and letters(one.look.lines).any(line => other.look.lines.contains(line))
+    }))
+}
+
+fn Diary.is_beside_a_piece(self, beat: Beat, join: Join) -> Bool {
+  @has(beat) and join.slots.any(slot => slot.from < slot.to and @has(slot.piece))
+}
+
+fn Diary.rejoin(edit self, earlier: Diary) {
+  before = copy self
+  in_use = Beat.all.filter(beat => before.pages().any(written => written.beat.is_within(beat)))
+  for beat in in_use.reversed() {
+    if not @last.any((piece, _) => piece.is_piece_of(beat)) { continue }
+    for join in @joins_found(before.last[beat]) {
+      if not @is_beside_a_piece(beat, join) { @add_join(beat, join) }
+    }
+  }
+
+  overused = @takes.keys().filter(id => @is_overused(id))
+  for written in before.pages() {
+    if earlier.has(written.beat) and overused.any(id => @joined_lines(id, written) != "") {
+      _ = @joins.swap_remove(written.beat)
+      if before.joins.get(written.beat) is some(joins) { @joins[written.beat] = joins }
+    }
+  }
+}
+
+// Returns whether any slot got the verdict.
+fn Diary.judge_joins(edit self, id: Int, verdict: Verdict, piece: Beat?) -> Bool {
+  before = copy self
+  var is_reached = false
+  for beat, edit joins in @joins {
+    for edit join in joins {
+      for edit slot in join.slots {
+        if slot.marks.has(id) and before.reaches_slot(id, verdict, piece, beat, join.look, slot) {
+          slot.marks[id] = if verdict is :accept { accepted } else { turned_down }
+          is_reached = true
+        }
+      }
+    }
+  }
+
+  is_reached
+}
+
+fn Diary.reaches_slot(
+  self,
+  id: Int,
+  verdict: Verdict,
+  piece: Beat?,
+  beat: Beat,
+  look: Look,
+  slot: Slot,
+) -> Bool {
+  if verdict is :accept and look != @last[beat].look { return false }
+  judged = piece else return true
+  (named, lines) = (@last[judged].look, look.lines[slot.from..slot.to])
+  is_beside = @has(judged) and @has(beat)
+  if verdict is :accept {
+    return beat.is_within(judged) and named.includes(Look { ..look, lines })
+  }
+
+  beat.is_within(judged)
+    or (may_overlap(@takes[id].look.lines, named.lines, lines)
+      and (judged.is_piece_of(beat) or not is_beside))
+}
+
 // ## Harm that must never happen, whatever the rules above say
 
-// Each finished part has a take, and the last verdict on each of its lines there accepts it.
+// Each finished part has an accepted take with its cast and setting. Each of its lines is in one,
+// and the last verdict on that line there accepts it.
 fn Diary.expect_only_accepted_lines(self) {
   for written in @pages().filter(written => @is_finished(written)) {
-    expect @takes.any((id, filmed) => {
-      verdicts = @log.filter(judged => judged.take_id == id)
-      filmed.look.includes(written.look)
-        and verdicts.any(judged => judged.verdict is :accept)
-        and letters(written.look.lines).all(line => {
-          verdicts.last_where(judged => judged.lines.contains(line))?.verdict is some(:accept)
-        })
+    fitting =
+      @takes.keys().filter(id => @takes[id].look.includes(Look { ..written.look, lines: "" }))
+    expect @log.any(judged => fitting.has(judged.take_id) and judged.verdict is :accept)
+    for line in letters(written.look.lines) {
+      expect fitting.any(id => @last_verdict(id, line) is some(:accept))
+    }
+
+    // Unless it's joined up, one take has them all.
+    expect not @finished_joins(written.beat).is_empty() or fitting.any(id => {
+      @takes[id].look.includes(written.look)
+        and letters(written.look.lines).all(line => @last_verdict(id, line) is some(:accept))
     })
   }
+}
+
+fn Diary.last_verdict(self, id: Int, line: Str) -> Verdict? {
+  @log.last_where(judged => judged.take_id == id and judged.lines.contains(line))?.verdict
 }
 
 // A take whose last verdict found a fault anywhere in it doesn't finish the part that was filmed.
@@ -480,7 +844,7 @@ fn Diary.expect_split_is_free(self, before: Diary, split: Split) {
 
   // Another split may have taken a cut part's place, and be using its footage.
   if (before.has(split.whole) or before.pages().all(written => written.beat == :a))
-      and before.is_finished(before.last[split.whole])
+      and before.takes.any((id, _) => before.finishes(id, before.last[split.whole]))
       and last_seen.all(written => not written.beat.is_piece_of(split.whole)) {
     expect @has(split.first)
       and @is_finished(@last[split.first])
@@ -488,14 +852,12 @@ fn Diary.expect_split_is_free(self, before: Diary, split: Split) {
   }
 }
 
-// Undoing a split leaves the whole finished, if one of its takes finished all of its lines.
+// Undoing a split leaves the whole finished, if its pieces were, and have all of its lines.
 fn Diary.expect_undoing_is_free(self, before: Diary, whole: Written) {
   pieces = before.pages().filter(written => written.beat.is_piece_of(whole.beat))
   if before.revisions.all(pages => pages.all(written => written.look.lines != ""))
       and pieces.map(written => written.look.lines).join("") == whole.look.lines
-      and before.takes.any((id, filmed) => {
-        filmed.shows(whole) and pieces.all(written => before.finishes(id, written))
-      }) {
+      and pieces.all(written => whole.shows(written) and before.is_finished(written)) {
     expect @has(whole.beat) and @is_finished(whole)
   }
 }
@@ -519,7 +881,7 @@ fn Diary.judge(edit self, id: Int, verdict: Verdict, piece: Beat?) {
   request = Request.review(take_id: id, verdict: verdict, piece: piece?.name)
   judged = piece else @takes[id].beat
   if_refused = if judged.is_within(@takes[id].beat) { 409 } else { 400 }
-  @send(request, @reviewed(id, verdict, judged), if_refused)
+  @send(request, @reviewed(id, verdict, piece), if_refused)
 }
 
 fn pick<T: Copy>(items: [T], n: u8) -> T? {
@@ -602,12 +964,18 @@ fn Diary.act(edit self, action: Action) {
       filmed = pick(on_set, n) else return
       var next = copy self
       next.takes[@takes.size + 1] = filmed
+      next.rejoin(self)
       @send(:report(revision: revision, filmed: filmed.as_scene(Int(n) % on_set.size)), next)
     }
     :judge(n, verdict) => @judge(pick(@takes.keys(), n) else return, verdict, none)
     :judge_piece(n, verdict, piece) => {
       id = pick(@takes.keys(), n) else return
       @judge(id, verdict, pick(@last.keys().reversed(), piece))
+    }
+    :film_apart(n) => for at, written in pages {
+      if written.beat.whole() is none or @is_finished(written) { continue }
+      @act(:film(u8(at), 0))
+      if Int(n) % 8 != at { @judge(@takes.size, :accept, none) }
     }
     :accept_each(n) => {
       id = pick(@takes.keys(), n) else return
@@ -632,7 +1000,7 @@ pub fn play(dialogue: Dialogue, actions: [Action]) -> List<Step> {
 }
 
 // Generated lists are mostly short. This draws a long one, with many splits and verdicts.
-pub fn long_story(seed: u64, length: Int) -> List<Action> {
+pub fn long_story(seed: u64, length: Int, films_apart: Bool = false) -> List<Action> {
   var rng = random.new(seed)
   List.filled_by(length, _ => {
     (n, m) = (u8(rng.below(256)), u8(rng.below(256)))
@@ -641,7 +1009,7 @@ pub fn long_story(seed: u64, length: Int) -> List<Action> {
     // Most verdicts are on the first take, so that they meet.
     take_n = if rng.below(3) == 0 { n } else { 0 }
     verdict: Verdict = if rng.below(2) == 0 { :accept } else { :retake }
-    match rng.below(20) {
+    match rng.below(if films_apart { 26 } else { 20 }) {
       0..=2 => :split(split, 0)
       3..=4 => :split(split, n)
       5..=7 => :undo(split)
@@ -651,7 +1019,9 @@ pub fn long_story(seed: u64, length: Int) -> List<Action> {
       12 => :film(n, if m < 128 { 0 } else { m })
       13..=14 => :judge(take_n, verdict)
       15..=17 => :judge_piece(take_n, verdict, m)
-      else => :accept_each(take_n)
+      18..=19 => :accept_each(take_n)
+      20..=23 => :film_apart(n)
+      else => :judge(n, verdict)
     }
   })
 }

@@ -673,6 +673,53 @@ test "a whole is finished when only its ending was reshot" {
   })
 }
 
+test "a rejoined whole is in review once its last piece is filmed, and a verdict counts at once" {
+  with_server(() => {
+    unit = Unit()
+    unit.write([whole_q()])
+    unit.write(halves())
+    unit.film(2, "q1")
+    unit.judge(1, :accept)
+    is_reported_late = each(false, true)
+    if not is_reported_late { unit.film(2, "q2") }
+    unit.write([whole_q()])
+    if is_reported_late {
+      expect unit.statuses() == ["not_filmed"] and unit.view().parts[0].takes.is_empty()
+      expect unit.get("/remaining").int_at("by_location.YALI.to_film") == 8
+      unit.film(2, "q2")
+    }
+
+    expect unit.statuses() == ["in_review"]
+    expect unit.get("/remaining").json_at("by_location.YALI")
+      == `{"open":8,"to_film":0,"parts":["q"]}`
+    expect unit.review(2, "accept").json_at("eighths") == `{"length":8,"finished":8,"open":0}`
+  })
+}
+
+test "a change reopens a rejoined whole, and after a change back its takes can be accepted again" {
+  with_server(() => {
+    unit = Unit()
+    unit.film_apart()
+    unit.write([whole_q()])
+    unit.write([
+      each(
+        part("q", 8, ["Can"], four_lines),
+        whole_q(four_lines[..2]),
+        whole_q(four_lines[2..] + four_lines[..2]),
+      ),
+    ])
+    expect unit.statuses() == ["changed"] and unit.eighths() == (8, 0, 8)
+    unit.write([whole_q()])
+    expect unit.statuses() == ["in_review"]
+    unit.judge(1, :accept)
+    unit.write([])
+    unit.write([whole_q()])
+    expect unit.eighths() == (8, 0, 8)
+    unit.judge(2, :accept)
+    expect unit.statuses() == ["finished"]
+  })
+}
+
 // ## Remaining work
 
 test "a part's status says why it's open" {
@@ -746,9 +793,9 @@ fn expect_agreement(dialogue: Dialogue, actions: [Action]) {
   })
 }
 
-test "the server agrees with a diary" (dialogue: Dialogue, seed: u64) {
+test "the server agrees with a diary" (dialogue: Dialogue, seed: u64, films_apart: Bool) {
   set_time_limit(120s)
-  expect_agreement(dialogue, diary.long_story(seed, 30))
+  expect_agreement(dialogue, diary.long_story(seed, 30, films_apart))
 }
 
 // ## Roles

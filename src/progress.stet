@@ -1,6 +1,6 @@
 // Where each part of an episode stands, and the open ones by location and by actor.
 import json { Json }
-import ./board { Board, TakeId, Totals }
+import ./board { Board, TakeId, Totals, joins_of, stage_of, takes_by_part }
 import ./script { Eighths, Part, PartId, SceneNumber, Setting }
 import ./spelling { Name }
 
@@ -8,12 +8,12 @@ import ./spelling { Name }
 pub table Status | needs_filming: Bool {
   not_filmed     | true
   changed        | true  // All of its footage is from pages that have since changed.
-  retake         | true  // Editors turned down all the footage that fits.
+  retake         | true  // What editors haven't turned down isn't enough to finish it.
   in_review      | false
   finished       | false
 }
 
-// `takes` are those that fit the part as it's now written.
+// `takes` are those that fit the part as it's now written, alone or joined up.
 pub data Standing {
   id: PartId,
   scene: SceneNumber,
@@ -40,15 +40,19 @@ fn standing(board: Board, part: Part, filmed: Map<PartId, List<TakeId>>) -> Stan
   claim stands_for(result, part)
 
   work = board.work[part.id]
-  all_takes = (work.wholes + [part.id]).flat_map(id => filmed.get(id) else List<TakeId>())
-  takes = all_takes.filter(id => board.takes[id].shows(part.id, work))
+  all_takes = work.takes_of_any_version(part.id, filmed)
+  showing = all_takes.filter(id => board.takes[id].shows(part.id, work))
+  joins = joins_of(part.id, part.content, board.joins)
+  joined = joins.flat_map(join => join.stretches.flat_map(stretch => stretch.takes))
+  takes = Set.of(showing + joined.sorted()).keys()
   status: Status = if board.is_finished(part) {
     :finished
-  } else if all_takes.is_empty() {
+  } else if all_takes.is_empty() and not board.joins.has(part.id) {
     :not_filmed
   } else if takes.is_empty() {
     :changed
-  } else if takes.all(id => work.rejected.has(id)) {
+  } else if showing.all(id => work.rejected.has(id))
+      and joins.all(join => stage_of(join.stretches) is :turned_down) {
     :retake
   } else {
     :in_review
@@ -77,9 +81,7 @@ pub fn standings(board: Board) -> List<Standing> {
   claim result.sum(part => if part.status is :finished { 0 } else { part.eighths })
     == board.script.parts.sum(part => if board.is_finished(part) { 0 } else { part.eighths })
 
-  var filmed = Map<PartId, List<TakeId>>()
-  for id, footage in board.takes { filmed.get_or_insert(footage.part, []).push(id) }
-
+  filmed = takes_by_part(board.takes)
   board.script.parts.map(part => standing(board, part, filmed))
 }
 

@@ -11,8 +11,9 @@ fn send(edit board: Board, request: Request) {
       shot = filmed.part(filmed.parts[0])
       var takes = copy board.takes
       takes[takes.size + 1] = Take { id: takes.size + 1, part: shot.id, content: shot.content }
-      board = Board.restore(board.revision, board.script, board.work, takes)
+      board = Board.restore(board.revision, board.script, board.work, board.joins, takes)
         else panic("only the takes differ")
+      board.rejoin()
     }
     :review(id, verdict, piece) => board.review(id, verdict, piece)
   }
@@ -37,12 +38,18 @@ fn expect_agreement(dialogue: Dialogue, actions: [Action]) {
 }
 
 test "the remaining work agrees with a diary" (dialogue: Dialogue, actions: List<Action>) {
+  set_time_limit(120s)
   expect_agreement(dialogue, actions)
 }
 
 test "it still does after a long run of splits and verdicts" (dialogue: Dialogue, seed: u64) {
   set_time_limit(120s)
   expect_agreement(dialogue, diary.long_story(seed, 60))
+}
+
+test "it does when pieces are often filmed apart" (dialogue: Dialogue, seed: u64) {
+  set_time_limit(120s)
+  expect_agreement(dialogue, diary.long_story(seed, 40, films_apart: true))
 }
 
 test "it does whatever becomes of a piece that was turned down" {

@@ -100,8 +100,18 @@ fn file_report(
     rows.push(TakeRow { episode, slate, content: json.AsText(part.content) })
   }
 
-  // The episode's totals stay as they are, since no editor has accepted these yet.
   _ = tx.insert_all(locked.takes(), rows)
+
+  // No editor has accepted these yet, but one may be the last piece of a whole to be filmed.
+  ids = parts.map(part => part.id)
+  piece = tx.one<Text>("""
+    select id from {access.parts(episode)}
+    where cardinality(wholes) > 0 and (id = any({ids}) or wholes && {ids}::text[]) limit 1
+    """)
+  if piece is not none {
+    _ = storage.update(edit tx, locked, loaded => loaded.rejoin())
+  }
+
   Created(Filed { number, takes: rows.map(added => added.slate) })
 }
 

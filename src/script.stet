@@ -92,20 +92,34 @@ pub fn Content.is_made_of(self, parts: [Part]) -> Bool {
   @has_the_lines_of(parts)
     and (not @repeats_a_line()
       or parts.flat_map(part => part.content.dialogue) == @dialogue
-      or joins_longest_first(@dialogue, parts))
+      or join_up(@dialogue, parts.map(part => part.content.dialogue[..])) is not none)
 }
 
 pub fn Content.repeats_a_line(self) -> Bool { Set.of(@dialogue).size < @dialogue.size }
 
-// Trying every order could take too long. If this misses one, an editor can accept the whole.
-fn joins_longest_first(lines: [Line], parts: [Part]) -> Bool {
-  var runs = parts.map(part => part.content.dialogue).sorted_by(run => -run.size), at = 0
-  while at < lines.size {
-    next = runs.find_where(run => lines[at..].first_items(run.size) == run) else return false
-    at += runs.remove(next).size
+// Returns where each run starts, if they join up into `lines` in order or else longest first.
+// Trying every order could take too long.
+pub fn join_up(lines: [Line], runs: [[Line]]) -> List<Int>? {
+  var starts = List<Int>(), at = 0
+  for run in runs {
+    starts.push(at)
+    at += run.size
   }
 
-  true
+  if at != lines.size { return none }
+  if every n, run in runs { lines[starts[n]..].first_items(run.size) == run } { return starts }
+
+  var unplaced = List.filled_by(runs.size, n => n).sorted_by(n => -runs[n].size)
+  at = 0
+  while not unplaced.is_empty() {
+    next = unplaced.remove(
+      try unplaced.find_where(n => lines[at..].first_items(runs[n].size) == runs[n])
+    )
+    starts[next] = at
+    at += runs[next].size
+  }
+
+  starts
 }
 
 // Whether `parts` have just these lines between them.

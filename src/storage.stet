@@ -4,7 +4,7 @@ import json
 import sql { Row }
 import server/db { Tx }
 import ./access { EpisodeNumber, Locked }
-import ./board { Board, Origin, Stay, Take, TakeId, Totals, Work }
+import ./board { Board, Join, Joins, Origin, Stay, Take, TakeId, Totals, Work }
 import ./episodes { Episode }
 import ./script { Content, Eighths, PartId, Scene, Script }
 
@@ -19,11 +19,14 @@ data PartRow is Row {
   arrival: Int,
   changed_in: Int,
   stays: json.AsText<List<Stay>>,
+  start: Int,
   accepted: List<TakeId>,
+  accepted_in: json.AsText<Map<TakeId, Int>>,
   rejected: List<TakeId>,
+  joins: json.AsText<List<Join>?>,
 }
 
-fn PartRow.of(episode: EpisodeNumber, id: PartId, work: Work) -> PartRow {
+fn PartRow.of(episode: EpisodeNumber, id: PartId, work: Work, joins: List<Join>?) -> PartRow {
   claim result.episode == episode and result.id == id and identical(result.work(), work)
 
   PartRow {
@@ -37,8 +40,11 @@ fn PartRow.of(episode: EpisodeNumber, id: PartId, work: Work) -> PartRow {
     arrival: work.arrival,
     changed_in: work.changed_in,
     stays: json.AsText(work.stays),
+    start: work.start,
     accepted: work.accepted,
+    accepted_in: json.AsText(work.accepted_in),
     rejected: work.rejected,
+    joins: json.AsText(joins),
   }
 }
 
@@ -52,7 +58,9 @@ fn PartRow.work(self) -> Work {
     arrival: @arrival,
     changed_in: @changed_in,
     stays: @stays.value,
+    start: @start,
     accepted: @accepted,
+    accepted_in: @accepted_in.value,
     rejected: @rejected,
   }
 }
@@ -81,6 +89,7 @@ pub fn load(edit tx: Tx, episode: Episode) -> Board {
     episode.revision,
     pages,
     Map.of(parts, row => (row.id, row.work())),
+    Map.of_pairs(parts.filter_map(row => row.joins.value.map(joins => (row.id, joins)))),
     Map.of(takes, row => (row.id, row.footage())),
   ) else panic("a revision is saved along with its parts")
 }
@@ -93,9 +102,9 @@ pub fn update(
 ) -> Totals {
   episode = episodes.find(edit tx, locked.episode)
   var loaded = load(edit tx, episode)
-  before = copy loaded.work
+  (work, joins) = (copy loaded.work, copy loaded.joins)
   change(edit loaded)
-  save_work(edit tx, locked, before, loaded.work)
+  save_work(edit tx, locked, work, joins, loaded)
 
   // These are kept so that a list of episodes doesn't have to load each one.
   totals = loaded.totals()
@@ -106,17 +115,27 @@ pub fn update(
   totals
 }
 
-fn save_work(edit tx: Tx, locked: Locked, before: Map<PartId, Work>, after: Map<PartId, Work>) {
+fn save_work(
+  edit tx: Tx,
+  locked: Locked,
+  saved: Map<PartId, Work>,
+  saved_joins: Joins,
+  now: Board,
+) {
   var changed = List<PartRow>()
-  for id, work in after {
-    if before.get(id) != work { changed.push(PartRow.of(locked.episode, id, work)) }
+  for id, work in now.work {
+    joins = now.joins.get(id)
+    if saved.get(id) != work or saved_joins.get(id) != joins {
+      changed.push(PartRow.of(locked.episode, id, work, joins))
+    }
   }
 
   _ = tx.insert_all(locked.parts(), changed, on_conflict: """
     (episode, id) do update
     set content = excluded.content, eighths = excluded.eighths, wholes = excluded.wholes,
       origin = excluded.origin, was_silent = excluded.was_silent, arrival = excluded.arrival,
-      changed_in = excluded.changed_in, stays = excluded.stays,
-      accepted = excluded.accepted, rejected = excluded.rejected
+      changed_in = excluded.changed_in, stays = excluded.stays, start = excluded.start,
+      accepted = excluded.accepted, accepted_in = excluded.accepted_in, rejected = excluded.rejected,
+      joins = excluded.joins
     """)
 }

@@ -64,11 +64,12 @@ pub fn Board.review(edit self, take_id: TakeId, verdict: Verdict, piece: PartId?
     if applies { reached.push(id) }
   }
 
-  if reached.is_empty() { fail Refusal.outdated_take }
-  prove @work.has(reached[0]) and is_about(self, take_id, verdict, piece, reached[0])
+  (joins, reaches_a_join) = @judged_joins(take_id, verdict, piece)
+  if reached.is_empty() and not reaches_a_join { fail Refusal.outdated_take }
   if verdict is :accept
       and not (@has_lines_for_its_pieces(footage, judged)
-        and footage.is_enough_for(@finished_if_accepted(take_id, footage, judged))) {
+        and footage.is_enough_for(@finished_if_accepted(take_id, footage, judged))
+        and @has_lines_for_joins(take_id, reached, joins)) {
     fail Refusal.footage_used_twice
   }
 
@@ -86,8 +87,10 @@ pub fn Board.review(edit self, take_id: TakeId, verdict: Verdict, piece: PartId?
     }
 
     @work[id].record(take_id, verdict)
+    if verdict is :accept { @work[id].accepted_in[take_id] = @revision }
   }
 
+  @joins = @rejoined(@script, @work, joins)
   prove if counts_no_line_twice(old self) { counts_no_line_twice(self) } by {
     verdict_counts_no_line_twice(old self, self, take_id, verdict, judged)
   }
@@ -118,18 +121,74 @@ fn Board.finished_if_accepted(self, take_id: TakeId, footage: Take, judged: Part
 }
 
 // A fault in a piece is also a fault in its whole, and in any piece of another split that has the
-// same footage. Those would count again if they returned. A piece whose lines aren't the take's any
-// more could have been anywhere in it.
+// same footage. Those would count again if they returned.
 fn Board.retake_reaches(self, footage: Take, judged: PartId, id: PartId) -> Bool {
   work = @work[id]
   if is_within(id, work, judged) or @work[judged].wholes.has(id) { return true }
 
-  faulty = @work[judged].content
   are_side_by_side = @script.has(judged) and @script.has(id)
   not are_side_by_side
     and footage.shows(id, work)
-    and (faulty.may_overlap(work.content)
-      or find_run(footage.content.dialogue, faulty.dialogue) is none)
+    and footage.may_share(@work[judged].content, work.content)
+}
+
+// Whether a fault in one piece of this take may be in `other`. A piece whose lines aren't the
+// take's any more could have been anywhere in it.
+fn Take.may_share(self, faulty: Content, other: Content) -> Bool {
+  faulty.may_overlap(other) or find_run(@content.dialogue, faulty.dialogue) is none
+}
+
+// Returns the joins with this verdict on each stretch that it reaches, and whether there are any.
+fn Board.judged_joins(self, take_id: TakeId, verdict: Verdict, piece: PartId?) -> (Joins, Bool) {
+  var joins = copy @joins, is_reached = false
+  for id, edit known in joins {
+    for edit join in known {
+      for edit stretch in join.stretches {
+        if stretch.takes.has(take_id)
+            and @reaches_stretch(@takes[take_id], verdict, piece, id, join.content, stretch) {
+          record_verdict(edit stretch.accepted, edit stretch.rejected, take_id, verdict)
+          is_reached = true
+        }
+      }
+    }
+  }
+
+  (joins, is_reached)
+}
+
+// A verdict reaches a stretch of the part `id` as if that were a piece of its own. `content` is the
+// version of the part that it's from.
+fn Board.reaches_stretch(
+  self,
+  footage: Take,
+  verdict: Verdict,
+  piece: PartId?,
+  id: PartId,
+  content: Content,
+  stretch: Stretch,
+) -> Bool {
+  work = @work[id]
+  if verdict is :accept and content != work.content { return false }
+  judged = piece else return true
+
+  named = @work[judged]
+  lines = Content { ..content, dialogue: copy content.dialogue[stretch.from..stretch.to] }
+  are_side_by_side = @script.has(judged) and @script.has(id)
+  match verdict {
+    :accept => is_within(id, work, judged) and named.content.includes(lines)
+    :retake => is_within(id, work, judged)
+      or ((named.wholes.has(id) or not are_side_by_side)
+        and footage.may_share(named.content, lines))
+  }
+}
+
+// Whether no line would be counted twice with these `joins`, and the take accepted for `reached`.
+fn Board.has_lines_for_joins(self, take_id: TakeId, reached: [PartId], joins: Joins) -> Bool {
+  if joins.is_empty() { return true }
+  var work = copy @work
+  for id in reached { work[id].record(take_id, :accept) }
+
+  overused_takes(@script, work, joins, @takes).is_empty()
 }
 
 // Replaces any earlier verdict on the take.
@@ -137,10 +196,19 @@ fn Work.record(edit self, id: TakeId, verdict: Verdict) {
   claim differs_only_in(id, old self, self)
   claim @accepted.has(id) == (verdict is :accept) and @rejected.has(id) == (verdict is :retake)
 
-  @accepted.retain(other => other != id)
-  @rejected.retain(other => other != id)
+  record_verdict(edit @accepted, edit @rejected, id, verdict)
+}
+
+fn record_verdict(
+  edit accepted: List<TakeId>,
+  edit rejected: List<TakeId>,
+  id: TakeId,
+  verdict: Verdict,
+) {
+  accepted.retain(other => other != id)
+  rejected.retain(other => other != id)
   match verdict {
-    :accept => @accepted.push(id)
-    :retake => @rejected.push(id)
+    :accept => accepted.push(id)
+    :retake => rejected.push(id)
   }
 }

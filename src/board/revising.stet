@@ -146,6 +146,7 @@ fn Board.carry_work_to(edit self, script: Script) {
 
   for part in script.parts { @check_split(part) }
 
+  starts = @starts_in(script)
   var work = copy @work
   for at, part in script.parts {
     invariant every done in script.parts[..at] {
@@ -154,7 +155,9 @@ fn Board.carry_work_to(edit self, script: Script) {
 
     invariant every id: PartId { script.has(id) or identical(work.get(id), @work.get(id)) }
 
-    work[part.id] = @work_for(part)
+    var next = @work_for(part)
+    if starts.get(part.id) is some(start) { next.start = start }
+    work[part.id] = next
   }
 
   proof fair_splits_use_no_line_twice(self, script, work)
@@ -164,9 +167,28 @@ fn Board.carry_work_to(edit self, script: Script) {
   @check_lengths(script, work)
   @check_returns(script, work)
 
+  joins = @carried_joins(script, work)
+  if overused_takes(script, work, joins, @takes).first() is some(id) {
+    fail Flaw.footage_used_twice(@takes[id].part)
+  }
+
   @revision += 1
+  @joins = joins
   @work = work
   @script = script
+}
+
+// Returns the joins that count in the next revision, which has this `script` and `work`.
+fn Board.carried_joins(self, script: Script, work: Map<PartId, Work>) -> Joins {
+  var joins = @rejoined(script, work, @joins)
+  for part in script.parts {
+    // A change ends every acceptance here too.
+    if not is_tracked(@work, part) and edit joins.get(part.id) is some(known) {
+      known = known.map(join => Join { ..join, stretches: lapsed(join.stretches) })
+    }
+  }
+
+  joins
 }
 
 // ## Refusing a split

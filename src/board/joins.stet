@@ -1,0 +1,160 @@
+// Footage that's put together from the takes of several pieces.
+part of board
+
+// How far some footage has got, worst first.
+pub type Stage = unfilmed | turned_down | unreviewed | accepted
+
+// The lines `from..to` of a part, and the takes that have them as footage of `piece`. It keeps
+// verdicts of its own, since that piece may be changed, or its id used for another split.
+pub data Stretch {
+  piece: PartId,
+  from: Int,
+  to: Int,
+  takes: List<TakeId>,
+  accepted: List<TakeId>,
+  rejected: List<TakeId>,
+}
+
+// One way to put together a part that's written as `content`. It needs every stretch, even one that
+// has none of its lines.
+pub data Join { content: Content, stretches: List<Stretch> }
+pub Join is Json
+
+pub type Joins = Map<PartId, List<Join>>
+
+fn Stretch.stage(self) -> Stage {
+  if not @accepted.is_empty() { return :accepted }
+  if @takes.any(id => not @rejected.has(id)) { return :unreviewed }
+  if @takes.is_empty() { :unfilmed } else { :turned_down }
+}
+
+pub fn stage_of(stretches: [Stretch]) -> Stage {
+  stretches.map(stretch => stretch.stage()).min_by(stage => Int(stage)) else :unfilmed
+}
+
+fn Stage.is_past(self, other: Stage) -> Bool { Int(self) > Int(other) }
+
+// The joins that fit the part `id`, when it's written as `content`.
+pub fn joins_of(id: PartId, content: Content, joins: Joins) -> List<Join> {
+  known = joins.get(id) else return []
+  known.filter(join => join.content == content)
+}
+
+// Whether this footage has that stretch of `content`.
+fn Take.has_stretch(self, content: Content, stretch: Stretch) -> Bool {
+  0 <= stretch.from <= stretch.to <= content.dialogue.size
+    and @content.looks_like(content)
+    and find_run(@content.dialogue, content.dialogue[stretch.from..stretch.to]) is not none
+}
+
+// Whether every line is in a stretch, and every stretch is in an accepted take.
+fn Join.is_accepted(self, takes: Map<TakeId, Take>) -> Bool {
+  not @stretches.is_empty()
+    and @stretches.all(stretch => {
+      stretch.accepted.any(
+        id => takes.get(id) is some(footage) and footage.has_stretch(@content, stretch)
+      )
+    })
+    and every at in 0..@content.dialogue.size {
+      @stretches.any(stretch => stretch.from <= at < stretch.to)
+    }
+}
+
+fn is_joined(id: PartId, content: Content, joins: Joins, takes: Map<TakeId, Take>) -> Bool {
+  joins.get(id) is some(known)
+    and known.any(join => join.content == content and join.is_accepted(takes))
+}
+
+fn lapsed(stretches: [Stretch]) -> List<Stretch> {
+  stretches.map(stretch => Stretch { ..stretch, accepted: [] })
+}
+
+fn Join.has_the_pieces_of(self, other: Join) -> Bool {
+  @content == other.content
+    and @stretches.size == other.stretches.size
+    and every at, stretch in other.stretches {
+      @stretches[at].piece == stretch.piece
+        and @stretches[at].from == stretch.from
+        and @stretches[at].to == stretch.to
+    }
+}
+
+// If the part has a join of the same pieces, each take in that gets the better of its two verdicts.
+fn add_join(edit joins: Joins, id: PartId, join: Join) {
+  edit known = joins.get_or_insert(id, [])
+  at = known.find_where(other => other.has_the_pieces_of(join)) else return known.push(join)
+  earlier = known[at].stretches
+  known[at].stretches = List.filled_by(earlier.size, n => earlier[n].merged(join.stretches[n]))
+}
+
+fn Stretch.merged(self, other: Stretch) -> Stretch {
+  Stretch {
+    ..self,
+    takes: union(@takes, other.takes),
+    accepted: union(@accepted, other.accepted),
+    rejected: union(@rejected, other.rejected)
+      .filter(id => not @may_use(id) and not other.may_use(id)),
+  }
+}
+
+fn Stretch.may_use(self, id: TakeId) -> Bool { @takes.has(id) and not @rejected.has(id) }
+
+// ## Counting a line twice
+
+// Which of the part's lines each take finishes through its joins, by their positions.
+fn joined_lines(part: Part, joins: Joins, takes: Map<TakeId, Take>) -> Map<TakeId, Set<Int>> {
+  var lines = Map<TakeId, Set<Int>>()
+  for join in joins_of(part.id, part.content, joins) {
+    if not join.is_accepted(takes) { continue }
+    for stretch in join.stretches {
+      for at in stretch.from..stretch.to {
+        for id in stretch.accepted { lines.get_or_insert(id, Set()).add(at) }
+      }
+    }
+  }
+
+  lines
+}
+
+// The takes that a join would have finish two parts of the script with the same line.
+fn overused_takes(
+  script: Script,
+  work: Map<PartId, Work>,
+  joins: Joins,
+  takes: Map<TakeId, Take>,
+) -> List<TakeId> {
+  var uses = Map<TakeId, Map<PartId, Part>>()
+  for part in script.parts {
+    for id, lines in joined_lines(part, joins, takes) {
+      dialogue = lines.keys().map(at => part.content.dialogue[at])
+      uses.get_or_insert(id, Map())[part.id] = Part {
+        ..part,
+        content: Content { ..part.content, dialogue },
+      }
+    }
+  }
+
+  for part in script.parts {
+    for id in work[part.id].accepted {
+      if edit uses.get(id) is some(users) { users[part.id] = part }
+    }
+  }
+
+  // One part may have a line in two of its joins, since it only needs one of them.
+  uses.keys().filter(id => {
+    not takes[id].content.has_lines_for(uses[id].values())
+      and have_a_line_twice(script.parts.filter(part => uses[id].has(part.id)), work)
+  })
+}
+
+// Whether two of `parts` come from one whole, and have the same line.
+fn have_a_line_twice(parts: [Part], work: Map<PartId, Work>) -> Bool {
+  parts.any(a => {
+    lines = Set.of(a.content.dialogue)
+    parts.any(b => {
+      a.id != b.id
+        and b.content.dialogue.any(line => lines.has(line))
+        and (work[a.id].wholes + [a.id]).any(whole => is_within(b.id, work[b.id], whole))
+    })
+  })
+}

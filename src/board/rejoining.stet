@@ -1,0 +1,383 @@
+// Finds the ways in which pieces, cut or not, join up into their wholes.
+part of board
+
+// Call this when takes have been added. Revisions and reviews do the same by themselves.
+pub fn Board.rejoin(edit self) { @joins = @rejoined(@script, @work, @joins) }
+
+// Returns `joins`, with those that the parts of `script` and their wholes have gained.
+fn Board.rejoined(self, script: Script, work: Map<PartId, Work>, joins: Joins) -> Joins {
+  joiner = Joiner(script, work, joins, @takes)
+  var gained = copy joins
+  for id in joiner.pieces.keys().sorted_by(id => -work[id].wholes.size) {
+    for join in joiner.joins_from_pieces(id, gained) {
+      if not join.is_beside_a_piece(id, script) { add_join(edit gained, id, join) }
+    }
+  }
+
+  // A part that was already in the script gains none that would count a line twice, since there's
+  // no request to refuse for that.
+  overused = overused_takes(script, work, gained, @takes)
+  if overused.is_empty() { return gained }
+  for part in script.parts {
+    if @script.has(part.id)
+        and joined_lines(part, gained, @takes).any((id, _) => overused.has(id)) {
+      _ = gained.swap_remove(part.id)
+      if joins.get(part.id) is some(known) { gained[part.id] = known }
+    }
+  }
+
+  gained
+}
+
+// Whether the part `id` is in the script with one of these pieces, which is using its own lines.
+fn Join.is_beside_a_piece(self, id: PartId, script: Script) -> Bool {
+  script.has(id)
+    and @stretches.any(stretch => stretch.from < stretch.to and script.has(stretch.piece))
+}
+
+// The parts of `script`, and their wholes.
+fn lineage_of(script: Script, work: Map<PartId, Work>) -> Set<PartId> {
+  var lineage = Set<PartId>()
+  for part in script.parts {
+    lineage.add(part.id)
+    lineage.extend(work[part.id].wholes)
+  }
+
+  lineage
+}
+
+// `pieces` has each whole that's worth a look, with its pieces in the order that they were placed.
+// `own` has each of those parts as one stretch, with the takes that show all of it.
+type Joiner {
+  script: read Script,
+  work: read Map<PartId, Work>,
+  takes: read Map<TakeId, Take>,
+  filmed: Map<PartId, List<TakeId>>,
+  pieces: Map<PartId, List<PartId>>,
+  own: Map<PartId, Stretch>,
+}
+
+fn Joiner.new(
+  script: Script,
+  work: Map<PartId, Work>,
+  joins: Joins,
+  takes: Map<TakeId, Take>,
+) -> Joiner {
+  lineage = lineage_of(script, work)
+  var pieces = Map<PartId, List<PartId>>()
+  for id, piece in work {
+    for whole in piece.wholes {
+      if lineage.has(whole) { pieces.get_or_insert(whole, []).push(id) }
+    }
+  }
+
+  // Most pieces have only their whole's takes and verdicts.
+  filmed = takes_by_part(takes)
+  pieces.retain((whole, ids) => ids.any(id => {
+    filmed.has(id)
+      or joins.has(id)
+      or (not script.has(id) and work[id].may_be_ahead_of(work[whole]))
+  }))
+
+  var own = Map<PartId, Stretch>(), starts = Map<PartId, Int>()
+  for whole, edit ids in pieces {
+    for id in ids + [whole] {
+      if own.has(id) { continue }
+      own[id] = as_one_stretch(id, work[id], filmed, takes)
+      starts[id] = start_in_first_whole(id, work)
+    }
+
+    ids.sort_by(id => (starts[id], id[..]))
+  }
+
+  Joiner { script, work, takes, filmed, pieces, own }
+}
+
+fn Work.may_be_ahead_of(self, whole: Work) -> Bool {
+  whole.accepted.is_empty()
+    and (not @accepted.is_empty()
+      or whole.changed_in > 0
+      or whole.rejected.any(id => not @rejected.has(id)))
+}
+
+fn as_one_stretch(
+  id: PartId,
+  work: Work,
+  filmed: Map<PartId, List<TakeId>>,
+  takes: Map<TakeId, Take>,
+) -> Stretch {
+  showing = work.takes_of_any_version(id, filmed).filter(take_id => takes[take_id].shows(id, work))
+  Stretch {
+    piece: id,
+    from: 0,
+    to: work.content.dialogue.size,
+    takes: showing,
+    accepted: work.accepted,
+    rejected: work.rejected.filter(take_id => showing.has(take_id)),
+  }
+}
+
+fn start_in_first_whole(id: PartId, work: Map<PartId, Work>) -> Int {
+  var through = id, start = 0
+  while work[through].origin is some(origin) {
+    start += work[through].start
+    through = origin.whole
+  }
+
+  start
+}
+
+// Pieces that join up into a whole, each with the line that it starts at.
+type Split = List<(PartId, Int)>
+
+// A split gives the whole a join once it's all filmed, if a piece has a take of its own. Other ways
+// to put it together are only kept if they get it further, or there would be no end to them.
+fn Joiner.joins_from_pieces(self, id: PartId, joins: Joins) -> List<Join> {
+  splits = @splits_of(id, joins)
+  var found = List<Join>(), reached = stage_of(@best_for(id, id, joins))
+  for split in splits {
+    for is_as_filmed in [true, false] {
+      is_worth_trying = if is_as_filmed {
+        split.any(((piece, _)) => @is_filmed_apart(id, piece))
+      } else {
+        split.any(((piece, _)) => not @script.has(piece))
+          and split.all(((piece, _)) => stage_of(@best_for(id, piece, joins)).is_past(reached))
+      }
+
+      if not is_worth_trying { continue }
+      join = @join(id, split, piece => if is_as_filmed and @is_filmed_apart(id, piece) {
+        [@own_for(id, piece)]
+      } else {
+        @best_for(id, piece, joins)
+      })
+
+      stage = stage_of(join.stretches)
+      if stage.is_past(if is_as_filmed { :unfilmed } else { reached }) { found.push(join) }
+      if stage.is_past(reached) { reached = stage }
+    }
+  }
+
+  found
+}
+
+fn Joiner.is_filmed_apart(self, id: PartId, piece: PartId) -> Bool {
+  @own[piece].takes.any(take_id => not is_within(id, @work[id], @takes[take_id].part))
+}
+
+// Changing the whole `id` ends the acceptances of its pieces as far as it's concerned, until they
+// return or are accepted again.
+fn Joiner.own_for(self, id: PartId, piece: PartId) -> Stretch {
+  if not @predates_change(id, piece) { return @own[piece] }
+  accepted = @own[piece].accepted.filter(take_id => {
+    @work[piece].accepted_in.get(take_id) is some(revision) and revision >= @work[id].changed_in
+  })
+
+  Stretch { ..@own[piece], accepted }
+}
+
+fn Joiner.predates_change(self, id: PartId, piece: PartId) -> Bool {
+  piece != id and @work[piece].arrival <= @work[id].changed_in
+}
+
+// The piece as one stretch, unless one of its joins has got further.
+fn Joiner.best_for(self, id: PartId, piece: PartId, joins: Joins) -> List<Stretch> {
+  var best: List<Stretch> = [@own_for(id, piece)]
+  for join in joins_of(piece, @work[piece].content, joins) {
+    stretches = if @predates_change(id, piece) { lapsed(join.stretches) } else { join.stretches }
+    if stage_of(stretches).is_past(stage_of(best)) { best = stretches }
+  }
+
+  best
+}
+
+fn Joiner.join(self, id: PartId, split: Split, footage_of: fn(PartId) -> List<Stretch>) -> Join {
+  var placed = Set<Stretch>()
+  for (piece, start) in split {
+    for stretch in footage_of(piece) {
+      shift = if stretch.from == stretch.to { -stretch.from } else { start }
+      placed.add(Stretch { ..stretch, from: stretch.from + shift, to: stretch.to + shift })
+    }
+  }
+
+  faulty = @turned_down_elsewhere(id, split)
+  short = @short_of_lines(id, placed)
+  stretches = placed.keys().map(stretch => {
+    takes = stretch.takes.filter(take_id => not short.has(take_id))
+    Stretch {
+      ..stretch,
+      takes,
+      accepted: takes.filter(take_id => stretch.accepted.has(take_id) and not faulty.has(take_id)),
+      rejected: takes.filter(take_id => stretch.rejected.has(take_id) or faulty.has(take_id)),
+    }
+  })
+
+  Join { content: @work[id].content, stretches }
+}
+
+// The takes that were turned down for a silent piece that the split leaves out.
+fn Joiner.turned_down_elsewhere(self, id: PartId, split: Split) -> Set<TakeId> {
+  var joined = Set<PartId>(), faulty = Set<TakeId>()
+  for (piece, _) in split { joined.extend(@work[piece].wholes + [piece]) }
+  for piece in @pieces[id] {
+    if @work[piece].has_been_silent() and not joined.has(piece) {
+      faulty.extend(@work[piece].rejected)
+    }
+  }
+
+  faulty
+}
+
+// The takes that would have to say a line more often than they do.
+fn Joiner.short_of_lines(self, id: PartId, stretches: Set<Stretch>) -> Set<TakeId> {
+  content = @work[id].content
+  var needed = Map<TakeId, Map<Line, Int>>(), short = Set<TakeId>()
+  if not content.repeats_a_line() { return short }
+  for stretch in stretches {
+    for line in content.dialogue[stretch.from..stretch.to] {
+      for take_id in stretch.takes { needed.get_or_insert(take_id, Map()).increment(line) }
+    }
+  }
+
+  for take_id, lines in needed {
+    said = @takes[take_id].content.dialogue
+    if lines.any((line, count) => count > 1 and count > said.count(other => other == line)) {
+      short.add(take_id)
+    }
+  }
+
+  short
+}
+
+// ## Which pieces join up
+
+// Where lines can't tell one piece from another, only pieces that were side by side are joined.
+fn Joiner.splits_of(self, id: PartId, joins: Joins) -> List<Split> {
+  whole = @work[id].content
+  unchanged = @pieces[id].filter(piece => whole.includes(@work[piece].content))
+  has_silence = @pieces[id].any(piece => @work[piece].has_been_silent())
+  var splits = List<Split>()
+  for pieces in @side_by_side(unchanged) {
+    starts =
+      join_up(whole.dialogue, pieces.map(piece => @work[piece].content.dialogue[..])) else continue
+    if not has_silence or have_the_length_of(id, pieces, @work) {
+      split = List.filled_by(pieces.size, at => (pieces[at], starts[at]))
+      splits.push(split.sorted_by(((_, start)) => start))
+    }
+  }
+
+  if not has_silence
+      and not whole.repeats_a_line()
+      and @furthest_split(id, unchanged, joins) is some(split) {
+    splits.push_unique(split)
+  }
+
+  // Some of its old pieces may join up into a whole that's been rewritten, but that's still a
+  // change.
+  if @has_only_outdated_footage(id, joins) {
+    splits.retain(split => split.any(((piece, _)) => {
+      not @predates_change(id, piece) or @work[piece].has_been_changed()
+    }))
+  }
+
+  splits
+}
+
+fn Joiner.has_only_outdated_footage(self, id: PartId, joins: Joins) -> Bool {
+  stage_of(@best_for(id, id, joins)) is :unfilmed
+    and (joins.has(id) or not @work[id].takes_of_any_version(id, @filmed).is_empty())
+}
+
+fn Work.has_been_changed(self) -> Bool {
+  @stays.first() is some(stay) and @changed_in >= stay.first
+}
+
+// Each set of `pieces` that has been the script's, oldest first.
+fn Joiner.side_by_side(self, pieces: [PartId]) -> Set<List<PartId>> {
+  var moves = Map<Int, List<Int>>()
+  for at, piece in pieces {
+    for stay in @work[piece].stays {
+      for revision in [stay.first, stay.last + 1] { moves.get_or_insert(revision, []).push(at) }
+    }
+  }
+
+  var present = Set<Int>(), sets = Set<List<PartId>>()
+  for revision in moves.keys().sorted() {
+    for at in moves[revision] {
+      if not present.add(at) { _ = present.swap_remove(at) }
+    }
+
+    if not present.is_empty() { sets.add(present.keys().sorted().map(at => pieces[at])) }
+  }
+
+  sets
+}
+
+// Of all the ways to join `pieces` by their lines, one whose worst piece has got furthest.
+fn Joiner.furthest_split(self, id: PartId, pieces: [PartId], joins: Joins) -> Split? {
+  lines = @work[id].content.dialogue
+  starting_at = pieces.group_by(
+    piece => find_run(lines, @work[piece].content.dialogue) else panic("these pieces are unchanged")
+  )
+
+  // For each line, the best stage from there to the end, and the piece to start with.
+  var stages = Map.of_pairs([(Int(lines.size), Int(Stage.accepted))]), firsts = Map<Int, PartId>()
+  for start in starting_at.keys().sorted().reversed() {
+    for piece in starting_at[start] {
+      rest = stages.get(start + @work[piece].content.dialogue.size) else continue
+      stage = min(rest, Int(stage_of(@best_for(id, piece, joins))))
+      if stage > (stages.get(start) else Int(Stage.unfilmed)) {
+        stages[start] = stage
+        firsts[start] = piece
+      }
+    }
+  }
+
+  var split = Split(), at = 0
+  while at < lines.size {
+    piece = try firsts.get(at)
+    split.push((piece, at))
+    at += @work[piece].content.dialogue.size
+  }
+
+  if split.is_empty() { none } else { split }
+}
+
+// ## Where pieces start
+
+// The line of its whole that each piece starts at, for those that `script` places anew. That's when
+// they're split off, or are first put in an order that joins up, so moving them changes nothing.
+fn Board.starts_in(self, script: Script) -> Map<PartId, Int> {
+  var splits = Map<PartId, List<Part>>(), starts = Map<PartId, Int>()
+  for part in script.parts {
+    id = if @is_split_off(part) { part.split_from } else { @work.get(part.id)?.origin?.whole }
+    if id is some(whole) and @work[whole].content.includes(part.content) {
+      splits.get_or_insert(whole, []).push(part)
+    }
+  }
+
+  for whole, pieces in splits {
+    lines = @work[whole].content.dialogue
+    is_new = pieces.any(piece => @is_split_off(piece))
+    if not is_new {
+      as_placed = pieces.sorted_by(piece => @work[piece.id].start)
+      if as_placed.flat_map(piece => piece.content.dialogue) == lines { continue }
+    }
+
+    runs = pieces.map(piece => piece.content.dialogue[..])
+    if join_up(lines, runs) is some(found) {
+      for at, piece in pieces { starts[piece.id] = found[at] }
+    } else if is_new {
+      var end = 0
+      for piece in pieces {
+        run = piece.content.dialogue
+        start = find_run(lines[end..], run).map(offset => end + offset)
+          else find_run(lines, run)
+          else panic("these pieces are unchanged")
+        starts[piece.id] = start
+        end = start + run.size
+      }
+    }
+  }
+
+  starts
+}
