@@ -702,3 +702,79 @@ test "a whole that takes on its pieces' changes is open until their takes are ac
 
   expect board.open_ids() == []
 }
+
+// ## Splitting a rejoined whole
+
+// Splits q in two after each line in turn. The pieces' ids may be those that were filmed.
+fn each_split_of(lines: [Str]) -> List<Scene> {
+  (first, second) = each(("q3", "q4"), ("q1", "q2"), ("q2", "q1"))
+  pieces_of_q(first, second, each(0..=lines.size), lines)
+}
+
+test "a whole that was finished in pieces can be split again at any line, and rejoined" {
+  lines = each(four_lines, refrain, ["Git.", "Git.", "Git.", "Git."], [])
+  var board = unfilmed_q(lines)
+  board.finish(halves(lines))
+  board.issue(whole_q(lines))
+  if each(false, true) { board.issue([]) }
+  pieces = each_split_of(lines)
+  for scenes in [pieces, pieces.reversed(), whole_q(lines), pieces_of_q("q5", "q6", 0, lines)] {
+    board.issue(scenes)
+    expect board.totals() == Totals { length: 8, finished: 8, open: 0 }
+  }
+}
+
+test "a retake reopens just the new pieces that have a line of that take, or are silent" {
+  var board = unfilmed_q()
+  board.finish(halves())
+  if each(false, true) { board.issue(whole_q()) }
+  after = each(0..=4)
+  board.issue(pieces_of_q("q3", "q4", after))
+  faulty = each(1, 2)
+  board.review(faulty, :retake)
+  is_open = if faulty == 1 {
+    [true, after < 2 or after == 4]
+  } else {
+    [after > 2 or after == 0, true]
+  }
+
+  expect ["q3", "q4"].map(id => board.open_ids().has(id)) == is_open
+}
+
+test "a reshoot of a new piece joins up with the takes that its neighbor was given" {
+  var board = unfilmed_q()
+  board.finish(halves())
+  board.issue(pieces_of_q("q3", "q4", 3))
+  board.review(1, :retake)
+  reshot = board.film("q3")
+  board.review(reshot, :accept)
+  board.issue(whole_q())
+  expect board.open_ids() == []
+  board.review(2, :retake)
+  expect board.open_ids() == ["q"]
+}
+
+test "recasting a new piece reopens it, and after a change back its takes can be accepted again" {
+  var board = unfilmed_q()
+  board.finish(halves())
+  pieces = [piece("q3", "q", 6, four_lines[..3]), piece("q4", "q", 2, four_lines[3..])]
+  if each(false, true) { board.write(pieces) }
+  board.write([ScenePart { ..pieces[0], cast: samples.cast(["Can"]) }, pieces[1]])
+  for id in [1, 2] { board.review(id, :accept) }
+  expect board.open_ids() == ["q3"]
+
+  board.write(pieces)
+  for id in [1, 2] {
+    expect board.open_ids() == ["q3"]
+    board.review(id, :accept)
+  }
+
+  expect board.open_ids() == []
+}
+
+test "the new pieces of a rejoined whole can't count a line twice" {
+  var board = unfilmed_q()
+  board.finish(halves())
+  overlapping = [pieces_of_q("q3", "q4", 3)[0], pieces_of_q("q3", "q4", 2)[1]]
+  expect board.issue(overlapping) fails :footage_used_twice("q2")
+}

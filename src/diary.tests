@@ -356,6 +356,11 @@ fn Diary.revised(self, pages: List<Written>) -> Diary? {
         and edit next.joins.get(written.beat) is some(joins) {
       for edit join in joins { join.slots = without_acceptances(join.slots) }
     }
+
+    if @is_split_off(written) and written.beat.whole() is some(whole) and next.joins.has(whole) {
+      _ = next.joins.get_or_insert(written.beat, [])
+      for join in next.joins_passed_on(written) { next.add_join(written.beat, join) }
+    }
   }
 
   if next.counts_a_line_twice() { none } else { next }
@@ -699,6 +704,41 @@ fn Diary.joins_found(self, whole: Written) -> List<Join> {
   found.filter(join => mark_of(join.slots) > 0)
 }
 
+// The joins of the piece's whole, with just the slots that the piece needs.
+fn Diary.joins_passed_on(self, piece: Written) -> List<Join> {
+  (lines, placed_at) = (piece.look.lines, @starts[piece.beat])
+  var passed = List<Join>()
+  for join in @joins.get(piece.beat.whole() else return []) else return [] {
+    if not join.look.includes(piece.look) { continue }
+    start = if join.look.lines.slice(placed_at, placed_at + lines.size) == lines {
+      placed_at
+    } else {
+      join.look.lines.find_bytes(lines) else 0
+    }
+
+    var slots = List<Slot>()
+    for slot in join.slots {
+      (from, to) = (max(slot.from - start, 0), min(slot.to - start, lines.size))
+      if from < to {
+        slots.push(Slot { ..slot, from, to })
+      } else if lines == "" or slot.from == slot.to {
+        slots.push(Slot { ..slot, from: 0, to: 0 })
+      }
+    }
+
+    is_in_it = join.slots.any(slot => {
+      slot.piece.is_piece_of(piece.beat)
+        or (slot.piece == piece.beat and join.look.lines[slot.from..slot.to] == lines)
+    })
+
+    if not is_in_it or (mark_of(slots) == accepted and not @is_finished(piece)) {
+      passed.push(Join { look: piece.look, slots })
+    }
+  }
+
+  passed
+}
+
 fn Diary.add_join(edit self, beat: Beat, join: Join) {
   edit joins = @joins.get_or_insert(beat, [])
   shape = join.slots.map(slot => (slot.piece, slot.from, slot.to))
@@ -750,6 +790,15 @@ fn Diary.rejoin(edit self, earlier: Diary) {
     if not @last.any((piece, _) => piece.is_piece_of(beat)) { continue }
     for join in @joins_found(before.last[beat]) {
       if not @is_beside_a_piece(beat, join) { @add_join(beat, join) }
+    }
+  }
+
+  for beat in in_use {
+    whole = beat.whole() else continue
+    for join in @joins_passed_on(before.last[beat]) {
+      has_changed = @changed_at[beat] > @changed_at[whole]
+      slots = if has_changed { without_acceptances(join.slots) } else { join.slots }
+      if not @is_beside_a_piece(beat, join) { @add_join(beat, Join { ..join, slots }) }
     }
   }
 
@@ -844,7 +893,7 @@ fn Diary.expect_split_is_free(self, before: Diary, split: Split) {
 
   // Another split may have taken a cut part's place, and be using its footage.
   if (before.has(split.whole) or before.pages().all(written => written.beat == :a))
-      and before.takes.any((id, _) => before.finishes(id, before.last[split.whole]))
+      and before.is_finished(before.last[split.whole])
       and last_seen.all(written => not written.beat.is_piece_of(split.whole)) {
     expect @has(split.first)
       and @is_finished(@last[split.first])

@@ -720,6 +720,22 @@ test "a change reopens a rejoined whole, and after a change back its takes can b
   })
 }
 
+test "a rejoined whole keeps its work when it's split again, and a retake reopens what needs it" {
+  with_server(() => {
+    unit = Unit()
+    unit.film_apart()
+    unit.write([whole_q()])
+    (first, second) = each(("q3", "q4"), ("q1", "q2"))
+    unit.write([piece_of_q(first, 6, four_lines[..3]), piece_of_q(second, 2, four_lines[3..])])
+    expect unit.statuses() == ["finished", "finished"]
+    expect unit.view().parts.map(found => found.takes.keys()) == [[1, 2], [2]]
+    unit.judge(1, :retake)
+    expect unit.statuses() == ["retake", "finished"] and unit.eighths() == (8, 2, 6)
+    unit.judge(1, :accept)
+    expect unit.eighths() == (8, 8, 0)
+  })
+}
+
 // ## Remaining work
 
 test "a part's status says why it's open" {

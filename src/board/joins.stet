@@ -20,6 +20,7 @@ pub data Stretch {
 pub data Join { content: Content, stretches: List<Stretch> }
 pub Join is Json
 
+// A part has an empty list if it was changed as it was split off a whole that has some.
 pub type Joins = Map<PartId, List<Join>>
 
 fn Stretch.stage(self) -> Stage {
@@ -65,6 +66,8 @@ fn is_joined(id: PartId, content: Content, joins: Joins, takes: Map<TakeId, Take
     and known.any(join => join.content == content and join.is_accepted(takes))
 }
 
+fn Join.lapsed(self) -> Join { Join { ..self, stretches: lapsed(@stretches) } }
+
 fn lapsed(stretches: [Stretch]) -> List<Stretch> {
   stretches.map(stretch => Stretch { ..stretch, accepted: [] })
 }
@@ -98,6 +101,61 @@ fn Stretch.merged(self, other: Stretch) -> Stretch {
 }
 
 fn Stretch.may_use(self, id: TakeId) -> Bool { @takes.has(id) and not @rejected.has(id) }
+
+// ## Passing a join on to a piece
+
+// The stretches that `piece` needs, if it's unchanged. A silent stretch could be anywhere in the
+// whole, and so could a silent piece.
+fn Join.narrowed_to(self, piece: Work) -> Join? {
+  if not @content.looks_like(piece.content) { return none }
+  (lines, run) = (@content.dialogue, piece.content.dialogue)
+  is_as_placed =
+    0 <= piece.start <= lines.size - run.size and lines[piece.start..piece.start + run.size] == run
+  start = if is_as_placed { piece.start } else { try find_run(lines, run) }
+
+  end = start + run.size
+  stretches = @stretches
+    .filter(stretch => {
+      run.is_empty() or stretch.from == stretch.to or (stretch.from < end and start < stretch.to)
+    })
+    .map(stretch => Stretch {
+      ..stretch,
+      from: stretch.from.clamp(start, end) - start,
+      to: stretch.to.clamp(start, end) - start,
+    })
+
+  Join { content: piece.content, stretches }
+}
+
+// Whether the part `id` is one of the pieces that this was joined from, or is a whole of some.
+fn Join.is_joined_from(self, id: PartId, work: Map<PartId, Work>) -> Bool {
+  @stretches.any(stretch => {
+    work[stretch.piece].wholes.has(id)
+      or (stretch.piece == id
+        and @content.dialogue[stretch.from..stretch.to] == work[id].content.dialogue)
+  })
+}
+
+// What the piece `id` gets of its whole's joins. One that it's in would only list it with the takes
+// of the pieces beside it, so it's left out unless it finishes the piece.
+fn Board.joins_from_whole(
+  self,
+  id: PartId,
+  whole: PartId,
+  work: Map<PartId, Work>,
+  joins: Joins,
+) -> List<Join> {
+  known = joins.get(whole) else return []
+  piece = work[id]
+  known.filter_map(join => {
+    narrowed = try join.narrowed_to(piece)
+    is_needed = not join.is_joined_from(id, work)
+      or (narrowed.is_accepted(@takes)
+        and not piece.is_done(id, @takes)
+        and not is_joined(id, piece.content, joins, @takes))
+    if is_needed { narrowed } else { none }
+  })
+}
 
 // ## Counting a line twice
 

@@ -1,4 +1,4 @@
-// Finds the ways in which pieces, cut or not, join up into their wholes.
+// Finds the ways in which pieces, cut or not, join up into their wholes, and passes those on.
 part of board
 
 // Call this when takes have been added. Revisions and reviews do the same by themselves.
@@ -11,6 +11,15 @@ fn Board.rejoined(self, script: Script, work: Map<PartId, Work>, joins: Joins) -
   for id in joiner.pieces.keys().sorted_by(id => -work[id].wholes.size) {
     for join in joiner.joins_from_pieces(id, gained) {
       if not join.is_beside_a_piece(id, script) { add_join(edit gained, id, join) }
+    }
+  }
+
+  for id in lineage_of(script, work).keys().sorted_by(id => work[id].wholes.size) {
+    whole = work[id].origin?.whole else continue
+    has_changed = work[id].changed_in > work[whole].changed_in
+    for join in @joins_from_whole(id, whole, work, gained) {
+      if join.is_beside_a_piece(id, script) { continue }
+      add_join(edit gained, id, if has_changed { join.lapsed() } else { join })
     }
   }
 

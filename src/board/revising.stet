@@ -184,7 +184,14 @@ fn Board.carried_joins(self, script: Script, work: Map<PartId, Work>) -> Joins {
   for part in script.parts {
     // A change ends every acceptance here too.
     if not is_tracked(@work, part) and edit joins.get(part.id) is some(known) {
-      known = known.map(join => Join { ..join, stretches: lapsed(join.stretches) })
+      known = known.map(join => join.lapsed())
+    }
+
+    if @is_split_off(part) and part.split_from is some(whole) and joins.has(whole) {
+      _ = joins.get_or_insert(part.id, [])
+      for join in @joins_from_whole(part.id, whole, work, joins) {
+        add_join(edit joins, part.id, join)
+      }
     }
   }
 
