@@ -778,3 +778,12 @@ test "the new pieces of a rejoined whole can't count a line twice" {
   overlapping = [pieces_of_q("q3", "q4", 3)[0], pieces_of_q("q3", "q4", 2)[1]]
   expect board.issue(overlapping) fails :footage_used_twice("q2")
 }
+
+test "a piece that has the same lines as another, and a take of its own, can still be split" {
+  var board = unfilmed_q()
+  pieces = halves() + [piece("q3", "q", 4, four_lines[2..])]
+  board.finish(pieces)
+  board.write(pieces[2..] + [piece("r1", "q2", 2, ["Üç."]), piece("r2", "q2", 2, ["Dört."])])
+  board.write(pieces[..2] + [piece("r3", "q3", 2, ["Üç."]), piece("r4", "q3", 2, ["Dört."])])
+  expect board.open_ids() == []
+}

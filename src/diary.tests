@@ -779,8 +779,8 @@ fn Diary.is_overused(self, id: Int) -> Bool {
     }))
 }
 
-fn Diary.is_beside_a_piece(self, beat: Beat, join: Join) -> Bool {
-  @has(beat) and join.slots.any(slot => slot.from < slot.to and @has(slot.piece))
+fn Diary.is_in_use(self, join: Join) -> Bool {
+  join.slots.any(slot => slot.from < slot.to and @has(slot.piece))
 }
 
 fn Diary.rejoin(edit self, earlier: Diary) {
@@ -789,7 +789,7 @@ fn Diary.rejoin(edit self, earlier: Diary) {
   for beat in in_use.reversed() {
     if not @last.any((piece, _) => piece.is_piece_of(beat)) { continue }
     for join in @joins_found(before.last[beat]) {
-      if not @is_beside_a_piece(beat, join) { @add_join(beat, join) }
+      if not (@has(beat) and @is_in_use(join)) { @add_join(beat, join) }
     }
   }
 
@@ -798,7 +798,7 @@ fn Diary.rejoin(edit self, earlier: Diary) {
     for join in @joins_passed_on(before.last[beat]) {
       has_changed = @changed_at[beat] > @changed_at[whole]
       slots = if has_changed { without_acceptances(join.slots) } else { join.slots }
-      if not @is_beside_a_piece(beat, join) { @add_join(beat, Join { ..join, slots }) }
+      if not @is_in_use(join) { @add_join(beat, Join { ..join, slots }) }
     }
   }
 
@@ -890,6 +890,10 @@ fn Diary.expect_split_is_free(self, before: Diary, split: Split) {
   last_seen = before.revisions.last_where(pages => {
     pages.any(written => written.beat.is_within(split.whole))
   }) else return
+
+  // The new pieces may bring back a take that the others, which overlap, have used up.
+  pieces = before.pages().filter(written => written.beat.is_piece_of(:q))
+  if not @has(split.first) and uses_a_line_twice(before.last[:q].look, pieces) { return }
 
   // Another split may have taken a cut part's place, and be using its footage.
   if (before.has(split.whole) or before.pages().all(written => written.beat == :a))

@@ -10,7 +10,7 @@ fn Board.rejoined(self, script: Script, work: Map<PartId, Work>, joins: Joins) -
   var gained = copy joins
   for id in joiner.pieces.keys().sorted_by(id => -work[id].wholes.size) {
     for join in joiner.joins_from_pieces(id, gained) {
-      if not join.is_beside_a_piece(id, script) { add_join(edit gained, id, join) }
+      if not (script.has(id) and join.is_in_use(script)) { add_join(edit gained, id, join) }
     }
   }
 
@@ -18,7 +18,7 @@ fn Board.rejoined(self, script: Script, work: Map<PartId, Work>, joins: Joins) -
     whole = work[id].origin?.whole else continue
     has_changed = work[id].changed_in > work[whole].changed_in
     for join in @joins_from_whole(id, whole, work, gained) {
-      if join.is_beside_a_piece(id, script) { continue }
+      if join.is_in_use(script) { continue }
       add_join(edit gained, id, if has_changed { join.lapsed() } else { join })
     }
   }
@@ -38,10 +38,9 @@ fn Board.rejoined(self, script: Script, work: Map<PartId, Work>, joins: Joins) -
   gained
 }
 
-// Whether the part `id` is in the script with one of these pieces, which is using its own lines.
-fn Join.is_beside_a_piece(self, id: PartId, script: Script) -> Bool {
-  script.has(id)
-    and @stretches.any(stretch => stretch.from < stretch.to and script.has(stretch.piece))
+// Whether one of these pieces is in the script, and so is using its own lines.
+fn Join.is_in_use(self, script: Script) -> Bool {
+  @stretches.any(stretch => stretch.from < stretch.to and script.has(stretch.piece))
 }
 
 // The parts of `script`, and their wholes.
