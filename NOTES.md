@@ -39,6 +39,7 @@
 - A whole is finished when unchanged pieces join up into it in the same way, cut or not, and each has an accepted take, its own or the whole's. If it repeats a line or has had a silent piece, they have to have been in the script together. A verdict counts for it at once, and it keeps that work even if a piece is changed later.
 - Once all those pieces are filmed, the whole's `takes` include theirs. It's `in_review` if accepting unreviewed takes would finish it, and otherwise `retake`. While one of them with lines is in the script beside it, it gains nothing from them.
 - The whole's other pieces get the takes that have their lines, even if those are reported later. A silent piece needs all of them, and every piece needs a silent one's. A verdict's `piece` still has to come from the part that was filmed.
+- If a revision would count a line of one of those takes twice, a part that's finished without it gives it up. Only if that isn't enough is the revision refused.
 - Changing a whole ends its pieces' acceptances as far as it's concerned, until they're accepted again or return to the script. A whole that's rewritten as some of its old pieces, or as all of them in another order, is `changed`.
 - Toward its whole, a piece counts no more length than it had when it was split off, and nor do its own pieces between them. They need the length that the whole had then. Splitting the whole again doesn't raise the share of a piece that brings its own footage. The piece itself stays finished at any length.
 - Nothing closes on the air date, and nothing is deleted. A take that was reported by mistake is set aside by calling for a retake.

@@ -787,3 +787,26 @@ test "a piece that has the same lines as another, and a take of its own, can sti
   board.write(pieces[..2] + [piece("r3", "q3", 2, ["Üç."]), piece("r4", "q3", 2, ["Dört."])])
   expect board.open_ids() == []
 }
+
+test "a whole can be split when one take could be either of two stretches with the same lines" {
+  lines: [Str] = ["Git.", "Dur.", "Git.", "Dur."]
+  thirds = ["q1", "q2", "q3"].map(id => piece(id, "q", 4, lines[..2]))
+  var board = unfilmed_q(lines)
+  board.finish(thirds[..2])
+  board.write(thirds[1..])
+  filmed = board.film("q3")
+  board.review(filmed, :accept)
+  board.issue(whole_q(lines))
+  board.issue(pieces_of_q("q4", "q5", each(0..=4), lines))
+  expect board.open_ids() == []
+}
+
+test "a retake that names the part that was filmed is about all of that take" {
+  var board = unfilmed_q()
+  board.finish(halves())
+  board.issue(whole_q())
+  board.write([piece("q1", "q", 2, ["Dört."])])
+  board.review(1, :retake, "q1")
+  board.issue(pieces_of_q("q3", "q4", 1))
+  expect board.open_ids() == ["q3", "q4"]
+}

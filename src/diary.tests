@@ -54,6 +54,8 @@ fn uses_a_line_twice(filmed: Look, parts: [Written]) -> Bool {
   letters(used).any(line => used.count(line) > filmed.lines.count(line))
 }
 
+fn repeats_a_line(lines: Str) -> Bool { letters(lines).any(line => lines.count(line) > 1) }
+
 // Whether some order of `runs` spells `lines`.
 fn can_join(runs: [Text], lines: Str) -> Bool {
   for at, run in runs {
@@ -358,11 +360,16 @@ fn Diary.revised(self, pages: List<Written>) -> Diary? {
     }
 
     if @is_split_off(written) and written.beat.whole() is some(whole) and next.joins.has(whole) {
-      _ = next.joins.get_or_insert(written.beat, [])
-      for join in next.joins_passed_on(written) { next.add_join(written.beat, join) }
+      if not @last[whole].shows(written) { _ = next.joins.get_or_insert(written.beat, []) }
+      for join in next.joins_passed_on(written) {
+        if @has(whole) or not @is_in_use(join) or not next.is_in_use(join) {
+          next.add_join(written.beat, join)
+        }
+      }
     }
   }
 
+  next.drop_spare_joins()
   if next.counts_a_line_twice() { none } else { next }
 }
 
@@ -661,9 +668,7 @@ fn Diary.splits_of(self, whole: Written) -> List<List<Written>> {
     }
   }
 
-  if has_silence or letters(whole.look.lines).any(line => whole.look.lines.count(line) > 1) {
-    return splits
-  }
+  if has_silence or repeats_a_line(whole.look.lines) { return splits }
 
   // The best way, and of those the one whose rest is best.
   var best = List<Written>(), rest = whole.look.lines[..]
@@ -779,8 +784,26 @@ fn Diary.is_overused(self, id: Int) -> Bool {
     }))
 }
 
+// A part gives up the joins that count a line twice, but for the first if it has nothing else.
+fn Diary.drop_spare_joins(edit self) {
+  before = copy self
+  overused = @takes.keys().filter(id => @is_overused(id))
+  for written in before.pages() {
+    spare = before.finished_joins(written.beat)
+      .filter(join => join.slots.any(slot => overused.any(id => slot.marks.get(id) == accepted)))
+    first = spare.first() else continue
+    @joins[written.beat].retain(join => not spare.has(join))
+    if not @is_finished(written) { @joins[written.beat].push(first) }
+  }
+}
+
 fn Diary.is_in_use(self, join: Join) -> Bool {
-  join.slots.any(slot => slot.from < slot.to and @has(slot.piece))
+  join.slots.any(slot => {
+    lines = join.look.lines[slot.from..slot.to]
+    lines != ""
+      and @has(slot.piece)
+      and @last[slot.piece].look.includes(Look { ..join.look, lines })
+  })
 }
 
 fn Diary.rejoin(edit self, earlier: Diary) {
@@ -798,7 +821,9 @@ fn Diary.rejoin(edit self, earlier: Diary) {
     for join in @joins_passed_on(before.last[beat]) {
       has_changed = @changed_at[beat] > @changed_at[whole]
       slots = if has_changed { without_acceptances(join.slots) } else { join.slots }
-      if not @is_in_use(join) { @add_join(beat, Join { ..join, slots }) }
+      if not @is_in_use(join) and join.slots.all(slot => slot.piece != beat) {
+        @add_join(beat, Join { ..join, slots })
+      }
     }
   }
 
@@ -840,6 +865,7 @@ fn Diary.reaches_slot(
 ) -> Bool {
   if verdict is :accept and look != @last[beat].look { return false }
   judged = piece else return true
+  if verdict is :retake and judged == @takes[id].beat { return true }
   (named, lines) = (@last[judged].look, look.lines[slot.from..slot.to])
   is_beside = @has(judged) and @has(beat)
   if verdict is :accept {
@@ -886,14 +912,32 @@ fn Diary.expect_faults_to_last(self) {
 }
 
 // Splitting a finished part is allowed, and leaves both pieces finished, even if it was cut first.
-fn Diary.expect_split_is_free(self, before: Diary, split: Split) {
-  last_seen = before.revisions.last_where(pages => {
-    pages.any(written => written.beat.is_within(split.whole))
+fn Diary.expect_split_is_free(self, before: Diary, split: Split, pages: [Written]) {
+  last_seen = before.revisions.last_where(revision => {
+    revision.any(written => written.beat.is_within(split.whole))
   }) else return
 
-  // The new pieces may bring back a take that the others, which overlap, have used up.
-  pieces = before.pages().filter(written => written.beat.is_piece_of(:q))
-  if not @has(split.first) and uses_a_line_twice(before.last[:q].look, pieces) { return }
+  // Pieces that return may be refused if the script already has too much of q.
+  (q, pieces) = (before.last[:q], pages.filter(written => written.beat.is_piece_of(:q)))
+  is_too_long = pieces.any(written => written.look.lines == "")
+    and pieces.sum(written => written.eighths) > q.eighths + 1
+  if not @has(split.first)
+      and before.last.has(split.first)
+      and (is_too_long or uses_a_line_twice(q.look, pieces)) {
+    return
+  }
+
+  // So may any, if a take of repeated lines could be in either of two places. README.md says so.
+  joins = before.joins_at(:q)
+  if not @has(split.first)
+      and repeats_a_line(q.look.lines)
+      and (joins.size > 1 or (joins.size == 1 and before.last.has(split.first))) {
+    return
+  }
+
+  // Pieces that have been back since their cut whole was are only being changed.
+  last_back = max(before.joined_at(split.first), before.joined_at(split.second))
+  if not before.has(split.whole) and last_back > before.joined_at(split.whole) { return }
 
   // Another split may have taken a cut part's place, and be using its footage.
   if (before.has(split.whole) or before.pages().all(written => written.beat == :a))
@@ -989,7 +1033,7 @@ fn Diary.act(edit self, action: Action) {
       @issue(pages)
       if before.pages()
           .all(written => written.beat == :a or written.beat.whole() == split.whole.whole()) {
-        @expect_split_is_free(before, split)
+        @expect_split_is_free(before, split, pages)
       }
     }
     :undo(split) => {

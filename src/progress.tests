@@ -95,3 +95,16 @@ test "it does when a retake reaches a cut piece that was once silent" {
     :undo(:usual),
   ])
 }
+
+test "it does when old pages of a piece show its own pieces, but not it" {
+  expect_agreement(:plain, diary.long_story(1098, 40, films_apart: true))
+}
+
+test "it does when a piece's id is used again, or a silent piece is split with no room" {
+  expect_agreement(:plain, diary.long_story(each(1958, 3221, 6482), 40, films_apart: true))
+  expect_agreement(:silent, diary.long_story(9325, 40, films_apart: true))
+}
+
+test "it does when pieces with the same lines are filmed in different places" {
+  expect_agreement(:repeating, diary.long_story(each(126, 134, 698, 1613), 40, films_apart: true))
+}

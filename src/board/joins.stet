@@ -23,6 +23,10 @@ pub Join is Json
 // A part has an empty list if it was changed as it was split off a whole that has some.
 pub type Joins = Map<PartId, List<Join>>
 
+fn Stretch.of(self, content: Content) -> Content {
+  Content { ..content, dialogue: copy content.dialogue[@from..@to] }
+}
+
 fn Stretch.stage(self) -> Stage {
   if not @accepted.is_empty() { return :accepted }
   if @takes.any(id => not @rejected.has(id)) { return :unreviewed }
@@ -61,9 +65,12 @@ fn Join.is_accepted(self, takes: Map<TakeId, Take>) -> Bool {
     }
 }
 
+fn Join.finishes(self, content: Content, takes: Map<TakeId, Take>) -> Bool {
+  @content == content and @is_accepted(takes)
+}
+
 fn is_joined(id: PartId, content: Content, joins: Joins, takes: Map<TakeId, Take>) -> Bool {
-  joins.get(id) is some(known)
-    and known.any(join => join.content == content and join.is_accepted(takes))
+  joins.get(id) is some(known) and known.any(join => join.finishes(content, takes))
 }
 
 fn Join.lapsed(self) -> Join { Join { ..self, stretches: lapsed(@stretches) } }
@@ -203,6 +210,35 @@ fn overused_takes(
     not takes[id].content.has_lines_for(uses[id].values())
       and have_a_line_twice(script.parts.filter(part => uses[id].has(part.id)), work)
   })
+}
+
+// Takes away the joins that would count a line twice, from parts that are finished without them.
+fn drop_spare_joins(
+  edit joins: Joins,
+  script: Script,
+  work: Map<PartId, Work>,
+  takes: Map<TakeId, Take>,
+) {
+  overused = Set.of(overused_takes(script, work, joins, takes))
+  if overused.is_empty() { return }
+  for part in script.parts {
+    edit known = joins.get(part.id) else continue
+    (spare, kept) = (
+      known.filter(join => join.uses_any(overused)),
+      known.filter(join => not join.uses_any(overused)),
+    )
+    known = kept
+    if not work[part.id].is_done(part.id, takes)
+        and not kept.any(join => join.finishes(part.content, takes))
+        and spare.first_where(join => join.finishes(part.content, takes)) is some(needed) {
+      known.push(needed)
+    }
+  }
+}
+
+fn Join.uses_any(self, takes: Set<TakeId>) -> Bool {
+  stage_of(@stretches) is :accepted
+    and @stretches.any(stretch => stretch.accepted.any(id => takes.has(id)))
 }
 
 // Whether two of `parts` come from one whole, and have the same line.

@@ -10,7 +10,7 @@ fn Board.rejoined(self, script: Script, work: Map<PartId, Work>, joins: Joins) -
   var gained = copy joins
   for id in joiner.pieces.keys().sorted_by(id => -work[id].wholes.size) {
     for join in joiner.joins_from_pieces(id, gained) {
-      if not (script.has(id) and join.is_in_use(script)) { add_join(edit gained, id, join) }
+      if not (script.has(id) and join.is_in_use(script, work)) { add_join(edit gained, id, join) }
     }
   }
 
@@ -18,7 +18,10 @@ fn Board.rejoined(self, script: Script, work: Map<PartId, Work>, joins: Joins) -
     whole = work[id].origin?.whole else continue
     has_changed = work[id].changed_in > work[whole].changed_in
     for join in @joins_from_whole(id, whole, work, gained) {
-      if join.is_in_use(script) { continue }
+      if join.is_in_use(script, work) or join.stretches.any(stretch => stretch.piece == id) {
+        continue
+      }
+
       add_join(edit gained, id, if has_changed { join.lapsed() } else { join })
     }
   }
@@ -38,9 +41,13 @@ fn Board.rejoined(self, script: Script, work: Map<PartId, Work>, joins: Joins) -
   gained
 }
 
-// Whether one of these pieces is in the script, and so is using its own lines.
-fn Join.is_in_use(self, script: Script) -> Bool {
-  @stretches.any(stretch => stretch.from < stretch.to and script.has(stretch.piece))
+// Whether one of these pieces is in the script, and is using its own lines there.
+fn Join.is_in_use(self, script: Script, work: Map<PartId, Work>) -> Bool {
+  @stretches.any(stretch => {
+    stretch.from < stretch.to
+      and script.has(stretch.piece)
+      and work[stretch.piece].content.includes(stretch.of(@content))
+  })
 }
 
 // The parts of `script`, and their wholes.
@@ -81,11 +88,22 @@ fn Joiner.new(
 
   // Most pieces have only their whole's takes and verdicts.
   filmed = takes_by_part(takes)
-  pieces.retain((whole, ids) => ids.any(id => {
-    filmed.has(id)
-      or joins.has(id)
-      or (not script.has(id) and work[id].may_be_ahead_of(work[whole]))
+  rewritten = Set.of(work.keys().filter(id => {
+    work[id].changed_in > 0
+      or (filmed.get(id) is some(ids) and ids.any(at => takes[at].content != work[id].content))
   }))
+
+  pieces.retain((id, ids) => {
+    whole = work[id]
+    has_old_pages = rewritten.has(id) or rewritten.has_any(Set.of(whole.wholes))
+    ids.any(piece => {
+      filmed.has(piece)
+        or joins.has(piece)
+        or (whole.accepted.is_empty()
+          and not script.has(piece)
+          and (has_old_pages or work[piece].may_be_ahead_of(whole)))
+    })
+  })
 
   var own = Map<PartId, Stretch>(), starts = Map<PartId, Int>()
   for whole, edit ids in pieces {
@@ -102,10 +120,7 @@ fn Joiner.new(
 }
 
 fn Work.may_be_ahead_of(self, whole: Work) -> Bool {
-  whole.accepted.is_empty()
-    and (not @accepted.is_empty()
-      or whole.changed_in > 0
-      or whole.rejected.any(id => not @rejected.has(id)))
+  not @accepted.is_empty() or whole.rejected.any(id => not @rejected.has(id))
 }
 
 fn as_one_stretch(

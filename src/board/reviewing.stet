@@ -170,9 +170,10 @@ fn Board.reaches_stretch(
   work = @work[id]
   if verdict is :accept and content != work.content { return false }
   judged = piece else return true
+  if verdict is :retake and judged == footage.part { return true }
 
   named = @work[judged]
-  lines = Content { ..content, dialogue: copy content.dialogue[stretch.from..stretch.to] }
+  lines = stretch.of(content)
   are_side_by_side = @script.has(judged) and @script.has(id)
   match verdict {
     :accept => is_within(id, work, judged) and named.content.includes(lines)

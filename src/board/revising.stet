@@ -188,13 +188,16 @@ fn Board.carried_joins(self, script: Script, work: Map<PartId, Work>) -> Joins {
     }
 
     if @is_split_off(part) and part.split_from is some(whole) and joins.has(whole) {
-      _ = joins.get_or_insert(part.id, [])
+      if not @work[whole].content.includes(part.content) { _ = joins.get_or_insert(part.id, []) }
       for join in @joins_from_whole(part.id, whole, work, joins) {
-        add_join(edit joins, part.id, join)
+        is_taken =
+          not @script.has(whole) and join.is_in_use(@script, @work) and join.is_in_use(script, work)
+        if not is_taken { add_join(edit joins, part.id, join) }
       }
     }
   }
 
+  drop_spare_joins(edit joins, script, work, @takes)
   joins
 }
 
