@@ -321,5 +321,16 @@ pub Migrations is db.Schema {
           add joins text not null default 'null'
         """,
     ),
+
+    // A join has a copy of its part's pages, so it shares their quota.
+    db_rules.always(
+      "joins_fit",
+      "episode",
+      """
+        (select coalesce(sum(octet_length(content) + coalesce(octet_length(nullif(joins, 'null')), 0)), 0)
+          from part where part.episode = episode.number) <= 8000000
+        """,
+      message: "an episode keeps at most 8 MB of parts, including the ways that they join up",
+    ),
   ]
 }

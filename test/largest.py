@@ -67,8 +67,8 @@ class Episode:
         body = {"based_on": based_on, "scenes": scenes}
         return call(self.writer, f"{self.path}/revisions", body, expect)
 
-    def film(self, scenes, expect=201):
-        body = {"shot_on": "2027-03-01", "revision": 1, "scenes": [{"number": str(n)} for n in range(scenes)]}
+    def film(self, scenes, expect=201, revision=1):
+        body = {"shot_on": "2027-03-01", "revision": revision, "scenes": [{"number": str(n)} for n in range(scenes)]}
         return call(self.director, f"{self.path}/reports", body, expect)
 
     def review(self, take, verdict, piece=None):
