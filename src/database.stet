@@ -332,5 +332,16 @@ pub Migrations is db.Schema {
         """,
       message: "an episode keeps at most 8 MB of parts, including the ways that they join up",
     ),
+
+    // SQL can't find joins, so these episodes are marked for `storage.join_saved_pieces`.
+    db.step(
+      "mark_unjoined",
+      """
+        alter table episode add is_unjoined boolean not null default false;
+        update episode set is_unjoined = true
+        where number in (select episode from part where cardinality(wholes) > 0)
+          and number in (select episode from take)
+        """,
+    ),
   ]
 }

@@ -16,6 +16,7 @@ import ./progress_routes
 import ./reports
 import ./reviews
 import ./revisions
+import ./storage
 
 fn add_routes(edit router: http.Router<Text>) {
   accounts.add_routes(edit router)
@@ -50,6 +51,7 @@ fn main() {
   // Changes to an episode take turns by locking its row. See `access.Locked`.
   var opened = db.open_from_settings(db.all_read_committed())
   opened.migrate<database.Migrations>()
+  with Db = opened { storage.join_saved_pieces() }
 
   // Up to four cores serve requests. They share what's created above, and the database's
   // connections. Each has its own copy of anything that's created inside this call.

@@ -517,6 +517,42 @@ test "an episode that was saved with invisible characters opens, and keeps its f
   })
 }
 
+test "a whole that was saved after its finished pieces were rejoined gets their work" {
+  inserts: List<sql.Sql> = [
+    """
+      insert into episode (number, title, airs_on, revision, length, open)
+      values (12, 'Lodos', '2027-03-05', 3, 8, 8)
+      """,
+    `
+      insert into revision (episode, number, issued_by, note, scenes)
+      select 12, number, 1, '', jsonb_build_array(jsonb_build_object('number', '1',
+        'setting', '{"location":"YALI","space":"both","light":"day"}'::jsonb, 'parts', parts::jsonb))
+      from (values
+        (1, '[{"id":"q","eighths":8,"cast":[],"dialogue":["Git.","Dur."]}]'),
+        (2, '[{"id":"q1","eighths":4,"cast":[],"dialogue":["Git."],"split_from":"q"},
+          {"id":"q2","eighths":4,"cast":[],"dialogue":["Dur."],"split_from":"q"}]'),
+        (3, '[{"id":"q","eighths":8,"cast":[],"dialogue":["Git.","Dur."]}]')) pages (number, parts)
+      `,
+    `
+      insert into part (episode, id, content, eighths, wholes, accepted, rejected)
+      select 12, written ->> 'id',
+        jsonb_build_object('setting', scenes #> '{0,setting}', 'cast', written -> 'cast',
+          'dialogue', written -> 'dialogue')::text,
+        (written ->> 'eighths')::bigint, array_remove(array[written ->> 'split_from'], null),
+        case when number = 2 then array[at] else '{}' end, '{}'
+      from revision, jsonb_array_elements(scenes #> '{0,parts}') with ordinality as parts (written, at)
+      where number < 3
+      `,
+    "insert into report values (12, 1, 2, '2027-03-01', 1, '')",
+    "insert into take select 12, accepted[1], 1, '1', id, content from part where id <> 'q'",
+  ]
+  test_db.run(main, database.Migrations.steps[..16], inserts: inserts, () => {
+    unit = Unit()
+    expect unit.eighths() == (8, 8, 0) and unit.get("/parts").json_at("parts.0.takes") == "[1,2]"
+    expect test_db.rows("select number from episode where is_unjoined").is_empty()
+  })
+}
+
 test "a silent piece that was turned down is remembered after it's given a line" {
   with_server(() => {
     unit = Unit()

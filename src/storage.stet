@@ -115,6 +115,20 @@ pub fn update(
   totals
 }
 
+// Gives the episodes that were saved without joins the work that they'd have had with them. One
+// that would go over its quota is left as it was.
+pub fn join_saved_pieces() {
+  for episode in db.all<EpisodeNumber>("select number from {access.episodes()} where is_unjoined") {
+    db.transaction(tx => {
+      locked = access.lock_episode(edit tx, episode)
+      _ = update(edit tx, locked, loaded => loaded.rejoin())
+      tx.must_change("update {locked.episode_row()} set is_unjoined = false")
+    }) catch error.Error { status: 409, .. } {
+      Log.line("episode {episode} has no room to join its pieces")
+    }
+  }
+}
+
 fn save_work(
   edit tx: Tx,
   locked: Locked,
