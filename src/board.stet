@@ -218,11 +218,11 @@ fn union<T: Equal + Copy>(first: [T], second: [T]) -> List<T> {
 
 pub fn Board.is_finished(self, part: Part) -> Bool {
   // Nothing is finished without accepted footage of these actors saying these lines in this
-  // setting.
+  // setting, in one take or else in several that have each line between them.
   claim if result {
-    any id in @work[part.id].accepted {
+    (any id in @work[part.id].accepted {
       @takes.get(id) is some(footage) and footage.content.includes(part.content)
-    }
+    }) or any join in @joins[part.id] { has_every_line(join, part.content, @takes) }
   }
 
   // Nor is a part that differs from how it was last written.
@@ -237,6 +237,14 @@ pub fn Board.is_finished(self, part: Part) -> Bool {
         and footage.shows(part.id, @work[part.id]) {
       result
     }
+  }
+
+  prove every join in @joins.get(part.id) else [] {
+    if join.content == part.content and is_complete(join, @takes) {
+      has_every_line(join, part.content, @takes)
+    }
+  } by {
+    complete_has_every_line(join, part.content, @takes)
   }
 
   is_tracked(@work, part)

@@ -1,14 +1,14 @@
-// NOTES.md's rule 5, proved for any run of revisions and verdicts, whether they're accepted or
-// refused. A report only adds a take with no verdict, so the board has every take from the start.
-// The server never calls these.
+// NOTES.md's rule 5, proved for any run of revisions, reports and verdicts, whether they're
+// accepted or refused. A report's takes have no verdict, so the board has every take from the
+// start. The server never calls these.
 import ./board {
-  Board, TakeId, Verdict, counts_no_line_twice, is_line_accepted, is_take_accepted, marks_fit,
+  Board, TakeId, Verdict, counts_no_line_twice, is_line_accepted, is_take_counted, marks_fit,
 }
 import ./runs { find_run }
 import ./script { PartId, Script }
 import ./spelling { Line }
 
-pub type Event = revision(Script) | review(TakeId, Verdict, PartId?)
+pub type Event = revision(Script) | report | review(TakeId, Verdict, PartId?)
 
 spec fn accepts(event: Event, take_id: TakeId) -> Bool {
   event is :review(id, verdict, _) and id == take_id and verdict is :accept
@@ -18,8 +18,8 @@ fn apply(edit board: Board, event: Event) {
   claim if marks_fit(old board) { marks_fit(board) }
   claim if counts_no_line_twice(old board) { counts_no_line_twice(board) }
   claim every id: TakeId {
-    if is_take_accepted(board.work, id) {
-      accepts(event, id) or is_take_accepted((old board).work, id)
+    if is_take_counted(board.work, board.joins, id) {
+      accepts(event, id) or is_take_counted((old board).work, (old board).joins, id)
     }
   }
 
@@ -33,6 +33,7 @@ fn apply(edit board: Board, event: Event) {
 
   match event {
     :revision(script) => board.revise(script) catch _ {}
+    :report => board.rejoin()
     :review(id, verdict, piece) => board.review(id, verdict, piece) catch _ {}
   }
 }
@@ -40,10 +41,10 @@ fn apply(edit board: Board, event: Event) {
 // From an episode's start, a take is only accepted for parts that it shows, and only if an editor
 // accepted it. None of its lines finishes two parts.
 pub fn only_editors_finish_parts(edit board: Board, history: [Event]) {
-  require board.work.is_empty()
+  require board.work.is_empty(), board.joins.is_empty()
   claim marks_fit(board) and counts_no_line_twice(board)
   claim every id: TakeId {
-    if is_take_accepted(board.work, id) {
+    if is_take_counted(board.work, board.joins, id) {
       any event in history { accepts(event, id) }
     }
   }
@@ -51,7 +52,7 @@ pub fn only_editors_finish_parts(edit board: Board, history: [Event]) {
   for at, event in history {
     invariant marks_fit(board) and counts_no_line_twice(board)
     invariant every id: TakeId {
-      if is_take_accepted(board.work, id) {
+      if is_take_counted(board.work, board.joins, id) {
         any earlier in history[..at] { accepts(earlier, id) }
       }
     }
@@ -63,11 +64,11 @@ pub fn only_editors_finish_parts(edit board: Board, history: [Event]) {
 // A take that's turned down finishes nothing until it's accepted again.
 pub fn a_retake_lasts(edit board: Board, take_id: TakeId, later: [Event]) {
   proved require marks_fit(board), every event in later { not accepts(event, take_id) }
-  claim if succeeds { not is_take_accepted(board.work, take_id) }
+  claim if succeeds { not is_take_counted(board.work, board.joins, take_id) }
 
   board.review(take_id, :retake)
   for event in later {
-    invariant not is_take_accepted(board.work, take_id)
+    invariant not is_take_counted(board.work, board.joins, take_id)
 
     apply(edit board, event)
   }

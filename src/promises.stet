@@ -1,7 +1,8 @@
 // SPEC.md's rules about revisions, proved for every board and every script. Each function plays out
 // one story, and claims that it always ends as promised. The server never calls them.
 import ./board {
-  Board, TakeId, are_related, is_cut_from, share_a_line, is_accepted_in_pieces, is_plain, mentions,
+  Board, TakeId, are_related, is_cut_from, share_a_line, is_accepted_in_pieces, is_as_finished,
+  is_left_unchanged, is_plain, mentions,
 }
 import ./script { Part, PartId, Script }
 
@@ -12,8 +13,10 @@ pub fn moving_keeps_work(edit board: Board, next: Script, before: Part, after: P
   claim if succeeds { result }
 
   was_finished = board.is_finished(before)
+  proof is_as_finished(board, board, before)
+  prove is_left_unchanged(after, next)
   board.revise(next)
-  board.is_finished(after) == was_finished
+  board.is_finished(after) or not was_finished
 }
 
 pub fn changing_reopens(edit board: Board, next: Script, before: Part, after: Part) -> Bool {
@@ -23,8 +26,14 @@ pub fn changing_reopens(edit board: Board, next: Script, before: Part, after: Pa
     or after.content.dialogue != before.content.dialogue
   claim if succeeds { result }
 
-  prove not board.is_finished(after)
+  prove every written in next.parts {
+    written != after
+      or (board.script.has(written.id) and board.work[written.id].content != written.content)
+  }
+
   board.revise(next)
+  prove any written in next.parts { written == after and not board.is_finished(written) }
+  proof is_as_finished(board, board, after)
   not board.is_finished(after)
 }
 
@@ -51,6 +60,8 @@ pub fn returning_restores_work(
     board.revise(script)
   }
 
+  proof is_as_finished(board, board, before)
+  prove is_left_unchanged(after, next)
   board.revise(next)
   board.is_finished(after) or not was_finished
 }
@@ -72,11 +83,13 @@ pub fn returning_adds_no_work(
   for script in without {
     invariant is_plain(board.work, after.id)
     invariant identical(board.work.get(after.id), (old board).work.get(after.id))
+    invariant identical(board.joins.get(after.id), (old board).joins.get(after.id))
     invariant identical(board.takes, (old board).takes)
 
     board.revise(script)
   }
 
+  proof is_as_finished(old board, board, after)
   prove every written in next.parts {
     written != after or board.is_finished(written) == was_finished
   }
@@ -86,6 +99,7 @@ pub fn returning_adds_no_work(
     written == after and board.is_finished(written) == was_finished
   }
 
+  proof is_as_finished(board, board, after)
   board.is_finished(after) == was_finished
 }
 
@@ -96,6 +110,7 @@ pub fn pieces_stay_finished(edit board: Board, next: Script, whole: Part, piece:
   require piece.split_from == some(whole.id), whole.content.includes(piece.content)
   claim if succeeds { result }
 
+  proof is_as_finished(board, board, whole)
   prove every written in next.parts { written != piece or is_cut_from(whole, written) }
   prove any written in board.script.parts {
     written == whole
@@ -105,6 +120,7 @@ pub fn pieces_stay_finished(edit board: Board, next: Script, whole: Part, piece:
 
   board.revise(next)
   prove any written in next.parts { written == piece and board.is_finished(written) }
+  proof is_as_finished(board, board, piece)
   board.is_finished(piece)
 }
 
@@ -120,6 +136,8 @@ pub fn undoing_a_split_keeps_work(
   claim if succeeds { result }
 
   board.revise(next)
+  prove any written in next.parts { written == whole and board.is_finished(written) }
+  proof is_as_finished(board, board, whole)
   board.is_finished(whole)
 }
 

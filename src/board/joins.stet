@@ -27,6 +27,11 @@ fn Stretch.of(self, content: Content) -> Content {
   Content { ..content, dialogue: copy content.dialogue[@from..@to] }
 }
 
+// Where this stretch of a piece is in the whole. A silent one has no place, and is kept at 0.
+fn Stretch.starting_at(self, line: Int) -> Stretch {
+  if @from == @to { self } else { Stretch { ..self, from: line + @from, to: line + @to } }
+}
+
 fn Stretch.stage(self) -> Stage {
   if not @accepted.is_empty() { return :accepted }
   if @takes.any(id => not @rejected.has(id)) { return :unreviewed }
@@ -53,8 +58,11 @@ fn Take.has_stretch(self, content: Content, stretch: Stretch) -> Bool {
 }
 
 // Whether every line is in a stretch, and every stretch is in an accepted take.
-fn Join.is_accepted(self, takes: Map<TakeId, Take>) -> Bool {
-  not @stretches.is_empty()
+fn Join.finishes(self, content: Content, takes: Map<TakeId, Take>) -> Bool {
+  claim result == (@content == content and is_complete(self, takes))
+
+  @content == content
+    and not @stretches.is_empty()
     and @stretches.all(stretch => {
       stretch.accepted.any(
         id => takes.get(id) is some(footage) and footage.has_stretch(@content, stretch)
@@ -65,15 +73,18 @@ fn Join.is_accepted(self, takes: Map<TakeId, Take>) -> Bool {
     }
 }
 
-fn Join.finishes(self, content: Content, takes: Map<TakeId, Take>) -> Bool {
-  @content == content and @is_accepted(takes)
-}
-
 fn is_joined(id: PartId, content: Content, joins: Joins, takes: Map<TakeId, Take>) -> Bool {
+  claim result == is_made_up(joins.get(id), content, takes)
+
   joins.get(id) is some(known) and known.any(join => join.finishes(content, takes))
 }
 
-fn Join.lapsed(self) -> Join { Join { ..self, stretches: lapsed(@stretches) } }
+fn Join.lapsed(self) -> Join {
+  claim every takes: Map<TakeId, Take> { not is_complete(result, takes) }
+  claim every id: TakeId { not relies_on(result.stretches, id) }
+
+  Join { ..self, stretches: lapsed(@stretches) }
+}
 
 fn lapsed(stretches: [Stretch]) -> List<Stretch> {
   stretches.map(stretch => Stretch { ..stretch, accepted: [] })
@@ -89,12 +100,50 @@ fn Join.has_the_pieces_of(self, other: Join) -> Bool {
     }
 }
 
-// If the part has a join of the same pieces, each take in that gets the better of its two verdicts.
-fn add_join(edit joins: Joins, id: PartId, join: Join) {
-  edit known = joins.get_or_insert(id, [])
+// If there's a join of the same pieces, each take in that gets the better of its two verdicts.
+fn add_join(edit known: List<Join>, join: Join) {
+  claim every takes: Map<TakeId, Take> {
+    every content: Content {
+      if is_made_up(some(old known), content, takes)
+          or (join.content == content and is_complete(join, takes)) {
+        is_made_up(some(known), content, takes)
+      }
+    }
+  }
+
+  claim every id: TakeId {
+    if any_relies_on(some(known), id) {
+      any_relies_on(some(old known), id) or relies_on(join.stretches, id)
+    }
+  }
+
   at = known.find_where(other => other.has_the_pieces_of(join)) else return known.push(join)
-  earlier = known[at].stretches
-  known[at].stretches = List.filled_by(earlier.size, n => earlier[n].merged(join.stretches[n]))
+  known[at] = known[at].merged(join)
+}
+
+fn Join.merged(self, other: Join) -> Join {
+  proved require @has_the_pieces_of(other)
+  claim identical(result.content, @content)
+  claim every id: TakeId {
+    if relies_on(result.stretches, id) {
+      relies_on(@stretches, id) or relies_on(other.stretches, id)
+    }
+  }
+
+  claim every takes: Map<TakeId, Take> {
+    if is_complete(self, takes) or is_complete(other, takes) { is_complete(result, takes) }
+  }
+
+  stretches = List.filled_by(@stretches.size, at => @stretches[at].merged(other.stretches[at]))
+  joined = Join { ..self, stretches }
+  prove every takes: Map<TakeId, Take> {
+    if is_complete(self, takes) or is_complete(other, takes) { is_complete(joined, takes) }
+  } by {
+    more_acceptances_stay_complete(self, joined, takes)
+    more_acceptances_stay_complete(other, joined, takes)
+  }
+
+  joined
 }
 
 fn Stretch.merged(self, other: Stretch) -> Stretch {
@@ -111,9 +160,19 @@ fn Stretch.may_use(self, id: TakeId) -> Bool { @takes.has(id) and not @rejected.
 
 // ## Passing a join on to a piece
 
-// The stretches that `piece` needs, if it's unchanged. A silent stretch could be anywhere in the
-// whole, and so could a silent piece.
+// The stretches that `piece` needs, if it's unchanged.
 fn Join.narrowed_to(self, piece: Work) -> Join? {
+  claim (result is not none) == @content.includes(piece.content)
+  claim if result is some(narrowed) {
+    identical(narrowed.content, piece.content) and every takes: Map<TakeId, Take> {
+      if is_complete(self, takes) { is_complete(narrowed, takes) }
+    }
+  }
+
+  claim every id: TakeId {
+    if result is some(narrowed) and relies_on(narrowed.stretches, id) { relies_on(@stretches, id) }
+  }
+
   if not @content.looks_like(piece.content) { return none }
   (lines, run) = (@content.dialogue, piece.content.dialogue)
   is_as_placed =
@@ -122,16 +181,26 @@ fn Join.narrowed_to(self, piece: Work) -> Join? {
 
   end = start + run.size
   stretches = @stretches
-    .filter(stretch => {
-      run.is_empty() or stretch.from == stretch.to or (stretch.from < end and start < stretch.to)
-    })
-    .map(stretch => Stretch {
-      ..stretch,
-      from: stretch.from.clamp(start, end) - start,
-      to: stretch.to.clamp(start, end) - start,
-    })
+    .filter(stretch => stretch.may_overlap(start, end))
+    .map(stretch => stretch.clipped(start, end))
 
-  Join { content: piece.content, stretches }
+  narrowed = Join { content: piece.content, stretches }
+  prove every takes: Map<TakeId, Take> {
+    if is_complete(self, takes) { is_complete(narrowed, takes) }
+  } by {
+    narrowing_stays_complete(self, narrowed, start, takes)
+  }
+
+  narrowed
+}
+
+// A silent stretch could be anywhere in the whole, and so could a silent piece.
+fn Stretch.may_overlap(self, start: Int, end: Int) -> Bool {
+  start == end or @from == @to or (@from < end and start < @to)
+}
+
+fn Stretch.clipped(self, start: Int, end: Int) -> Stretch {
+  Stretch { ..self, from: @from.clamp(start, end) - start, to: @to.clamp(start, end) - start }
 }
 
 // Whether the part `id` is one of the pieces that this was joined from, or is a whole of some.
@@ -144,24 +213,46 @@ fn Join.is_joined_from(self, id: PartId, work: Map<PartId, Work>) -> Bool {
 }
 
 // What the piece `id` gets of its whole's joins. One that it's in would only list it with the takes
-// of the pieces beside it, so it's left out unless it finishes the piece.
-fn Board.joins_from_whole(
+// of the pieces beside it, so that's left out unless it finishes a piece that `is_open`.
+fn Board.passed_on(
   self,
+  of_whole: [Join],
   id: PartId,
-  whole: PartId,
+  is_open: Bool,
   work: Map<PartId, Work>,
-  joins: Joins,
 ) -> List<Join> {
-  known = joins.get(whole) else return []
+  claim every content: Content {
+    if is_open
+        and is_made_up(some(of_whole), content, @takes)
+        and content.includes(work[id].content) {
+      is_made_up(some(result), work[id].content, @takes)
+    }
+  }
+
+  claim every take_id: TakeId {
+    if any_relies_on(some(result), take_id) { any_relies_on(some(of_whole), take_id) }
+  }
+
   piece = work[id]
-  known.filter_map(join => {
-    narrowed = try join.narrowed_to(piece)
-    is_needed = not join.is_joined_from(id, work)
-      or (narrowed.is_accepted(@takes)
-        and not piece.is_done(id, @takes)
-        and not is_joined(id, piece.content, joins, @takes))
-    if is_needed { narrowed } else { none }
-  })
+  var passed = List<Join>()
+  for at, join in of_whole {
+    invariant every earlier in of_whole[..at] {
+      if is_open and is_complete(earlier, @takes) and earlier.content.includes(piece.content) {
+        is_made_up(some(passed), piece.content, @takes)
+      }
+    }
+
+    invariant every take_id: TakeId {
+      if any_relies_on(some(passed), take_id) { any_relies_on(some(of_whole), take_id) }
+    }
+
+    narrowed = join.narrowed_to(piece) else continue
+    if not join.is_joined_from(id, work) or (is_open and narrowed.finishes(piece.content, @takes)) {
+      passed.push(narrowed)
+    }
+  }
+
+  passed
 }
 
 // ## Counting a line twice
@@ -170,7 +261,7 @@ fn Board.joins_from_whole(
 fn joined_lines(part: Part, joins: Joins, takes: Map<TakeId, Take>) -> Map<TakeId, Set<Int>> {
   var lines = Map<TakeId, Set<Int>>()
   for join in joins_of(part.id, part.content, joins) {
-    if not join.is_accepted(takes) { continue }
+    if not join.finishes(part.content, takes) { continue }
     for stretch in join.stretches {
       for at in stretch.from..stretch.to {
         for id in stretch.accepted { lines.get_or_insert(id, Set()).add(at) }
@@ -188,6 +279,8 @@ fn overused_takes(
   joins: Joins,
   takes: Map<TakeId, Take>,
 ) -> List<TakeId> {
+  claim if result.size > 0 { have_a_line_in_common(script.parts, work) }
+
   var uses = Map<TakeId, Map<PartId, Part>>()
   for part in script.parts {
     for id, lines in joined_lines(part, joins, takes) {
@@ -219,21 +312,59 @@ fn drop_spare_joins(
   work: Map<PartId, Work>,
   takes: Map<TakeId, Take>,
 ) {
+  proved require every part in script.parts { work.has(part.id) }
+  claim every id: PartId {
+    script.has(id) or identical(joins.get(id), (old joins).get(id))
+  }
+
+  claim joins_nothing_new(work, old joins, joins)
+
+  claim every part in script.parts {
+    is_spared(part, work[part.id], (old joins).get(part.id), joins.get(part.id), takes)
+  }
+
   overused = Set.of(overused_takes(script, work, joins, takes))
   if overused.is_empty() { return }
-  for part in script.parts {
-    edit known = joins.get(part.id) else continue
-    (spare, kept) = (
-      known.filter(join => join.uses_any(overused)),
-      known.filter(join => not join.uses_any(overused)),
-    )
-    known = kept
-    if not work[part.id].is_done(part.id, takes)
-        and not kept.any(join => join.finishes(part.content, takes))
-        and spare.first_where(join => join.finishes(part.content, takes)) is some(needed) {
-      known.push(needed)
+  for at, part in script.parts {
+    invariant every id: PartId {
+      script.has(id) or identical(joins.get(id), (old joins).get(id))
     }
+
+    invariant joins_nothing_new(work, old joins, joins)
+
+    invariant every other in script.parts[at..] {
+      identical(joins.get(other.id), (old joins).get(other.id))
+    }
+
+    invariant every other in script.parts[..at] {
+      is_spared(other, work[other.id], (old joins).get(other.id), joins.get(other.id), takes)
+    }
+
+    known = joins.get(part.id) else continue
+    joins[part.id] = without_spares(known, overused, part, work[part.id], takes)
   }
+}
+
+fn without_spares(
+  known: [Join],
+  overused: Set<TakeId>,
+  part: Part,
+  work: Work,
+  takes: Map<TakeId, Take>,
+) -> List<Join> {
+  claim is_spared(part, work, some(known), some(result), takes)
+  claim every id: TakeId {
+    if any_relies_on(some(result), id) { any_relies_on(some(known), id) }
+  }
+
+  var kept = known.filter(join => not join.uses_any(overused))
+  if not work.is_done(part.id, takes)
+      and not kept.any(join => join.finishes(part.content, takes))
+      and known.first_where(join => join.finishes(part.content, takes)) is some(needed) {
+    kept.push(needed)
+  }
+
+  kept
 }
 
 fn Join.uses_any(self, takes: Set<TakeId>) -> Bool {
@@ -243,6 +374,8 @@ fn Join.uses_any(self, takes: Set<TakeId>) -> Bool {
 
 // Whether two of `parts` come from one whole, and have the same line.
 fn have_a_line_twice(parts: [Part], work: Map<PartId, Work>) -> Bool {
+  claim if result { have_a_line_in_common(parts, work) }
+
   parts.any(a => {
     lines = Set.of(a.content.dialogue)
     parts.any(b => {

@@ -17,6 +17,31 @@ proof fn verdict_keeps_footage(footage: Take, id: PartId, take_id: TakeId, was: 
   claim footage.shows(id, was) == footage.shows(id, now)
 }
 
+proof fn verdict_keeps_marks_fitting(
+  was: Board,
+  now: Board,
+  take_id: TakeId,
+  verdict: Verdict,
+  piece: PartId?,
+) {
+  require identical(now.takes, was.takes)
+  require every id, after in now.work {
+    was.work.get(id) is some(work)
+      and differs_only_in(take_id, work, after)
+      and (not after.accepted.has(take_id)
+        or work.accepted.has(take_id)
+        or (verdict is :accept and is_about(was, take_id, verdict, piece, id)))
+  }
+
+  claim if marks_fit(was) { marks_fit(now) }
+
+  prove every id, after in now.work {
+    every _, footage in was.takes { footage.shows(id, was.work[id]) == footage.shows(id, after) }
+  } by {
+    verdict_keeps_footage(footage, id, take_id, was.work[id], after)
+  }
+}
+
 // A verdict can only finish more parts with its own take, and only those that were checked.
 proof fn verdict_counts_no_line_twice(
   was: Board,
@@ -305,20 +330,81 @@ proof fn carrying_keeps_footage(board: Board, part: Part, carried: Work, footage
   }
 }
 
+proof fn carrying_leaves_plain(board: Board, script: Script, work: Map<PartId, Work>, part: Part) {
+  require every other in script.parts {
+    work.get(other.id) is some(carried) and is_carried(board, other, carried)
+  }
+
+  require every id: PartId {
+    script.has(id) or identical(work.get(id), board.work.get(id))
+  }
+
+  require any written in script.parts { identical(written, part) }
+  claim if is_plain(board.work, part.id) and part.split_from is none { is_plain(work, part.id) }
+
+  if is_plain(board.work, part.id) and part.split_from is none {
+    prove every id: PartId { not descends_from(board, part, id) }
+    prove work[part.id].wholes.size == 0 by {
+      if work[part.id].wholes.first() is some(id) { prove work[part.id].wholes.has(id) }
+    }
+
+    prove every other in script.parts { not descends_from(board, other, part.id) }
+  }
+}
+
+proof fn crediting_leaves_plain(was: Board, now: Board, id: PartId) {
+  require is_credited_board(was, now)
+  claim if is_plain(was.work, id) { is_plain(now.work, id) }
+}
+
+// What `is_finished` comes to.
+proof fn finished_by_either(board: Board, part: Part) {
+  claim board.is_finished(part)
+    == (is_tracked(board.work, part)
+      and (board.work[part.id].is_done(part.id, board.takes)
+        or is_made_up(board.joins.get(part.id), part.content, board.takes)))
+}
+
+// Whether a part is finished depends only on its id, its pages and the work that's kept for it.
+pub proof fn is_as_finished(was: Board, now: Board, part: Part) {
+  require identical(now.takes, was.takes),
+    identical(now.work.get(part.id), was.work.get(part.id)),
+    identical(now.joins.get(part.id), was.joins.get(part.id))
+  claim every same: Part {
+    if same.id == part.id and same.content == part.content {
+      now.is_finished(same) == was.is_finished(part)
+    }
+  } by {
+    finished_by_either(was, part)
+    finished_by_either(now, same)
+  }
+}
+
 proof fn own_work_is_kept(was: Board, between: Board, script: Script, now: Board, part: Part) {
-  require goes_through(was, between, script, now), script.parts.has(part)
-  require was.script.has(part.id) or is_plain(was.work, part.id)
+  require goes_through(was, between, script, now),
+    any written in script.parts { identical(written, part) }
+  require (was.script.has(part.id) and not is_tracked(was.work, part))
+    or is_plain(was.work, part.id)
   claim now.is_finished(part) == was.is_finished(part)
 
   (before, after) = (was.work[part.id], now.work[part.id])
+  finished_by_either(was, part)
+  finished_by_either(now, part)
+  crediting_leaves_plain(was, between, part.id)
   prove identical(between.work[part.id], before) and not between.is_split_off(part)
+  prove are_joins_carried(between, was.joins, part, after, now.joins.get(part.id))
+  prove if is_plain(was.work, part.id) { part.split_from is none }
   if before.content == part.content {
     prove every take_id: TakeId { after.accepted.has(take_id) == before.accepted.has(take_id) }
     prove every _, footage in was.takes {
       footage.shows(part.id, after) == footage.shows(part.id, before)
     }
+
+    prove after.is_done(part.id, was.takes) == before.is_done(part.id, was.takes)
   } else {
     prove every take_id: TakeId { not after.accepted.has(take_id) }
+    prove not after.is_done(part.id, was.takes)
+    prove not is_made_up(now.joins.get(part.id), part.content, was.takes)
   }
 }
 
@@ -346,16 +432,30 @@ proof fn finished_stays_finished(
     } by {
       carrying_keeps_footage(between, written, after, footage)
     }
+
+    prove are_joins_carried(between, was.joins, written, after, now.joins.get(part.id))
+    prove is_made_up(now.joins.get(part.id), part.content, was.takes)
+      == is_made_up(now.joins.get(part.id), written.content, was.takes)
+    prove is_made_up(was.joins.get(part.id), part.content, was.takes)
+      == is_made_up(was.joins.get(part.id), written.content, was.takes)
   }
 
   prove every take_id in before.accepted { after.accepted.has(take_id) }
+  prove is_tracked(now.work, part)
+  prove if before.is_done(part.id, was.takes) { after.is_done(part.id, was.takes) }
+  prove if is_made_up(was.joins.get(part.id), part.content, was.takes) {
+    after.is_done(part.id, was.takes) or is_made_up(now.joins.get(part.id), part.content, was.takes)
+  }
+
+  finished_by_either(was, part)
+  finished_by_either(now, part)
 }
 
 proof fn plain_stays_plain(was: Board, between: Board, script: Script, now: Board, id: PartId) {
   require goes_through(was, between, script, now), is_plain(was.work, id), not mentions(script, id)
-  claim is_plain(now.work, id) and identical(now.work.get(id), was.work.get(id))
+  claim is_left_alone(was, now, id)
 
-  prove is_plain(between.work, id)
+  crediting_leaves_plain(was, between, id)
   prove every part in script.parts { not descends_from(between, part, id) }
 }
 
@@ -384,6 +484,14 @@ proof fn piece_of_finished_is_finished(
   } by {
     carrying_keeps_footage(between, piece, after, footage)
   }
+
+  prove if before.is_done(whole.id, was.takes) { after.is_done(piece.id, was.takes) }
+  prove are_joins_carried(between, was.joins, piece, after, now.joins.get(piece.id))
+  prove was.script.has(whole.id)
+  prove is_made_up(was.joins.get(whole.id), whole.content, was.takes)
+    == is_made_up(was.joins.get(whole.id), before.content, was.takes)
+  finished_by_either(was, whole)
+  finished_by_either(now, piece)
 }
 
 proof fn credited_whole_is_finished(
@@ -405,4 +513,126 @@ proof fn credited_whole_is_finished(
 
   carrying_keeps_footage(between, whole, now.work[whole.id], was.takes[take_id])
   prove now.work[whole.id].accepted.has(take_id)
+}
+
+// ## Joins
+
+proof fn complete_has_every_line(join: Join, content: Content, takes: Map<TakeId, Take>) {
+  claim if join.content == content and is_complete(join, takes) {
+    has_every_line(join, content, takes)
+  }
+
+  if join.content == content and is_complete(join, takes) {
+    prove is_accepted_stretch(join.stretches[0], join.content, takes)
+    prove every stretch in join.stretches {
+      every _, footage in takes {
+        every at in stretch.from..stretch.to {
+          if footage.has_stretch(join.content, stretch) {
+            footage.content.dialogue.has(content.dialogue[at])
+          }
+        }
+      }
+    } by {
+      if footage.has_stretch(join.content, stretch)
+          and find_run(footage.content.dialogue, content.dialogue[stretch.from..stretch.to])
+            is some(start) {
+        prove footage.content.dialogue[start + at - stretch.from] == content.dialogue[at]
+      }
+    }
+  }
+}
+
+proof fn more_acceptances_stay_complete(was: Join, now: Join, takes: Map<TakeId, Take>) {
+  require now.content == was.content, now.stretches.size == was.stretches.size
+  require every at, stretch in was.stretches {
+    now.stretches[at].from == stretch.from
+      and now.stretches[at].to == stretch.to
+      and every id in stretch.accepted { now.stretches[at].accepted.has(id) }
+  }
+
+  claim if is_complete(was, takes) { is_complete(now, takes) }
+
+  if is_complete(was, takes) {
+    prove every at, stretch in now.stretches {
+      is_accepted_stretch(stretch, now.content, takes)
+    } by {
+      prove is_accepted_stretch(was.stretches[at], was.content, takes)
+      prove every _, footage in takes {
+        footage.has_stretch(was.content, was.stretches[at])
+          == footage.has_stretch(now.content, stretch)
+      }
+    }
+  }
+}
+
+proof fn clipping_keeps_footage(
+  footage: Take,
+  whole: Content,
+  piece: Content,
+  start: Int,
+  stretch: Stretch,
+) {
+  require whole.looks_like(piece), is_run_at(whole.dialogue, piece.dialogue, start)
+  claim if footage.has_stretch(whole, stretch) {
+    footage.has_stretch(piece, stretch.clipped(start, start + piece.dialogue.size))
+  }
+
+  clipped = stretch.clipped(start, start + piece.dialogue.size)
+  if footage.has_stretch(whole, stretch)
+      and find_run(footage.content.dialogue, whole.dialogue[stretch.from..stretch.to])
+        is some(first) {
+    offset = if clipped.from == clipped.to {
+      0
+    } else {
+      first + start + clipped.from - stretch.from
+    }
+
+    prove is_run_at(footage.content.dialogue, piece.dialogue[clipped.from..clipped.to], offset)
+  }
+}
+
+proof fn narrowing_stays_complete(whole: Join, piece: Join, start: Int, takes: Map<TakeId, Take>) {
+  require whole.content.looks_like(piece.content),
+    is_run_at(whole.content.dialogue, piece.content.dialogue, start)
+
+  spec end = start + piece.content.dialogue.size
+
+  require every stretch in piece.stretches {
+    any source in whole.stretches { stretch == source.clipped(start, end) }
+  }
+
+  require every source in whole.stretches {
+    not source.may_overlap(start, end) or piece.stretches.has(source.clipped(start, end))
+  }
+
+  claim if is_complete(whole, takes) { is_complete(piece, takes) }
+
+  if is_complete(whole, takes) {
+    prove every source in whole.stretches {
+      is_accepted_stretch(source.clipped(start, end), piece.content, takes)
+    } by {
+      prove is_accepted_stretch(source, whole.content, takes)
+      prove every _, footage in takes {
+        if footage.has_stretch(whole.content, source) {
+          footage.has_stretch(piece.content, source.clipped(start, end))
+        }
+      } by {
+        clipping_keeps_footage(footage, whole.content, piece.content, start, source)
+      }
+    }
+
+    prove every at in 0..piece.content.dialogue.size {
+      any stretch in piece.stretches { stretch.from <= at < stretch.to }
+    } by {
+      prove any source in whole.stretches { source.from <= start + at < source.to }
+    }
+
+    prove piece.stretches.size > 0 by {
+      if start == end {
+        prove whole.stretches[0].may_overlap(start, end)
+      } else {
+        prove any stretch in piece.stretches { stretch.from <= 0 < stretch.to }
+      }
+    }
+  }
 }

@@ -2,43 +2,117 @@
 part of board
 
 // Call this when takes have been added. Revisions and reviews do the same by themselves.
-pub fn Board.rejoin(edit self) { @joins = @rejoined(@script, @work, @joins) }
+pub fn Board.rejoin(edit self) {
+  claim identical(self, Board { ..old self, joins: @joins })
+  claim joins_nothing_new(@work, old @joins, @joins)
+
+  @joins = @rejoined(@script, @work, @joins)
+}
 
 // Returns `joins`, with those that the parts of `script` and their wholes have gained.
 fn Board.rejoined(self, script: Script, work: Map<PartId, Work>, joins: Joins) -> Joins {
-  joiner = Joiner(script, work, joins, @takes)
+  claim only_gains_joins(joins, result, work, @takes) and joins_nothing_new(work, joins, result)
+
   var gained = copy joins
-  for id in joiner.pieces.keys().sorted_by(id => -work[id].wholes.size) {
-    for join in joiner.joins_from_pieces(id, gained) {
-      if not (script.has(id) and join.is_in_use(script, work)) { add_join(edit gained, id, join) }
-    }
-  }
-
-  for id in lineage_of(script, work).keys().sorted_by(id => work[id].wholes.size) {
-    whole = work[id].origin?.whole else continue
-    has_changed = work[id].changed_in > work[whole].changed_in
-    for join in @joins_from_whole(id, whole, work, gained) {
-      if join.is_in_use(script, work) or join.stretches.any(stretch => stretch.piece == id) {
-        continue
-      }
-
-      add_join(edit gained, id, if has_changed { join.lapsed() } else { join })
-    }
-  }
+  @join_wholes(edit gained, script, work)
+  @pass_to_pieces(edit gained, script, work)
 
   // A part that was already in the script gains none that would count a line twice, since there's
   // no request to refuse for that.
   overused = overused_takes(script, work, gained, @takes)
   if overused.is_empty() { return gained }
   for part in script.parts {
+    invariant only_gains_joins(joins, gained, work, @takes)
+      and joins_nothing_new(work, joins, gained)
+
     if @script.has(part.id)
         and joined_lines(part, gained, @takes).any((id, _) => overused.has(id)) {
-      _ = gained.swap_remove(part.id)
-      if joins.get(part.id) is some(known) { gained[part.id] = known }
+      match joins.get(part.id) {
+        some(known) => gained[part.id] = known
+        none => _ = gained.swap_remove(part.id)
+      }
     }
   }
 
   gained
+}
+
+fn Board.join_wholes(self, edit joins: Joins, script: Script, work: Map<PartId, Work>) {
+  claim only_gains_joins(old joins, joins, work, @takes)
+    and joins_nothing_new(work, old joins, joins)
+
+  joiner = Joiner(script, work, joins, @takes)
+  for id in joiner.pieces.keys().sorted_by(id => -work[id].wholes.size) {
+    invariant only_gains_joins(old joins, joins, work, @takes)
+      and joins_nothing_new(work, old joins, joins)
+
+    prove joiner.pieces.has(id)
+    found = joiner.joins_from_pieces(id, joins)
+    @gain(
+      edit joins,
+      id,
+      found.filter(join => not (script.has(id) and join.is_in_use(script, work))),
+    )
+  }
+}
+
+fn Board.pass_to_pieces(self, edit joins: Joins, script: Script, work: Map<PartId, Work>) {
+  claim only_gains_joins(old joins, joins, work, @takes)
+    and joins_nothing_new(work, old joins, joins)
+
+  for id in lineage_of(script, work).keys().sorted_by(id => work[id].wholes.size) {
+    invariant only_gains_joins(old joins, joins, work, @takes)
+      and joins_nothing_new(work, old joins, joins)
+
+    piece = work[id]
+    if piece.wholes.is_empty() { continue }
+    whole = piece.origin?.whole else continue
+    of_whole = joins.get(whole) else continue
+    is_open = not piece.is_done(id, @takes) and not is_joined(id, piece.content, joins, @takes)
+    var passed = @passed_on(of_whole, id, is_open, work).filter(join => {
+      not join.is_in_use(script, work) and join.stretches.all(stretch => stretch.piece != id)
+    })
+
+    // A piece that has been changed since it was split off has to be accepted again.
+    if piece.changed_in > work[whole].changed_in { passed = passed.map(join => join.lapsed()) }
+    @gain(edit joins, id, passed)
+  }
+}
+
+fn Board.gain(self, edit joins: Joins, id: PartId, found: [Join]) {
+  claim every other: PartId {
+    other == id or identical(joins.get(other), (old joins).get(other))
+  }
+
+  claim every content: Content {
+    not is_made_up((old joins).get(id), content, @takes)
+      or is_made_up(joins.get(id), content, @takes)
+  }
+
+  claim every take_id: TakeId {
+    if any_relies_on(joins.get(id), take_id) {
+      any_relies_on((old joins).get(id), take_id) or any_relies_on(some(found), take_id)
+    }
+  }
+
+  for join in found {
+    invariant every take_id: TakeId {
+      if any_relies_on(joins.get(id), take_id) {
+        any_relies_on((old joins).get(id), take_id) or any_relies_on(some(found), take_id)
+      }
+    }
+
+    invariant every other: PartId {
+      other == id or identical(joins.get(other), (old joins).get(other))
+    }
+
+    invariant every content: Content {
+      not is_made_up((old joins).get(id), content, @takes)
+        or is_made_up(joins.get(id), content, @takes)
+    }
+
+    add_join(edit joins.get_or_insert(id, []), join)
+  }
 }
 
 // Whether one of these pieces is in the script, and is using its own lines there.
@@ -71,6 +145,9 @@ type Joiner {
   pieces: Map<PartId, List<PartId>>,
   own: Map<PartId, Stretch>,
 }
+  claim every _, stretch in @own {
+    every id in stretch.accepted { is_take_accepted(@work, id) }
+  }
 
 fn Joiner.new(
   script: Script,
@@ -78,13 +155,12 @@ fn Joiner.new(
   joins: Joins,
   takes: Map<TakeId, Take>,
 ) -> Joiner {
-  lineage = lineage_of(script, work)
-  var pieces = Map<PartId, List<PartId>>()
-  for id, piece in work {
-    for whole in piece.wholes {
-      if lineage.has(whole) { pieces.get_or_insert(whole, []).push(id) }
-    }
-  }
+  from script, work, takes
+
+  claim identical(result.work, work)
+  claim every id, _ in result.pieces { not is_plain(work, id) }
+
+  var pieces = pieces_by_whole(lineage_of(script, work), work)
 
   // Most pieces have only their whole's takes and verdicts.
   filmed = takes_by_part(takes)
@@ -117,6 +193,19 @@ fn Joiner.new(
   }
 
   Joiner { script, work, takes, filmed, pieces, own }
+}
+
+fn pieces_by_whole(wholes: Set<PartId>, work: Map<PartId, Work>) -> Map<PartId, List<PartId>> {
+  claim every id, _ in result { not is_plain(work, id) }
+
+  var pieces = Map<PartId, List<PartId>>()
+  for id, piece in work {
+    for whole in piece.wholes {
+      if wholes.has(whole) { pieces.get_or_insert(whole, []).push(id) }
+    }
+  }
+
+  pieces
 }
 
 fn Work.may_be_ahead_of(self, whole: Work) -> Bool {
@@ -156,27 +245,33 @@ type Split = List<(PartId, Int)>
 // A split gives the whole a join once it's all filmed, if a piece has a take of its own. Other ways
 // to put it together are only kept if they get it further, or there would be no end to them.
 fn Joiner.joins_from_pieces(self, id: PartId, joins: Joins) -> List<Join> {
+  claim every take_id: TakeId {
+    if any_relies_on(some(result), take_id) { is_take_counted(@work, joins, take_id) }
+  }
+
   splits = @splits_of(id, joins)
   var found = List<Join>(), reached = stage_of(@best_for(id, id, joins))
   for split in splits {
-    for is_as_filmed in [true, false] {
-      is_worth_trying = if is_as_filmed {
-        split.any(((piece, _)) => @is_filmed_apart(id, piece))
-      } else {
-        split.any(((piece, _)) => not @script.has(piece))
-          and split.all(((piece, _)) => stage_of(@best_for(id, piece, joins)).is_past(reached))
-      }
+    invariant every take_id: TakeId {
+      if any_relies_on(some(found), take_id) { is_take_counted(@work, joins, take_id) }
+    }
 
-      if not is_worth_trying { continue }
-      join = @join(id, split, piece => if is_as_filmed and @is_filmed_apart(id, piece) {
-        [@own_for(id, piece)]
-      } else {
-        @best_for(id, piece, joins)
-      })
-
-      stage = stage_of(join.stretches)
-      if stage.is_past(if is_as_filmed { :unfilmed } else { reached }) { found.push(join) }
+    if split.any(((piece, _)) => @is_filmed_apart(id, piece)) {
+      as_filmed = @join(id, split, joins, is_as_filmed: true)
+      stage = stage_of(as_filmed.stretches)
+      if stage is not :unfilmed { found.push(as_filmed) }
       if stage.is_past(reached) { reached = stage }
+    }
+
+    // While they're all in the script, one take that's accepted for each is left to `credit`.
+    if split.any(((piece, _)) => not @script.has(piece))
+        and split.all(((piece, _)) => stage_of(@best_for(id, piece, joins)).is_past(reached)) {
+      at_best = @join(id, split, joins, is_as_filmed: false)
+      stage = stage_of(at_best.stretches)
+      if stage.is_past(reached) {
+        found.push(at_best)
+        reached = stage
+      }
     }
   }
 
@@ -204,8 +299,16 @@ fn Joiner.predates_change(self, id: PartId, piece: PartId) -> Bool {
 
 // The piece as one stretch, unless one of its joins has got further.
 fn Joiner.best_for(self, id: PartId, piece: PartId, joins: Joins) -> List<Stretch> {
+  claim every take_id: TakeId {
+    if relies_on(result, take_id) { is_take_counted(@work, joins, take_id) }
+  }
+
   var best: List<Stretch> = [@own_for(id, piece)]
   for join in joins_of(piece, @work[piece].content, joins) {
+    invariant every take_id: TakeId {
+      if relies_on(best, take_id) { is_take_counted(@work, joins, take_id) }
+    }
+
     stretches = if @predates_change(id, piece) { lapsed(join.stretches) } else { join.stretches }
     if stage_of(stretches).is_past(stage_of(best)) { best = stretches }
   }
@@ -213,13 +316,25 @@ fn Joiner.best_for(self, id: PartId, piece: PartId, joins: Joins) -> List<Stretc
   best
 }
 
-fn Joiner.join(self, id: PartId, split: Split, footage_of: fn(PartId) -> List<Stretch>) -> Join {
+// If it `is_as_filmed`, a piece with a take of its own is put in as that, however far it has got.
+fn Joiner.join(self, id: PartId, split: Split, joins: Joins, is_as_filmed: Bool) -> Join {
+  claim every take_id: TakeId {
+    if relies_on(result.stretches, take_id) { is_take_counted(@work, joins, take_id) }
+  }
+
   var placed = Set<Stretch>()
   for (piece, start) in split {
-    for stretch in footage_of(piece) {
-      shift = if stretch.from == stretch.to { -stretch.from } else { start }
-      placed.add(Stretch { ..stretch, from: stretch.from + shift, to: stretch.to + shift })
+    invariant every stretch in placed {
+      every take_id in stretch.accepted { is_take_counted(@work, joins, take_id) }
     }
+
+    footage: List<Stretch> = if is_as_filmed and @is_filmed_apart(id, piece) {
+      [@own_for(id, piece)]
+    } else {
+      @best_for(id, piece, joins)
+    }
+
+    placed.extend(footage.map(stretch => stretch.starting_at(start)))
   }
 
   faulty = @turned_down_elsewhere(id, split)

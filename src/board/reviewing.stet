@@ -25,21 +25,39 @@ pub fn Board.review(edit self, take_id: TakeId, verdict: Verdict, piece: PartId?
     }
   }
 
+  // No join gains an acceptance from nowhere, and none keeps a take that's turned down.
+  claim every id: PartId {
+    every other: TakeId {
+      if succeeds and any_relies_on(@joins.get(id), other) {
+        is_take_accepted(@work, other)
+          or may_rely_on(
+            take_id,
+            verdict,
+            piece,
+            other,
+            is_take_counted(old @work, old @joins, other),
+          )
+      }
+    }
+  }
+
   claim if counts_no_line_twice(old self) { counts_no_line_twice(self) }
   claim if marks_fit(old self) { marks_fit(self) }
 
   // A call for a retake is never refused, if the take is of that part or its whole. Nor is an
-  // acceptance that's about some part, unless a line would be counted twice.
+  // acceptance that's about some part or join, unless a line would be counted twice.
   claim if (old self).takes.get(take_id) is some(filmed)
       and is_in_take(old self, filmed, piece else filmed.part) {
     succeeds
       == (verdict is :retake
-        or ((any id, _ in old @work { is_about(old self, take_id, verdict, piece, id) })
+        or (((any id, _ in old @work { is_about(old self, take_id, verdict, piece, id) })
+            or (old self).judged_joins(take_id, verdict, piece).1)
           and (old self).has_lines_for_its_pieces(filmed, piece else filmed.part)
           and uses_no_line_twice(
             filmed,
             (old self).finished_if_accepted(take_id, filmed, piece else filmed.part),
-          )))
+          )
+          and (old self).has_lines_for_joins(take_id, piece)))
   } else {
     fails
   }
@@ -66,10 +84,12 @@ pub fn Board.review(edit self, take_id: TakeId, verdict: Verdict, piece: PartId?
 
   (joins, reaches_a_join) = @judged_joins(take_id, verdict, piece)
   if reached.is_empty() and not reaches_a_join { fail Refusal.outdated_take }
+  prove reached.is_empty()
+    or (@work.has(reached[0]) and is_about(self, take_id, verdict, piece, reached[0]))
   if verdict is :accept
       and not (@has_lines_for_its_pieces(footage, judged)
         and footage.is_enough_for(@finished_if_accepted(take_id, footage, judged))
-        and @has_lines_for_joins(take_id, reached, joins)) {
+        and @has_lines_for_joins(take_id, piece)) {
     fail Refusal.footage_used_twice
   }
 
@@ -91,6 +111,10 @@ pub fn Board.review(edit self, take_id: TakeId, verdict: Verdict, piece: PartId?
   }
 
   @joins = @rejoined(@script, @work, joins)
+  prove if marks_fit(old self) { marks_fit(self) } by {
+    verdict_keeps_marks_fitting(old self, self, take_id, verdict, piece)
+  }
+
   prove if counts_no_line_twice(old self) { counts_no_line_twice(self) } by {
     verdict_counts_no_line_twice(old self, self, take_id, verdict, judged)
   }
@@ -140,34 +164,66 @@ fn Take.may_share(self, faulty: Content, other: Content) -> Bool {
 
 // Returns the joins with this verdict on each stretch that it reaches, and whether there are any.
 fn Board.judged_joins(self, take_id: TakeId, verdict: Verdict, piece: PartId?) -> (Joins, Bool) {
-  var joins = copy @joins, is_reached = false
-  for id, edit known in joins {
-    for edit join in known {
-      for edit stretch in join.stretches {
-        if stretch.takes.has(take_id)
-            and @reaches_stretch(@takes[take_id], verdict, piece, id, join.content, stretch) {
-          record_verdict(edit stretch.accepted, edit stretch.rejected, take_id, verdict)
-          is_reached = true
-        }
-      }
+  claim every id: PartId {
+    are_judged(take_id, verdict, piece, @joins.get(id), result.0.get(id))
+  }
+
+  var joins = Joins(), is_reached = false
+  for id, known in @joins {
+    invariant every done: PartId {
+      are_judged(take_id, verdict, piece, @joins.get(done), joins.get(done))
     }
+
+    joins[id] = known.map(join => @judged_join(take_id, verdict, piece, id, join))
+    is_reached = is_reached or known.any(join => {
+      join.stretches.any(
+        stretch => @reaches_stretch(take_id, verdict, piece, id, join.content, stretch)
+      )
+    })
   }
 
   (joins, is_reached)
+}
+
+fn Board.judged_join(
+  self,
+  take_id: TakeId,
+  verdict: Verdict,
+  piece: PartId?,
+  id: PartId,
+  join: Join,
+) -> Join {
+  claim every other: TakeId {
+    if relies_on(result.stretches, other) {
+      may_rely_on(take_id, verdict, piece, other, relies_on(join.stretches, other))
+    }
+  }
+
+  stretches = join.stretches.map(stretch => {
+    var judged = copy stretch
+    if @reaches_stretch(take_id, verdict, piece, id, join.content, stretch) {
+      record_verdict(edit judged.accepted, edit judged.rejected, take_id, verdict)
+    }
+
+    judged
+  })
+
+  Join { ..join, stretches }
 }
 
 // A verdict reaches a stretch of the part `id` as if that were a piece of its own. `content` is the
 // version of the part that it's from.
 fn Board.reaches_stretch(
   self,
-  footage: Take,
+  take_id: TakeId,
   verdict: Verdict,
   piece: PartId?,
   id: PartId,
   content: Content,
   stretch: Stretch,
 ) -> Bool {
-  work = @work[id]
+  if not (stretch.takes.has(take_id) or stretch.accepted.has(take_id)) { return false }
+  (footage, work) = (@takes[take_id], @work[id])
   if verdict is :accept and content != work.content { return false }
   judged = piece else return true
   if verdict is :retake and judged == footage.part { return true }
@@ -183,13 +239,18 @@ fn Board.reaches_stretch(
   }
 }
 
-// Whether no line would be counted twice with these `joins`, and the take accepted for `reached`.
-fn Board.has_lines_for_joins(self, take_id: TakeId, reached: [PartId], joins: Joins) -> Bool {
-  if joins.is_empty() { return true }
+// Whether no join would count a line twice, once the take is accepted.
+fn Board.has_lines_for_joins(self, take_id: TakeId, piece: PartId?) -> Bool {
+  if @joins.is_empty() { return true }
+  footage = @takes[take_id]
   var work = copy @work
-  for id in reached { work[id].record(take_id, :accept) }
+  for part in @script.parts {
+    if @acceptance_reaches(footage, piece else footage.part, part.id) {
+      work[part.id].record(take_id, :accept)
+    }
+  }
 
-  overused_takes(@script, work, joins, @takes).is_empty()
+  overused_takes(@script, work, @judged_joins(take_id, :accept, piece).0, @takes).is_empty()
 }
 
 // Replaces any earlier verdict on the take.

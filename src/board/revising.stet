@@ -15,13 +15,13 @@ pub fn Board.revise(edit self, script: Script) {
   }
 
   // It calls no footage accepted that wasn't before.
-  claim accepts_nothing_new(old @work, @work)
+  claim accepts_nothing_new(old @work, @work) and joins_nothing_new(@work, old @joins, @joins)
   claim if marks_fit(old self) { marks_fit(self) }
 
-  // A part that stays in the script is finished if it was, with the same cast, setting and lines.
+  // A part that stays in the script is open if its cast, setting or lines change.
   claim every part in script.parts {
-    if succeeds and (old @script).has(part.id) {
-      @is_finished(part) == (old self).is_finished(part)
+    if succeeds and (old @script).has(part.id) and not is_tracked(old @work, part) {
+      not @is_finished(part)
     }
   }
 
@@ -33,9 +33,7 @@ pub fn Board.revise(edit self, script: Script) {
   // The work on a part that has nothing to do with a split is kept as it was while it's cut, and
   // is all that it has when it returns.
   claim every id: PartId {
-    if is_plain(old @work, id) and not mentions(script, id) {
-      is_plain(@work, id) and identical(@work.get(id), (old @work).get(id))
-    }
+    if is_plain(old @work, id) and not mentions(script, id) { is_left_alone(old self, self, id) }
   }
 
   claim every part in script.parts {
@@ -83,7 +81,8 @@ pub fn Board.revise(edit self, script: Script) {
   }
 
   prove every part in script.parts {
-    if (old @script).has(part.id) or is_plain(old @work, part.id) {
+    if ((old @script).has(part.id) and not is_tracked(old @work, part))
+        or is_plain(old @work, part.id) {
       @is_finished(part) == (old self).is_finished(part)
     }
   } by {
@@ -97,9 +96,7 @@ pub fn Board.revise(edit self, script: Script) {
   }
 
   prove every id: PartId {
-    if is_plain(old @work, id) and not mentions(script, id) {
-      is_plain(@work, id) and identical(@work.get(id), (old @work).get(id))
-    }
+    if is_plain(old @work, id) and not mentions(script, id) { is_left_alone(old self, self, id) }
   } by {
     plain_stays_plain(old self, between, script, self, id)
   }
@@ -131,7 +128,9 @@ pub fn Board.revise(edit self, script: Script) {
 
 fn Board.carry_work_to(edit self, script: Script) {
   claim if succeeds {
-    identical(@script, script) and is_revised(old self, script, self)
+    identical(@script, script)
+      and is_revised(old self, script, self)
+      and joins_nothing_new(@work, old @joins, @joins)
   } else {
     identical(self, old self)
   }
@@ -180,25 +179,88 @@ fn Board.carry_work_to(edit self, script: Script) {
 
 // Returns the joins that count in the next revision, which has this `script` and `work`.
 fn Board.carried_joins(self, script: Script, work: Map<PartId, Work>) -> Joins {
-  var joins = @rejoined(script, work, @joins)
-  for part in script.parts {
-    // A change ends every acceptance here too.
-    if not is_tracked(@work, part) and edit joins.get(part.id) is some(known) {
-      known = known.map(join => join.lapsed())
+  proved require every part in script.parts {
+    work.get(part.id) is some(carried) and is_carried(self, part, carried)
+  }
+
+  proved require every id: PartId { script.has(id) or identical(work.get(id), @work.get(id)) }
+  claim are_all_joins_carried(self, script, work, result)
+  claim joins_nothing_new(work, @joins, result)
+
+  rejoined = @rejoined(script, work, @joins)
+  var joins = copy rejoined
+  for at, part in script.parts {
+    invariant every id: PartId { script.has(id) or identical(joins.get(id), rejoined.get(id)) }
+    invariant joins_nothing_new(work, rejoined, joins)
+    invariant every later in script.parts[at..] {
+      identical(joins.get(later.id), rejoined.get(later.id))
     }
 
-    if @is_split_off(part) and part.split_from is some(whole) and joins.has(whole) {
-      if not @work[whole].content.includes(part.content) { _ = joins.get_or_insert(part.id, []) }
-      for join in @joins_from_whole(part.id, whole, work, joins) {
-        is_taken =
-          not @script.has(whole) and join.is_in_use(@script, @work) and join.is_in_use(script, work)
-        if not is_taken { add_join(edit joins, part.id, join) }
-      }
+    invariant every done in script.parts[..at] {
+      are_joins_carried(self, rejoined, done, work[done.id], joins.get(done.id))
     }
+
+    if @joins_for(part, script, work, rejoined) is some(known) { joins[part.id] = known }
+  }
+
+  prove every part in script.parts {
+    if is_plain(@work, part.id) and part.split_from is none { is_plain(work, part.id) }
+  } by {
+    carrying_leaves_plain(self, script, work, part)
+  }
+
+  prove every part in script.parts {
+    are_joins_carried(self, @joins, part, work[part.id], joins.get(part.id))
   }
 
   drop_spare_joins(edit joins, script, work, @takes)
   joins
+}
+
+// Returns none if the part has none, and nor does a whole that it's changed from.
+fn Board.joins_for(
+  self,
+  part: Part,
+  script: Script,
+  work: Map<PartId, Work>,
+  joins: Joins,
+) -> List<Join>? {
+  proved require work.get(part.id) is some(carried) and identical(carried.content, part.content)
+  claim are_joins_carried(self, joins, part, work[part.id], result)
+  claim if result is none { not joins.has(part.id) }
+  claim every id: TakeId {
+    if any_relies_on(result, id) { is_take_counted(work, joins, id) }
+  }
+
+  // A change ends every acceptance here too.
+  var known: List<Join> = joins.get(part.id) else []
+  if not is_tracked(@work, part) { known = known.map(join => join.lapsed()) }
+  spec own = known
+
+  var has_any = joins.has(part.id)
+  if @is_split_off(part) and part.split_from is some(whole) and joins.get(whole) is some(of_whole) {
+    is_open = not work[part.id].is_done(part.id, @takes)
+      and not known.any(join => join.finishes(part.content, @takes))
+    passed = @passed_on(of_whole, part.id, is_open, work)
+    for at, join in passed {
+      invariant if is_made_up(some(own), part.content, @takes)
+          or (@script.has(whole) and is_made_up(some(passed[..at]), part.content, @takes)) {
+        is_made_up(some(known), part.content, @takes)
+      }
+
+      invariant every id: TakeId {
+        if any_relies_on(some(known), id) { is_take_counted(work, joins, id) }
+      }
+
+      is_taken =
+        not @script.has(whole) and join.is_in_use(@script, @work) and join.is_in_use(script, work)
+      if not is_taken { add_join(edit known, join) }
+    }
+
+    has_any = has_any or not known.is_empty() or not @work[whole].content.includes(part.content)
+  }
+
+  if has_any { known } else { none }
 }
 
 // ## Refusing a split

@@ -43,6 +43,13 @@ pub spec fn is_plain(work: Map<PartId, Work>, id: PartId) -> Bool {
     and every _, other in work { not other.wholes.has(id) }
 }
 
+// Whether the part `id` still has nothing to do with a split, and has just the work that it had.
+pub spec fn is_left_alone(was: Board, now: Board, id: PartId) -> Bool {
+  is_plain(now.work, id)
+    and identical(now.work.get(id), was.work.get(id))
+    and identical(now.joins.get(id), was.joins.get(id))
+}
+
 // Whether the script's pieces of `id` have all of its lines, and this take of it is accepted for
 // each. It has never had a silent piece, and if it repeats a line, its pieces are in order.
 pub spec fn is_accepted_in_pieces(board: Board, id: PartId, take_id: TakeId) -> Bool {
@@ -61,6 +68,155 @@ pub spec fn is_accepted_in_pieces(board: Board, id: PartId, take_id: TakeId) -> 
       or pieces.flat_map(piece => piece.content.dialogue) == whole.content.dialogue)
     and every _, work in board.work {
       not work.wholes.has(id) or (work.content.dialogue.size > 0 and not work.was_silent)
+    }
+}
+
+// ## Of joins
+
+// Whether the join has accepted footage with this cast and setting, and each line is in some.
+pub spec fn has_every_line(join: Join, content: Content, takes: Map<TakeId, Take>) -> Bool {
+  (any stretch in join.stretches {
+    any id in stretch.accepted {
+      takes.get(id) is some(footage) and footage.content.looks_like(content)
+    }
+  })
+    and every at, line in content.dialogue {
+      any stretch in join.stretches {
+        stretch.from <= at < stretch.to and any id in stretch.accepted {
+          takes.get(id) is some(footage)
+            and footage.content.looks_like(content)
+            and footage.content.dialogue.has(line)
+        }
+      }
+    }
+}
+
+spec fn relies_on(stretches: [Stretch], take_id: TakeId) -> Bool {
+  any stretch in stretches { stretch.accepted.has(take_id) }
+}
+
+spec fn any_relies_on(joins: [Join]?, take_id: TakeId) -> Bool {
+  joins is some(known) and any join in known { relies_on(join.stretches, take_id) }
+}
+
+// Whether the take is accepted for any part or in any of these joins.
+pub spec fn is_take_counted(work: Map<PartId, Work>, joins: Joins, take_id: TakeId) -> Bool {
+  is_take_accepted(work, take_id) or any id: PartId { any_relies_on(joins.get(id), take_id) }
+}
+
+// Whether each take that `now` has as accepted already was, in `work` or in `was`.
+pub spec fn joins_nothing_new(work: Map<PartId, Work>, was: Joins, now: Joins) -> Bool {
+  every id: PartId {
+    every take_id: TakeId {
+      not any_relies_on(now.get(id), take_id) or is_take_counted(work, was, take_id)
+    }
+  }
+}
+
+// Whether the join finishes a part that's written as its `content`.
+spec fn is_complete(join: Join, takes: Map<TakeId, Take>) -> Bool {
+  opaque
+  join.stretches.size > 0
+    and (every stretch in join.stretches { is_accepted_stretch(stretch, join.content, takes) })
+    and every at in 0..join.content.dialogue.size {
+      any stretch in join.stretches { stretch.from <= at < stretch.to }
+    }
+}
+
+spec fn is_accepted_stretch(stretch: Stretch, content: Content, takes: Map<TakeId, Take>) -> Bool {
+  any id in stretch.accepted {
+    takes.get(id) is some(footage) and footage.has_stretch(content, stretch)
+  }
+}
+
+spec fn is_made_up(joins: [Join]?, content: Content, takes: Map<TakeId, Take>) -> Bool {
+  joins is some(known)
+    and any join in known { join.content == content and is_complete(join, takes) }
+}
+
+// Whether every part that `was` finishes is still finished, and only pieces and wholes differ.
+spec fn only_gains_joins(
+  was: Joins,
+  now: Joins,
+  work: Map<PartId, Work>,
+  takes: Map<TakeId, Take>,
+) -> Bool {
+  (every id: PartId {
+    every content: Content {
+      not is_made_up(was.get(id), content, takes) or is_made_up(now.get(id), content, takes)
+    }
+  })
+    and every id: PartId {
+      not is_plain(work, id) or identical(now.get(id), was.get(id))
+    }
+}
+
+// Whether `now` has taken no work from the part, and given it none.
+spec fn is_spared(
+  part: Part,
+  work: Work,
+  was: [Join]?,
+  now: [Join]?,
+  takes: Map<TakeId, Take>,
+) -> Bool {
+  if is_made_up(now, part.content, takes) {
+    is_made_up(was, part.content, takes)
+  } else {
+    work.is_done(part.id, takes) or not is_made_up(was, part.content, takes)
+  }
+}
+
+spec fn have_a_line_in_common(parts: [Part], work: Map<PartId, Work>) -> Bool {
+  any a in parts {
+    any b in parts {
+      a.id != b.id
+        and share_a_line(a, b)
+        and work.get(a.id) is some(first)
+        and work.get(b.id) is some(second)
+        and any id: PartId { is_within(a.id, first, id) and is_within(b.id, second, id) }
+    }
+  }
+}
+
+// Whether `now` is right for `part`, which has `work` in the revision after `board`, given `was`.
+spec fn are_joins_carried(board: Board, was: Joins, part: Part, work: Work, now: [Join]?) -> Bool {
+  is_unchanged = is_tracked(board.work, part)
+  was_joined = is_unchanged and is_made_up(was.get(part.id), part.content, board.takes)
+  is_now_joined = is_made_up(now, part.content, board.takes)
+  is_cut_from_joined = board.is_split_off(part)
+    and part.split_from is some(id)
+    and board.script.has(id)
+    and board.work.get(id) is some(whole)
+    and whole.content.includes(part.content)
+    and is_made_up(was.get(id), whole.content, board.takes)
+
+  (if was_joined or is_cut_from_joined { is_now_joined or work.is_done(part.id, board.takes) })
+    and (if board.script.has(part.id) and not is_unchanged { not is_now_joined })
+    and if is_plain(board.work, part.id) and part.split_from is none and is_now_joined {
+      was_joined
+    }
+}
+
+// `joins` are those of the revision after `was`, which has this `script` and `work`.
+spec fn are_all_joins_carried(
+  was: Board,
+  script: Script,
+  work: Map<PartId, Work>,
+  joins: Joins,
+) -> Bool {
+  (every part in script.parts {
+    work.get(part.id) is some(carried)
+      and are_joins_carried(was, was.joins, part, carried, joins.get(part.id))
+  })
+    and (every id: PartId {
+      every content: Content {
+        script.has(id)
+          or not is_made_up(was.joins.get(id), content, was.takes)
+          or is_made_up(joins.get(id), content, was.takes)
+      }
+    })
+    and every id: PartId {
+      script.has(id) or not is_plain(work, id) or identical(joins.get(id), was.joins.get(id))
     }
 }
 
@@ -196,6 +352,7 @@ spec fn is_carried(board: Board, part: Part, work: Work) -> Bool {
 // `now` is `was` with each part of `script` carried into it, and every other part as it was.
 spec fn is_revised(was: Board, script: Script, now: Board) -> Bool {
   identical(now.takes, was.takes)
+    and are_all_joins_carried(was, script, now.work, now.joins)
     and (every part in script.parts {
       now.work.get(part.id) is some(work) and is_carried(was, part, work)
     })
@@ -219,6 +376,7 @@ spec fn is_credited(board: Board, work: Map<PartId, Work>) -> Bool {
 spec fn is_credited_board(was: Board, now: Board) -> Bool {
   identical(now.script, was.script)
     and identical(now.takes, was.takes)
+    and identical(now.joins, was.joins)
     and is_credited(was, now.work)
 }
 
@@ -251,6 +409,30 @@ pub spec fn differs_only_in(take_id: TakeId, was: Work, now: Work) -> Bool {
         or (now.accepted.has(other) == was.accepted.has(other)
           and now.rejected.has(other) == was.rejected.has(other))
     }
+}
+
+// Whether a join may have the take `other` as accepted after this verdict, given whether it `did`.
+pub spec fn may_rely_on(
+  take_id: TakeId,
+  verdict: Verdict,
+  piece: PartId?,
+  other: TakeId,
+  did: Bool,
+) -> Bool {
+  if other != take_id { did } else { verdict is :accept or (did and piece is not none) }
+}
+
+spec fn are_judged(
+  take_id: TakeId,
+  verdict: Verdict,
+  piece: PartId?,
+  was: [Join]?,
+  now: [Join]?,
+) -> Bool {
+  every other: TakeId {
+    not any_relies_on(now, other)
+      or may_rely_on(take_id, verdict, piece, other, any_relies_on(was, other))
+  }
 }
 
 // NOTES.md's rule for which parts a verdict is about.
