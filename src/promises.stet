@@ -2,7 +2,7 @@
 // one story, and claims that it always ends as promised. The server never calls them.
 import ./board {
   Board, TakeId, are_related, is_cut_from, share_a_line, is_accepted_in_pieces, is_as_finished,
-  is_left_unchanged, is_plain, mentions,
+  is_left_alone, is_left_unchanged, is_plain, mentions,
 }
 import ./script { Part, PartId, Script }
 
@@ -14,7 +14,6 @@ pub fn moving_keeps_work(edit board: Board, next: Script, before: Part, after: P
 
   was_finished = board.is_finished(before)
   proof is_as_finished(board, board, before)
-  prove is_left_unchanged(after, next)
   board.revise(next)
   board.is_finished(after) or not was_finished
 }
@@ -81,9 +80,8 @@ pub fn returning_adds_no_work(
 
   was_finished = board.is_finished(after)
   for script in without {
-    invariant is_plain(board.work, after.id)
-    invariant identical(board.work.get(after.id), (old board).work.get(after.id))
-    invariant identical(board.joins.get(after.id), (old board).joins.get(after.id))
+    // While it's cut, nothing about it changes.
+    invariant is_left_alone(old board, board, after.id)
     invariant identical(board.takes, (old board).takes)
 
     board.revise(script)
@@ -119,7 +117,6 @@ pub fn pieces_stay_finished(edit board: Board, next: Script, whole: Part, piece:
   }
 
   board.revise(next)
-  prove any written in next.parts { written == piece and board.is_finished(written) }
   proof is_as_finished(board, board, piece)
   board.is_finished(piece)
 }

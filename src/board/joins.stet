@@ -242,10 +242,6 @@ fn Board.passed_on(
       }
     }
 
-    invariant every take_id: TakeId {
-      if any_relies_on(some(passed), take_id) { any_relies_on(some(of_whole), take_id) }
-    }
-
     narrowed = join.narrowed_to(piece) else continue
     if not join.is_joined_from(id, work) or (is_open and narrowed.finishes(piece.content, @takes)) {
       passed.push(narrowed)

@@ -34,12 +34,6 @@ proof fn verdict_keeps_marks_fitting(
   }
 
   claim if marks_fit(was) { marks_fit(now) }
-
-  prove every id, after in now.work {
-    every _, footage in was.takes { footage.shows(id, was.work[id]) == footage.shows(id, after) }
-  } by {
-    verdict_keeps_footage(footage, id, take_id, was.work[id], after)
-  }
 }
 
 // A verdict can only finish more parts with its own take, and only those that were checked.
@@ -478,20 +472,16 @@ proof fn piece_of_finished_is_finished(
   (before, after) = (was.work[whole.id], now.work[piece.id])
   prove identical(between.work[whole.id], before) and between.is_split_off(piece)
   prove before.content.includes(piece.content)
-  prove every take_id in before.accepted { after.accepted.has(take_id) }
   prove every _, footage in was.takes {
     if footage.shows(whole.id, before) { footage.shows(piece.id, after) }
   } by {
     carrying_keeps_footage(between, piece, after, footage)
   }
 
-  prove if before.is_done(whole.id, was.takes) { after.is_done(piece.id, was.takes) }
-  prove are_joins_carried(between, was.joins, piece, after, now.joins.get(piece.id))
   prove was.script.has(whole.id)
   prove is_made_up(was.joins.get(whole.id), whole.content, was.takes)
     == is_made_up(was.joins.get(whole.id), before.content, was.takes)
   finished_by_either(was, whole)
-  finished_by_either(now, piece)
 }
 
 proof fn credited_whole_is_finished(
@@ -531,12 +521,6 @@ proof fn complete_has_every_line(join: Join, content: Content, takes: Map<TakeId
             footage.content.dialogue.has(content.dialogue[at])
           }
         }
-      }
-    } by {
-      if footage.has_stretch(join.content, stretch)
-          and find_run(footage.content.dialogue, content.dialogue[stretch.from..stretch.to])
-            is some(start) {
-        prove footage.content.dialogue[start + at - stretch.from] == content.dialogue[at]
       }
     }
   }
@@ -611,7 +595,6 @@ proof fn narrowing_stays_complete(whole: Join, piece: Join, start: Int, takes: M
     prove every source in whole.stretches {
       is_accepted_stretch(source.clipped(start, end), piece.content, takes)
     } by {
-      prove is_accepted_stretch(source, whole.content, takes)
       prove every _, footage in takes {
         if footage.has_stretch(whole.content, source) {
           footage.has_stretch(piece.content, source.clipped(start, end))
@@ -625,14 +608,6 @@ proof fn narrowing_stays_complete(whole: Join, piece: Join, start: Int, takes: M
       any stretch in piece.stretches { stretch.from <= at < stretch.to }
     } by {
       prove any source in whole.stretches { source.from <= start + at < source.to }
-    }
-
-    prove piece.stretches.size > 0 by {
-      if start == end {
-        prove whole.stretches[0].may_overlap(start, end)
-      } else {
-        prove any stretch in piece.stretches { stretch.from <= 0 < stretch.to }
-      }
     }
   }
 }

@@ -46,7 +46,6 @@ fn Board.join_wholes(self, edit joins: Joins, script: Script, work: Map<PartId, 
     invariant only_gains_joins(old joins, joins, work, @takes)
       and joins_nothing_new(work, old joins, joins)
 
-    prove joiner.pieces.has(id)
     found = joiner.joins_from_pieces(id, joins)
     @gain(
       edit joins,
@@ -252,10 +251,6 @@ fn Joiner.joins_from_pieces(self, id: PartId, joins: Joins) -> List<Join> {
   splits = @splits_of(id, joins)
   var found = List<Join>(), reached = stage_of(@best_for(id, id, joins))
   for split in splits {
-    invariant every take_id: TakeId {
-      if any_relies_on(some(found), take_id) { is_take_counted(@work, joins, take_id) }
-    }
-
     if split.any(((piece, _)) => @is_filmed_apart(id, piece)) {
       as_filmed = @join(id, split, joins, is_as_filmed: true)
       stage = stage_of(as_filmed.stretches)

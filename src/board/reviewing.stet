@@ -170,10 +170,6 @@ fn Board.judged_joins(self, take_id: TakeId, verdict: Verdict, piece: PartId?) -
 
   var joins = Joins(), is_reached = false
   for id, known in @joins {
-    invariant every done: PartId {
-      are_judged(take_id, verdict, piece, @joins.get(done), joins.get(done))
-    }
-
     joins[id] = known.map(join => @judged_join(take_id, verdict, piece, id, join))
     is_reached = is_reached or known.any(join => {
       join.stretches.any(
