@@ -360,7 +360,10 @@ fn Diary.revised(self, pages: List<Written>) -> Diary? {
     }
 
     if @is_split_off(written) and written.beat.whole() is some(whole) and next.joins.has(whole) {
-      if not @last[whole].shows(written) { _ = next.joins.get_or_insert(written.beat, []) }
+      if next.joins[whole].all(join => not join.look.includes(written.look)) {
+        _ = next.joins.get_or_insert(written.beat, [])
+      }
+
       for join in next.joins_passed_on(written) {
         if @has(whole) or not @is_in_use(join) or not next.is_in_use(join) {
           next.add_join(written.beat, join)

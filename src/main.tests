@@ -772,6 +772,48 @@ test "a rejoined whole keeps its work when it's split again, and a retake reopen
   })
 }
 
+test "a rejoined whole lists its own takes and its pieces' in order" {
+  with_server(() => {
+    unit = Unit()
+    unit.film_apart()
+    unit.write([whole_q()])
+    unit.film(3, "q")
+    expect unit.get("/parts").json_at("parts.0.takes") == "[1,2,3]"
+  })
+}
+
+test "the pieces of a rejoined whole that was recast are changed too" {
+  with_server(() => {
+    unit = Unit()
+    unit.film_apart()
+    recast = part("q", 8, ["Can"], four_lines)
+    unit.write([recast])
+    unit.write([ScenePart { ..recast, id: "q3", split_from: "q" }])
+    expect unit.statuses() == ["changed"]
+  })
+}
+
+test "in any order, a rejoining and the report and verdict that race it all take effect" {
+  with_server(() => {
+    unit = Unit()
+    unit.write([whole_q()])
+    unit.write(halves())
+    unit.film(2, "q1")
+    statuses = simulate(only: [], () => tasks.map_index(3, i => {
+      reply = match i {
+        0 => unit.issue(2, [scene("1", "Yalı", [whole_q()])])
+        1 => unit.report(2, `[{"number":"q2"}]`)
+        else => unit.review(1, "accept")
+      }
+
+      reply.status()
+    }))
+
+    expect statuses == [201, 201, 201] and unit.statuses() == ["in_review"]
+    expect unit.review(2, "accept").int_at("eighths.finished") == 8
+  })
+}
+
 // ## Remaining work
 
 test "a part's status says why it's open" {

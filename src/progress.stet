@@ -44,7 +44,7 @@ fn standing(board: Board, part: Part, filmed: Map<PartId, List<TakeId>>) -> Stan
   showing = all_takes.filter(id => board.takes[id].shows(part.id, work))
   joins = joins_of(part.id, part.content, board.joins)
   joined = joins.flat_map(join => join.stretches.flat_map(stretch => stretch.takes))
-  takes = Set.of(showing + joined.sorted()).keys()
+  takes = if joins.is_empty() { showing } else { Set.of(showing + joined).keys().sorted() }
   status: Status = if board.is_finished(part) {
     :finished
   } else if all_takes.is_empty() and not board.joins.has(part.id) {

@@ -20,7 +20,7 @@ pub data Stretch {
 pub data Join { content: Content, stretches: List<Stretch> }
 pub Join is Json
 
-// A part has an empty list if it was changed as it was split off a whole that has some.
+// A piece has an empty list if its whole had joins when it was split off, and none of them fit it.
 pub type Joins = Map<PartId, List<Join>>
 
 fn Stretch.of(self, content: Content) -> Content {

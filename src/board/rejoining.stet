@@ -163,14 +163,14 @@ fn Joiner.new(
 
   // Most pieces have only their whole's takes and verdicts.
   filmed = takes_by_part(takes)
-  rewritten = Set.of(work.keys().filter(id => {
+  rewritten = Set.of(pieces.keys().filter(id => {
     work[id].changed_in > 0
       or (filmed.get(id) is some(ids) and ids.any(at => takes[at].content != work[id].content))
   }))
 
   pieces.retain((id, ids) => {
     whole = work[id]
-    has_old_pages = rewritten.has(id) or rewritten.has_any(Set.of(whole.wholes))
+    has_old_pages = rewritten.has(id) or whole.wholes.any(outer => rewritten.has(outer))
     ids.any(piece => {
       filmed.has(piece)
         or joins.has(piece)

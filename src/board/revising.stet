@@ -217,7 +217,7 @@ fn Board.carried_joins(self, script: Script, work: Map<PartId, Work>) -> Joins {
   joins
 }
 
-// Returns none if the part has none, and nor does a whole that it's changed from.
+// The joins that `part` has in the next revision, given these `joins` for the last one's pages.
 fn Board.joins_for(
   self,
   part: Part,
@@ -257,7 +257,8 @@ fn Board.joins_for(
       if not is_taken { add_join(edit known, join) }
     }
 
-    has_any = has_any or not known.is_empty() or not @work[whole].content.includes(part.content)
+    is_outdated = not of_whole.any(join => join.content.includes(part.content))
+    has_any = has_any or is_outdated or not known.is_empty()
   }
 
   if has_any { known } else { none }
