@@ -1,27 +1,23 @@
 # Notes
 
 ## Open questions
-- **What makes a part the same part in the next revision?** SPEC.md doesn't say, and text alone can't, since two silent shots of one street look alike. So writers give each part an id, and keep it wherever the part goes in its episode. A part that moves to another episode is new there.
-- **What if a cast is changed, and then changed back?** "Changing its cast always" reopens a part, so it's open. The first take fits again, so an editor can accept it again without a reshoot. The same goes for setting and dialogue.
-- **What if a split is moved to another line?** If the whole returns first, even to be cut again, or the pieces get new ids, that's a new split, and it keeps the whole's work (rule 2). Otherwise the same pieces have other dialogue, so they reopen (rule 3), and an editor can accept the whole's take again.
-- **What if pieces claim more footage than their whole had?** The revision is refused, rather than guessing which piece the footage is for. Lines identify a piece that has any, so its length is free. A silent piece has only its length, which is checked when it's split off.
-- **Which footage is a silent piece?** Nothing says where in its whole it comes. So once the scene is split another way, rule 5 wins over rules 2 and 4: a retake may reopen more than was at fault, and an editor can accept the rest again.
-- **Should a piece say where in its whole it comes?** It doesn't, so footage can still be counted twice where lines can't tell. Two overlapping pieces can both count a line that the take says twice. A position would settle these, but changes the API.
-- **Should a silent piece be refused when its whole has no takes, or over rounding?** It is, since a report may still come from the old pages, and the allowance is one eighth however many pieces there are. A new part with no `split_from` is always allowed.
-- **Does recasting a whole end its cut pieces' acceptances?** No (rule 4). So if it's changed back, it's open, but its old pieces return finished and then count for it.
-- **Whose cast is it, the scene's or the part's?** The part's. Otherwise merging two scenes would change the cast of both, and lose their work.
-- **Is there more than one production?** One server holds one serial, and all of its crew can read all of its episodes.
+- **Can a verdict name a piece that only has the take through its rejoined whole?** Say q1's take now helps to finish q3. Naming q3 gets 400, as it did before, since q3 doesn't come from q1. So a retake of that take reaches every piece that needs it.
+- **What if a finished piece is changed before its whole returns?** The whole is still finished, since its pieces had joined up into it, and the footage fits the whole as it's written.
+- **What if a whole returns with its pieces' changes, and those were reshot?** It has been changed, so it's open (rule 3). It's `in_review`, and an editor can accept the pieces' takes again.
 
 ## Rules that must always hold
 1. An episode's current length always equals its finished eighths plus its open eighths.
-2. Renumbering, moving, splitting or merging scenes never costs us finished work.
-3. Changing a part's cast, setting or dialogue always reopens it.
+2. Renumbering, moving, splitting or merging scenes never costs us finished work. Nor does rejoining finished pieces into their unchanged whole, or splitting it again, within the limits that README.md gives.
+3. Changing a part's cast, setting or dialogue always reopens it, however it came to be finished.
 4. Footage of a cut scene counts again if the scene returns unchanged.
-5. Nothing is called finished unless an editor accepted footage of it as it's now written.
+5. Nothing is called finished unless an editor accepted footage of all of it as it's now written.
 6. Every open part is listed under its location and under each of its actors, and no other part is.
 7. Nobody's revision, report or review is lost because someone else sent theirs at the same time.
 
 ## Other rules
+- One server holds one serial, and all of its crew can read all of its episodes.
+- A part is the same part for as long as it has the same id in its episode. One that moves to another episode is new there. The cast is the part's, and not the scene's.
+- A part that's changed and then changed back is open. Its first take fits again, so an editor can accept that again without a reshoot.
 - A part that's filmed is still open until an editor accepts it.
 - A part is finished while any take that fits it is accepted, so to reopen it, call for a retake of each accepted one. The latest verdict on a take counts.
 - Footage from old pages is recorded, but accepting it gets 409 `outdated_take` if the part has changed. A cut part's takes can still be reported and reviewed.
@@ -31,8 +27,10 @@
 - A revision that isn't based on the latest gets 409 `stale_revision`.
 - A revision or a report with a mistake in it is refused whole. Either may have no scenes.
 - A `split_from` has to be given when the piece first appears, and name a part that an earlier revision had and this one doesn't.
+- A split can be moved to another line, and keep the whole's work, if the whole returns first, even to be cut again, or if the pieces get new ids. Otherwise the same pieces have other dialogue, so they reopen, and an editor can accept the whole's take again.
+- Recasting a whole doesn't end its cut pieces' own acceptances. If it's changed back it's open, but its old pieces return finished, and then count for it.
 - A line of a take finishes only one part of the script. A revision that would count it for two gets 400, so give one of them a new id and no `split_from`. An acceptance that would gets 409 `footage_used_twice`, so name the piece that it's for. Likewise, when an accepted piece is split, or a split piece is accepted, its pieces can't count a line more often than it has it.
-- When a silent piece is split off, its whole's unchanged pieces can come to at most an eighth more than the whole, or the revision gets 400. After that, their lengths can change like any part's.
+- When a silent piece is split off, its whole's unchanged pieces can come to at most an eighth more than the whole, or the revision gets 400. That's so even if the whole has no takes, and however many pieces there are. After that, their lengths can change like any part's. A split with no silent piece can have any length, and a new part with no `split_from` is always allowed.
 - Lengths are checked in the same way when a cut part returns, or comes back in new pieces, and that puts a silent piece beside its whole or beside a piece that it has never been in the script with. The whole is the smallest that they're both in. It counts too if it's there, with or without `split_from`. Changing it doesn't let its earlier pieces off.
 - A retake of one piece spares the pieces that are in the script beside it. Of the take's other pieces, such as those of an earlier split, it reaches any that shares a line with it, and all of them if either is silent, or if its lines have been rewritten and aren't a run of the take's. Accepting one piece reaches only the pieces that were split from it and have a run of its lines.
 - If a split is undone, the whole has its own takes back, less any that a piece needs a retake of. A take that's accepted for every piece in the script counts for the whole and its other splits, if those pieces join up into its lines. If it repeats a line, they're joined in script order or else longest first, and no other order is tried. If it has ever had a silent piece, even one that has since been rewritten, they also need all of its length, and no silent piece may have been turned down.

@@ -51,30 +51,42 @@ A setting's `space` is `interior`, `exterior` or `both`, and its `light` is `daw
 
 To split or merge scenes, move their parts. To split **in the middle of a part**, replace it with pieces that have new ids and `"split_from":"quarrel"`. A piece keeps the whole's work if it has the same cast and setting, and an unbroken run of its lines. Two pieces can't count the same line of a take, and a silent piece has to fit in its whole's length. A verdict on the whole's take reaches all the pieces, unless it names one `piece`.
 
+To **rejoin** the pieces, bring the whole back in their place. It's finished if its unchanged pieces join up into it and each has an accepted take, its own or the whole's. Verdicts on those takes go on counting for it, and for its pieces if it's split again.
+
+### Limits of splitting
+Writers don't say where in its whole a piece comes, so:
+- **Overlapping pieces can both count a line that's said twice,** even if they're both the same one of the two.
+- **Pieces that repeat a line** are only joined if they've been in the script together, in script order or else longest first. A new piece is taken to come where the script's order puts it. If that gives two pieces the same stretch of a take, as it can when an old piece's id comes back in another place, the revision gets 400. Rejoining the whole and giving the pieces new ids usually avoids that.
+- **A silent piece could be any of its whole's footage.** It only joins up with pieces that it has been in the script with, and they need all of the length that the whole had when it was split. Once the whole is split another way, a retake may reopen more than was at fault, and an editor can accept the rest again.
+- **Each new silent piece needs every take of its rejoined whole,** which counts toward the episode's quota. So splitting it again gets 409 at a little over 300 pieces in each split. With over a thousand, the request may run out of memory and get 500. Nothing is saved in either case.
+
 ## What's proved, and what's tested
 The proofs are about one episode in memory, for every script and every take. The numbers are those of the rules in NOTES.md. src/promises.stet and src/histories.stet tell most of them as short stories.
 
 **Proved**
 - (1) An episode's length is its finished eighths plus its open ones, and none are open only if every part is finished.
-- (2) A part that stays in the script with the same cast, setting and dialogue stays finished, or open, in any scene and position.
-- (2) When a revision replaces a finished part with pieces, each unchanged piece is finished, even if its id is from a split that was undone.
+- (2) A finished part that stays in the script with the same cast, setting and dialogue stays finished, in any scene and position. An open one stays open, unless it's a piece or has been split.
+- (2) When a revision replaces a finished part with pieces, each unchanged piece is finished, even if its id is from a split that was undone, or the part was finished by its pieces' takes.
 - (2) When a whole replaces its pieces, unchanged, it's finished if those have all of its lines and one of its takes is accepted for each. That's only tested for a whole that has had a silent piece, or that repeats a line and has its pieces out of order. So is the check that overlapping pieces don't make up a whole.
-- (3) A part whose cast, setting or dialogue changes from one revision to the next is open.
+- (3) A part whose cast, setting or dialogue changes from one revision to the next is open, however it was finished.
 - (4) A finished part is finished when it returns unchanged, after any number of revisions. One that was open, or returns changed, is open, unless it's a piece or has been split.
-- (5) A finished part has an accepted take with its cast, setting and lines. A take is only accepted if an editor accepted it, and no revision makes another of its lines accepted.
-- (5) A verdict marks just its own take, on just the parts that NOTES.md says it reaches. A take that's turned down finishes nothing until it's accepted again. If it's turned down for one piece, the same goes for each of that piece's lines, however the scene is split later, and for all of the take's lines if the piece's are no longer a run of them, except a line that's also in a part beside it.
+- (5) A finished part has an accepted take with its cast, setting and lines, or several with its cast and setting that have each of its lines between them. A take is only accepted, alone or in such a join, if an editor accepted it. A take that's turned down finishes nothing until it's accepted again.
+- (5) Where one take finishes a part, no revision makes another of its lines accepted, and a verdict marks just its own take, on just the parts that NOTES.md says it reaches. If it's turned down for one piece, it finishes none of that piece's lines until it's accepted again, however the scene is split later. That goes for all of the take's lines if the piece's are no longer a run of them, except a line that's also in a part beside it. For joined takes, these are only tested.
 - (6) Every open part is listed under its location and each of its actors, and no other part is. Each entry has its parts in script order and adds up their eighths, and the locations add up to the episode's open eighths.
 - A revision's scenes are read into parts just as they were written, and are refused only for a repeated number or id, a piece beside its whole, or more than 2,000 parts.
-- Those promises don't hold by refusing. A revision is accepted if each `split_from` names the part's own whole, no line is in two parts that come from one whole, and the pieces beside a new silent one come to at most an eighth more than their whole. That a whole with repeated lines can be split is only tested. A call for a retake of a part that's in the take is always accepted. So is an acceptance, unless it fits no part or would count a line twice.
+- Those promises don't hold by refusing. A revision is accepted if each `split_from` names the part's own whole, no line is in two parts that come from one whole, and the pieces beside a silent one come to at most an eighth more than their whole, which isn't there itself, when that's split off or any of them returns. That a whole with repeated lines can be split is only tested. A call for a retake of a part that's in the take is always accepted. So is an acceptance, unless it fits no part or would count a line twice.
 - Each part that a report is matched to is one that it names, as its pages have it. That none is left out is only tested.
 
 **Checked on every call**
-- (5) The parts that a take finishes have no line more often than the take does, and a silent piece fits in its whole when it's split off. It's proved that no revision or verdict gets past these checks. They count lines by their words, and not by where they come. NOTES.md says what that lets through.
+- (5) The parts that a take finishes by itself have no line more often than the take does, and a silent piece fits in its whole when it's split off. It's proved that no revision or verdict gets past these checks. They count lines by their words, and not by where they come, which leaves the first of the limits above.
 - (1) The database refuses a saved length that isn't finished plus open.
 
 **Only tested**
 - Saving and loading, the routes, and the reason that a part is open, which `to_film` depends on. src/diary.tests is a plain model with splits, verdicts on pieces and old pages. Generated stories are played on it, on the board, and through the server and its database, and compared after each request.
 - (2) That a part keeps its work if it's cut, and returns in pieces.
+- (2) That pieces with takes of their own finish their whole, and that later verdicts and reports count for it and its other pieces.
+- (5) That joined takes count no line twice, and leave out no silent piece.
+- (5) That a returning silent piece has to fit, and that lengthening a piece finishes no more of its whole.
 - (5) That a silent piece holds its whole back, even once it's rewritten, and that splitting an accepted piece counts none of its lines twice.
 - (7) Simultaneous changes, in simulated orders and on the built server.
-- Spelling, roles, retries, the migrations of saved parts, and the largest and costliest episodes (test/).
+- Spelling and invisible characters, roles, retries, the migrations of saved parts, and the largest and costliest episodes (test/).
