@@ -40,5 +40,6 @@
 - If a revision would count a line of one of those takes twice, a part that's finished without it gives it up. Only if that isn't enough is the revision refused.
 - Changing a whole ends its pieces' acceptances as far as it's concerned, until they're accepted again or return to the script. A whole that's rewritten as some of its old pieces, or as all of them in another order, is `changed`.
 - Toward its whole, a piece counts no more length than it had when it was split off, and nor do its own pieces between them. They need the length that the whole had then. Splitting the whole again doesn't raise the share of a piece that brings its own footage. The piece itself stays finished at any length.
+- An episode that was saved before pieces could finish their whole gains that work when the server starts. If that would take it past its quota it's left as it was, and its reviews get 409 until a revision cuts enough of those parts.
 - Nothing closes on the air date, and nothing is deleted. A take that was reported by mistake is set aside by calling for a retake.
 - A revision is at most 2 MiB and 2,000 parts, and other requests 64 KiB. A part has 1 to 8,000 eighths, and at most 200 actors and 500 lines. An episode keeps at most 10,000 parts (8 MB, with a further copy for each way that one is put together from its pieces' takes) and 10,000 takes (16 MB), and a write past that gets 409. So does one that gives its pieces more than 100,000 wholes in all, or 200,000 takes of their wholes, where a piece of a piece has two wholes.
