@@ -1,18 +1,21 @@
 # Notes
 
 ## Open questions
-- **Can a verdict name a piece that only has the take through its rejoined whole?** Say q1's take now helps to finish q3. Naming q3 gets 400, as it did before, since q3 doesn't come from q1. So a retake of that take reaches every piece that needs it.
-- **What if a finished piece is changed before its whole returns?** The whole is still finished, since its pieces had joined up into it, and the footage fits the whole as it's written.
-- **What if a whole returns with its pieces' changes, and those were reshot?** It has been changed, so it's open (rule 3). It's `in_review`, and an editor can accept the pieces' takes again.
+- **What if only some of a whole's pieces are replaced?** Say a1 stays, and a2 gives way to a3 and a4. Only the pieces that leave the script count, so a3 and a4 take a2's place, whichever day a1 is on.
+- **What if one revision cuts a piece and brings back another of the same split?** That's a return, so it's unplanned. A piece is from another split if it has never been in the script with one of those that leave.
+- **Can a day be planned again while it has a part whose actor is away, or with another unit?** Only without that part. The refusals apply to the whole list, including what was already on the day.
 
 ## Rules that must always hold
 1. An episode's current length always equals its finished eighths plus its open eighths.
-2. Renumbering, moving, splitting or merging scenes never costs us finished work. Nor does rejoining finished pieces into their unchanged whole, or splitting it again, within the limits that README.md gives.
+2. Renumbering, moving, splitting or merging scenes never costs us finished work. Nor does rejoining finished pieces into their unchanged whole, or splitting it again, within the limits that README.md gives. A revision that only renumbers or moves parts never finishes one, even a piece or a rejoined whole.
 3. Changing a part's cast, setting or dialogue always reopens it, however it came to be finished.
 4. Footage of a cut scene counts again if the scene returns unchanged.
 5. Nothing is called finished unless an editor accepted footage of all of it as it's now written.
 6. Every open part is listed under its location and under each of its actors, and no other part is.
 7. Nobody's revision, report or review is lost because someone else sent theirs at the same time.
+8. Every eighth still to film counts exactly once, as planned, at risk or unplanned. No part is ever on two days, whatever is sent at the same time.
+9. An actor is never called while away, or by two units on one date, unless the call sheets show it.
+10. The plan never changes what's finished, or blocks a revision, report, review or absence.
 
 ## Other rules
 - One server holds one serial, and all of its crew can read all of its episodes.
@@ -34,12 +37,23 @@
 - Lengths are checked in the same way when a cut part returns, or comes back in new pieces, and that puts a silent piece beside its whole or beside a piece that it has never been in the script with. The whole is the smallest that they're both in. It counts too if it's there, with or without `split_from`. Changing it doesn't let its earlier pieces off.
 - A retake of one piece spares the pieces that are in the script beside it. Of the take's other pieces, such as those of an earlier split, it reaches any that shares a line with it, and all of them if either is silent, or if its lines have been rewritten and aren't a run of the take's. Accepting one piece reaches only the pieces that were split from it and have a run of its lines.
 - If a split is undone, the whole has its own takes back, less any that a piece needs a retake of. A take that's accepted for every piece in the script counts for the whole and its other splits, if those pieces join up into its lines. If it repeats a line, they're joined in script order or else longest first, and no other order is tried. If it has ever had a silent piece, even one that has since been rewritten, they also need all of its length, and no silent piece may have been turned down.
-- A whole is finished when unchanged pieces join up into it in the same way, cut or not, and each has an accepted take, its own or the whole's. If it repeats a line or has had a silent piece, they have to have been in the script together. A verdict counts for it at once, and it keeps that work even if a piece is changed later.
+- A whole is finished when unchanged pieces join up into it in the same way, cut or not, and each has an accepted take, its own or the whole's. If it repeats a line or has had a silent piece, they have to have been in the script together. A verdict counts for it at once, and it keeps that work even if a piece is changed before it returns.
 - Once all those pieces are filmed, the whole's `takes` include theirs. It's `in_review` if accepting unreviewed takes would finish it, and otherwise `retake`. While one of them with lines is in the script beside it, it gains nothing from them.
-- The whole's other pieces get the takes that have their lines, even if those are reported later. A silent piece needs all of them, and every piece needs a silent one's. A verdict's `piece` still has to come from the part that was filmed.
+- The whole's other pieces get the takes that have their lines, even if those are reported later. A silent piece needs all of them, and every piece needs a silent one's. A verdict's `piece` has to come from the part that was filmed, or it gets 400. So a retake of such a take reaches every piece that only has it through the whole.
 - If a revision would count a line of one of those takes twice, a part that's finished without it gives it up. Only if that isn't enough is the revision refused.
-- Changing a whole ends its pieces' acceptances as far as it's concerned, until they're accepted again or return to the script. A whole that's rewritten as some of its old pieces, or as all of them in another order, is `changed`.
+- Changing a whole ends its pieces' acceptances as far as it's concerned, until they're accepted again or return to the script. A whole that's rewritten as some of its old pieces, or as all of them in another order, is `changed`. One that returns with its pieces' changes is open even if those were reshot. It's then `in_review`, and an editor can accept the pieces' takes again.
 - Toward its whole, a piece counts no more length than it had when it was split off, and nor do its own pieces between them. They need the length that the whole had then. Splitting the whole again doesn't raise the share of a piece that brings its own footage. The piece itself stays finished at any length.
 - An episode that was saved before pieces could finish their whole gains that work when the server starts. If that would take it past its quota it's left as it was, and its reviews get 409 until a revision cuts enough of those parts.
 - Nothing closes on the air date, and nothing is deleted. A take that was reported by mistake is set aside by calling for a retake.
 - A revision is at most 2 MiB and 2,000 parts, and other requests 64 KiB. A part has 1 to 8,000 eighths, and at most 200 actors and 500 lines. An episode keeps at most 10,000 parts (8 MB, with a further copy for each way that one is put together from its pieces' takes) and 10,000 takes (16 MB), and a write past that gets 409. So does one that gives its pieces more than 100,000 wholes in all, or 200,000 takes of their wholes, where a piece of a piece has two wholes.
+
+### The plan
+- A plan replaces its day's list, or is refused whole. Only a plan changes a day's `version`, even if it has no parts or the same ones.
+- A part keeps its place when it's renumbered, moved or changed. It leaves its day when it's cut or no longer needs filming, and is unplanned if it returns or reopens.
+- A split part's pieces take its place, in script order, even past 200 parts. That includes old pieces that replace it with no `split_from`, and pieces of those.
+- A whole that replaces its pieces takes the earliest of their places, if all of them that needed filming were on one day. So do the pieces of another split of it. Otherwise they're unplanned.
+- A place is only handed on within one revision, and to the nearest relatives. So a piece that's split gives its place to its own pieces, and to no other part.
+- A report with a `unit` takes the rest of its episode off that unit's day on `shot_on`. `dropped` is in shooting order. The day can still be planned again.
+- A plan with more than 200 parts or five episodes gets 400 before its version is looked at. An episode that doesn't exist is treated as one that lacks the part. A path with no such date or unit gets 404.
+- A day may be in the past, or too late for its episode. Its parts stay on it until they leave in one of the ways above.
+- An absence may name an actor who's in no cast. Its dates are kept in order, and one that's repeated counts once. So does an episode that's repeated in `/unplanned`.
