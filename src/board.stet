@@ -10,7 +10,7 @@ part board/terms
 import json { Json }
 import sql { Row }
 import ./runs { find_run, is_run_at }
-import ./script { Content, Eighths, Flaw, Part, PartId, Script, join_up, uses_of }
+import ./script { Content, Eighths, Flaw, Part, PartId, Script, join_up, only_moves, uses_of }
 import ./spelling { Line }
 
 pub type TakeId = Int

@@ -810,3 +810,39 @@ test "a retake that names the part that was filmed is about all of that take" {
   board.issue(pieces_of_q("q3", "q4", 1))
   expect board.open_ids() == ["q3", "q4"]
 }
+
+// ## Only moving parts
+
+fn Board.expect_moving_changes_nothing(edit self, parts: [ScenePart]) {
+  open = @open_ids().sorted()
+  moved = if each(false, true) { parts.reversed() } else { copy parts }
+  @issue(moved.map(written => scene(written.id, "Yalı", [written])))
+  expect @open_ids().sorted() == open
+}
+
+test "renumbering or moving doesn't finish a rejoined whole that's open" {
+  var board = filmed_q()
+  shortened = [part("q", 8, lines: four_lines[..2]), part("a", 1)]
+  board.write(halves())
+  board.write(shortened)
+  board.review(1, :accept)
+  board.issue(pieces_of_q("q3", "q4", 1, four_lines[..2]))
+  board.write(shortened)
+  expect board.open_ids() == ["q", "a"]
+  board.expect_moving_changes_nothing(shortened)
+}
+
+test "nor a piece that's open, while its old pieces are finished" {
+  var board = filmed_q()
+  board.write(halves())
+  board.write([
+    part("q", 8, lines: four_lines),
+    piece("r1", "q2", 2, ["Üç."]),
+    piece("r2", "q2", 2, ["Dört."]),
+  ])
+  for id in ["r1", "r2"] { board.review(1, :accept, id) }
+  recut = [piece("q1", "q", 6, four_lines[..3]), piece("q2", "q", 2, four_lines[3..])]
+  board.write(recut)
+  expect board.open_ids() == ["q1", "q2"]
+  board.expect_moving_changes_nothing(recut)
+}

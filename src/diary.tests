@@ -353,6 +353,15 @@ fn Diary.revised(self, pages: List<Written>) -> Diary? {
 
   for beat, start in @placed(pages) { next.starts[beat] = start }
   next.rejoin(self)
+
+  // Only moving parts gives them no new joins.
+  if pages.size == @pages().size
+      and pages.all(
+        now => @pages().any(was => Written { ..was, names_whole: now.names_whole } == now)
+      ) {
+    for written in pages { next.take_back_joins(written.beat, self) }
+  }
+
   for written in pages {
     if @last.get(written.beat)?.look != written.look
         and edit next.joins.get(written.beat) is some(joins) {
@@ -833,10 +842,14 @@ fn Diary.rejoin(edit self, earlier: Diary) {
   overused = @takes.keys().filter(id => @is_overused(id))
   for written in before.pages() {
     if earlier.has(written.beat) and overused.any(id => @joined_lines(id, written) != "") {
-      _ = @joins.swap_remove(written.beat)
-      if before.joins.get(written.beat) is some(joins) { @joins[written.beat] = joins }
+      @take_back_joins(written.beat, before)
     }
   }
+}
+
+fn Diary.take_back_joins(edit self, beat: Beat, before: Diary) {
+  _ = @joins.swap_remove(beat)
+  if before.joins.get(beat) is some(joins) { @joins[beat] = joins }
 }
 
 // Returns whether any slot got the verdict.
@@ -1057,7 +1070,13 @@ fn Diary.act(edit self, action: Action) {
     :bring_back(beat, names_whole) => if not @has(beat) and before.last.get(beat) is some(written) {
       @issue(pages + [Written { ..written, names_whole }])
     }
-    :reorder => @issue(pages.reversed())
+    :reorder => {
+      @issue(pages.reversed())
+      expect @pages() == pages.reversed()
+      expect pages.all(
+        written => @standing(0, written).status == before.standing(0, written).status
+      )
+    }
     :film(n, age) => {
       revision = @revisions.size - 1 - Int(age) % (@revisions.size - 1)
       on_set = before.revisions[revision]

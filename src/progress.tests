@@ -108,3 +108,19 @@ test "it does when a piece's id is used again, or a silent piece is split with n
 test "it does when pieces with the same lines are filmed in different places" {
   expect_agreement(:repeating, diary.long_story(each(126, 134, 698, 1613), 40, films_apart: true))
 }
+
+// The diary expects each part to keep its status when the script is put in another order.
+fn expect_moving_is_free(dialogue: Dialogue, seed: u64) {
+  story = diary.long_story(seed, 40, films_apart: true)
+  expect_agreement(dialogue, story.flat_map(action => [action, Action.reorder]))
+}
+
+test "moving parts after each step of a story changes no status" (dialogue: Dialogue, seed: u64) {
+  set_time_limit(120s)
+  expect_moving_is_free(dialogue, seed)
+}
+
+test "nor does it in the stories where it once finished a part" {
+  set_time_limit(120s)
+  expect_moving_is_free(:plain, each(64, 349, 797, 991, 1798, 1881, 1984))
+}

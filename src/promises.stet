@@ -4,7 +4,7 @@ import ./board {
   Board, TakeId, are_related, is_cut_from, share_a_line, is_accepted_in_pieces, is_as_finished,
   is_left_alone, is_left_unchanged, is_plain, mentions,
 }
-import ./script { Part, PartId, Script }
+import ./script { Part, PartId, Script, only_moves }
 
 // `after` may be anywhere in any scene, so this covers renumbering, moving, splitting and merging.
 pub fn moving_keeps_work(edit board: Board, next: Script, before: Part, after: Part) -> Bool {
@@ -16,6 +16,28 @@ pub fn moving_keeps_work(edit board: Board, next: Script, before: Part, after: P
   proof is_as_finished(board, board, before)
   board.revise(next)
   board.is_finished(after) or not was_finished
+}
+
+// The part may be a piece, or a whole that has been rejoined.
+pub fn moving_finishes_nothing(edit board: Board, next: Script, before: Part, after: Part) -> Bool {
+  require board.script.parts.has(before), next.parts.has(after)
+  require after.id == before.id, after.content == before.content
+  proved require only_moves(board.script, next)
+  claim if succeeds { result }
+
+  was_finished = board.is_finished(before)
+  proof is_as_finished(board, board, before)
+  prove every written in next.parts {
+    written != after or board.is_finished(written) == was_finished
+  }
+
+  board.revise(next)
+  prove any written in next.parts {
+    written == after and (was_finished or not board.is_finished(written))
+  }
+
+  proof is_as_finished(board, board, after)
+  was_finished or not board.is_finished(after)
 }
 
 pub fn changing_reopens(edit board: Board, next: Script, before: Part, after: Part) -> Bool {

@@ -209,6 +209,34 @@ pub fn Script.has(self, id: PartId) -> Bool {
   @ids.has(id)
 }
 
+// Whether `next` has just the parts of `was`, with nothing new but their scenes and their order.
+pub spec fn only_moves(was: Script, next: Script) -> Bool {
+  (every before in was.parts { next.has(before.id) }) and every after in next.parts {
+    any before in was.parts {
+      before.id == after.id and before.content == after.content and before.eighths == after.eighths
+    }
+  }
+}
+
+pub fn Script.is_only_moved_in(self, next: Script) -> Bool {
+  claim result == only_moves(self, next)
+
+  var positions = Map<PartId, Int>()
+  for at, part in @parts {
+    invariant every id, found in positions { 0 <= found < at and @parts[found].id == id }
+    invariant every earlier in 0..at { positions.get(@parts[earlier].id) == some(earlier) }
+
+    if not next.has(part.id) { return false }
+    positions[part.id] = at
+  }
+
+  next.parts.all(after => {
+    positions.get(after.id) is some(at)
+      and @parts[at].content == after.content
+      and @parts[at].eighths == after.eighths
+  })
+}
+
 pub type Flaw =
   | repeated_scene(SceneNumber)
   | repeated_part(PartId)

@@ -402,6 +402,32 @@ proof fn own_work_is_kept(was: Board, between: Board, script: Script, now: Board
   }
 }
 
+proof fn moved_part_gains_nothing(
+  was: Board,
+  between: Board,
+  script: Script,
+  now: Board,
+  part: Part,
+) {
+  require goes_through(was, between, script, now),
+    only_moves(was.script, script),
+    any written in script.parts { identical(written, part) }
+  claim was.is_finished(part) or not now.is_finished(part)
+
+  (before, after) = (was.work[part.id], now.work[part.id])
+  finished_by_either(was, part)
+  finished_by_either(now, part)
+  prove was.script.has(part.id) and is_tracked(was.work, part)
+  prove identical(between.work[part.id], before) and not between.is_split_off(part)
+  prove gains_no_join(part, was.joins.get(part.id), now.joins.get(part.id), was.takes)
+  prove every take_id: TakeId { after.accepted.has(take_id) == before.accepted.has(take_id) }
+  prove every _, footage in was.takes {
+    footage.shows(part.id, after) == footage.shows(part.id, before)
+  }
+
+  prove after.is_done(part.id, was.takes) == before.is_done(part.id, was.takes)
+}
+
 proof fn finished_stays_finished(
   was: Board,
   between: Board,

@@ -25,6 +25,13 @@ pub fn Board.revise(edit self, script: Script) {
     }
   }
 
+  // Only renumbering or moving parts finishes none of them.
+  claim every part in script.parts {
+    if succeeds and only_moves(old @script, script) and @is_finished(part) {
+      (old self).is_finished(part)
+    }
+  }
+
   // A finished part that isn't changed stays finished, even as it's cut or returns.
   claim every part: Part {
     if (old self).is_finished(part) and is_left_unchanged(part, script) { @is_finished(part) }
@@ -87,6 +94,12 @@ pub fn Board.revise(edit self, script: Script) {
     }
   } by {
     own_work_is_kept(old self, between, script, self, part)
+  }
+
+  prove every part in script.parts {
+    if only_moves(old @script, script) and @is_finished(part) { (old self).is_finished(part) }
+  } by {
+    moved_part_gains_nothing(old self, between, script, self, part)
   }
 
   prove every part: Part {
@@ -187,7 +200,7 @@ fn Board.carried_joins(self, script: Script, work: Map<PartId, Work>) -> Joins {
   claim are_all_joins_carried(self, script, work, result)
   claim joins_nothing_new(work, @joins, result)
 
-  rejoined = @rejoined(script, work, @joins)
+  rejoined = @rejoined_unless_moved(script, work)
   var joins = copy rejoined
   for at, part in script.parts {
     invariant every id: PartId { script.has(id) or identical(joins.get(id), rejoined.get(id)) }
@@ -198,6 +211,12 @@ fn Board.carried_joins(self, script: Script, work: Map<PartId, Work>) -> Joins {
 
     invariant every done in script.parts[..at] {
       are_joins_carried(self, rejoined, done, work[done.id], joins.get(done.id))
+    }
+
+    invariant every done in script.parts[..at] {
+      if @script.has(done.id) {
+        gains_no_join(done, rejoined.get(done.id), joins.get(done.id), @takes)
+      }
     }
 
     if @joins_for(part, script, work, rejoined) is some(known) { joins[part.id] = known }
@@ -217,6 +236,32 @@ fn Board.carried_joins(self, script: Script, work: Map<PartId, Work>) -> Joins {
   joins
 }
 
+// Looking again can find a join that the last request missed, and so can a new order of pieces. A
+// revision that only moves parts gives them none of those.
+fn Board.rejoined_unless_moved(self, script: Script, work: Map<PartId, Work>) -> Joins {
+  claim only_gains_joins(@joins, result, work, @takes) and joins_nothing_new(work, @joins, result)
+  claim if only_moves(@script, script) {
+    every part in script.parts { identical(result.get(part.id), @joins.get(part.id)) }
+  }
+
+  var joins = @rejoined(script, work, @joins)
+  if not @script.is_only_moved_in(script) { return joins }
+  for at, part in script.parts {
+    invariant only_gains_joins(@joins, joins, work, @takes)
+      and joins_nothing_new(work, @joins, joins)
+    invariant every done in script.parts[..at] {
+      identical(joins.get(done.id), @joins.get(done.id))
+    }
+
+    match @joins.get(part.id) {
+      some(known) => joins[part.id] = known
+      none => _ = joins.swap_remove(part.id)
+    }
+  }
+
+  joins
+}
+
 // The joins that `part` has in the next revision, given these `joins` for the last one's pages.
 fn Board.joins_for(
   self,
@@ -228,6 +273,7 @@ fn Board.joins_for(
   proved require work.get(part.id) is some(carried) and identical(carried.content, part.content)
   claim are_joins_carried(self, joins, part, work[part.id], result)
   claim if result is none { not joins.has(part.id) }
+  claim if @script.has(part.id) { gains_no_join(part, joins.get(part.id), result, @takes) }
   claim every id: TakeId {
     if any_relies_on(result, id) { is_take_counted(work, joins, id) }
   }

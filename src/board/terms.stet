@@ -166,6 +166,10 @@ spec fn is_spared(
   }
 }
 
+spec fn gains_no_join(part: Part, was: [Join]?, now: [Join]?, takes: Map<TakeId, Take>) -> Bool {
+  is_made_up(was, part.content, takes) or not is_made_up(now, part.content, takes)
+}
+
 spec fn have_a_line_in_common(parts: [Part], work: Map<PartId, Work>) -> Bool {
   any a in parts {
     any b in parts {
@@ -208,6 +212,9 @@ spec fn are_all_joins_carried(
     work.get(part.id) is some(carried)
       and are_joins_carried(was, was.joins, part, carried, joins.get(part.id))
   })
+    and (not only_moves(was.script, script) or every part in script.parts {
+      gains_no_join(part, was.joins.get(part.id), joins.get(part.id), was.takes)
+    })
     and (every id: PartId {
       every content: Content {
         script.has(id)
