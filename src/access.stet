@@ -194,3 +194,12 @@ pub fn reviews(episode: EpisodeNumber) -> sql.Rows<Reviews> {
 }
 
 pub fn reviews_to_add(_: Editor) -> sql.Writable<Reviews, sql.Everyone> { Reviews.rows() }
+
+// ## Absences
+
+pub type Absences {}
+Absences is tables.Shared { name = "absence" }
+
+pub fn absences() -> sql.Rows<Absences> { Absences.rows().read_only() }
+
+pub fn absences_to_record(_: Producer) -> sql.Writable<Absences, sql.Everyone> { Absences.rows() }

@@ -343,5 +343,9 @@ pub Migrations is db.Schema {
           and number in (select episode from take)
         """,
     ),
+    db.step(
+      "create_absence",
+      "create table absence (actor text primary key, dates date[] not null)",
+    ),
   ]
 }

@@ -8,6 +8,7 @@ import system
 import server/config
 import server/db { Db, Tx }
 import server/http
+import ./absences
 import ./access { Role }
 import ./accounts
 import ./database
@@ -21,6 +22,7 @@ import ./storage
 fn add_routes(edit router: http.Router<Text>) {
   accounts.add_routes(edit router)
   episodes.add_routes(edit router)
+  absences.add_routes(edit router)
 
   // These load a whole script or episode, which can take 2 s and 750 MB at the quotas.
   router.with(http.Options { cpu: 10s, memory: 1 << 30 }, group => {

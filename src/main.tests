@@ -852,6 +852,45 @@ test "open parts are listed by location and by actor" {
   })
 }
 
+// ## Absences
+
+const monday: Str = "2027-03-01"
+const tuesday: Str = "2027-03-02"
+
+fn send_away(actor: Str, dates: [Str]) -> Reply {
+  producer().put("/absences", json.object().text("actor", actor).put("dates", dates).finish())
+}
+
+test "an actor's dates away replace the last ones, and only actors who have any are listed" {
+  with_server(() => {
+    expect send_away(" ipek", [tuesday, monday, tuesday]).body
+      == `{"actor":"İPEK","dates":["2027-03-01","2027-03-02"]}`
+    expect send_away("Can", [monday]).status() == 200
+    expect send_away("İpek", [tuesday]).status() == 200
+
+    reader = hire("ece", :writer)
+    first = reader.get("/absences?limit=1")
+    expect first.json_at("items") == `[{"actor":"CAN","dates":["2027-03-01"]}]`
+    expect reader.get("/absences?after={first.text_at("next")}").json_at("items")
+      == `[{"actor":"İPEK","dates":["2027-03-02"]}]`
+
+    expect send_away("can", []).status() == 200
+    expect reader.get("/absences").int_at("items.size") == 1
+  })
+}
+
+test "an absence has an actor, and up to 400 real dates" {
+  with_server(() => {
+    dates = List.filled_by(401, n => "{2027 + n}-03-01")
+    expect send_away("Can", dates.map(date => date[..])).status() == 400
+    expect send_away("Can", dates[..400].map(date => date[..])).status() == 200
+    expect send_away(" ", [monday]).status() == 400
+    expect send_away("Can", ["2027-02-30"]).status() == 400
+    expect send_away("Can", ["0000-01-01"]).status() == 400
+    expect producer().get("/absences").int_at("items.0.dates.size") == 400
+  })
+}
+
 // ## The diary, through the routes and the database
 
 fn Unit.send(self, request: Request) -> Reply {
@@ -914,14 +953,16 @@ fn set_up_crew(name: Str) -> Customer {
   _ = unit.issue(unit.get("").int_at("revision"), [scene("2", "Vapur", [piece("c1", "c", 1, [])])])
   _ = unit.editor.post("/episodes/12/takes/3/reviews", `{"verdict":"retake","piece":"c1"}`)
 
+  _ = send_away("{name} actor", [tuesday])
+
   Customer {
     people: [unit.writer, unit.director, unit.editor],
     staff: [producer()],
-    staff_only: ["/accounts", "POST /episodes", "PATCH /episodes/:episode"],
+    staff_only: ["/accounts", "POST /episodes", "PATCH /episodes/:episode", "PUT /absences"],
     refused: [
-      (unit.writer, "POST PATCH DELETE /* except /episodes/:episode/revisions"),
-      (unit.director, "POST PATCH DELETE /* except /episodes/:episode/reports"),
-      (unit.editor, "POST PATCH DELETE /* except /episodes/:episode/takes/:id/reviews"),
+      (unit.writer, "POST PUT PATCH DELETE /* except /episodes/:episode/revisions"),
+      (unit.director, "POST PUT PATCH DELETE /* except /episodes/:episode/reports"),
+      (unit.editor, "POST PUT PATCH DELETE /* except /episodes/:episode/takes/:id/reviews"),
     ],
   }
 }
