@@ -11,6 +11,7 @@ import server/http { SignedIn, Staff }
 import server/row_ids
 import server/tables
 import server/verbs
+import ./plan { Day }
 
 // ## Callers
 
@@ -152,6 +153,8 @@ pub fn parts(episode: EpisodeNumber) -> sql.Rows<Parts> {
   Parts.rows().where("episode = {episode}").read_only()
 }
 
+pub fn every_part() -> sql.Rows<Parts> { Parts.rows().read_only() }
+
 pub fn Locked.parts(self) -> sql.Writable<Parts, sql.Everyone> {
   Parts.rows().restrict_to("part.episode = {@episode}")
 }
@@ -194,6 +197,49 @@ pub fn reviews(episode: EpisodeNumber) -> sql.Rows<Reviews> {
 }
 
 pub fn reviews_to_add(_: Editor) -> sql.Writable<Reviews, sql.Everyone> { Reviews.rows() }
+
+// ## Days and their bookings
+
+pub type Days {}
+Days is tables.Shared { name = "day" }
+
+pub fn days() -> sql.Rows<Days> { Days.rows().read_only() }
+
+pub type Bookings {}
+Bookings is tables.Shared { name = "booking" }
+
+pub fn bookings() -> sql.Rows<Bookings> { Bookings.rows().read_only() }
+
+pub fn Locked.bookings(self) -> sql.Writable<Bookings, sql.Everyone> {
+  Bookings.rows().restrict_to("booking.episode = {@episode}")
+}
+
+// Plans for one date take turns with each other, and with changes to the episodes that they add or
+// remove. Nothing else waits for a date, and episodes are locked in order, so none can deadlock.
+pub check LockedDay { pub day: Day, pub episodes: List<Int> }
+
+// Any of `added` that doesn't exist is left out of `episodes`.
+pub fn lock_day(edit tx: Tx, _: AssistantDirector, day: Day, added: [Int]) -> LockedDay {
+  tx.execute("select pg_advisory_xact_lock({day.date.day_number()})")
+
+  // Only a plan can put another episode on the day, so these are all that it will have.
+  booked = tx.all<Int>(
+    "select distinct episode from {bookings()} where date = {day.date} and unit = {day.unit}"
+  )
+  episodes = tx.all<Int>("""
+    select number from {Episodes.rows()} where number = any({booked + added})
+    order by number for update
+    """)
+  LockedDay { day, episodes }
+}
+
+pub fn LockedDay.day_row(self) -> sql.Writable<Days, sql.Everyone> {
+  Days.rows().restrict_to("day.date = {@day.date} and day.unit = {@day.unit}")
+}
+
+pub fn LockedDay.bookings(self) -> sql.Writable<Bookings, sql.Everyone> {
+  Bookings.rows().restrict_to("booking.date = {@day.date} and booking.unit = {@day.unit}")
+}
 
 // ## Absences
 

@@ -347,5 +347,27 @@ pub Migrations is db.Schema {
       "create_absence",
       "create table absence (actor text primary key, dates date[] not null)",
     ),
+
+    // A booking's key keeps its part off every other day.
+    db.step(
+      "create_day",
+      """
+        create table day (
+          date date not null,
+          unit bigint not null,
+          version bigint not null,
+          primary key (date, unit));
+        create table booking (
+          episode bigint not null,
+          part text not null,
+          date date not null,
+          unit bigint not null,
+          position bigint[] not null,
+          primary key (episode, part),
+          foreign key (episode, part) references part,
+          foreign key (date, unit) references day);
+        create index booking_by_day on booking (date, unit)
+        """,
+    ),
   ]
 }

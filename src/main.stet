@@ -12,6 +12,7 @@ import ./absences
 import ./access { Role }
 import ./accounts
 import ./database
+import ./days
 import ./episodes
 import ./progress_routes
 import ./reports
@@ -31,6 +32,9 @@ fn add_routes(edit router: http.Router<Text>) {
     reviews.add_routes(edit group)
     progress_routes.add_routes(edit group)
   })
+
+  // These load up to five episodes, one at a time.
+  router.with(http.Options { cpu: 30s, memory: 1 << 30 }, group => days.add_routes(edit group))
 
   router.health("/healthz", () => true)
 }

@@ -9,8 +9,9 @@ import server/scenarios { Reply, TestClient, anonymous, as_user, kill, start }
 import server/test_db
 import ./board { Verdict }
 import ./diary { Action, Dialogue, Request, View }
-import ./samples { part, piece, scene }
-import ./script { Eighths, Scene, ScenePart }
+import ./plan { PartName }
+import ./samples { name, part, piece, scene }
+import ./script { Eighths, Light, Scene, ScenePart, Setting }
 
 with scenarios
 
@@ -891,6 +892,167 @@ test "an absence has an actor, and up to 400 real dates" {
   })
 }
 
+// ## Shooting days
+
+fn scene_of(written: ScenePart, light: Light = :day) -> Scene {
+  Scene {
+    ..scene(written.id, "Yalı", [written]),
+    setting: Setting { location: name("Yalı"), space: :interior, light },
+  }
+}
+
+fn scene_a(lines: [Str] = four_lines) -> Scene { scene_of(part("a", 8, ["İpek", "Can"], lines)) }
+
+fn scene_b() -> Scene { scene_of(part("b", 4, ["Can"]), :night) }
+
+fn scene_c(actors: [Str] = ["Sıla"]) -> Scene {
+  setting = Setting { location: name("Vapur"), space: :exterior, light: :day }
+  Scene { number: "c", setting, parts: [part("c", 6, actors)] }
+}
+
+fn Unit.revise(self, scenes: List<Scene>, episode: Int = 12) {
+  based_on = @director.get("/episodes/{episode}").int_at("revision")
+  body = json.object().int("based_on", based_on).put("scenes", scenes).finish()
+  expect @writer.post("/episodes/{episode}/revisions", body).status() == 201
+}
+
+// Episode 12 has a, b and c, and episode 13 has d.
+fn with_two_episodes(steps: fn(Unit)) {
+  with_server(() => {
+    unit = Unit()
+    _ = plan(13, "2027-03-12")
+    unit.revise([scene_a(), scene_b(), scene_c()])
+    unit.revise([scene_of(part("d", 2))], episode: 13)
+    steps(unit)
+  })
+}
+
+const monday_1: Str = "/days/2027-03-01/1"
+const monday_2: Str = "/days/2027-03-01/2"
+const tuesday_1: Str = "/days/2027-03-02/1"
+
+fn plan_of(ids: [Str], based_on: Int = 0) -> Text {
+  parts = ids.map(id => PartName { episode: if id.starts_with("d") { 13 } else { 12 }, part: id })
+  json.object().int("based_on", based_on).put("parts", parts).finish()
+}
+
+fn Unit.propose(self, day: Str, ids: [Str], based_on: Int = 0) -> Reply {
+  @director.put(day, plan_of(ids, based_on))
+}
+
+fn Unit.book(self, day: Str, ids: [Str]) {
+  expect @propose(day, ids, @editor.get(day).int_at("version")).status() == 200
+}
+
+fn Unit.on(self, day: Str) -> List<Text> {
+  sheet = @editor.get(day)
+  List.filled_by(sheet.int_at("parts.size"), at => sheet.text_at("parts.{at}.id"))
+}
+
+test "a plan replaces its day's list, and gets the call sheet" {
+  with_two_episodes(unit => {
+    expect unit.writer.get(monday_1).body == `{"version":0,"eighths":0,"by_actor":{},"parts":[]}`
+    sheet = unit.propose(monday_1, ["d", "a"])
+    expect sheet.status() == 200 and sheet.body == unit.writer.get(monday_1).body
+    expect sheet.int_at("version") == 1 and sheet.int_at("eighths") == 10
+    expect sheet.json_at("by_actor") == `{"İPEK":10,"CAN":8}`
+    expect sheet.int_at("parts.0.episode") == 13 and unit.on(monday_1) == ["d", "a"]
+    expect sheet.json_at("parts.1")
+      .contains(unit.get("/parts").json_at("parts.0").trim_chars(ascii_set("\{}")))
+
+    expect unit.propose(monday_1, ["c", "a"], based_on: 1).int_at("version") == 2
+    expect unit.on(monday_1) == ["c", "a"] and unit.propose(tuesday_1, ["d"]).status() == 200
+    expect unit.propose(monday_1, [], based_on: 2).int_at("version") == 3
+    expect unit.on(monday_1).is_empty() and unit.on(tuesday_1) == ["d"]
+  })
+}
+
+test "a plan is refused whole, for the first thing that's wrong with it" {
+  with_two_episodes(unit => {
+    unit.book(monday_1, ["a"])
+    unit.film(1, "b")
+    expect unit.propose(monday_1, ["a", "b", "x"]).text_at("code") == "stale_plan"
+    expect unit.propose(tuesday_1, ["a", "b", "x"]).text_at("field") == "part x of episode 12"
+    expect unit.propose(tuesday_1, ["a", "b", "a"]).status() == 400
+    expect unit.propose(tuesday_1, ["a", "b"]).text_at("code") == "nothing_to_film"
+    unit.judge(1, :accept)
+    expect unit.propose(tuesday_1, ["a", "b"]).text_at("code") == "nothing_to_film"
+    expect unit.propose(tuesday_1, ["c", "a"]).text_at("code") == "booked_twice"
+    expect unit.propose(monday_2, ["c", "a"]).text_at("code") == "booked_twice"
+    expect unit.writer.put(tuesday_1, plan_of(["c"])).status() == 403
+    expect unit.writer.get(tuesday_1).int_at("version") == 0 and unit.on(tuesday_1).is_empty()
+
+    unit.revise([scene_a(), scene_b()])
+    expect unit.propose(tuesday_1, ["c"]).status() == 400
+  })
+}
+
+test "a plan has up to 200 parts from up to five episodes, and a unit from 1 to 9" {
+  with_two_episodes(unit => {
+    for (size, episodes, status) in [(200, 5, 409), (201, 1, 400), (6, 6, 400)] {
+      parts = List.filled_by(size, at => PartName { episode: 20 + at % episodes, part: "p{at}" })
+      body = json.object().int("based_on", 7).put("parts", parts).finish()
+      expect unit.director.put(monday_1, body).status() == status
+    }
+
+    elsewhere = `{"based_on":0,"parts":[{"episode":14,"part":"a"}]}`
+    expect unit.director.put(monday_1, elsewhere).text_at("field") == "part a of episode 14"
+    expect unit.propose("/days/2027-03-01/9", []).status() == 200
+    for path in ["/days/2027-03-01/0", "/days/2027-03-01/10", "/days/2027-02-30/1"] {
+      expect unit.propose(path, []).status() == 404 and unit.director.get(path).status() == 404
+    }
+  })
+}
+
+test "a plan that's sent again with its key is made once" {
+  with_two_episodes(unit => {
+    director = unit.director.with_header("idempotency-key", "monday")
+    first = director.put(monday_1, plan_of(["a"]))
+    expect director.put(monday_1, plan_of(["a"])).body == first.body
+    expect first.int_at("version") == 1
+  })
+}
+
+// Sends the plans at the same time, and returns "ok" or the code for each.
+fn Unit.race(self, plans: [(Str, Str)]) -> List<Text> {
+  simulate(only: [], () => tasks.map_index(plans.size, at => {
+    reply = @propose(plans[at].0, [plans[at].1])
+    if reply.status() == 200 { "ok" } else { reply.text_at("code") }
+  }))
+}
+
+test "of two plans at once with the same part, or for the same day, one is refused" {
+  with_two_episodes(unit => {
+    wednesday_1 = "/days/2027-03-03/1"
+    codes = unit.race([(tuesday_1, "c"), (wednesday_1, "c"), (monday_1, "a"), (monday_1, "d")])
+    expect codes[..2].sorted() == ["booked_twice", "ok"]
+      and codes[2..].sorted() == ["ok", "stale_plan"]
+    expect unit.on(tuesday_1) + unit.on(wednesday_1) == ["c"]
+    expect unit.on(monday_1) == [if codes[2] == "ok" { "a" } else { "d" }]
+  })
+}
+
+test "a part keeps its place until it's cut or needs no filming, and comes back unplanned" {
+  with_two_episodes(unit => {
+    unit.book(monday_1, ["b", "d", "a", "c"])
+    unit.revise([scene_c(["Can"]), Scene { ..scene_b(), number: "9" }, scene_a()])
+    expect unit.on(monday_1) == ["b", "d", "a", "c"]
+    expect unit.writer.get(monday_1).text_at("parts.0.scene") == "9"
+
+    unit.revise([scene_a(), scene_b()])
+    unit.film(1, "b")
+    expect unit.on(monday_1) == ["d", "a"]
+
+    unit.revise([scene_a(), scene_b(), scene_c()])
+    unit.judge(1, :retake)
+    expect unit.on(monday_1) == ["d", "a"] and unit.writer.get(monday_1).int_at("version") == 1
+
+    unit.book(tuesday_1, ["b", "c"])
+    unit.judge(1, :accept)
+    expect unit.on(tuesday_1) == ["c"]
+  })
+}
+
 // ## The diary, through the routes and the database
 
 fn Unit.send(self, request: Request) -> Reply {
@@ -954,6 +1116,7 @@ fn set_up_crew(name: Str) -> Customer {
   _ = unit.editor.post("/episodes/12/takes/3/reviews", `{"verdict":"retake","piece":"c1"}`)
 
   _ = send_away("{name} actor", [tuesday])
+  _ = unit.propose(monday_1, ["c1"], unit.director.get(monday_1).int_at("version"))
 
   Customer {
     people: [unit.writer, unit.director, unit.editor],
@@ -961,7 +1124,10 @@ fn set_up_crew(name: Str) -> Customer {
     staff_only: ["/accounts", "POST /episodes", "PATCH /episodes/:episode", "PUT /absences"],
     refused: [
       (unit.writer, "POST PUT PATCH DELETE /* except /episodes/:episode/revisions"),
-      (unit.director, "POST PUT PATCH DELETE /* except /episodes/:episode/reports"),
+      (
+        unit.director,
+        "POST PUT PATCH DELETE /* except /episodes/:episode/reports /days/:date/:unit",
+      ),
       (unit.editor, "POST PUT PATCH DELETE /* except /episodes/:episode/takes/:id/reviews"),
     ],
   }

@@ -11,6 +11,7 @@ import server/row_ids
 import server/verbs { Verbs }
 import ./access { AssistantDirector, Crew, EpisodeNumber }
 import ./board { TakeId }
+import ./bookings
 import ./episodes { Note, Paging }
 import ./refusals { bad_part, bad_scene }
 import ./script { Content, Part, PartId, Scene, SceneNumber, is_as_written }
@@ -110,6 +111,9 @@ fn file_report(
     """)
   if piece is not none {
     _ = storage.update(edit tx, locked, loaded => loaded.rejoin())
+  } else if bookings.has_any(edit tx, episode, ids) {
+    // Only the plan has to follow. Rejoining for its sake could change what's finished.
+    _ = storage.update(edit tx, locked, _ => {})
   }
 
   Created(Filed { number, takes: rows.map(added => added.slate) })

@@ -5,7 +5,10 @@ import sql { Row }
 import server/db { Tx }
 import ./access { EpisodeNumber, Locked }
 import ./board { Board, Join, Joins, Origin, Stay, Take, TakeId, Totals, Work }
+import ./bookings
 import ./episodes { Episode }
+import ./following
+import ./progress
 import ./script { Content, Eighths, PartId, Scene, Script }
 
 data PartRow is Row {
@@ -94,7 +97,7 @@ pub fn load(edit tx: Tx, episode: Episode) -> Board {
   ) else panic("a revision is saved along with its parts")
 }
 
-// Makes a change to the episode's board, and returns its new totals.
+// Makes a change to the episode's board, has its plan follow, and returns its new totals.
 pub fn update(
   edit tx: Tx,
   locked: Locked,
@@ -105,6 +108,16 @@ pub fn update(
   (work, joins) = (copy loaded.work, copy loaded.joins)
   change(edit loaded)
   save_work(edit tx, locked, work, joins, loaded)
+
+  places = bookings.places(edit tx, locked.episode)
+  if not places.is_empty() {
+    bookings.save_places(
+      edit tx,
+      locked,
+      places,
+      following.follow(places, progress.standings(loaded)),
+    )
+  }
 
   // These are kept so that a list of episodes doesn't have to load each one.
   totals = loaded.totals()

@@ -1,0 +1,76 @@
+// Loads and saves the plan. A booking puts one part on one day.
+import sql { Row }
+import time { Date }
+import server/db { Tx }
+import ./access { EpisodeNumber, Locked, LockedDay }
+import ./plan { Day, PartName, Place }
+import ./roster { Call, Roster }
+import ./script { PartId }
+
+data Booking is Row { name: PartName, place: Place }
+
+// Has each of the episode's parts that's on a day.
+pub fn places(edit tx: Tx, episode: EpisodeNumber) -> Map<PartId, Place> {
+  rows = tx.all<Booking>("select * from {access.bookings()} where episode = {episode}")
+  Map.of(rows, row => (row.name.part, row.place))
+}
+
+pub fn save_places(
+  edit tx: Tx,
+  locked: Locked,
+  saved: Map<PartId, Place>,
+  now: Map<PartId, Place>,
+) {
+  gone = saved.keys().filter(id => now.get(id) != saved[id])
+  var added = List<Booking>()
+  for part, place in now {
+    if saved.get(part) != place {
+      added.push(Booking { name: PartName { episode: locked.episode.value, part }, place })
+    }
+  }
+
+  if not gone.is_empty() {
+    tx.execute("delete from {locked.bookings()} where part = any({gone})")
+  }
+
+  _ = tx.insert_all(locked.bookings(), added)
+}
+
+pub fn has_any(edit tx: Tx, episode: EpisodeNumber, parts: [PartId]) -> Bool {
+  tx.one<Text>(
+    "select part from {access.bookings()} where episode = {episode} and part = any({parts}) limit 1"
+  ) is not none
+}
+
+pub fn version(edit tx: Tx, day: Day) -> Int {
+  tx.one<Int>("select version from {access.days()} where date = {day.date} and unit = {day.unit}")
+    else 0
+}
+
+pub fn roster_on(edit tx: Tx, date: Date) -> Roster {
+  calls = tx.all<Call>("""
+    select booking.episode, booking.part, booking.unit, part.eighths,
+      part.content::json -> 'cast' as "cast"
+    from {access.bookings()}
+      join {access.every_part()} on part.episode = booking.episode and part.id = booking.part
+    where booking.date = {date} order by booking.position
+    """)
+  Roster(date, calls)
+}
+
+// Replaces the day's parts, and adds one to its version.
+pub fn replace_day(edit tx: Tx, locked: LockedDay, parts: [PartName]) {
+  day = locked.day
+  tx.execute("""
+    insert into {locked.day_row()} (date, unit, version) values ({day.date}, {day.unit}, 1)
+    on conflict (date, unit) do update set version = day.version + 1
+    """)
+  tx.execute("delete from {locked.bookings()}")
+  _ = tx.insert_all(
+    locked.bookings(),
+    List.filled_by(parts.size, at => Booking {
+      name: parts[at],
+      place: Place { day, position: [at] },
+    }),
+  )
+}

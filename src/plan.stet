@@ -1,0 +1,20 @@
+// Shooting days, and each part's place on one. Nothing here touches the database.
+import json { Json }
+import sql { Row }
+import time { Date }
+import ./script { PartId }
+
+pub type UnitNumber = Int where 1 <= it <= 9
+
+pub data Day { date: Date, unit: UnitNumber }
+pub Day is Json
+pub Day is Row
+
+// A part as a plan names it, since its id only means something within its episode.
+pub data PartName { episode: Int, part: PartId }
+pub PartName is Json
+pub PartName is Row
+
+// A day's parts are shot in the order of their positions, which sort as words do.
+pub data Place { day: Day, position: List<Int> }
+pub Place is Row
