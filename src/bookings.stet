@@ -6,6 +6,7 @@ import ./access { EpisodeNumber, Locked, LockedDay }
 import ./plan { Day, PartName, Place }
 import ./roster { Call, Roster }
 import ./script { PartId }
+import ./spelling { Name }
 
 data Booking is Row { name: PartName, place: Place }
 
@@ -50,12 +51,14 @@ pub fn version(edit tx: Tx, day: Day) -> Int {
 pub fn roster_on(edit tx: Tx, date: Date) -> Roster {
   calls = tx.all<Call>("""
     select booking.episode, booking.part, booking.unit, part.eighths,
-      part.content::json -> 'cast' as "cast"
+      part.content::json -> 'cast' as "cast", episode.airs_on
     from {access.bookings()}
       join {access.every_part()} on part.episode = booking.episode and part.id = booking.part
+      join {access.episodes()} on episode.number = booking.episode
     where booking.date = {date} order by booking.position
     """)
-  Roster(date, calls)
+  away = tx.all<Name>("select actor from {access.absences()} where dates @> array[{date}::date]")
+  Roster(date, calls, Set.of(away))
 }
 
 // Replaces the day's parts, and adds one to its version.

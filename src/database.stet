@@ -369,5 +369,6 @@ pub Migrations is db.Schema {
         create index booking_by_day on booking (date, unit)
         """,
     ),
+    db.step("index_absences", "create index absence_by_date on absence using gin (dates)"),
   ]
 }

@@ -3,28 +3,29 @@ import error
 import format
 import json { Json }
 import time { Date }
-import server/db { Tx }
+import server/db { Page, Tx }
 import server/http
 import server/row_ids
 import server/verbs { Verbs }
 import ./access { AssistantDirector, Crew, EpisodeNumber }
 import ./bookings
-import ./episodes
+import ./episodes { Paging }
 import ./plan { Day, PartName, UnitNumber }
 import ./progress { Standing }
 import ./refusals { about_part }
-import ./roster { Roster }
+import ./roster { Problem, Roster }
 import ./spelling { Name }
 import ./storage
 
 pub fn add_routes(edit router: http.Router<Text>) {
   router.change("PUT /days/:date/:unit", plan_day)
   router.query("GET /days/:date/:unit", show_day)
+  router.query("GET /days", list_days)
 }
 
 // ## Call sheets
 
-data Entry { episode: Int, standing: format.Flat<Standing> }
+data Entry { episode: Int, standing: format.Flat<Standing>, problems: List<Problem> }
 
 data CallSheet is Json { version: Int, eighths: Int, by_actor: Map<Name, Int>, parts: List<Entry> }
 
@@ -61,7 +62,11 @@ fn call_sheet(
     standing = standings.get(call.name) else panic("a part leaves its day when it's cut")
     sheet.eighths += standing.eighths
     for actor in standing.cast { sheet.by_actor.get_or_insert(actor, 0) += standing.eighths }
-    sheet.parts.push(Entry { episode: call.name.episode, standing: format.Flat(standing) })
+    sheet.parts.push(Entry {
+      episode: call.name.episode,
+      standing: format.Flat(standing),
+      problems: roster.problems(call),
+    })
   }
 
   sheet
@@ -71,6 +76,31 @@ fn show_day(_: Crew, edit tx: Tx, date: Date, unit: UnitNumber) -> CallSheet {
   roster = bookings.roster_on(edit tx, date)
   standings = standings_of(edit tx, Set.of(roster.calls_of(unit).map(call => call.name)))
   call_sheet(bookings.version(edit tx, Day { date, unit }), roster, unit, standings)
+}
+
+data Summary is Json { date: Date, unit: UnitNumber, eighths: Int, at_risk: Int }
+
+fn list_days(_: Crew, edit tx: Tx, paging: Paging) -> Page<Summary> {
+  planned = access.days().where("""
+    exists (select 1 from {access.bookings()} where booking.date = day.date and booking.unit = day.unit)
+    """)
+  page = tx.page<Day>(planned, "date, unit", paging.page())
+
+  var items = List<Summary>()
+  for days in page.items.chunks_by(day => day.date) {
+    roster = bookings.roster_on(edit tx, days[0].date)
+    for day in days {
+      calls = roster.calls_of(day.unit)
+      items.push(Summary {
+        date: day.date,
+        unit: day.unit,
+        eighths: calls.sum(call => call.eighths),
+        at_risk: calls.sum(call => if roster.is_at_risk(call) { call.eighths } else { 0 }),
+      })
+    }
+  }
+
+  Page { items, next: page.next }
 }
 
 // ## Planning
@@ -101,7 +131,11 @@ fn plan_day(
   check_parts(new.parts, standings)
   check_other_days(edit tx, day, new.parts)
   bookings.replace_day(edit tx, locked, new.parts)
-  call_sheet(version + 1, bookings.roster_on(edit tx, date), unit, standings)
+
+  // A refusal undoes the plan.
+  sheet = call_sheet(version + 1, bookings.roster_on(edit tx, date), unit, standings)
+  check_actors(sheet)
+  sheet
 }
 
 fn check_parts(parts: [PartName], standings: Map<PartName, Standing>) {
@@ -127,4 +161,22 @@ fn check_other_days(edit tx: Tx, day: Day, parts: [PartName]) {
       }
     }
   }
+}
+
+fn check_actors(sheet: CallSheet) {
+  if sheet.first_with(:actor_away) is some(name) {
+    fail about_part(name, error.conflict("has an actor who's away", code: "actor_away"))
+  }
+
+  if sheet.first_with(:actor_clash) is some(name) {
+    fail about_part(
+      name,
+      error.conflict("has an actor who's with another unit", code: "actor_clash"),
+    )
+  }
+}
+
+fn CallSheet.first_with(self, problem: Problem) -> PartName? {
+  entry = try @parts.first_where(found => found.problems.has(problem))
+  PartName { episode: entry.episode, part: entry.standing.value.id }
 }

@@ -1053,6 +1053,89 @@ test "a part keeps its place until it's cut or needs no filming, and comes back 
   })
 }
 
+// ## Days that won't work
+
+fn Unit.problems(self, day: Str) -> List<Text> {
+  sheet = @editor.get(day)
+  List.filled_by(sheet.int_at("parts.size"), at => sheet.json_at("parts.{at}.problems"))
+}
+
+test "a plan can't call an actor who's away, or with another unit" {
+  with_two_episodes(unit => {
+    unit.book(monday_1, ["a"])
+    expect unit.propose(monday_2, ["c", "b"]).text_at("code") == "actor_clash"
+    expect unit.propose(monday_2, ["d"]).text_at("code") == "actor_clash"
+    expect unit.propose(monday_2, ["b", "x"]).status() == 400
+    _ = send_away("Sıla", [monday])
+    expect unit.propose(monday_2, ["b", "c"]).text_at("code") == "actor_away"
+    expect unit.propose(monday_2, ["c", "a"]).text_at("code") == "booked_twice"
+    expect unit.writer.get(monday_2).int_at("version") == 0 and unit.on(monday_2).is_empty()
+
+    expect unit.propose(monday_1, ["c"], based_on: 1).text_at("code") == "actor_away"
+    expect unit.on(monday_1) == ["a"]
+    unit.book(monday_1, ["a", "b"])
+    unit.book(tuesday_1, ["c", "d"])
+  })
+}
+
+test "of two units that call one actor at once, for different episodes, one is refused" {
+  with_two_episodes(unit => {
+    expect unit.race([(monday_1, "a"), (monday_2, "d")]).sorted() == ["actor_clash", "ok"]
+  })
+}
+
+test "a revision or an absence is never refused for the plan, and the call sheets show the harm" {
+  with_two_episodes(unit => {
+    unit.book(monday_1, ["a"])
+    unit.book(monday_2, ["c"])
+    unit.revise([scene_a(), scene_b(), scene_c(["Sıla", "Can"])])
+    expect unit.problems(monday_1) + unit.problems(monday_2)
+      == [`["actor_clash"]`, `["actor_clash"]`]
+    unit.revise([scene_a(), scene_b(), scene_c()])
+    expect unit.problems(monday_1) + unit.problems(monday_2) == ["[]", "[]"]
+
+    expect send_away("ipek", [monday]).status() == 200
+    expect unit.problems(monday_1) + unit.problems(monday_2) == [`["actor_away"]`, "[]"]
+    expect unit.propose("/days/2027-03-01/3", ["d"]).text_at("code") == "actor_away"
+    _ = send_away("İpek", [])
+    expect unit.problems(monday_1) == ["[]"]
+
+    _ = send_away("Can", [monday])
+    unit.revise([scene_a(), scene_c(["Can"])])
+    _ = producer().patch("/episodes/12", `{"airs_on":"2027-02-28"}`)
+    expect unit.problems(monday_1) == [`["actor_away","actor_clash","too_late"]`]
+  })
+}
+
+test "a part that's planned for its air date is at risk, until that's moved" {
+  with_two_episodes(unit => {
+    friday_1 = "/days/2027-03-05/1"
+    unit.book(friday_1, ["b", "d"])
+    expect unit.problems(friday_1) == [`["too_late"]`, "[]"]
+    expect unit.writer.get("/days").json_at("items")
+      == `[{"date":"2027-03-05","unit":1,"eighths":6,"at_risk":4}]`
+    _ = producer().patch("/episodes/12", `{"airs_on":"2027-03-06"}`)
+    expect unit.writer.get("/days").int_at("items.0.at_risk") == 0
+  })
+}
+
+test "the days that have parts are paged by date and unit" {
+  with_two_episodes(unit => {
+    unit.book(tuesday_1, ["d"])
+    unit.book("/days/2027-03-01/3", [])
+    unit.book(monday_2, ["c"])
+    unit.book(monday_1, ["b"])
+    unit.revise([scene_b(), scene_c(["Can"])])
+
+    // The clash is with a unit on the next page.
+    first = unit.writer.get("/days?limit=1")
+    expect first.json_at("items") == `[{"date":"2027-03-01","unit":1,"eighths":4,"at_risk":4}]`
+    expect unit.writer.get("/days?after={first.text_at("next")}").json_at("items")
+      == `[{"date":"2027-03-01","unit":2,"eighths":6,"at_risk":6},`
+        + `{"date":"2027-03-02","unit":1,"eighths":2,"at_risk":0}]`
+  })
+}
+
 // ## The diary, through the routes and the database
 
 fn Unit.send(self, request: Request) -> Reply {
