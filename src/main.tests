@@ -11,7 +11,7 @@ import ./board { Verdict }
 import ./diary { Action, Dialogue, Request, View }
 import ./plan { PartName }
 import ./samples { name, part, piece, scene }
-import ./script { Eighths, Light, Scene, ScenePart, Setting }
+import ./script { Eighths, Light, PartId, Scene, ScenePart, Setting }
 
 with scenarios
 
@@ -1133,6 +1133,116 @@ test "the days that have parts are paged by date and unit" {
     expect unit.writer.get("/days?after={first.text_at("next")}").json_at("items")
       == `[{"date":"2027-03-01","unit":2,"eighths":6,"at_risk":6},`
         + `{"date":"2027-03-02","unit":1,"eighths":2,"at_risk":0}]`
+  })
+}
+
+// ## Planned parts that are split and rejoined
+
+// A piece of a, or of one of its pieces, with the lines `from..to`.
+fn piece_scene(id: Str, from: Int, to: Int, whole: PartId = "a") -> Scene {
+  written = part(id, 2 * (to - from), ["İpek", "Can"], four_lines[from..to])
+  scene_of(ScenePart { ..written, split_from: whole })
+}
+
+fn halves_of_a() -> List<Scene> { [piece_scene("a1", 0, 2), piece_scene("a2", 2, 4)] }
+
+fn other_split_of_a() -> List<Scene> { [piece_scene("a3", 0, 1), piece_scene("a4", 1, 4)] }
+
+// Issues these in place of a, beside b and c.
+fn Unit.recut(self, scenes: [Scene]) { @revise(scenes + [scene_b(), scene_c()]) }
+
+test "pieces take their whole's place, and it takes theirs" {
+  with_two_episodes(unit => {
+    unit.book(monday_1, ["b", "a", "c"])
+    unit.recut(halves_of_a())
+    expect unit.on(monday_1) == ["b", "a1", "a2", "c"]
+    expect unit.writer.get(monday_1).int_at("version") == 1
+    unit.recut([scene_a()])
+    expect unit.on(monday_1) == ["b", "a", "c"]
+    unit.revise([scene_a(), scene_b()])
+    unit.recut([scene_a()])
+    expect unit.on(monday_1) == ["b", "a"]
+  })
+}
+
+test "pieces come in script order, and keep their places when they're moved or split again" {
+  with_two_episodes(unit => {
+    unit.book(monday_1, ["a", "d"])
+    unit.recut(halves_of_a().reversed())
+    expect unit.on(monday_1) == ["a2", "a1", "d"]
+    unit.recut(halves_of_a())
+    expect unit.on(monday_1) == ["a2", "a1", "d"]
+    unit.recut([halves_of_a()[0], piece_scene("r1", 2, 3, "a2"), piece_scene("r2", 3, 4, "a2")])
+    expect unit.on(monday_1) == ["r1", "r2", "a1", "d"]
+    unit.recut([scene_a()])
+    expect unit.on(monday_1) == ["a", "d"]
+  })
+}
+
+test "a whole or another split takes the earliest place, if the pieces were all on one day" {
+  with_two_episodes(unit => {
+    unit.recut(halves_of_a())
+    unit.book(monday_1, ["c", "a2", "d", "a1"])
+    unit.recut(other_split_of_a())
+    expect unit.on(monday_1) == ["c", "a3", "a4", "d"]
+    unit.recut(halves_of_a())
+    expect unit.on(monday_1) == ["c", "a1", "a2", "d"]
+
+    unit.book(monday_1, ["a1"])
+    if each(false, true) { unit.book(tuesday_1, ["a2"]) }
+    unit.recut(if each(false, true) { other_split_of_a() } else { [scene_a()] })
+    expect unit.on(monday_1).is_empty() and unit.on(tuesday_1).is_empty()
+    expect unit.writer.get("/days").int_at("items.size") == 0
+  })
+}
+
+test "a piece that's been filmed doesn't keep its whole off the other's day" {
+  with_two_episodes(unit => {
+    unit.recut(halves_of_a())
+    unit.book(monday_1, ["a1"])
+    unit.book(tuesday_1, ["a2"])
+    unit.film(2, "a1")
+    unit.recut([scene_a()])
+    expect unit.on(monday_1).is_empty() and unit.on(tuesday_1) == ["a"]
+
+    // Only the piece that needs filming takes the place back.
+    unit.recut(halves_of_a())
+    expect unit.on(tuesday_1) == ["a2"]
+    unit.recut([scene_a()])
+    unit.film(2, "a2")
+    expect unit.on(tuesday_1).is_empty()
+  })
+}
+
+test "only the pieces that leave hand on a place, and not to one that was cut from beside them" {
+  with_two_episodes(unit => {
+    unit.recut(halves_of_a())
+    unit.book(monday_1, ["a1"])
+    unit.book(tuesday_1, ["a2"])
+    unit.recut([halves_of_a()[0], piece_scene("a5", 2, 3), piece_scene("a6", 3, 4)])
+    expect unit.on(monday_1) == ["a1"] and unit.on(tuesday_1) == ["a5", "a6"]
+    unit.recut([halves_of_a()[0]])
+    unit.recut([each(piece_scene("a5", 2, 3), piece_scene("r", 2, 3, "a5"))])
+    expect unit.on(monday_1).is_empty() and unit.on(tuesday_1).is_empty()
+  })
+}
+
+test "in any order, a plan and the changes that race it leave only what needs filming on the day" {
+  with_two_episodes(unit => {
+    unit.book(monday_1, ["a", "d"])
+    statuses = simulate(only: [], () => tasks.map_index(4, i => {
+      reply = match i {
+        0 => unit.propose(monday_1, ["d"], based_on: 1)
+        1 => unit.issue(1, halves_of_a() + [scene_b(), scene_c()])
+        2 => unit.propose(tuesday_1, ["c"])
+        else => unit.report(1, `[{"number":"c"}]`)
+      }
+
+      reply.status()
+    }))
+
+    expect statuses[..2] == [200, 201] and statuses[2] is 200 | 409 and statuses[3] == 201
+    expect unit.on(monday_1) == ["d"] and unit.on(tuesday_1).is_empty()
   })
 }
 

@@ -105,18 +105,14 @@ pub fn update(
 ) -> Totals {
   episode = episodes.find(edit tx, locked.episode)
   var loaded = load(edit tx, episode)
+  places = bookings.places(edit tx, locked.episode)
+  before = if places.is_empty() { none } else { some(progress.standings(loaded)) }
   (work, joins) = (copy loaded.work, copy loaded.joins)
   change(edit loaded)
   save_work(edit tx, locked, work, joins, loaded)
-
-  places = bookings.places(edit tx, locked.episode)
-  if not places.is_empty() {
-    bookings.save_places(
-      edit tx,
-      locked,
-      places,
-      following.follow(places, progress.standings(loaded)),
-    )
+  if before is some(standings) {
+    followed = following.follow(places, standings, progress.standings(loaded), loaded.work)
+    bookings.save_places(edit tx, locked, places, followed)
   }
 
   // These are kept so that a list of episodes doesn't have to load each one.

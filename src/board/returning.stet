@@ -93,8 +93,13 @@ fn Board.first_meeting(self, piece: Part, other: Part, work: Map<PartId, Work>) 
 fn Board.have_met(self, one: Part, other: Part) -> Bool {
   first = @work.get(one.id) else @work.get(one.split_from else one.id) else return false
   second = @work.get(other.id) else @work.get(other.split_from else other.id) else return false
-  first.stays.any(stay => {
-    next = second.stays.partition_point(earlier => earlier.last < stay.first)
-    second.stays.get(next) is some(found) and found.first <= stay.last
+  first.has_met(second)
+}
+
+// Whether these two pieces have been in the script together.
+pub fn Work.has_met(self, other: Work) -> Bool {
+  @stays.any(stay => {
+    next = other.stays.partition_point(earlier => earlier.last < stay.first)
+    other.stays.get(next) is some(found) and found.first <= stay.last
   })
 }
