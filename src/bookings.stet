@@ -37,6 +37,16 @@ pub fn save_places(
   _ = tx.insert_all(locked.bookings(), added)
 }
 
+// Takes the episode's parts off the day, and returns them in shooting order.
+pub fn wrap(edit tx: Tx, locked: Locked, day: Day) -> List<PartId> {
+  dropped = tx.all<PartId>("""
+    select part from {locked.bookings()} where date = {day.date} and unit = {day.unit}
+    order by position
+    """)
+  tx.execute("delete from {locked.bookings()} where part = any({dropped})")
+  dropped
+}
+
 pub fn has_any(edit tx: Tx, episode: EpisodeNumber, parts: [PartId]) -> Bool {
   tx.one<Text>(
     "select part from {access.bookings()} where episode = {episode} and part = any({parts}) limit 1"

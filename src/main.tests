@@ -1246,6 +1246,47 @@ test "in any order, a plan and the changes that race it leave only what needs fi
   })
 }
 
+// ## Wrapping a day
+
+// Reports these scenes of the first revision, as shot on Monday.
+fn Unit.wrap(self, number: Int, scenes: Str) -> Reply {
+  body = "\{\"shot_on\":\"{monday}\",\"unit\":{number},\"revision\":1,\"scenes\":{scenes}}"
+  @director.post("/episodes/12/reports", body)
+}
+
+test "a report with a unit drops what's left of its episode on that day" {
+  with_two_episodes(unit => {
+    unit.book(monday_1, ["a", "b", "d"])
+    expect unit.wrap(1, `[{"number":"a"}]`).json_at("dropped") == `["b"]`
+    expect unit.on(monday_1) == ["d"] and unit.writer.get(monday_1).int_at("version") == 1
+    expect unit.propose(tuesday_1, ["a"]).text_at("code") == "nothing_to_film"
+    unit.judge(1, :retake)
+    expect unit.on(monday_1) == ["d"]
+  })
+}
+
+test "it drops them in shooting order, from no other day, and not if it's refused" {
+  with_two_episodes(unit => {
+    unit.book(monday_2, ["c", "a"])
+    unit.book("/days/2027-03-02/2", ["b"])
+    expect unit.wrap(1, "[]").json_at("dropped") == "[]"
+    expect unit.wrap(2, `[{"number":"x"}]`).status() == 400 and unit.wrap(10, "[]").status() == 400
+    expect unit.wrap(2, "[]").json_at("dropped") == `["c","a"]`
+    expect unit.on(monday_2).is_empty() and unit.on("/days/2027-03-02/2") == ["b"]
+  })
+}
+
+test "with no unit, a part that was filmed from old pages stays on its day" {
+  with_two_episodes(unit => {
+    unit.book(monday_1, ["a", "b"])
+    unit.recut([scene_a(four_lines[..3] + ["Beş."])])
+    expect unit.on(monday_1) == ["a", "b"]
+    expect unit.report(1, `[{"number":"a"},{"number":"b"}]`).json_at("dropped") == "[]"
+    expect unit.on(monday_1) == ["a"]
+    expect unit.writer.get(monday_1).text_at("parts.0.status") == "changed"
+  })
+}
+
 // ## The diary, through the routes and the database
 
 fn Unit.send(self, request: Request) -> Reply {

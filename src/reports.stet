@@ -13,6 +13,7 @@ import ./access { AssistantDirector, Crew, EpisodeNumber }
 import ./board { TakeId }
 import ./bookings
 import ./episodes { Note, Paging }
+import ./plan { Day, UnitNumber }
 import ./refusals { bad_part, bad_scene }
 import ./script { Content, Part, PartId, Scene, SceneNumber, is_as_written }
 import ./storage
@@ -27,7 +28,15 @@ type PartIds = List<PartId> where not it.is_empty(), "can't be empty"
 
 // With no `parts`, the whole scene was filmed.
 data Filmed { number: SceneNumber, parts: PartIds? }
-data NewReport is Json { shot_on: Date, revision: Int, note: Note = "", scenes: List<Filmed> }
+
+// A `unit` wraps that unit's day.
+data NewReport is Json {
+  shot_on: Date,
+  unit: UnitNumber?,
+  revision: Int,
+  note: Note = "",
+  scenes: List<Filmed>,
+}
 
 spec fn names(filmed: Filmed, scene: Scene, id: PartId) -> Bool {
   listed = filmed.parts else return filmed.number == scene.number
@@ -71,8 +80,13 @@ fn match_parts(pages: [Scene], report: [Filmed]) -> List<Part> {
 data Slate is Json, Row { id: TakeId, report: Int, scene: Text, part: Text }
 data TakeRow is Row { episode: EpisodeNumber, slate: Slate, content: json.AsText<Content> }
 
-data Filed is Json { number: Int, takes: List<Slate> }
-Filed is row_ids.Searchable { skip takes }  // Takes are never deleted, so a repeat may show them.
+data Filed is Json { number: Int, takes: List<Slate>, dropped: List<PartId> }
+
+// Takes and parts are never deleted, so a repeat may show them.
+Filed is row_ids.Searchable {
+  skip takes
+  skip dropped
+}
 
 fn file_report(
   director: AssistantDirector,
@@ -116,7 +130,12 @@ fn file_report(
     _ = storage.update(edit tx, locked, _ => {})
   }
 
-  Created(Filed { number, takes: rows.map(added => added.slate) })
+  dropped: List<PartId> = match new.unit {
+    some(unit) => bookings.wrap(edit tx, locked, Day { date: new.shot_on, unit })
+    none => []
+  }
+
+  Created(Filed { number, takes: rows.map(added => added.slate), dropped })
 }
 
 data Report is Json, Row { number: Int, revision: Int, shot_on: Date, filed_by: Int, note: Text }
