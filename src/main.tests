@@ -554,6 +554,31 @@ test "a whole that was saved after its finished pieces were rejoined gets their 
   })
 }
 
+test "an episode that was saved before there was a plan starts unplanned" {
+  inserts: List<sql.Sql> = [
+    """
+      insert into episode (number, title, airs_on, revision, length, open)
+      values (12, 'Lodos', '2027-03-05', 1, 8, 8)
+      """,
+    `
+      insert into revision (episode, number, issued_by, note, scenes) values (12, 1, 1, '',
+      '[{"number":"1","setting":{"location":"YALI","space":"both","light":"day"},
+        "parts":[{"id":"a","eighths":8,"cast":["CAN"],"dialogue":[]}]}]')
+      `,
+    `
+      insert into part (episode, id, content, eighths, accepted, rejected) values (12, 'a',
+      '{"setting":{"location":"YALI","space":"both","light":"day"},"cast":["CAN"],"dialogue":[]}',
+      8, '{}', '{}')
+      `,
+  ]
+  test_db.run(main, database.Migrations.steps[..22], inserts: inserts, () => {
+    unit = Unit()
+    expect unit.outlook() == (0, 0, 8)
+    unit.book(monday_1, ["a"])
+    expect unit.outlook() == (8, 0, 0)
+  })
+}
+
 test "a silent piece that was turned down is remembered after it's given a line" {
   with_server(() => {
     unit = Unit()
@@ -949,6 +974,12 @@ fn Unit.on(self, day: Str) -> List<Text> {
   List.filled_by(sheet.int_at("parts.size"), at => sheet.text_at("parts.{at}.id"))
 }
 
+// Episode 12's planned, at risk and unplanned eighths.
+fn Unit.outlook(self) -> (Int, Int, Int) {
+  left = @get("/remaining")
+  (left.int_at("plan.planned"), left.int_at("plan.at_risk"), left.int_at("plan.unplanned"))
+}
+
 test "a plan replaces its day's list, and gets the call sheet" {
   with_two_episodes(unit => {
     expect unit.writer.get(monday_1).body == `{"version":0,"eighths":0,"by_actor":{},"parts":[]}`
@@ -1091,14 +1122,18 @@ test "a revision or an absence is never refused for the plan, and the call sheet
     unit.revise([scene_a(), scene_b(), scene_c(["Sıla", "Can"])])
     expect unit.problems(monday_1) + unit.problems(monday_2)
       == [`["actor_clash"]`, `["actor_clash"]`]
+    expect unit.outlook() == (0, 14, 4)
     unit.revise([scene_a(), scene_b(), scene_c()])
     expect unit.problems(monday_1) + unit.problems(monday_2) == ["[]", "[]"]
+    expect unit.outlook() == (14, 0, 4)
 
     expect send_away("ipek", [monday]).status() == 200
     expect unit.problems(monday_1) + unit.problems(monday_2) == [`["actor_away"]`, "[]"]
+    expect unit.outlook() == (6, 8, 4)
     expect unit.propose("/days/2027-03-01/3", ["d"]).text_at("code") == "actor_away"
     _ = send_away("İpek", [])
     expect unit.problems(monday_1) == ["[]"]
+    expect unit.outlook() == (14, 0, 4)
 
     _ = send_away("Can", [monday])
     unit.revise([scene_a(), scene_c(["Can"])])
@@ -1116,6 +1151,7 @@ test "a part that's planned for its air date is at risk, until that's moved" {
       == `[{"date":"2027-03-05","unit":1,"eighths":6,"at_risk":4}]`
     _ = producer().patch("/episodes/12", `{"airs_on":"2027-03-06"}`)
     expect unit.writer.get("/days").int_at("items.0.at_risk") == 0
+    expect unit.outlook() == (4, 0, 14)
   })
 }
 
@@ -1162,6 +1198,7 @@ test "pieces take their whole's place, and it takes theirs" {
     unit.revise([scene_a(), scene_b()])
     unit.recut([scene_a()])
     expect unit.on(monday_1) == ["b", "a"]
+    expect unit.outlook() == (12, 0, 6)
   })
 }
 
@@ -1193,6 +1230,7 @@ test "a whole or another split takes the earliest place, if the pieces were all 
     unit.recut(if each(false, true) { other_split_of_a() } else { [scene_a()] })
     expect unit.on(monday_1).is_empty() and unit.on(tuesday_1).is_empty()
     expect unit.writer.get("/days").int_at("items.size") == 0
+    expect unit.outlook() == (0, 0, 18)
   })
 }
 
@@ -1204,6 +1242,7 @@ test "a piece that's been filmed doesn't keep its whole off the other's day" {
     unit.film(2, "a1")
     unit.recut([scene_a()])
     expect unit.on(monday_1).is_empty() and unit.on(tuesday_1) == ["a"]
+    expect unit.outlook() == (8, 0, 10)
 
     // Only the piece that needs filming takes the place back.
     unit.recut(halves_of_a())
@@ -1260,8 +1299,10 @@ test "a report with a unit drops what's left of its episode on that day" {
     expect unit.wrap(1, `[{"number":"a"}]`).json_at("dropped") == `["b"]`
     expect unit.on(monday_1) == ["d"] and unit.writer.get(monday_1).int_at("version") == 1
     expect unit.propose(tuesday_1, ["a"]).text_at("code") == "nothing_to_film"
+    expect unit.outlook() == (0, 0, 10)
     unit.judge(1, :retake)
     expect unit.on(monday_1) == ["d"]
+    expect unit.outlook() == (0, 0, 18)
   })
 }
 
@@ -1284,6 +1325,35 @@ test "with no unit, a part that was filmed from old pages stays on its day" {
     expect unit.report(1, `[{"number":"a"},{"number":"b"}]`).json_at("dropped") == "[]"
     expect unit.on(monday_1) == ["a"]
     expect unit.writer.get(monday_1).text_at("parts.0.status") == "changed"
+    expect unit.outlook() == (8, 0, 6)
+  })
+}
+
+// ## What has no day
+
+test "what's left to film is divided by the plan, and each open part shows its day" {
+  with_two_episodes(unit => {
+    expect unit.outlook() == (0, 0, 18)
+    unit.book(monday_1, ["d", "a"])
+    expect unit.outlook() == (8, 0, 10)
+    unit.film(1, "c")
+    expect unit.outlook() == (8, 0, 4)
+
+    left = unit.get("/remaining")
+    expect left.json_at("parts.0.day") == `{"date":"2027-03-01","unit":1}`
+    expect left.json_at("parts.1.day") == "null" and left.json_at("parts.2.day") == "null"
+    expect not unit.get("/parts").contains(`"day":`)
+  })
+}
+
+test "a part isn't at risk for another episode's part with the same id" {
+  with_two_episodes(unit => {
+    unit.revise([scene_of(part("a", 2, ["Nil"]))], episode: 13)
+    both = `{"based_on":0,"parts":[{"episode":12,"part":"a"},{"episode":13,"part":"a"}]}`
+    expect unit.director.put(monday_1, both).int_at("eighths") == 10
+    _ = send_away("Nil", [monday])
+    expect unit.outlook() == (8, 0, 10)
+    expect unit.writer.get("/episodes/13/remaining").int_at("plan.at_risk") == 2
   })
 }
 

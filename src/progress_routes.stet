@@ -5,8 +5,14 @@ import server/db { Tx }
 import server/http
 import server/verbs { Verbs }
 import ./access { Crew, EpisodeNumber }
+import ./board { Totals }
+import ./bookings
 import ./episodes
-import ./progress { Remaining, Standing }
+import ./outlook { Division }
+import ./plan { Day, Place }
+import ./progress { Owed, Standing }
+import ./script { PartId }
+import ./spelling { Name }
 import ./storage
 
 pub fn add_routes(edit router: http.Router<Text>) {
@@ -16,7 +22,18 @@ pub fn add_routes(edit router: http.Router<Text>) {
 
 // Each reply says which revision its scene numbers are from.
 data PartsReply is Json { revision: Int, parts: List<Standing> }
-data RemainingReply is Json { revision: Int, remaining: format.Flat<Remaining> }
+
+data RemainingReply is Json {
+  revision: Int,
+  eighths: Totals,
+  plan: Division,
+  by_location: Map<Name, Owed>,
+  by_actor: Map<Name, Owed>,
+  parts: List<OpenPart>,
+}
+
+data OpenPart { standing: format.Flat<Standing>, day: Day? }
+OpenPart is Json { writes_null = true }
 
 fn list_parts(_: Crew, edit tx: Tx, episode: EpisodeNumber) -> PartsReply {
   current = episodes.find(edit tx, episode)
@@ -27,5 +44,30 @@ fn list_parts(_: Crew, edit tx: Tx, episode: EpisodeNumber) -> PartsReply {
 fn show_remaining(_: Crew, edit tx: Tx, episode: EpisodeNumber) -> RemainingReply {
   current = episodes.find(edit tx, episode)
   remaining = progress.remaining(storage.load(edit tx, current))
-  RemainingReply { revision: current.revision, remaining: format.Flat(remaining) }
+  places = bookings.places(edit tx, episode)
+  RemainingReply {
+    revision: current.revision,
+    eighths: remaining.eighths,
+    plan: outlook.divide(remaining.parts, places, parts_at_risk(edit tx, episode, places)),
+    by_location: remaining.by_location,
+    by_actor: remaining.by_actor,
+    parts: remaining.parts.map(part => OpenPart {
+      standing: format.Flat(part),
+      day: places.get(part.id)?.day,
+    }),
+  }
+}
+
+fn parts_at_risk(edit tx: Tx, episode: EpisodeNumber, places: Map<PartId, Place>) -> Set<PartId> {
+  var at_risk = Set<PartId>()
+  for date in Set.of(places.map((_, place) => place.day.date)) {
+    roster = bookings.roster_on(edit tx, date)
+    for call in roster.calls {
+      if call.name.episode == episode.value and roster.is_at_risk(call) {
+        at_risk.add(call.name.part)
+      }
+    }
+  }
+
+  at_risk
 }
