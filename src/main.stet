@@ -34,7 +34,10 @@ fn add_routes(edit router: http.Router<Text>) {
   })
 
   // These load up to five episodes, one at a time.
-  router.with(http.Options { cpu: 30s, memory: 1 << 30 }, group => days.add_routes(edit group))
+  router.with(http.Options { cpu: 30s, memory: 1 << 30 }, group => {
+    days.add_routes(edit group)
+    progress_routes.add_unplanned_route(edit group)
+  })
 
   router.health("/healthz", () => true)
 }

@@ -9,6 +9,7 @@ import server/scenarios { Reply, TestClient, anonymous, as_user, kill, start }
 import server/test_db
 import ./board { Verdict }
 import ./diary { Action, Dialogue, Request, View }
+import ./outlook { Group }
 import ./plan { PartName }
 import ./samples { name, part, piece, scene }
 import ./script { Eighths, Light, PartId, Scene, ScenePart, Setting }
@@ -1357,6 +1358,51 @@ test "a part isn't at risk for another episode's part with the same id" {
   })
 }
 
+// Each group's location, light and eighths, and then its parts.
+fn Unit.unplanned(self, episodes: Str) -> List<Text> {
+  reply = @editor.get("/unplanned?episodes={episodes}")
+  json.decode<List<Group>>(reply.json_at("groups")).map(group => {
+    parts = group.parts.map(named => "{named.episode}{named.part}").join(" ")
+    "{group.location} {group.light.name} {group.eighths}: {parts}"
+  })
+}
+
+test "unplanned parts are grouped by location and light" {
+  with_two_episodes(unit => {
+    expect unit.unplanned("13,12")
+      == ["YALI day 10: 12a 13d", "YALI night 4: 12b", "VAPUR day 6: 12c"]
+    unit.book(monday_1, ["d", "a"])
+    expect unit.unplanned("13,12") == ["YALI night 4: 12b", "VAPUR day 6: 12c"]
+    unit.film(1, "b")
+    expect unit.writer.get("/unplanned?episodes=12,12").body
+      == `{"groups":[{"location":"VAPUR","light":"day","eighths":6,"parts":[{"episode":12,"part":"c"}]}]}`
+    expect unit.unplanned("13").is_empty()
+  })
+}
+
+test "they go by air date, episode number and script order, whether inside or out" {
+  with_two_episodes(unit => {
+    outside = Setting { location: name("Yalı"), space: :exterior, light: :day }
+    unit.revise([scene_c(), Scene { ..scene_b(), setting: outside }, scene_a()])
+    _ = producer().patch("/episodes/12", `{"airs_on":"2027-03-12"}`)
+    expect unit.unplanned("13,12") == ["VAPUR day 6: 12c", "YALI day 14: 12b 12a 13d"]
+    _ = producer().patch("/episodes/12", `{"airs_on":"2027-03-13"}`)
+    expect unit.unplanned("12,13") == ["YALI day 14: 13d 12b 12a", "VAPUR day 6: 12c"]
+  })
+}
+
+test "they're asked for by one to five episodes, which have to exist" {
+  with_two_episodes(unit => {
+    for query in ["", "?episodes=", "?episodes=12,", "?episodes=a", "?episodes=1,2,3,4,5,6"] {
+      expect unit.writer.get("/unplanned{query}").status() == 400
+    }
+
+    expect unit.writer.get("/unplanned?episodes=12,13,14,15,16").status() == 404
+    for number in 14..=16 { _ = plan(number) }
+    expect unit.unplanned("12,13,14,15,16").size == 3
+  })
+}
+
 // ## The diary, through the routes and the database
 
 fn Unit.send(self, request: Request) -> Reply {
@@ -1420,6 +1466,7 @@ fn set_up_crew(name: Str) -> Customer {
   _ = unit.editor.post("/episodes/12/takes/3/reviews", `{"verdict":"retake","piece":"c1"}`)
 
   _ = send_away("{name} actor", [tuesday])
+  _ = unit.director.get("/unplanned?episodes=12")
   _ = unit.propose(monday_1, ["c1"], unit.director.get(monday_1).int_at("version"))
 
   Customer {

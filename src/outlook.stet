@@ -1,8 +1,9 @@
 // What's left to film, by whether it has a day that will work. Nothing here touches the database.
 import json { Json }
-import ./plan { Place }
+import ./plan { PartName, Place }
 import ./progress { Standing }
-import ./script { PartId }
+import ./script { Light, PartId }
+import ./spelling { Name }
 
 // In eighths of a page.
 pub data Division { planned: Int = 0, at_risk: Int = 0, unplanned: Int = 0 }
@@ -22,4 +23,26 @@ pub fn divide(parts: [Standing], places: Map<PartId, Place>, at_risk: Set<PartId
   }
 
   eighths
+}
+
+// Unplanned parts that could be shot together.
+pub data Group { location: Name, light: Light, eighths: Int = 0, parts: List<PartName> = [] }
+pub Group is Json
+
+// By location and light, in the order of their first parts.
+pub type Groups = Map<(Name, Light), Group>
+
+pub fn add_unplanned(
+  edit groups: Groups,
+  episode: Int,
+  parts: [Standing],
+  places: Map<PartId, Place>,
+) {
+  for part in parts {
+    if not part.status.needs_filming or places.has(part.id) { continue }
+    (location, light) = (part.setting.location, part.setting.light)
+    edit group = groups.get_or_insert((location, light), Group { location, light })
+    group.eighths += part.eighths
+    group.parts.push(PartName { episode, part: part.id })
+  }
 }

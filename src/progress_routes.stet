@@ -1,4 +1,5 @@
 // Shows the crew what an episode still needs.
+import error
 import format
 import json { Json }
 import server/db { Tx }
@@ -7,8 +8,8 @@ import server/verbs { Verbs }
 import ./access { Crew, EpisodeNumber }
 import ./board { Totals }
 import ./bookings
-import ./episodes
-import ./outlook { Division }
+import ./episodes { Episode }
+import ./outlook { Division, Group, Groups }
 import ./plan { Day, Place }
 import ./progress { Owed, Standing }
 import ./script { PartId }
@@ -18,6 +19,10 @@ import ./storage
 pub fn add_routes(edit router: http.Router<Text>) {
   router.query("GET /episodes/:episode/parts", list_parts)
   router.query("GET /episodes/:episode/remaining", show_remaining)
+}
+
+pub fn add_unplanned_route(edit router: http.Router<Text>) {
+  router.query("GET /unplanned", list_unplanned)
 }
 
 // Each reply says which revision its scene numbers are from.
@@ -70,4 +75,32 @@ fn parts_at_risk(edit tx: Tx, episode: EpisodeNumber, places: Map<PartId, Place>
   }
 
   at_risk
+}
+
+// As in `?episodes=12,13`.
+data Chosen is http.Query { episodes: Text }
+
+fn Chosen.numbers(self) -> Set<Int>? {
+  var numbers = Set<Int>()
+  for number in @episodes.split(',') { numbers.add(try number.to_int()) }
+
+  if numbers.size <= 5 { numbers } else { none }
+}
+
+data UnplannedReply is Json { groups: List<Group> }
+
+fn list_unplanned(_: Crew, edit tx: Tx, chosen: Chosen) -> UnplannedReply {
+  var found = List<Episode>()
+  for number in error.check_field("episodes", chosen.numbers(), "must be one to five numbers") {
+    found.push(episodes.find(edit tx, EpisodeNumber(number)))
+  }
+
+  var groups = Groups()
+  for episode in found.sorted_by(listed => (listed.airs_on, listed.number.value)) {
+    parts = progress.standings(storage.load(edit tx, episode))
+    places = bookings.places(edit tx, episode.number)
+    outlook.add_unplanned(edit groups, episode.number.value, parts, places)
+  }
+
+  UnplannedReply { groups: groups.values() }
 }
