@@ -1,6 +1,7 @@
 // These tests run the real server beside an empty database, on a simulated network and clock.
-import json
+import json { Json }
 import keys { FakeKeys }
+import random
 import sql
 import tasks
 import server/access_test { Customer }
@@ -8,6 +9,7 @@ import server/db { Schema }
 import server/scenarios { Reply, TestClient, anonymous, as_user, kill, start }
 import server/test_db
 import ./board { Verdict }
+import ./chart { Chart, Shoot }
 import ./diary { Action, Dialogue, Request, View }
 import ./outlook { Group }
 import ./plan { PartName }
@@ -1441,6 +1443,86 @@ fn expect_agreement(dialogue: Dialogue, actions: [Action]) {
 test "the server agrees with a diary" (dialogue: Dialogue, seed: u64, films_apart: Bool) {
   set_time_limit(120s)
   expect_agreement(dialogue, diary.long_story(seed, 30, films_apart))
+}
+
+// ## The wall chart, through the routes and the database
+
+fn path_of(day: Shoot) -> Text { "/days/{day.date}/{day.unit}" }
+
+data SheetLine is Json { id: Text, problems: List<Text> }
+data Sheet is Json { version: Int, eighths: Int, by_actor: Map<Text, Int>, parts: List<SheetLine> }
+data DayLine is Json { date: Text, unit: Int, eighths: Int, at_risk: Int }
+
+fn Unit.expect_to_see(self, wall: Chart) {
+  var listed = List<DayLine>()
+  for day, ids in wall.days {
+    (eighths, at_risk) = wall.totals(day)
+    expect json.decode<Sheet>(@editor.get(path_of(day)).body) == Sheet {
+      version: wall.versions[day],
+      eighths,
+      by_actor: wall.by_actor(day),
+      parts: ids.map(id => SheetLine { id, problems: wall.problems(day, id) }),
+    }
+
+    if not ids.is_empty() {
+      listed.push(DayLine { date: day.date, unit: day.unit, eighths, at_risk })
+    }
+  }
+
+  expect json.decode<List<DayLine>>(@editor.get("/days").json_at("items")) == listed
+  expect @outlook() == wall.outlook() and @unplanned("13,12") == wall.unplanned()
+}
+
+// Records an absence, wraps a day or sends a plan, and does the same on the chart.
+fn Unit.act_on(self, edit wall: Chart, edit rng: random.Rng) {
+  day = Shoot.all[rng.below(4)]
+  match rng.below(10) {
+    0 => {
+      actor = ["İPEK", "CAN"][rng.below(2)]
+      expect send_away(actor, [day.date]).status() == 200
+      wall.send_away(actor, day.date)
+    }
+    1 => {
+      body = json.object().text("shot_on", day.date).int("unit", day.unit).int("revision", 1)
+      reply = @director.post("/episodes/12/reports", body.put("scenes", List<Text>()).finish())
+      expect reply.json_at("dropped") == json.encode(wall.wrap(day))
+    }
+    else => {
+      ids = wall.draw_plan(day, edit rng)
+      reply = @propose(path_of(day), ids.map(id => id[..]), wall.versions[day])
+      outcome = match reply.status() {
+        200 => "ok"
+        409 => reply.text_at("code")
+        else => "{reply.status()}"
+      }
+
+      expect outcome == wall.plan(day, ids)
+    }
+  }
+}
+
+// The diary knows nothing of the plan, so this also shows that the plan doesn't affect the work.
+test "the server agrees with a wall chart, and still with the diary" (
+  dialogue: Dialogue,
+  seed: u64,
+) {
+  set_time_limit(120s)
+  with_server(() => {
+    unit = Unit()
+    _ = plan(13, "2027-03-12")
+    unit.revise([scene_of(part("d", 2))], episode: 13)
+
+    var wall = Chart(), rng = random.new(seed)
+    for step in diary.play(dialogue, chart.story(seed, 16)) {
+      expect unit.send(step.request).status() == step.status
+      expect unit.view() == step.view
+      wall.follow(step)
+      unit.expect_to_see(wall)
+      unit.act_on(edit wall, edit rng)
+    }
+
+    unit.expect_to_see(wall)
+  })
 }
 
 // ## Roles

@@ -4,7 +4,7 @@ import ./board { Take }
 import ./diary { Action, Change, Dialogue, Request, View }
 import ./script { Script }
 
-fn send(edit board: Board, request: Request) {
+pub fn send(edit board: Board, request: Request) {
   match request {
     :revise(_, scenes) => board.revise(Script.of(scenes))
     :report(_, filmed) => {
