@@ -30,13 +30,12 @@ fn add_routes(edit router: http.Router<Text>) {
     revisions.add_routes(edit group)
     reports.add_routes(edit group)
     reviews.add_routes(edit group)
-    progress_routes.add_routes(edit group)
   })
 
-  // These load up to five episodes, one at a time.
+  // These may load five episodes, or the calls of many dates, one at a time.
   router.with(http.Options { cpu: 30s, memory: 1 << 30 }, group => {
     days.add_routes(edit group)
-    progress_routes.add_unplanned_route(edit group)
+    progress_routes.add_routes(edit group)
   })
 
   router.health("/healthz", () => true)
@@ -59,6 +58,9 @@ fn main() {
 
   // Changes to an episode take turns by locking its row. See `access.Locked`.
   var opened = db.open_from_settings(db.all_read_committed())
+
+  // A change may spend its CPU time between two statements, when it has a plan to follow too.
+  opened.idle_transaction_timeout = 10s
   opened.migrate<database.Migrations>()
   with Db = opened { storage.join_saved_pieces() }
 

@@ -1237,6 +1237,17 @@ test "a whole or another split takes the earliest place, if the pieces were all 
   })
 }
 
+test "two units on one date are two days" {
+  with_two_episodes(unit => {
+    recast = ScenePart { ..part("a2", 4, ["Sıla"], four_lines[2..]), split_from: "a" }
+    unit.recut([halves_of_a()[0], scene_of(recast)])
+    unit.book(monday_1, ["a1"])
+    unit.book(monday_2, ["a2"])
+    unit.recut([scene_a()])
+    expect unit.outlook() == (0, 0, 18)
+  })
+}
+
 test "a piece that's been filmed doesn't keep its whole off the other's day" {
   with_two_episodes(unit => {
     unit.recut(halves_of_a())

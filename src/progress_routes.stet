@@ -19,9 +19,6 @@ import ./storage
 pub fn add_routes(edit router: http.Router<Text>) {
   router.query("GET /episodes/:episode/parts", list_parts)
   router.query("GET /episodes/:episode/remaining", show_remaining)
-}
-
-pub fn add_unplanned_route(edit router: http.Router<Text>) {
   router.query("GET /unplanned", list_unplanned)
 }
 

@@ -13,18 +13,20 @@ ADMIN = "the admin token for this script"
 URL = os.environ["URL"]
 
 
-def call(token, path, body=None, expect=None):
+def call(token, path, body=None, expect=None, method=None):
     data = None if body is None else json.dumps(body, ensure_ascii=False, separators=",:").encode()
     headers = {"authorization": f"Bearer {token}", "content-type": "application/json"}
     began = time.time()
     try:
-        reply = urllib.request.urlopen(urllib.request.Request(URL + path, data, headers), timeout=60)
+        request = urllib.request.Request(URL + path, data, headers, method=method)
+        reply = urllib.request.urlopen(request, timeout=60)
     except urllib.error.HTTPError as refusal:
         reply = refusal
     text = reply.read()
     if time.time() - began > 0.2:
         print(f"{time.time() - began:.2f}s {path}: sent {len(data or '')}, got {len(text)}")
-    assert reply.status == (expect or (200 if body is None else 201)), (path, reply.status, text[:300])
+    usual = 200 if body is None or method == "PUT" else 201
+    assert reply.status in (expect if isinstance(expect, tuple) else [expect or usual]), (path, reply.status, text[:300])
     return json.loads(text)
 
 
@@ -60,6 +62,7 @@ def script(scenes, cast, dialogue, prefix="p"):
 class Episode:
     def __init__(self, number):
         call(ADMIN, "/episodes", {"number": number, "title": "Lodos", "airs_on": "2027-03-05"})
+        self.number = number
         self.path = f"/episodes/{number}"
         self.writer, self.director, self.editor = map(hire, ["writer", "assistant_director", "editor"])
 

@@ -1,0 +1,97 @@
+#!/usr/bin/env python3
+"""Runs the built server on the fullest shooting days, and with a busy crew planning them."""
+import datetime
+import random
+import sys
+from concurrent.futures import ThreadPoolExecutor
+
+sys.dont_write_bytecode = True
+from largest import ADMIN, Episode, call, script, serving, split
+
+
+def date(n):
+    return str(datetime.date(2020, 1, 1) + datetime.timedelta(n))
+
+
+def plan(episode, day, parts, based_on=0, expect=200):
+    body = {"based_on": based_on, "parts": [{"episode": number, "part": id} for number, id in parts]}
+    return call(episode.director, f"/days/{day}", body, expect, "PUT")
+
+
+def fill_days(dates):
+    """Four units work on each date. Each day has 200 parts, and each part has 200 actors."""
+    episodes = {number: Episode(number) for number in range(100, 100 + 4 * dates // 5)}
+    for number, episode in episodes.items():
+        episode.issue(0, script(100, lambda n: [f"{number}-{i}" for i in range(200)], []))
+        unit, first = (number - 100) % 4 + 1, (number - 100) // 4 * 5
+        for day in range(5):
+            parts = [(number, f"p{n}") for n in range(day * 200, day * 200 + 200)]
+            assert plan(episode, f"{date(first + day)}/{unit}", parts)["eighths"] == 400
+
+    call(ADMIN, "/absences", {"actor": "100-199", "dates": [date(n) for n in range(400)]}, method="PUT")
+    days = call(ADMIN, "/days")["items"]
+    assert [day["eighths"] for day in days] == [400] * (4 * dates)
+    assert [day["at_risk"] for day in days] == [400, 0, 0, 0] * 5 + [0] * (4 * dates - 20)
+    assert episodes[100].get("/remaining")["plan"] == {"planned": 0, "at_risk": 2000, "unplanned": 0}
+
+
+def split_a_full_day():
+    """A day's 200 parts become 10,000."""
+    episodes = [Episode(number) for number in range(200, 205)]
+    wholes = script(4, lambda n: ["İpek", "Can"], [f"{n:x}" for n in range(50)])
+    for episode in episodes:
+        episode.issue(0, wholes)
+    parts = [(episode.number, f"p{n}") for n in range(40) for episode in episodes]
+    plan(episodes[0], "2027-03-01/1", parts)
+    for prefix in "ab":
+        for episode in episodes:
+            episode.issue("ab".index(prefix) + 1, split(wholes, prefix, 1))
+        sheet = call(ADMIN, "/days/2027-03-01/1")
+        expected = [(number, f"{id}{prefix}{n}") for number, id in parts for n in range(50)]
+        assert [(part["episode"], part["id"]) for part in sheet["parts"]] == expected
+
+    wrap = {"shot_on": "2027-03-01", "unit": 1, "revision": 1, "scenes": []}
+    for episode in episodes:
+        assert len(call(episode.director, f"{episode.path}/reports", wrap)["dropped"]) == 2000
+    (group, *_) = call(ADMIN, "/unplanned?episodes=200,201,202,203,204")["groups"]
+    assert group["eighths"] == len(group["parts"]) == 2500
+
+
+def plan_while_writing():
+    """Plans race each other and the writers' splits, and nobody is refused but a planner."""
+    episodes = [Episode(number) for number in range(300, 303)]
+    wholes = script(1, lambda n: [f"actor {n}"], ["Git.", "Dur."])
+    days = [f"2027-02-0{n}/{unit}" for n in (1, 2) for unit in (1, 2)]
+    for episode in episodes:
+        episode.issue(0, wholes)
+
+    def write(episode):
+        for revision in range(1, 61):
+            episode.issue(revision, split(wholes, "a", 1) if revision % 2 else wholes)
+
+    def keep_planning(seed):
+        rng = random.Random(seed)
+        for _ in range(60):
+            day, suffix = rng.choice(days), rng.choice(["", "a0"])
+            parts = [(episode.number, f"p{rng.randrange(10)}{suffix}") for episode in rng.sample(episodes, 2)]
+            plan(episodes[0], day, parts, call(ADMIN, f"/days/{day}")["version"], expect=(200, 400, 409))
+
+    with ThreadPoolExecutor(9) as crew:
+        jobs = [crew.submit(write, episode) for episode in episodes]
+        for job in jobs + [crew.submit(keep_planning, seed) for seed in range(6)]:
+            job.result()
+
+    sheets = [call(ADMIN, f"/days/{day}") for day in days]
+    booked = [(part["episode"], part["id"]) for sheet in sheets for part in sheet["parts"]]
+    assert len(booked) == len(set(booked)) and any(sheet["version"] > 0 for sheet in sheets)
+    assert not any(part["problems"] for sheet in sheets for part in sheet["parts"])
+    for episode in episodes:
+        planned = 2 * sum(number == episode.number for number, _ in booked)
+        assert episode.get("/remaining")["plan"] == {"planned": planned, "at_risk": 0, "unplanned": 20 - planned}
+
+
+if __name__ == "__main__":
+    with serving():
+        fill_days(5)
+        split_a_full_day()
+        plan_while_writing()
