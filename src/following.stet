@@ -11,6 +11,18 @@ pub fn follow(
   after: [Standing],
   work: Map<PartId, Work>,
 ) -> Map<PartId, Place> {
+  // No unit is sent to film a part that's cut, finished or in review.
+  claim every id, _ in result {
+    any part in after { part.id == id and part.status.needs_filming }
+  }
+
+  // A part that stays in the script and needs filming has just the place that it had, if any.
+  claim every part in after {
+    if part.status.needs_filming and (any was in before { was.id == part.id }) {
+      result.get(part.id) == places.get(part.id)
+    }
+  }
+
   (was_there, is_there) = (ids_of(before), ids_of(after))
   inherited = handed_on(
     places,
@@ -20,7 +32,18 @@ pub fn follow(
   )
 
   var next = Map<PartId, Place>()
-  for part in after {
+  for at, part in after {
+    invariant every id, _ in next {
+      any done in after[..at] { done.id == id and done.status.needs_filming }
+    }
+
+    invariant every id, place in next { not was_there.has(id) or places.get(id) == some(place) }
+    invariant every done in after[..at] {
+      if done.status.needs_filming and was_there.has(done.id) and places.has(done.id) {
+        next.has(done.id)
+      }
+    }
+
     found = if was_there.has(part.id) { places.get(part.id) } else { inherited.get(part.id) }
     if part.status.needs_filming and found is some(place) { next[part.id] = place }
   }
@@ -28,7 +51,13 @@ pub fn follow(
   next
 }
 
-fn ids_of(parts: [Standing]) -> Set<PartId> { Set.of(parts.map(part => part.id)) }
+fn ids_of(parts: [Standing]) -> Set<PartId> {
+  claim every id: PartId {
+    result.has(id) == any part in parts { part.id == id }
+  }
+
+  Set.of(parts.map(part => part.id))
+}
 
 // The places that the parts `arriving` in the script take from those `leaving` it. Each part is
 // put with the smallest whole that it shares with one going the other way, which may be itself.
@@ -48,7 +77,8 @@ fn handed_on(
     whole = shared else continue
     gone = replaced.get(shared) else continue
     is_split = gone.any(part => part.id == whole)
-    place = (if is_split { places.get(whole) } else { earliest_place(gone, places) }) else continue
+    place =
+      (if is_split { copy places.get(whole) } else { earliest_place(gone, places) }) else continue
     old_split = gone.map(part => branch_of(whole, part.id, work))
     for at, id in ids {
       // A piece that was cut from beside those pieces is only returning.
@@ -64,8 +94,19 @@ fn handed_on(
 
 // Returns none unless all of the pieces that needed filming were on one day.
 fn earliest_place(pieces: [Standing], places: Map<PartId, Place>) -> Place? {
+  claim if result is some(first) {
+    every piece in pieces {
+      not piece.status.needs_filming
+        or (places.get(piece.id) is some(place) and place.day == first.day)
+    }
+  }
+
   var found = List<Place>()
-  for piece in pieces {
+  for at, piece in pieces {
+    invariant every done in pieces[..at] {
+      not done.status.needs_filming or (places.get(done.id) is some(place) and found.has(place))
+    }
+
     if piece.status.needs_filming { found.push(try places.get(piece.id)) }
   }
 

@@ -10,6 +10,23 @@ pub data Division { planned: Int = 0, at_risk: Int = 0, unplanned: Int = 0 }
 pub Division is Json
 
 pub fn divide(parts: [Standing], places: Map<PartId, Place>, at_risk: Set<PartId>) -> Division {
+  // Every eighth that's still to film counts exactly once.
+  claim result.planned + result.at_risk + result.unplanned
+    == parts.sum(part => if part.status.needs_filming { part.eighths } else { 0 })
+
+  // None is called planned unless it has a day with no problem, or unplanned if it has any day.
+  claim result.planned == parts.sum(part => {
+    if part.status.needs_filming and places.has(part.id) and not at_risk.has(part.id) {
+      part.eighths
+    } else {
+      0
+    }
+  })
+
+  claim result.unplanned == parts.sum(part => {
+    if part.status.needs_filming and not places.has(part.id) { part.eighths } else { 0 }
+  })
+
   var eighths = Division {}
   for part in parts {
     if not part.status.needs_filming { continue }

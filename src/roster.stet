@@ -28,11 +28,42 @@ pub type Roster {
   pub readonly away: Set<Name>,
   units: Map<Name, List<UnitNumber>>,
 }
+  claim every actor: Name {
+    every unit: UnitNumber { lists(@units, actor, unit) == is_called(@calls, actor, unit) }
+  }
+
+spec fn lists(units: Map<Name, List<UnitNumber>>, actor: Name, unit: UnitNumber) -> Bool {
+  units.get(actor) is some(listed) and listed.has(unit)
+}
+
+spec fn is_called(calls: [Call], actor: Name, unit: UnitNumber) -> Bool {
+  any call in calls { call.unit == unit and call.cast.value.has(actor) }
+}
 
 pub fn Roster.new(date: Date, take calls: List<Call>, take away: Set<Name>) -> Roster {
+  claim result.date == date
+    and identical(result.calls, old calls)
+    and identical(result.away, old away)
+
   var units = Map<Name, List<UnitNumber>>()
-  for call in calls {
-    for actor in call.cast.value { units.get_or_insert(actor, []).push_unique(call.unit) }
+  for at, call in calls {
+    invariant every name: Name {
+      every unit: UnitNumber {
+        lists(units, name, unit) == is_called(calls[..at], name, unit)
+      }
+    }
+
+    for actor in call.cast.value {
+      invariant every name: Name {
+        every unit: UnitNumber {
+          lists(units, name, unit)
+            == (is_called(calls[..at], name, unit)
+              or (unit == call.unit and call.cast.value.has(name) and not _rest.has(name)))
+        }
+      }
+
+      units.get_or_insert(actor, []).push_unique(call.unit)
+    }
   }
 
   Roster { date, calls, away, units }
@@ -43,6 +74,13 @@ pub fn Roster.calls_of(self, unit: UnitNumber) -> List<Call> {
 }
 
 pub fn Roster.problems(self, call: Call) -> List<Problem> {
+  claim result.has(:actor_away) == any actor in call.cast.value { @away.has(actor) }
+  claim result.has(:actor_clash) == any other in @calls {
+    other.unit != call.unit and any actor in call.cast.value { other.cast.value.has(actor) }
+  }
+
+  claim result.has(:too_late) == not (@date < call.airs_on)
+
   cast = call.cast.value
   var found = List<Problem>()
   if cast.any(actor => @away.has(actor)) { found.push(:actor_away) }
@@ -55,3 +93,12 @@ pub fn Roster.problems(self, call: Call) -> List<Problem> {
 }
 
 pub fn Roster.is_at_risk(self, call: Call) -> Bool { not @problems(call).is_empty() }
+
+// Two units never count on the same actor unless both are warned.
+pub proof fn a_clash_shows_on_both_days(roster: Roster, one: Int, other: Int, actor: Name) {
+  require 0 <= one < roster.calls.size, 0 <= other < roster.calls.size
+  require roster.calls[one].unit != roster.calls[other].unit
+  require roster.calls[one].cast.value.has(actor), roster.calls[other].cast.value.has(actor)
+  claim roster.problems(roster.calls[one]).has(:actor_clash)
+  claim roster.problems(roster.calls[other]).has(:actor_clash)
+}
