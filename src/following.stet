@@ -33,10 +33,6 @@ pub fn follow(
 
   var next = Map<PartId, Place>()
   for at, part in after {
-    invariant every id, _ in next {
-      any done in after[..at] { done.id == id and done.status.needs_filming }
-    }
-
     invariant every id, place in next { not was_there.has(id) or places.get(id) == some(place) }
     invariant every done in after[..at] {
       if done.status.needs_filming and was_there.has(done.id) and places.has(done.id) {

@@ -32,10 +32,6 @@ pub fn moving_finishes_nothing(edit board: Board, next: Script, before: Part, af
   }
 
   board.revise(next)
-  prove any written in next.parts {
-    written == after and (was_finished or not board.is_finished(written))
-  }
-
   proof is_as_finished(board, board, after)
   was_finished or not board.is_finished(after)
 }

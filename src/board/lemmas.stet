@@ -415,8 +415,6 @@ proof fn moved_part_gains_nothing(
   claim was.is_finished(part) or not now.is_finished(part)
 
   (before, after) = (was.work[part.id], now.work[part.id])
-  finished_by_either(was, part)
-  finished_by_either(now, part)
   prove was.script.has(part.id) and is_tracked(was.work, part)
   prove identical(between.work[part.id], before) and not between.is_split_off(part)
   prove gains_no_join(part, was.joins.get(part.id), now.joins.get(part.id), was.takes)
