@@ -4,6 +4,8 @@ An HTTP service, on Postgres, that matches a serial's daily shooting reports to 
 
 Writers issue **revisions**. A revision is the episode's whole script: scenes, each with a setting and one or more **parts**. A part has an id, a cast, dialogue and a length in eighths of a page. Assistant directors file **reports**, which make a **take** of each part filmed, and editors accept takes or call for retakes. Work follows a part's id, so scenes can be renumbered, moved, split, merged, cut and brought back around it.
 
+Assistant directors also plan **days**, each a date and a unit. The plan follows the script and the work, and shows what has no day and which days won't work.
+
 ## Running it
 Postgres 14 or later has to be installed.
 
@@ -29,6 +31,8 @@ api $director /episodes/12/reports '{"shot_on":"2027-03-01","revision":1,"scenes
 api $editor /episodes/12/takes/1/reviews '{"verdict":"accept"}'
 api $editor /episodes/12/takes/2/reviews '{"verdict":"retake","note":"Boom in shot"}'
 api $director /episodes/12/remaining    # 3 of 12 eighths are finished, and 9 are owed at YALI
+curl -s -X PUT 127.0.0.1:8080/days/2027-03-02/1 -H "Authorization: Bearer $director" \
+  --json '{"based_on":0,"parts":[{"episode":12,"part":"quarrel"}]}'    # the retake's call sheet
 ```
 
 ## API
@@ -40,18 +44,31 @@ Each call takes a bearer token, except `GET /healthz`. Send an `Idempotency-Key`
 | `POST /accounts/:id/token` | producer | A new token. The last one stops working, so this also locks out someone who has left. `ADMIN_TOKEN` only ends when that setting is changed |
 | `POST /episodes`, `PATCH /episodes/:n` | producer | `number` (which can't be changed), `title`, `airs_on` |
 | `POST /episodes/:n/revisions` | writer | `based_on` (the latest revision, or 0), `scenes`, and optionally a `note` |
-| `POST /episodes/:n/reports` | assistant director | `shot_on`, the `revision` that was on set, `scenes` by their numbers in it, and optionally a `note`. Give a scene `"parts":["quarrel"]` if only some were filmed |
+| `POST /episodes/:n/reports` | assistant director | `shot_on`, the `revision` that was on set, `scenes` by their numbers in it, and optionally a `note`. Give a scene `"parts":["quarrel"]` if only some were filmed. A `unit` wraps that unit's day: what's left of the episode on it leaves it, and is listed in the reply's `dropped` |
 | `POST /episodes/:n/takes/:id/reviews` | editor | A `verdict` of `accept` or `retake`, and optionally a `note` and a `piece` |
 | `GET /episodes`*, `/episodes/:n` | all | By air date, with each one's `length`, `finished` and `open` eighths |
-| `GET /episodes/:n/remaining` | all | The open parts, `by_location` and `by_actor`. `to_film` is the `open` eighths less those in review |
+| `GET /episodes/:n/remaining` | all | The open parts, `by_location` and `by_actor`. `to_film` is the `open` eighths less those in review, and `plan` divides that into `planned`, `at_risk` and `unplanned`. Each part has its `day`, or null |
 | `GET /episodes/:n/parts` | all | The script's parts, each with its status and the takes that fit it |
 | `GET /episodes/:n/revisions`\*, `…/revisions/:number`, `…/reports`\*, `…/takes`\* (`?report=`), `…/takes/:id/reviews`\* | all | The history |
+| `PUT /days/:date/:unit` | assistant director | `based_on` (the day's `version`, or 0), and up to 200 `parts` such as `{"episode":12,"part":"quarrel"}`, from up to five episodes, in shooting order. Units are 1 to 9. It gets the call sheet |
+| `GET /days/:date/:unit` | all | The call sheet: `version`, `eighths`, `by_actor`, and `parts` with their `episode` and `problems` |
+| `GET /days`* | all | The days that have parts, with their `eighths` and those `at_risk` |
+| `PUT /absences` | producer | An `actor`, and up to 400 `dates` that replace their dates away |
+| `GET /absences`* | all | The actors who have any |
+| `GET /unplanned?episodes=12,13` | all | The parts of one to five episodes that need filming and have no day, in `groups` by location and light |
 
 A setting's `space` is `interior`, `exterior` or `both`, and its `light` is `dawn`, `day`, `dusk` or `night`. A part's status is `finished`, or else says why it's open: `not_filmed`, `in_review`, `retake` or `changed`.
 
 To split or merge scenes, move their parts. To split **in the middle of a part**, replace it with pieces that have new ids and `"split_from":"quarrel"`. A piece keeps the whole's work if it has the same cast and setting, and an unbroken run of its lines. Two pieces can't count the same line of a take, and a silent piece has to fit in its whole's length. A verdict on the whole's take reaches all the pieces, unless it names one `piece`.
 
 To **rejoin** the pieces, bring the whole back in their place. It's finished if its unchanged pieces join up into it and each has an accepted take, its own or the whole's. Verdicts on those takes go on counting for it, and for its pieces if it's split again.
+
+### The plan
+A plan is refused whole for the first of these: 409 `stale_plan`, 400 for a part that's listed twice or isn't in its script, and then 409 `nothing_to_film`, `booked_twice`, `actor_away` or `actor_clash`. Nothing else is refused for the plan's sake. Instead, a planned part is **at risk** while it has any of the problems `actor_away`, `actor_clash` or `too_late` (on or after its air date).
+
+A part keeps its place until it's cut or needs no filming, and hands it on when it's split or rejoined. NOTES.md has those rules.
+
+A plan or a call sheet loads each of its episodes, which takes about 5 s for five at their quotas. Changes to those episodes wait for a plan while it does. Splits can grow a date past what a request can read, at about 10 million actors' calls, or 70,000 parts with 140 actors each. Reading that date then gets 507.
 
 ### Limits of splitting
 Writers don't say where in its whole a piece comes, so:
@@ -61,11 +78,12 @@ Writers don't say where in its whole a piece comes, so:
 - **Each new silent piece needs every take of its rejoined whole,** which counts toward the episode's quota. So splitting it again gets 409 at a little over 300 pieces in each split. With over a thousand, the request may run out of memory and get 500. Nothing is saved in either case.
 
 ## What's proved, and what's tested
-The proofs are about one episode in memory, for every script and every take. The numbers are those of the rules in NOTES.md. src/promises.stet and src/histories.stet tell most of them as short stories.
+The proofs are about one episode, or one date's calls, in memory, for every script and every take. The numbers are those of the rules in NOTES.md. src/promises.stet and src/histories.stet tell most of them as short stories.
 
 **Proved**
 - (1) An episode's length is its finished eighths plus its open ones, and none are open only if every part is finished.
 - (2) A finished part that stays in the script with the same cast, setting and dialogue stays finished, in any scene and position. An open one stays open, unless it's a piece or has been split.
+- (2) A revision that only renumbers or moves parts finishes none of them, even a piece or a rejoined whole.
 - (2) When a revision replaces a finished part with pieces, each unchanged piece is finished, even if its id is from a split that was undone, or the part was finished by its pieces' takes.
 - (2) When a whole replaces its pieces, unchanged, it's finished if those have all of its lines and one of its takes is accepted for each. That's only tested for a whole that has had a silent piece, or that repeats a line and has its pieces out of order. So is the check that overlapping pieces don't make up a whole.
 - (3) A part whose cast, setting or dialogue changes from one revision to the next is open, however it was finished.
@@ -76,10 +94,14 @@ The proofs are about one episode in memory, for every script and every take. The
 - A revision's scenes are read into parts just as they were written, and are refused only for a repeated number or id, a piece beside its whole, or more than 2,000 parts.
 - Those promises don't hold by refusing. A revision is accepted if each `split_from` names the part's own whole, no line is in two parts that come from one whole, and the pieces beside a silent one come to at most an eighth more than their whole, which isn't there itself, when that's split off or any of them returns. That a whole with repeated lines can be split is only tested. A call for a retake of a part that's in the take is always accepted. So is an acceptance, unless it fits no part or would count a line twice.
 - Each part that a report is matched to is one that it names, as its pages have it. That none is left out is only tested.
+- (8) Given which parts have a day and which of those are at risk, each eighth to film is counted once, under the right one of planned, at risk and unplanned. Looking those up is only tested.
+- (9) Given a date's calls and who's away, a part has `actor_away`, `actor_clash` or `too_late` just when that's so, and a clash shows for both units. Loading those, and putting them on the call sheet, is only tested.
+- When the plan follows a change, only parts that are in the script and need filming have a place. One that was already in the script has just the place that it had, or stays unplanned.
 
 **Checked on every call**
 - (5) The parts that a take finishes by itself have no line more often than the take does, and a silent piece fits in its whole when it's split off. It's proved that no revision or verdict gets past these checks. They count lines by their words, and not by where they come, which leaves the first of the limits above.
 - (1) The database refuses a saved length that isn't finished plus open.
+- (8) The database refuses to put a part on two days.
 
 **Only tested**
 - Saving and loading, the routes, and the reason that a part is open, which `to_film` depends on. src/diary.tests is a plain model with splits, verdicts on pieces and old pages. Generated stories are played on it, on the board, and through the server and its database, and compared after each request.
@@ -88,5 +110,7 @@ The proofs are about one episode in memory, for every script and every take. The
 - (5) That joined takes count no line twice, and leave out no silent piece.
 - (5) That a returning silent piece has to fit, and that lengthening a piece finishes no more of its whole.
 - (5) That a silent piece holds its whole back, even once it's rewritten, and that splitting an accepted piece counts none of its lines twice.
-- (7) Simultaneous changes, in simulated orders and on the built server.
-- Spelling and invisible characters, roles, retries, the migrations of saved parts, and the largest and costliest episodes (test/).
+- Which plans are refused, the places that pieces and wholes take, wrapping a day, and the lists of days and unplanned parts. src/chart.tests is a plain model of those, which is played beside the diary.
+- (10) That the plan changes no work and blocks no change. The diary knows nothing of the plan, and still agrees with a server that has one.
+- (7, 8) Simultaneous changes and plans, in simulated orders and on the built server.
+- Spelling and invisible characters, roles, retries, the migrations of saved parts, and the largest and costliest episodes and days (test/, and slow/, which is run by hand).
