@@ -1,9 +1,8 @@
 # Notes
 
 ## Open questions
-- **What if only some of a whole's pieces are replaced?** Say a1 stays, and a2 gives way to a3 and a4. Only the pieces that leave the script count, so a3 and a4 take a2's place, whichever day a1 is on.
-- **What if one revision cuts a piece and brings back another of the same split?** That's a return, so it's unplanned. A piece is from another split if it has never been in the script with one of those that leave.
-- **Can a day be planned again while it has a part whose actor is away, or with another unit?** Only without that part. The refusals apply to the whole list, including what was already on the day.
+- **What if a carried part's actor is away on the new day, or with another unit?** It's carried anyway, and the call sheets show it at risk. A plan would be refused, but the plan never blocks a report (rule 10), and leaving the part out would let it fall off the schedule. Nor does a problem that the day already has stop a carry.
+- **What if carrying takes a day past 200 parts or five episodes?** All of them are carried, for the same reasons. The next plan for that day still has to be within those limits.
 
 ## Rules that must always hold
 1. An episode's current length always equals its finished eighths plus its open eighths.
@@ -16,6 +15,8 @@
 8. Every eighth still to film counts exactly once, as planned, at risk or unplanned. No part is ever on two days, whatever is sent at the same time.
 9. An actor is never called while away, or by two units on one date, unless the call sheets show it.
 10. The plan never changes what's finished, or blocks a revision, report, review or absence.
+11. Each part in a report's `carried` is on the new day and no other, after the parts that were already there, which keep their order.
+12. A report without `carry_to` puts no part on a day, and changes no day's version.
 
 ## Other rules
 - One server holds one serial, and all of its crew can read all of its episodes.
@@ -48,12 +49,17 @@
 - A revision is at most 2 MiB and 2,000 parts, and other requests 64 KiB. A part has 1 to 8,000 eighths, and at most 200 actors and 500 lines. An episode keeps at most 10,000 parts (8 MB, with a further copy for each way that one is put together from its pieces' takes) and 10,000 takes (16 MB), and a write past that gets 409. So does one that gives its pieces more than 100,000 wholes in all, or 200,000 takes of their wholes, where a piece of a piece has two wholes.
 
 ### The plan
-- A plan replaces its day's list, or is refused whole. Only a plan changes a day's `version`, even if it has no parts or the same ones.
+- A plan replaces its day's list, or is refused whole. The refusals apply to the whole list, so a day that has a part whose actor is away, or with another unit, can only be planned again without that part.
+- A plan adds one to its day's `version`, even if it has no parts or the same ones. So does a report that carries any parts to that day, and nothing else changes it.
 - A part keeps its place when it's renumbered, moved or changed. It leaves its day when it's cut or no longer needs filming, and is unplanned if it returns or reopens.
 - A split part's pieces take its place, in script order, even past 200 parts. That includes old pieces that replace it with no `split_from`, and pieces of those.
 - A whole that replaces its pieces takes the earliest of their places, if all of them that needed filming were on one day. So do the pieces of another split of it. Otherwise they're unplanned.
+- Only the pieces that leave the script count for that. If a1 stays, and a2 gives way to a3 and a4, those take a2's place, whichever day a1 is on.
+- A piece is from another split if it has never been in the script with one of those that leave. So if one revision cuts a piece and brings back another of the same split, that's a return, and it's unplanned.
 - A place is only handed on within one revision, and to the nearest relatives. So a piece that's split gives its place to its own pieces, and to no other part.
 - A report with a `unit` takes the rest of its episode off that unit's day on `shot_on`. `dropped` is in shooting order. The day can still be planned again.
+- If it gives `carry_to` too, all of `dropped` goes on the end of that day, in the same order. Other episodes' parts wait for their own reports. With nothing to carry, that day is left alone.
+- `carry_to` has to be another day, dated on or after `shot_on`, in a report with a `unit`. Otherwise the report gets 400, even if there's nothing to carry.
 - A plan with more than 200 parts or five episodes gets 400 before its version is looked at. An episode that doesn't exist is treated as one that lacks the part. A path with no such date or unit gets 404.
 - A day may be in the past, or too late for its episode. Its parts stay on it until they leave in one of the ways above.
 - An absence may name an actor who's in no cast. Its dates are kept in order, and one that's repeated counts once. So does an episode that's repeated in `/unplanned`.
