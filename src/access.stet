@@ -214,15 +214,16 @@ pub fn Locked.bookings(self) -> sql.Writable<Bookings, sql.Everyone> {
   Bookings.rows().restrict_to("booking.episode = {@episode}")
 }
 
-// Plans for one date take turns with each other, and with changes to the episodes that they add or
-// remove. Nothing else waits for a date, and episodes are locked in order, so none can deadlock.
+// Plans for one date, and reports that carry parts to it, take turns with each other and with
+// changes to the episodes that they add or remove. Each locks one date before any episode, and then
+// its episodes in order, so none can deadlock.
 pub check LockedDay { pub day: Day, pub episodes: List<Int> }
 
 // Any of `added` that doesn't exist is left out of `episodes`.
 pub fn lock_day(edit tx: Tx, _: AssistantDirector, day: Day, added: [Int]) -> LockedDay {
   tx.execute("select pg_advisory_xact_lock({day.date.day_number()})")
 
-  // Only a plan can put another episode on the day, so these are all that it will have.
+  // Putting another episode on the day takes that lock, so these are all that it will have.
   booked = tx.all<Int>(
     "select distinct episode from {bookings()} where date = {day.date} and unit = {day.unit}"
   )

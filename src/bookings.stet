@@ -73,17 +73,21 @@ pub fn roster_on(edit tx: Tx, date: Date) -> Roster {
 
 // Replaces the day's parts, and adds one to its version.
 pub fn replace_day(edit tx: Tx, locked: LockedDay, parts: [PartName]) {
+  tx.execute("delete from {locked.bookings()}")
+  add_to_day(edit tx, locked, parts)
+}
+
+// Puts the parts after those that the day has, and adds one to its version.
+pub fn add_to_day(edit tx: Tx, locked: LockedDay, parts: [PartName]) {
   day = locked.day
   tx.execute("""
     insert into {locked.day_row()} (date, unit, version) values ({day.date}, {day.unit}, 1)
     on conflict (date, unit) do update set version = day.version + 1
     """)
-  tx.execute("delete from {locked.bookings()}")
+  taken = tx.all<Place>("select date, unit, position from {locked.bookings()}")
+  added = plan.places_after(day, taken, parts.size)
   _ = tx.insert_all(
     locked.bookings(),
-    List.filled_by(parts.size, at => Booking {
-      name: parts[at],
-      place: Place { day, position: [at] },
-    }),
+    List.filled_by(parts.size, at => Booking { name: parts[at], place: added[at] }),
   )
 }

@@ -958,6 +958,8 @@ fn with_two_episodes(steps: fn(Unit)) {
 const monday_1: Str = "/days/2027-03-01/1"
 const monday_2: Str = "/days/2027-03-01/2"
 const tuesday_1: Str = "/days/2027-03-02/1"
+const wednesday_2: Str = "/days/2027-03-03/2"
+const friday_1: Str = "/days/2027-03-05/1"
 
 fn plan_of(ids: [Str], based_on: Int = 0) -> Text {
   parts = ids.map(id => PartName { episode: if id.starts_with("d") { 13 } else { 12 }, part: id })
@@ -1147,7 +1149,6 @@ test "a revision or an absence is never refused for the plan, and the call sheet
 
 test "a part that's planned for its air date is at risk, until that's moved" {
   with_two_episodes(unit => {
-    friday_1 = "/days/2027-03-05/1"
     unit.book(friday_1, ["b", "d"])
     expect unit.problems(friday_1) == [`["too_late"]`, "[]"]
     expect unit.writer.get("/days").json_at("items")
@@ -1340,6 +1341,120 @@ test "with no unit, a part that was filmed from old pages stays on its day" {
     expect unit.on(monday_1) == ["a"]
     expect unit.writer.get(monday_1).text_at("parts.0.status") == "changed"
     expect unit.outlook() == (8, 0, 6)
+  })
+}
+
+// ## Carrying what's dropped to another day
+
+// The date and the unit in a path such as `monday_1`.
+fn day_at(path: Str) -> (Str, Int) {
+  [_, _, date, unit] = path.split('/').list() else panic("{path} isn't a day's")
+  (date, unit.to_int() else panic("{unit} isn't a unit"))
+}
+
+// Reports these scenes of the first revision, wrapping the day `from`.
+fn Unit.carry(self, to: Str, scenes: Str = "[]", from: Str = monday_1, episode: Int = 12) -> Reply {
+  (shot_on, unit) = day_at(from)
+  (date, next_unit) = day_at(to)
+  carry_to = json.object().text("date", date).int("unit", next_unit).finish()
+  @director.post(
+    "/episodes/{episode}/reports",
+    """
+      \{"shot_on":"{shot_on}","unit":{unit},"carry_to":{carry_to},"revision":1,"scenes":{scenes}}
+      """,
+  )
+}
+
+fn Unit.version(self, day: Str) -> Int { @editor.get(day).int_at("version") }
+
+test "a report carries what it drops to the end of another day, as a new version of that" {
+  with_two_episodes(unit => {
+    unit.book(monday_1, ["a", "c", "b"])
+    unit.book(tuesday_1, ["d"])
+    filed = unit.carry(tuesday_1, `[{"number":"a"}]`)
+    expect filed.status() == 201
+    expect filed.json_at("dropped") == `["c","b"]` and filed.json_at("carried") == `["c","b"]`
+    expect unit.on(monday_1).is_empty() and unit.version(monday_1) == 1
+    expect unit.on(tuesday_1) == ["d", "c", "b"] and unit.version(tuesday_1) == 2
+    expect unit.editor.get(tuesday_1).int_at("eighths") == 12
+    expect unit.outlook() == (10, 0, 0)
+    expect unit.propose(tuesday_1, ["d"], based_on: 1).text_at("code") == "stale_plan"
+  })
+}
+
+test "each episode is carried by its own report, even to a day that was never planned" {
+  with_two_episodes(unit => {
+    unit.book(monday_1, ["d", "b", "a"])
+    expect unit.carry(wednesday_2).json_at("carried") == `["b","a"]`
+    expect unit.version(wednesday_2) == 1 and unit.on(monday_1) == ["d"]
+    expect unit.carry(wednesday_2, episode: 13).json_at("carried") == `["d"]`
+    expect unit.on(wednesday_2) == ["b", "a", "d"] and unit.version(wednesday_2) == 2
+    expect unit.outlook() == (12, 0, 6)
+  })
+}
+
+test "with nothing to carry, the other day is left alone" {
+  with_two_episodes(unit => {
+    unit.book(monday_1, ["a", "b"])
+    filed = unit.carry(tuesday_1, `[{"number":"a"},{"number":"b"}]`)
+    expect filed.json_at("dropped") == "[]" and filed.json_at("carried") == "[]"
+    expect unit.version(tuesday_1) == 0
+    expect unit.outlook() == (0, 0, 6)
+  })
+}
+
+test "a part that was filmed from old pages is carried" {
+  with_two_episodes(unit => {
+    unit.book(monday_1, ["a", "b"])
+    unit.recut([scene_a(four_lines[..3] + ["Beş."])])
+    expect unit.carry(tuesday_1, `[{"number":"a"},{"number":"b"}]`).json_at("carried") == `["a"]`
+    expect unit.editor.get(tuesday_1).text_at("parts.0.status") == "changed"
+    expect unit.outlook() == (8, 0, 6)
+  })
+}
+
+test "a part that's carried to its air date is at risk" {
+  with_two_episodes(unit => {
+    unit.book(monday_1, ["b"])
+    expect unit.carry(friday_1).json_at("carried") == `["b"]`
+    expect unit.problems(friday_1) == [`["too_late"]`]
+    expect unit.outlook() == (0, 4, 14)
+  })
+}
+
+test "parts are carried from a unit's day, to another that's no earlier" {
+  with_two_episodes(unit => {
+    unit.book(monday_1, ["a", "b"])
+    for mistake in [
+      `"unit":1,"carry_to":{"date":"2027-03-01","unit":1}`,
+      `"unit":1,"carry_to":{"date":"2027-02-28","unit":1}`,
+      `"unit":1,"carry_to":{"date":"2027-03-02","unit":10}`,
+      `"unit":1,"carry_to":{"date":"2027-03-02"}`,
+      `"unit":3,"carry_to":{"date":"2027-03-01","unit":3}`,  // There's nothing on that day.
+      `"carry_to":{"date":"2027-03-02","unit":1}`,
+    ] {
+      body = `{"shot_on":"2027-03-01","revision":1,"scenes":[{"number":"a"}],` + "{mistake}}"
+      expect unit.director.post("/episodes/12/reports", body).status() == 400
+    }
+
+    expect unit.carry(tuesday_1, `[{"number":"x"}]`).status() == 400
+    expect unit.carry(tuesday_1, episode: 14).status() == 404
+    expect unit.get("/reports").int_at("items.size") == 0
+    expect unit.on(monday_1) == ["a", "b"] and unit.version(tuesday_1) == 0
+
+    filed = unit.carry(monday_2, `[{"number":"a"}]`)
+    expect filed.status() == 201 and filed.json_at("carried") == `["b"]`
+    expect unit.outlook() == (4, 0, 6)
+  })
+}
+
+test "a report that names no other day carries nothing" {
+  with_two_episodes(unit => {
+    unit.book(monday_1, ["a", "b"])
+    filed = unit.wrap(1, `[{"number":"a"}]`)
+    expect filed.json_at("dropped") == `["b"]` and filed.json_at("carried") == "[]"
+    expect unit.outlook() == (0, 0, 10)
+    expect unit.report(1, "[]").json_at("carried") == "[]"
   })
 }
 
@@ -1561,6 +1676,7 @@ fn set_up_crew(name: Str) -> Customer {
   _ = send_away("{name} actor", [tuesday])
   _ = unit.director.get("/unplanned?episodes=12")
   _ = unit.propose(monday_1, ["c1"], unit.director.get(monday_1).int_at("version"))
+  _ = unit.carry(tuesday_1, from: monday_2)
 
   Customer {
     people: [unit.writer, unit.director, unit.editor],

@@ -18,3 +18,9 @@ pub PartName is Row
 // A day's parts are shot in the order of their positions, which sort as words do.
 pub data Place { day: Day, position: List<Int> }
 pub Place is Row
+
+// Places for `count` more parts, at the end of a day whose parts have the places `taken`.
+pub fn places_after(day: Day, taken: [Place], count: Size) -> List<Place> {
+  start = taken.map(place => place.position[0] + 1).max() else 0
+  List.filled_by(count, at => Place { day, position: [start + at] })
+}

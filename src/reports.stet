@@ -13,7 +13,7 @@ import ./access { AssistantDirector, Crew, EpisodeNumber }
 import ./board { TakeId }
 import ./bookings
 import ./episodes { Note, Paging }
-import ./plan { Day, UnitNumber }
+import ./plan { Day, PartName, UnitNumber }
 import ./refusals { bad_part, bad_scene }
 import ./script { Content, Part, PartId, Scene, SceneNumber, is_as_written }
 import ./storage
@@ -29,13 +29,22 @@ type PartIds = List<PartId> where not it.is_empty(), "can't be empty"
 // With no `parts`, the whole scene was filmed.
 data Filmed { number: SceneNumber, parts: PartIds? }
 
-// A `unit` wraps that unit's day.
+// A `unit` wraps that unit's day, and `carry_to` is the day that gets what it dropped.
 data NewReport is Json {
   shot_on: Date,
   unit: UnitNumber?,
+  carry_to: Day?,
   revision: Int,
   note: Note = "",
   scenes: List<Filmed>,
+}
+
+fn NewReport.check_carry_to(self) {
+  next = @carry_to else return
+  unit = error.check_field("unit", @unit, "is needed with carry_to")
+  if next.date < @shot_on or next == (Day { date: @shot_on, unit }) {
+    fail error.with_field(error.bad_request("must be another day, on or after shot_on"), "carry_to")
+  }
 }
 
 spec fn names(filmed: Filmed, scene: Scene, id: PartId) -> Bool {
@@ -80,12 +89,13 @@ fn match_parts(pages: [Scene], report: [Filmed]) -> List<Part> {
 data Slate is Json, Row { id: TakeId, report: Int, scene: Text, part: Text }
 data TakeRow is Row { episode: EpisodeNumber, slate: Slate, content: json.AsText<Content> }
 
-data Filed is Json { number: Int, takes: List<Slate>, dropped: List<PartId> }
+data Filed is Json { number: Int, takes: List<Slate>, dropped: List<PartId>, carried: List<PartId> }
 
 // Takes and parts are never deleted, so a repeat may show them.
 Filed is row_ids.Searchable {
   skip takes
   skip dropped
+  skip carried
 }
 
 fn file_report(
@@ -94,6 +104,10 @@ fn file_report(
   episode: EpisodeNumber,
   new: NewReport,
 ) -> Created<Filed> {
+  new.check_carry_to()
+
+  // A date has to be locked before any episode.
+  next_day = new.carry_to.map(day => access.lock_day(edit tx, director, day, [episode.value]))
   locked = access.lock_episode(edit tx, episode)
   pages = error.check_field(
     "revision",
@@ -135,7 +149,15 @@ fn file_report(
     none => []
   }
 
-  Created(Filed { number, takes: rows.map(added => added.slate), dropped })
+  // A plan's refusals don't apply, since they'd block the report. The call sheets show any problem.
+  var carried = List<PartId>()
+  if next_day is some(day) and not dropped.is_empty() {
+    named = dropped.map(part => PartName { episode: episode.value, part })
+    bookings.add_to_day(edit tx, day, named)
+    carried = dropped
+  }
+
+  Created(Filed { number, takes: rows.map(added => added.slate), dropped, carried })
 }
 
 data Report is Json, Row { number: Int, revision: Int, shot_on: Date, filed_by: Int, note: Text }
