@@ -1458,6 +1458,111 @@ test "a report that names no other day carries nothing" {
   })
 }
 
+test "an actor who can't come doesn't stop a carry, and the call sheets show it" {
+  with_two_episodes(unit => {
+    tuesday_2 = "/days/2027-03-02/2"
+    unit.book(monday_1, ["a", "b", "c"])
+    unit.book(tuesday_2, ["d"])
+    _ = send_away("Sıla", [tuesday])
+    expect unit.carry(tuesday_1).json_at("carried") == `["a","b","c"]`
+    expect unit.problems(tuesday_1) == [`["actor_clash"]`, "[]", `["actor_away"]`]
+    expect unit.problems(tuesday_2) == [`["actor_clash"]`]
+    expect unit.outlook() == (4, 14, 0)
+
+    // Nor do the problems that a day already has.
+    expect unit.carry(tuesday_1, from: tuesday_2, episode: 13).json_at("carried") == `["d"]`
+    expect unit.problems(tuesday_1) == ["[]", "[]", `["actor_away"]`, "[]"]
+  })
+}
+
+test "a carry can take a day past 200 parts and five episodes" {
+  with_two_episodes(unit => {
+    ids = List.filled_by(40, n => "p{n}")
+    var parts = List<PartName>()
+    for episode in 20..25 {
+      _ = plan(episode)
+      unit.revise([scene("1", "Yalı", ids.map(id => part(id, 1)))], episode)
+      parts += ids.map(id => PartName { episode, part: id })
+    }
+
+    full = json.object().int("based_on", 0).put("parts", parts).finish()
+    expect unit.director.put(tuesday_1, full).status() == 200
+    unit.book(monday_1, ["c", "b"])
+    expect unit.carry(tuesday_1).json_at("carried") == `["c","b"]`
+    expect unit.on(tuesday_1) == parts.map(named => "{named.part}") + ["c", "b"]
+  })
+}
+
+test "carried parts stay last, though the others have left gaps or are split" {
+  with_two_episodes(unit => {
+    unit.book(tuesday_1, ["d", "c", "a"])
+    unit.book(monday_1, ["b"])
+    _ = unit.carry(wednesday_2, from: tuesday_1, episode: 13)
+    unit.revise(halves_of_a() + [scene_b()])
+    expect unit.carry(tuesday_1).json_at("carried") == `["b"]`
+    expect unit.on(tuesday_1) == ["a1", "a2", "b"]
+    unit.recut([halves_of_a()[0], piece_scene("r1", 2, 3, "a2"), piece_scene("r2", 3, 4, "a2")])
+    expect unit.on(tuesday_1) == ["a1", "r1", "r2", "b"]
+
+    // Pieces are carried like any part, and still hand their places on.
+    expect unit.carry(wednesday_2, from: tuesday_1).json_at("carried") == `["a1","r1","r2","b"]`
+    unit.recut([scene_a()])
+    expect unit.on(wednesday_2) == ["d", "a", "b"] and unit.on(tuesday_1).is_empty()
+  })
+}
+
+test "a report that's sent again with its key carries once, and says so again" {
+  with_two_episodes(unit => {
+    unit.book(monday_1, ["a", "b"])
+    retrying = Unit { ..unit, director: unit.director.with_header("idempotency-key", "monday") }
+    _ = simulate(only: [:lost_reply], () => retrying.carry(tuesday_1))
+    expect retrying.carry(tuesday_1).json_at("carried") == `["a","b"]`
+    expect unit.on(tuesday_1) == ["a", "b"] and unit.version(tuesday_1) == 1
+  })
+}
+
+test "in any order, two carries and a plan for the same day lose no carried part" {
+  with_two_episodes(unit => {
+    unit.book(monday_1, ["a", "d", "b"])
+    statuses = simulate(only: [], () => tasks.map_index(3, i => {
+      reply = match i {
+        0 => unit.carry(tuesday_1)
+        1 => unit.carry(tuesday_1, episode: 13)
+        else => unit.propose(tuesday_1, ["c"])
+      }
+
+      reply.status()
+    }))
+
+    expect statuses[..2] == [201, 201] and statuses[2] is 200 | 409
+    planned: List<Text> = if statuses[2] == 200 { ["c"] } else { [] }
+    expect [planned + ["a", "b", "d"], planned + ["d", "a", "b"]].has(unit.on(tuesday_1))
+    expect unit.version(tuesday_1) == planned.size + 2 and unit.on(monday_1).is_empty()
+  })
+}
+
+test "in any order, units that swap parts while one is split leave each on one day" {
+  with_two_episodes(unit => {
+    unit.book(monday_1, ["b", "d"])
+    unit.book(monday_2, ["c"])
+    unit.book(tuesday_1, ["a"])
+    statuses = simulate(only: [], () => tasks.map_index(4, i => {
+      reply = match i {
+        0 => unit.carry(monday_2, episode: 13)
+        1 => unit.carry(monday_1, from: monday_2)
+        2 => unit.carry(friday_1, from: tuesday_1)
+        else => unit.issue(1, halves_of_a() + [scene_b(), scene_c()])
+      }
+
+      reply.status()
+    }))
+
+    expect statuses.all(status => status == 201)
+    expect unit.on(monday_1) == ["b", "c"] and unit.on(monday_2) == ["d"]
+    expect unit.on(tuesday_1).is_empty() and unit.on(friday_1) == ["a1", "a2"]
+  })
+}
+
 // ## What has no day
 
 test "what's left to film is divided by the plan, and each open part shows its day" {
