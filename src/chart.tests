@@ -131,6 +131,15 @@ pub fn Chart.wrap(edit self, day: Shoot) -> List<Text> {
   dropped
 }
 
+// Wraps `day`, and returns what's carried to `next`, or none if the report is refused.
+pub fn Chart.carry(edit self, day: Shoot, next: Shoot) -> List<Text>? {
+  if next == day or next.date < day.date { return none }
+  carried = @wrap(day)
+  @days[next] += carried
+  if not carried.is_empty() { @versions[next] += 1 }
+  carried
+}
+
 // Mostly adds parts that have no day to those on this one, and now and then one that can't be
 // added.
 pub fn Chart.draw_plan(self, day: Shoot, edit rng: random.Rng) -> List<Text> {

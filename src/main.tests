@@ -1732,6 +1732,19 @@ fn Unit.act_on(self, edit wall: Chart, edit rng: random.Rng) {
   }
 }
 
+// Carries a day's parts to any other, or to itself, and does the same on the chart.
+fn Unit.carry_on(self, edit wall: Chart, edit rng: random.Rng) {
+  day = rng.choice(Shoot.all.filter(busy => not wall.days[busy].is_empty())) else return
+  next = Shoot.all[rng.below(4)]
+  reply = @carry(path_of(next), from: path_of(day))
+  if wall.carry(day, next) is some(ids) {
+    expect reply.json_at("carried") == json.encode(ids)
+    expect reply.json_at("dropped") == json.encode(ids)
+  } else {
+    expect reply.status() == 400
+  }
+}
+
 // The diary knows nothing of the plan, so this also shows that the plan doesn't affect the work.
 test "the server agrees with a wall chart, and still with the diary" (
   dialogue: Dialogue,
@@ -1750,6 +1763,7 @@ test "the server agrees with a wall chart, and still with the diary" (
       wall.follow(step)
       unit.expect_to_see(wall)
       unit.act_on(edit wall, edit rng)
+      if rng.below(3) == 0 { unit.carry_on(edit wall, edit rng) }
     }
 
     unit.expect_to_see(wall)
