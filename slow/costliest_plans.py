@@ -11,7 +11,7 @@ import sys
 sys.dont_write_bytecode = True
 sys.path.insert(0, os.path.join(os.path.dirname(__file__), "..", "test"))
 from largest import ADMIN, Episode, call, script, serving, split
-from planned import date, fill_days, plan
+from planned import carry, date, fill_days, plan
 
 
 def plan_five_full_episodes():
@@ -34,6 +34,17 @@ def plan_five_full_episodes():
     first.issue(4, script(200, lambda n: names, ["a"] * 65, "s")[::-1])
     assert first.get("/remaining")["plan"] == {"planned": 60, "at_risk": 0, "unplanned": 3920}
     assert len(call(ADMIN, "/days/2027-03-01/1")["parts"]) == 190
+
+    # A sixth is carried on top of them.
+    sixth = Episode(8)
+    for revision, prefix in enumerate("pqrs"):
+        sixth.issue(revision, script(200, lambda n: names, ["a"] * 65, prefix))
+    plan(sixth, "2027-02-28/1", [(8, f"s{n}") for n in range(200)])
+    assert len(carry(sixth, "2027-02-28/1", "2027-03-01/1")) == 200
+    assert len(call(ADMIN, "/days/2027-03-01/1")["parts"]) == 390
+    for episode in episodes + [sixth]:
+        carry(episode, "2027-03-01/1", "2027-03-02/1")
+    assert len(call(ADMIN, "/days/2027-03-02/1")["parts"]) == 390
 
 
 def split_a_planned_chant(number):

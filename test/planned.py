@@ -18,6 +18,14 @@ def plan(episode, day, parts, based_on=0, expect=200):
     return call(episode.director, f"/days/{day}", body, expect, "PUT")
 
 
+def carry(episode, day, next_day):
+    """Wraps a day on which nothing was filmed, and returns what's carried."""
+    (shot_on, unit), (to_date, to_unit) = day.split("/"), next_day.split("/")
+    body = {"shot_on": shot_on, "unit": int(unit), "revision": 1, "scenes": []}
+    body["carry_to"] = {"date": to_date, "unit": int(to_unit)}
+    return call(episode.director, f"{episode.path}/reports", body)["carried"]
+
+
 def fill_days(dates):
     """Four units work on each date. Each day has 200 parts, and each part has 200 actors."""
     episodes = {number: Episode(number) for number in range(100, 100 + 4 * dates // 5)}
@@ -36,7 +44,7 @@ def fill_days(dates):
 
 
 def split_a_full_day():
-    """A day's 200 parts become 10,000."""
+    """A day's 200 parts become 10,000, which are carried to the next."""
     episodes = [Episode(number) for number in range(200, 205)]
     wholes = script(4, lambda n: ["İpek", "Can"], [f"{n:x}" for n in range(50)])
     for episode in episodes:
@@ -50,7 +58,14 @@ def split_a_full_day():
         expected = [(number, f"{id}{prefix}{n}") for number, id in parts for n in range(50)]
         assert [(part["episode"], part["id"]) for part in sheet["parts"]] == expected
 
-    wrap = {"shot_on": "2027-03-01", "unit": 1, "revision": 1, "scenes": []}
+    for episode in episodes:
+        assert len(carry(episode, "2027-03-01/1", "2027-03-02/1")) == 2000
+    sheet = call(ADMIN, "/days/2027-03-02/1")
+    by_episode = sorted(expected, key=lambda name: name[0])
+    assert [(part["episode"], part["id"]) for part in sheet["parts"]] == by_episode
+    assert sheet["version"] == 5 and call(ADMIN, "/days/2027-03-01/1")["parts"] == []
+
+    wrap = {"shot_on": "2027-03-02", "unit": 1, "revision": 1, "scenes": []}
     for episode in episodes:
         assert len(call(episode.director, f"{episode.path}/reports", wrap)["dropped"]) == 2000
     (group, *_) = call(ADMIN, "/unplanned?episodes=200,201,202,203,204")["groups"]
@@ -90,8 +105,45 @@ def plan_while_writing():
         assert episode.get("/remaining")["plan"] == {"planned": planned, "at_risk": 0, "unplanned": 20 - planned}
 
 
+def carry_all_at_once():
+    """Reports race each other and the planners. None is refused, and no part is lost."""
+    episodes = [Episode(number) for number in range(400, 404)]
+    days = [f"2027-01-{n}/{unit}" for n in (11, 12) for unit in (1, 2, 3)]
+    for episode in episodes:
+        episode.issue(0, script(1, lambda n: [], []))
+    parts = [(episode.number, f"p{n}") for episode in episodes for n in range(10)]
+    plan(episodes[0], days[0], parts[::2])
+    plan(episodes[0], days[3], parts[1::2])
+
+    def on(day):
+        sheet = call(ADMIN, f"/days/{day}")
+        return sheet["version"], [(part["episode"], part["id"]) for part in sheet["parts"]]
+
+    # Each job returns how many new versions it made.
+    def keep_carrying(episode, units):
+        rng = random.Random(episode.number)
+        return sum(bool(carry(episode, *rng.sample(units, 2))) for _ in range(60))
+
+    def keep_reversing(units):
+        made = 0
+        for day in units * 20:
+            version, listed = on(day)
+            made += "version" in plan(episodes[0], day, listed[::-1], version, expect=(200, 409))
+        return made
+
+    with ThreadPoolExecutor(10) as crew:
+        jobs = [crew.submit(keep_reversing, units) for units in (days[:3], days[3:])]
+        jobs += [crew.submit(keep_carrying, episode, units) for episode in episodes for units in (days[:3], days[3:])]
+        made = sum(job.result() for job in jobs)
+
+    sheets = [on(day) for day in days]
+    assert sorted(name for _, listed in sheets for name in listed) == parts
+    assert sum(version for version, _ in sheets) == 2 + made
+
+
 if __name__ == "__main__":
     with serving():
         fill_days(5)
         split_a_full_day()
         plan_while_writing()
+        carry_all_at_once()
