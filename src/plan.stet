@@ -21,6 +21,21 @@ pub Place is Row
 
 // Places for `count` more parts, at the end of a day whose parts have the places `taken`.
 pub fn places_after(day: Day, taken: [Place], count: Size) -> List<Place> {
+  claim result.size == count and every place in result { place.day == day }
+
+  // They keep their order, and come after every part that's already there.
+  claim every at in 1..count { result[at - 1].position < result[at].position }
+  claim every place in result {
+    every earlier in taken { earlier.position < place.position }
+  }
+
+  // Nor can one of those overtake them when it's split, which lengthens its position.
+  claim every place in result {
+    every earlier in taken {
+      every rest: List<Int> { earlier.position + rest < place.position }
+    }
+  }
+
   start = taken.map(place => place.position[0] + 1).max() else 0
   List.filled_by(count, at => Place { day, position: [start + at] })
 }
