@@ -33,6 +33,8 @@ api $editor /episodes/12/takes/2/reviews '{"verdict":"retake","note":"Boom in sh
 api $director /episodes/12/remaining    # 3 of 12 eighths are finished, and 9 are owed at YALI
 curl -s -X PUT 127.0.0.1:8080/days/2027-03-02/1 -H "Authorization: Bearer $director" \
   --json '{"based_on":0,"parts":[{"episode":12,"part":"quarrel"}]}'    # the retake's call sheet
+api $director /episodes/12/reports '{"shot_on":"2027-03-02","unit":1,"revision":1,"scenes":[],
+  "carry_to":{"date":"2027-03-03","unit":1}}'    # rained off, so "carried" is ["quarrel"]
 ```
 
 ## API
@@ -44,7 +46,7 @@ Each call takes a bearer token, except `GET /healthz`. Send an `Idempotency-Key`
 | `POST /accounts/:id/token` | producer | A new token. The last one stops working, so this also locks out someone who has left. `ADMIN_TOKEN` only ends when that setting is changed |
 | `POST /episodes`, `PATCH /episodes/:n` | producer | `number` (which can't be changed), `title`, `airs_on` |
 | `POST /episodes/:n/revisions` | writer | `based_on` (the latest revision, or 0), `scenes`, and optionally a `note` |
-| `POST /episodes/:n/reports` | assistant director | `shot_on`, the `revision` that was on set, `scenes` by their numbers in it, and optionally a `note`. Give a scene `"parts":["quarrel"]` if only some were filmed. A `unit` wraps that unit's day: what's left of the episode on it leaves it, and is listed in the reply's `dropped` |
+| `POST /episodes/:n/reports` | assistant director | `shot_on`, the `revision` that was on set, `scenes` by their numbers in it, and optionally a `note`. Give a scene `"parts":["quarrel"]` if only some were filmed. A `unit` wraps that unit's day: what's left of the episode on it leaves it, and is listed in the reply's `dropped`. With that, `carry_to` puts those on another day, and they're listed in `carried` |
 | `POST /episodes/:n/takes/:id/reviews` | editor | A `verdict` of `accept` or `retake`, and optionally a `note` and a `piece` |
 | `GET /episodes`*, `/episodes/:n` | all | By air date, with each one's `length`, `finished` and `open` eighths |
 | `GET /episodes/:n/remaining` | all | The open parts, `by_location` and `by_actor`. `to_film` is the `open` eighths less those in review, and `plan` divides that into `planned`, `at_risk` and `unplanned`. Each part has its `day`, or null |
@@ -68,7 +70,11 @@ A plan is refused whole for the first of these: 409 `stale_plan`, 400 for a part
 
 A part keeps its place until it's cut or needs no filming, and hands it on when it's split or rejoined. NOTES.md has those rules.
 
-A plan or a call sheet loads each of its episodes, which takes about 5 s for five at their quotas. Changes to those episodes wait for a plan while it does. Splits can grow a date past what a request can read, at about 10 million actors' calls, or 70,000 parts with 140 actors each. Reading that date then gets 507.
+A report that wraps a day can **carry** what it drops to another, with `"carry_to":{"date":"2027-03-03","unit":1}`. That has to be another day, dated on or after `shot_on`, and the report has to have a `unit`, or it gets 400. The parts go after those that the day already has, in their shooting order, and its `version` goes up by one, so a plan from the old list gets `stale_plan`. With nothing to carry, the day is left alone. Other episodes' parts wait for their own reports.
+
+A plan's refusals and limits don't apply to a carry, so **look at the new day's call sheet.** A part whose actor is away or with another unit is carried, and is at risk there. The day may also pass 200 parts or five episodes, though its next plan can't.
+
+A plan or a call sheet loads each of its episodes, which takes about 5 s for five at their quotas. Changes to those episodes wait for a plan while it does, and so does a report that carries to its date. A call sheet has 30 s, so it would fail if some 30 such episodes were carried to one day. Splits and carries can grow a date past what a request can read, at about 10 million actors' calls, or 70,000 parts with 140 actors each. Reading that date then gets 507.
 
 ### Limits of splitting
 Writers don't say where in its whole a piece comes, so:
@@ -97,6 +103,7 @@ The proofs are about one episode, or one date's calls, in memory, for every scri
 - (8) Given which parts have a day and which of those are at risk, each eighth to film is counted once, under the right one of planned, at risk and unplanned. Looking those up is only tested.
 - (9) Given a date's calls and who's away, a part has `actor_away`, `actor_clash` or `too_late` just when that's so, and a clash shows for both units. Loading those, and putting them on the call sheet, is only tested.
 - When the plan follows a change, only parts that are in the script and need filming have a place. One that was already in the script has just the place that it had, or stays unplanned.
+- (11) Given the places that a day's parts have, the places for more are on that day, in order, and after all of those, even once they're split. Loading those, and giving the new ones to the dropped parts, is only tested.
 
 **Checked on every call**
 - (5) The parts that a take finishes by itself have no line more often than the take does, and a silent piece fits in its whole when it's split off. It's proved that no revision or verdict gets past these checks. They count lines by their words, and not by where they come, which leaves the first of the limits above.
@@ -110,7 +117,7 @@ The proofs are about one episode, or one date's calls, in memory, for every scri
 - (5) That joined takes count no line twice, and leave out no silent piece.
 - (5) That a returning silent piece has to fit, and that lengthening a piece finishes no more of its whole.
 - (5) That a silent piece holds its whole back, even once it's rewritten, and that splitting an accepted piece counts none of its lines twice.
-- Which plans are refused, the places that pieces and wholes take, wrapping a day, and the lists of days and unplanned parts. src/chart.tests is a plain model of those, which is played beside the diary.
+- Which plans are refused, the places that pieces and wholes take, wrapping a day, carrying its parts (11, 12), and the lists of days and unplanned parts. src/chart.tests is a plain model of those, which is played beside the diary.
 - (10) That the plan changes no work and blocks no change. The diary knows nothing of the plan, and still agrees with a server that has one.
-- (7, 8) Simultaneous changes and plans, in simulated orders and on the built server.
+- (7, 8, 11) Simultaneous changes, plans and carries, in simulated orders and on the built server.
 - Spelling and invisible characters, roles, retries, the migrations of saved parts, and the largest and costliest episodes and days (test/, and slow/, which is run by hand).
