@@ -84,29 +84,38 @@ Writers don't say where in its whole a piece comes, so:
 - **Each new silent piece needs every take of its rejoined whole,** which counts toward the episode's quota. So splitting it again gets 409 at a little over 300 pieces in each split. With over a thousand, the request may run out of memory and get 500. Nothing is saved in either case.
 
 ## What's proved, and what's tested
-The proofs are about one episode, or one date's calls, in memory, for every script and every take. The numbers are those of the rules in NOTES.md. src/promises.stet and src/histories.stet tell most of them as short stories.
+The numbers are those of the rules in NOTES.md. src/promises.stet and src/histories.stet tell most of the proofs as short stories. They hold for every script and every take, with these gaps:
+- They're about one episode, or one date's calls, in memory. They start once a request has been read and its spelling tidied, so it can still be refused for its form, its size, a quota or a stale `based_on`.
+- They match lines by their words. If a scene says a line twice, they don't show that a piece has footage of the right one.
+- They say less about **joined takes,** where the takes of several pieces finish their whole or its other pieces. REVIEWS.md has three bugs there.
 
 **Proved**
 - (1) An episode's length is its finished eighths plus its open ones, and none are open only if every part is finished.
-- (2) A finished part that stays in the script with the same cast, setting and dialogue stays finished, in any scene and position. An open one stays open, unless it's a piece or has been split.
+- (2) A finished part stays finished through a revision that keeps its cast, setting and dialogue, in any scene and position. An open one stays open, unless it's a piece or has been split.
 - (2) A revision that only renumbers or moves parts finishes none of them, even a piece or a rejoined whole.
-- (2) When a revision replaces a finished part with pieces, each unchanged piece is finished, even if its id is from a split that was undone, or the part was finished by its pieces' takes.
-- (2) When a whole replaces its pieces, unchanged, it's finished if those have all of its lines and one of its takes is accepted for each. That's only tested for a whole that has had a silent piece, or that repeats a line and has its pieces out of order. So is the check that overlapping pieces don't make up a whole.
+- (2) When a revision replaces a finished part with pieces, each unchanged piece is finished, even if its id has been used for that before, or the part was finished by joined takes.
+- (2) When an unchanged whole replaces its pieces, it's finished if they have just its lines between them, and the same take of the whole is accepted for every one. That's only tested if it has had a silent piece, or repeats a line and has its pieces out of order.
 - (3) A part whose cast, setting or dialogue changes from one revision to the next is open, however it was finished.
-- (4) A finished part is finished when it returns unchanged, after any number of revisions. One that was open, or returns changed, is open, unless it's a piece or has been split.
-- (5) A finished part has an accepted take with its cast, setting and lines, or several with its cast and setting that have each of its lines between them. A take is only accepted, alone or in such a join, if an editor accepted it. A take that's turned down finishes nothing until it's accepted again.
-- (5) Where one take finishes a part, no revision makes another of its lines accepted, and a verdict marks just its own take, on just the parts that NOTES.md says it reaches. If it's turned down for one piece, it finishes none of that piece's lines until it's accepted again, however the scene is split later. That goes for all of the take's lines if the piece's are no longer a run of them, except a line that's also in a part beside it. For joined takes, these are only tested.
+- (4) A finished part that's cut is finished when it returns unchanged, after any number of revisions. One that was open, or returns changed, is open, unless it's a piece or has been split.
+- (5) A finished part has an accepted take with its cast, setting and lines, or joined takes with its cast and setting that have each of its lines between them.
+- (5) No take counts unless an editor accepted it, for its part or for some piece. One that's turned down as a whole finishes nothing until it's accepted again.
+- (5) These three are proved where a single take finishes a part, and only tested for joined takes:
+  - A revision never makes more of a take's lines accepted.
+  - A verdict changes only its own take, for just the parts that NOTES.md says it reaches.
+  - A take that's turned down for one piece finishes none of that piece's lines until it's accepted again, however the scene is split later. If the piece's lines are no longer a run of the take's, that goes for all of the take's lines. Neither covers a line that another part in the script also has.
 - (6) Every open part is listed under its location and each of its actors, and no other part is. Each entry has its parts in script order and adds up their eighths, and the locations add up to the episode's open eighths.
-- A revision's scenes are read into parts just as they were written, and are refused only for a repeated number or id, a piece beside its whole, or more than 2,000 parts.
-- Those promises don't hold by refusing. A revision is accepted if each `split_from` names the part's own whole, no line is in two parts that come from one whole, and the pieces beside a silent one come to at most an eighth more than their whole, which isn't there itself, when that's split off or any of them returns. That a whole with repeated lines can be split is only tested. A call for a retake of a part that's in the take is always accepted. So is an acceptance, unless it fits no part or would count a line twice.
-- Each part that a report is matched to is one that it names, as its pages have it. That none is left out is only tested.
-- (8) Given which parts have a day and which of those are at risk, each eighth to film is counted once, under the right one of planned, at risk and unplanned. Looking those up is only tested.
+- A revision's scenes become parts with nothing added, lost or reordered. That step refuses only a repeated number or id, a piece beside the whole that it names, or more than 2,000 parts.
+- The promises above aren't kept by refusing everything:
+  - A revision is accepted if each `split_from` names the part's own whole, no line is in two parts that come from one whole, and any silent piece fits. It fits if its whole isn't in the script, and all of that whole's pieces come to at most an eighth more than the whole. Splitting a whole that repeats a line is only tested.
+  - A call for a retake is always accepted, for the part that was filmed or any piece of it. So is an acceptance, unless it fits no part or would count a line twice. For joined takes, telling when that's so is only tested.
+- Each part that a report is matched to is one that it names, as its pages have it. That a correct report is accepted, with no part left out, is only tested.
+- (8) Each eighth to film is counted once, under the right one of planned, at risk and unplanned. Finding which parts need filming, have a day and are at risk is only tested.
 - (9) Given a date's calls and who's away, a part has `actor_away`, `actor_clash` or `too_late` just when that's so, and a clash shows for both units. Loading those, and putting them on the call sheet, is only tested.
-- When the plan follows a change, only parts that are in the script and need filming have a place. One that was already in the script has just the place that it had, or stays unplanned.
-- (11) Given the places that a day's parts have, the places for more are on that day, in order, and after all of those, even once they're split. Loading those, and giving the new ones to the dropped parts, is only tested.
+- When the plan follows a change, no part that's cut or needs no filming has a place. One that stays in the script and needs filming keeps its place, or stays unplanned. That the plan follows every change is only tested.
+- (11) The places made for carried parts are on the new day, in order, and after the places that it already has. Loading those, and giving the new ones to the dropped parts, is only tested.
 
 **Checked on every call**
-- (5) The parts that a take finishes by itself have no line more often than the take does, and a silent piece fits in its whole when it's split off. It's proved that no revision or verdict gets past these checks. They count lines by their words, and not by where they come, which leaves the first of the limits above.
+- (5) The parts that a take finishes by itself have no line more often than the take does, and a silent piece fits in its whole when it's split off. It's proved that no revision or verdict gets past these checks. Counting lines by their words leaves the first of the limits of splitting.
 - (1) The database refuses a saved length that isn't finished plus open.
 - (8) The database refuses to put a part on two days.
 
@@ -114,7 +123,7 @@ The proofs are about one episode, or one date's calls, in memory, for every scri
 - Saving and loading, the routes, and the reason that a part is open, which `to_film` depends on. src/diary.tests is a plain model with splits, verdicts on pieces and old pages. Generated stories are played on it, on the board, and through the server and its database, and compared after each request.
 - (2) That a part keeps its work if it's cut, and returns in pieces.
 - (2) That pieces with takes of their own finish their whole, and that later verdicts and reports count for it and its other pieces.
-- (5) That joined takes count no line twice, and leave out no silent piece.
+- (5) That joined takes count no line twice, and leave out no silent piece, and that overlapping pieces don't make up a whole.
 - (5) That a returning silent piece has to fit, and that lengthening a piece finishes no more of its whole.
 - (5) That a silent piece holds its whole back, even once it's rewritten, and that splitting an accepted piece counts none of its lines twice.
 - Which plans are refused, the places that pieces and wholes take, wrapping a day, carrying its parts (11, 12), and the lists of days and unplanned parts. src/chart.tests is a plain model of those, which is played beside the diary.
