@@ -1300,6 +1300,45 @@ test "in any order, a plan and the changes that race it leave only what needs fi
   })
 }
 
+// ## Footage that follows its lines from one split to another
+
+// The lines `first` to `last` of q, counting from 1.
+fn lines_of_q(id: Str, first: Int, last: Int, lines: [Str] = four_lines) -> ScenePart {
+  piece_of_q(id, 2 * (last + 1 - first), lines[first - 1..last])
+}
+
+// Each part's status, and then the episode's finished and open eighths.
+fn Unit.summary(self) -> Text {
+  (_, finished, open) = @eighths()
+  "{@statuses().join(" ")} {finished}/{open}"
+}
+
+const plea: [Str] = ["DEFNE: Gitme.", "ALİ: Neden?", "DEFNE: Gitme."]
+
+fn whole_plea() -> ScenePart { ScenePart { ..whole_q(plea), eighths: 6 } }
+
+fn split_plea() -> List<ScenePart> { [lines_of_q("q1", 1, 2, plea), lines_of_q("q2", 3, 3, plea)] }
+
+test "a turned-down closing line isn't finished by the same words earlier in its scene" {
+  with_server(() => {
+    unit = Unit()
+    unit.write([whole_plea()])
+    unit.write(split_plea())
+    for id in ["q1", "q2"] { unit.film(2, id) }
+    unit.judge(1, :accept)
+    unit.judge(2, :retake)
+    unit.write([whole_plea()])
+    unit.book(monday_1, ["q"])
+    unit.write(split_plea()[1..])
+    expect unit.summary() == "retake 0/2" and unit.on(monday_1) == ["q2"]
+    unit.write(split_plea())
+    expect unit.summary() == "finished retake 4/2"
+    unit.film(5, "q2")
+    unit.judge(3, :accept)
+    expect unit.summary() == "finished finished 6/0"
+  })
+}
+
 // ## Wrapping a day
 
 // Reports these scenes of the first revision, as shot on Monday.
