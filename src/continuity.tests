@@ -1,0 +1,129 @@
+// A script supervisor's notes on one scene, q. Unlike the board and the diary, they know where each
+// piece really comes, and they have no rules for splits or joins: just the latest verdict on each
+// place in each take. Generated stories are played on the board, and checked against them.
+import random { Rng }
+import ./board { Board, Verdict }
+import ./progress
+import ./samples { part, piece, scene }
+import ./script { ScenePart }
+
+// The places `from..to` of q, under this id.
+data Span { id: Text, from: Int, to: Int }
+
+fn Span.has(self, place: Int) -> Bool { @from <= place < @to }
+
+// `in_order` has the pieces that have been issued in order with all the rest of the scene.
+type Notes {
+  lines: List<Text>,
+  rng: Rng,
+  board: Board = Board(),
+  pages: List<Span> = [],
+  issued: List<Span> = [],
+  in_order: List<Span> = [],
+  takes: List<Span> = [],
+  verdicts: Map<(Int, Int), Verdict> = Map(),
+}
+
+// Each letter is a line.
+fn Notes.new(letters: Str, seed: u64) -> Notes {
+  var notes = Notes { lines: letters.char_list().map(letter => "{letter}"), rng: random.new(seed) }
+  notes.issue([notes.whole()])
+  notes
+}
+
+fn Notes.whole(self) -> Span { Span { id: "q", from: 0, to: @lines.size } }
+
+fn Notes.written(self, span: Span) -> ScenePart {
+  lines = @lines[span.from..span.to].map(line => line[..])
+  if span.id == "q" { return part("q", 2 * lines.size, lines: lines) }
+  piece(span.id, "q", 2 * lines.size, lines)
+}
+
+// ## What the crew does
+
+// No two of these parts have the same place, so the board has to accept them.
+fn Notes.issue(edit self, pages: List<Span>) {
+  scenes = pages.map(span => scene(span.id, "Yalı", [@written(span)]))
+  expect progress.send(edit @board, :revise(based_on: 0, scenes: scenes)) succeeds
+  for span in pages { @issued.push_unique(span) }
+  @pages = pages
+}
+
+// Cuts q at random lines, and leaves some pieces out. Each run of lines has two ids.
+fn Notes.split(edit self) {
+  var pages = List<Span>(), from = 0
+  for to in 1..=@lines.size {
+    if to < @lines.size and @rng.below(2) == 0 { continue }
+    twin = if @rng.below(5) == 0 { "b" } else { "a" }
+    pages.push(Span { id: "p{from}{to}{twin}", from, to })
+    from = to
+  }
+
+  if @rng.below(2) == 0 { return @issue(pages.filter(_ => @rng.below(3) > 0)) }
+  is_moved = pages.all(span => @in_order.has(span)) and @rng.below(2) == 0
+  @in_order += pages
+  @issue(if is_moved { pages.reversed() } else { pages })
+}
+
+// Returns the take's id.
+fn Notes.film(edit self, span: Span) -> Int {
+  filmed = scene(span.id, "Yalı", [@written(span)])
+  expect progress.send(edit @board, :report(revision: 0, filmed: filmed)) succeeds
+  @takes.push(span)
+  @takes.size
+}
+
+fn Notes.judge(edit self, id: Int, verdict: Verdict, named: Span? = none) {
+  expect @board.review(id, verdict, named?.id) succeeds
+  span = named else @takes[id - 1]
+  for place in span.from..span.to { @verdicts[(id, place)] = verdict }
+}
+
+fn Notes.act(edit self) {
+  verdict: Verdict = if @rng.below(3) == 0 { :retake } else { :accept }
+  match @rng.below(10) {
+    0 => @issue([@whole()])
+    1..=4 => @split()
+    5..=6 => for span in copy @pages {
+      if @rng.below(3) == 0 { continue }
+      id = @film(span)
+      if @rng.below(4) > 0 {
+        @judge(id, if @rng.below(3) == 0 { :retake } else { :accept })
+      }
+    }
+    else => if not @takes.is_empty() {
+      id = 1 + @rng.below(@takes.size)
+      named = @issued[@rng.below(@issued.size)]
+      @judge(id, verdict, if @takes[id - 1].id == "q" { named } else { none })
+    }
+  }
+}
+
+// ## What has to be so
+
+fn Notes.is_finished(self, span: Span) -> Bool {
+  @board.script.parts.any(found => found.id == span.id and @board.is_finished(found))
+}
+
+fn Notes.has_accepted(self, span: Span) -> Bool {
+  every place in span.from..span.to {
+    @verdicts.any(((_, judged), verdict) => judged == place and verdict is :accept)
+  }
+}
+
+table Refrain | letters: Str {
+  none_at_all | "abcd"
+  closing     | "aba"
+  couplet     | "abab"
+  chant       | "aaa"
+}
+
+test "a part is only finished by accepted footage of its own place" (refrain: Refrain, seed: u64) {
+  var notes = Notes(refrain.letters, seed)
+  for _ in 0..30 {
+    notes.act()
+    for span in notes.pages {
+      expect notes.has_accepted(span) or not notes.is_finished(span)
+    }
+  }
+}
