@@ -1,8 +1,7 @@
 # Notes
 
 ## Open questions
-- **What if a carried part's actor is away on the new day, or with another unit?** It's carried anyway, and the call sheets show it at risk. A plan would be refused, but the plan never blocks a report (rule 10), and leaving the part out would let it fall off the schedule. Nor does a problem that the day already has stop a carry.
-- **What if carrying takes a day past 200 parts or five episodes?** All of them are carried, for the same reasons. The next plan for that day still has to be within those limits.
+None.
 
 ## Rules that must always hold
 1. An episode's current length always equals its finished eighths plus its open eighths.
@@ -17,6 +16,7 @@
 10. The plan never changes what's finished, or blocks a revision, report, review or absence.
 11. Each part in a report's `carried` is on the new day and no other, after the parts that were already there, which keep their order.
 12. A report without `carry_to` puts no part on a day, and changes no day's version.
+13. A piece that returns unchanged is never finished by footage of another place in its scene.
 
 ## Other rules
 - One server holds one serial, and all of its crew can read all of its episodes.
@@ -41,6 +41,7 @@
 - A whole is finished when unchanged pieces join up into it in the same way, cut or not, and each has an accepted take, its own or the whole's. If it repeats a line or has had a silent piece, they have to have been in the script together. A verdict counts for it at once, and it keeps that work even if a piece is changed before it returns.
 - Once all those pieces are filmed, the whole's `takes` include theirs. It's `in_review` if accepting unreviewed takes would finish it, and otherwise `retake`. While one of them with lines is in the script beside it, it gains nothing from them.
 - The whole's other pieces get the takes that have their lines, even if those are reported later. A silent piece needs all of them, and every piece needs a silent one's. A verdict's `piece` has to come from the part that was filmed, or it gets 400. So a retake of such a take reaches every piece that only has it through the whole.
+- If its whole says a piece's lines more than once, its place is settled when the pieces in the script join up into the whole, or their order leaves it only one. It keeps that place however it's moved, cut or brought back, and only joins up there. Until then it needs every one of the pieces' takes that has any of its lines.
 - If a revision would count a line of one of those takes twice, a part that's finished without it gives it up. Only if that isn't enough is the revision refused.
 - Changing a whole ends its pieces' acceptances as far as it's concerned, until they're accepted again or return to the script. A whole that's rewritten as some of its old pieces, or as all of them in another order, is `changed`. One that returns with its pieces' changes is open even if those were reshot. It's then `in_review`, and an editor can accept the pieces' takes again.
 - Toward its whole, a piece counts no more length than it had when it was split off, and nor do its own pieces between them. They need the length that the whole had then. Splitting the whole again doesn't raise the share of a piece that brings its own footage. The piece itself stays finished at any length.
@@ -59,6 +60,7 @@
 - A place is only handed on within one revision, and to the nearest relatives. So a piece that's split gives its place to its own pieces, and to no other part.
 - A report with a `unit` takes the rest of its episode off that unit's day on `shot_on`. `dropped` is in shooting order. The day can still be planned again.
 - If it gives `carry_to` too, all of `dropped` goes on the end of that day, in the same order. Other episodes' parts wait for their own reports. With nothing to carry, that day is left alone.
+- A part is carried even if its actor is away or with another unit, if the day already has a problem, or if that takes it past 200 parts or five episodes. The day's next plan still has to be within those limits.
 - `carry_to` has to be another day, dated on or after `shot_on`, in a report with a `unit`. Otherwise the report gets 400, even if there's nothing to carry.
 - A plan with more than 200 parts or five episodes gets 400 before its version is looked at. An episode that doesn't exist is treated as one that lacks the part. A path with no such date or unit gets 404.
 - A day may be in the past, or too late for its episode. Its parts stay on it until they leave in one of the ways above.

@@ -1,6 +1,7 @@
 // The rules that match an episode's footage to its script. Nothing here touches the database.
 part board/joins
 part board/lemmas
+part board/placing
 part board/rejoining
 part board/returning
 part board/reviewing
@@ -34,8 +35,9 @@ pub Stay is Json
 // `wholes` has that one, and any that it in turn was split from. `was_silent` says that an earlier
 // version of it had no lines. `arrival` is the last revision to bring it into the script, and
 // `changed_in` the last to change it or what it was split from. Only pieces have `stays`, and the
-// line of their whole that they're taken to `start` at. `accepted_in` has the revision that was the
-// latest when an editor last accepted each take.
+// line of their whole that they're taken to `start` at. That's only a guess unless they also have
+// the number of its `lines_after` them. `accepted_in` has the revision that was the latest when an
+// editor last accepted each take.
 pub data Work {
   content: Content,
   eighths: Eighths,
@@ -46,6 +48,7 @@ pub data Work {
   changed_in: Int = 0,
   stays: List<Stay> = [],
   start: Int = 0,
+  lines_after: Int? = none,
   accepted: List<TakeId> = [],
   accepted_in: Map<TakeId, Int> = Map(),
   rejected: List<TakeId> = [],

@@ -811,6 +811,32 @@ test "a retake that names the part that was filmed is about all of that take" {
   expect board.open_ids() == ["q3", "q4"]
 }
 
+test "a piece keeps its place among the same words, however it returns" {
+  pieces = halves(["Git.", "Git."])
+  var board = unfilmed_q(["Git.", "Git."])
+  board.finish(pieces)
+  board.review(2, :retake)
+  board.issue(whole_q(["Git.", "Git."]))
+  board.write(each(pieces[1..], pieces.reversed(), [pieces[1], piece("q3", "q", 4, ["Git."])]))
+  expect board.open_ids() == ["q2"]
+}
+
+test "a new piece that could be in either of two places needs the footage of both" {
+  lines: [Str] = ["Git.", "Dur.", "Git."]
+  pieces = [piece("q1", "q", 4, lines[..2]), piece("q2", "q", 4, lines[2..])]
+  var board = unfilmed_q(lines)
+  board.finish(pieces)
+  unclear = piece("q3", "q", 4, ["Git."])
+  board.write([unclear])
+  expect board.open_ids() == []
+  faulty = each(1, 2)
+  board.review(faulty, :retake)
+  expect board.open_ids() == ["q3"]
+
+  board.write([pieces[0], unclear])
+  expect board.open_ids() == [if faulty == 1 { "q1" } else { "q3" }]
+}
+
 // ## Only moving parts
 
 fn Board.expect_moving_changes_nothing(edit self, parts: [ScenePart]) {

@@ -118,7 +118,7 @@ table Refrain | letters: Str {
   chant       | "aaa"
 }
 
-test "a part is only finished by accepted footage of its own place" (refrain: Refrain, seed: u64) {
+fn play(refrain: Refrain, seed: u64) {
   var notes = Notes(refrain.letters, seed)
   for _ in 0..30 {
     notes.act()
@@ -126,4 +126,8 @@ test "a part is only finished by accepted footage of its own place" (refrain: Re
       expect notes.has_accepted(span) or not notes.is_finished(span)
     }
   }
+}
+
+test "a part is only finished by accepted footage of its own place" (refrain: Refrain, seed: u64) {
+  play(refrain, seed)
 }

@@ -370,5 +370,8 @@ pub Migrations is db.Schema {
         """,
     ),
     db.step("index_absences", "create index absence_by_date on absence using gin (dates)"),
+
+    // A saved piece's start may have been a wrong guess, so none is settled.
+    db.step("settle_places", "alter table part add lines_after bigint"),
   ]
 }

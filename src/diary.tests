@@ -123,8 +123,8 @@ data Judged { take_id: Int, verdict: Verdict, lines: Text, finds_fault: Bool }
 // `last` has each part as it was last written, and `verdicts` what counts for it now. `changed_at`
 // has the last revision to change it, or what it was split from. `split_at`
 // has each piece's length when it was split off, and its whole's. `starts` has the line of its
-// whole that it starts at, and `accepted_at` the latest revision when a take was last accepted for
-// a part.
+// whole that it starts at, and `lines_after` how many follow it, if that's more than a guess.
+// `accepted_at` has the latest revision when a take was last accepted for a part.
 type Diary {
   revisions: List<List<Written>> = [[]],
   last: Map<Beat, Written> = Map(),
@@ -133,6 +133,7 @@ type Diary {
   takes: Map<Int, Written> = Map(),
   verdicts: Map<(Beat, Int), Verdict> = Map(),
   starts: Map<Beat, Int> = Map.of(Beat.all, beat => (beat, 0)),
+  lines_after: Map<Beat, Int> = Map(),
   accepted_at: Map<(Beat, Int), Int> = Map(),
   joins: Map<Beat, List<Join>> = Map(),
   log: List<Judged> = [],
@@ -351,7 +352,7 @@ fn Diary.revised(self, pages: List<Written>) -> Diary? {
     }
   }
 
-  for beat, start in @placed(pages) { next.starts[beat] = start }
+  for _, whole in @last { next.place_pieces(whole, self) }
   next.rejoin(self)
 
   // Only moving parts gives them no new joins.
@@ -553,28 +554,100 @@ fn every_way_to_spell(pieces: [Written], lines: Str) -> List<List<Written>> {
   })
 }
 
-// Where the pieces of `pages` start, if they're new or now join up for the first time.
-fn Diary.placed(self, pages: [Written]) -> Map<Beat, Int> {
-  var starts = Map<Beat, Int>()
-  for _, whole in @last {
-    lines = whole.look.lines
-    pieces = pages.filter(written => written.beat.whole() == whole.beat and whole.shows(written))
-    is_new = pieces.any(written => @is_split_off(written))
-    as_before = pieces.sorted_by(written => @starts[written.beat])
-    if not is_new and as_before.map(written => written.look.lines).join("") == lines { continue }
+fn starts_of(run: Str, lines: Str) -> List<Int> {
+  List.filled_by(lines.size, at => at).filter(at => run != "" and lines[at..].starts_with(run))
+}
 
-    ordered = in_order(pieces, lines)
-    if ordered is none and not is_new { continue }
-    var end = 0
-    for written in ordered else pieces {
-      run = written.look.lines
-      start = lines[end..].find_bytes(run).map(at => end + at) else lines.find_bytes(run) else 0
-      starts[written.beat] = start
-      end = start + run.size
-    }
+// Where a piece may start in these lines of its whole.
+fn Diary.places_in(self, lines: Str, piece: Written) -> List<Int> {
+  (places, start) = (starts_of(piece.look.lines, lines), @starts[piece.beat])
+  is_settled = @lines_after.get(piece.beat) == lines.size - start - piece.look.lines.size
+  if is_settled and places.has(start) { [start] } else { places }
+}
+
+// Where a piece starts in any of its wholes, if that's clear.
+fn Diary.place_in(self, whole: Written, piece: Written) -> Int? {
+  if starts_of(piece.look.lines, whole.look.lines)[..] is [only] { return only }
+  from = @last[try piece.beat.whole()]
+  [start] = @places_in(from.look.lines, piece)[..] else return none
+  if from.beat == whole.beat { start } else { start + try @place_in(whole, from) }
+}
+
+// Every way for runs of these sizes to come in order, each at one of its `places`.
+fn every_way_to_place(places: [List<Int>], sizes: [Int], from: Int = 0) -> List<List<Int>> {
+  if places.is_empty() { return [[]] }
+  places[0].filter(start => start >= from).flat_map(start => {
+    every_way_to_place(places[1..], sizes[1..], start + sizes[0]).map(rest => [start] + rest)
+  })
+}
+
+// The starts of the pieces with no place yet, if they join up into the lines that the others leave.
+fn fill_in(pieces: [Written], known: Map<Beat, Int>, lines: Str) -> Map<Beat, Int>? {
+  var gaps = List.filled_by(lines.size, at => at).filter(at => {
+    not pieces.any(
+      piece => known.get(piece.beat) is some(start) and start <= at < start + piece.look.lines.size
+    )
+  })
+
+  var starts = Map<Beat, Int>()
+  left = gaps.map(at => lines[at..at + 1]).join("")
+  for piece in try in_order(pieces.filter(piece => not known.has(piece.beat)), left) {
+    size = piece.look.lines.size
+    if gaps[size - 1] != gaps[0] + size - 1 { return none }
+    starts[piece.beat] = gaps[0]
+    gaps.remove_range(0, size)
   }
 
   starts
+}
+
+// A piece's place is settled once it's clear, and until then it's guessed whenever one is new.
+fn Diary.place_pieces(edit self, whole: Written, before: Diary) {
+  lines = whole.look.lines
+  pieces = @pages().filter(written => {
+    written.beat.whole() == whole.beat and whole.shows(written) and written.look.lines != ""
+  })
+
+  var known = Map<Beat, Int>()
+  for piece in pieces.filter(piece => before.last.has(piece.beat)) {
+    if before.places_in(lines, piece)[..] is [only] { known[piece.beat] = only }
+  }
+
+  filled = fill_in(pieces, known, lines)
+  ways = every_way_to_place(
+    pieces.map(piece => if known.get(piece.beat) is some(start) {
+      List.filled(1, start)
+    } else {
+      starts_of(piece.look.lines, lines)
+    }),
+    pieces.map(piece => Int(piece.look.lines.size)),
+  )
+
+  var end = 0
+  for at, piece in pieces {
+    places = starts_of(piece.look.lines, lines)
+    start = known.get(piece.beat)
+      else filled.map(starts => starts[piece.beat])
+      else places.first_where(place => place >= end)
+      else places[0]
+    end = start + piece.look.lines.size
+    if known.has(piece.beat)
+        or filled is not none
+        or (not ways.is_empty() and ways.all(way => way[at] == start)) {
+      @starts[piece.beat] = start
+      @lines_after[piece.beat] = lines.size - end
+    } else if pieces.any(other => before.is_split_off(other)) {
+      @starts[piece.beat] = start
+      _ = @lines_after.swap_remove(piece.beat)
+    }
+  }
+}
+
+fn Diary.are_in_place(self, whole: Written, pieces: [Written]) -> Bool {
+  every at, piece in pieces {
+    @place_in(whole, piece) is none
+      or @place_in(whole, piece) == pieces[..at].sum(earlier => earlier.look.lines.size)
+  }
 }
 
 fn Diary.start_in_q(self, beat: Beat) -> Int {
@@ -675,7 +748,8 @@ fn Diary.splits_of(self, whole: Written) -> List<List<Written>> {
     together = unchanged.filter(written => @revisions_with(written.beat).has(at))
     if not together.is_empty()
         and (not has_silence or @is_filled_by(whole.beat, together))
-        and in_order(together, whole.look.lines) is some(pieces) {
+        and in_order(together, whole.look.lines) is some(pieces)
+        and @are_in_place(whole, pieces) {
       splits.push_unique(pieces)
     }
   }
@@ -733,12 +807,16 @@ fn Diary.joins_passed_on(self, piece: Written) -> List<Join> {
       join.look.lines.find_bytes(lines) else 0
     }
 
+    is_unclear = @places_in(join.look.lines, piece).size > 1
     var slots = List<Slot>()
     for slot in join.slots {
+      said = join.look.lines[slot.from..slot.to]
       (from, to) = (max(slot.from - start, 0), min(slot.to - start, lines.size))
       if from < to {
         slots.push(Slot { ..slot, from, to })
-      } else if lines == "" or slot.from == slot.to {
+      } else if lines == ""
+          or said == ""
+          or (is_unclear and letters(said).any(line => lines.contains(line))) {
         slots.push(Slot { ..slot, from: 0, to: 0 })
       }
     }
@@ -796,14 +874,15 @@ fn Diary.is_overused(self, id: Int) -> Bool {
     }))
 }
 
-// A part gives up the joins that count a line twice, but for the first if it has nothing else.
+// A part gives up the joins that count a line twice, but for one if it has nothing else. That's
+// the first of those with the fewest slots that have none of its lines.
 fn Diary.drop_spare_joins(edit self) {
   before = copy self
   overused = @takes.keys().filter(id => @is_overused(id))
   for written in before.pages() {
     spare = before.finished_joins(written.beat)
       .filter(join => join.slots.any(slot => overused.any(id => slot.marks.get(id) == accepted)))
-    first = spare.first() else continue
+    first = spare.min_by(join => join.slots.count(slot => slot.from == slot.to)) else continue
     @joins[written.beat].retain(join => not spare.has(join))
     if not @is_finished(written) { @joins[written.beat].push(first) }
   }
@@ -841,7 +920,8 @@ fn Diary.rejoin(edit self, earlier: Diary) {
 
   overused = @takes.keys().filter(id => @is_overused(id))
   for written in before.pages() {
-    if earlier.has(written.beat) and overused.any(id => @joined_lines(id, written) != "") {
+    if earlier.has(written.beat)
+        and overused.any(id => @joined_lines(id, written) != before.joined_lines(id, written)) {
       @take_back_joins(written.beat, before)
     }
   }

@@ -23,6 +23,7 @@ data PartRow is Row {
   changed_in: Int,
   stays: json.AsText<List<Stay>>,
   start: Int,
+  lines_after: Int?,
   accepted: List<TakeId>,
   accepted_in: json.AsText<Map<TakeId, Int>>,
   rejected: List<TakeId>,
@@ -44,6 +45,7 @@ fn PartRow.of(episode: EpisodeNumber, id: PartId, work: Work, joins: List<Join>?
     changed_in: work.changed_in,
     stays: json.AsText(work.stays),
     start: work.start,
+    lines_after: work.lines_after,
     accepted: work.accepted,
     accepted_in: json.AsText(work.accepted_in),
     rejected: work.rejected,
@@ -62,6 +64,7 @@ fn PartRow.work(self) -> Work {
     changed_in: @changed_in,
     stays: @stays.value,
     start: @start,
+    lines_after: @lines_after,
     accepted: @accepted,
     accepted_in: @accepted_in.value,
     rejected: @rejected,
@@ -159,6 +162,6 @@ fn save_work(
       origin = excluded.origin, was_silent = excluded.was_silent, arrival = excluded.arrival,
       changed_in = excluded.changed_in, stays = excluded.stays, start = excluded.start,
       accepted = excluded.accepted, accepted_in = excluded.accepted_in, rejected = excluded.rejected,
-      joins = excluded.joins
+      lines_after = excluded.lines_after, joins = excluded.joins
     """)
 }

@@ -160,7 +160,8 @@ fn Stretch.may_use(self, id: TakeId) -> Bool { @takes.has(id) and not @rejected.
 
 // ## Passing a join on to a piece
 
-// The stretches that `piece` needs, if it's unchanged.
+// The stretches that `piece` needs, if it's unchanged. If it could be in several places, that's
+// every stretch with any of its lines, though it only counts the lines at one.
 fn Join.narrowed_to(self, piece: Work) -> Join? {
   claim (result is not none) == @content.includes(piece.content)
   claim if result is some(narrowed) {
@@ -180,8 +181,13 @@ fn Join.narrowed_to(self, piece: Work) -> Join? {
   start = if is_as_placed { piece.start } else { try find_run(lines, run) }
 
   end = start + run.size
+  is_clear = piece.is_settled_in(lines, run) or only_start(lines, run) is not none
+  unclear: Set<Line> = if is_clear { Set() } else { Set.of(run) }
   stretches = @stretches
-    .filter(stretch => stretch.may_overlap(start, end))
+    .filter(stretch => {
+      stretch.may_overlap(start, end)
+        or (not is_clear and lines[stretch.from..stretch.to].any(line => unclear.has(line)))
+    })
     .map(stretch => stretch.clipped(start, end))
 
   narrowed = Join { content: piece.content, stretches }
@@ -200,7 +206,8 @@ fn Stretch.may_overlap(self, start: Int, end: Int) -> Bool {
 }
 
 fn Stretch.clipped(self, start: Int, end: Int) -> Stretch {
-  Stretch { ..self, from: @from.clamp(start, end) - start, to: @to.clamp(start, end) - start }
+  (from, to) = (@from.clamp(start, end) - start, @to.clamp(start, end) - start)
+  if from == to { Stretch { ..self, from: 0, to: 0 } } else { Stretch { ..self, from, to } }
 }
 
 // Whether the part `id` is one of the pieces that this was joined from, or is a whole of some.
@@ -354,9 +361,13 @@ fn without_spares(
   }
 
   var kept = known.filter(join => not join.uses_any(overused))
+  finishing = known.filter(join => join.finishes(part.content, takes))
+
+  // One that needs stretches with none of the part's lines may be from before its place was clear.
   if not work.is_done(part.id, takes)
       and not kept.any(join => join.finishes(part.content, takes))
-      and known.first_where(join => join.finishes(part.content, takes)) is some(needed) {
+      and finishing.min_by(join => join.stretches.count(stretch => stretch.from == stretch.to))
+        is some(needed) {
     kept.push(needed)
   }
 

@@ -25,8 +25,10 @@ fn Board.rejoined(self, script: Script, work: Map<PartId, Work>, joins: Joins) -
     invariant only_gains_joins(joins, gained, work, @takes)
       and joins_nothing_new(work, joins, gained)
 
+    had = joined_lines(part, joins, @takes)
     if @script.has(part.id)
-        and joined_lines(part, gained, @takes).any((id, _) => overused.has(id)) {
+        and joined_lines(part, gained, @takes)
+          .any((id, lines) => overused.has(id) and had.get(id) != lines) {
       match joins.get(part.id) {
         some(known) => gained[part.id] = known
         none => _ = gained.swap_remove(part.id)
@@ -383,15 +385,21 @@ fn Joiner.short_of_lines(self, id: PartId, stretches: Set<Stretch>) -> Set<TakeI
 
 // ## Which pieces join up
 
-// Where lines can't tell one piece from another, only pieces that were side by side are joined.
+// Where lines can't tell one piece from another, only pieces that were side by side are joined, and
+// each in its own place.
 fn Joiner.splits_of(self, id: PartId, joins: Joins) -> List<Split> {
   whole = @work[id].content
   unchanged = @pieces[id].filter(piece => whole.includes(@work[piece].content))
   has_silence = @pieces[id].any(piece => @work[piece].has_been_silent())
+  places = Map.of(unchanged, piece => {
+    (piece, @work[piece].start_in(id, @work[piece].content.dialogue, @work))
+  })
+
   var splits = List<Split>()
   for pieces in @side_by_side(unchanged) {
     starts =
       join_up(whole.dialogue, pieces.map(piece => @work[piece].content.dialogue[..])) else continue
+    if any at, piece in pieces { places[piece] is some(place) and place != starts[at] } { continue }
     if not has_silence or have_the_length_of(id, pieces, @work) {
       split = List.filled_by(pieces.size, at => (pieces[at], starts[at]))
       splits.push(split.sorted_by(((_, start)) => start))
@@ -473,44 +481,4 @@ fn Joiner.furthest_split(self, id: PartId, pieces: [PartId], joins: Joins) -> Sp
   }
 
   if split.is_empty() { none } else { split }
-}
-
-// ## Where pieces start
-
-// The line of its whole that each piece starts at, for those that `script` places anew. That's when
-// they're split off, or are first put in an order that joins up, so moving them changes nothing.
-fn Board.starts_in(self, script: Script) -> Map<PartId, Int> {
-  var splits = Map<PartId, List<Part>>(), starts = Map<PartId, Int>()
-  for part in script.parts {
-    id = if @is_split_off(part) { part.split_from } else { @work.get(part.id)?.origin?.whole }
-    if id is some(whole) and @work[whole].content.includes(part.content) {
-      splits.get_or_insert(whole, []).push(part)
-    }
-  }
-
-  for whole, pieces in splits {
-    lines = @work[whole].content.dialogue
-    is_new = pieces.any(piece => @is_split_off(piece))
-    if not is_new {
-      as_placed = pieces.sorted_by(piece => @work[piece.id].start)
-      if as_placed.flat_map(piece => piece.content.dialogue) == lines { continue }
-    }
-
-    runs = pieces.map(piece => piece.content.dialogue[..])
-    if join_up(lines, runs) is some(found) {
-      for at, piece in pieces { starts[piece.id] = found[at] }
-    } else if is_new {
-      var end = 0
-      for piece in pieces {
-        run = piece.content.dialogue
-        start = find_run(lines[end..], run).map(offset => end + offset)
-          else find_run(lines, run)
-          else panic("these pieces are unchanged")
-        starts[piece.id] = start
-        end = start + run.size
-      }
-    }
-  }
-
-  starts
 }

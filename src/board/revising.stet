@@ -158,7 +158,7 @@ fn Board.carry_work_to(edit self, script: Script) {
 
   for part in script.parts { @check_split(part) }
 
-  starts = @starts_in(script)
+  placings = @placings_in(script)
   var work = copy @work
   for at, part in script.parts {
     invariant every done in script.parts[..at] {
@@ -168,7 +168,11 @@ fn Board.carry_work_to(edit self, script: Script) {
     invariant every id: PartId { script.has(id) or identical(work.get(id), @work.get(id)) }
 
     var next = @work_for(part)
-    if starts.get(part.id) is some(start) { next.start = start }
+    if placings.get(part.id) is some(placing) {
+      next.start = placing.start
+      next.lines_after = placing.lines_after
+    }
+
     work[part.id] = next
   }
 
