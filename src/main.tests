@@ -1339,6 +1339,21 @@ test "a turned-down closing line isn't finished by the same words earlier in its
   })
 }
 
+test "a piece's own take can be accepted again, beside a piece that has its own" {
+  with_server(() => {
+    unit = Unit()
+    (w, r4) = (lines_of_q("w", 1, 4), lines_of_q("r4", 4, 4))
+    unit.write([whole_q()])
+    unit.write([w, r4])
+    for id in ["w", "r4"] { unit.film(2, id) }
+    for id in [1, 2] { unit.judge(id, :accept) }
+    unit.write([ScenePart { ..w, cast: samples.cast(["Can"]) }, r4])
+    unit.write([w, r4])
+    unit.judge(1, :accept, if each(false, true) { "w" } else { none })
+    expect unit.summary() == "finished finished 10/0"
+  })
+}
+
 // ## Wrapping a day
 
 // Reports these scenes of the first revision, as shot on Monday.
