@@ -788,6 +788,24 @@ test "a piece that has the same lines as another, and a take of its own, can sti
   expect board.open_ids() == []
 }
 
+test "two pieces that each have a take of their own can always be finished by them" {
+  (first, second) = (each_run_of(four_lines), each_run_of(four_lines))
+  pieces = [piece("q1", "q", 4, first), piece("q2", "q", 4, second)]
+  var board = unfilmed_q()
+  board.finish(pieces)
+  if each(false, true) { board.review(1, :retake) }
+  board.write(
+    each(
+      pieces[1..],
+      [ScenePart { ..pieces[0], cast: samples.cast(["Can"]) }, pieces[1]],
+      [piece("q1", "q", 4, ["Beş."]), pieces[1]],
+    )
+  )
+  board.write(pieces)
+  board.review(1, :accept)
+  expect board.open_ids() == []
+}
+
 test "a whole can be split when one take could be either of two stretches with the same lines" {
   lines: [Str] = ["Git.", "Dur.", "Git.", "Dur."]
   thirds = ["q1", "q2", "q3"].map(id => piece(id, "q", 4, lines[..2]))
