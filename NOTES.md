@@ -42,7 +42,7 @@ None.
 - Once all those pieces are filmed, the whole's `takes` include theirs. It's `in_review` if accepting unreviewed takes would finish it, and otherwise `retake`. While one of them with lines is in the script beside it, it gains nothing from them.
 - The whole's other pieces get the takes that have their lines, even if those are reported later. A silent piece needs all of them, and every piece needs a silent one's. A verdict's `piece` has to come from the part that was filmed, or it gets 400. So a retake of such a take reaches every piece that only has it through the whole.
 - If its whole says a piece's lines more than once, its place is settled when the pieces in the script join up into the whole, or their order leaves it only one. It keeps that place however it's moved, cut or brought back, and only joins up there. Until then it needs every one of the pieces' takes that has any of its lines.
-- If a revision would count a line of one of those takes twice, a part that's finished without it gives it up. Only if that isn't enough is the revision refused.
+- If a revision or an acceptance would count a line of one of those takes twice, a part that's finished without it gives it up. Only if that isn't enough is the request refused.
 - Changing a whole ends its pieces' acceptances as far as it's concerned, until they're accepted again or return to the script. A whole that's rewritten as some of its old pieces, or as all of them in another order, is `changed`. One that returns with its pieces' changes is open even if those were reshot. It's then `in_review`, and an editor can accept the pieces' takes again.
 - Toward its whole, a piece counts no more length than it had when it was split off, and nor do its own pieces between them. They need the length that the whole had then. Splitting the whole again doesn't raise the share of a piece that brings its own footage. The piece itself stays finished at any length.
 - An episode that was saved before pieces could finish their whole gains that work when the server starts. If that would take it past its quota it's left as it was, and its reviews get 409 until a revision cuts enough of those parts.

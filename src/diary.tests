@@ -423,6 +423,7 @@ fn Diary.reviewed(self, id: Int, verdict: Verdict, piece: Beat?) -> Diary? {
   }
 
   reaches_a_join = next.judge_joins(id, verdict, piece)
+  if verdict is :accept { next.drop_spare_joins() }
   if (reached.is_empty() and not reaches_a_join) or next.counts_a_line_twice() { return none }
   next.rejoin(self)
 

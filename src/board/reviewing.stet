@@ -82,7 +82,7 @@ pub fn Board.review(edit self, take_id: TakeId, verdict: Verdict, piece: PartId?
     if applies { reached.push(id) }
   }
 
-  (joins, reaches_a_join) = @judged_joins(take_id, verdict, piece)
+  var (joins, reaches_a_join) = @judged_joins(take_id, verdict, piece)
   if reached.is_empty() and not reaches_a_join { fail Refusal.outdated_take }
   prove reached.is_empty()
     or (@work.has(reached[0]) and is_about(self, take_id, verdict, piece, reached[0]))
@@ -110,6 +110,7 @@ pub fn Board.review(edit self, take_id: TakeId, verdict: Verdict, piece: PartId?
     if verdict is :accept { @work[id].accepted_in[take_id] = @revision }
   }
 
+  if verdict is :accept { drop_spare_joins(edit joins, @script, @work, @takes) }
   @joins = @rejoined(@script, @work, joins)
   prove if marks_fit(old self) { marks_fit(self) } by {
     verdict_keeps_marks_fitting(old self, self, take_id, verdict, piece)
@@ -235,7 +236,7 @@ fn Board.reaches_stretch(
   }
 }
 
-// Whether no join would count a line twice, once the take is accepted.
+// Whether no join that a part needs would count a line twice, once the take is accepted.
 fn Board.has_lines_for_joins(self, take_id: TakeId, piece: PartId?) -> Bool {
   if @joins.is_empty() { return true }
   footage = @takes[take_id]
@@ -246,7 +247,9 @@ fn Board.has_lines_for_joins(self, take_id: TakeId, piece: PartId?) -> Bool {
     }
   }
 
-  overused_takes(@script, work, @judged_joins(take_id, :accept, piece).0, @takes).is_empty()
+  var joins = @judged_joins(take_id, :accept, piece).0
+  drop_spare_joins(edit joins, @script, work, @takes)
+  overused_takes(@script, work, joins, @takes).is_empty()
 }
 
 // Replaces any earlier verdict on the take.
