@@ -5,7 +5,7 @@ import random { Rng }
 import ./board { Board, Verdict }
 import ./progress
 import ./samples { part, piece, scene }
-import ./script { ScenePart }
+import ./script { ScenePart, Script }
 
 // The places `from..to` of q, under this id.
 data Span { id: Text, from: Int, to: Int }
@@ -39,12 +39,26 @@ fn Notes.written(self, span: Span) -> ScenePart {
   piece(span.id, "q", 2 * lines.size, lines)
 }
 
+fn Notes.is_unclear(self, span: Span) -> Bool {
+  run = @lines[span.from..span.to]
+  not @in_order.has(span) and any at in 0..@lines.size {
+    at != span.from and @lines[at..].first_items(run.size) == run
+  }
+}
+
 // ## What the crew does
 
-// No two of these parts have the same place, so the board has to accept them.
+// No two of these parts have the same place. The board has to accept them, unless it would have to
+// guess where one comes, which may put it on another's lines.
 fn Notes.issue(edit self, pages: List<Span>) {
   scenes = pages.map(span => scene(span.id, "Yalı", [@written(span)]))
-  expect progress.send(edit @board, :revise(based_on: 0, scenes: scenes)) succeeds
+  @board.revise(Script.of(scenes)) catch flaw {
+    expect flaw is :footage_used_twice(_)
+    expect pages.sum(span => span.to - span.from) < @lines.size
+    expect pages.size > 1 and pages.any(span => @is_unclear(span))
+    return
+  }
+
   for span in pages { @issued.push_unique(span) }
   @pages = pages
 }
