@@ -1354,6 +1354,29 @@ test "a piece's own take can be accepted again, beside a piece that has its own"
   })
 }
 
+fn thirds() -> List<ScenePart> {
+  [lines_of_q("r1", 1, 1), lines_of_q("r2", 2, 2), lines_of_q("r3", 3, 4)]
+}
+
+// Only q2 is filmed, and its take 1 is accepted.
+fn Unit.film_half(self) {
+  @write([whole_q()])
+  @write(halves())
+  @film(2, "q2")
+  @judge(1, :accept)
+}
+
+test "a report of other pieces finishes nothing" {
+  with_server(() => {
+    unit = Unit()
+    unit.film_half()
+    unit.write(thirds())
+    before = unit.eighths()
+    for id in ["r1", "r2"] { unit.film(3, id) }
+    expect unit.eighths() == before
+  })
+}
+
 // ## Wrapping a day
 
 // Reports these scenes of the first revision, as shot on Monday.
