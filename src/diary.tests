@@ -1060,7 +1060,12 @@ fn Diary.expect_undoing_is_free(self, before: Diary, whole: Written) {
 
 fn Diary.send(edit self, request: Request, take outcome: Diary?, if_refused: Int = 400) {
   status = if outcome is none { if_refused } else { 201 }
+  open = @pages().filter(written => not @is_finished(written))
   if take outcome is some(next) { self = next }
+  if request is :report(_, _) | :review(_, :retake, _) {
+    expect not open.any(written => @is_finished(written))
+  }
+
   @expect_only_accepted_lines()
   @expect_faults_to_last()
   @steps.push(Step { request, status, view: @view() })

@@ -6,6 +6,9 @@ pub fn Board.rejoin(edit self) {
   claim identical(self, Board { ..old self, joins: @joins })
   claim joins_nothing_new(@work, old @joins, @joins)
 
+  // A report never finishes a part.
+  claim every part in @script.parts { (old self).is_finished(part) or not @is_finished(part) }
+
   @joins = @rejoined(@script, @work, @joins)
 }
 

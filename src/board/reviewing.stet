@@ -41,6 +41,11 @@ pub fn Board.review(edit self, take_id: TakeId, verdict: Verdict, piece: PartId?
     }
   }
 
+  // A call for a retake never finishes a part.
+  claim every part in @script.parts {
+    verdict is :accept or (old self).is_finished(part) or not @is_finished(part)
+  }
+
   claim if counts_no_line_twice(old self) { counts_no_line_twice(self) }
   claim if marks_fit(old self) { marks_fit(self) }
 
