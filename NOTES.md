@@ -17,6 +17,7 @@ None.
 11. Each part in a report's `carried` is on the new day and no other, after the parts that were already there, which keep their order.
 12. A report without `carry_to` puts no part on a day, and changes no day's version.
 13. A piece that returns unchanged is never finished by footage of another place in its scene.
+14. A report, or a call for a retake, never finishes a part.
 
 ## Other rules
 - One server holds one serial, and all of its crew can read all of its episodes.

@@ -426,6 +426,7 @@ fn Diary.reviewed(self, id: Int, verdict: Verdict, piece: Beat?) -> Diary? {
   if verdict is :accept { next.drop_spare_joins() }
   if (reached.is_empty() and not reaches_a_join) or next.counts_a_line_twice() { return none }
   next.rejoin(self)
+  if verdict is :retake { next.hold_open(self) }
 
   heirs = @pages().filter(written => reached.has(written.beat))
   if verdict is :accept
@@ -928,6 +929,17 @@ fn Diary.rejoin(edit self, earlier: Diary) {
   }
 }
 
+fn Diary.hold_open(edit self, before: Diary) {
+  for written in before.pages().filter(written => not before.is_finished(written)) {
+    edit joins = @joins.get(written.beat) else continue
+    for edit join in joins {
+      if join.look == written.look and mark_of(join.slots) == accepted {
+        join.slots = without_acceptances(join.slots)
+      }
+    }
+  }
+}
+
 fn Diary.take_back_joins(edit self, beat: Beat, before: Diary) {
   _ = @joins.swap_remove(beat)
   if before.joins.get(beat) is some(joins) { @joins[beat] = joins }
@@ -1170,6 +1182,7 @@ fn Diary.act(edit self, action: Action) {
       var next = copy self
       next.takes[@takes.size + 1] = filmed
       next.rejoin(self)
+      next.hold_open(self)
       @send(:report(revision: revision, filmed: filmed.as_scene(Int(n) % on_set.size)), next)
     }
     :judge(n, verdict) => @judge(pick(@takes.keys(), n) else return, verdict, none)

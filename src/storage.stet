@@ -133,7 +133,7 @@ pub fn join_saved_pieces() {
   for episode in db.all<EpisodeNumber>("select number from {access.episodes()} where is_unjoined") {
     db.transaction(tx => {
       locked = access.lock_episode(edit tx, episode)
-      _ = update(edit tx, locked, loaded => loaded.rejoin())
+      _ = update(edit tx, locked, loaded => loaded.upgrade())
       tx.must_change("update {locked.episode_row()} set is_unjoined = false")
     }) catch error.Error { status: 409, .. } {
       Log.line("episode {episode} has no room to join its pieces")

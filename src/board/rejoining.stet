@@ -9,7 +9,38 @@ pub fn Board.rejoin(edit self) {
   // A report never finishes a part.
   claim every part in @script.parts { (old self).is_finished(part) or not @is_finished(part) }
 
-  @joins = @rejoined(@script, @work, @joins)
+  var joins = @rejoined(@script, @work, @joins)
+  hold_open(edit joins, @open_parts(), @takes)
+  @joins = joins
+}
+
+// Gives a board that an older release saved the work that this one would have found.
+pub fn Board.upgrade(edit self) { @joins = @rejoined(@script, @work, @joins) }
+
+fn Board.open_parts(self) -> List<Part> { @script.parts.filter(part => not @is_finished(part)) }
+
+// Looking again can find a join that the last request missed. If that would finish one of these
+// `open` parts, it's left for an editor to accept.
+fn hold_open(edit joins: Joins, open: [Part], takes: Map<TakeId, Take>) {
+  claim every part in open { not is_made_up(joins.get(part.id), part.content, takes) }
+  claim every id: PartId {
+    every take_id: TakeId {
+      any_relies_on((old joins).get(id), take_id) or not any_relies_on(joins.get(id), take_id)
+    }
+  }
+
+  for at, part in open {
+    invariant every done in open[..at] { not is_made_up(joins.get(done.id), done.content, takes) }
+    invariant every id: PartId {
+      every take_id: TakeId {
+        any_relies_on((old joins).get(id), take_id) or not any_relies_on(joins.get(id), take_id)
+      }
+    }
+
+    known = joins.get(part.id) else continue
+    joins[part.id] =
+      known.map(join => if join.finishes(part.content, takes) { join.lapsed() } else { join })
+  }
 }
 
 // Returns `joins`, with those that the parts of `script` and their wholes have gained.

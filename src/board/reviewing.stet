@@ -98,6 +98,7 @@ pub fn Board.review(edit self, take_id: TakeId, verdict: Verdict, piece: PartId?
     fail Refusal.footage_used_twice
   }
 
+  open = @open_parts()
   for at, id in reached {
     invariant identical(@takes, old @takes) and identical(@script, old @script)
     invariant every other: PartId { @work.has(other) == (old @work).has(other) }
@@ -116,7 +117,9 @@ pub fn Board.review(edit self, take_id: TakeId, verdict: Verdict, piece: PartId?
   }
 
   if verdict is :accept { drop_spare_joins(edit joins, @script, @work, @takes) }
-  @joins = @rejoined(@script, @work, joins)
+  joins = @rejoined(@script, @work, joins)
+  if verdict is :retake { hold_open(edit joins, open, @takes) }
+  @joins = joins
   prove if marks_fit(old self) { marks_fit(self) } by {
     verdict_keeps_marks_fitting(old self, self, take_id, verdict, piece)
   }
