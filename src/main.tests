@@ -1377,6 +1377,92 @@ test "a report of other pieces finishes nothing" {
   })
 }
 
+fn merged_thirds() -> List<ScenePart> { [lines_of_q("m", 1, 2), thirds()[2]] }
+
+test "one piece's retake doesn't spread to finished lines that are merged" {
+  with_server(() => {
+    unit = Unit()
+    unit.finish_q()
+    unit.write(thirds())
+    unit.judge(1, :retake, "r3")
+    if each(false, true) {
+      unit.write([thirds()[0], lines_of_q("n", 2, 4)])
+      expect unit.summary() == "finished retake 2/6"
+      return
+    }
+
+    unit.write(merged_thirds())
+    expect unit.summary() == "finished retake 4/4"
+    unit.film(3, "r3")
+    expect unit.summary() == "finished in_review 4/4"
+  })
+}
+
+test "nor to ones that are split again, or given a new id" {
+  with_server(() => {
+    unit = Unit()
+    unit.finish_q()
+    unit.write(halves())
+    unit.judge(1, :retake, "q2")
+    (pieces, expected) =
+      each((thirds(), "finished finished retake 4/4"), (merged_thirds(), "finished retake 4/4"))
+    unit.write(pieces)
+    expect unit.summary() == expected
+  })
+}
+
+test "a half-filmed scene keeps its finished half when it's split another way" {
+  with_server(() => {
+    unit = Unit()
+    unit.film_half()
+    if each(false, true) {
+      unit.write([whole_q()])
+      expect unit.summary() == "not_filmed 0/8"
+    }
+
+    unit.write(thirds())
+    expect unit.summary() == "not_filmed not_filmed finished 4/4"
+    expect unit.get("/parts").json_at("parts.2.takes") == "[1]"
+    unit.judge(1, :retake)
+    expect unit.summary() == "not_filmed not_filmed retake 0/8"
+  })
+}
+
+test "a piece that takes in some of that half still needs filming" {
+  with_server(() => {
+    unit = Unit()
+    unit.film_half()
+    unit.write([lines_of_q("n", 1, 3), lines_of_q("r4", 4, 4)])
+    expect unit.summary() == "not_filmed finished 2/6"
+  })
+}
+
+fn rewritten(written: ScenePart) -> ScenePart {
+  ScenePart { ..written, dialogue: samples.dialogue(["Beş."]) + written.dialogue[1..] }
+}
+
+test "a reshoot that's accepted while the other piece is rewritten counts for their scene" {
+  with_server(() => {
+    unit = Unit()
+    unit.film_apart([1])
+    unit.judge(2, :retake)
+    unit.write([rewritten(halves()[0]), halves()[1]])
+    unit.film(3, "q2")
+    unit.judge(3, :accept)
+    if each(false, true) {
+      unit.write([whole_q()])
+      expect unit.summary() == "finished 8/0"
+      expect unit.get("/parts").json_at("parts.0.takes") == "[1,2,3]"
+      return
+    }
+
+    unit.write(merged_thirds())
+    expect unit.summary() == "finished finished 8/0"
+    unit.judge(3, :retake)
+    expect unit.summary() == "finished retake 4/4"
+  })
+}
+
 // ## Wrapping a day
 
 // Reports these scenes of the first revision, as shot on Monday.
