@@ -12,7 +12,8 @@ data Span { id: Text, from: Int, to: Int }
 
 fn Span.has(self, place: Int) -> Bool { @from <= place < @to }
 
-// `in_order` has the pieces that have been issued in order with all the rest of the scene.
+// `in_order` has the pieces that have been issued in order with all the rest of the scene, and
+// `done` the places that have been in a finished part since the last call for a retake of them.
 type Notes {
   lines: List<Text>,
   rng: Rng,
@@ -22,6 +23,7 @@ type Notes {
   in_order: List<Span> = [],
   takes: List<Span> = [],
   verdicts: Map<(Int, Int), Verdict> = Map(),
+  done: Set<Int> = Set(),
 }
 
 // Each letter is a line.
@@ -91,6 +93,7 @@ fn Notes.judge(edit self, id: Int, verdict: Verdict, named: Span? = none) {
   expect @board.review(id, verdict, named?.id) succeeds
   span = named else @takes[id - 1]
   for place in span.from..span.to { @verdicts[(id, place)] = verdict }
+  if verdict is :retake { @done.retain(place => not span.has(place)) }
 }
 
 fn Notes.act(edit self) {
@@ -144,4 +147,26 @@ fn play(refrain: Refrain, seed: u64) {
 
 test "a part is only finished by accepted footage of its own place" (refrain: Refrain, seed: u64) {
   play(refrain, seed)
+}
+
+// A whole that was trimmed may be left open, as REVIEWS.md says.
+fn Notes.is_trimmed(self, span: Span) -> Bool {
+  span.id == "q" and any place in 0..@lines.size {
+    not @issued.any(other => other.id != "q" and other.has(place))
+  }
+}
+
+test "lines that were finished are finished in any part, until they're turned down" (seed: u64) {
+  var notes = Notes("abcd", seed)
+  for _ in 0..30 {
+    notes.act()
+    for span in copy notes.pages {
+      places = List.filled_by(span.to - span.from, at => span.from + at)
+      if notes.is_finished(span) {
+        notes.done.extend(places)
+      } else {
+        expect notes.is_trimmed(span) or not places.all(place => notes.done.has(place))
+      }
+    }
+  }
 }
