@@ -1463,6 +1463,25 @@ test "a reshoot that's accepted while the other piece is rewritten counts for th
   })
 }
 
+test "a retake that was withdrawn doesn't count when the whole returns" {
+  with_server(() => {
+    unit = Unit()
+    (was_accepted, is_withdrawn, expected) = each(
+      (true, true, "finished 8/0"),
+      (false, true, "in_review 0/8"),
+      (true, false, "retake 0/8"),
+    )
+    unit.write([whole_q()])
+    unit.film(1, "q")
+    if was_accepted { unit.judge(1, :accept) }
+    unit.write([halves()[0], rewritten(halves()[1])][..each(1, 2)])
+    unit.judge(1, :retake, "q1")
+    if is_withdrawn { unit.judge(1, :accept, "q1") }
+    unit.write([whole_q()])
+    expect unit.summary() == expected
+  })
+}
+
 // ## Wrapping a day
 
 // Reports these scenes of the first revision, as shot on Monday.
