@@ -13,7 +13,8 @@ data Span { id: Text, from: Int, to: Int }
 fn Span.has(self, place: Int) -> Bool { @from <= place < @to }
 
 // `in_order` has the pieces that have been issued in order with all the rest of the scene, and
-// `done` the places that have been in a finished part since the last call for a retake of them.
+// `done` the places that have been in a finished part since the last call for a retake of them. A
+// piece that's `rewritten` is never changed back, and isn't in `pages` or `issued` any more.
 type Notes {
   lines: List<Text>,
   rng: Rng,
@@ -21,6 +22,7 @@ type Notes {
   pages: List<Span> = [],
   issued: List<Span> = [],
   in_order: List<Span> = [],
+  rewritten: List<Span> = [],
   takes: List<Span> = [],
   verdicts: Map<(Int, Int), Verdict> = Map(),
   done: Set<Int> = Set(),
@@ -52,8 +54,9 @@ fn Notes.is_unclear(self, span: Span) -> Bool {
 
 // No two of these parts have the same place. The board has to accept them, unless it would have to
 // guess where one comes, which may put it on another's lines.
-fn Notes.issue(edit self, pages: List<Span>) {
-  scenes = pages.map(span => scene(span.id, "Yalı", [@written(span)]))
+fn Notes.issue(edit self, pages: List<Span>, others: [ScenePart] = []) {
+  parts = pages.map(span => @written(span)) + others
+  scenes = parts.map(written => scene(written.id, "Yalı", [written]))
   @board.revise(Script.of(scenes)) catch flaw {
     expect flaw is :footage_used_twice(_)
     expect pages.sum(span => span.to - span.from) < @lines.size
@@ -70,8 +73,9 @@ fn Notes.split(edit self) {
   var pages = List<Span>(), from = 0
   for to in 1..=@lines.size {
     if to < @lines.size and @rng.below(2) == 0 { continue }
-    twin = if @rng.below(5) == 0 { "b" } else { "a" }
-    pages.push(Span { id: "p{from}{to}{twin}", from, to })
+    var span = Span { id: "p{from}{to}{if @rng.below(5) == 0 { "b" } else { "a" }}", from, to }
+    while @rewritten.has(span) { span.id += "x" }
+    pages.push(span)
     from = to
   }
 
@@ -79,6 +83,13 @@ fn Notes.split(edit self) {
   is_moved = pages.all(span => @in_order.has(span)) and @rng.below(2) == 0
   @in_order += pages
   @issue(if is_moved { pages.reversed() } else { pages })
+}
+
+fn Notes.rewrite(edit self) {
+  span = @rng.choice(@pages.filter(other => other.id != "q")) else return
+  @issue(@pages.filter(other => other != span), [piece(span.id, "q", 2, ["x"])])
+  @issued.retain(other => other != span)
+  @rewritten.push(span)
 }
 
 // Returns the take's id.
@@ -90,15 +101,19 @@ fn Notes.film(edit self, span: Span) -> Int {
 }
 
 fn Notes.judge(edit self, id: Int, verdict: Verdict, named: Span? = none) {
-  expect @board.review(id, verdict, named?.id) succeeds
   span = named else @takes[id - 1]
+  @board.review(id, verdict, named?.id) catch reason {
+    expect reason is :outdated_take and verdict is :accept and @rewritten.has(span)
+    return
+  }
+
   for place in span.from..span.to { @verdicts[(id, place)] = verdict }
   if verdict is :retake { @done.retain(place => not span.has(place)) }
 }
 
 fn Notes.act(edit self) {
   verdict: Verdict = if @rng.below(3) == 0 { :retake } else { :accept }
-  match @rng.below(10) {
+  match @rng.below(11) {
     0 => @issue([@whole()])
     1..=4 => @split()
     5..=6 => for span in copy @pages {
@@ -108,6 +123,7 @@ fn Notes.act(edit self) {
         @judge(id, if @rng.below(3) == 0 { :retake } else { :accept })
       }
     }
+    7 => @rewrite()
     else => if not @takes.is_empty() {
       id = 1 + @rng.below(@takes.size)
       named = @issued[@rng.below(@issued.size)]
@@ -151,7 +167,7 @@ test "a part is only finished by accepted footage of its own place" (refrain: Re
 
 // A whole that was trimmed may be left open, as REVIEWS.md says.
 fn Notes.is_trimmed(self, span: Span) -> Bool {
-  span.id == "q" and any place in 0..@lines.size {
+  span.id == "q" and @rewritten.is_empty() and any place in 0..@lines.size {
     not @issued.any(other => other.id != "q" and other.has(place))
   }
 }
@@ -168,5 +184,30 @@ test "lines that were finished are finished in any part, until they're turned do
         expect notes.is_trimmed(span) or not places.all(place => notes.done.has(place))
       }
     }
+  }
+}
+
+fn Notes.has_usable(self, span: Span) -> Bool {
+  every place in span.from..span.to {
+    any at, filmed in @takes {
+      filmed.has(place) and @verdicts.get((at + 1, place)) is not some(:retake)
+    }
+  }
+}
+
+fn Notes.expect_the_latest_verdicts(self) {
+  for found in progress.standings(@board) {
+    span = @pages.first_where(other => other.id == found.id) else continue
+    if @is_trimmed(span) and @takes.any(filmed => filmed.id != "q") { continue }
+    expect (found.status is :finished) == @has_accepted(span)
+    expect found.status.needs_filming != @has_usable(span)
+  }
+}
+
+test "if no line is repeated, a part stands as the latest verdicts on its lines say" (seed: u64) {
+  var notes = Notes("abcd", seed)
+  for _ in 0..30 {
+    notes.act()
+    notes.expect_the_latest_verdicts()
   }
 }
