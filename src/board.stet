@@ -6,6 +6,7 @@ part board/rejoining
 part board/returning
 part board/reviewing
 part board/revising
+part board/rulings
 part board/terms
 
 import json { Json }
@@ -105,6 +106,7 @@ pub type Board {
   pub readonly work: Map<PartId, Work>,
   pub readonly joins: Joins,
   pub readonly takes: Map<TakeId, Take>,
+  pub readonly rulings: Rulings,
 }
   claim every part in @script.parts { is_tracked(@work, part) }
 
@@ -113,7 +115,14 @@ fn is_tracked(work: Map<PartId, Work>, part: Part) -> Bool {
 }
 
 pub fn Board.new() -> Board {
-  Board { revision: 0, script: Script.empty(), work: Map(), joins: Map(), takes: Map() }
+  Board {
+    revision: 0,
+    script: Script.empty(),
+    work: Map(),
+    joins: Map(),
+    takes: Map(),
+    rulings: Map(),
+  }
 }
 
 // Returns none unless `work` has each of the script's parts, as `revise` leaves it.
@@ -123,9 +132,10 @@ pub fn Board.restore(
   take work: Map<PartId, Work>,
   take joins: Joins,
   take takes: Map<TakeId, Take>,
+  take rulings: Rulings,
 ) -> Board? {
   if script.parts.all(part => is_tracked(work, part)) {
-    Board { revision, script, work, joins, takes }
+    Board { revision, script, work, joins, takes, rulings }
   } else {
     none
   }

@@ -855,6 +855,39 @@ test "a new piece that could be in either of two places needs the footage of bot
   expect board.open_ids() == [if faulty == 1 { "q1" } else { "q3" }]
 }
 
+// ## The verdicts on each line of a take
+
+fn Board.stages(self, since: Int = 0) -> Text {
+  @takes[1].stages(@rulings[1], since).map(stage => stage.name[..1]).join("")
+}
+
+test "each line of a take has the latest verdict that reaches it, whatever becomes of its pieces" {
+  var board = filmed_q()
+  board.write(halves())
+  board.review(1, :accept, "q1")
+  expect board.stages() == "aauu" and board.stages(since: 3) == "uuuu"
+  board.review(1, :accept)
+  board.review(1, :retake, "q2")
+  board.write(thirds_of_q(four_lines, 1, 3))
+  expect board.stages() == "aatt"
+  board.review(1, :accept, "q3")
+  expect board.stages() == "aata"
+}
+
+test "a retake reaches any line that its piece may be, until it's withdrawn" {
+  var board = finished_q(refrain)
+  (lines, reached) = each((refrain[3..], "atat"), (refrain[..0], "tttt"))
+  board.write([piece("q1", "q", 2, lines)])
+  board.review(1, :retake, "q1")
+  expect board.stages() == reached
+  board.review(1, :accept, "q1")
+  expect board.stages() == "aaaa"
+
+  board.review(1, :retake)
+  board.review(1, :accept, "q1")
+  expect board.stages() == "tttt"
+}
+
 // ## Only moving parts
 
 fn Board.expect_moving_changes_nothing(edit self, parts: [ScenePart]) {

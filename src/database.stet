@@ -373,5 +373,26 @@ pub Migrations is db.Schema {
 
     // A saved piece's start may have been a wrong guess, so none is settled.
     db.step("settle_places", "alter table part add lines_after bigint"),
+
+    // A take gets its last verdict as a whole, as if that were given as soon as it was filmed. The
+    // lines that its pieces had aren't known, so a later retake of one counts against all of them.
+    db.step(
+      "remember_rulings",
+      """
+        alter table take add rulings jsonb not null default '[]';
+        with judged as (
+          select review.episode, review.take, review.id, review.verdict, report.revision,
+            nullif(review.piece, take.part) as piece
+          from review
+            join take on take.episode = review.episode and take.id = review.take
+            join report on report.episode = take.episode and report.number = take.report),
+        latest as (
+          select distinct on (episode, take) episode, take, verdict, revision from judged
+          where piece is null or verdict = 'retake' order by episode, take, id desc)
+        update take set rulings = jsonb_build_array(jsonb_build_object(
+          'verdict', verdict, 'revision', revision, 'piece', null, 'start', null, 'size', 0))
+        from latest where take.episode = latest.episode and take.id = latest.take
+        """,
+    ),
   ]
 }

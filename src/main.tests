@@ -557,6 +557,31 @@ test "a whole that was saved after its finished pieces were rejoined gets their 
   })
 }
 
+test "takes that were saved without their rulings get them from the reviews" {
+  inserts: List<sql.Sql> = [
+    "insert into episode (number, title, airs_on, revision) values (12, 'Lodos', '2027-03-05', 2)",
+    "insert into revision (episode, number, issued_by, note, scenes) values (12, 2, 1, '', '[]')",
+    `
+      insert into part (episode, id, content, accepted, rejected)
+      values (12, 'q', '{}', '{}', '{}'), (12, 'q1', '{}', '{}', '{}')
+      `,
+    "insert into report values (12, 1, 2, '2027-03-01', 1, '')",
+    "insert into take select 12, id, 1, '1', 'q', '' from generate_series(1, 4) id",
+    """
+      insert into review (episode, take, verdict, piece, note, reviewed_by)
+      select 12, take, verdict, piece, '', 1 from (values
+        (1, 'retake', 'q1'), (1, 'accept', 'q'), (1, 'accept', 'q1'),
+        (2, 'accept', null), (2, 'retake', 'q1'), (2, 'accept', 'q1'),
+        (3, 'accept', 'q1')) given (take, verdict, piece)
+      """,
+  ]
+  test_db.run(main, database.Migrations.steps[..26], inserts: inserts, () => {
+    expect test_db.rows(
+      "select coalesce(rulings #>> array['0', 'verdict'], '') from take order by id"
+    ) == [["accept"], ["retake"], [""], [""]]
+  })
+}
+
 test "an episode that was saved before there was a plan starts unplanned" {
   inserts: List<sql.Sql> = [
     """

@@ -11,8 +11,9 @@ pub fn send(edit board: Board, request: Request) {
       shot = filmed.part(filmed.parts[0])
       var takes = copy board.takes
       takes[takes.size + 1] = Take { id: takes.size + 1, part: shot.id, content: shot.content }
-      board = Board.restore(board.revision, board.script, board.work, board.joins, takes)
-        else panic("only the takes differ")
+      board = Board.restore(
+        board.revision, board.script, board.work, board.joins, takes, board.rulings,
+      ) else panic("only the takes differ")
       board.rejoin()
     }
     :review(id, verdict, piece) => board.review(id, verdict, piece)

@@ -4,7 +4,7 @@ import json
 import sql { Row }
 import server/db { Tx }
 import ./access { EpisodeNumber, Locked }
-import ./board { Board, Join, Joins, Origin, Stay, Take, TakeId, Totals, Work }
+import ./board { Board, Join, Joins, Origin, Ruling, Rulings, Stay, Take, TakeId, Totals, Work }
 import ./bookings
 import ./episodes { Episode }
 import ./following
@@ -71,7 +71,12 @@ fn PartRow.work(self) -> Work {
   }
 }
 
-data TakeRow is Row { id: TakeId, part: PartId, content: json.AsText<Content> }
+data TakeRow is Row {
+  id: TakeId,
+  part: PartId,
+  content: json.AsText<Content>,
+  rulings: json.AsText<List<Ruling>>,
+}
 
 fn TakeRow.footage(self) -> Take { Take { id: @id, part: @part, content: @content.value } }
 
@@ -88,8 +93,9 @@ pub fn load(edit tx: Tx, episode: Episode) -> Board {
   latest =
     scenes(edit tx, episode.number, episode.revision) else panic("revisions are never deleted")
   parts = tx.all<PartRow>("select * from {access.parts(episode.number)}")
-  takes =
-    tx.all<TakeRow>("select id, part, content from {access.takes(episode.number)} order by id")
+  takes = tx.all<TakeRow>(
+    "select id, part, content, rulings from {access.takes(episode.number)} order by id"
+  )
   pages = Script.of(latest) catch _ { panic("a script is checked before it's saved") }
   Board.restore(
     episode.revision,
@@ -97,6 +103,7 @@ pub fn load(edit tx: Tx, episode: Episode) -> Board {
     Map.of(parts, row => (row.id, row.work())),
     Map.of_pairs(parts.filter_map(row => row.joins.value.map(joins => (row.id, joins)))),
     Map.of(takes, row => (row.id, row.footage())),
+    Map.of(takes, row => (row.id, row.rulings.value)),
   ) else panic("a revision is saved along with its parts")
 }
 
@@ -110,9 +117,10 @@ pub fn update(
   var loaded = load(edit tx, episode)
   places = bookings.places(edit tx, locked.episode)
   before = if places.is_empty() { none } else { some(progress.standings(loaded)) }
-  (work, joins) = (copy loaded.work, copy loaded.joins)
+  (work, joins, rulings) = (copy loaded.work, copy loaded.joins, copy loaded.rulings)
   change(edit loaded)
   save_work(edit tx, locked, work, joins, loaded)
+  save_rulings(edit tx, locked, rulings, loaded.rulings)
   if before is some(standings) {
     followed = following.follow(places, standings, progress.standings(loaded), loaded.work)
     bookings.save_places(edit tx, locked, places, followed)
@@ -164,4 +172,11 @@ fn save_work(
       accepted = excluded.accepted, accepted_in = excluded.accepted_in, rejected = excluded.rejected,
       lines_after = excluded.lines_after, joins = excluded.joins
     """)
+}
+
+fn save_rulings(edit tx: Tx, locked: Locked, saved: Rulings, now: Rulings) {
+  for id, rulings in now {
+    if saved.get(id) == rulings { continue }
+    tx.must_change("update {locked.takes()} set rulings = {json.AsText(rulings)} where id = {id}")
+  }
 }

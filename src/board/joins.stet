@@ -181,7 +181,7 @@ fn Join.narrowed_to(self, piece: Work) -> Join? {
   start = if is_as_placed { piece.start } else { try find_run(lines, run) }
 
   end = start + run.size
-  is_clear = piece.is_settled_in(lines, run) or only_start(lines, run) is not none
+  is_clear = piece.start_among(lines, run) is not none
   unclear: Set<Line> = if is_clear { Set() } else { Set.of(run) }
   stretches = @stretches
     .filter(stretch => {

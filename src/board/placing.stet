@@ -14,14 +14,24 @@ fn Work.is_settled_in(self, lines: [Line], run: [Line]) -> Bool {
     and lines[@start..@start + run.size] == run
 }
 
+// The same piece's start in the `lines` of what it was split from, if that's clear.
+fn Work.start_among(self, lines: [Line], run: [Line]) -> Int? {
+  if @is_settled_in(lines, run) { @start } else { only_start(lines, run) }
+}
+
 // The line of the part `whole` that this piece starts at with the lines `run`, if that's clear.
 fn Work.start_in(self, whole: PartId, run: [Line], work: Map<PartId, Work>) -> Int? {
   if only_start(work[whole].content.dialogue, run) is some(start) { return start }
 
-  from = try @origin?.whole
-  lines = work[from].content.dialogue
-  within = if @is_settled_in(lines, run) { @start } else { try only_start(lines, run) }
-  if from == whole { within } else { within + try work[from].start_in(whole, lines, work) }
+  var from = try @origin?.whole
+  var start = try @start_among(work[from].content.dialogue, run)
+  while from != whole {
+    piece = work[from]
+    from = try piece.origin?.whole
+    start += try piece.start_among(work[from].content.dialogue, piece.content.dialogue)
+  }
+
+  start
 }
 
 // These are as in `Work`.

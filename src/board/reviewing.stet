@@ -116,6 +116,7 @@ pub fn Board.review(edit self, take_id: TakeId, verdict: Verdict, piece: PartId?
     if verdict is :accept { @work[id].accepted_in[take_id] = @revision }
   }
 
+  @rulings[take_id] = @rulings_after(take_id, verdict, piece)
   if verdict is :accept { drop_spare_joins(edit joins, @script, @work, @takes) }
   joins = @rejoined(@script, @work, joins)
   if verdict is :retake { hold_open(edit joins, open, @takes) }

@@ -104,6 +104,10 @@ pub spec fn is_take_counted(work: Map<PartId, Work>, joins: Joins, take_id: Take
   is_take_accepted(work, take_id) or any id: PartId { any_relies_on(joins.get(id), take_id) }
 }
 
+spec fn has_an_acceptance(rulings: [Ruling]?) -> Bool {
+  rulings is some(known) and any ruling in known { ruling.verdict is :accept }
+}
+
 // Whether each take that `now` has as accepted already was, in `work` or in `was`.
 pub spec fn joins_nothing_new(work: Map<PartId, Work>, was: Joins, now: Joins) -> Bool {
   every id: PartId {
