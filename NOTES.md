@@ -1,7 +1,7 @@
 # Notes
 
 ## Open questions
-None.
+- **Does a finished piece keep its work when a split is moved after another piece was rewritten?** REVIEWS.md left that to the owner, whose ticket says both that it stays as it is and that splitting unchanged lines never costs finished work. Rule 15 wins for the unchanged lines, so r1 there is now `finished`. The piece with rewritten lines is still `not_filmed`.
 
 ## Rules that must always hold
 1. An episode's current length always equals its finished eighths plus its open eighths.
@@ -18,6 +18,7 @@ None.
 12. A report without `carry_to` puts no part on a day, and changes no day's version.
 13. A piece that returns unchanged is never finished by footage of another place in its scene.
 14. A report, or a call for a retake, never finishes a part.
+15. Splitting or merging unchanged lines never costs finished work, whatever has become of the scene's other pieces, within the limits that README.md gives.
 
 ## Other rules
 - One server holds one serial, and all of its crew can read all of its episodes.
@@ -25,7 +26,7 @@ None.
 - A part that's changed and then changed back is open. Its first take fits again, so an editor can accept that again without a reshoot.
 - A part that's filmed is still open until an editor accepts it.
 - A part is finished while any take that fits it is accepted, so to reopen it, call for a retake of each accepted one. The latest verdict on a take counts.
-- Footage from old pages is recorded, but accepting it gets 409 `outdated_take` if the part has changed. A cut part's takes can still be reported and reviewed.
+- Footage from old pages is recorded, but accepting it gets 409 `outdated_take` if the part has changed. A cut part's takes can still be reported and reviewed. Accepting a take that fits only cut pieces gets 201, even if their whole has since changed.
 - A part whose length alone changes stays finished, at its new length.
 - Names are put in capitals by Turkish rules, so "ipek" is İPEK, and "Maria" is MARİA. Spacing, how an accent was typed and the order of a cast aren't changes. Case and punctuation in dialogue are.
 - U+00AD, U+200B, U+200E, U+200F, U+2060 and U+FEFF are dropped from names, locations and dialogue before they're tidied, and one with nothing else is refused as blank. Where one like that was already saved, the actor or line is left out, and the location is `?`.
@@ -37,12 +38,17 @@ None.
 - A line of a take finishes only one part of the script. A revision that would count it for two gets 400, so give one of them a new id and no `split_from`. An acceptance that would gets 409 `footage_used_twice`, so name the piece that it's for. Likewise, when an accepted piece is split, or a split piece is accepted, its pieces can't count a line more often than it has it.
 - When a silent piece is split off, its whole's unchanged pieces can come to at most an eighth more than the whole, or the revision gets 400. That's so even if the whole has no takes, and however many pieces there are. After that, their lengths can change like any part's. A split with no silent piece can have any length, and a new part with no `split_from` is always allowed.
 - Lengths are checked in the same way when a cut part returns, or comes back in new pieces, and that puts a silent piece beside its whole or beside a piece that it has never been in the script with. The whole is the smallest that they're both in. It counts too if it's there, with or without `split_from`. Changing it doesn't let its earlier pieces off.
-- A retake of one piece spares the pieces that are in the script beside it. Of the take's other pieces, such as those of an earlier split, it reaches any that shares a line with it, and all of them if either is silent, or if its lines have been rewritten and aren't a run of the take's. Accepting one piece reaches only the pieces that were split from it and have a run of its lines.
-- If a split is undone, the whole has its own takes back, less any that a piece needs a retake of. A take that's accepted for every piece in the script counts for the whole and its other splits, if those pieces join up into its lines. If it repeats a line, they're joined in script order or else longest first, and no other order is tried. If it has ever had a silent piece, even one that has since been rewritten, they also need all of its length, and no silent piece may have been turned down.
+- A retake of one piece spares the pieces that are in the script beside it. Of the take's other pieces, such as those of an earlier split, it reaches any that shares a line with it, and all of them if either is silent, or if its lines have been rewritten and aren't a run of the take's. Accepting one piece reaches only the pieces that were split from it and have a run of its lines, though its lines then count for others as below.
+- Accepting a take for a piece withdraws the retake of that piece, if it still has the same lines. Once no retake stands, each part that the take fits has it back as it was, accepted or unreviewed.
+- An open piece or whole that's unchanged gets, for each of its lines, the best footage that any of its scene's pieces or the whole has of that line. It's finished if all of that is accepted, `in_review` if none of it is turned down, and otherwise `retake`. Those takes are then in its `takes`. If a line has no footage, it gets none of them.
+- That footage counts even if its piece has since been cut or changed, or overlaps another. It doesn't if that piece was last issued before the whole was changed, or is in the script and using it. Nor does it if a finished part in the script already counts the same line of it.
+- A whole's own take isn't put together with a reshoot if some of its lines were trimmed away and have never been in a piece. It stays `retake`. That doesn't apply once one of its pieces has been rewritten.
+- If a split is undone, the whole has its own takes back, less any that a piece still needs a retake of. A take that's accepted for every piece in the script counts for the whole and its other splits, if those pieces join up into its lines. If it repeats a line, they're joined in script order or else longest first, and no other order is tried. If it has ever had a silent piece, even one that has since been rewritten, they also need all of its length, and no silent piece may have been turned down.
 - A whole is finished when unchanged pieces join up into it in the same way, cut or not, and each has an accepted take, its own or the whole's. If it repeats a line or has had a silent piece, they have to have been in the script together. A verdict counts for it at once, and it keeps that work even if a piece is changed before it returns.
 - Once all those pieces are filmed, the whole's `takes` include theirs. It's `in_review` if accepting unreviewed takes would finish it, and otherwise `retake`. While one of them with lines is in the script beside it, it gains nothing from them.
 - The whole's other pieces get the takes that have their lines, even if those are reported later. A silent piece needs all of them, and every piece needs a silent one's. A verdict's `piece` has to come from the part that was filmed, or it gets 400. So a retake of such a take reaches every piece that only has it through the whole.
 - If its whole says a piece's lines more than once, its place is settled when the pieces in the script join up into the whole, or their order leaves it only one. It keeps that place however it's moved, cut or brought back, and only joins up there. Until then it needs every one of the pieces' takes that has any of its lines.
+- If a report or a call for a retake brings to light accepted footage that would finish a part, the part is `in_review` until the next acceptance or the next revision that does more than move parts.
 - If a revision or an acceptance would count a line of one of those takes twice, a part that's finished without it gives it up. Only if that isn't enough is the request refused.
 - Changing a whole ends its pieces' acceptances as far as it's concerned, until they're accepted again or return to the script. A whole that's rewritten as some of its old pieces, or as all of them in another order, is `changed`. One that returns with its pieces' changes is open even if those were reshot. It's then `in_review`, and an editor can accept the pieces' takes again.
 - Toward its whole, a piece counts no more length than it had when it was split off, and nor do its own pieces between them. They need the length that the whole had then. Splitting the whole again doesn't raise the share of a piece that brings its own footage. The piece itself stays finished at any length.

@@ -1,4 +1,5 @@
 // The rules that match an episode's footage to its script. Nothing here touches the database.
+part board/gathering
 part board/joins
 part board/lemmas
 part board/placing

@@ -457,16 +457,29 @@ fn each_run_of(lines: [Str]) -> [Str] {
   lines[start..each(start + 1..=lines.size)]
 }
 
-test "two accepted pieces make up their whole just if they can be joined into it" {
+// Whether each line is in one of the `runs`, and that run couldn't be anywhere else.
+fn plainly_cover(runs: [[Str]], lines: [Str]) -> Bool {
+  every at in 0..lines.size {
+    runs.any(run => {
+      starts = List
+        .filled_by(lines.size, start => start)
+        .filter(start => lines[start..].first_items(run.size) == run)
+      starts.size == 1 and starts[0] <= at < starts[0] + run.size
+    })
+  }
+}
+
+test "two accepted pieces make up their whole just if they join up into it or cover it" {
   lines = each(refrain, four_lines, ["Git.", "Dur.", "Git.", "Dur."])
   (first, second) = (each_run_of(lines), each_run_of(lines))
   var board = filmed_q(lines)
   board.issue([scene("1", "Yalı", [piece("q1", "q", 4, first), piece("q2", "q", 4, second)])])
   board.review(1, :accept, "q1")
   board.review(1, :accept, "q2") catch :footage_used_twice {}
+  accepted = [first, second][..2 - board.open_ids().size]
   board.issue(whole_q(lines))
   expect board.open_ids().is_empty()
-    == (first + second == lines or second + first == lines or first == four_lines)
+    == (first + second == lines or second + first == lines or plainly_cover(accepted, lines))
 }
 
 test "an accepted piece finishes two of its own just if it has the lines for both" {
@@ -608,14 +621,14 @@ fn unfilmed_q(lines: [Str] = four_lines) -> Board {
   board
 }
 
-test "two pieces that were filmed apart finish their whole just if they can be joined into it" {
+test "two pieces that were filmed apart finish their whole just if they join up into it or cover it" {
   lines = each(refrain, four_lines, ["Git.", "Dur.", "Git.", "Dur."])
   (first, second) = (each_run_of(lines), each_run_of(lines))
   var board = unfilmed_q(lines)
   board.finish([piece("q1", "q", 4, first), piece("q2", "q", 4, second)])
   board.issue(whole_q(lines))
   expect board.open_ids().is_empty()
-    == (first + second == lines or second + first == lines or [first, second].has(four_lines))
+    == (first + second == lines or second + first == lines or plainly_cover([first, second], lines))
 }
 
 test "pieces of pieces join up, and so do the pieces of different splits" {
@@ -855,6 +868,77 @@ test "a new piece that could be in either of two places needs the footage of bot
   expect board.open_ids() == [if faulty == 1 { "q1" } else { "q3" }]
 }
 
+// ## Footage of some of a scene
+
+test "a trimmed scene isn't finished by a reshoot of what was left, but its trimmed lines are" {
+  var board = finished_q()
+  board.write(halves()[..1])
+  board.review(1, :retake, "q1")
+  board.finish(halves()[..1])
+  board.issue(whole_q())
+  expect board.open_ids() == ["q"]
+  board.write(halves())
+  expect board.open_ids() == []
+}
+
+test "when a split is moved after a rewrite, only the unchanged lines keep their work" {
+  changed = ["Bir.", "İki.", "Üç.", "Beş."]
+  var board = unfilmed_q()
+  board.finish(halves(changed))
+  board.issue(pieces_of_q("r1", "r2", 1, changed))
+  expect board.open_ids() == ["r2"]
+}
+
+test "a finished piece's lines stay finished when a rewritten piece beside it is turned down" {
+  var board = finished_q()
+  faulty = piece("q2", "q", 4, ["Beş."])
+  board.write([halves()[0], faulty])
+  board.review(1, :retake, "q2")
+  board.write([piece("r1", "q", 2, ["Bir."]), piece("r2", "q", 2, ["İki."]), faulty])
+  expect board.open_ids() == ["q2"]
+}
+
+test "finished lines count for a new piece if a silent piece is finished, or is still there" {
+  silent = piece("s", "q", 1, [])
+  var board = unfilmed_q()
+  board.write(halves() + [silent])
+  is_filmed = each(false, true)
+  for id in ["q2", "s"][..if is_filmed { 2 } else { 1 }] {
+    filmed = board.film(id)
+    board.review(filmed, :accept)
+  }
+
+  stays = each(false, true)
+  board.write([piece("r3", "q", 4, four_lines[2..]), silent][..if stays { 2 } else { 1 }])
+  expect board.open_ids().has("r3") == not (is_filmed or stays)
+}
+
+test "a withdrawn retake doesn't count, even of a silent piece or one that repeats a line" {
+  lines = each(refrain, [])
+  var board = finished_q(lines)
+  board.write([piece("q1", "q", 2, lines[each(lines.size, max(lines.size - 1, 0))..])])
+  board.review(1, :retake, "q1")
+  board.review(1, :accept, "q1")
+  board.issue(whole_q(lines))
+  expect board.open_ids() == []
+}
+
+test "a piece doesn't take up a line that a finished piece beside it counts" {
+  var board = filmed_q()
+  board.write(halves())
+  board.review(1, :accept, "q1")
+  board.write(halves() + [piece("r1", "q", 2, ["Bir."])])
+  expect board.open_ids() == ["q2", "r1"]
+}
+
+test "accepting a take that fits only cut pieces finishes nothing once their whole has changed" {
+  var board = unfilmed_q()
+  board.finish(halves())
+  board.issue(whole_q(four_lines[..2]))
+  board.review(1, :accept)
+  expect board.open_ids() == ["q"]
+}
+
 // ## The verdicts on each line of a take
 
 fn Board.stages(self, since: Int = 0) -> Text {
@@ -909,7 +993,7 @@ test "renumbering or moving doesn't finish a rejoined whole that's open" {
   board.expect_moving_changes_nothing(shortened)
 }
 
-test "nor a piece that's open, while its old pieces are finished" {
+test "nor a piece that's open, while some of its lines are finished in old pieces" {
   var board = filmed_q()
   board.write(halves())
   board.write([
@@ -920,6 +1004,6 @@ test "nor a piece that's open, while its old pieces are finished" {
   for id in ["r1", "r2"] { board.review(1, :accept, id) }
   recut = [piece("q1", "q", 6, four_lines[..3]), piece("q2", "q", 2, four_lines[3..])]
   board.write(recut)
-  expect board.open_ids() == ["q1", "q2"]
+  expect board.open_ids() == ["q1"]
   board.expect_moving_changes_nothing(recut)
 }

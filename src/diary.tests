@@ -120,6 +120,9 @@ pub data View { parts: List<Standing>, remaining: Remaining }
 // The lines that an editor's verdict on a take was about.
 data Judged { take_id: Int, verdict: Verdict, lines: Text, finds_fault: Bool }
 
+// A verdict that stands on a take, and the `piece` that it named, as that was then written.
+data Ruling { take_id: Int, verdict: Verdict, revision: Int, piece: (Beat, Text)? }
+
 // `last` has each part as it was last written, and `verdicts` what counts for it now. `changed_at`
 // has the last revision to change it, or what it was split from. `split_at`
 // has each piece's length when it was split off, and its whole's. `starts` has the line of its
@@ -136,6 +139,7 @@ type Diary {
   lines_after: Map<Beat, Int> = Map(),
   accepted_at: Map<(Beat, Int), Int> = Map(),
   joins: Map<Beat, List<Join>> = Map(),
+  rulings: List<Ruling> = [],
   log: List<Judged> = [],
   steps: List<Step> = [],
 }
@@ -356,10 +360,11 @@ fn Diary.revised(self, pages: List<Written>) -> Diary? {
   next.rejoin(self)
 
   // Only moving parts gives them no new joins.
-  if pages.size == @pages().size
-      and pages.all(
-        now => @pages().any(was => Written { ..was, names_whole: now.names_whole } == now)
-      ) {
+  is_only_moved = pages.size == @pages().size
+    and pages.all(
+      now => @pages().any(was => Written { ..was, names_whole: now.names_whole } == now)
+    )
+  if is_only_moved {
     for written in pages { next.take_back_joins(written.beat, self) }
   }
 
@@ -382,6 +387,7 @@ fn Diary.revised(self, pages: List<Written>) -> Diary? {
     }
   }
 
+  if not is_only_moved { next.gather(self) }
   next.drop_spare_joins()
   if next.counts_a_line_twice() { none } else { next }
 }
@@ -425,7 +431,9 @@ fn Diary.reviewed(self, id: Int, verdict: Verdict, piece: Beat?) -> Diary? {
   reaches_a_join = next.judge_joins(id, verdict, piece)
   if verdict is :accept { next.drop_spare_joins() }
   if (reached.is_empty() and not reaches_a_join) or next.counts_a_line_twice() { return none }
+  next.rule(id, verdict, judged)
   next.rejoin(self)
+  next.gather(self)
   if verdict is :retake { next.hold_open(self) }
 
   heirs = @pages().filter(written => reached.has(written.beat))
@@ -797,6 +805,24 @@ fn Diary.joins_found(self, whole: Written) -> List<Join> {
   found.filter(join => mark_of(join.slots) > 0)
 }
 
+// The slots that a piece with these `lines` needs, if it's taken to be at `start`.
+fn Join.slots_for(self, lines: Str, start: Int, is_unclear: Bool) -> List<Slot> {
+  var slots = List<Slot>()
+  for slot in @slots {
+    said = @look.lines[slot.from..slot.to]
+    (from, to) = (max(slot.from - start, 0), min(slot.to - start, lines.size))
+    if from < to {
+      slots.push(Slot { ..slot, from, to })
+    } else if lines == ""
+        or said == ""
+        or (is_unclear and letters(said).any(line => lines.contains(line))) {
+      slots.push(Slot { ..slot, from: 0, to: 0 })
+    }
+  }
+
+  slots
+}
+
 // The joins of the piece's whole, with just the slots that the piece needs.
 fn Diary.joins_passed_on(self, piece: Written) -> List<Join> {
   (lines, placed_at) = (piece.look.lines, @starts[piece.beat])
@@ -809,20 +835,7 @@ fn Diary.joins_passed_on(self, piece: Written) -> List<Join> {
       join.look.lines.find_bytes(lines) else 0
     }
 
-    is_unclear = @places_in(join.look.lines, piece).size > 1
-    var slots = List<Slot>()
-    for slot in join.slots {
-      said = join.look.lines[slot.from..slot.to]
-      (from, to) = (max(slot.from - start, 0), min(slot.to - start, lines.size))
-      if from < to {
-        slots.push(Slot { ..slot, from, to })
-      } else if lines == ""
-          or said == ""
-          or (is_unclear and letters(said).any(line => lines.contains(line))) {
-        slots.push(Slot { ..slot, from: 0, to: 0 })
-      }
-    }
-
+    slots = join.slots_for(lines, start, @places_in(join.look.lines, piece).size > 1)
     is_in_it = join.slots.any(slot => {
       slot.piece.is_piece_of(piece.beat)
         or (slot.piece == piece.beat and join.look.lines[slot.from..slot.to] == lines)
@@ -920,6 +933,11 @@ fn Diary.rejoin(edit self, earlier: Diary) {
     }
   }
 
+  @take_back_overuse(earlier, before)
+}
+
+// A part that the `earlier` script had gives back its gains, if they'd count a line twice.
+fn Diary.take_back_overuse(edit self, earlier: Diary, before: Diary) {
   overused = @takes.keys().filter(id => @is_overused(id))
   for written in before.pages() {
     if earlier.has(written.beat)
@@ -984,6 +1002,214 @@ fn Diary.reaches_slot(
   beat.is_within(judged)
     or (may_overlap(@takes[id].look.lines, named.lines, lines)
       and (judged.is_piece_of(beat) or not is_beside))
+}
+
+// ## Finding footage line by line
+
+fn Diary.rule(edit self, id: Int, verdict: Verdict, judged: Beat) {
+  lines = @last[judged].look.lines
+  piece = if judged == @takes[id].beat { none } else { some((judged, lines)) }
+  if verdict is :accept and piece is not none and not @takes[id].look.lines.contains(lines) {
+    return
+  }
+
+  @rulings.retain(other => other.take_id != id or (piece is not none and other.piece != piece))
+  @rulings.push(Ruling { take_id: id, verdict, revision: @revisions.size - 1, piece })
+}
+
+// The mark of the take's line `at`, in a scene that was last changed by the revision `since`.
+fn Diary.mark_at(self, id: Int, at: Int, since: Int) -> Int {
+  filmed = @takes[id].look.lines
+  latest = @rulings.filter(ruling => ruling.take_id == id).last_where(ruling => {
+    (_, lines) = ruling.piece else return true
+    if ruling.verdict is :retake { return may_overlap(filmed, lines, filmed[at..at + 1]) }
+    starts_of(lines, filmed)[..] is [only] and only <= at < only + lines.size
+  }) else return unreviewed
+
+  if latest.verdict is :retake { return turned_down }
+  if latest.revision >= since { accepted } else { unreviewed }
+}
+
+fn Diary.is_scene(self, written: Written) -> Bool {
+  whole = @last[written.beat.whole() else return true]
+  @changed_at[written.beat] != @changed_at[whole.beat]
+    or not whole.shows(written)
+    or @places_in(whole.look.lines, written).size != 1
+}
+
+fn Diary.place_in_scene(self, scene: Written, written: Written) -> Int? {
+  if written.beat == scene.beat { return 0 }
+  if scene.shows(written) { @place_in(scene, written) } else { none }
+}
+
+// The scene, and then those of its pieces that have come into the script since it was changed.
+fn Diary.members_of(self, scene: Written) -> List<Written> {
+  [scene]
+    + @last.values()
+      .filter(written => written.beat.is_piece_of(scene.beat) and not @predates(written, scene))
+      .sorted_by(written => written.beat.name)
+}
+
+// The member's takes, where they come in the scene, with a slot for each run of one mark.
+fn Diary.filmed_slots(self, scene: Written, member: Written) -> List<Slot> {
+  var slots = List<Slot>()
+  for id, filmed in @takes {
+    if filmed.beat != member.beat or not scene.shows(filmed) { continue }
+    places = starts_of(filmed.look.lines, scene.look.lines)
+    place = (if filmed.look == member.look {
+      @place_in_scene(scene, member)
+    } else if places.size == 1 {
+      some(places[0])
+    } else {
+      none
+    }) else continue
+
+    marks = List.filled_by(filmed.look.lines.size, at => @mark_at(id, at, @changed_at[scene.beat]))
+    var from = place
+    for run in marks.chunks_by(mark => mark) {
+      to = from + run.size
+      if not slots.any(slot => slot.from == from and slot.to == to) {
+        slots.push(Slot { piece: member.beat, from, to, marks: Map() })
+      }
+
+      for edit slot in slots {
+        if slot.from == from and slot.to == to { slot.marks[id] = run[0] }
+      }
+
+      from = to
+    }
+  }
+
+  slots
+}
+
+fn Diary.accepted_slot(self, written: Written) -> Slot {
+  ids = @takes.keys().filter(id => @finishes(id, written))
+  Slot {
+    piece: written.beat,
+    from: 0,
+    to: written.look.lines.size,
+    marks: Map.of(ids, id => (id, accepted)),
+  }
+}
+
+// What's accepted for the member, alone or in its joins, where it comes in the scene.
+fn Diary.accepted_slots(self, scene: Written, member: Written) -> List<Slot> {
+  place = @place_in_scene(scene, member) else return []
+  joins = @joins_at(member.beat).filter(join => join.slots.all(slot => slot.from < slot.to))
+  ([@accepted_slot(member)] + joins.flat_map(join => join.slots))
+    .filter(slot => mark_of([slot]) == accepted)
+    .map(slot => Slot { ..slot, from: place + slot.from, to: place + slot.to })
+}
+
+// The scene with the best slot for each line, and one for each silent piece that isn't in the
+// script.
+fn Diary.best_by_line(self, scene: Written) -> Join? {
+  var slots = List<Slot>()
+  for beat, piece in @last {
+    if @has(beat) or not @silences_in(scene).any(silent => silent.beat == beat) { continue }
+    if piece.look.lines != "" or not scene.shows(piece) or @predates(piece, scene) { return none }
+    slots.push(@accepted_slot(piece))
+  }
+
+  members = @members_of(scene)
+  using = members.filter(member => @has(member.beat) and @is_finished(member))
+  in_use = using.flat_map(member => @accepted_slots(scene, member))
+  offered = members.flat_map(member => @filmed_slots(scene, member))
+    + members
+      .filter(member => not using.has(member))
+      .flat_map(member => @accepted_slots(scene, member))
+
+  choices = List.filled_by(scene.look.lines.size, at => {
+    taken = in_use.filter(slot => slot.from <= at < slot.to)
+    List
+      .filled_by(offered.size, n => n)
+      .filter(n => {
+        offered[n].from <= at < offered[n].to and not offered[n].marks.any((id, mark) => {
+          mark == accepted and taken.any(slot => slot.marks.get(id) == accepted)
+        })
+      })
+      .min_by(n => -mark_of([offered[n]]))
+  })
+
+  var from = 0
+  for run in choices.chunks_by(choice => choice) {
+    unfilmed = Slot { piece: scene.beat, from: 0, to: 0, marks: Map() }
+    slots.push(Slot { ..run[0].map(n => offered[n]) else unfilmed, from, to: from + run.size })
+    from += run.size
+  }
+
+  Join { look: scene.look, slots }
+}
+
+fn Diary.gathered_from(self, scene: Written, written: Written) -> Join? {
+  if not written.beat.is_within(scene.beat)
+      or not @is_scene(scene)
+      or not @last.any((piece, _) => piece.is_piece_of(scene.beat))
+      or not scene.shows(written)
+      or written.look.lines == ""
+      or @changed_at[written.beat] > @changed_at[scene.beat]
+      or not @silences_in(written).is_empty() {
+    return none
+  }
+
+  lines = written.look.lines
+  (place, places) = (@place_in_scene(scene, written), starts_of(lines, scene.look.lines))
+  guess = if places.has(@starts[written.beat]) { @starts[written.beat] } else { places[0] }
+  slots = (try @best_by_line(scene)).slots_for(lines, place else guess, place is none)
+  others = slots.filter(slot => slot.piece != written.beat)
+  if @is_in_use(Join { look: written.look, slots: others }) { return none }
+
+  // A whole that was only trimmed isn't joined up with a reshoot of the rest.
+  pieces = @members_of(scene)[1..]
+  is_trimmed = pieces.all(piece => scene.shows(piece))
+    and letters(lines).any(line => pieces.all(piece => not piece.look.lines.contains(line)))
+  has_a_reshoot = slots.any(slot => slot.marks.any((id, _) => @takes[id].beat != scene.beat))
+  if written.beat == scene.beat and is_trimmed and has_a_reshoot { return none }
+
+  Join { look: written.look, slots }
+}
+
+// The takes that were turned down for this part by calls that have all been withdrawn.
+fn Diary.withdrawn(self, written: Written) -> Join {
+  var marks = Map<Int, Int>()
+  for id, filmed in @takes {
+    rulings = @rulings.filter(ruling => ruling.take_id == id)
+    if filmed.shows(written)
+        and @verdicts.get((written.beat, id)) is some(:retake)
+        and rulings.all(ruling => ruling.verdict is :accept) {
+      counts =
+        rulings.any(ruling => ruling.piece is none and ruling.revision >= @changed_at[written.beat])
+      marks[id] = if counts { accepted } else { unreviewed }
+    }
+  }
+
+  Join {
+    look: written.look,
+    slots: [Slot { piece: written.beat, from: 0, to: written.look.lines.size, marks }],
+  }
+}
+
+fn Diary.add_if_better(edit self, written: Written, join: Join) {
+  (mark, so_far) = (mark_of(join.slots), mark_of(@best_of(written, written)))
+  listed = @standing(0, written).takes
+  has_more = join.slots.any(slot => slot.marks.any((id, _) => not listed.has(id)))
+  if mark > so_far or (mark > 0 and mark == so_far and has_more) { @add_join(written.beat, join) }
+}
+
+fn Diary.gather(edit self, earlier: Diary) {
+  before = copy self
+  for written in before.pages() {
+    is_changing = earlier.has(written.beat) and earlier.last[written.beat].look != written.look
+    if is_changing or before.is_finished(written) { continue }
+    @add_if_better(written, before.withdrawn(written))
+    for beat in Beat.all {
+      scene = before.last.get(beat) else continue
+      @add_if_better(written, before.gathered_from(scene, written) else continue)
+    }
+  }
+
+  @take_back_overuse(earlier, before)
 }
 
 // ## Harm that must never happen, whatever the rules above say
@@ -1182,6 +1408,7 @@ fn Diary.act(edit self, action: Action) {
       var next = copy self
       next.takes[@takes.size + 1] = filmed
       next.rejoin(self)
+      next.gather(self)
       next.hold_open(self)
       @send(:report(revision: revision, filmed: filmed.as_scene(Int(n) % on_set.size)), next)
     }

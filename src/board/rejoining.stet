@@ -9,13 +9,17 @@ pub fn Board.rejoin(edit self) {
   // A report never finishes a part.
   claim every part in @script.parts { (old self).is_finished(part) or not @is_finished(part) }
 
-  var joins = @rejoined(@script, @work, @joins)
+  var joins = @refreshed(@joins)
   hold_open(edit joins, @open_parts(), @takes)
   @joins = joins
 }
 
 // Gives a board that an older release saved the work that this one would have found.
-pub fn Board.upgrade(edit self) { @joins = @rejoined(@script, @work, @joins) }
+pub fn Board.upgrade(edit self) { @joins = @refreshed(@joins) }
+
+fn Board.refreshed(self, joins: Joins) -> Joins {
+  @gathered(@script, @work, @rejoined(@script, @work, joins))
+}
 
 fn Board.open_parts(self) -> List<Part> { @script.parts.filter(part => not @is_finished(part)) }
 
@@ -50,27 +54,42 @@ fn Board.rejoined(self, script: Script, work: Map<PartId, Work>, joins: Joins) -
   var gained = copy joins
   @join_wholes(edit gained, script, work)
   @pass_to_pieces(edit gained, script, work)
+  @without_overuse(script, work, joins, gained)
+}
 
-  // A part that was already in the script gains none that would count a line twice, since there's
-  // no request to refuse for that.
+// A part that was already in the script gains no join that would count a line twice, since there's
+// no request to refuse for that.
+fn Board.without_overuse(
+  self,
+  script: Script,
+  work: Map<PartId, Work>,
+  joins: Joins,
+  take gained: Joins,
+) -> Joins {
+  claim every id: PartId {
+    identical(result.get(id), gained.get(id)) or identical(result.get(id), joins.get(id))
+  }
+
   overused = overused_takes(script, work, gained, @takes)
   if overused.is_empty() { return gained }
+  var kept = copy gained
   for part in script.parts {
-    invariant only_gains_joins(joins, gained, work, @takes)
-      and joins_nothing_new(work, joins, gained)
+    invariant every id: PartId {
+      identical(kept.get(id), gained.get(id)) or identical(kept.get(id), joins.get(id))
+    }
 
     had = joined_lines(part, joins, @takes)
     if @script.has(part.id)
         and joined_lines(part, gained, @takes)
           .any((id, lines) => overused.has(id) and had.get(id) != lines) {
       match joins.get(part.id) {
-        some(known) => gained[part.id] = known
-        none => _ = gained.swap_remove(part.id)
+        some(known) => kept[part.id] = known
+        none => _ = kept.swap_remove(part.id)
       }
     }
   }
 
-  gained
+  kept
 }
 
 fn Board.join_wholes(self, edit joins: Joins, script: Script, work: Map<PartId, Work>) {
@@ -152,11 +171,11 @@ fn Board.gain(self, edit joins: Joins, id: PartId, found: [Join]) {
 
 // Whether one of these pieces is in the script, and is using its own lines there.
 fn Join.is_in_use(self, script: Script, work: Map<PartId, Work>) -> Bool {
-  @stretches.any(stretch => {
-    stretch.from < stretch.to
-      and script.has(stretch.piece)
-      and work[stretch.piece].content.includes(stretch.of(@content))
-  })
+  @stretches.any(stretch => stretch.is_in_use(@content, script, work))
+}
+
+fn Stretch.is_in_use(self, content: Content, script: Script, work: Map<PartId, Work>) -> Bool {
+  @from < @to and script.has(@piece) and work[@piece].content.includes(@of(content))
 }
 
 // The parts of `script`, and their wholes.
@@ -325,8 +344,10 @@ fn Joiner.own_for(self, id: PartId, piece: PartId) -> Stretch {
 }
 
 fn Joiner.predates_change(self, id: PartId, piece: PartId) -> Bool {
-  piece != id and @work[piece].arrival <= @work[id].changed_in
+  piece != id and @work[piece].predates_change_in(@work[id])
 }
+
+fn Work.predates_change_in(self, whole: Work) -> Bool { @arrival <= whole.changed_in }
 
 // The piece as one stretch, unless one of its joins has got further.
 fn Joiner.best_for(self, id: PartId, piece: PartId, joins: Joins) -> List<Stretch> {

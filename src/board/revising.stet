@@ -236,6 +236,7 @@ fn Board.carried_joins(self, script: Script, work: Map<PartId, Work>) -> Joins {
     are_joins_carried(self, @joins, part, work[part.id], joins.get(part.id))
   }
 
+  if not @script.is_only_moved_in(script) { joins = @gathered(script, work, joins) }
   drop_spare_joins(edit joins, script, work, @takes)
   joins
 }

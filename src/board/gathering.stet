@@ -1,0 +1,291 @@
+// Finds footage for an open part line by line, whatever has become of the rest of its scene.
+part of board
+
+// Returns `joins`, with those that the open parts of `script` gain in that way.
+fn Board.gathered(self, script: Script, work: Map<PartId, Work>, joins: Joins) -> Joins {
+  filmed = takes_by_part(@takes)
+  scenes = pieces_by_whole(scenes_of(script, work), work)
+  var gained = copy joins, wanting = Map<PartId, List<Part>>()
+  for part in script.parts {
+    own = work[part.id]
+    if own.wholes.is_empty() and not scenes.has(part.id) { continue }
+    is_changing = @script.has(part.id) and not is_tracked(@work, part)
+    if is_changing or is_covered(part, own, joins, @takes) { continue }
+    if @with_retakes_withdrawn(part.id, own) is some(join) {
+      @gain_if_better(edit gained, part.id, own, join, filmed)
+    }
+
+    // A piece that has been changed since it was split off gets nothing from that scene.
+    for id in own.wholes + [part.id] {
+      if scenes.has(id) and own.changed_in <= work[id].changed_in and not part.content.is_silent() {
+        wanting.get_or_insert(id, []).push(part)
+      }
+    }
+  }
+
+  for scene in wanting.keys().sorted_by(id => work[id].wholes.size) {
+    pieces = scenes[scene]
+    best = @best_of_scene(scene, pieces, script, work, joins, filmed) else continue
+    with_silence =
+      Set.of(pieces.filter(id => work[id].has_been_silent()).flat_map(id => work[id].wholes))
+
+    for part in wanting[scene] {
+      // Only lengths can show that none of a part's own silence is missing.
+      if with_silence.has(part.id) { continue }
+      join = best.narrowed_to(work[part.id].placed_in(scene, work)) else continue
+      is_lent = join.stretches.any(
+        stretch => stretch.piece != part.id and stretch.is_in_use(join.content, script, work)
+      )
+
+      is_reshot_in_part = part.id == scene
+        and join.stretches.any(stretch => stretch.takes.any(id => @takes[id].part != scene))
+        and is_trimmed(scene, pieces, work)
+      if not is_lent and not is_reshot_in_part {
+        @gain_if_better(edit gained, part.id, work[part.id], join, filmed)
+      }
+    }
+  }
+
+  @without_overuse(script, work, joins, gained)
+}
+
+fn is_covered(part: Part, work: Work, joins: Joins, takes: Map<TakeId, Take>) -> Bool {
+  work.is_done(part.id, takes) or is_joined(part.id, part.content, joins, takes)
+}
+
+// Of the script's parts and their wholes, those that aren't just a known run of a larger one.
+fn scenes_of(script: Script, work: Map<PartId, Work>) -> Set<PartId> {
+  var scenes = lineage_of(script, work)
+  scenes.retain(id => {
+    own = work[id]
+    whole = work[own.origin?.whole else return true]
+    own.changed_in != whole.changed_in
+      or not whole.content.looks_like(own.content)
+      or own.start_among(whole.content.dialogue, own.content.dialogue) is none
+  })
+
+  scenes
+}
+
+// This part, as if it had been split straight from `scene`.
+fn Work.placed_in(self, scene: PartId, work: Map<PartId, Work>) -> Work {
+  run = @content.dialogue
+  start = @start_in(scene, run, work) else return Work { ..self, lines_after: none }
+  Work { ..self, start, lines_after: work[scene].content.dialogue.size - start - run.size }
+}
+
+// Whether some of the part's lines have plainly never been in any of its `pieces`.
+fn is_trimmed(id: PartId, pieces: [PartId], work: Map<PartId, Work>) -> Bool {
+  whole = work[id]
+  var left = Set.of(whole.content.dialogue)
+  for piece in pieces {
+    if work[piece].predates_change_in(whole) { continue }
+    if not whole.content.includes(work[piece].content) { return false }
+    for line in work[piece].content.dialogue { _ = left.swap_remove(line) }
+  }
+
+  not left.is_empty()
+}
+
+// A join is kept if it gets the part further, or as far with a take that it doesn't have.
+fn Board.gain_if_better(
+  self,
+  edit joins: Joins,
+  id: PartId,
+  work: Work,
+  join: Join,
+  filmed: Map<PartId, List<TakeId>>,
+) {
+  stage = stage_of(join.stretches)
+  if stage is :unfilmed { return }
+
+  own = as_one_stretch(id, work, filmed, @takes)
+  var listed = Set.of(own.takes), reached = own.stage()
+  for known in joins_of(id, work.content, joins) {
+    listed.extend(known.stretches.flat_map(stretch => stretch.takes))
+    if stage_of(known.stretches).is_past(reached) { reached = stage_of(known.stretches) }
+  }
+
+  has_more = join.stretches.any(stretch => stretch.takes.any(take_id => not listed.has(take_id)))
+  if stage.is_past(reached) or (stage == reached and has_more) { @gain(edit joins, id, [join]) }
+}
+
+// The takes that were turned down for this part, but that no call for a retake stands against.
+fn Board.with_retakes_withdrawn(self, id: PartId, work: Work) -> Join? {
+  takes = work.rejected.filter(take_id => {
+    @rulings.get(take_id) is some(rulings)
+      and not rulings.is_empty()
+      and rulings.all(ruling => ruling.verdict is :accept)
+      and @takes[take_id].shows(id, work)
+  })
+
+  if takes.is_empty() { return none }
+  accepted = takes.filter(take_id => {
+    @rulings[take_id].any(ruling => ruling.piece is none and ruling.revision >= work.changed_in)
+  })
+
+  stretch = Stretch {
+    piece: id,
+    from: 0,
+    to: work.content.dialogue.size,
+    takes,
+    accepted,
+    rejected: [],
+  }
+
+  Join { content: work.content, stretches: [stretch] }
+}
+
+// ## The best footage of each line of a scene
+
+// Returns none if a silent piece that has left the script isn't finished, since it could be in any.
+fn Board.best_of_scene(
+  self,
+  scene: PartId,
+  pieces: [PartId],
+  script: Script,
+  work: Map<PartId, Work>,
+  joins: Joins,
+  filmed: Map<PartId, List<TakeId>>,
+) -> Join? {
+  whole = work[scene]
+  var stretches = List<Stretch>()
+  for id in pieces {
+    piece = work[id]
+    if not piece.has_been_silent() or script.has(id) { continue }
+    if piece.accepted.is_empty()
+        or not piece.content.is_silent()
+        or not whole.content.looks_like(piece.content)
+        or piece.predates_change_in(whole) {
+      return none
+    }
+
+    stretches.push(accepted_stretch(id, piece))
+  }
+
+  // Changing the scene ends the work of its earlier pieces, as far as it's concerned.
+  var footage = List<Stretch>(), spare = List<Stretch>(), in_use = Set<(TakeId, Int)>()
+  for id in [scene] + pieces.filter(piece => not work[piece].predates_change_in(whole)).sorted() {
+    own = work[id]
+    start = if whole.content.looks_like(own.content) {
+      own.start_in(scene, own.content.dialogue, work)
+    } else {
+      none
+    }
+
+    if filmed.get(id) is some(ids) { footage += @as_ruled(id, ids, start, scene, work) }
+
+    place = start else continue
+    is_using =
+      script.has(id) and (own.is_done(id, @takes) or is_joined(id, own.content, joins, @takes))
+    for stretch in accepted_stretches(id, own, joins) {
+      placed = stretch.starting_at(place)
+      if not is_using {
+        spare.push(placed)
+        continue
+      }
+
+      for at in placed.from..placed.to {
+        for take_id in placed.accepted { in_use.add((take_id, at)) }
+      }
+    }
+  }
+
+  stretches += best_for_each_line(scene, whole.content.dialogue.size, footage + spare, in_use)
+  Join { content: whole.content, stretches }
+}
+
+fn accepted_stretch(id: PartId, work: Work) -> Stretch {
+  Stretch {
+    piece: id,
+    from: 0,
+    to: work.content.dialogue.size,
+    takes: work.accepted,
+    accepted: work.accepted,
+    rejected: [],
+  }
+}
+
+// What's accepted for the part may be more than the rulings show, since a retake spares the pieces
+// beside it. A join's stretches don't stand alone if it needs one with none of its lines.
+fn accepted_stretches(id: PartId, work: Work, joins: Joins) -> List<Stretch> {
+  joined = joins_of(id, work.content, joins)
+    .filter(join => join.stretches.all(stretch => stretch.from < stretch.to))
+    .flat_map(join => join.stretches)
+  ([accepted_stretch(id, work)] + joined).filter(stretch => not stretch.accepted.is_empty())
+}
+
+// Where these takes of the part `id` are in `scene`, cut wherever their verdicts change. The part
+// is at `start` as it was last written.
+fn Board.as_ruled(
+  self,
+  id: PartId,
+  ids: [TakeId],
+  start: Int?,
+  scene: PartId,
+  work: Map<PartId, Work>,
+) -> List<Stretch> {
+  whole = work[scene]
+  var found = Map<(Int, Int), Stretch>()
+  for take_id in ids {
+    footage = @takes[take_id]
+    place = (if footage.content == work[id].content {
+      start
+    } else if id != scene and whole.content.looks_like(footage.content) {
+      only_start(whole.content.dialogue, footage.content.dialogue)
+    } else {
+      none
+    }) else continue
+
+    var from = place
+    for run in footage.stages(@rulings.get(take_id) else [], whole.changed_in)
+        .chunks_by(stage => stage) {
+      to = from + run.size
+      edit stretch = found.get_or_insert((from, to), Stretch {
+        piece: id,
+        from,
+        to,
+        takes: [],
+        accepted: [],
+        rejected: [],
+      })
+
+      stretch.takes.push(take_id)
+      if run[0] is :accepted { stretch.accepted.push(take_id) }
+      if run[0] is :turned_down { stretch.rejected.push(take_id) }
+      from = to
+    }
+  }
+
+  found.values()
+}
+
+// Each of the scene's lines gets the first of the stretches that have got furthest, unless a part
+// in the script is finished by that. If there's none, it gets one with no takes.
+fn best_for_each_line(
+  scene: PartId,
+  size: Int,
+  offered: [Stretch],
+  in_use: Set<(TakeId, Int)>,
+) -> List<Stretch> {
+  all = [Stretch { piece: scene, from: 0, to: size, takes: [], accepted: [], rejected: [] }]
+    + offered
+  stages = all.map(stretch => stretch.stage())
+  var best = List.filled(size, 0)
+  for n, stretch in all {
+    for at in stretch.from..stretch.to {
+      if stages[n].is_past(stages[best[at]])
+          and not stretch.accepted.any(id => in_use.has((id, at))) {
+        best[at] = n
+      }
+    }
+  }
+
+  var chosen = List<Stretch>(), from = 0
+  for run in best.chunks_by(n => n) {
+    chosen.push(Stretch { ..all[run[0]], from, to: from + run.size })
+    from += run.size
+  }
+
+  chosen
+}
