@@ -9,6 +9,7 @@ part board/reviewing
 part board/revising
 part board/rulings
 part board/terms
+part board/upgrading
 
 import json { Json }
 import sql { Row }

@@ -394,5 +394,15 @@ pub Migrations is db.Schema {
         from latest where take.episode = latest.episode and take.id = latest.take
         """,
     ),
+
+    // Footage is now found line by line, so these go through `storage.join_saved_pieces` again.
+    db.step(
+      "mark_ungathered",
+      """
+        update episode set is_unjoined = true
+        where number in (select episode from part where cardinality(wholes) > 0)
+          and number in (select episode from take)
+        """,
+    ),
   ]
 }

@@ -582,6 +582,57 @@ test "takes that were saved without their rulings get them from the reviews" {
   })
 }
 
+// This is how the last release left q2, once it had returned alone and been given q1's take.
+test "a saved piece that was finished by the same words earlier in its scene is reopened" {
+  inserts: List<sql.Sql> = [
+    """
+      insert into episode (number, title, airs_on, revision, length, finished)
+      values (12, 'Lodos', '2027-03-05', 4, 2, 2)
+      """,
+    `
+      insert into revision (episode, number, issued_by, note, scenes) values (12, 4, 1, '',
+      '[{"number":"1","setting":{"location":"YALI","space":"interior","light":"day"},"parts":[
+        {"id":"q2","eighths":2,"cast":["İPEK","CAN"],"dialogue":["DEFNE: Gitme."],"split_from":"q"}]}]')
+      `,
+    `
+      insert into part (episode, id, content, eighths, wholes, arrival, stays, accepted, rejected)
+      select 12, id, jsonb_build_object('cast', array['İPEK', 'CAN'],
+          'setting', '{"location":"YALI","space":"interior","light":"day"}'::jsonb,
+          'dialogue', (array['DEFNE: Gitme.', 'ALİ: Neden?', 'DEFNE: Gitme.'])[first:last])::text,
+        2 * (last + 1 - first), array_remove(array[nullif('q', id)], null), arrival, stays::jsonb,
+        accepted::bigint[], rejected::bigint[]
+      from (values
+        ('q', 1, 3, 3, '[]', '{}', '{}'),
+        ('q1', 1, 2, 2, '[{"first":2,"last":2}]', '{1}', '{}'),
+        ('q2', 3, 3, 4, '[{"first":2,"last":2},{"first":4,"last":4}]', '{}', '{2}'))
+        saved (id, first, last, arrival, stays, accepted, rejected)
+      `,
+    `
+      update part set origin = jsonb_build_object('whole', 'q', 'whole_eighths', 6, 'eighths', eighths)
+      where id <> 'q'
+      `,
+    `
+      update part set joins = '[{"content":' || content || ',"stretches":[' || case id
+        when 'q' then '{"piece":"q1","from":0,"to":2,"takes":[1],"accepted":[1],"rejected":[]},
+          {"piece":"q2","from":2,"to":3,"takes":[2],"accepted":[],"rejected":[2]}'
+        else '{"piece":"q1","from":0,"to":1,"takes":[1],"accepted":[1],"rejected":[]}' end || ']}]'
+      where id <> 'q1'
+      `,
+    "insert into report values (12, 1, 4, '2027-03-01', 1, '')",
+    "insert into take select 12, (accepted || rejected)[1], 1, '1', id, content from part where id <> 'q'",
+    """
+      insert into review (episode, take, verdict, note, reviewed_by)
+      values (12, 1, 'accept', '', 1), (12, 2, 'retake', '', 1)
+      """,
+  ]
+  test_db.run(main, database.Migrations.steps[..25], inserts: inserts, () => {
+    unit = Unit()
+    expect unit.summary() == "retake 0/2"
+    unit.write(split_plea().reversed())
+    expect unit.summary() == "retake finished 4/2"
+  })
+}
+
 test "an episode that was saved before there was a plan starts unplanned" {
   inserts: List<sql.Sql> = [
     """

@@ -135,8 +135,8 @@ pub fn update(
   totals
 }
 
-// Gives the episodes that were saved without joins the work that they'd have had with them. One
-// that would go over its quota is left as it was.
+// Gives the episodes that an older release saved the joins that this one would have found. One that
+// would go over its quota is left as it was.
 pub fn join_saved_pieces() {
   for episode in db.all<EpisodeNumber>("select number from {access.episodes()} where is_unjoined") {
     db.transaction(tx => {

@@ -14,9 +14,6 @@ pub fn Board.rejoin(edit self) {
   @joins = joins
 }
 
-// Gives a board that an older release saved the work that this one would have found.
-pub fn Board.upgrade(edit self) { @joins = @refreshed(@joins) }
-
 fn Board.refreshed(self, joins: Joins) -> Joins {
   @gathered(@script, @work, @rejoined(@script, @work, joins))
 }
