@@ -1190,11 +1190,11 @@ fn Diary.withdrawn(self, written: Written) -> Join {
   }
 }
 
-fn Diary.add_if_better(edit self, written: Written, join: Join) {
+fn Diary.is_better(self, written: Written, join: Join) -> Bool {
   (mark, so_far) = (mark_of(join.slots), mark_of(@best_of(written, written)))
   listed = @standing(0, written).takes
   has_more = join.slots.any(slot => slot.marks.any((id, _) => not listed.has(id)))
-  if mark > so_far or (mark > 0 and mark == so_far and has_more) { @add_join(written.beat, join) }
+  mark > so_far or (mark > 0 and mark == so_far and has_more)
 }
 
 fn Diary.gather(edit self, earlier: Diary) {
@@ -1202,10 +1202,9 @@ fn Diary.gather(edit self, earlier: Diary) {
   for written in before.pages() {
     is_changing = earlier.has(written.beat) and earlier.last[written.beat].look != written.look
     if is_changing or before.is_finished(written) { continue }
-    @add_if_better(written, before.withdrawn(written))
-    for beat in Beat.all {
-      scene = before.last.get(beat) else continue
-      @add_if_better(written, before.gathered_from(scene, written) else continue)
+    by_line = Beat.all.filter_map(beat => before.gathered_from(try before.last.get(beat), written))
+    for join in [before.withdrawn(written)] + by_line {
+      if before.is_better(written, join) { @add_join(written.beat, join) }
     }
   }
 

@@ -2,7 +2,7 @@
 // accepted or refused. A report's takes have no verdict, so the board has every take from the
 // start. The server never calls these.
 import ./board {
-  Board, TakeId, Verdict, counts_no_line_twice, is_line_accepted, is_take_counted, marks_fit,
+  Board, TakeId, Verdict, counts_no_line_twice, is_line_accepted, marks_fit, may_count,
 }
 import ./runs { find_run }
 import ./script { PartId, Script }
@@ -18,9 +18,7 @@ fn apply(edit board: Board, event: Event) {
   claim if marks_fit(old board) { marks_fit(board) }
   claim if counts_no_line_twice(old board) { counts_no_line_twice(board) }
   claim every id: TakeId {
-    if is_take_counted(board.work, board.joins, id) {
-      accepts(event, id) or is_take_counted((old board).work, (old board).joins, id)
-    }
+    if may_count(board, id) { accepts(event, id) or may_count(old board, id) }
   }
 
   claim every id: TakeId {
@@ -41,10 +39,10 @@ fn apply(edit board: Board, event: Event) {
 // From an episode's start, a take is only accepted for parts that it shows, and only if an editor
 // accepted it. None of its lines finishes two parts.
 pub fn only_editors_finish_parts(edit board: Board, history: [Event]) {
-  require board.work.is_empty(), board.joins.is_empty()
+  require board.work.is_empty(), board.joins.is_empty(), board.rulings.is_empty()
   claim marks_fit(board) and counts_no_line_twice(board)
   claim every id: TakeId {
-    if is_take_counted(board.work, board.joins, id) {
+    if may_count(board, id) {
       any event in history { accepts(event, id) }
     }
   }
@@ -52,7 +50,7 @@ pub fn only_editors_finish_parts(edit board: Board, history: [Event]) {
   for at, event in history {
     invariant marks_fit(board) and counts_no_line_twice(board)
     invariant every id: TakeId {
-      if is_take_counted(board.work, board.joins, id) {
+      if may_count(board, id) {
         any earlier in history[..at] { accepts(earlier, id) }
       }
     }
@@ -64,11 +62,11 @@ pub fn only_editors_finish_parts(edit board: Board, history: [Event]) {
 // A take that's turned down finishes nothing until it's accepted again.
 pub fn a_retake_lasts(edit board: Board, take_id: TakeId, later: [Event]) {
   proved require marks_fit(board), every event in later { not accepts(event, take_id) }
-  claim if succeeds { not is_take_counted(board.work, board.joins, take_id) }
+  claim if succeeds { not may_count(board, take_id) }
 
   board.review(take_id, :retake)
   for event in later {
-    invariant not is_take_counted(board.work, board.joins, take_id)
+    invariant not may_count(board, take_id)
 
     apply(edit board, event)
   }

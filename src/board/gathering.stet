@@ -3,50 +3,92 @@ part of board
 
 // Returns `joins`, with those that the open parts of `script` gain in that way.
 fn Board.gathered(self, script: Script, work: Map<PartId, Work>, joins: Joins) -> Joins {
+  claim only_gains_joins(joins, result, work, @takes)
+  claim gathers_nothing_new(work, @rulings, joins, result)
+  claim every part in script.parts {
+    if @is_changing(part) { identical(result.get(part.id), joins.get(part.id)) }
+  }
+
   filmed = takes_by_part(@takes)
   scenes = pieces_by_whole(scenes_of(script, work), work)
-  var gained = copy joins, wanting = Map<PartId, List<Part>>()
-  for part in script.parts {
-    own = work[part.id]
-    if own.wholes.is_empty() and not scenes.has(part.id) { continue }
-    is_changing = @script.has(part.id) and not is_tracked(@work, part)
-    if is_changing or is_covered(part, own, joins, @takes) { continue }
-    if @with_retakes_withdrawn(part.id, own) is some(join) {
-      @gain_if_better(edit gained, part.id, own, join, filmed)
+  open = script.parts.filter(part => {
+    (not work[part.id].wholes.is_empty() or scenes.has(part.id))
+      and not @is_changing(part)
+      and not is_covered(part, work[part.id], joins, @takes)
+  })
+
+  by_line = @found_by_line(open, scenes, script, work, joins, filmed)
+  var gained = copy joins
+  for part in open {
+    invariant only_gains_joins(joins, gained, work, @takes)
+    invariant gathers_nothing_new(work, @rulings, joins, gained)
+    invariant every id: PartId {
+      identical(gained.get(id), joins.get(id)) or any other in open { other.id == id }
     }
 
-    // A piece that has been changed since it was split off gets nothing from that scene.
-    for id in own.wholes + [part.id] {
-      if scenes.has(id) and own.changed_in <= work[id].changed_in and not part.content.is_silent() {
-        wanting.get_or_insert(id, []).push(part)
-      }
+    own = work[part.id]
+    var offers = List<Join>()
+    if @with_retakes_withdrawn(part.id, own) is some(join) { offers.push(join) }
+    if by_line.get(part.id) is some(found) { offers += found }
+    @gain(edit gained, part.id, @better_ones(offers, part.id, own, joins, filmed))
+  }
+
+  @without_overuse(script, work, joins, gained)
+}
+
+fn Board.is_changing(self, part: Part) -> Bool {
+  @script.has(part.id) and not is_tracked(@work, part)
+}
+
+// What each of the `open` parts could have from the `scenes` that it's in, given their pieces.
+fn Board.found_by_line(
+  self,
+  open: [Part],
+  scenes: Map<PartId, List<PartId>>,
+  script: Script,
+  work: Map<PartId, Work>,
+  joins: Joins,
+  filmed: Map<PartId, List<TakeId>>,
+) -> Joins {
+  claim gathers_nothing_new(work, @rulings, joins, result)
+
+  var wanting = Map<PartId, List<PartId>>(), found = Joins()
+  for part in open.filter(part => not part.content.is_silent()) {
+    // A piece that has been changed since it was split off gets nothing from that scene. Only the
+    // largest and smallest of the rest are tried, since it may be in hundreds.
+    own = work[part.id]
+    around = own.wholes.filter(id => scenes.has(id) and own.changed_in <= work[id].changed_in)
+    for id in Set.of(around.first_items(1) + around.last_items(1) + [part.id]) {
+      if scenes.has(id) { wanting.get_or_insert(id, []).push(part.id) }
     }
   }
 
   for scene in wanting.keys().sorted_by(id => work[id].wholes.size) {
+    invariant gathers_nothing_new(work, @rulings, joins, found)
+
     pieces = scenes[scene]
     best = @best_of_scene(scene, pieces, script, work, joins, filmed) else continue
+
+    // Only lengths can show that none of a part's own silence is missing.
     with_silence =
       Set.of(pieces.filter(id => work[id].has_been_silent()).flat_map(id => work[id].wholes))
 
-    for part in wanting[scene] {
-      // Only lengths can show that none of a part's own silence is missing.
-      if with_silence.has(part.id) { continue }
-      join = best.narrowed_to(work[part.id].placed_in(scene, work)) else continue
+    for id in wanting[scene].filter(id => not with_silence.has(id)) {
+      invariant gathers_nothing_new(work, @rulings, joins, found)
+
+      join = best.narrowed_to(work[id].placed_in(scene, work)) else continue
       is_lent = join.stretches.any(
-        stretch => stretch.piece != part.id and stretch.is_in_use(join.content, script, work)
+        stretch => stretch.piece != id and stretch.is_in_use(join.content, script, work)
       )
 
-      is_reshot_in_part = part.id == scene
-        and join.stretches.any(stretch => stretch.takes.any(id => @takes[id].part != scene))
+      is_trimmed_and_reshot = id == scene
+        and join.stretches.any(stretch => stretch.takes.any(at => @takes[at].part != scene))
         and is_trimmed(scene, pieces, work)
-      if not is_lent and not is_reshot_in_part {
-        @gain_if_better(edit gained, part.id, work[part.id], join, filmed)
-      }
+      if not is_lent and not is_trimmed_and_reshot { found.get_or_insert(id, []).push(join) }
     }
   }
 
-  @without_overuse(script, work, joins, gained)
+  found
 }
 
 fn is_covered(part: Part, work: Work, joins: Joins, takes: Map<TakeId, Take>) -> Bool {
@@ -87,18 +129,20 @@ fn is_trimmed(id: PartId, pieces: [PartId], work: Map<PartId, Work>) -> Bool {
   not left.is_empty()
 }
 
-// A join is kept if it gets the part further, or as far with a take that it doesn't have.
-fn Board.gain_if_better(
+// The `offers` that get the part `id` further, or as far with a take that it doesn't have.
+fn Board.better_ones(
   self,
-  edit joins: Joins,
+  offers: [Join],
   id: PartId,
   work: Work,
-  join: Join,
+  joins: Joins,
   filmed: Map<PartId, List<TakeId>>,
-) {
-  stage = stage_of(join.stretches)
-  if stage is :unfilmed { return }
+) -> List<Join> {
+  claim every take_id: TakeId {
+    any_relies_on(some(offers), take_id) or not any_relies_on(some(result), take_id)
+  }
 
+  if offers.is_empty() { return [] }
   own = as_one_stretch(id, work, filmed, @takes)
   var listed = Set.of(own.takes), reached = own.stage()
   for known in joins_of(id, work.content, joins) {
@@ -106,12 +150,21 @@ fn Board.gain_if_better(
     if stage_of(known.stretches).is_past(reached) { reached = stage_of(known.stretches) }
   }
 
-  has_more = join.stretches.any(stretch => stretch.takes.any(take_id => not listed.has(take_id)))
-  if stage.is_past(reached) or (stage == reached and has_more) { @gain(edit joins, id, [join]) }
+  offers.filter(join => {
+    stage = stage_of(join.stretches)
+    has_more = join.stretches.any(stretch => stretch.takes.any(take_id => not listed.has(take_id)))
+    stage.is_past(reached) or (stage == reached and stage is not :unfilmed and has_more)
+  })
 }
 
 // The takes that were turned down for this part, but that no call for a retake stands against.
 fn Board.with_retakes_withdrawn(self, id: PartId, work: Work) -> Join? {
+  claim every take_id: TakeId {
+    if result is some(join) and relies_on(join.stretches, take_id) {
+      has_an_acceptance(@rulings.get(take_id))
+    }
+  }
+
   takes = work.rejected.filter(take_id => {
     @rulings.get(take_id) is some(rulings)
       and not rulings.is_empty()
@@ -148,9 +201,13 @@ fn Board.best_of_scene(
   joins: Joins,
   filmed: Map<PartId, List<TakeId>>,
 ) -> Join? {
+  claim if result is some(best) { are_backed(best.stretches, work, @rulings, joins) }
+
   whole = work[scene]
   var stretches = List<Stretch>()
   for id in pieces {
+    invariant are_backed(stretches, work, @rulings, joins)
+
     piece = work[id]
     if not piece.has_been_silent() or script.has(id) { continue }
     if piece.accepted.is_empty()
@@ -166,6 +223,9 @@ fn Board.best_of_scene(
   // Changing the scene ends the work of its earlier pieces, as far as it's concerned.
   var footage = List<Stretch>(), spare = List<Stretch>(), in_use = Set<(TakeId, Int)>()
   for id in [scene] + pieces.filter(piece => not work[piece].predates_change_in(whole)).sorted() {
+    invariant are_backed(footage, work, @rulings, joins)
+      and are_backed(spare, work, @rulings, joins)
+
     own = work[id]
     start = if whole.content.looks_like(own.content) {
       own.start_in(scene, own.content.dialogue, work)
@@ -179,6 +239,8 @@ fn Board.best_of_scene(
     is_using =
       script.has(id) and (own.is_done(id, @takes) or is_joined(id, own.content, joins, @takes))
     for stretch in accepted_stretches(id, own, joins) {
+      invariant are_backed(spare, work, @rulings, joins)
+
       placed = stretch.starting_at(place)
       if not is_using {
         spare.push(placed)
@@ -209,6 +271,12 @@ fn accepted_stretch(id: PartId, work: Work) -> Stretch {
 // What's accepted for the part may be more than the rulings show, since a retake spares the pieces
 // beside it. A join's stretches don't stand alone if it needs one with none of its lines.
 fn accepted_stretches(id: PartId, work: Work, joins: Joins) -> List<Stretch> {
+  claim every take_id: TakeId {
+    if relies_on(result, take_id) {
+      work.accepted.has(take_id) or any_relies_on(joins.get(id), take_id)
+    }
+  }
+
   joined = joins_of(id, work.content, joins)
     .filter(join => join.stretches.all(stretch => stretch.from < stretch.to))
     .flat_map(join => join.stretches)
@@ -225,9 +293,17 @@ fn Board.as_ruled(
   scene: PartId,
   work: Map<PartId, Work>,
 ) -> List<Stretch> {
+  claim every take_id: TakeId {
+    if relies_on(result, take_id) { has_an_acceptance(@rulings.get(take_id)) }
+  }
+
   whole = work[scene]
   var found = Map<(Int, Int), Stretch>()
   for take_id in ids {
+    invariant every _, stretch in found {
+      every other in stretch.accepted { has_an_acceptance(@rulings.get(other)) }
+    }
+
     footage = @takes[take_id]
     place = (if footage.content == work[id].content {
       start
@@ -268,6 +344,8 @@ fn best_for_each_line(
   offered: [Stretch],
   in_use: Set<(TakeId, Int)>,
 ) -> List<Stretch> {
+  claim every id: TakeId { relies_on(offered, id) or not relies_on(result, id) }
+
   all = [Stretch { piece: scene, from: 0, to: size, takes: [], accepted: [], rejected: [] }]
     + offered
   stages = all.map(stretch => stretch.stage())

@@ -4,7 +4,7 @@ part of board
 // Call this when takes have been added. Revisions and reviews do the same by themselves.
 pub fn Board.rejoin(edit self) {
   claim identical(self, Board { ..old self, joins: @joins })
-  claim joins_nothing_new(@work, old @joins, @joins)
+  claim gathers_nothing_new(@work, @rulings, old @joins, @joins)
 
   // A report never finishes a part.
   claim every part in @script.parts { (old self).is_finished(part) or not @is_finished(part) }
@@ -15,6 +15,8 @@ pub fn Board.rejoin(edit self) {
 }
 
 fn Board.refreshed(self, joins: Joins) -> Joins {
+  claim gathers_nothing_new(@work, @rulings, joins, result)
+
   @gathered(@script, @work, @rejoined(@script, @work, joins))
 }
 

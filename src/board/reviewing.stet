@@ -25,19 +25,19 @@ pub fn Board.review(edit self, take_id: TakeId, verdict: Verdict, piece: PartId?
     }
   }
 
-  // No join gains an acceptance from nowhere, and none keeps a take that's turned down.
+  // No join or ruling gains an acceptance from nowhere, and none keeps a take that's turned down.
   claim every id: PartId {
     every other: TakeId {
       if succeeds and any_relies_on(@joins.get(id), other) {
         is_take_accepted(@work, other)
-          or may_rely_on(
-            take_id,
-            verdict,
-            piece,
-            other,
-            is_take_counted(old @work, old @joins, other),
-          )
+          or may_rely_on(take_id, verdict, piece, other, may_count(old self, other))
       }
+    }
+  }
+
+  claim every other: TakeId {
+    if succeeds and has_an_acceptance(@rulings.get(other)) {
+      may_rely_on(take_id, verdict, piece, other, has_an_acceptance((old @rulings).get(other)))
     }
   }
 
@@ -101,6 +101,7 @@ pub fn Board.review(edit self, take_id: TakeId, verdict: Verdict, piece: PartId?
   open = @open_parts()
   for at, id in reached {
     invariant identical(@takes, old @takes) and identical(@script, old @script)
+    invariant identical(@rulings, old @rulings)
     invariant every other: PartId { @work.has(other) == (old @work).has(other) }
     invariant every other, was in old @work { differs_only_in(take_id, was, @work[other]) }
     invariant every other, was in old @work {

@@ -2,7 +2,7 @@
 part of board
 
 pub fn Board.revise(edit self, script: Script) {
-  claim identical(@takes, old @takes)
+  claim identical(@takes, old @takes) and identical(@rulings, old @rulings)
   claim if succeeds { identical(@script, script) } else { identical(self, old self) }
 
   // A revision is accepted if its splits are fair, and only if they're within these limits.
@@ -15,7 +15,8 @@ pub fn Board.revise(edit self, script: Script) {
   }
 
   // It calls no footage accepted that wasn't before.
-  claim accepts_nothing_new(old @work, @work) and joins_nothing_new(@work, old @joins, @joins)
+  claim accepts_nothing_new(old @work, @work)
+    and gathers_nothing_new(@work, @rulings, old @joins, @joins)
   claim if marks_fit(old self) { marks_fit(self) }
 
   // A part that stays in the script is open if its cast, setting or lines change.
@@ -142,8 +143,9 @@ pub fn Board.revise(edit self, script: Script) {
 fn Board.carry_work_to(edit self, script: Script) {
   claim if succeeds {
     identical(@script, script)
+      and identical(@rulings, old @rulings)
       and is_revised(old self, script, self)
-      and joins_nothing_new(@work, old @joins, @joins)
+      and gathers_nothing_new(@work, @rulings, old @joins, @joins)
   } else {
     identical(self, old self)
   }
@@ -202,7 +204,7 @@ fn Board.carried_joins(self, script: Script, work: Map<PartId, Work>) -> Joins {
 
   proved require every id: PartId { script.has(id) or identical(work.get(id), @work.get(id)) }
   claim are_all_joins_carried(self, script, work, result)
-  claim joins_nothing_new(work, @joins, result)
+  claim gathers_nothing_new(work, @rulings, @joins, result)
 
   rejoined = @rejoined_unless_moved(script, work)
   var joins = copy rejoined

@@ -34,6 +34,8 @@ fn Board.rulings_after(self, take_id: TakeId, verdict: Verdict, piece: PartId?) 
 
 // How far each line of this take has got, if only acceptances from the revision `since` count.
 fn Take.stages(self, rulings: [Ruling], since: Int) -> List<Stage> {
+  claim has_an_acceptance(some(rulings)) or every stage in result { stage is not :accepted }
+
   lines = @content.dialogue
   var stages = List.filled(lines.size, Stage.unreviewed)
   for ruling in rulings {

@@ -117,6 +117,45 @@ pub spec fn joins_nothing_new(work: Map<PartId, Work>, was: Joins, now: Joins) -
   }
 }
 
+// The same, but a take may also be one that a ruling accepts.
+pub spec fn gathers_nothing_new(
+  work: Map<PartId, Work>,
+  rulings: Rulings,
+  was: Joins,
+  now: Joins,
+) -> Bool {
+  every id: PartId {
+    every take_id: TakeId {
+      not any_relies_on(now.get(id), take_id) or is_take_backed(work, rulings, was, take_id)
+    }
+  }
+}
+
+spec fn is_take_backed(
+  work: Map<PartId, Work>,
+  rulings: Rulings,
+  joins: Joins,
+  take_id: TakeId,
+) -> Bool {
+  is_take_counted(work, joins, take_id) or has_an_acceptance(rulings.get(take_id))
+}
+
+spec fn are_backed(
+  stretches: [Stretch],
+  work: Map<PartId, Work>,
+  rulings: Rulings,
+  joins: Joins,
+) -> Bool {
+  every stretch in stretches {
+    every take_id in stretch.accepted { is_take_backed(work, rulings, joins, take_id) }
+  }
+}
+
+// Whether the board has the take as accepted anywhere, so that it may finish some part.
+pub spec fn may_count(board: Board, take_id: TakeId) -> Bool {
+  is_take_backed(board.work, board.rulings, board.joins, take_id)
+}
+
 // Whether the join finishes a part that's written as its `content`.
 spec fn is_complete(join: Join, takes: Map<TakeId, Take>) -> Bool {
   opaque
