@@ -7,8 +7,10 @@ import ./progress
 import ./samples { part, piece, scene }
 import ./script { ScenePart, Script }
 
-// The places `from..to` of q, under this id.
+// The places `from..to` of q, under this id. A piece's id is its whole's, a hyphen, and some more.
 data Span { id: Text, from: Int, to: Int }
+
+fn Span.is_piece_of(self, whole: Span) -> Bool { @id.starts_with("{whole.id}-") }
 
 fn Span.has(self, place: Int) -> Bool { @from <= place < @to }
 
@@ -40,7 +42,7 @@ fn Notes.whole(self) -> Span { Span { id: "q", from: 0, to: @lines.size } }
 fn Notes.written(self, span: Span) -> ScenePart {
   lines = @lines[span.from..span.to].map(line => line[..])
   if span.id == "q" { return part("q", 2 * lines.size, lines: lines) }
-  piece(span.id, "q", 2 * lines.size, lines)
+  piece(span.id, span.id.cut_last('-').0, 2 * lines.size, lines)
 }
 
 fn Notes.is_unclear(self, span: Span) -> Bool {
@@ -50,17 +52,20 @@ fn Notes.is_unclear(self, span: Span) -> Bool {
   }
 }
 
+// If the board has to guess where a piece comes, that may put it on another's lines. README.md says
+// that a request can then be refused.
+fn Notes.may_be_misplaced(self, pages: [Span]) -> Bool {
+  pages.size > 1 and pages.any(span => @is_unclear(span))
+}
+
 // ## What the crew does
 
-// No two of these parts have the same place. The board has to accept them, unless it would have to
-// guess where one comes, which may put it on another's lines.
+// No two of these parts have the same place.
 fn Notes.issue(edit self, pages: List<Span>, others: [ScenePart] = []) {
   parts = pages.map(span => @written(span)) + others
-  scenes = parts.map(written => scene(written.id, "Yalı", [written]))
+  scenes = List.filled_by(parts.size, at => scene("{at}", "Yalı", [parts[at]]))
   @board.revise(Script.of(scenes)) catch flaw {
-    expect flaw is :footage_used_twice(_)
-    expect pages.sum(span => span.to - span.from) < @lines.size
-    expect pages.size > 1 and pages.any(span => @is_unclear(span))
+    expect flaw is :footage_used_twice(_) and @may_be_misplaced(pages)
     return
   }
 
@@ -68,33 +73,57 @@ fn Notes.issue(edit self, pages: List<Span>, others: [ScenePart] = []) {
   @pages = pages
 }
 
-// Cuts q at random lines, and leaves some pieces out. Each run of lines has two ids.
-fn Notes.split(edit self) {
-  var pages = List<Span>(), from = 0
-  for to in 1..=@lines.size {
-    if to < @lines.size and @rng.below(2) == 0 { continue }
-    var span = Span { id: "p{from}{to}{if @rng.below(5) == 0 { "b" } else { "a" }}", from, to }
+// Cuts `whole` at random lines. Each run of lines has two ids.
+fn Notes.cut_up(edit self, whole: Span) -> List<Span> {
+  var pieces = List<Span>(), from = whole.from
+  for to in whole.from + 1..=whole.to {
+    if to < whole.to and @rng.below(2) == 0 { continue }
+    twin = if @rng.below(5) == 0 { "b" } else { "a" }
+    var span = Span { id: "{whole.id}-{from}{to}{twin}", from, to }
     while @rewritten.has(span) { span.id += "x" }
-    pages.push(span)
+    pieces.push(span)
     from = to
   }
 
+  pieces
+}
+
+// Splits q, and may leave some pieces out.
+fn Notes.split(edit self) {
+  pages = @cut_up(@whole())
   if @rng.below(2) == 0 { return @issue(pages.filter(_ => @rng.below(3) > 0)) }
   is_moved = pages.all(span => @in_order.has(span)) and @rng.below(2) == 0
   @in_order += pages
   @issue(if is_moved { pages.reversed() } else { pages })
 }
 
+// Puts a piece, or else new pieces of it, in the place of any parts with its lines.
+fn Notes.recut(edit self) {
+  whole = @rng.choice(
+    @issued[1..].filter(span => not @rewritten.any(other => span.is_piece_of(other)))
+  ) else return
+  arriving: List<Span> = if whole.id.size > 12 or @rng.below(2) == 0 {
+    [whole]
+  } else {
+    @cut_up(whole)
+  }
+
+  staying = @pages.filter(span => span.to <= whole.from or whole.to <= span.from)
+  @issue((staying + arriving).sorted_by(span => span.from))
+}
+
 fn Notes.rewrite(edit self) {
   span = @rng.choice(@pages.filter(other => other.id != "q")) else return
-  @issue(@pages.filter(other => other != span), [piece(span.id, "q", 2, ["x"])])
+  @issue(@pages.filter(other => other != span), [
+    ScenePart { ..@written(span), dialogue: samples.dialogue(["x"]) },
+  ])
   @issued.retain(other => other != span)
   @rewritten.push(span)
 }
 
 // Returns the take's id.
 fn Notes.film(edit self, span: Span) -> Int {
-  filmed = scene(span.id, "Yalı", [@written(span)])
+  filmed = scene("1", "Yalı", [@written(span)])
   expect progress.send(edit @board, :report(revision: 0, filmed: filmed)) succeeds
   @takes.push(span)
   @takes.size
@@ -103,7 +132,9 @@ fn Notes.film(edit self, span: Span) -> Int {
 fn Notes.judge(edit self, id: Int, verdict: Verdict, named: Span? = none) {
   span = named else @takes[id - 1]
   @board.review(id, verdict, named?.id) catch reason {
-    expect reason is :outdated_take and verdict is :accept and @rewritten.has(span)
+    expect verdict is :accept
+    expect (reason is :outdated_take and @rewritten.has(span))
+      or (reason is :footage_used_twice and @may_be_misplaced(@pages))
     return
   }
 
@@ -113,7 +144,7 @@ fn Notes.judge(edit self, id: Int, verdict: Verdict, named: Span? = none) {
 
 fn Notes.act(edit self) {
   verdict: Verdict = if @rng.below(3) == 0 { :retake } else { :accept }
-  match @rng.below(11) {
+  match @rng.below(13) {
     0 => @issue([@whole()])
     1..=4 => @split()
     5..=6 => for span in copy @pages {
@@ -124,10 +155,11 @@ fn Notes.act(edit self) {
       }
     }
     7 => @rewrite()
+    8..=9 => @recut()
     else => if not @takes.is_empty() {
       id = 1 + @rng.below(@takes.size)
-      named = @issued[@rng.below(@issued.size)]
-      @judge(id, verdict, if @takes[id - 1].id == "q" { named } else { none })
+      named = @rng.choice(@issued.filter(span => span.is_piece_of(@takes[id - 1])))
+      @judge(id, verdict, if @rng.below(4) == 0 { none } else { named })
     }
   }
 }
