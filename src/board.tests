@@ -868,6 +868,16 @@ test "a new piece that could be in either of two places needs the footage of bot
   expect board.open_ids() == [if faulty == 1 { "q1" } else { "q3" }]
 }
 
+test "so do its own pieces" {
+  lines: [Str] = ["Git.", "Dur.", "Git.", "Dur."]
+  var board = unfilmed_q(lines)
+  board.finish([piece("q1", "q", 2, lines[..1]), piece("q2", "q", 6, lines[1..])])
+  board.review(2, :retake)
+  board.write([piece("q3", "q", 4, lines[2..])])
+  board.write([piece("r1", "q3", 2, ["Git."]), piece("r2", "q3", 2, ["Dur."])])
+  expect board.open_ids() == ["r1", "r2"]
+}
+
 // ## Footage of some of a scene
 
 test "a trimmed scene isn't finished by a reshoot of what was left, but its trimmed lines are" {

@@ -809,13 +809,16 @@ fn Diary.joins_found(self, whole: Written) -> List<Join> {
 fn Join.slots_for(self, lines: Str, start: Int, is_unclear: Bool) -> List<Slot> {
   var slots = List<Slot>()
   for slot in @slots {
-    said = @look.lines[slot.from..slot.to]
     (from, to) = (max(slot.from - start, 0), min(slot.to - start, lines.size))
     if from < to {
       slots.push(Slot { ..slot, from, to })
-    } else if lines == ""
-        or said == ""
-        or (is_unclear and letters(said).any(line => lines.contains(line))) {
+    } else if lines == "" or slot.from == slot.to {
+      slots.push(Slot { ..slot, from: 0, to: 0 })
+    }
+  }
+
+  for slot in @slots {
+    if is_unclear and letters(@look.lines[slot.from..slot.to]).any(line => lines.contains(line)) {
       slots.push(Slot { ..slot, from: 0, to: 0 })
     }
   }
@@ -1154,9 +1157,7 @@ fn Diary.gathered_from(self, scene: Written, written: Written) -> Join? {
   }
 
   lines = written.look.lines
-  (place, places) = (@place_in_scene(scene, written), starts_of(lines, scene.look.lines))
-  guess = if places.has(@starts[written.beat]) { @starts[written.beat] } else { places[0] }
-  slots = (try @best_by_line(scene)).slots_for(lines, place else guess, place is none)
+  slots = (try @best_by_line(scene)).slots_for(lines, try @place_in_scene(scene, written), false)
   others = slots.filter(slot => slot.piece != written.beat)
   if @is_in_use(Join { look: written.look, slots: others }) { return none }
 

@@ -76,7 +76,8 @@ fn Board.found_by_line(
     for id in wanting[scene].filter(id => not with_silence.has(id)) {
       invariant gathers_nothing_new(work, @rulings, joins, found)
 
-      join = best.narrowed_to(work[id].placed_in(scene, work)) else continue
+      placed = work[id].placed_in(scene, work) else continue
+      join = best.narrowed_to(placed) else continue
       is_lent = join.stretches.any(
         stretch => stretch.piece != id and stretch.is_in_use(join.content, script, work)
       )
@@ -109,11 +110,12 @@ fn scenes_of(script: Script, work: Map<PartId, Work>) -> Set<PartId> {
   scenes
 }
 
-// This part, as if it had been split straight from `scene`.
-fn Work.placed_in(self, scene: PartId, work: Map<PartId, Work>) -> Work {
-  run = @content.dialogue
-  start = @start_in(scene, run, work) else return Work { ..self, lines_after: none }
-  Work { ..self, start, lines_after: work[scene].content.dialogue.size - start - run.size }
+// This part, as if it had been split straight from `scene`. A guess at its place could keep those
+// lines from the piece that has them, so this is none unless that's clear.
+fn Work.placed_in(self, scene: PartId, work: Map<PartId, Work>) -> Work? {
+  start = try @start_in(scene, @content.dialogue, work)
+  lines_after = work[scene].content.dialogue.size - start - @content.dialogue.size
+  Work { ..self, start, lines_after }
 }
 
 // Whether some of the part's lines have plainly never been in any of its `pieces`.

@@ -160,8 +160,8 @@ fn Stretch.may_use(self, id: TakeId) -> Bool { @takes.has(id) and not @rejected.
 
 // ## Passing a join on to a piece
 
-// The stretches that `piece` needs, if it's unchanged. If it could be in several places, that's
-// every stretch with any of its lines, though it only counts the lines at one.
+// The stretches that `piece` needs, if it's unchanged. If it could be in several places, it counts
+// the lines at one, but it and its own pieces need every stretch that has any of them.
 fn Join.narrowed_to(self, piece: Work) -> Join? {
   claim (result is not none) == @content.includes(piece.content)
   claim if result is some(narrowed) {
@@ -181,14 +181,16 @@ fn Join.narrowed_to(self, piece: Work) -> Join? {
   start = if is_as_placed { piece.start } else { try find_run(lines, run) }
 
   end = start + run.size
-  is_clear = piece.start_among(lines, run) is not none
-  unclear: Set<Line> = if is_clear { Set() } else { Set.of(run) }
-  stretches = @stretches
-    .filter(stretch => {
-      stretch.may_overlap(start, end)
-        or (not is_clear and lines[stretch.from..stretch.to].any(line => unclear.has(line)))
-    })
+  var stretches = @stretches
+    .filter(stretch => stretch.may_overlap(start, end))
     .map(stretch => stretch.clipped(start, end))
+
+  if piece.start_among(lines, run) is none {
+    said = Set.of(run)
+    stretches += @stretches
+      .filter(stretch => lines[stretch.from..stretch.to].any(line => said.has(line)))
+      .map(stretch => stretch.without_lines())
+  }
 
   narrowed = Join { content: piece.content, stretches }
   prove every takes: Map<TakeId, Take> {
@@ -206,9 +208,10 @@ fn Stretch.may_overlap(self, start: Int, end: Int) -> Bool {
 }
 
 fn Stretch.clipped(self, start: Int, end: Int) -> Stretch {
-  (from, to) = (@from.clamp(start, end) - start, @to.clamp(start, end) - start)
-  if from == to { Stretch { ..self, from: 0, to: 0 } } else { Stretch { ..self, from, to } }
+  Stretch { ..self, from: @from.clamp(start, end) - start, to: @to.clamp(start, end) - start }
 }
+
+fn Stretch.without_lines(self) -> Stretch { Stretch { ..self, from: 0, to: 0 } }
 
 // Whether the part `id` is one of the pieces that this was joined from, or is a whole of some.
 fn Join.is_joined_from(self, id: PartId, work: Map<PartId, Work>) -> Bool {

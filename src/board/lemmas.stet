@@ -606,7 +606,9 @@ proof fn narrowing_stays_complete(whole: Join, piece: Join, start: Int, takes: M
   spec end = start + piece.content.dialogue.size
 
   require every stretch in piece.stretches {
-    any source in whole.stretches { stretch == source.clipped(start, end) }
+    any source in whole.stretches {
+      stretch == source.clipped(start, end) or stretch == source.without_lines()
+    }
   }
 
   require every source in whole.stretches {
@@ -625,6 +627,16 @@ proof fn narrowing_stays_complete(whole: Join, piece: Join, start: Int, takes: M
         }
       } by {
         clipping_keeps_footage(footage, whole.content, piece.content, start, source)
+      }
+    }
+
+    prove every source in whole.stretches {
+      is_accepted_stretch(source.without_lines(), piece.content, takes)
+    } by {
+      prove every _, footage in takes {
+        if footage.has_stretch(whole.content, source) {
+          footage.has_stretch(piece.content, source.without_lines())
+        }
       }
     }
 
