@@ -243,3 +243,27 @@ test "if no line is repeated, a part stands as the latest verdicts on its lines 
     notes.expect_the_latest_verdicts()
   }
 }
+
+// Whether the piece, or one that it was split from, may not have been placed.
+fn Notes.may_be_unplaced(self, span: Span) -> Bool {
+  @issued.any(other => (other == span or span.is_piece_of(other)) and @is_unclear(other))
+}
+
+fn expect_no_loss(refrain: Refrain, seed: u64) {
+  var notes = Notes(refrain.letters, seed)
+  for _ in 0..30 {
+    finished =
+      notes.pages.filter(span => notes.is_finished(span) and not notes.may_be_unplaced(span))
+    revision = notes.board.revision
+    notes.act()
+    for span in notes.pages {
+      if notes.board.revision == revision or notes.may_be_unplaced(span) { continue }
+      expect notes.is_finished(span)
+        or any place in span.from..span.to { not finished.any(other => other.has(place)) }
+    }
+  }
+}
+
+test "a revision costs no finished lines whose places are clear" (refrain: Refrain, seed: u64) {
+  expect_no_loss(refrain, seed)
+}
