@@ -923,6 +923,20 @@ test "finished lines count for a new piece if a silent piece is finished, or is 
   expect board.open_ids().has("r3") == not (is_filmed or stays)
 }
 
+test "a reshoot beside a rewritten piece counts for a whole with a silent piece, if that's finished" {
+  silent = piece("s", "q", 1, [])
+  var board = unfilmed_q()
+  board.finish(halves() + [silent])
+  board.review(2, :retake)
+  board.write([piece("q1", "q", 4, ["Beş."]), halves()[1], silent])
+  reshot = board.film("q2")
+  board.review(reshot, :accept)
+  board.issue(whole_q())
+  expect board.open_ids() == []
+  board.review(3, :retake)
+  expect board.open_ids() == ["q"]
+}
+
 test "a withdrawn retake doesn't count, even of a silent piece or one that repeats a line" {
   lines = each(refrain, [])
   var board = finished_q(lines)

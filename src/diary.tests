@@ -1152,7 +1152,9 @@ fn Diary.gathered_from(self, scene: Written, written: Written) -> Join? {
       or not scene.shows(written)
       or written.look.lines == ""
       or @changed_at[written.beat] > @changed_at[scene.beat]
-      or not @silences_in(written).is_empty() {
+      or @silences_in(written).any(silent => @has(silent.beat))
+      or (not @silences_in(written).is_empty()
+        and @joins_at(written.beat).all(join => join.slots.all(slot => slot.from < slot.to))) {
     return none
   }
 

@@ -69,12 +69,16 @@ fn Board.found_by_line(
     pieces = scenes[scene]
     best = @best_of_scene(scene, pieces, script, work, joins, filmed) else continue
 
-    // Only lengths can show that none of a part's own silence is missing.
-    with_silence =
-      Set.of(pieces.filter(id => work[id].has_been_silent()).flat_map(id => work[id].wholes))
-
-    for id in wanting[scene].filter(id => not with_silence.has(id)) {
+    silent = pieces.filter(id => work[id].has_been_silent())
+    with_silence = Set.of(silent.flat_map(id => work[id].wholes))
+    beside_silence = Set.of(silent.filter(id => script.has(id)).flat_map(id => work[id].wholes))
+    for id in wanting[scene] {
       invariant gathers_nothing_new(work, @rulings, joins, found)
+
+      // Only lengths can show that none of a part's own silence is missing, as they have if that's
+      // in one of its joins.
+      is_measured = joins_of(id, work[id].content, joins).any(join => join.needs_silence())
+      if beside_silence.has(id) or (with_silence.has(id) and not is_measured) { continue }
 
       placed = work[id].placed_in(scene, work) else continue
       join = best.narrowed_to(placed) else continue
@@ -259,6 +263,9 @@ fn Board.best_of_scene(
   Join { content: whole.content, stretches }
 }
 
+// Whether it needs a stretch with none of its lines.
+fn Join.needs_silence(self) -> Bool { @stretches.any(stretch => stretch.from == stretch.to) }
+
 fn accepted_stretch(id: PartId, work: Work) -> Stretch {
   Stretch {
     piece: id,
@@ -271,7 +278,7 @@ fn accepted_stretch(id: PartId, work: Work) -> Stretch {
 }
 
 // What's accepted for the part may be more than the rulings show, since a retake spares the pieces
-// beside it. A join's stretches don't stand alone if it needs one with none of its lines.
+// beside it. A join's stretches don't stand alone if it needs silence too.
 fn accepted_stretches(id: PartId, work: Work, joins: Joins) -> List<Stretch> {
   claim every take_id: TakeId {
     if relies_on(result, take_id) {
@@ -280,7 +287,7 @@ fn accepted_stretches(id: PartId, work: Work, joins: Joins) -> List<Stretch> {
   }
 
   joined = joins_of(id, work.content, joins)
-    .filter(join => join.stretches.all(stretch => stretch.from < stretch.to))
+    .filter(join => not join.needs_silence())
     .flat_map(join => join.stretches)
   ([accepted_stretch(id, work)] + joined).filter(stretch => not stretch.accepted.is_empty())
 }
