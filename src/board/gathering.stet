@@ -286,10 +286,18 @@ fn accepted_stretches(id: PartId, work: Work, joins: Joins) -> List<Stretch> {
     }
   }
 
-  joined = joins_of(id, work.content, joins)
-    .filter(join => not join.needs_silence())
-    .flat_map(join => join.stretches)
-  ([accepted_stretch(id, work)] + joined).filter(stretch => not stretch.accepted.is_empty())
+  var stretches: List<Stretch> = [accepted_stretch(id, work)]
+  for join in joins_of(id, work.content, joins) {
+    invariant every take_id: TakeId {
+      if relies_on(stretches, take_id) {
+        work.accepted.has(take_id) or any_relies_on(joins.get(id), take_id)
+      }
+    }
+
+    if not join.needs_silence() { stretches += join.stretches }
+  }
+
+  stretches.filter(stretch => not stretch.accepted.is_empty())
 }
 
 // Where these takes of the part `id` are in `scene`, cut wherever their verdicts change. The part
