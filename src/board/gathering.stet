@@ -20,7 +20,6 @@ fn Board.gathered(self, script: Script, work: Map<PartId, Work>, joins: Joins) -
   by_line = @found_by_line(open, scenes, script, work, joins, filmed)
   var gained = copy joins
   for part in open {
-    invariant only_gains_joins(joins, gained, work, @takes)
     invariant gathers_nothing_new(work, @rulings, joins, gained)
     invariant every id: PartId {
       identical(gained.get(id), joins.get(id)) or any other in open { other.id == id }

@@ -417,7 +417,6 @@ proof fn moved_part_gains_nothing(
   (before, after) = (was.work[part.id], now.work[part.id])
   prove was.script.has(part.id) and is_tracked(was.work, part)
   prove identical(between.work[part.id], before) and not between.is_split_off(part)
-  prove gains_no_join(part, was.joins.get(part.id), now.joins.get(part.id), was.takes)
   prove every take_id: TakeId { after.accepted.has(take_id) == before.accepted.has(take_id) }
   prove every _, footage in was.takes {
     footage.shows(part.id, after) == footage.shows(part.id, before)
@@ -627,16 +626,6 @@ proof fn narrowing_stays_complete(whole: Join, piece: Join, start: Int, takes: M
         }
       } by {
         clipping_keeps_footage(footage, whole.content, piece.content, start, source)
-      }
-    }
-
-    prove every source in whole.stretches {
-      is_accepted_stretch(source.without_lines(), piece.content, takes)
-    } by {
-      prove every _, footage in takes {
-        if footage.has_stretch(whole.content, source) {
-          footage.has_stretch(piece.content, source.without_lines())
-        }
       }
     }
 

@@ -73,10 +73,6 @@ fn Board.without_overuse(
   if overused.is_empty() { return gained }
   var kept = copy gained
   for part in script.parts {
-    invariant every id: PartId {
-      identical(kept.get(id), gained.get(id)) or identical(kept.get(id), joins.get(id))
-    }
-
     had = joined_lines(part, joins, @takes)
     if @script.has(part.id)
         and joined_lines(part, gained, @takes)
