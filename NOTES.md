@@ -40,7 +40,7 @@
 - Lengths are checked in the same way when a cut part returns, or comes back in new pieces, and that puts a silent piece beside its whole or beside a piece that it has never been in the script with. The whole is the smallest that they're both in. It counts too if it's there, with or without `split_from`. Changing it doesn't let its earlier pieces off.
 - A retake of one piece spares the pieces that are in the script beside it. Of the take's other pieces, such as those of an earlier split, it reaches any that shares a line with it, and all of them if either is silent, or if its lines have been rewritten and aren't a run of the take's. Accepting one piece reaches only the pieces that were split from it and have a run of its lines, though its lines then count for others as below.
 - Accepting a take for a piece withdraws the retake of that piece, if it still has the same lines. Once no retake stands, each part that the take fits has it back as it was, accepted or unreviewed.
-- An open piece or whole that's unchanged gets, for each of its lines, the best footage that any of its scene's pieces or the whole has of that line. It's finished if all of that is accepted, `in_review` if none of it is turned down, and otherwise `retake`. Those takes are then in its `takes`. If a line has no footage, it gets none of them.
+- An open piece or whole that's unchanged gets, for each of its lines, the best footage that any of its scene's pieces or the whole has of that line. It's finished if all of that is accepted, `in_review` if none of it is turned down, and otherwise `retake`. Those takes are then in its `takes`. If a line has no footage, it gets none of them, and a part that's already finished gets no more.
 - That footage counts even if its piece has since been cut or changed, or overlaps another. It doesn't if that piece was last issued before the whole was changed, or is in the script and using it. Nor does it if a finished part in the script already counts the same line of it.
 - A whole's own take isn't put together with a reshoot if some of its lines were trimmed away and have never been in a piece. It stays `retake`. That doesn't apply once one of its pieces has been rewritten.
 - If a split is undone, the whole has its own takes back, less any that a piece still needs a retake of. A take that's accepted for every piece in the script counts for the whole and its other splits, if those pieces join up into its lines. If it repeats a line, they're joined in script order or else longest first, and no other order is tried. If it has ever had a silent piece, even one that has since been rewritten, they also need all of its length, and no silent piece may have been turned down.
@@ -52,7 +52,7 @@
 - If a revision or an acceptance would count a line of one of those takes twice, a part that's finished without it gives it up. Only if that isn't enough is the request refused.
 - Changing a whole ends its pieces' acceptances as far as it's concerned, until they're accepted again or return to the script. A whole that's rewritten as some of its old pieces, or as all of them in another order, is `changed`. One that returns with its pieces' changes is open even if those were reshot. It's then `in_review`, and an editor can accept the pieces' takes again.
 - Toward its whole, a piece counts no more length than it had when it was split off, and nor do its own pieces between them. They need the length that the whole had then. Splitting the whole again doesn't raise the share of a piece that brings its own footage. The piece itself stays finished at any length.
-- An episode that was saved before pieces could finish their whole gains that work when the server starts. If that would take it past its quota it's left as it was, and its reviews get 409 until a revision cuts enough of those parts.
+- An episode that an older release saved gains the work that this one would find, when the server starts. If that would take it past its quota it's left as it was, and its reviews get 409 until a revision cuts enough of those parts.
 - Nothing closes on the air date, and nothing is deleted. A take that was reported by mistake is set aside by calling for a retake.
 - A revision is at most 2 MiB and 2,000 parts, and other requests 64 KiB. A part has 1 to 8,000 eighths, and at most 200 actors and 500 lines. An episode keeps at most 10,000 parts (8 MB, with a further copy for each way that one is put together from its pieces' takes) and 10,000 takes (16 MB), and a write past that gets 409. So does one that gives its pieces more than 100,000 wholes in all, or 200,000 takes of their wholes, where a piece of a piece has two wholes.
 

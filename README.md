@@ -65,6 +65,8 @@ To split or merge scenes, move their parts. To split **in the middle of a part**
 
 To **rejoin** the pieces, bring the whole back in their place. It's finished if its unchanged pieces join up into it and each has an accepted take, its own or the whole's. Verdicts on those takes go on counting for it, and for its pieces if it's split again.
 
+To **split it another way, or merge some of its pieces,** give the new pieces new ids and the same `split_from`. Footage follows the lines. A piece or a whole is finished when each of its lines has accepted footage in some take of the scene, even if other pieces are unfilmed, turned down or rewritten. Accepting a take for a piece after all withdraws that piece's retake.
+
 ### The plan
 A plan is refused whole for the first of these: 409 `stale_plan`, 400 for a part that's listed twice or isn't in its script, and then 409 `nothing_to_film`, `booked_twice`, `actor_away` or `actor_clash`. Nothing else is refused for the plan's sake. Instead, a planned part is **at risk** while it has any of the problems `actor_away`, `actor_clash` or `too_late` (on or after its air date).
 
@@ -79,15 +81,31 @@ A plan or a call sheet loads each of its episodes, which takes about 5 s for fiv
 ### Limits of splitting
 Writers don't say where in its whole a piece comes, so:
 - **Overlapping pieces can both count a line that's said twice,** even if they're both the same one of the two.
-- **Pieces that repeat a line** are only joined if they've been in the script together, in script order or else longest first. A new piece is taken to come where the script's order puts it. If that gives two pieces the same stretch of a take, as it can when an old piece's id comes back in another place, the revision gets 400. Rejoining the whole and giving the pieces new ids usually avoids that.
+- **Pieces that repeat a line** are only joined if they've been in the script together, in script order or else longest first, or if each one's place is clear. A piece's place is clear if its lines come just once in its whole, or once the script's order has left it only one. It keeps that place from then on, so use a new id for the same words elsewhere.
+- **A piece whose place isn't clear stays open,** unless it has an accepted take of its own or of its whole, or the whole's pieces join up and have accepted footage of every place that it could be. Its footage doesn't count for another split either. It's still given a guessed place, and if that gives two pieces the same stretch of a take, the revision gets 400 or the acceptance 409. Issuing all of the pieces together, in order, makes their places clear. Rejoining the whole and giving the pieces new ids usually avoids the 400.
+- **A piece that repeats a line loses its place when it's rewritten.** What was accepted for it then only counts if its whole had already joined up.
 - **A silent piece could be any of its whole's footage.** It only joins up with pieces that it has been in the script with, and they need all of the length that the whole had when it was split. Once the whole is split another way, a retake may reopen more than was at fault, and an editor can accept the rest again.
-- **Each new silent piece needs every take of its rejoined whole,** which counts toward the episode's quota. So splitting it again gets 409 at a little over 300 pieces in each split. With over a thousand, the request may run out of memory and get 500. Nothing is saved in either case.
+- **A silent piece that has left the script holds back the others.** Until it has an accepted take of its own or of its whole, no part gets footage line by line from that scene, and none ever does if it was rewritten or the whole has changed since. A silent piece never gets footage in that way, and nor does its whole until their pieces have joined up once.
+- **Each new silent piece needs every take of its rejoined whole,** which counts toward the episode's quota. So splitting it again gets 409 at a little over 300 pieces in each split. The same goes for pieces that all say the same line, if their places aren't clear. With over a thousand, the request may run out of memory and get 500. Nothing is saved in either case.
+
+Whatever the lines are:
+- **Footage only follows lines that are a run of the whole, as it was last written.** A piece that mixes them with rewritten lines gets none. Once the whole is changed, its earlier pieces' footage doesn't follow until they're issued again.
+- **A trimmed whole isn't finished by a reshoot of what was left.** If it returns with lines that were never in a piece, it's `retake`. Issuing those lines as a piece first avoids that.
+
+### Episodes that an older release saved
+They're brought up to date when the server starts, so stop any older copies first. They keep their finished work, and gain what's now found line by line. A piece that had been finished by the same words from a piece beside it is reopened. These wrong answers can remain:
+
+| What it shows | When | What an editor can do |
+|-|-|-|
+| `finished`, though its take was turned down | The earliest releases didn't carry a piece's retake to the same lines in another split, and those now count for it | Call for each such retake again, naming the `piece`. The take's reviews list them |
+| `finished` by the same words elsewhere in its scene | A new piece was issued without the rest of a scene that repeats its lines, or such pieces were issued in another order. Its pieces and its whole may have the same footage | Call for a retake of the take that it shouldn't have, and then accept that take for the `piece` that was filmed. From then on, always name the `piece` when accepting it |
+| `retake`, though the retake was withdrawn, or was of other lines | A take had a retake of one piece, and no piece still has the accepted lines, as when the scene was trimmed. Older reviews don't say which lines a piece had | Accept the take again, for the open `piece`, or with none if all of it is good |
 
 ## What's proved, and what's tested
 The numbers are those of the rules in NOTES.md. src/promises.stet and src/histories.stet tell most of the proofs as short stories. They hold for every script and every take, with these gaps:
 - They're about one episode, or one date's calls, in memory. They start once a request has been read and its spelling tidied, so it can still be refused for its form, its size, a quota or a stale `based_on`.
 - They match lines by their words. If a scene says a line twice, they don't show that a piece has footage of the right one.
-- They say less about **joined takes,** where the takes of several pieces finish their whole or its other pieces. REVIEWS.md has three bugs there.
+- They say less about **joined takes,** where the takes of several pieces finish their whole or its other pieces. That includes any footage that's found line by line or after a withdrawn retake, even from one take.
 
 **Proved**
 - (1) An episode's length is its finished eighths plus its open ones, and none are open only if every part is finished.
@@ -116,6 +134,7 @@ The numbers are those of the rules in NOTES.md. src/promises.stet and src/histor
 
 **Checked on every call**
 - (5) The parts that a take finishes by itself have no line more often than the take does, and a silent piece fits in its whole when it's split off. It's proved that no revision or verdict gets past these checks. Counting lines by their words leaves the first of the limits of splitting.
+- (14) A part that was open is held in review if a report or a call for a retake would finish it. It's proved that neither gets past this check.
 - (1) The database refuses a saved length that isn't finished plus open.
 - (8) The database refuses to put a part on two days.
 
@@ -123,10 +142,11 @@ The numbers are those of the rules in NOTES.md. src/promises.stet and src/histor
 - Saving and loading, the routes, and the reason that a part is open, which `to_film` depends on. src/diary.tests is a plain model with splits, verdicts on pieces and old pages. Generated stories are played on it, on the board, and through the server and its database, and compared after each request.
 - (2) That a part keeps its work if it's cut, and returns in pieces.
 - (2) That pieces with takes of their own finish their whole, and that later verdicts and reports count for it and its other pieces.
-- (5) That joined takes count no line twice, and leave out no silent piece, and that overlapping pieces don't make up a whole.
+- (13, 15) That a part is only finished by footage of its own place, that splitting and merging cost no finished lines, and that a withdrawn retake doesn't count. src/continuity.tests knows where each piece really comes, and checks generated stories against the latest verdict on each line. It has no silent or overlapping pieces, which only the diary and examples cover.
+- (5) That joined takes count no line twice, and leave out no silent piece, and that overlapping pieces only make up a whole if each of its lines is plainly in one.
 - (5) That a returning silent piece has to fit, and that lengthening a piece finishes no more of its whole.
 - (5) That a silent piece holds its whole back, even once it's rewritten, and that splitting an accepted piece counts none of its lines twice.
 - Which plans are refused, the places that pieces and wholes take, wrapping a day, carrying its parts (11, 12), and the lists of days and unplanned parts. src/chart.tests is a plain model of those, which is played beside the diary.
 - (10) That the plan changes no work and blocks no change. The diary knows nothing of the plan, and still agrees with a server that has one.
 - (7, 8, 11) Simultaneous changes, plans and carries, in simulated orders and on the built server.
-- Spelling and invisible characters, roles, retries, the migrations of saved parts, and the largest and costliest episodes and days (test/, and slow/, which is run by hand).
+- Spelling and invisible characters, roles, retries, the migrations of saved parts and takes, and the largest and costliest episodes and days (test/, and slow/, which is run by hand).

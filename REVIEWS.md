@@ -1,5 +1,7 @@
 # Reviews
 
+Bugs 1 to 3 and 5 to 8 have since been fixed. README.md says what an episode that an older release saved can still show, which includes bug 4.
+
 ## 2027-01-07, at 48422a4
 
 Three bugs, all in pieces that have takes of their own. None in the plan or in carrying.
