@@ -41,7 +41,7 @@
 - A retake of one piece spares the pieces that are in the script beside it. Of the take's other pieces, such as those of an earlier split, it reaches any that shares a line with it, and all of them if either is silent, or if its lines have been rewritten and aren't a run of the take's. Accepting one piece reaches only the pieces that were split from it and have a run of its lines, though its lines then count for others as below.
 - Accepting a take for a piece withdraws the retake of that piece, if it still has the same lines. Once no retake stands, each part that the take fits has it back as it was, accepted or unreviewed.
 - An open piece or whole that's unchanged gets, for each of its lines, the best footage that any of its scene's pieces or the whole has of that line. It's finished if all of that is accepted, `in_review` if none of it is turned down, and otherwise `retake`. Those takes are then in its `takes`. If a line has no footage, it gets none of them, and a part that's already finished gets no more.
-- That footage counts even if its piece has since been cut or changed, or overlaps another. It doesn't if that piece was last issued before the whole was changed, or is in the script and using it. Nor does it if a finished part in the script already counts the same line of it.
+- That footage counts even if its piece has since been cut or changed, or overlaps another. It doesn't if that piece was last issued before the whole was changed, or is in the script just as it was filmed. Nor does it if a finished part in the script already counts the same line of it.
 - A whole's own take isn't put together with a reshoot if some of its lines were trimmed away and have never been in a piece. It stays `retake`. That doesn't apply once one of its pieces has been rewritten.
 - If a split is undone, the whole has its own takes back, less any that a piece still needs a retake of. A take that's accepted for every piece in the script counts for the whole and its other splits, if those pieces join up into its lines. If it repeats a line, they're joined in script order or else longest first, and no other order is tried. If it has ever had a silent piece, even one that has since been rewritten, they also need all of its length, and no silent piece may have been turned down.
 - A whole is finished when unchanged pieces join up into it in the same way, cut or not, and each has an accepted take, its own or the whole's. If it repeats a line or has had a silent piece, they have to have been in the script together. A verdict counts for it at once, and it keeps that work even if a piece is changed before it returns.

@@ -955,6 +955,22 @@ test "a piece doesn't take up a line that a finished piece beside it counts" {
   expect board.open_ids() == ["q2", "r1"]
 }
 
+test "a piece has its line of a take whose own id now has the same words elsewhere" {
+  lines: [Str] = ["Git.", "Dur.", "Git.", "Bir."]
+  pieces = [piece("q1", "q", 6, lines[..3]), piece("q2", "q", 2, lines[3..])]
+  var board = unfilmed_q(lines)
+  board.write(pieces)
+  board.finish(pieces[..each(1, 2)])
+  board.issue(whole_q(lines))
+  board.write([piece("q1", "q", 4, lines[..2]), piece("q3", "q", 2, ["Git."]), pieces[1]])
+  expect board.open_ids().all(id => id == "q2")
+
+  // It keeps that if it was saved with no place settled.
+  for _, edit work in board.work { work.lines_after = none }
+  board.upgrade()
+  expect board.open_ids().all(id => id == "q2")
+}
+
 test "accepting a take that fits only cut pieces finishes nothing once their whole has changed" {
   var board = unfilmed_q()
   board.finish(halves())

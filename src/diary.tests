@@ -1160,8 +1160,13 @@ fn Diary.gathered_from(self, scene: Written, written: Written) -> Join? {
 
   lines = written.look.lines
   slots = (try @best_by_line(scene)).slots_for(lines, try @place_in_scene(scene, written), false)
-  others = slots.filter(slot => slot.piece != written.beat)
-  if @is_in_use(Join { look: written.look, slots: others }) { return none }
+  used = slots.flat_map(slot => slot.marks.keys()).map(id => @takes[id])
+  if @pages().any(
+    other => other != written
+      and used.any(filmed => filmed.beat == other.beat and filmed.look == other.look)
+  ) {
+    return none
+  }
 
   // A whole that was only trimmed isn't joined up with a reshoot of the rest.
   pieces = @members_of(scene)[1..]

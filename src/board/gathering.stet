@@ -81,9 +81,9 @@ fn Board.found_by_line(
 
       placed = work[id].placed_in(scene, work) else continue
       join = best.narrowed_to(placed) else continue
-      is_lent = join.stretches.any(
-        stretch => stretch.piece != id and stretch.is_in_use(join.content, script, work)
-      )
+      is_lent = join.stretches.any(stretch => {
+        stretch.takes.any(at => @takes[at].part != id and @takes[at].is_of_the_script(script, work))
+      })
 
       is_trimmed_and_reshot = id == scene
         and join.stretches.any(stretch => stretch.takes.any(at => @takes[at].part != scene))
@@ -93,6 +93,11 @@ fn Board.found_by_line(
   }
 
   found
+}
+
+// Whether the part that was filmed is in the script, just as it was then.
+fn Take.is_of_the_script(self, script: Script, work: Map<PartId, Work>) -> Bool {
+  script.has(@part) and work[@part].content == @content
 }
 
 fn is_covered(part: Part, work: Work, joins: Joins, takes: Map<TakeId, Take>) -> Bool {

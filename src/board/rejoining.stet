@@ -166,11 +166,11 @@ fn Board.gain(self, edit joins: Joins, id: PartId, found: [Join]) {
 
 // Whether one of these pieces is in the script, and is using its own lines there.
 fn Join.is_in_use(self, script: Script, work: Map<PartId, Work>) -> Bool {
-  @stretches.any(stretch => stretch.is_in_use(@content, script, work))
-}
-
-fn Stretch.is_in_use(self, content: Content, script: Script, work: Map<PartId, Work>) -> Bool {
-  @from < @to and script.has(@piece) and work[@piece].content.includes(@of(content))
+  @stretches.any(stretch => {
+    stretch.from < stretch.to
+      and script.has(stretch.piece)
+      and work[stretch.piece].content.includes(stretch.of(@content))
+  })
 }
 
 // The parts of `script`, and their wholes.
