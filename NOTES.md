@@ -1,24 +1,18 @@
 # Notes
 
-## Open questions
-- **Does a finished piece keep its work when a split is moved after another piece was rewritten?** REVIEWS.md left that to the owner, whose ticket says both that it stays as it is and that splitting unchanged lines never costs finished work. Rule 15 wins for the unchanged lines, so r1 there is now `finished`. The piece with rewritten lines is still `not_filmed`.
-
 ## Rules that must always hold
 1. An episode's current length always equals its finished eighths plus its open eighths.
-2. Renumbering, moving, splitting or merging scenes never costs us finished work. Nor does rejoining finished pieces into their unchanged whole, or splitting it again, within the limits that README.md gives. A revision that only renumbers or moves parts never finishes one, even a piece or a rejoined whole.
+2. Renumbering, moving, splitting or merging scenes never costs finished work. Nor does splitting, merging or rejoining a part's unchanged lines, whatever has become of its other pieces, within the limits that README.md gives.
 3. Changing a part's cast, setting or dialogue always reopens it, however it came to be finished.
 4. Footage of a cut scene counts again if the scene returns unchanged.
-5. Nothing is called finished unless an editor accepted footage of all of it as it's now written.
+5. Nothing is called finished unless an editor accepted footage of all of it as it's now written. So a piece that returns unchanged is never finished by footage of another place in its whole.
 6. Every open part is listed under its location and under each of its actors, and no other part is.
 7. Nobody's revision, report or review is lost because someone else sent theirs at the same time.
 8. Every eighth still to film counts exactly once, as planned, at risk or unplanned. No part is ever on two days, whatever is sent at the same time.
 9. An actor is never called while away, or by two units on one date, unless the call sheets show it.
 10. The plan never changes what's finished, or blocks a revision, report, review or absence.
 11. Each part in a report's `carried` is on the new day and no other, after the parts that were already there, which keep their order.
-12. A report without `carry_to` puts no part on a day, and changes no day's version.
-13. A piece that returns unchanged is never finished by footage of another place in its scene.
-14. A report, or a call for a retake, never finishes a part.
-15. Splitting or merging unchanged lines never costs finished work, whatever has become of the scene's other pieces, within the limits that README.md gives.
+12. A report, a call for a retake, or a revision that only renumbers or moves parts never finishes a part, even a piece or a rejoined whole.
 
 ## Other rules
 - One server holds one serial, and all of its crew can read all of its episodes.
@@ -34,6 +28,7 @@
 - A revision or a report with a mistake in it is refused whole. Either may have no scenes.
 - A `split_from` has to be given when the piece first appears, and name a part that an earlier revision had and this one doesn't.
 - A split can be moved to another line, and keep the whole's work, if the whole returns first, even to be cut again, or if the pieces get new ids. Otherwise the same pieces have other dialogue, so they reopen, and an editor can accept the whole's take again.
+- If a split is moved after a piece was rewritten, the unchanged lines keep their work, and the new piece that has rewritten lines is `not_filmed`.
 - Recasting a whole doesn't end its cut pieces' own acceptances. If it's changed back it's open, but its old pieces return finished, and then count for it.
 - A line of a take finishes only one part of the script. A revision that would count it for two gets 400, so give one of them a new id and no `split_from`. An acceptance that would gets 409 `footage_used_twice`, so name the piece that it's for. Likewise, when an accepted piece is split, or a split piece is accepted, its pieces can't count a line more often than it has it.
 - When a silent piece is split off, its whole's unchanged pieces can come to at most an eighth more than the whole, or the revision gets 400. That's so even if the whole has no takes, and however many pieces there are. After that, their lengths can change like any part's. A split with no silent piece can have any length, and a new part with no `split_from` is always allowed.
@@ -66,7 +61,7 @@
 - A piece is from another split if it has never been in the script with one of those that leave. So if one revision cuts a piece and brings back another of the same split, that's a return, and it's unplanned.
 - A place is only handed on within one revision, and to the nearest relatives. So a piece that's split gives its place to its own pieces, and to no other part.
 - A report with a `unit` takes the rest of its episode off that unit's day on `shot_on`. `dropped` is in shooting order. The day can still be planned again.
-- If it gives `carry_to` too, all of `dropped` goes on the end of that day, in the same order. Other episodes' parts wait for their own reports. With nothing to carry, that day is left alone.
+- If it gives `carry_to` too, all of `dropped` goes on the end of that day, in the same order. Without it, they're unplanned. Other episodes' parts wait for their own reports. With nothing to carry, that day is left alone.
 - A part is carried even if its actor is away or with another unit, if the day already has a problem, or if that takes it past 200 parts or five episodes. The day's next plan still has to be within those limits.
 - `carry_to` has to be another day, dated on or after `shot_on`, in a report with a `unit`. Otherwise the report gets 400, even if there's nothing to carry.
 - A plan with more than 200 parts or five episodes gets 400 before its version is looked at. An episode that doesn't exist is treated as one that lacks the part. A path with no such date or unit gets 404.

@@ -110,7 +110,7 @@ The numbers are those of the rules in NOTES.md. src/promises.stet and src/histor
 **Proved**
 - (1) An episode's length is its finished eighths plus its open ones, and none are open only if every part is finished.
 - (2) A finished part stays finished through a revision that keeps its cast, setting and dialogue, in any scene and position. An open one stays open, unless it's a piece or has been split.
-- (2) A revision that only renumbers or moves parts finishes none of them, even a piece or a rejoined whole.
+- (12) A revision that only renumbers or moves parts finishes none of them, even a piece or a rejoined whole.
 - (2) When a revision replaces a finished part with pieces, each unchanged piece is finished, even if its id has been used for that before, or the part was finished by joined takes.
 - (2) When an unchanged whole replaces its pieces, it's finished if they have just its lines between them, and the same take of the whole is accepted for every one. That's only tested if it has had a silent piece, or repeats a line and has its pieces out of order.
 - (3) A part whose cast, setting or dialogue changes from one revision to the next is open, however it was finished.
@@ -134,7 +134,7 @@ The numbers are those of the rules in NOTES.md. src/promises.stet and src/histor
 
 **Checked on every call**
 - (5) The parts that a take finishes by itself have no line more often than the take does, and a silent piece fits in its whole when it's split off. It's proved that no revision or verdict gets past these checks. Counting lines by their words leaves the first of the limits of splitting.
-- (14) A part that was open is held in review if a report or a call for a retake would finish it. It's proved that neither gets past this check.
+- (12) A part that was open is held in review if a report or a call for a retake would finish it. It's proved that neither gets past this check.
 - (1) The database refuses a saved length that isn't finished plus open.
 - (8) The database refuses to put a part on two days.
 
@@ -142,11 +142,11 @@ The numbers are those of the rules in NOTES.md. src/promises.stet and src/histor
 - Saving and loading, the routes, and the reason that a part is open, which `to_film` depends on. src/diary.tests is a plain model with splits, verdicts on pieces and old pages. Generated stories are played on it, on the board, and through the server and its database, and compared after each request.
 - (2) That a part keeps its work if it's cut, and returns in pieces.
 - (2) That pieces with takes of their own finish their whole, and that later verdicts and reports count for it and its other pieces.
-- (13, 15) That a part is only finished by footage of its own place, that splitting and merging cost no finished lines, and that a withdrawn retake doesn't count. src/continuity.tests knows where each piece really comes, and checks generated stories against the latest verdict on each line. It has no silent or overlapping pieces, which only the diary and examples cover.
+- (2, 5) That a part is only finished by footage of its own place, that splitting and merging cost no finished lines, and that a withdrawn retake doesn't count. src/continuity.tests knows where each piece really comes, and checks generated stories against the latest verdict on each line. It has no silent or overlapping pieces, which only the diary and examples cover.
 - (5) That joined takes count no line twice, and leave out no silent piece, and that overlapping pieces only make up a whole if each of its lines is plainly in one.
 - (5) That a returning silent piece has to fit, and that lengthening a piece finishes no more of its whole.
 - (5) That a silent piece holds its whole back, even once it's rewritten, and that splitting an accepted piece counts none of its lines twice.
-- Which plans are refused, the places that pieces and wholes take, wrapping a day, carrying its parts (11, 12), and the lists of days and unplanned parts. src/chart.tests is a plain model of those, which is played beside the diary.
+- Which plans are refused, the places that pieces and wholes take, wrapping a day, carrying its parts (11), and the lists of days and unplanned parts. src/chart.tests is a plain model of those, which is played beside the diary.
 - (10) That the plan changes no work and blocks no change. The diary knows nothing of the plan, and still agrees with a server that has one.
 - (7, 8, 11) Simultaneous changes, plans and carries, in simulated orders and on the built server.
 - Spelling and invisible characters, roles, retries, the migrations of saved parts and takes, and the largest and costliest episodes and days (test/, and slow/, which is run by hand).
