@@ -738,6 +738,40 @@ test "characters that nobody can see reopen nothing, and make no second actor" {
   })
 }
 
+test "a curly apostrophe is a change, and after a change back the take can be accepted again" {
+  with_server(() => {
+    unit = Unit()
+    straight = ["Ali'yi gördüm."] + four_lines[1..]
+    unit.finish_q(straight)
+    unit.write([whole_q(["Ali’yi gördüm."] + four_lines[1..])])
+    expect unit.summary() == "changed 0/8"
+    refused = unit.review(1, "accept")
+    expect refused.status() == 409 and refused.text_at("code") == "outdated_take"
+
+    unit.write([whole_q(straight)])
+    expect unit.summary() == "in_review 0/8"
+    unit.judge(1, :accept)
+    expect unit.summary() == "finished 8/0"
+  })
+}
+
+test "a part that moves to another episode is new there, and its work waits in the first" {
+  with_server(() => {
+    unit = Unit()
+    unit.finish_q()
+    unit.write([])
+    _ = plan(13)
+    unit.revise([scene_of(whole_q())], episode: 13)
+    expect unit.writer.get("/episodes/13/parts").text_at("parts.0.status") == "not_filmed"
+    expect unit.writer.get("/episodes/13").json_at("eighths")
+      == `{"length":8,"finished":0,"open":8}`
+    expect unit.editor.post("/episodes/13/takes/1/reviews", `{"verdict":"accept"}`).status() == 404
+
+    unit.write([whole_q()])
+    expect unit.summary() == "finished 8/0"
+  })
+}
+
 test "lengthening an accepted piece doesn't finish the rest of its whole" {
   with_server(() => {
     unit = Unit()
@@ -1190,6 +1224,19 @@ test "a plan can't call an actor who's away, or with another unit" {
   })
 }
 
+test "an absence for MARIA isn't one for Maria, whose capitals are MARİA" {
+  with_server(() => {
+    unit = Unit()
+    unit.write([part("q", 8, ["Maria"], four_lines)])
+    expect send_away("MARIA", [monday]).status() == 200
+    sheet = unit.propose(monday_1, ["q"])
+    expect sheet.status() == 200 and sheet.json_at("by_actor") == `{"MARİA":8}`
+    expect unit.problems(monday_1) == ["[]"]
+    expect send_away("Maria", [monday]).status() == 200
+    expect unit.problems(monday_1) == [`["actor_away"]`]
+  })
+}
+
 test "of two units that call one actor at once, for different episodes, one is refused" {
   with_two_episodes(unit => {
     expect unit.race([(monday_1, "a"), (monday_2, "d")]).sorted() == ["actor_clash", "ok"]
@@ -1558,6 +1605,22 @@ test "a retake that was withdrawn doesn't count when the whole returns" {
   })
 }
 
+test "accepting a turned-down take for one piece leaves the rest of it turned down" {
+  with_server(() => {
+    unit = Unit()
+    unit.write([whole_q()])
+    unit.film(1, "q")
+    unit.judge(1, :retake)
+    unit.write(halves()[..1])
+    unit.judge(1, :accept, "q1")
+    expect unit.summary() == "finished 4/0"
+    unit.write([whole_q()])
+    expect unit.summary() == "retake 0/8"
+    unit.write(halves())
+    expect unit.summary() == "finished retake 4/4"
+  })
+}
+
 // ## Wrapping a day
 
 // Reports these scenes of the first revision, as shot on Monday.
@@ -1599,6 +1662,20 @@ test "with no unit, a part that was filmed from old pages stays on its day" {
     expect unit.on(monday_1) == ["a"]
     expect unit.writer.get(monday_1).text_at("parts.0.status") == "changed"
     expect unit.outlook() == (8, 0, 6)
+  })
+}
+
+test "a report whose date is mistyped is filed, and leaves the real day unwrapped" {
+  with_server(() => {
+    unit = Unit()
+    unit.write([whole_q()])
+    unit.book(monday_1, ["q"])
+    filed = unit.director.post(
+      "/episodes/12/reports",
+      `{"shot_on":"2072-03-01","unit":1,"revision":1,"scenes":[]}`,
+    )
+    expect filed.status() == 201 and filed.json_at("dropped") == "[]"
+    expect unit.on(monday_1) == ["q"]
   })
 }
 
@@ -1730,6 +1807,34 @@ test "an actor who can't come doesn't stop a carry, and the call sheets show it"
     // Nor do the problems that a day already has.
     expect unit.carry(tuesday_1, from: tuesday_2, episode: 13).json_at("carried") == `["d"]`
     expect unit.problems(tuesday_1) == ["[]", "[]", `["actor_away"]`, "[]"]
+  })
+}
+
+test "a day that's carried an actor who's away can only be planned again without that part" {
+  with_server(() => {
+    unit = Unit()
+    unit.write([whole_q()])
+    unit.book(monday_1, ["q"])
+    expect send_away("Can", [tuesday]).status() == 200
+    expect unit.carry(tuesday_1).json_at("carried") == `["q"]`
+    refused = unit.propose(tuesday_1, ["q"], based_on: 1)
+    expect refused.status() == 409 and refused.text_at("code") == "actor_away"
+    expect unit.version(tuesday_1) == 1
+    expect unit.propose(tuesday_1, [], based_on: 1).status() == 200
+    expect unit.outlook() == (0, 0, 8)
+  })
+}
+
+test "a part that's carried to a day that has been wrapped still counts as planned" {
+  with_server(() => {
+    unit = Unit()
+    unit.write([whole_q()])
+    unit.book(monday_1, ["q"])
+    wrap_tuesday = `{"shot_on":"2027-03-02","unit":1,"revision":1,"scenes":[]}`
+    expect unit.director.post("/episodes/12/reports", wrap_tuesday).status() == 201
+    expect unit.carry(tuesday_1).json_at("carried") == `["q"]`
+    expect unit.on(tuesday_1) == ["q"] and unit.problems(tuesday_1) == ["[]"]
+    expect unit.outlook() == (8, 0, 0) and unit.unplanned("12").is_empty()
   })
 }
 
