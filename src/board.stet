@@ -1,9 +1,12 @@
 // The rules that match an episode's footage to its script. Nothing here touches the database.
-part board/gathering
+// board/footage.stet says how a take comes to count for a part, and is the place to start.
+part board/crediting
+part board/footage
+part board/joining_by_line
+part board/joining_by_piece
 part board/joins
 part board/lemmas
 part board/placing
-part board/rejoining
 part board/returning
 part board/reviewing
 part board/revising

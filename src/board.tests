@@ -8,7 +8,7 @@ fn Board.film(edit self, id: Str) -> TakeId {
   written = @script.parts.first_where(found => found.id == id) else panic("no such part")
   footage = Take { id: @takes.size + 1, part: id, content: written.content }
   @takes[footage.id] = footage
-  @rejoin()
+  @match_new_takes()
   footage.id
 }
 

@@ -333,7 +333,7 @@ pub Migrations is db.Schema {
       message: "an episode keeps at most 8 MB of parts, including the ways that they join up",
     ),
 
-    // SQL can't find joins, so these episodes are marked for `storage.join_saved_pieces`.
+    // SQL can't find joins, so these episodes are marked for `storage.upgrade_saved_episodes`.
     db.step(
       "mark_unjoined",
       """
@@ -395,7 +395,7 @@ pub Migrations is db.Schema {
         """,
     ),
 
-    // Footage is now found line by line, so these go through `storage.join_saved_pieces` again.
+    // Footage is now found line by line, so these are marked to be upgraded again.
     db.step(
       "mark_ungathered",
       """

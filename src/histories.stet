@@ -31,7 +31,7 @@ fn apply(edit board: Board, event: Event) {
 
   match event {
     :revision(script) => board.revise(script) catch _ {}
-    :report => board.rejoin()
+    :report => board.match_new_takes()
     :review(id, verdict, piece) => board.review(id, verdict, piece) catch _ {}
   }
 }

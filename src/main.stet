@@ -62,7 +62,7 @@ fn main() {
   // A change may spend its CPU time between two statements, when it has a plan to follow too.
   opened.idle_transaction_timeout = 10s
   opened.migrate<database.Migrations>()
-  with Db = opened { storage.join_saved_pieces() }
+  with Db = opened { storage.upgrade_saved_episodes() }
 
   // Up to four cores serve requests. They share what's created above, and the database's
   // connections. Each has its own copy of anything that's created inside this call.

@@ -14,7 +14,7 @@ pub fn send(edit board: Board, request: Request) {
       board = Board.restore(
         board.revision, board.script, board.work, board.joins, takes, board.rulings,
       ) else panic("only the takes differ")
-      board.rejoin()
+      board.match_new_takes()
     }
     :review(id, verdict, piece) => board.review(id, verdict, piece)
   }

@@ -138,7 +138,7 @@ fn file_report(
     where cardinality(wholes) > 0 and (id = any({ids}) or wholes && {ids}::text[]) limit 1
     """)
   if piece is not none {
-    _ = storage.update(edit tx, locked, loaded => loaded.rejoin())
+    _ = storage.update(edit tx, locked, loaded => loaded.match_new_takes())
   } else if bookings.has_any(edit tx, episode, ids) {
     // Only the plan has to follow. Rejoining for its sake could change what's finished.
     _ = storage.update(edit tx, locked, _ => {})

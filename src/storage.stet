@@ -135,9 +135,10 @@ pub fn update(
   totals
 }
 
-// Gives the episodes that an older release saved the joins that this one would have found. One that
-// would go over its quota is left as it was.
-pub fn join_saved_pieces() {
+// Runs `Board.upgrade` on each episode that a migration has marked `is_unjoined`. That can take
+// joins away as well as add them, so it may finish or reopen parts, and their plan follows. An
+// episode that would go over its quota is left as it was.
+pub fn upgrade_saved_episodes() {
   for episode in db.all<EpisodeNumber>("select number from {access.episodes()} where is_unjoined") {
     db.transaction(tx => {
       locked = access.lock_episode(edit tx, episode)

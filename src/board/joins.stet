@@ -323,7 +323,7 @@ fn drop_spare_joins(
     script.has(id) or identical(joins.get(id), (old joins).get(id))
   }
 
-  claim joins_nothing_new(work, old joins, joins)
+  claim relies_only_on_work(work, old joins, joins)
 
   claim every part in script.parts {
     is_spared(part, work[part.id], (old joins).get(part.id), joins.get(part.id), takes)
@@ -336,7 +336,7 @@ fn drop_spare_joins(
       script.has(id) or identical(joins.get(id), (old joins).get(id))
     }
 
-    invariant joins_nothing_new(work, old joins, joins)
+    invariant relies_only_on_work(work, old joins, joins)
 
     invariant every other in script.parts[at..] {
       identical(joins.get(other.id), (old joins).get(other.id))

@@ -119,7 +119,7 @@ pub fn Board.review(edit self, take_id: TakeId, verdict: Verdict, piece: PartId?
 
   @rulings[take_id] = @rulings_after(take_id, verdict, piece)
   if verdict is :accept { drop_spare_joins(edit joins, @script, @work, @takes) }
-  joins = @refreshed(joins)
+  joins = @joined_both_ways(joins)
   if verdict is :retake { hold_open(edit joins, open, @takes) }
   @joins = joins
   prove if marks_fit(old self) { marks_fit(self) } by {

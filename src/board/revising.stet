@@ -16,7 +16,7 @@ pub fn Board.revise(edit self, script: Script) {
 
   // It calls no footage accepted that wasn't before.
   claim accepts_nothing_new(old @work, @work)
-    and gathers_nothing_new(@work, @rulings, old @joins, @joins)
+    and relies_only_on_work_or_rulings(@work, @rulings, old @joins, @joins)
   claim if marks_fit(old self) { marks_fit(self) }
 
   // A part that stays in the script is open if its cast, setting or lines change.
@@ -145,7 +145,7 @@ fn Board.carry_work_to(edit self, script: Script) {
     identical(@script, script)
       and identical(@rulings, old @rulings)
       and is_revised(old self, script, self)
-      and gathers_nothing_new(@work, @rulings, old @joins, @joins)
+      and relies_only_on_work_or_rulings(@work, @rulings, old @joins, @joins)
   } else {
     identical(self, old self)
   }
@@ -185,7 +185,7 @@ fn Board.carry_work_to(edit self, script: Script) {
   @check_lengths(script, work)
   @check_returns(script, work)
 
-  joins = @carried_joins(script, work)
+  joins = @joins_after_revision(script, work)
   if overused_takes(script, work, joins, @takes).first() is some(id) {
     fail Flaw.footage_used_twice(@takes[id].part)
   }
@@ -197,35 +197,35 @@ fn Board.carry_work_to(edit self, script: Script) {
 }
 
 // Returns the joins that count in the next revision, which has this `script` and `work`.
-fn Board.carried_joins(self, script: Script, work: Map<PartId, Work>) -> Joins {
+fn Board.joins_after_revision(self, script: Script, work: Map<PartId, Work>) -> Joins {
   proved require every part in script.parts {
     work.get(part.id) is some(carried) and is_carried(self, part, carried)
   }
 
   proved require every id: PartId { script.has(id) or identical(work.get(id), @work.get(id)) }
   claim are_all_joins_carried(self, script, work, result)
-  claim gathers_nothing_new(work, @rulings, @joins, result)
+  claim relies_only_on_work_or_rulings(work, @rulings, @joins, result)
 
-  rejoined = @rejoined_unless_moved(script, work)
-  var joins = copy rejoined
+  by_piece = @joined_by_piece_unless_moved(script, work)
+  var joins = copy by_piece
   for at, part in script.parts {
-    invariant every id: PartId { script.has(id) or identical(joins.get(id), rejoined.get(id)) }
-    invariant joins_nothing_new(work, rejoined, joins)
+    invariant every id: PartId { script.has(id) or identical(joins.get(id), by_piece.get(id)) }
+    invariant relies_only_on_work(work, by_piece, joins)
     invariant every later in script.parts[at..] {
-      identical(joins.get(later.id), rejoined.get(later.id))
+      identical(joins.get(later.id), by_piece.get(later.id))
     }
 
     invariant every done in script.parts[..at] {
-      are_joins_carried(self, rejoined, done, work[done.id], joins.get(done.id))
+      are_joins_carried(self, by_piece, done, work[done.id], joins.get(done.id))
     }
 
     invariant every done in script.parts[..at] {
       if @script.has(done.id) {
-        gains_no_join(done, rejoined.get(done.id), joins.get(done.id), @takes)
+        gains_no_join(done, by_piece.get(done.id), joins.get(done.id), @takes)
       }
     }
 
-    if @joins_for(part, script, work, rejoined) is some(known) { joins[part.id] = known }
+    if @joins_for(part, script, work, by_piece) is some(known) { joins[part.id] = known }
   }
 
   prove every part in script.parts {
@@ -238,24 +238,24 @@ fn Board.carried_joins(self, script: Script, work: Map<PartId, Work>) -> Joins {
     are_joins_carried(self, @joins, part, work[part.id], joins.get(part.id))
   }
 
-  if not @script.is_only_moved_in(script) { joins = @gathered(script, work, joins) }
+  if not @script.is_only_moved_in(script) { joins = @joined_by_line(script, work, joins) }
   drop_spare_joins(edit joins, script, work, @takes)
   joins
 }
 
 // Looking again can find a join that the last request missed, and so can a new order of pieces. A
 // revision that only moves parts gives them none of those.
-fn Board.rejoined_unless_moved(self, script: Script, work: Map<PartId, Work>) -> Joins {
-  claim only_gains_joins(@joins, result, work, @takes) and joins_nothing_new(work, @joins, result)
+fn Board.joined_by_piece_unless_moved(self, script: Script, work: Map<PartId, Work>) -> Joins {
+  claim only_gains_joins(@joins, result, work, @takes) and relies_only_on_work(work, @joins, result)
   claim if only_moves(@script, script) {
     every part in script.parts { identical(result.get(part.id), @joins.get(part.id)) }
   }
 
-  var joins = @rejoined(script, work, @joins)
+  var joins = @joined_by_piece(script, work, @joins)
   if not @script.is_only_moved_in(script) { return joins }
   for at, part in script.parts {
     invariant only_gains_joins(@joins, joins, work, @takes)
-      and joins_nothing_new(work, @joins, joins)
+      and relies_only_on_work(work, @joins, joins)
     invariant every done in script.parts[..at] {
       identical(joins.get(done.id), @joins.get(done.id))
     }
@@ -456,150 +456,6 @@ fn Board.check_heirs(self, script: Script, work: Map<PartId, Work>) {
       if not share.is_enough_for(finished_by(take_id, share, script, work)) {
         fail Flaw.footage_used_twice(id)
       }
-    }
-  }
-}
-
-// ## Crediting a whole with its pieces
-
-// Whether the script has all of the part `id` in pieces, and this take is accepted for each.
-pub fn Board.pieces_make_up(self, id: PartId, take_id: TakeId) -> Bool {
-  claim if is_accepted_in_pieces(self, id, take_id) { result }
-  claim if result {
-    @work.get(id) is some(work) and may_gain(self, id, work, take_id) and not is_plain(@work, id)
-  }
-
-  whole = @work.get(id) else return false
-  footage = @takes.get(take_id) else return false
-  pieces = pieces_of(id, @script, @work)
-  proof accepted_pieces_back_their_whole(self, pieces, whole.content, take_id)
-
-  not pieces.is_empty()
-    and pieces.all(piece => @work[piece.id].accepted.has(take_id))
-    and footage.shows(id, whole)
-    and whole.content.is_made_of(pieces)
-    // Lines can't show that a silent stretch is missing, or was turned down and then rewritten.
-    and (not @work.any((_, work) => work.is_silence_in(id))
-      or (have_the_length_of(id, pieces.map(piece => piece.id), @work)
-        and not @work.any((_, work) => work.is_silence_in(id) and work.rejected.has(take_id))))
-}
-
-// Whether `pieces` have all of the length that the part `id` had when it was split. Neither a piece
-// nor its own pieces count for more than it had when it was split off.
-fn have_the_length_of(id: PartId, pieces: [PartId], work: Map<PartId, Work>) -> Bool {
-  var uncounted = Map<PartId, Int>(), length = 0, needed = 1
-  for piece in pieces {
-    var through = piece, eighths: Int = work[piece].eighths
-    while work[through].origin is some(origin) {
-      edit left = uncounted.get_or_insert(through, origin.eighths)
-      eighths = min(eighths, left)
-      left -= eighths
-      if origin.whole == id {
-        length += eighths
-        needed = max(needed, origin.whole_eighths)
-        break
-      }
-
-      through = origin.whole
-    }
-  }
-
-  length >= needed
-}
-
-// Each whole, with each take that's accepted for a piece of it in the script but not for it.
-fn Board.partly_accepted(self) -> Set<(PartId, TakeId)> {
-  claim every part in @script.parts {
-    every id in @work[part.id].wholes {
-      every take_id in @work[part.id].accepted {
-        result.has((id, take_id)) or not @work.has(id) or @work[id].accepted.has(take_id)
-      }
-    }
-  }
-
-  var found = Set<(PartId, TakeId)>()
-  for part in @script.parts {
-    work = @work[part.id]
-    for id in work.wholes {
-      for take_id in work.accepted {
-        if @work.get(id) is some(whole) and not whole.accepted.has(take_id) {
-          found.add((id, take_id))
-        }
-      }
-    }
-  }
-
-  found
-}
-
-// Accepting a take for every piece is as good as accepting it for their whole. That's recorded
-// before the pieces leave the script, and it only concerns parts that are cut.
-fn Board.credited_work(self) -> Map<PartId, Work> {
-  claim is_credited(self, result)
-  claim every id, _ in @work {
-    every take_id: TakeId {
-      if is_accepted_in_pieces(self, id, take_id) and not @script.has(id) {
-        result[id].accepted.has(take_id)
-      }
-    }
-  }
-
-  var credited = copy @work
-  candidates = @partly_accepted()
-  for (whole, take_id) in candidates {
-    invariant is_credited(self, credited)
-    invariant every (id, done) in candidates {
-      if not _rest.has((id, done))
-          and is_accepted_in_pieces(self, id, done)
-          and not @script.has(id) {
-        credited[id].accepted.has(done)
-      }
-    }
-
-    // Crediting a whole also credits those inside it, which then needn't be looked at.
-    if not credited[whole].accepted.has(take_id) and @pieces_make_up(whole, take_id) {
-      @credit(edit credited, whole, take_id)
-    }
-  }
-
-  prove every id, work in @work {
-    every take_id: TakeId {
-      if is_accepted_in_pieces(self, id, take_id) {
-        candidates.has((id, take_id)) or work.accepted.has(take_id)
-      }
-    }
-  } by {
-    if is_accepted_in_pieces(self, id, take_id) {
-      first = pieces_of(id, @script, @work)[0]
-      prove @script.parts.has(first)
-        and @work[first.id].wholes.has(id)
-        and @work[first.id].accepted.has(take_id)
-    }
-  }
-
-  credited
-}
-
-fn Board.credit(self, edit credited: Map<PartId, Work>, whole: PartId, take_id: TakeId) {
-  proved require is_credited(self, credited)
-  proved require @work.get(whole) is some(work)
-    and may_gain(self, whole, work, take_id)
-    and not is_plain(@work, whole)
-  claim is_credited(self, credited)
-  claim every id, was in old credited { only_gains(was, credited[id]) }
-  claim @script.has(whole) or credited[whole].accepted.has(take_id)
-
-  footage = @takes[take_id]
-  for id, work in @work {
-    invariant is_credited(self, credited)
-    invariant every other, was in old credited { only_gains(was, credited[other]) }
-    invariant _rest.has(whole) or @script.has(whole) or credited[whole].accepted.has(take_id)
-
-    is_covered = is_within(id, work, whole) and @work[whole].content.includes(work.content)
-    if is_covered and footage.shows(id, work) and not @script.has(id) {
-      proof includes_has_lines(@work[whole].content, work.content)
-      prove may_gain(self, id, work, take_id) and not is_plain(@work, id)
-      credited[id].record(take_id, :accept)
     }
   }
 }

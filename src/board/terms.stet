@@ -108,8 +108,9 @@ spec fn has_an_acceptance(rulings: [Ruling]?) -> Bool {
   rulings is some(known) and any ruling in known { ruling.verdict is :accept }
 }
 
-// Whether each take that `now` has as accepted already was, in `work` or in `was`.
-pub spec fn joins_nothing_new(work: Map<PartId, Work>, was: Joins, now: Joins) -> Bool {
+// Whether each take that `now` has as accepted already was, in `work` or in the earlier joins
+// `was`.
+pub spec fn relies_only_on_work(work: Map<PartId, Work>, was: Joins, now: Joins) -> Bool {
   every id: PartId {
     every take_id: TakeId {
       not any_relies_on(now.get(id), take_id) or is_take_counted(work, was, take_id)
@@ -117,8 +118,8 @@ pub spec fn joins_nothing_new(work: Map<PartId, Work>, was: Joins, now: Joins) -
   }
 }
 
-// The same, but a take may also be one that a ruling accepts.
-pub spec fn gathers_nothing_new(
+// The same, but a take may also be one that a ruling accepts, since joining by line reads those.
+pub spec fn relies_only_on_work_or_rulings(
   work: Map<PartId, Work>,
   rulings: Rulings,
   was: Joins,

@@ -22,7 +22,7 @@ pub fn Board.upgrade(edit self) {
     }
   }
 
-  @joins = @refreshed(@joins)
+  @joins = @joined_both_ways(@joins)
 }
 
 // Where the piece `id` was when it first joined up into `whole`. Its start may have moved since.

@@ -1,54 +1,10 @@
-// Finds the ways in which pieces, cut or not, join up into their wholes, and passes those on.
+// Finds the ways in which pieces, cut or not, join up into their wholes, and passes those on. See
+// footage.stet.
 part of board
 
-// Call this when takes have been added. Revisions and reviews do the same by themselves.
-pub fn Board.rejoin(edit self) {
-  claim identical(self, Board { ..old self, joins: @joins })
-  claim gathers_nothing_new(@work, @rulings, old @joins, @joins)
-
-  // A report never finishes a part.
-  claim every part in @script.parts { (old self).is_finished(part) or not @is_finished(part) }
-
-  var joins = @refreshed(@joins)
-  hold_open(edit joins, @open_parts(), @takes)
-  @joins = joins
-}
-
-fn Board.refreshed(self, joins: Joins) -> Joins {
-  claim gathers_nothing_new(@work, @rulings, joins, result)
-
-  @gathered(@script, @work, @rejoined(@script, @work, joins))
-}
-
-fn Board.open_parts(self) -> List<Part> { @script.parts.filter(part => not @is_finished(part)) }
-
-// Looking again can find a join that the last request missed. If that would finish one of these
-// `open` parts, it's left for an editor to accept.
-fn hold_open(edit joins: Joins, open: [Part], takes: Map<TakeId, Take>) {
-  claim every part in open { not is_made_up(joins.get(part.id), part.content, takes) }
-  claim every id: PartId {
-    every take_id: TakeId {
-      any_relies_on((old joins).get(id), take_id) or not any_relies_on(joins.get(id), take_id)
-    }
-  }
-
-  for at, part in open {
-    invariant every done in open[..at] { not is_made_up(joins.get(done.id), done.content, takes) }
-    invariant every id: PartId {
-      every take_id: TakeId {
-        any_relies_on((old joins).get(id), take_id) or not any_relies_on(joins.get(id), take_id)
-      }
-    }
-
-    known = joins.get(part.id) else continue
-    joins[part.id] =
-      known.map(join => if join.finishes(part.content, takes) { join.lapsed() } else { join })
-  }
-}
-
 // Returns `joins`, with those that the parts of `script` and their wholes have gained.
-fn Board.rejoined(self, script: Script, work: Map<PartId, Work>, joins: Joins) -> Joins {
-  claim only_gains_joins(joins, result, work, @takes) and joins_nothing_new(work, joins, result)
+fn Board.joined_by_piece(self, script: Script, work: Map<PartId, Work>, joins: Joins) -> Joins {
+  claim only_gains_joins(joins, result, work, @takes) and relies_only_on_work(work, joins, result)
 
   var gained = copy joins
   @join_wholes(edit gained, script, work)
@@ -56,45 +12,14 @@ fn Board.rejoined(self, script: Script, work: Map<PartId, Work>, joins: Joins) -
   @without_overuse(script, work, joins, gained)
 }
 
-// A part that was already in the script gains no join that would count a line twice, since there's
-// no request to refuse for that.
-fn Board.without_overuse(
-  self,
-  script: Script,
-  work: Map<PartId, Work>,
-  joins: Joins,
-  take gained: Joins,
-) -> Joins {
-  claim every id: PartId {
-    identical(result.get(id), gained.get(id)) or identical(result.get(id), joins.get(id))
-  }
-
-  overused = overused_takes(script, work, gained, @takes)
-  if overused.is_empty() { return gained }
-  var kept = copy gained
-  for part in script.parts {
-    had = joined_lines(part, joins, @takes)
-    if @script.has(part.id)
-        and joined_lines(part, gained, @takes)
-          .any((id, lines) => overused.has(id) and had.get(id) != lines) {
-      match joins.get(part.id) {
-        some(known) => kept[part.id] = known
-        none => _ = kept.swap_remove(part.id)
-      }
-    }
-  }
-
-  kept
-}
-
 fn Board.join_wholes(self, edit joins: Joins, script: Script, work: Map<PartId, Work>) {
   claim only_gains_joins(old joins, joins, work, @takes)
-    and joins_nothing_new(work, old joins, joins)
+    and relies_only_on_work(work, old joins, joins)
 
   joiner = Joiner(script, work, joins, @takes)
   for id in joiner.pieces.keys().sorted_by(id => -work[id].wholes.size) {
     invariant only_gains_joins(old joins, joins, work, @takes)
-      and joins_nothing_new(work, old joins, joins)
+      and relies_only_on_work(work, old joins, joins)
 
     found = joiner.joins_from_pieces(id, joins)
     @gain(
@@ -107,11 +32,11 @@ fn Board.join_wholes(self, edit joins: Joins, script: Script, work: Map<PartId, 
 
 fn Board.pass_to_pieces(self, edit joins: Joins, script: Script, work: Map<PartId, Work>) {
   claim only_gains_joins(old joins, joins, work, @takes)
-    and joins_nothing_new(work, old joins, joins)
+    and relies_only_on_work(work, old joins, joins)
 
   for id in lineage_of(script, work).keys().sorted_by(id => work[id].wholes.size) {
     invariant only_gains_joins(old joins, joins, work, @takes)
-      and joins_nothing_new(work, old joins, joins)
+      and relies_only_on_work(work, old joins, joins)
 
     piece = work[id]
     if piece.wholes.is_empty() { continue }
@@ -128,42 +53,6 @@ fn Board.pass_to_pieces(self, edit joins: Joins, script: Script, work: Map<PartI
   }
 }
 
-fn Board.gain(self, edit joins: Joins, id: PartId, found: [Join]) {
-  claim every other: PartId {
-    other == id or identical(joins.get(other), (old joins).get(other))
-  }
-
-  claim every content: Content {
-    not is_made_up((old joins).get(id), content, @takes)
-      or is_made_up(joins.get(id), content, @takes)
-  }
-
-  claim every take_id: TakeId {
-    if any_relies_on(joins.get(id), take_id) {
-      any_relies_on((old joins).get(id), take_id) or any_relies_on(some(found), take_id)
-    }
-  }
-
-  for join in found {
-    invariant every take_id: TakeId {
-      if any_relies_on(joins.get(id), take_id) {
-        any_relies_on((old joins).get(id), take_id) or any_relies_on(some(found), take_id)
-      }
-    }
-
-    invariant every other: PartId {
-      other == id or identical(joins.get(other), (old joins).get(other))
-    }
-
-    invariant every content: Content {
-      not is_made_up((old joins).get(id), content, @takes)
-        or is_made_up(joins.get(id), content, @takes)
-    }
-
-    add_join(edit joins.get_or_insert(id, []), join)
-  }
-}
-
 // Whether one of these pieces is in the script, and is using its own lines there.
 fn Join.is_in_use(self, script: Script, work: Map<PartId, Work>) -> Bool {
   @stretches.any(stretch => {
@@ -171,17 +60,6 @@ fn Join.is_in_use(self, script: Script, work: Map<PartId, Work>) -> Bool {
       and script.has(stretch.piece)
       and work[stretch.piece].content.includes(stretch.of(@content))
   })
-}
-
-// The parts of `script`, and their wholes.
-fn lineage_of(script: Script, work: Map<PartId, Work>) -> Set<PartId> {
-  var lineage = Set<PartId>()
-  for part in script.parts {
-    lineage.add(part.id)
-    lineage.extend(work[part.id].wholes)
-  }
-
-  lineage
 }
 
 // `pieces` has each whole that's worth a look, with its pieces in the order that they were placed.
@@ -244,38 +122,8 @@ fn Joiner.new(
   Joiner { script, work, takes, filmed, pieces, own }
 }
 
-fn pieces_by_whole(wholes: Set<PartId>, work: Map<PartId, Work>) -> Map<PartId, List<PartId>> {
-  claim every id, _ in result { not is_plain(work, id) }
-
-  var pieces = Map<PartId, List<PartId>>()
-  for id, piece in work {
-    for whole in piece.wholes {
-      if wholes.has(whole) { pieces.get_or_insert(whole, []).push(id) }
-    }
-  }
-
-  pieces
-}
-
 fn Work.may_be_ahead_of(self, whole: Work) -> Bool {
   not @accepted.is_empty() or whole.rejected.any(id => not @rejected.has(id))
-}
-
-fn as_one_stretch(
-  id: PartId,
-  work: Work,
-  filmed: Map<PartId, List<TakeId>>,
-  takes: Map<TakeId, Take>,
-) -> Stretch {
-  showing = work.takes_of_any_version(id, filmed).filter(take_id => takes[take_id].shows(id, work))
-  Stretch {
-    piece: id,
-    from: 0,
-    to: work.content.dialogue.size,
-    takes: showing,
-    accepted: work.accepted,
-    rejected: work.rejected.filter(take_id => showing.has(take_id)),
-  }
 }
 
 fn start_in_first_whole(id: PartId, work: Map<PartId, Work>) -> Int {
@@ -341,8 +189,6 @@ fn Joiner.own_for(self, id: PartId, piece: PartId) -> Stretch {
 fn Joiner.predates_change(self, id: PartId, piece: PartId) -> Bool {
   piece != id and @work[piece].predates_change_in(@work[id])
 }
-
-fn Work.predates_change_in(self, whole: Work) -> Bool { @arrival <= whole.changed_in }
 
 // The piece as one stretch, unless one of its joins has got further.
 fn Joiner.best_for(self, id: PartId, piece: PartId, joins: Joins) -> List<Stretch> {

@@ -1,26 +1,30 @@
-// Finds footage for an open part line by line, whatever has become of the rest of its scene.
+// Finds footage for an open part line by line, whatever has become of the other pieces of its
+// whole. See footage.stet.
+//
+// Lines are counted from the start of a root, which is a whole that isn't just a known run of a
+// larger one. That's usually the part that was first written.
 part of board
 
 // Returns `joins`, with those that the open parts of `script` gain in that way.
-fn Board.gathered(self, script: Script, work: Map<PartId, Work>, joins: Joins) -> Joins {
+fn Board.joined_by_line(self, script: Script, work: Map<PartId, Work>, joins: Joins) -> Joins {
   claim only_gains_joins(joins, result, work, @takes)
-  claim gathers_nothing_new(work, @rulings, joins, result)
+  claim relies_only_on_work_or_rulings(work, @rulings, joins, result)
   claim every part in script.parts {
     if @is_changing(part) { identical(result.get(part.id), joins.get(part.id)) }
   }
 
   filmed = takes_by_part(@takes)
-  scenes = pieces_by_whole(scenes_of(script, work), work)
+  roots = pieces_by_whole(roots_of(script, work), work)
   open = script.parts.filter(part => {
-    (not work[part.id].wholes.is_empty() or scenes.has(part.id))
+    (not work[part.id].wholes.is_empty() or roots.has(part.id))
       and not @is_changing(part)
       and not is_covered(part, work[part.id], joins, @takes)
   })
 
-  by_line = @found_by_line(open, scenes, script, work, joins, filmed)
+  by_line = @found_by_line(open, roots, script, work, joins, filmed)
   var gained = copy joins
   for part in open {
-    invariant gathers_nothing_new(work, @rulings, joins, gained)
+    invariant relies_only_on_work_or_rulings(work, @rulings, joins, gained)
     invariant every id: PartId {
       identical(gained.get(id), joins.get(id)) or any other in open { other.id == id }
     }
@@ -39,55 +43,55 @@ fn Board.is_changing(self, part: Part) -> Bool {
   @script.has(part.id) and not is_tracked(@work, part)
 }
 
-// What each of the `open` parts could have from the `scenes` that it's in, given their pieces.
+// What each of the `open` parts could have from the `roots` that it's in, given their pieces.
 fn Board.found_by_line(
   self,
   open: [Part],
-  scenes: Map<PartId, List<PartId>>,
+  roots: Map<PartId, List<PartId>>,
   script: Script,
   work: Map<PartId, Work>,
   joins: Joins,
   filmed: Map<PartId, List<TakeId>>,
 ) -> Joins {
-  claim gathers_nothing_new(work, @rulings, joins, result)
+  claim relies_only_on_work_or_rulings(work, @rulings, joins, result)
 
   var wanting = Map<PartId, List<PartId>>(), found = Joins()
   for part in open.filter(part => not part.content.is_silent()) {
-    // A piece that has been changed since it was split off gets nothing from that scene. Only the
+    // A piece that has been changed since it was split off gets nothing from that root. Only the
     // largest and smallest of the rest are tried, since it may be in hundreds.
     own = work[part.id]
-    around = own.wholes.filter(id => scenes.has(id) and own.changed_in <= work[id].changed_in)
+    around = own.wholes.filter(id => roots.has(id) and own.changed_in <= work[id].changed_in)
     for id in Set.of(around.first_items(1) + around.last_items(1) + [part.id]) {
-      if scenes.has(id) { wanting.get_or_insert(id, []).push(part.id) }
+      if roots.has(id) { wanting.get_or_insert(id, []).push(part.id) }
     }
   }
 
-  for scene in wanting.keys().sorted_by(id => work[id].wholes.size) {
-    invariant gathers_nothing_new(work, @rulings, joins, found)
+  for root in wanting.keys().sorted_by(id => work[id].wholes.size) {
+    invariant relies_only_on_work_or_rulings(work, @rulings, joins, found)
 
-    pieces = scenes[scene]
-    best = @best_of_scene(scene, pieces, script, work, joins, filmed) else continue
+    pieces = roots[root]
+    best = @best_of_root(root, pieces, script, work, joins, filmed) else continue
 
     silent = pieces.filter(id => work[id].has_been_silent())
     with_silence = Set.of(silent.flat_map(id => work[id].wholes))
     beside_silence = Set.of(silent.filter(id => script.has(id)).flat_map(id => work[id].wholes))
-    for id in wanting[scene] {
-      invariant gathers_nothing_new(work, @rulings, joins, found)
+    for id in wanting[root] {
+      invariant relies_only_on_work_or_rulings(work, @rulings, joins, found)
 
       // Only lengths can show that none of a part's own silence is missing, as they have if that's
       // in one of its joins.
       is_measured = joins_of(id, work[id].content, joins).any(join => join.needs_silence())
       if beside_silence.has(id) or (with_silence.has(id) and not is_measured) { continue }
 
-      placed = work[id].placed_in(scene, work) else continue
+      placed = work[id].placed_in(root, work) else continue
       join = best.narrowed_to(placed) else continue
       is_lent = join.stretches.any(stretch => {
         stretch.takes.any(at => @takes[at].part != id and @takes[at].is_of_the_script(script, work))
       })
 
-      is_trimmed_and_reshot = id == scene
-        and join.stretches.any(stretch => stretch.takes.any(at => @takes[at].part != scene))
-        and is_trimmed(scene, pieces, work)
+      is_trimmed_and_reshot = id == root
+        and join.stretches.any(stretch => stretch.takes.any(at => @takes[at].part != root))
+        and is_trimmed(root, pieces, work)
       if not is_lent and not is_trimmed_and_reshot { found.get_or_insert(id, []).push(join) }
     }
   }
@@ -105,9 +109,9 @@ fn is_covered(part: Part, work: Work, joins: Joins, takes: Map<TakeId, Take>) ->
 }
 
 // Of the script's parts and their wholes, those that aren't just a known run of a larger one.
-fn scenes_of(script: Script, work: Map<PartId, Work>) -> Set<PartId> {
-  var scenes = lineage_of(script, work)
-  scenes.retain(id => {
+fn roots_of(script: Script, work: Map<PartId, Work>) -> Set<PartId> {
+  var roots = lineage_of(script, work)
+  roots.retain(id => {
     own = work[id]
     whole = work[own.origin?.whole else return true]
     own.changed_in != whole.changed_in
@@ -115,14 +119,14 @@ fn scenes_of(script: Script, work: Map<PartId, Work>) -> Set<PartId> {
       or own.start_among(whole.content.dialogue, own.content.dialogue) is none
   })
 
-  scenes
+  roots
 }
 
-// This part, as if it had been split straight from `scene`. A guess at its place could keep those
+// This part, as if it had been split straight from `root`. A guess at its place could keep those
 // lines from the piece that has them, so this is none unless that's clear.
-fn Work.placed_in(self, scene: PartId, work: Map<PartId, Work>) -> Work? {
-  start = try @start_in(scene, @content.dialogue, work)
-  lines_after = work[scene].content.dialogue.size - start - @content.dialogue.size
+fn Work.placed_in(self, root: PartId, work: Map<PartId, Work>) -> Work? {
+  start = try @start_in(root, @content.dialogue, work)
+  lines_after = work[root].content.dialogue.size - start - @content.dialogue.size
   Work { ..self, start, lines_after }
 }
 
@@ -199,12 +203,12 @@ fn Board.with_retakes_withdrawn(self, id: PartId, work: Work) -> Join? {
   Join { content: work.content, stretches: [stretch] }
 }
 
-// ## The best footage of each line of a scene
+// ## The best footage of each line of a root
 
 // Returns none if a silent piece that has left the script isn't finished, since it could be in any.
-fn Board.best_of_scene(
+fn Board.best_of_root(
   self,
-  scene: PartId,
+  root: PartId,
   pieces: [PartId],
   script: Script,
   work: Map<PartId, Work>,
@@ -213,7 +217,7 @@ fn Board.best_of_scene(
 ) -> Join? {
   claim if result is some(best) { are_backed(best.stretches, work, @rulings, joins) }
 
-  whole = work[scene]
+  whole = work[root]
   var stretches = List<Stretch>()
   for id in pieces {
     invariant are_backed(stretches, work, @rulings, joins)
@@ -230,20 +234,20 @@ fn Board.best_of_scene(
     stretches.push(accepted_stretch(id, piece))
   }
 
-  // Changing the scene ends the work of its earlier pieces, as far as it's concerned.
+  // Changing the root ends the work of its earlier pieces, as far as it's concerned.
   var footage = List<Stretch>(), spare = List<Stretch>(), in_use = Set<(TakeId, Int)>()
-  for id in [scene] + pieces.filter(piece => not work[piece].predates_change_in(whole)).sorted() {
+  for id in [root] + pieces.filter(piece => not work[piece].predates_change_in(whole)).sorted() {
     invariant are_backed(footage, work, @rulings, joins)
       and are_backed(spare, work, @rulings, joins)
 
     own = work[id]
     start = if whole.content.looks_like(own.content) {
-      own.start_in(scene, own.content.dialogue, work)
+      own.start_in(root, own.content.dialogue, work)
     } else {
       none
     }
 
-    if filmed.get(id) is some(ids) { footage += @as_ruled(id, ids, start, scene, work) }
+    if filmed.get(id) is some(ids) { footage += @as_ruled(id, ids, start, root, work) }
 
     place = start else continue
     is_using =
@@ -263,7 +267,7 @@ fn Board.best_of_scene(
     }
   }
 
-  stretches += best_for_each_line(scene, whole.content.dialogue.size, footage + spare, in_use)
+  stretches += best_for_each_line(root, whole.content.dialogue.size, footage + spare, in_use)
   Join { content: whole.content, stretches }
 }
 
@@ -304,21 +308,21 @@ fn accepted_stretches(id: PartId, work: Work, joins: Joins) -> List<Stretch> {
   stretches.filter(stretch => not stretch.accepted.is_empty())
 }
 
-// Where these takes of the part `id` are in `scene`, cut wherever their verdicts change. The part
+// Where these takes of the part `id` are in `root`, cut wherever their verdicts change. The part
 // is at `start` as it was last written.
 fn Board.as_ruled(
   self,
   id: PartId,
   ids: [TakeId],
   start: Int?,
-  scene: PartId,
+  root: PartId,
   work: Map<PartId, Work>,
 ) -> List<Stretch> {
   claim every take_id: TakeId {
     if relies_on(result, take_id) { has_an_acceptance(@rulings.get(take_id)) }
   }
 
-  whole = work[scene]
+  whole = work[root]
   var found = Map<(Int, Int), Stretch>()
   for take_id in ids {
     invariant every _, stretch in found {
@@ -328,7 +332,7 @@ fn Board.as_ruled(
     footage = @takes[take_id]
     place = (if footage.content == work[id].content {
       start
-    } else if id != scene and whole.content.looks_like(footage.content) {
+    } else if id != root and whole.content.looks_like(footage.content) {
       only_start(whole.content.dialogue, footage.content.dialogue)
     } else {
       none
@@ -357,17 +361,17 @@ fn Board.as_ruled(
   found.values()
 }
 
-// Each of the scene's lines gets the first of the stretches that have got furthest, unless a part
+// Each of the root's lines gets the first of the stretches that have got furthest, unless a part
 // in the script is finished by that. If there's none, it gets one with no takes.
 fn best_for_each_line(
-  scene: PartId,
+  root: PartId,
   size: Int,
   offered: [Stretch],
   in_use: Set<(TakeId, Int)>,
 ) -> List<Stretch> {
   claim every id: TakeId { relies_on(offered, id) or not relies_on(result, id) }
 
-  all = [Stretch { piece: scene, from: 0, to: size, takes: [], accepted: [], rejected: [] }]
+  all = [Stretch { piece: root, from: 0, to: size, takes: [], accepted: [], rejected: [] }]
     + offered
   stages = all.map(stretch => stretch.stage())
   var best = List.filled(size, 0)
