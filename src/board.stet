@@ -84,7 +84,15 @@ fn Take.is_enough_for(self, parts: [Part]) -> Bool {
   parts.all(part => part.id == @part) or @content.has_lines_for(parts)
 }
 
-pub fn Work.is_done(self, part: Str, takes: Map<TakeId, Take>) -> Bool {
+// Whether the part `id` is finished as it was last written, by one take or by one of its `joins`.
+fn Work.is_finished(self, id: PartId, joins: [Join]?, takes: Map<TakeId, Take>) -> Bool {
+  claim result == (@is_finished_by_one_take(id, takes) or is_made_up(joins, @content, takes))
+
+  @is_finished_by_one_take(id, takes)
+    or (joins is some(known) and known.any(join => join.finishes(@content, takes)))
+}
+
+fn Work.is_finished_by_one_take(self, part: Str, takes: Map<TakeId, Take>) -> Bool {
   @accepted.any(id => takes.get(id) is some(footage) and footage.shows(part, self))
 }
 
@@ -199,7 +207,7 @@ fn stay_for(edit stays: List<Stay>, revision: Int) {
 // Splitting a whole again doesn't make the footage that a piece brings with it any longer.
 fn Board.length_split_off(self, piece: Part, whole: PartId) -> Eighths {
   earlier = @work.get(piece.id)?.origin else return piece.eighths
-  brings_its_own = (@is_finished(piece) and not @work[whole].is_done(whole, @takes))
+  brings_its_own = (@is_finished(piece) and not @work[whole].is_finished_by_one_take(whole, @takes))
     or @takes.any((id, footage) => {
       footage.part == piece.id
         and footage.content == piece.content
@@ -265,9 +273,7 @@ pub fn Board.is_finished(self, part: Part) -> Bool {
     complete_has_every_line(join, part.content, @takes)
   }
 
-  is_tracked(@work, part)
-    and (@work[part.id].is_done(part.id, @takes)
-      or is_joined(part.id, part.content, @joins, @takes))
+  is_tracked(@work, part) and @work[part.id].is_finished(part.id, @joins.get(part.id), @takes)
 }
 
 // ## Totals

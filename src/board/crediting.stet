@@ -134,8 +134,8 @@ fn Board.credit(self, edit credited: Map<PartId, Work>, whole: PartId, take_id: 
     invariant every other, was in old credited { only_gains(was, credited[other]) }
     invariant _rest.has(whole) or @script.has(whole) or credited[whole].accepted.has(take_id)
 
-    is_covered = is_within(id, work, whole) and @work[whole].content.includes(work.content)
-    if is_covered and footage.shows(id, work) and not @script.has(id) {
+    is_run_of_whole = is_within(id, work, whole) and @work[whole].content.includes(work.content)
+    if is_run_of_whole and footage.shows(id, work) and not @script.has(id) {
       proof includes_has_lines(@work[whole].content, work.content)
       prove may_gain(self, id, work, take_id) and not is_plain(@work, id)
       credited[id].record(take_id, :accept)

@@ -18,7 +18,7 @@ fn Board.joined_by_line(self, script: Script, work: Map<PartId, Work>, joins: Jo
   open = script.parts.filter(part => {
     (not work[part.id].wholes.is_empty() or roots.has(part.id))
       and not @is_changing(part)
-      and not is_covered(part, work[part.id], joins, @takes)
+      and not work[part.id].is_finished(part.id, joins.get(part.id), @takes)
   })
 
   by_line = @found_by_line(open, roots, script, work, joins, filmed)
@@ -102,10 +102,6 @@ fn Board.found_by_line(
 // Whether the part that was filmed is in the script, just as it was then.
 fn Take.is_of_the_script(self, script: Script, work: Map<PartId, Work>) -> Bool {
   script.has(@part) and work[@part].content == @content
-}
-
-fn is_covered(part: Part, work: Work, joins: Joins, takes: Map<TakeId, Take>) -> Bool {
-  work.is_done(part.id, takes) or is_joined(part.id, part.content, joins, takes)
 }
 
 // Of the script's parts and their wholes, those that aren't just a known run of a larger one.
@@ -250,8 +246,7 @@ fn Board.best_of_root(
     if filmed.get(id) is some(ids) { footage += @as_ruled(id, ids, start, root, work) }
 
     place = start else continue
-    is_using =
-      script.has(id) and (own.is_done(id, @takes) or is_joined(id, own.content, joins, @takes))
+    is_using = script.has(id) and own.is_finished(id, joins.get(id), @takes)
     for stretch in accepted_stretches(id, own, joins) {
       invariant are_backed(spare, work, @rulings, joins)
 

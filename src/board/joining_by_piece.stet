@@ -42,7 +42,7 @@ fn Board.pass_to_pieces(self, edit joins: Joins, script: Script, work: Map<PartI
     if piece.wholes.is_empty() { continue }
     whole = piece.origin?.whole else continue
     of_whole = joins.get(whole) else continue
-    is_open = not piece.is_done(id, @takes) and not is_joined(id, piece.content, joins, @takes)
+    is_open = not piece.is_finished(id, joins.get(id), @takes)
     var passed = @passed_on(of_whole, id, is_open, work).filter(join => {
       not join.is_in_use(script, work) and join.stretches.all(stretch => stretch.piece != id)
     })

@@ -73,12 +73,6 @@ fn Join.finishes(self, content: Content, takes: Map<TakeId, Take>) -> Bool {
     }
 }
 
-fn is_joined(id: PartId, content: Content, joins: Joins, takes: Map<TakeId, Take>) -> Bool {
-  claim result == is_made_up(joins.get(id), content, takes)
-
-  joins.get(id) is some(known) and known.any(join => join.finishes(content, takes))
-}
-
 fn Join.lapsed(self) -> Join {
   claim every takes: Map<TakeId, Take> { not is_complete(result, takes) }
   claim every id: TakeId { not relies_on(result.stretches, id) }
@@ -318,7 +312,7 @@ fn drop_spare_joins(
   work: Map<PartId, Work>,
   takes: Map<TakeId, Take>,
 ) {
-  proved require every part in script.parts { work.has(part.id) }
+  proved require every part in script.parts { is_tracked(work, part) }
   claim every id: PartId {
     script.has(id) or identical(joins.get(id), (old joins).get(id))
   }
@@ -358,6 +352,7 @@ fn without_spares(
   work: Work,
   takes: Map<TakeId, Take>,
 ) -> List<Join> {
+  proved require work.content == part.content
   claim is_spared(part, work, some(known), some(result), takes)
   claim every id: TakeId {
     if any_relies_on(some(result), id) { any_relies_on(some(known), id) }
@@ -367,8 +362,7 @@ fn without_spares(
   finishing = known.filter(join => join.finishes(part.content, takes))
 
   // One that needs stretches with none of the part's lines may be from before its place was clear.
-  if not work.is_done(part.id, takes)
-      and not kept.any(join => join.finishes(part.content, takes))
+  if not work.is_finished(part.id, some(kept), takes)
       and finishing.min_by(join => join.stretches.count(stretch => stretch.from == stretch.to))
         is some(needed) {
     kept.push(needed)

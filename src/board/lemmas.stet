@@ -355,7 +355,7 @@ proof fn crediting_leaves_plain(was: Board, now: Board, id: PartId) {
 proof fn finished_by_either(board: Board, part: Part) {
   claim board.is_finished(part)
     == (is_tracked(board.work, part)
-      and (board.work[part.id].is_done(part.id, board.takes)
+      and (board.work[part.id].is_finished_by_one_take(part.id, board.takes)
         or is_made_up(board.joins.get(part.id), part.content, board.takes)))
 }
 
@@ -394,10 +394,11 @@ proof fn own_work_is_kept(was: Board, between: Board, script: Script, now: Board
       footage.shows(part.id, after) == footage.shows(part.id, before)
     }
 
-    prove after.is_done(part.id, was.takes) == before.is_done(part.id, was.takes)
+    prove after.is_finished_by_one_take(part.id, was.takes)
+      == before.is_finished_by_one_take(part.id, was.takes)
   } else {
     prove every take_id: TakeId { not after.accepted.has(take_id) }
-    prove not after.is_done(part.id, was.takes)
+    prove not after.is_finished_by_one_take(part.id, was.takes)
     prove not is_made_up(now.joins.get(part.id), part.content, was.takes)
   }
 }
@@ -422,7 +423,8 @@ proof fn moved_part_gains_nothing(
     footage.shows(part.id, after) == footage.shows(part.id, before)
   }
 
-  prove after.is_done(part.id, was.takes) == before.is_done(part.id, was.takes)
+  prove after.is_finished_by_one_take(part.id, was.takes)
+    == before.is_finished_by_one_take(part.id, was.takes)
 }
 
 proof fn finished_stays_finished(
@@ -459,9 +461,13 @@ proof fn finished_stays_finished(
 
   prove every take_id in before.accepted { after.accepted.has(take_id) }
   prove is_tracked(now.work, part)
-  prove if before.is_done(part.id, was.takes) { after.is_done(part.id, was.takes) }
+  prove if before.is_finished_by_one_take(part.id, was.takes) {
+    after.is_finished_by_one_take(part.id, was.takes)
+  }
+
   prove if is_made_up(was.joins.get(part.id), part.content, was.takes) {
-    after.is_done(part.id, was.takes) or is_made_up(now.joins.get(part.id), part.content, was.takes)
+    after.is_finished_by_one_take(part.id, was.takes)
+      or is_made_up(now.joins.get(part.id), part.content, was.takes)
   }
 
   finished_by_either(was, part)

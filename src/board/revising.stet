@@ -292,8 +292,7 @@ fn Board.joins_for(
 
   var has_any = joins.has(part.id)
   if @is_split_off(part) and part.split_from is some(whole) and joins.get(whole) is some(of_whole) {
-    is_open = not work[part.id].is_done(part.id, @takes)
-      and not known.any(join => join.finishes(part.content, @takes))
+    is_open = not work[part.id].is_finished(part.id, some(known), @takes)
     passed = @passed_on(of_whole, part.id, is_open, work)
     for at, join in passed {
       invariant if is_made_up(some(own), part.content, @takes)

@@ -206,7 +206,7 @@ spec fn is_spared(
   if is_made_up(now, part.content, takes) {
     is_made_up(was, part.content, takes)
   } else {
-    work.is_done(part.id, takes) or not is_made_up(was, part.content, takes)
+    work.is_finished_by_one_take(part.id, takes) or not is_made_up(was, part.content, takes)
   }
 }
 
@@ -238,7 +238,9 @@ spec fn are_joins_carried(board: Board, was: Joins, part: Part, work: Work, now:
     and whole.content.includes(part.content)
     and is_made_up(was.get(id), whole.content, board.takes)
 
-  (if was_joined or is_cut_from_joined { is_now_joined or work.is_done(part.id, board.takes) })
+  (if was_joined or is_cut_from_joined {
+    is_now_joined or work.is_finished_by_one_take(part.id, board.takes)
+  })
     and (if board.script.has(part.id) and not is_unchanged { not is_now_joined })
     and if is_plain(board.work, part.id) and part.split_from is none and is_now_joined {
       was_joined
