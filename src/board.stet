@@ -40,10 +40,9 @@ pub Stay is Json
 // What editors have decided about a part, as it was last written. If it's a piece of another part,
 // `wholes` has that one, and any that it in turn was split from. `was_silent` says that an earlier
 // version of it had no lines. `arrival` is the last revision to bring it into the script, and
-// `changed_in` the last to change it or what it was split from. Only pieces have `stays`, and the
-// line of their whole that they're taken to `start` at. That's only a guess unless they also have
-// the number of its `lines_after` them. `accepted_in` has the revision that was the latest when an
-// editor last accepted each take.
+// `changed_in` the last to change it or what it was split from. Only pieces have `stays`, and a
+// `placing` in the whole of their `origin`. `accepted_in` has the revision that was the latest when
+// an editor last accepted each take.
 pub data Work {
   content: Content,
   eighths: Eighths,
@@ -53,8 +52,7 @@ pub data Work {
   arrival: Int = 0,
   changed_in: Int = 0,
   stays: List<Stay> = [],
-  start: Int = 0,
-  lines_after: Int? = none,
+  placing: Placing = :guessed(start: 0),
   accepted: List<TakeId> = [],
   accepted_in: Map<TakeId, Int> = Map(),
   rejected: List<TakeId> = [],

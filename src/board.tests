@@ -966,7 +966,7 @@ test "a piece has its line of a take whose own id now has the same words elsewhe
   expect board.open_ids().all(id => id == "q2")
 
   // It keeps that if it was saved with no place settled.
-  for _, edit work in board.work { work.lines_after = none }
+  for _, edit work in board.work { work.placing = :guessed(start: work.placing.start()) }
   board.upgrade()
   expect board.open_ids().all(id => id == "q2")
 }

@@ -4,13 +4,16 @@ import json
 import sql { Row }
 import server/db { Tx }
 import ./access { EpisodeNumber, Locked }
-import ./board { Board, Join, Joins, Origin, Ruling, Rulings, Stay, Take, TakeId, Totals, Work }
+import ./board {
+  Board, Join, Joins, Origin, Placing, Ruling, Rulings, Stay, Take, TakeId, Totals, Work,
+}
 import ./bookings
 import ./episodes { Episode }
 import ./following
 import ./progress
 import ./script { Content, Eighths, PartId, Scene, Script }
 
+// A piece's place is only a guess if its `lines_after` is null.
 data PartRow is Row {
   episode: EpisodeNumber,
   id: PartId,
@@ -44,8 +47,8 @@ fn PartRow.of(episode: EpisodeNumber, id: PartId, work: Work, joins: List<Join>?
     arrival: work.arrival,
     changed_in: work.changed_in,
     stays: json.AsText(work.stays),
-    start: work.start,
-    lines_after: work.lines_after,
+    start: work.placing.start(),
+    lines_after: if work.placing is :settled(_, after) { after } else { none },
     accepted: work.accepted,
     accepted_in: json.AsText(work.accepted_in),
     rejected: work.rejected,
@@ -54,6 +57,11 @@ fn PartRow.of(episode: EpisodeNumber, id: PartId, work: Work, joins: List<Join>?
 }
 
 fn PartRow.work(self) -> Work {
+  placing: Placing = match @lines_after {
+    none => :guessed(start: @start)
+    some(after) => :settled(start: @start, lines_after: after)
+  }
+
   Work {
     content: @content.value,
     eighths: @eighths,
@@ -63,8 +71,7 @@ fn PartRow.work(self) -> Work {
     arrival: @arrival,
     changed_in: @changed_in,
     stays: @stays.value,
-    start: @start,
-    lines_after: @lines_after,
+    placing,
     accepted: @accepted,
     accepted_in: @accepted_in.value,
     rejected: @rejected,

@@ -83,8 +83,8 @@ fn Board.found_by_line(
       is_measured = joins_of(id, work[id].content, joins).any(join => join.needs_silence())
       if beside_silence.has(id) or (with_silence.has(id) and not is_measured) { continue }
 
-      placed = work[id].placed_in(root, work) else continue
-      join = best.narrowed_to(placed) else continue
+      placing = work[id].placing_in(root, work) else continue
+      join = best.narrowed_to(work[id].content, placing) else continue
       is_lent = join.stretches.any(stretch => {
         stretch.takes.any(at => @takes[at].part != id and @takes[at].is_of_the_script(script, work))
       })
@@ -112,18 +112,10 @@ fn roots_of(script: Script, work: Map<PartId, Work>) -> Set<PartId> {
     whole = work[own.origin?.whole else return true]
     own.changed_in != whole.changed_in
       or not whole.content.looks_like(own.content)
-      or own.start_among(whole.content.dialogue, own.content.dialogue) is none
+      or own.placing.clear_start(whole.content.dialogue, own.content.dialogue) is none
   })
 
   roots
-}
-
-// This part, as if it had been split straight from `root`. A guess at its place could keep those
-// lines from the piece that has them, so this is none unless that's clear.
-fn Work.placed_in(self, root: PartId, work: Map<PartId, Work>) -> Work? {
-  start = try @start_in(root, @content.dialogue, work)
-  lines_after = work[root].content.dialogue.size - start - @content.dialogue.size
-  Work { ..self, start, lines_after }
 }
 
 // Whether some of the part's lines have plainly never been in any of its `pieces`.

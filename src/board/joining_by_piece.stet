@@ -113,7 +113,7 @@ fn Joiner.new(
     for id in ids + [whole] {
       if own.has(id) { continue }
       own[id] = as_one_stretch(id, work[id], filmed, takes)
-      starts[id] = start_in_first_whole(id, work)
+      starts[id] = likely_start_in_first_whole(id, work)
     }
 
     ids.sort_by(id => (starts[id], id[..]))
@@ -124,16 +124,6 @@ fn Joiner.new(
 
 fn Work.may_be_ahead_of(self, whole: Work) -> Bool {
   not @accepted.is_empty() or whole.rejected.any(id => not @rejected.has(id))
-}
-
-fn start_in_first_whole(id: PartId, work: Map<PartId, Work>) -> Int {
-  var through = id, start = 0
-  while work[through].origin is some(origin) {
-    start += work[through].start
-    through = origin.whole
-  }
-
-  start
 }
 
 // Pieces that join up into a whole, each with the line that it starts at.

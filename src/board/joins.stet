@@ -156,10 +156,10 @@ fn Stretch.may_use(self, id: TakeId) -> Bool { @takes.has(id) and not @rejected.
 
 // The stretches that `piece` needs, if it's unchanged. If it could be in several places, it counts
 // the lines at one, but it and its own pieces need every stretch that has any of them.
-fn Join.narrowed_to(self, piece: Work) -> Join? {
-  claim (result is not none) == @content.includes(piece.content)
+fn Join.narrowed_to(self, piece: Content, placing: Placing) -> Join? {
+  claim (result is not none) == @content.includes(piece)
   claim if result is some(narrowed) {
-    identical(narrowed.content, piece.content) and every takes: Map<TakeId, Take> {
+    identical(narrowed.content, piece) and every takes: Map<TakeId, Take> {
       if is_complete(self, takes) { is_complete(narrowed, takes) }
     }
   }
@@ -168,25 +168,22 @@ fn Join.narrowed_to(self, piece: Work) -> Join? {
     if result is some(narrowed) and relies_on(narrowed.stretches, id) { relies_on(@stretches, id) }
   }
 
-  if not @content.looks_like(piece.content) { return none }
-  (lines, run) = (@content.dialogue, piece.content.dialogue)
-  is_as_placed =
-    0 <= piece.start <= lines.size - run.size and lines[piece.start..piece.start + run.size] == run
-  start = if is_as_placed { piece.start } else { try find_run(lines, run) }
-
+  if not @content.looks_like(piece) { return none }
+  (lines, run) = (@content.dialogue, piece.dialogue)
+  start = try placing.likely_start(lines, run)
   end = start + run.size
   var stretches = @stretches
     .filter(stretch => stretch.may_overlap(start, end))
     .map(stretch => stretch.clipped(start, end))
 
-  if piece.start_among(lines, run) is none {
+  if placing.clear_start(lines, run) is none {
     said = Set.of(run)
     stretches += @stretches
       .filter(stretch => lines[stretch.from..stretch.to].any(line => said.has(line)))
       .map(stretch => stretch.without_lines())
   }
 
-  narrowed = Join { content: piece.content, stretches }
+  narrowed = Join { content: piece, stretches }
   prove every takes: Map<TakeId, Take> {
     if is_complete(self, takes) { is_complete(narrowed, takes) }
   } by {
@@ -246,7 +243,7 @@ fn Board.passed_on(
       }
     }
 
-    narrowed = join.narrowed_to(piece) else continue
+    narrowed = join.narrowed_to(piece.content, piece.placing) else continue
     if not join.is_joined_from(id, work) or (is_open and narrowed.finishes(piece.content, @takes)) {
       passed.push(narrowed)
     }

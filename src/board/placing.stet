@@ -1,41 +1,85 @@
 // Where a piece comes in its whole. Its lines usually say, but not if the whole repeats them.
 part of board
 
+// The line of its whole that a piece starts at. A settled place also has the number of lines after
+// the piece, so that it stops fitting if lines are added to either of them, or taken away.
+pub type Placing = guessed(start: Int) | settled(start: Int, lines_after: Int)
+
+// The settled place of a piece that has the lines `run`, in a whole that has these `lines`.
+fn Placing.settled_at(start: Int, lines: [Line], run: [Line]) -> Placing {
+  :settled(start: start, lines_after: lines.size - start - run.size)
+}
+
+pub fn Placing.start(self) -> Int {
+  match self {
+    :guessed(start) | :settled(start, _) => start
+  }
+}
+
+// Where the piece with the lines `run` starts in its whole's `lines`, if that's clear.
+fn Placing.clear_start(self, lines: [Line], run: [Line]) -> Int? {
+  start = @start()
+  is_still_settled = not run.is_empty()
+    and self == Placing.settled_at(start, lines, run)
+    and lines[start..start + run.size] == run
+  if is_still_settled { start } else { only_start(lines, run) }
+}
+
+// The same, but a guess will do. It's none only if `run` isn't in `lines` at all.
+fn Placing.likely_start(self, lines: [Line], run: [Line]) -> Int? {
+  claim if result is some(start) {
+    is_run_at(lines, run, start)
+  } else {
+    every start: Int { not is_run_at(lines, run, start) }
+  }
+
+  start = @start()
+  fits = 0 <= start <= lines.size - run.size and lines[start..start + run.size] == run
+  if fits { start } else { find_run(lines, run) }
+}
+
 // Returns where `run` starts in `lines`, if it's there just once.
 fn only_start(lines: [Line], run: [Line]) -> Int? {
   start = try find_run(lines, run)
   if run.is_empty() or find_run(lines[start + 1..], run) is not none { none } else { start }
 }
 
-// Whether it's settled that this piece, with the lines `run`, is at its `start` in `lines`.
-fn Work.is_settled_in(self, lines: [Line], run: [Line]) -> Bool {
-  not run.is_empty()
-    and @lines_after == lines.size - run.size - @start
-    and lines[@start..@start + run.size] == run
-}
-
-// The same piece's start in the `lines` of what it was split from, if that's clear.
-fn Work.start_among(self, lines: [Line], run: [Line]) -> Int? {
-  if @is_settled_in(lines, run) { @start } else { only_start(lines, run) }
-}
+// ## Where a piece is in a larger whole
 
 // The line of the part `whole` that this piece starts at with the lines `run`, if that's clear.
 fn Work.start_in(self, whole: PartId, run: [Line], work: Map<PartId, Work>) -> Int? {
   if only_start(work[whole].content.dialogue, run) is some(start) { return start }
 
   var from = try @origin?.whole
-  var start = try @start_among(work[from].content.dialogue, run)
+  var start = try @placing.clear_start(work[from].content.dialogue, run)
   while from != whole {
     piece = work[from]
     from = try piece.origin?.whole
-    start += try piece.start_among(work[from].content.dialogue, piece.content.dialogue)
+    start += try piece.placing.clear_start(work[from].content.dialogue, piece.content.dialogue)
   }
 
   start
 }
 
-// These are as in `Work`.
-data Placing { start: Int, lines_after: Int? }
+// The place that this piece would have if it had been split straight from `whole`. A guess could
+// keep those lines from the piece that has them, so this is none unless the place is clear.
+fn Work.placing_in(self, whole: PartId, work: Map<PartId, Work>) -> Placing? {
+  start = try @start_in(whole, @content.dialogue, work)
+  Placing.settled_at(start, work[whole].content.dialogue, @content.dialogue)
+}
+
+// Where the part `id` starts in the largest of its wholes, going by any guesses on the way.
+fn likely_start_in_first_whole(id: PartId, work: Map<PartId, Work>) -> Int {
+  var through = id, start = 0
+  while work[through].origin is some(origin) {
+    start += work[through].placing.start()
+    through = origin.whole
+  }
+
+  start
+}
+
+// ## Placing the pieces of a revision
 
 // Where each piece of `script` comes in its whole. One keeps its place once that's settled, however
 // it's moved, and whatever it returns beside. A silent one has no place.
@@ -64,9 +108,9 @@ fn Board.placings_in(self, script: Script) -> Map<PartId, Placing> {
     for at, piece in pieces {
       start = starts[at]
       if known[at] is not none or joined is not none or (is_in_order and start == latest[at]) {
-        placings[piece.id] = Placing { start, lines_after: lines.size - start - runs[at].size }
+        placings[piece.id] = Placing.settled_at(start, lines, runs[at])
       } else if is_new {
-        placings[piece.id] = Placing { start, lines_after: none }
+        placings[piece.id] = :guessed(start: start)
       }
     }
   }

@@ -170,10 +170,7 @@ fn Board.carry_work_to(edit self, script: Script) {
     invariant every id: PartId { script.has(id) or identical(work.get(id), @work.get(id)) }
 
     var next = @work_for(part)
-    if placings.get(part.id) is some(placing) {
-      next.start = placing.start
-      next.lines_after = placing.lines_after
-    }
+    if placings.get(part.id) is some(placing) { next.placing = placing }
 
     work[part.id] = next
   }

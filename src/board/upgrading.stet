@@ -8,15 +8,12 @@ pub fn Board.upgrade(edit self) {
   for id in @work.keys() {
     whole = @work[id].origin?.whole else continue
     (lines, run) = (@work[whole].content.dialogue, @work[id].content.dialogue)
-    if run.is_empty() or @work[id].start_among(lines, run) is not none { continue }
+    if run.is_empty() or @work[id].placing.clear_start(lines, run) is not none { continue }
 
-    is_as_saved = placings.get(id) is some(placing)
-      and placing.start == @work[id].start
-      and placing.lines_after is not none
-    start = @first_joined_at(id, whole) else if is_as_saved { @work[id].start } else { continue }
-    lines_after = lines.size - start - run.size
-    @work[id].start = start
-    @work[id].lines_after = lines_after
+    saved = @work[id].placing.start()
+    is_as_saved = placings.get(id) is some(:settled(found, _)) and found == saved
+    start = @first_joined_at(id, whole) else if is_as_saved { saved } else { continue }
+    @work[id].placing = Placing.settled_at(start, lines, run)
     if @joins.get(id) is some(known) {
       @joins[id] = known.filter(join => not @is_misplaced(join, id, whole))
     }
@@ -41,6 +38,7 @@ fn Board.is_misplaced(self, join: Join, id: PartId, whole: PartId) -> Bool {
   join.content == piece.content
     and join.stretches.any(stretch => stretch.piece != id and piece.has_met(@work[stretch.piece]))
     and not of_whole.any(
-      other => other.narrowed_to(piece) is some(own) and own.has_the_pieces_of(join)
+      other => other.narrowed_to(piece.content, piece.placing) is some(own)
+        and own.has_the_pieces_of(join)
     )
 }
