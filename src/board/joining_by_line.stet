@@ -55,53 +55,25 @@ fn Board.found_by_line(
 ) -> Joins {
   claim relies_only_on_work_or_rulings(work, @rulings, joins, result)
 
-  var wanting = Map<PartId, List<PartId>>(), found = Joins()
-  for part in open.filter(part => not part.content.is_silent()) {
-    // A piece that has been changed since it was split off gets nothing from that root. Only the
-    // largest and smallest of the rest are tried, since it may be in hundreds.
-    own = work[part.id]
-    around = own.wholes.filter(id => roots.has(id) and own.changed_in <= work[id].changed_in)
-    for id in Set.of(around.first_items(1) + around.last_items(1) + [part.id]) {
-      if roots.has(id) { wanting.get_or_insert(id, []).push(part.id) }
-    }
-  }
-
+  wanting = parts_by_root(open, roots, work)
+  var found = Joins()
   for root in wanting.keys().sorted_by(id => work[id].wholes.size) {
     invariant relies_only_on_work_or_rulings(work, @rulings, joins, found)
 
     pieces = roots[root]
     best = @best_of_root(root, pieces, script, work, joins, filmed) else continue
-
-    silent = pieces.filter(id => work[id].has_been_silent())
-    with_silence = Set.of(silent.flat_map(id => work[id].wholes))
-    beside_silence = Set.of(silent.filter(id => script.has(id)).flat_map(id => work[id].wholes))
-    for id in wanting[root] {
+    for id in not_waiting_for_silence(wanting[root], pieces, script, work, joins) {
       invariant relies_only_on_work_or_rulings(work, @rulings, joins, found)
-
-      // Only lengths can show that none of a part's own silence is missing, as they have if that's
-      // in one of its joins.
-      is_measured = joins_of(id, work[id].content, joins).any(join => join.needs_silence())
-      if beside_silence.has(id) or (with_silence.has(id) and not is_measured) { continue }
 
       placing = work[id].placing_in(root, work) else continue
       join = best.narrowed_to(work[id].content, placing) else continue
-      is_lent = join.stretches.any(stretch => {
-        stretch.takes.any(at => @takes[at].part != id and @takes[at].is_of_the_script(script, work))
-      })
-
-      is_trimmed_and_reshot = id == root
-        and join.stretches.any(stretch => stretch.takes.any(at => @takes[at].part != root))
-        and is_trimmed(root, pieces, work)
-      if not is_lent and not is_trimmed_and_reshot { found.get_or_insert(id, []).push(join) }
+      if @borrows_a_take(id, join, script, work) { continue }
+      if id == root and @is_trimmed_and_reshot(root, join, pieces, work) { continue }
+      found.get_or_insert(id, []).push(join)
     }
   }
 
   found
-}
-
-// Whether the part that was filmed is in the script, just as it was then.
-fn Take.is_of_the_script(self, script: Script, work: Map<PartId, Work>) -> Bool {
-  script.has(@part) and work[@part].content == @content
 }
 
 // Of the script's parts and their wholes, those that aren't just a known run of a larger one.
@@ -118,6 +90,79 @@ fn roots_of(script: Script, work: Map<PartId, Work>) -> Set<PartId> {
   roots
 }
 
+// Which of the `open` parts look in each root. A silent part has no lines to look for, and a piece
+// that has been changed since it was split off gets nothing from that root. Only the largest and
+// smallest of its other roots are tried, since it may be in hundreds.
+fn parts_by_root(
+  open: [Part],
+  roots: Map<PartId, List<PartId>>,
+  work: Map<PartId, Work>,
+) -> Map<PartId, List<PartId>> {
+  var wanting = Map<PartId, List<PartId>>()
+  for part in open {
+    if part.content.is_silent() { continue }
+    own = work[part.id]
+    around = own.wholes.filter(id => roots.has(id) and own.changed_in <= work[id].changed_in)
+    for id in Set.of(around.first_items(1) + around.last_items(1) + [part.id]) {
+      if roots.has(id) { wanting.get_or_insert(id, []).push(part.id) }
+    }
+  }
+
+  wanting
+}
+
+// ## When footage of every line isn't enough
+
+// Leaves out each part that has had a silent piece among `pieces`, since only lengths can show that
+// none of that is missing. They have if it's in one of the part's joins, and has left the script.
+fn not_waiting_for_silence(
+  ids: [PartId],
+  pieces: [PartId],
+  script: Script,
+  work: Map<PartId, Work>,
+  joins: Joins,
+) -> List<PartId> {
+  silent = pieces.filter(id => work[id].has_been_silent())
+  with_silence = Set.of(silent.flat_map(id => work[id].wholes))
+  beside_silence = Set.of(silent.filter(id => script.has(id)).flat_map(id => work[id].wholes))
+  ids.filter(id => {
+    not with_silence.has(id)
+      or (not beside_silence.has(id)
+        and joins_of(id, work[id].content, joins).any(join => join.needs_silence()))
+  })
+}
+
+// Whether `join` would give the part `id` a take of another part, which is in the script just as it
+// was filmed, and so has the first call on it.
+fn Board.borrows_a_take(
+  self,
+  id: PartId,
+  join: Join,
+  script: Script,
+  work: Map<PartId, Work>,
+) -> Bool {
+  join.has_a_take(@takes, footage => {
+    footage.part != id
+      and script.has(footage.part)
+      and work[footage.part].content == footage.content
+  })
+}
+
+// Whether `join` has a reshoot of some of `root`, whose other lines were only trimmed away.
+fn Board.is_trimmed_and_reshot(
+  self,
+  root: PartId,
+  join: Join,
+  pieces: [PartId],
+  work: Map<PartId, Work>,
+) -> Bool {
+  join.has_a_take(@takes, footage => footage.part != root) and is_trimmed(root, pieces, work)
+}
+
+fn Join.has_a_take(self, takes: Map<TakeId, Take>, wanted: fn(Take) -> Bool) -> Bool {
+  @stretches.any(stretch => stretch.takes.any(id => wanted(takes[id])))
+}
+
 // Whether some of the part's lines have plainly never been in any of its `pieces`.
 fn is_trimmed(id: PartId, pieces: [PartId], work: Map<PartId, Work>) -> Bool {
   whole = work[id]
@@ -130,6 +175,8 @@ fn is_trimmed(id: PartId, pieces: [PartId], work: Map<PartId, Work>) -> Bool {
 
   not left.is_empty()
 }
+
+// ## Which joins a part takes up
 
 // The `offers` that get the part `id` further, or as far with a take that it doesn't have.
 fn Board.better_ones(
@@ -193,7 +240,8 @@ fn Board.with_retakes_withdrawn(self, id: PartId, work: Work) -> Join? {
 
 // ## The best footage of each line of a root
 
-// Returns none if a silent piece that has left the script isn't finished, since it could be in any.
+// A join for all of `root`. Each line gets the best that any take's verdicts say of it, or that's
+// accepted for some part, unless a finished part in the script is using that.
 fn Board.best_of_root(
   self,
   root: PartId,
@@ -205,57 +253,78 @@ fn Board.best_of_root(
 ) -> Join? {
   claim if result is some(best) { are_backed(best.stretches, work, @rulings, joins) }
 
-  whole = work[root]
+  silences = try cut_silences(root, pieces, script, work)
+  var ruled = List<Stretch>(), spare = List<Stretch>(), in_use = Set<(TakeId, Int)>()
+  for (id, start) in sources_of(root, pieces, work) {
+    invariant are_backed(ruled, work, @rulings, joins) and are_backed(spare, work, @rulings, joins)
+
+    if filmed.get(id) is some(ids) { ruled += @as_ruled(id, ids, start, root, work) }
+
+    place = start else continue
+    accepted = accepted_stretches(id, work[id], joins).map(stretch => stretch.starting_at(place))
+    if script.has(id) and work[id].is_finished(id, joins.get(id), @takes) {
+      mark_in_use(edit in_use, accepted)
+    } else {
+      spare += accepted
+    }
+  }
+
+  content = work[root].content
+  spoken = best_for_each_line(root, content.dialogue.size, ruled + spare, in_use)
+  Join { content, stretches: silences + spoken }
+}
+
+// A stretch for each silent piece that has left the script. It could be in any part of `root`, so
+// they all need it, and this is none unless each is still accepted.
+fn cut_silences(
+  root: PartId,
+  pieces: [PartId],
+  script: Script,
+  work: Map<PartId, Work>,
+) -> List<Stretch>? {
+  claim if result is some(stretches) {
+    every stretch in stretches {
+      every take_id in stretch.accepted { is_take_accepted(work, take_id) }
+    }
+  }
+
   var stretches = List<Stretch>()
   for id in pieces {
-    invariant are_backed(stretches, work, @rulings, joins)
-
     piece = work[id]
     if not piece.has_been_silent() or script.has(id) { continue }
-    if piece.accepted.is_empty()
-        or not piece.content.is_silent()
-        or not whole.content.looks_like(piece.content)
-        or piece.predates_change_in(whole) {
-      return none
-    }
-
+    if not piece.is_accepted_silence_of(work[root]) { return none }
     stretches.push(accepted_stretch(id, piece))
   }
 
-  // Changing the root ends the work of its earlier pieces, as far as it's concerned.
-  var footage = List<Stretch>(), spare = List<Stretch>(), in_use = Set<(TakeId, Int)>()
-  for id in [root] + pieces.filter(piece => not work[piece].predates_change_in(whole)).sorted() {
-    invariant are_backed(footage, work, @rulings, joins)
-      and are_backed(spare, work, @rulings, joins)
+  stretches
+}
 
+fn Work.is_accepted_silence_of(self, whole: Work) -> Bool {
+  not @accepted.is_empty()
+    and @content.is_silent()
+    and whole.content.looks_like(@content)
+    and not @predates_change_in(whole)
+}
+
+// The parts whose footage counts for `root`, each with its start in that if it's unchanged and its
+// place is clear. Changing a root ends the work of its earlier pieces, as far as it's concerned.
+fn sources_of(root: PartId, pieces: [PartId], work: Map<PartId, Work>) -> List<(PartId, Int?)> {
+  whole = work[root]
+  current = pieces.filter(id => not work[id].predates_change_in(whole)).sorted()
+  ([root] + current).map(id => {
     own = work[id]
-    start = if whole.content.looks_like(own.content) {
-      own.start_in(root, own.content.dialogue, work)
-    } else {
-      none
-    }
+    is_alike = whole.content.looks_like(own.content)
+    (id, if is_alike { own.start_in(root, own.content.dialogue, work) } else { none })
+  })
+}
 
-    if filmed.get(id) is some(ids) { footage += @as_ruled(id, ids, start, root, work) }
-
-    place = start else continue
-    is_using = script.has(id) and own.is_finished(id, joins.get(id), @takes)
-    for stretch in accepted_stretches(id, own, joins) {
-      invariant are_backed(spare, work, @rulings, joins)
-
-      placed = stretch.starting_at(place)
-      if not is_using {
-        spare.push(placed)
-        continue
-      }
-
-      for at in placed.from..placed.to {
-        for take_id in placed.accepted { in_use.add((take_id, at)) }
-      }
+// Adds each take that's accepted for these stretches, with each of the root's lines that they have.
+fn mark_in_use(edit in_use: Set<(TakeId, Int)>, stretches: [Stretch]) {
+  for stretch in stretches {
+    for at in stretch.from..stretch.to {
+      for take_id in stretch.accepted { in_use.add((take_id, at)) }
     }
   }
-
-  stretches += best_for_each_line(root, whole.content.dialogue.size, footage + spare, in_use)
-  Join { content: whole.content, stretches }
 }
 
 // Whether it needs a stretch with none of its lines.
