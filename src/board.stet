@@ -1,5 +1,6 @@
 // The rules that match an episode's footage to its script. Nothing here touches the database.
 // board/footage.stet says how a take comes to count for a part, and is the place to start.
+part board/carrying
 part board/crediting
 part board/footage
 part board/joining_by_line
@@ -7,6 +8,7 @@ part board/joining_by_piece
 part board/joins
 part board/lemmas
 part board/placing
+part board/refusing
 part board/returning
 part board/reviewing
 part board/revising
@@ -152,94 +154,6 @@ pub fn Board.restore(
   }
 }
 
-// ## Carrying work from one revision to the next
-
-// Returns the work that counts for `part` in the next revision.
-fn Board.work_for(self, part: Part) -> Work {
-  claim is_carried(self, part, result)
-
-  var own = @own_work_for(part)
-  if not @script.has(part.id) { own.arrival = @revision + 1 }
-  if part.split_from is not none or not own.wholes.is_empty() {
-    stay_for(edit own.stays, @revision + 1)
-  }
-
-  if not @is_split_off(part) { return own }
-  id = part.split_from else return own
-  whole = @work.get(id) else return own
-
-  is_unchanged = whole.content.includes(part.content)
-  changed_in = if is_unchanged { whole.changed_in } else { @revision + 1 }
-  inherited: List<TakeId> = if is_unchanged { whole.accepted } else { [] }
-  accepted = union(own.accepted, inherited)
-
-  // A piece that returns unchanged has had its own verdicts. The whole's may be for another piece.
-  rejected = if is_tracked(@work, part) {
-    own.rejected
-  } else {
-    union(own.rejected, whole.rejected)
-  }
-
-  Work {
-    ..own,
-    wholes: union(own.wholes, whole.wholes + [id]),
-    origin: Origin {
-      whole: id,
-      whole_eighths: whole.eighths,
-      eighths: @length_split_off(part, id),
-    },
-    changed_in: if is_tracked(@work, part) { min(own.changed_in, changed_in) } else { changed_in },
-    accepted,
-    rejected: rejected.filter(take_id => not accepted.has(take_id)),
-  }
-}
-
-fn stay_for(edit stays: List<Stay>, revision: Int) {
-  if edit stays.last() is some(stay) and stay.last == revision - 1 {
-    stay.last = revision
-  } else {
-    stays.push(Stay { first: revision, last: revision })
-  }
-}
-
-// Splitting a whole again doesn't make the footage that a piece brings with it any longer.
-fn Board.length_split_off(self, piece: Part, whole: PartId) -> Eighths {
-  earlier = @work.get(piece.id)?.origin else return piece.eighths
-  brings_its_own = (@is_finished(piece) and not @work[whole].is_finished_by_one_take(whole, @takes))
-    or @takes.any((id, footage) => {
-      footage.part == piece.id
-        and footage.content == piece.content
-        and not @work[piece.id].rejected.has(id)
-    })
-
-  if brings_its_own { min(earlier.eighths, piece.eighths) } else { piece.eighths }
-}
-
-fn Board.own_work_for(self, part: Part) -> Work {
-  known = @work.get(part.id) else return Work { content: part.content, eighths: part.eighths }
-
-  // A change ends every acceptance, so even a change back to an earlier version reopens the part.
-  accepted: List<TakeId> = if known.content == part.content { known.accepted } else { [] }
-  was_silent = known.has_been_silent()
-  changed_in = if known.content == part.content { known.changed_in } else { @revision + 1 }
-  Work { ..known, content: part.content, eighths: part.eighths, was_silent, changed_in, accepted }
-}
-
-// Whether `part` is a piece that the next revision makes: a new one, or one from a split that was
-// undone, since its whole has been back in the script.
-pub fn Board.is_split_off(self, part: Part) -> Bool {
-  whole = part.split_from else return false
-  own = @work.get(part.id) else return true
-  not @script.has(part.id)
-    and (@script.has(whole) or (@work.get(whole) is some(cut) and cut.arrival > own.arrival))
-}
-
-fn union<T: Equal + Copy>(first: [T], second: [T]) -> List<T> {
-  claim every item: T { result.has(item) == (first.has(item) or second.has(item)) }
-
-  first + second.filter(item => not first.has(item))
-}
-
 pub fn Board.is_finished(self, part: Part) -> Bool {
   // Nothing is finished without accepted footage of these actors saying these lines in this
   // setting, in one take or else in several that have each line between them.
@@ -272,6 +186,12 @@ pub fn Board.is_finished(self, part: Part) -> Bool {
   }
 
   is_tracked(@work, part) and @work[part.id].is_finished(part.id, @joins.get(part.id), @takes)
+}
+
+fn union<T: Equal + Copy>(first: [T], second: [T]) -> List<T> {
+  claim every item: T { result.has(item) == (first.has(item) or second.has(item)) }
+
+  first + second.filter(item => not first.has(item))
 }
 
 // ## Totals

@@ -1,4 +1,6 @@
-// What a revision does to the board, and when it's refused.
+// What a revision does to the board, in order: it credits wholes with their pieces
+// (crediting.stet), carries each part's work over (carrying.stet), and keeps that unless it's
+// refused (refusing.stet).
 part of board
 
 pub fn Board.revise(edit self, script: Script) {
@@ -191,267 +193,4 @@ fn Board.carry_work_to(edit self, script: Script) {
   @joins = joins
   @work = work
   @script = script
-}
-
-// Returns the joins that count in the next revision, which has this `script` and `work`.
-fn Board.joins_after_revision(self, script: Script, work: Map<PartId, Work>) -> Joins {
-  proved require every part in script.parts {
-    work.get(part.id) is some(carried) and is_carried(self, part, carried)
-  }
-
-  proved require every id: PartId { script.has(id) or identical(work.get(id), @work.get(id)) }
-  claim are_all_joins_carried(self, script, work, result)
-  claim relies_only_on_work_or_rulings(work, @rulings, @joins, result)
-
-  by_piece = @joined_by_piece_unless_moved(script, work)
-  var joins = copy by_piece
-  for at, part in script.parts {
-    invariant every id: PartId { script.has(id) or identical(joins.get(id), by_piece.get(id)) }
-    invariant relies_only_on_work(work, by_piece, joins)
-    invariant every later in script.parts[at..] {
-      identical(joins.get(later.id), by_piece.get(later.id))
-    }
-
-    invariant every done in script.parts[..at] {
-      are_joins_carried(self, by_piece, done, work[done.id], joins.get(done.id))
-    }
-
-    invariant every done in script.parts[..at] {
-      if @script.has(done.id) {
-        gains_no_join(done, by_piece.get(done.id), joins.get(done.id), @takes)
-      }
-    }
-
-    if @joins_for(part, script, work, by_piece) is some(known) { joins[part.id] = known }
-  }
-
-  prove every part in script.parts {
-    if is_plain(@work, part.id) and part.split_from is none { is_plain(work, part.id) }
-  } by {
-    carrying_leaves_plain(self, script, work, part)
-  }
-
-  prove every part in script.parts {
-    are_joins_carried(self, @joins, part, work[part.id], joins.get(part.id))
-  }
-
-  if not @script.is_only_moved_in(script) { joins = @joined_by_line(script, work, joins) }
-  drop_spare_joins(edit joins, script, work, @takes)
-  joins
-}
-
-// Looking again can find a join that the last request missed, and so can a new order of pieces. A
-// revision that only moves parts gives them none of those.
-fn Board.joined_by_piece_unless_moved(self, script: Script, work: Map<PartId, Work>) -> Joins {
-  claim only_gains_joins(@joins, result, work, @takes) and relies_only_on_work(work, @joins, result)
-  claim if only_moves(@script, script) {
-    every part in script.parts { identical(result.get(part.id), @joins.get(part.id)) }
-  }
-
-  var joins = @joined_by_piece(script, work, @joins)
-  if not @script.is_only_moved_in(script) { return joins }
-  for at, part in script.parts {
-    invariant only_gains_joins(@joins, joins, work, @takes)
-      and relies_only_on_work(work, @joins, joins)
-    invariant every done in script.parts[..at] {
-      identical(joins.get(done.id), @joins.get(done.id))
-    }
-
-    match @joins.get(part.id) {
-      some(known) => joins[part.id] = known
-      none => _ = joins.swap_remove(part.id)
-    }
-  }
-
-  joins
-}
-
-// The joins that `part` has in the next revision, given these `joins` for the last one's pages.
-fn Board.joins_for(
-  self,
-  part: Part,
-  script: Script,
-  work: Map<PartId, Work>,
-  joins: Joins,
-) -> List<Join>? {
-  proved require work.get(part.id) is some(carried) and identical(carried.content, part.content)
-  claim are_joins_carried(self, joins, part, work[part.id], result)
-  claim if result is none { not joins.has(part.id) }
-  claim if @script.has(part.id) { gains_no_join(part, joins.get(part.id), result, @takes) }
-  claim every id: TakeId {
-    if any_relies_on(result, id) { is_take_counted(work, joins, id) }
-  }
-
-  // A change ends every acceptance here too.
-  var known: List<Join> = joins.get(part.id) else []
-  if not is_tracked(@work, part) { known = known.map(join => join.lapsed()) }
-  spec own = known
-
-  var has_any = joins.has(part.id)
-  if @is_split_off(part) and part.split_from is some(whole) and joins.get(whole) is some(of_whole) {
-    is_open = not work[part.id].is_finished(part.id, some(known), @takes)
-    passed = @passed_on(of_whole, part.id, is_open, work)
-    for at, join in passed {
-      invariant if is_made_up(some(own), part.content, @takes)
-          or (@script.has(whole) and is_made_up(some(passed[..at]), part.content, @takes)) {
-        is_made_up(some(known), part.content, @takes)
-      }
-
-      invariant every id: TakeId {
-        if any_relies_on(some(known), id) { is_take_counted(work, joins, id) }
-      }
-
-      is_taken =
-        not @script.has(whole) and join.is_in_use(@script, @work) and join.is_in_use(script, work)
-      if not is_taken { add_join(edit known, join) }
-    }
-
-    is_outdated = not of_whole.any(join => join.content.includes(part.content))
-    has_any = has_any or is_outdated or not known.is_empty()
-  }
-
-  if has_any { known } else { none }
-}
-
-// ## Refusing a split
-
-// A `split_from` that would have no effect is refused, so that a slip doesn't lose work unnoticed.
-fn Board.check_split(self, part: Part) {
-  claim succeeds == names_its_whole(self, part)
-
-  whole = part.split_from else return
-  if not @work.has(whole) { fail Flaw.unknown_whole(part.id) }
-  if @work.get(part.id) is some(known) and not known.wholes.has(whole) {
-    fail Flaw.piece_is_not_new(part.id)
-  }
-}
-
-// The parts of `script` that are unchanged pieces of the part `id`, or of its pieces.
-fn pieces_of(id: PartId, script: Script, work: Map<PartId, Work>) -> List<Part> {
-  claim every part in result {
-    script.parts.has(part) and work.get(part.id) is some(known) and known.wholes.has(id)
-  }
-
-  claim every part in script.parts {
-    if work.get(id) is some(earlier) and work.get(part.id) is some(known) and known.wholes.has(id) {
-      result.has(part) == earlier.content.includes(part.content)
-    }
-  }
-
-  whole = work.get(id) else return []
-  script.parts.filter(part => {
-    work.get(part.id) is some(known)
-      and known.wholes.has(id)
-      and whole.content.includes(part.content)
-  })
-}
-
-// Only its length can show that a silent piece was in its whole. Lengths are rounded up, so the
-// pieces may come to an eighth more.
-fn Board.check_lengths(self, script: Script, work: Map<PartId, Work>) {
-  claim succeeds == every part in script.parts { has_room(self, part, script, work) }
-
-  var checked = Set<PartId>()
-  for at, part in script.parts {
-    invariant every done in script.parts[..at] { has_room(self, done, script, work) }
-    invariant every id in checked {
-      work.get(id) is some(whole)
-        and pieces_of(id, script, work).sum(piece => piece.eighths) <= whole.eighths + 1
-    }
-
-    id = part.split_from else continue
-    whole = work.get(id) else continue
-    if part.content.is_silent()
-        and @is_split_off(part)
-        and whole.content.includes(part.content)
-        and checked.add(id)
-        and pieces_of(id, script, work).sum(piece => piece.eighths) > whole.eighths + 1 {
-      fail Flaw.longer_than_whole(part.id)
-    }
-  }
-}
-
-fn finishes(id: TakeId, footage: Take, part: Part, work: Map<PartId, Work>) -> Bool {
-  work.get(part.id) is some(known) and known.accepted.has(id) and footage.shows(part.id, known)
-}
-
-// The parts of `script` that this take finishes.
-fn finished_by(id: TakeId, footage: Take, script: Script, work: Map<PartId, Work>) -> List<Part> {
-  claim every part in script.parts {
-    result.has(part)
-      == (work.get(part.id) is some(known)
-        and known.accepted.has(id)
-        and footage.shows(part.id, known))
-  }
-
-  script.parts.filter(part => finishes(id, footage, part, work))
-}
-
-// Only a take that's accepted for a piece can be used twice.
-fn check_footage(script: Script, work: Map<PartId, Work>, takes: Map<TakeId, Take>) {
-  claim succeeds == every id, footage in takes {
-    uses_no_line_twice(footage, finished_by(id, footage, script, work))
-  }
-
-  var of_pieces = Set<TakeId>()
-  for at, part in script.parts {
-    invariant every earlier in script.parts[..at] {
-      if work.get(earlier.id) is some(known) and not known.wholes.is_empty() {
-        every id in known.accepted { of_pieces.has(id) }
-      }
-    }
-
-    if work.get(part.id) is some(known) and not known.wholes.is_empty() {
-      of_pieces.extend(known.accepted)
-    }
-  }
-
-  prove every id, footage in takes {
-    of_pieces.has(id)
-      or every part in finished_by(id, footage, script, work) { part.id == footage.part }
-  }
-
-  for id, footage in takes {
-    if of_pieces.has(id) and not footage.is_enough_for(finished_by(id, footage, script, work)) {
-      fail Flaw.footage_used_twice(footage.part)
-    }
-  }
-}
-
-// A take may be accepted for just one piece. When that's split, its pieces have to make do with its
-// lines, even if the same words are said again elsewhere in the take.
-fn Board.check_heirs(self, script: Script, work: Map<PartId, Work>) {
-  proved require every part in script.parts {
-    work.get(part.id) is some(carried) and is_carried(self, part, carried)
-  }
-
-  claim if is_fair(self, script) { succeeds }
-
-  var being_split = Set<PartId>()
-  for part in script.parts {
-    if @is_split_off(part) { being_split.extend(work[part.id].wholes) }
-  }
-
-  for id in being_split {
-    whole = work[id]
-    if whole.wholes.is_empty() { continue }  // Its takes have just its lines.
-
-    // The stretch of each take that was accepted for this piece.
-    var share = Take { id: 0, part: id, content: whole.content }
-    for take_id in whole.accepted {
-      share.id = take_id
-      prove every line: Line {
-        if is_fair(self, script) {
-          uses_of(line, finished_by(take_id, share, script, work))
-            <= share.content.dialogue.count_of(line)
-        }
-      } by {
-        take_has_each_line(self, script, work, take_id, share, line)
-      }
-
-      if not share.is_enough_for(finished_by(take_id, share, script, work)) {
-        fail Flaw.footage_used_twice(id)
-      }
-    }
-  }
 }
