@@ -252,6 +252,33 @@ proof fn take_has_each_line(
   line_of_one_part(line, script.parts, part => finishes(id, footage, part, work), limit)
 }
 
+proof fn piece_has_each_line(
+  board: Board,
+  script: Script,
+  work: Map<PartId, Work>,
+  id: PartId,
+  take_id: TakeId,
+  line: Line,
+) {
+  require work.has(id)
+  require every part in script.parts {
+    work.get(part.id) is some(carried) and is_carried(board, part, carried)
+  }
+
+  require every a in script.parts {
+    every b in script.parts {
+      a.id == b.id or not share_a_line(a, b) or not are_related(board, a, b)
+    }
+  }
+
+  claim uses_of(line, script.parts.filter(part => is_heir(part, id, take_id, work)))
+    <= work[id].content.dialogue.count_of(line)
+
+  limit = work[id].content.dialogue.count_of(line)
+
+  line_of_one_part(line, script.parts, part => is_heir(part, id, take_id, work), limit)
+}
+
 proof fn fair_splits_have_room(board: Board, script: Script, work: Map<PartId, Work>) {
   require every part in script.parts {
     work.get(part.id) is some(carried) and is_carried(board, part, carried)

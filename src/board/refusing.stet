@@ -123,22 +123,28 @@ fn Board.check_heirs(self, script: Script, work: Map<PartId, Work>) {
     whole = work[id]
     if whole.wholes.is_empty() { continue }  // Its takes have just its lines.
 
-    // The stretch of each take that was accepted for this piece.
-    var share = Take { id: 0, part: id, content: whole.content }
     for take_id in whole.accepted {
-      share.id = take_id
+      heirs = script.parts.filter(part => is_heir(part, id, take_id, work))
       prove every line: Line {
         if is_fair(self, script) {
-          uses_of(line, finished_by(take_id, share, script, work))
-            <= share.content.dialogue.count_of(line)
+          uses_of(line, heirs) <= whole.content.dialogue.count_of(line)
         }
       } by {
-        take_has_each_line(self, script, work, take_id, share, line)
+        piece_has_each_line(self, script, work, id, take_id, line)
       }
 
-      if not share.is_enough_for(finished_by(take_id, share, script, work)) {
+      if heirs.size > 1 and not whole.content.has_lines_for(heirs) {
         fail Flaw.footage_used_twice(id)
       }
     }
   }
+}
+
+// Whether `part` is the part `id` or an unchanged piece of it, and has this take accepted.
+fn is_heir(part: Part, id: PartId, take_id: TakeId, work: Map<PartId, Work>) -> Bool {
+  work.get(part.id) is some(known)
+    and known.accepted.has(take_id)
+    and is_within(part.id, known, id)
+    and work.get(id) is some(whole)
+    and whole.content.includes(known.content)
 }
