@@ -47,10 +47,8 @@ fn standing(board: Board, part: Part, filmed: Map<PartId, List<TakeId>>) -> Stan
   takes = if joins.is_empty() { showing } else { Set.of(showing + joined).keys().sorted() }
   status: Status = if board.is_finished(part) {
     :finished
-  } else if all_takes.is_empty() and not board.joins.has(part.id) {
-    :not_filmed
   } else if takes.is_empty() {
-    :changed
+    if work.has_been_filmed(part.id, board.joins, filmed) { :changed } else { :not_filmed }
   } else if showing.all(id => work.rejected.has(id))
       and joins.all(join => stage_of(join.stretches) is :turned_down) {
     :retake

@@ -112,7 +112,9 @@ fn Board.joins_after_revision(self, script: Script, work: Map<PartId, Work>) -> 
       }
     }
 
-    if @joins_for(part, script, work, by_piece) is some(known) { joins[part.id] = known }
+    known = @joins_for(part, script, work, by_piece)
+    if not known.is_empty() { joins[part.id] = known }
+    if @is_split_from_outdated_joins(part, by_piece) { note_old_footage(edit joins, part.id) }
   }
 
   prove every part in script.parts {
@@ -163,13 +165,16 @@ fn Board.joins_for(
   script: Script,
   work: Map<PartId, Work>,
   joins: Joins,
-) -> List<Join>? {
+) -> List<Join> {
   proved require work.get(part.id) is some(carried) and identical(carried.content, part.content)
-  claim are_joins_carried(self, joins, part, work[part.id], result)
-  claim if result is none { not joins.has(part.id) }
-  claim if @script.has(part.id) { gains_no_join(part, joins.get(part.id), result, @takes) }
+  claim are_joins_carried(self, joins, part, work[part.id], some(result))
+  claim if joins.get(part.id) is some(had) { result.size >= had.size }
+  claim if @script.has(part.id) {
+    gains_no_join(part, joins.get(part.id), some(result), @takes)
+  }
+
   claim every id: TakeId {
-    if any_relies_on(result, id) { is_take_counted(work, joins, id) }
+    if any_relies_on(some(result), id) { is_take_counted(work, joins, id) }
   }
 
   // A change ends every acceptance here too.
@@ -177,7 +182,6 @@ fn Board.joins_for(
   if not is_tracked(@work, part) { known = known.map(join => join.lapsed()) }
   spec own = known
 
-  var has_any = joins.has(part.id)
   if @is_split_off(part) and part.split_from is some(whole) and joins.get(whole) is some(of_whole) {
     is_open = not work[part.id].is_finished(part.id, some(known), @takes)
     passed = @passed_on(of_whole, part.id, is_open, work)
@@ -195,10 +199,15 @@ fn Board.joins_for(
         not @script.has(whole) and join.is_in_use(@script, @work) and join.is_in_use(script, work)
       if not is_taken { add_join(edit known, join) }
     }
-
-    is_outdated = not of_whole.any(join => join.content.includes(part.content))
-    has_any = has_any or is_outdated or not known.is_empty()
   }
 
-  if has_any { known } else { none }
+  known
+}
+
+// Whether `part` is being split from a whole that has had joins, and none of them fits it.
+fn Board.is_split_from_outdated_joins(self, part: Part, joins: Joins) -> Bool {
+  @is_split_off(part)
+    and part.split_from is some(whole)
+    and joins.get(whole) is some(of_whole)
+    and not of_whole.any(join => join.content.includes(part.content))
 }

@@ -310,8 +310,7 @@ fn Joiner.splits_of(self, id: PartId, joins: Joins) -> List<Split> {
 }
 
 fn Joiner.has_only_outdated_footage(self, id: PartId, joins: Joins) -> Bool {
-  stage_of(@best_for(id, id, joins)) is :unfilmed
-    and (joins.has(id) or not @work[id].takes_of_any_version(id, @filmed).is_empty())
+  stage_of(@best_for(id, id, joins)) is :unfilmed and @work[id].has_been_filmed(id, joins, @filmed)
 }
 
 fn Work.has_been_changed(self) -> Bool {

@@ -20,8 +20,24 @@ pub data Stretch {
 pub data Join { content: Content, stretches: List<Stretch> }
 pub Join is Json
 
-// A piece has an empty list if its whole had joins when it was split off, and none of them fit it.
+// A part has an entry once there's joined footage of any version of it, even if none is left that
+// fits. That's saved, and it's what tells a part that has changed from one that was never filmed.
 pub type Joins = Map<PartId, List<Join>>
+
+// Records that there's joined footage of another version of the part `id`.
+fn note_old_footage(edit joins: Joins, id: PartId) {
+  if not joins.has(id) { joins[id] = [] }
+}
+
+// Whether there's footage of any version of the part `id`, its own, its wholes' or joined up.
+pub fn Work.has_been_filmed(
+  self,
+  id: PartId,
+  joins: Joins,
+  filmed: Map<PartId, List<TakeId>>,
+) -> Bool {
+  joins.has(id) or filmed.has(id) or @wholes.any(whole => filmed.has(whole))
+}
 
 fn Stretch.of(self, content: Content) -> Content {
   Content { ..content, dialogue: copy content.dialogue[@from..@to] }
