@@ -9,7 +9,7 @@ import server/http { Created }
 import server/row
 import server/row_ids
 import server/verbs { Verbs }
-import ./access { AssistantDirector, Crew, EpisodeNumber }
+import ./access { AssistantDirector, Crew, EpisodeNumber, Locked, LockedDay }
 import ./board { TakeId }
 import ./bookings
 import ./episodes { Note, Paging }
@@ -116,48 +116,65 @@ fn file_report(
   )
   parts = match_parts(pages, new.scenes)
 
-  number = row.required(tx.one<Int>("select count(*) + 1 from {access.reports(episode)}"))
-  tx.execute("""
-    insert into {access.reports_to_file(director)} (episode, number, revision, shot_on, filed_by, note)
-    values ({episode}, {number}, {new.revision}, {new.shot_on}, {director.id}, {new.note})
-    """)
-
-  first_id = row.required(tx.one<Int>("select count(*) + 1 from {access.takes(episode)}"))
-  var rows = List<TakeRow>()
-  for at, part in parts {
-    slate = Slate { id: first_id + at, report: number, scene: part.scene, part: part.id }
-    rows.push(TakeRow { episode, slate, content: json.AsText(part.content) })
-  }
-
-  _ = tx.insert_all(locked.takes(), rows)
-
-  // No editor has accepted these yet, but one may be the last piece of a whole to be filmed.
-  ids = parts.map(part => part.id)
-  piece = tx.one<Text>("""
-    select id from {access.parts(episode)}
-    where cardinality(wholes) > 0 and (id = any({ids}) or wholes && {ids}::text[]) limit 1
-    """)
-  if piece is not none {
-    _ = storage.update(edit tx, locked, loaded => loaded.match_new_takes())
-  } else if bookings.has_any(edit tx, episode, ids) {
-    // Only the plan has to follow. Rejoining for its sake could change what's finished.
-    _ = storage.update(edit tx, locked, _ => {})
-  }
+  number = save_report(edit tx, director, locked, new)
+  takes = save_takes(edit tx, locked, number, parts)
+  follow_takes(edit tx, locked, parts.map(part => part.id))
 
   dropped: List<PartId> = match new.unit {
     some(unit) => bookings.wrap(edit tx, locked, Day { date: new.shot_on, unit })
     none => []
   }
 
-  // A plan's refusals don't apply, since they'd block the report. The call sheets show any problem.
-  var carried = List<PartId>()
-  if next_day is some(day) and not dropped.is_empty() {
-    named = dropped.map(part => PartName { episode: episode.value, part })
-    bookings.add_to_day(edit tx, day, named)
-    carried = dropped
+  carried: List<PartId> = match next_day {
+    some(day) => carry(edit tx, episode, dropped, day)
+    none => []
   }
 
-  Created(Filed { number, takes: rows.map(added => added.slate), dropped, carried })
+  Created(Filed { number, takes, dropped, carried })
+}
+
+// Returns the report's number.
+fn save_report(edit tx: Tx, director: AssistantDirector, locked: Locked, new: NewReport) -> Int {
+  episode = locked.episode
+  number = row.required(tx.one<Int>("select count(*) + 1 from {access.reports(episode)}"))
+  tx.execute("""
+    insert into {access.reports_to_file(director)} (episode, number, revision, shot_on, filed_by, note)
+    values ({episode}, {number}, {new.revision}, {new.shot_on}, {director.id}, {new.note})
+    """)
+  number
+}
+
+// Makes a take of each part.
+fn save_takes(edit tx: Tx, locked: Locked, report: Int, parts: [Part]) -> List<Slate> {
+  episode = locked.episode
+  first_id = row.required(tx.one<Int>("select count(*) + 1 from {access.takes(episode)}"))
+  var rows = List<TakeRow>()
+  for at, part in parts {
+    slate = Slate { id: first_id + at, report, scene: part.scene, part: part.id }
+    rows.push(TakeRow { episode, slate, content: json.AsText(part.content) })
+  }
+
+  _ = tx.insert_all(locked.takes(), rows)
+  rows.map(added => added.slate)
+}
+
+// Has the work and the plan follow new takes of these parts. No editor has accepted those yet, but
+// one may be the last piece of a whole to be filmed. Most reports needn't load the episode at all.
+fn follow_takes(edit tx: Tx, locked: Locked, filmed: [PartId]) {
+  if storage.has_piece_or_whole(edit tx, locked.episode, filmed) {
+    _ = storage.update(edit tx, locked, loaded => loaded.match_new_takes())
+  } else if bookings.has_any(edit tx, locked.episode, filmed) {
+    // Looking for joins just for the plan's sake could change what's finished.
+    storage.update_plan(edit tx, locked)
+  }
+}
+
+// Puts the `dropped` parts at the end of `day`, and returns them. A plan's refusals don't apply,
+// since they'd block the report. The call sheets show any problem.
+fn carry(edit tx: Tx, episode: EpisodeNumber, dropped: [PartId], day: LockedDay) -> List<PartId> {
+  if dropped.is_empty() { return [] }
+  bookings.add_to_day(edit tx, day, dropped.map(part => PartName { episode: episode.value, part }))
+  copy dropped
 }
 
 data Report is Json, Row { number: Int, revision: Int, shot_on: Date, filed_by: Int, note: Text }

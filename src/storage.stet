@@ -114,6 +114,15 @@ pub fn load(edit tx: Tx, episode: Episode) -> Board {
   ) else panic("a revision is saved along with its parts")
 }
 
+// Whether any of these parts is a piece, or has ever been split.
+pub fn has_piece_or_whole(edit tx: Tx, episode: EpisodeNumber, ids: [PartId]) -> Bool {
+  tx.one<Text>("""
+    select id from {access.parts(episode)}
+    where cardinality(wholes) > 0 and (id = any({ids}) or wholes && {ids}::text[]) limit 1
+    """)
+    is not none
+}
+
 // Makes a change to the episode's board, has its plan follow, and returns its new totals.
 pub fn update(
   edit tx: Tx,
@@ -140,6 +149,11 @@ pub fn update(
     set length = {totals.length}, finished = {totals.finished}, open = {totals.open}
     """)
   totals
+}
+
+// Has the episode's plan follow takes that have just been saved, and leaves its work as it is.
+pub fn update_plan(edit tx: Tx, locked: Locked) {
+  _ = update(edit tx, locked, _ => {})
 }
 
 // Runs `Board.upgrade` on each episode that a migration has marked `is_unjoined`. That can take
