@@ -86,7 +86,11 @@ fn Take.is_enough_for(self, parts: [Part]) -> Bool {
 
 // Whether the part `id` is finished as it was last written, by one take or by one of its `joins`.
 fn Work.is_finished(self, id: PartId, joins: [Join]?, takes: Map<TakeId, Take>) -> Bool {
-  claim result == (@is_finished_by_one_take(id, takes) or is_made_up(joins, @content, takes))
+  claim every content: Content {
+    if content == @content {
+      result == (@is_finished_by_one_take(id, takes) or is_made_up(joins, content, takes))
+    }
+  }
 
   @is_finished_by_one_take(id, takes)
     or (joins is some(known) and known.any(join => join.finishes(@content, takes)))

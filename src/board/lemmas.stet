@@ -36,6 +36,21 @@ proof fn verdict_keeps_marks_fitting(
   claim if marks_fit(was) { marks_fit(now) }
 }
 
+proof fn retake_finishes_nothing(was: Board, now: Board, take_id: TakeId, part: Part) {
+  require identical(now.takes, was.takes), is_tracked(was.work, part), not was.is_finished(part)
+  require now.work.get(part.id) is some(work)
+    and differs_only_in(take_id, was.work[part.id], work)
+    and (was.work[part.id].accepted.has(take_id) or not work.accepted.has(take_id))
+  require not is_made_up(now.joins.get(part.id), part.content, now.takes)
+  claim not now.is_finished(part)
+
+  finished_by_either(was, part)
+  finished_by_either(now, part)
+  prove every _, footage in was.takes {
+    footage.shows(part.id, was.work[part.id]) == footage.shows(part.id, now.work[part.id])
+  }
+}
+
 // A verdict can only finish more parts with its own take, and only those that were checked.
 proof fn verdict_counts_no_line_twice(
   was: Board,

@@ -122,6 +122,12 @@ pub fn Board.review(edit self, take_id: TakeId, verdict: Verdict, piece: PartId?
   joins = @joined_both_ways(joins)
   if verdict is :retake { hold_open(edit joins, open, @takes) }
   @joins = joins
+  prove every part in @script.parts {
+    if verdict is :retake and not (old self).is_finished(part) { not @is_finished(part) }
+  } by {
+    retake_finishes_nothing(old self, self, take_id, part)
+  }
+
   prove if marks_fit(old self) { marks_fit(self) } by {
     verdict_keeps_marks_fitting(old self, self, take_id, verdict, piece)
   }
