@@ -27,3 +27,8 @@ pub fn scene(number: Str, location: Str, parts: [ScenePart]) -> Scene {
 pub fn piece(id: Str, whole: PartId, eighths: Eighths, lines: [Str]) -> ScenePart {
   ScenePart { ..part(id, eighths, lines: lines), split_from: whole }
 }
+
+// Puts each part in a scene of its own, whose number is the part's id.
+pub fn scene_for_each(parts: [ScenePart]) -> List<Scene> {
+  parts.map(written => scene(written.id, "Yalı", [written]))
+}
