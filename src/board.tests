@@ -1,7 +1,11 @@
-import ./samples { part, piece, scene }
+import ./samples {
+  four_lines, halves, part, piece, recast, scene, scene_for_each, whole_q, without_split_from,
+}
 import ./script { Scene, ScenePart, Setting }
 
 fn Board.issue(edit self, scenes: [Scene]) { @revise(Script.of(scenes)) }
+
+fn Board.issue_parts(edit self, parts: [ScenePart]) { @issue(scene_for_each(parts)) }
 
 // Films a part from the current pages.
 fn Board.film(edit self, id: Str) -> TakeId {
@@ -117,96 +121,15 @@ test "a new part gets nothing from one that looks the same" {
 
 // ## Splitting a scene in the middle of a part
 
-fn quarrel() -> List<Scene> {
-  [scene("1", "Yalı", [part("q", 6, lines: ["Bir.", "İki.", "Üç."])])]
-}
-
-fn split_quarrel(second: ScenePart = piece("q2", "q", 4, ["İki.", "Üç."])) -> List<Scene> {
-  [scene("1A", "Yalı", [piece("q1", "q", 2, ["Bir."])]), scene("1B", "Yalı", [second])]
-}
-
-// Its one take is number 1.
-fn filmed_quarrel() -> Board {
+fn unfilmed_q(lines: [Str] = four_lines) -> Board {
   var board = Board()
-  board.issue(quarrel())
-  _ = board.film("q")
+  board.issue_parts([whole_q(lines)])
   board
-}
-
-test "the pieces of a finished part are finished, and so are their pieces" {
-  var board = filmed_quarrel()
-  board.review(1, :accept)
-  board.issue(split_quarrel())
-  expect board.totals() == Totals { length: 6, finished: 6, open: 0 }
-  board.issue(split_quarrel(piece("q3", "q2", 2, ["Üç."])))
-  expect board.totals() == Totals { length: 4, finished: 4, open: 0 }
-}
-
-test "a piece that's changed as it's split off is open" {
-  var board = filmed_quarrel()
-  board.review(1, :accept)
-  board.issue(
-    split_quarrel(
-      each(
-        piece("q2", "q", 4, ["İki.", "Dört."]),
-        piece("q2", "q", 4, ["Üç.", "İki."]),
-        piece("q2", "q", 4, ["Bir.", "Üç."]),
-        piece("q2", "q", 4, ["Bir.", "İki.", "Üç.", "Dört.", "Beş."]),
-        ScenePart { ..piece("q2", "q", 4, ["İki."]), cast: samples.cast(["Can"]) },
-      )
-    )
-  )
-  expect board.open_ids() == ["q2"]
-  expect board.review(1, :accept, "q2") fails :outdated_take
-}
-
-test "a verdict on a take reaches the pieces that its part has become" {
-  var board = filmed_quarrel()
-  board.issue(split_quarrel())
-  board.review(1, :accept)
-  expect board.open_ids() == []
-  board.review(1, :retake)
-  expect board.open_ids() == ["q1", "q2"]
-}
-
-test "a retake of one piece leaves the other finished, and isn't lost if the split is undone" {
-  var board = filmed_quarrel()
-  board.review(1, :accept)
-  board.issue(split_quarrel() + [ferry()])
-  expect board.review(1, :retake, each("c", "z")) fails :not_in_take
-  board.review(1, :retake, "q2")
-  expect board.open_ids() == ["q2", "c"]
-  board.issue(quarrel())
-  expect board.open_ids() == ["q"]
-}
-
-test "a piece is a new part, and replaces a whole that an earlier revision had" {
-  var board = finished_board()
-  expect board.issue(split_quarrel()) fails :unknown_whole("q1")
-  board.issue(quarrel())
-  expect board.issue(quarrel() + split_quarrel()) fails :whole_remains("q1")
-  expect board.issue(split_quarrel(piece("a", "q", 4, []))) fails :piece_is_not_new("a")
-}
-
-// ## Splits that are undone, or made again
-
-const four_lines: [Str] = ["Bir.", "İki.", "Üç.", "Dört."]
-
-fn whole_q(lines: [Str] = four_lines) -> List<Scene> {
-  [scene("1", "Yalı", [part("q", 8, lines: lines)])]
-}
-
-fn pieces_of_q(first: Str, second: Str, after: Int, lines: [Str] = four_lines) -> List<Scene> {
-  [
-    scene("1A", "Yalı", [piece(first, "q", 4, lines[..after])]),
-    scene("1B", "Yalı", [piece(second, "q", 4, lines[after..])]),
-  ]
 }
 
 // Its one take is number 1.
 fn filmed_q(lines: [Str] = four_lines) -> Board {
-  var board = Board()
-  board.issue(whole_q(lines))
+  var board = unfilmed_q(lines)
   _ = board.film("q")
   board
 }
@@ -217,87 +140,141 @@ fn finished_q(lines: [Str] = four_lines) -> Board {
   board
 }
 
+// Two pieces of q, cut after this many lines.
+fn split_q(first: Str, second: Str, after: Int, lines: [Str] = four_lines) -> List<ScenePart> {
+  [piece(first, "q", 4, lines[..after]), piece(second, "q", 4, lines[after..])]
+}
+
+test "the pieces of a finished part are finished, and so are their pieces" {
+  var board = finished_q()
+  board.issue_parts(halves())
+  expect board.totals() == Totals { length: 8, finished: 8, open: 0 }
+  board.issue_parts([halves()[0], piece("q3", "q2", 2, ["Dört."])])
+  expect board.totals() == Totals { length: 6, finished: 6, open: 0 }
+}
+
+test "a piece that's changed as it's split off is open" {
+  var board = finished_q()
+  changed = each(
+    piece("q2", "q", 4, ["Üç.", "Beş."]),
+    piece("q2", "q", 4, ["Dört.", "Üç."]),
+    piece("q2", "q", 4, ["İki.", "Dört."]),
+    piece("q2", "q", 4, four_lines + ["Beş.", "Altı."]),
+    recast(piece("q2", "q", 4, ["Üç."])),
+  )
+  board.issue_parts([halves()[0], changed])
+  expect board.open_ids() == ["q2"]
+  expect board.review(1, :accept, "q2") fails :outdated_take
+}
+
+test "a verdict on a take reaches the pieces that its part has become" {
+  var board = filmed_q()
+  board.issue_parts(halves())
+  board.review(1, :accept)
+  expect board.open_ids() == []
+  board.review(1, :retake)
+  expect board.open_ids() == ["q1", "q2"]
+}
+
+test "a retake of one piece leaves the other finished, and isn't lost if the split is undone" {
+  var board = finished_q()
+  board.issue(scene_for_each(halves()) + [ferry()])
+  expect board.review(1, :retake, each("c", "z")) fails :not_in_take
+  board.review(1, :retake, "q2")
+  expect board.open_ids() == ["q2", "c"]
+  board.issue_parts([whole_q()])
+  expect board.open_ids() == ["q"]
+}
+
+test "a piece is a new part, and replaces a whole that an earlier revision had" {
+  var board = finished_board()
+  expect board.issue_parts(halves()) fails :unknown_whole("q1")
+  board.issue_parts([whole_q()])
+  expect board.issue_parts([whole_q()] + halves()) fails :whole_remains("q1")
+  expect board.issue_parts([halves()[0], piece("a", "q", 4, [])]) fails :piece_is_not_new("a")
+}
+
+// ## Splits that are undone, or made again
+
 test "a retake of a piece reaches the same footage in another split" {
   var board = finished_q()
-  board.issue(pieces_of_q("q1", "q2", 2))
-  board.issue(pieces_of_q("q3", "q4", 2))
+  board.issue_parts(halves())
+  board.issue_parts(split_q("q3", "q4", 2))
   board.review(1, :retake, each("q4", "q2"))
   expect board.open_ids() == ["q4"]
-  board.issue(pieces_of_q("q1", "q2", 2))
+  board.issue_parts(halves())
   expect board.open_ids() == ["q2"]
 }
 
 test "a retake of a piece reaches each piece of another split that it may overlap" {
   var board = finished_q()
-  board.issue(pieces_of_q("q1", "q2", 2))
-  board.issue(pieces_of_q("q3", "q4", each(1, 4)))  // After line 4, q4 is silent.
+  board.issue_parts(halves())
+  board.issue_parts(split_q("q3", "q4", each(1, 4)))  // After line 4, q4 is silent.
   board.review(1, :retake, "q4")
-  board.issue(pieces_of_q("q1", "q2", 2))
+  board.issue_parts(halves())
   expect board.open_ids() == ["q1", "q2"]
 }
 
 test "a retake of a piece that has been rewritten still reaches its footage in another split" {
   var board = finished_q()
-  board.issue(pieces_of_q("q3", "q4", 2))
-  pieces = pieces_of_q("q1", "q2", 2)
-  board.issue(pieces)
-  board.issue([pieces[0], scene("1B", "Yalı", [piece("q2", "q", 4, ["Beş."])])])
+  board.issue_parts(split_q("q3", "q4", 2))
+  pieces = halves()
+  board.issue_parts(pieces)
+  board.issue_parts([pieces[0], piece("q2", "q", 4, ["Beş."])])
   board.review(1, :retake, "q2")
   expect board.open_ids() == ["q2"]
-  board.issue(pieces_of_q("q3", "q4", 2))
+  board.issue_parts(split_q("q3", "q4", 2))
   expect board.open_ids().has("q4")
 }
 
 test "a retake of a piece spares the one beside it, even if they look alike" {
   lines = ["Git.", "Git."][..each(0, 2)]
   var board = finished_q(lines)
-  board.issue(pieces_of_q("q1", "q2", lines.size / 2, lines))
+  board.issue_parts(halves(lines))
   board.review(1, :retake, "q2")
   expect board.open_ids() == ["q2"]
 }
 
 test "accepting a piece accepts no lines outside it" {
   var board = filmed_q()
-  board.issue(pieces_of_q("q1", "q2", 2))
-  board.issue([
-    scene("1", "Yalı", [piece("q3", "q2", 2, ["Bir."]), piece("q4", "q2", 2, ["Dört."])]),
-  ])
+  board.issue_parts(halves())
+  board.issue_parts([piece("q3", "q2", 2, ["Bir."]), piece("q4", "q2", 2, ["Dört."])])
   board.review(1, :accept, "q2")
   expect board.open_ids() == ["q3"]
 }
 
 test "a finished part can be split again at any line, with the same ids" {
   var board = finished_q()
-  board.issue(pieces_of_q("q1", "q2", 2))
-  board.issue(whole_q())
-  board.issue(pieces_of_q("q1", "q2", each(0..=4)))
+  board.issue_parts(halves())
+  board.issue_parts([whole_q()])
+  board.issue_parts(split_q("q1", "q2", each(0..=4)))
   expect board.totals() == Totals { length: 8, finished: 8, open: 0 }
 }
 
 test "so can one that was cut after its first split was undone" {
   var board = finished_q()
-  board.issue(pieces_of_q("q1", "q2", 2))
-  board.issue(whole_q())
-  board.issue([])
-  board.issue(pieces_of_q("q1", "q2", 3))
+  board.issue_parts(halves())
+  board.issue_parts([whole_q()])
+  board.issue_parts([])
+  board.issue_parts(split_q("q1", "q2", 3))
   expect board.open_ids() == []
 }
 
 test "splitting again keeps an unchanged piece's own work, and doesn't undo a retake" {
   var board = finished_q()
-  board.issue(pieces_of_q("q1", "q2", 2))
+  board.issue_parts(halves())
   board.review(1, :retake, "q2")
-  board.issue(whole_q())
+  board.issue_parts([whole_q()])
   after = each(2, 3)
-  board.issue(pieces_of_q("q1", "q2", after))
+  board.issue_parts(split_q("q1", "q2", after))
   expect board.open_ids().join(" ") == if after == 2 { "q2" } else { "q1 q2" }
 }
 
 test "moving lines between pieces is a change of dialogue, if the split isn't undone first" {
   var board = finished_q()
-  board.issue(pieces_of_q("q1", "q2", 2))
-  if each(true, false) { board.issue([]) }
-  board.issue(pieces_of_q("q1", "q2", 3))
+  board.issue_parts(halves())
+  if each(true, false) { board.issue_parts([]) }
+  board.issue_parts(split_q("q1", "q2", 3))
   expect board.open_ids() == ["q1", "q2"]
   board.review(1, :accept)
   expect board.open_ids() == []
@@ -305,28 +282,28 @@ test "moving lines between pieces is a change of dialogue, if the split isn't un
 
 // ## Using the same footage twice
 
-fn copies_of_q() -> List<Scene> {
-  [scene("1", "Yalı", [piece("q1", "q", 8, four_lines), piece("q2", "q", 8, four_lines)])]
+fn copies_of_q() -> List<ScenePart> {
+  [piece("q1", "q", 8, four_lines), piece("q2", "q", 8, four_lines)]
 }
 
 test "a revision can't finish two pieces with the same line of a take" {
   var board = finished_q()
-  overlapping = [pieces_of_q("q1", "q2", 3)[0], pieces_of_q("q1", "q2", 2)[1]]
-  expect board.issue(each(copies_of_q(), overlapping)) fails :footage_used_twice("q")
+  overlapping = [split_q("q1", "q2", 3)[0], halves()[1]]
+  expect board.issue_parts(each(copies_of_q(), overlapping)) fails :footage_used_twice("q")
   expect board.totals() == Totals { length: 8, finished: 8, open: 0 }
 }
 
 test "nor can a later one, by adding a piece or bringing back the whole" {
   var board = finished_q()
-  board.issue(pieces_of_q("q1", "q2", 2))
-  first = scene("1A", "Yalı", [part("q1", 4, lines: four_lines[..2])])  // It's still a piece.
-  again = each(whole_q(), [scene("2", "Yalı", [piece("q3", "q", 1, ["İki."])])])
-  expect board.issue([first] + again) fails :footage_used_twice("q")
+  board.issue_parts(halves())
+  first = without_split_from(halves()[0])
+  again = each([whole_q()], [piece("q3", "q", 1, ["İki."])])
+  expect board.issue_parts([first] + again) fails :footage_used_twice("q")
 }
 
 test "an editor has to say which piece a line is for, if two have it" {
   var board = filmed_q()
-  board.issue(copies_of_q())
+  board.issue_parts(copies_of_q())
   expect board.review(1, :accept) fails :footage_used_twice
   board.review(1, :accept, "q1")
   expect board.review(1, :accept, "q2") fails :footage_used_twice
@@ -334,33 +311,33 @@ test "an editor has to say which piece a line is for, if two have it" {
 
   reshot = board.film("q2")
   board.review(reshot, :accept)
-  board.issue(copies_of_q())
+  board.issue_parts(copies_of_q())
   expect board.open_ids() == []
 }
 
-fn with_silence(eighths: Eighths) -> List<Scene> {
-  [scene("1", "Yalı", [piece("q1", "q", 6, four_lines), piece("q2", "q", eighths, [])])]
+fn with_silence(eighths: Eighths) -> List<ScenePart> {
+  [piece("q1", "q", 6, four_lines), piece("q2", "q", eighths, [])]
 }
 
 test "a silent piece is split off only if its whole has room for it" {
   var board = each(filmed_q(), finished_q())
-  if each(true, false) { board.issue([]) }
-  expect board.issue(with_silence(each(4, 400))) fails :longer_than_whole("q2")
-  expect board.issue(with_silence(3)) succeeds
+  if each(true, false) { board.issue_parts([]) }
+  expect board.issue_parts(with_silence(each(4, 400))) fails :longer_than_whole("q2")
+  expect board.issue_parts(with_silence(3)) succeeds
 }
 
 test "two copies and a long silence don't turn 8 finished eighths into 416" {
   var board = finished_q()
-  expect board.issue(copies_of_q() + [scene("2", "Yalı", [piece("q3", "q", 400, [])])]) fails _
+  expect board.issue_parts(copies_of_q() + [piece("q3", "q", 400, [])]) fails _
   expect board.totals() == Totals { length: 8, finished: 8, open: 0 }
 }
 
 test "a piece's length can change like any part's, and a piece with lines can have any" {
   var board = finished_q()
-  board.issue(with_silence(2))
-  board.issue(with_silence(5))
+  board.issue_parts(with_silence(2))
+  board.issue_parts(with_silence(5))
   expect board.totals() == Totals { length: 11, finished: 11, open: 0 }
-  board.issue([scene("1", "Yalı", [piece("q3", "q", 20, four_lines)])])
+  board.issue_parts([piece("q3", "q", 20, four_lines)])
   expect board.totals() == Totals { length: 20, finished: 20, open: 0 }
 }
 
@@ -369,16 +346,16 @@ test "a piece's length can change like any part's, and a piece with lines can ha
 test "a take that's accepted for each piece counts for their whole, and for its other splits" {
   lines = each(four_lines, ["Git.", "Git.", "Git.", "Git."], [])
   var board = filmed_q(lines)
-  board.issue(pieces_of_q("q3", "q4", lines.size / 4, lines))
-  board.issue(pieces_of_q("q1", "q2", lines.size / 2, lines))
+  board.issue_parts(split_q("q3", "q4", lines.size / 4, lines))
+  board.issue_parts(halves(lines))
   board.review(1, :accept, "q1")
   board.review(1, :accept, "q2")
-  if each(true, false) { board.issue([]) }
-  board.issue(
+  if each(true, false) { board.issue_parts([]) }
+  board.issue_parts(
     each(
-      whole_q(lines),
-      pieces_of_q("q3", "q4", lines.size / 4, lines),
-      pieces_of_q("q5", "q6", lines.size, lines),
+      [whole_q(lines)],
+      split_q("q3", "q4", lines.size / 4, lines),
+      split_q("q5", "q6", lines.size, lines),
     )
   )
   expect board.totals() == Totals { length: 8, finished: 8, open: 0 }
@@ -387,41 +364,42 @@ test "a take that's accepted for each piece counts for their whole, and for its 
 test "it doesn't count for the whole while a piece is unreviewed, turned down or missing" {
   lines = each(four_lines, ["Git.", "Git."], [])
   var board = filmed_q(lines)
-  pieces = pieces_of_q("q1", "q2", each(lines.size / 2, lines.size), lines)
-  board.issue(pieces)
+  pieces = split_q("q1", "q2", each(lines.size / 2, lines.size), lines)
+  board.issue_parts(pieces)
   board.review(1, :accept, "q1")
   if each(true, false) { board.review(1, :retake, "q2") }
-  if each(true, false) { board.issue(pieces[..1]) }
-  board.issue(whole_q(lines))
+  if each(true, false) { board.issue_parts(pieces[..1]) }
+  board.issue_parts([whole_q(lines)])
   expect board.open_ids() == ["q"]
 }
 
 test "nor if a silent piece was turned down, and the others have grown to fill its place" {
   var board = finished_q()
-  board.issue(with_silence(2))
+  board.issue_parts(with_silence(2))
   board.review(1, :retake, "q2")
-  board.issue([scene("1", "Yalı", [piece("q1", "q", 8, four_lines)])])
-  board.issue(whole_q())
+  board.issue_parts([piece("q1", "q", 8, four_lines)])
+  board.issue_parts([whole_q()])
   expect board.open_ids() == ["q"]
 }
 
 test "a piece that's accepted after all gives the whole its take back" {
   var board = finished_q()
-  board.issue(pieces_of_q("q1", "q2", 2))
+  board.issue_parts(halves())
   board.review(1, :retake, "q2")
   board.review(1, :accept, "q2")
-  board.issue(whole_q())
+  board.issue_parts([whole_q()])
   expect board.open_ids() == []
 }
 
 test "a silent piece that wasn't accepted still holds its whole back once it's rewritten" {
   var board = filmed_q()
-  board.issue(with_silence(2))
+  board.issue_parts(with_silence(2))
   board.review(1, :accept, "q1")
   if each(true, false) { board.review(1, :retake, "q2") }
-  rewritten = each(piece("q2", "q", 2, ["Beş."]), part("q2", 2, ["Can"], []))
-  board.issue([scene("1", "Yalı", [piece("q1", "q", 6, four_lines), rewritten])])
-  board.issue(whole_q())
+  rewritten =
+    each(piece("q2", "q", 2, ["Beş."]), without_split_from(recast(piece("q2", "q", 2, []))))
+  board.issue_parts([piece("q1", "q", 6, four_lines), rewritten])
+  board.issue_parts([whole_q()])
   expect board.open_ids() == ["q"]
 }
 
@@ -431,24 +409,22 @@ const refrain: [Str] = ["Bir.", "Git.", "İki.", "Git."]
 
 test "pieces that overlap don't make up a whole whose ending nobody accepted" {
   var board = filmed_q(refrain)
-  board.issue([
-    scene("1", "Yalı", [piece("q1", "q", 4, refrain[..2]), piece("q2", "q", 4, refrain[1..3])]),
-  ])
+  board.issue_parts([piece("q1", "q", 4, refrain[..2]), piece("q2", "q", 4, refrain[1..3])])
   board.review(1, :accept, "q1")
   board.review(1, :accept, "q2")
-  board.issue(whole_q(refrain))
+  board.issue_parts([whole_q(refrain)])
   expect board.open_ids() == ["q"]
 }
 
 test "a piece's line can't stand in for the same words in a piece that was turned down" {
   var board = finished_q(refrain)
-  board.issue(pieces_of_q("q1", "q2", 3, refrain))
+  board.issue_parts(split_q("q1", "q2", 3, refrain))
   board.review(1, :retake, "q2")
-  again = [scene("1", "Yalı", [piece("r1", "q1", 4, refrain[..3]), piece("r2", "q1", 4, ["Git."])])]
-  expect board.issue(again) fails :footage_used_twice("q1")
+  again = [piece("r1", "q1", 4, refrain[..3]), piece("r2", "q1", 4, ["Git."])]
+  expect board.issue_parts(again) fails :footage_used_twice("q1")
 
   board.review(1, :retake)
-  board.issue(again)
+  board.issue_parts(again)
   expect board.review(1, :accept, "q1") fails :footage_used_twice
 }
 
@@ -473,11 +449,11 @@ test "two accepted pieces make up their whole just if they join up into it or co
   lines = each(refrain, four_lines, ["Git.", "Dur.", "Git.", "Dur."])
   (first, second) = (each_run_of(lines), each_run_of(lines))
   var board = filmed_q(lines)
-  board.issue([scene("1", "Yalı", [piece("q1", "q", 4, first), piece("q2", "q", 4, second)])])
+  board.issue_parts([piece("q1", "q", 4, first), piece("q2", "q", 4, second)])
   board.review(1, :accept, "q1")
   board.review(1, :accept, "q2") catch :footage_used_twice {}
   accepted = [first, second][..2 - board.open_ids().size]
-  board.issue(whole_q(lines))
+  board.issue_parts([whole_q(lines)])
   expect board.open_ids().is_empty()
     == (first + second == lines or second + first == lines or plainly_cover(accepted, lines))
 }
@@ -486,10 +462,10 @@ test "an accepted piece finishes two of its own just if it has the lines for bot
   accepted = refrain[..each(1..=4)]
   (first, second) = (each_run_of(accepted), each_run_of(accepted))
   var board = filmed_q(refrain)
-  board.issue([scene("1", "Yalı", [piece("q1", "q", 4, accepted)])])
+  board.issue_parts([piece("q1", "q", 4, accepted)])
   if each(true, false) { board.review(1, :accept, "q1") }
-  again = scene("1", "Yalı", [piece("r1", "q1", 3, first), piece("r2", "q1", 3, second)])
-  board.issue([again]) catch :footage_used_twice(_) {}
+  again = [piece("r1", "q1", 3, first), piece("r2", "q1", 3, second)]
+  board.issue_parts(again) catch :footage_used_twice(_) {}
   board.review(1, :accept, "q1") catch :footage_used_twice {}
 
   used = first + second
@@ -499,29 +475,25 @@ test "an accepted piece finishes two of its own just if it has the lines for bot
 
 // ## Silent footage
 
-fn Board.write(edit self, parts: [ScenePart]) {
-  @issue(parts.map(written => scene(written.id, "Yalı", [written])))
-}
-
 test "however lengths change, a piece makes up a silent whole just if it was split off as all of it" {
   (at_first, later) = (each(4, 7, 8), each(8, 9))
   var board = filmed_q([])
-  board.write([piece("q1", "q", at_first, [])])
+  board.issue_parts([piece("q1", "q", at_first, [])])
   board.review(1, :accept, "q1")
-  board.write([piece("q1", "q", later, [])])
+  board.issue_parts([piece("q1", "q", later, [])])
 
   // The new length may go through another split, or the same one again.
   match each(0..4) {
     0 => {}
-    1 => board.write([piece("r1", "q1", later, [])])
-    2 => board.write([piece("r1", "q1", 4, []), piece("r2", "q1", later - 4, [])])
+    1 => board.issue_parts([piece("r1", "q1", later, [])])
+    2 => board.issue_parts([piece("r1", "q1", 4, []), piece("r2", "q1", later - 4, [])])
     else => {
-      board.issue(whole_q([]))
-      board.write([piece("q1", "q", later, [])])
+      board.issue_parts([whole_q([])])
+      board.issue_parts([piece("q1", "q", later, [])])
     }
   }
 
-  board.write([part("q", each(4, 8, 12), lines: [])])
+  board.issue_parts([whole_q([], each(4, 8, 12))])
   expect board.open_ids().is_empty() == (at_first == 8)
 }
 
@@ -532,42 +504,41 @@ test "any of a silent part's splits can return together just if they fit in it" 
     [piece("q3", "q", 3, []), piece("q4", "q", 5, [])],
   ]
   var board = finished_q([])
-  for split in splits { board.write(split) }
-  if each(false, true) { board.write([]) }
+  for split in splits { board.issue_parts(split) }
+  if each(false, true) { board.issue_parts([]) }
 
-  all = [part("q", 8, lines: [])] + splits[0] + splits[1][1..] + splits[2]
+  all = [whole_q([])] + splits[0] + splits[1][1..] + splits[2]
   var chosen = List<ScenePart>()
   for written in all {
-    if each(false, true) { chosen.push(ScenePart { ..written, split_from: none }) }
+    if each(false, true) { chosen.push(without_split_from(written)) }
   }
 
   in_q2 = chosen.filter(written => ["q2", "r1", "r2"].has(written.id))
   if chosen.sum(written => written.eighths) <= 9 and in_q2.sum(written => written.eighths) <= 5 {
-    board.write(chosen)
+    board.issue_parts(chosen)
     expect board.open_ids() == []
   } else {
-    expect board.write(chosen) fails :longer_than_whole(_)
+    expect board.issue_parts(chosen) fails :longer_than_whole(_)
   }
 }
 
 test "silent footage isn't counted twice by recasting its whole, or by returning in pieces" {
-  (first, second) = (pieces_of_q("q1", "q2", 0, []), pieces_of_q("q3", "q4", 0, []))
+  (first, second) = (halves([]), split_q("q3", "q4", 0, []))
   var board = finished_q([])
-  board.issue(first)
-  board.issue(second)
-  if each(false, true) { board.write([part("q", 8, ["Can"], [])]) }
-  in_pieces: List<Scene> = [scene("2", "Yalı", [piece("r1", "q2", 4, [])])]
-  returning = each([Scene { ..first[1], number: "2" }], in_pieces)
-  expect board.issue(second + returning) fails :longer_than_whole(_)
+  board.issue_parts(first)
+  board.issue_parts(second)
+  if each(false, true) { board.issue_parts([recast(whole_q([]))]) }
+  returning = each(first[1], piece("r1", "q2", 4, []))
+  expect board.issue_parts(second + [returning]) fails :longer_than_whole(_)
 }
 
 test "silent pieces that have been side by side can return at any length" {
   var board = finished_q([])
-  board.issue(pieces_of_q("q1", "q2", 0, []))
+  board.issue_parts(halves([]))
   longer = [piece("q1", "q", 8, []), piece("q2", "q", 8, [])]
-  board.write(longer[..each(0..=2)])
-  board.write(longer[each(0..=2)..])
-  board.write(longer)
+  board.issue_parts(longer[..each(0..=2)])
+  board.issue_parts(longer[each(0..=2)..])
+  board.issue_parts(longer)
   expect board.totals() == Totals { length: 16, finished: 16, open: 0 }
 }
 
@@ -586,11 +557,11 @@ test "a whole is finished just if each piece has an accepted take, whenever the 
   first = each(0..=lines.size)
   pieces = thirds_of_q(lines, first, each(first..=lines.size))
   var board = filmed_q(lines), has_all = true
-  board.write(pieces)
+  board.issue_parts(pieces)
   for written in pieces { _ = board.film(written.id) }
 
   is_rejoined_first = each(false, true)
-  if is_rejoined_first { board.issue(whole_q(lines)) }
+  if is_rejoined_first { board.issue_parts([whole_q(lines)]) }
   for at, written in pieces {
     match each(0..3) {
       0 => board.review(2 + at, :accept)
@@ -599,26 +570,16 @@ test "a whole is finished just if each piece has an accepted take, whenever the 
     }
   }
 
-  if not is_rejoined_first { board.issue(whole_q(lines)) }
+  if not is_rejoined_first { board.issue_parts([whole_q(lines)]) }
   expect board.open_ids().is_empty() == has_all
 }
 
 fn Board.finish(edit self, pieces: [ScenePart]) {
-  @write(pieces)
+  @issue_parts(pieces)
   for written in pieces {
     filmed = @film(written.id)
     @review(filmed, :accept)
   }
-}
-
-fn halves(lines: [Str] = four_lines) -> List<ScenePart> {
-  [piece("q1", "q", 4, lines[..lines.size / 2]), piece("q2", "q", 4, lines[lines.size / 2..])]
-}
-
-fn unfilmed_q(lines: [Str] = four_lines) -> Board {
-  var board = Board()
-  board.issue(whole_q(lines))
-  board
 }
 
 test "two pieces that were filmed apart finish their whole just if they join up into it or cover it" {
@@ -626,19 +587,19 @@ test "two pieces that were filmed apart finish their whole just if they join up 
   (first, second) = (each_run_of(lines), each_run_of(lines))
   var board = unfilmed_q(lines)
   board.finish([piece("q1", "q", 4, first), piece("q2", "q", 4, second)])
-  board.issue(whole_q(lines))
+  board.issue_parts([whole_q(lines)])
   expect board.open_ids().is_empty()
     == (first + second == lines or second + first == lines or plainly_cover([first, second], lines))
 }
 
 test "pieces of pieces join up, and so do the pieces of different splits" {
   var board = unfilmed_q()
-  board.write(halves())
+  board.issue_parts(halves())
   board.finish(halves()[..1])
   whole = each("q", "q2")
   board.finish([piece("r1", whole, 2, ["Üç."])])
   board.finish([piece("r2", whole, 2, ["Dört."])])
-  board.issue(whole_q())
+  board.issue_parts([whole_q()])
   expect board.open_ids() == []
 }
 
@@ -647,9 +608,9 @@ test "pieces that repeat a line join up once they've been in the right order" {
   pieces = thirds_of_q(lines, 1, 3)
   var board = unfilmed_q(lines)
   board.finish(pieces.reversed())
-  board.write(pieces)
-  board.write(pieces.reversed())
-  board.issue(whole_q(lines))
+  board.issue_parts(pieces)
+  board.issue_parts(pieces.reversed())
+  board.issue_parts([whole_q(lines)])
   expect board.open_ids() == []
 }
 
@@ -657,26 +618,26 @@ test "a silent piece's own take counts for no more of its whole than it was film
   var board = unfilmed_q([])
   board.finish(halves([]))
   if each(false, true) {
-    board.issue(whole_q([]))
-    board.write([piece("q1", "q", 8, [])])
+    board.issue_parts([whole_q([])])
+    board.issue_parts([piece("q1", "q", 8, [])])
     board.review(2, :retake)
   } else {
     board.review(2, :retake)
-    board.write([piece("q1", "q", 8, [])])
+    board.issue_parts([piece("q1", "q", 8, [])])
   }
 
-  board.issue(whole_q([]))
+  board.issue_parts([whole_q([])])
   expect board.open_ids() == ["q"]
 }
 
 test "a rejoined whole can't count the same take as a piece beside it" {
   var board = unfilmed_q()
   board.finish(halves())
-  beside = [part("q", 8, lines: four_lines), part("q1", 4, lines: four_lines[..2])]
-  expect board.write(beside) fails :footage_used_twice("q1")
+  beside = [whole_q(), without_split_from(halves()[0])]
+  expect board.issue_parts(beside) fails :footage_used_twice("q1")
 
   board.review(2, :retake)
-  board.write(beside)
+  board.issue_parts(beside)
   expect board.review(2, :accept) fails :footage_used_twice
 }
 
@@ -684,12 +645,12 @@ test "after a change back, each piece has to be accepted again, by its own take 
   var board = filmed_q()
   board.finish(halves())
   board.review(1, :accept)
-  if each(false, true) { board.issue(whole_q()) }
-  board.write([part("q", 8, ["Can"], four_lines)])
+  if each(false, true) { board.issue_parts([whole_q()]) }
+  board.issue_parts([recast(whole_q())])
   for id in 1..=3 { board.review(id, :accept) }
   expect board.open_ids() == ["q"]
 
-  board.issue(whole_q())
+  board.issue_parts([whole_q()])
   for at, written in halves() {
     expect board.open_ids() == ["q"]
     if each(false, true) {
@@ -705,9 +666,9 @@ test "after a change back, each piece has to be accepted again, by its own take 
 test "a whole that takes on its pieces' changes is open until their takes are accepted again" {
   rewritten = ["Bir.", "İki.", "Beş.", "Altı."]
   var board = finished_q()
-  board.write(halves())
+  board.issue_parts(halves())
   board.finish(halves(rewritten))
-  board.issue(whole_q(rewritten))
+  board.issue_parts([whole_q(rewritten)])
   for id in [2, 3] {
     expect board.open_ids() == ["q"]
     board.review(id, :accept)
@@ -719,20 +680,20 @@ test "a whole that takes on its pieces' changes is open until their takes are ac
 // ## Splitting a rejoined whole
 
 // Splits q in two after each line in turn. The pieces' ids may be those that were filmed.
-fn each_split_of(lines: [Str]) -> List<Scene> {
+fn each_split_of(lines: [Str]) -> List<ScenePart> {
   (first, second) = each(("q3", "q4"), ("q1", "q2"), ("q2", "q1"))
-  pieces_of_q(first, second, each(0..=lines.size), lines)
+  split_q(first, second, each(0..=lines.size), lines)
 }
 
 test "a whole that was finished in pieces can be split again at any line, and rejoined" {
   lines = each(four_lines, refrain, ["Git.", "Git.", "Git.", "Git."], [])
   var board = unfilmed_q(lines)
   board.finish(halves(lines))
-  board.issue(whole_q(lines))
-  if each(false, true) { board.issue([]) }
+  board.issue_parts([whole_q(lines)])
+  if each(false, true) { board.issue_parts([]) }
   pieces = each_split_of(lines)
-  for scenes in [pieces, pieces.reversed(), whole_q(lines), pieces_of_q("q5", "q6", 0, lines)] {
-    board.issue(scenes)
+  for parts in [pieces, pieces.reversed(), [whole_q(lines)], split_q("q5", "q6", 0, lines)] {
+    board.issue_parts(parts)
     expect board.totals() == Totals { length: 8, finished: 8, open: 0 }
   }
 }
@@ -740,9 +701,9 @@ test "a whole that was finished in pieces can be split again at any line, and re
 test "a retake reopens just the new pieces that have a line of that take, or are silent" {
   var board = unfilmed_q()
   board.finish(halves())
-  if each(false, true) { board.issue(whole_q()) }
+  if each(false, true) { board.issue_parts([whole_q()]) }
   after = each(0..=4)
-  board.issue(pieces_of_q("q3", "q4", after))
+  board.issue_parts(split_q("q3", "q4", after))
   faulty = each(1, 2)
   board.review(faulty, :retake)
   is_open = if faulty == 1 {
@@ -757,11 +718,11 @@ test "a retake reopens just the new pieces that have a line of that take, or are
 test "a reshoot of a new piece joins up with the takes that its neighbor was given" {
   var board = unfilmed_q()
   board.finish(halves())
-  board.issue(pieces_of_q("q3", "q4", 3))
+  board.issue_parts(split_q("q3", "q4", 3))
   board.review(1, :retake)
   reshot = board.film("q3")
   board.review(reshot, :accept)
-  board.issue(whole_q())
+  board.issue_parts([whole_q()])
   expect board.open_ids() == []
   board.review(2, :retake)
   expect board.open_ids() == ["q"]
@@ -771,12 +732,12 @@ test "recasting a new piece reopens it, and after a change back its takes can be
   var board = unfilmed_q()
   board.finish(halves())
   pieces = [piece("q3", "q", 6, four_lines[..3]), piece("q4", "q", 2, four_lines[3..])]
-  if each(false, true) { board.write(pieces) }
-  board.write([ScenePart { ..pieces[0], cast: samples.cast(["Can"]) }, pieces[1]])
+  if each(false, true) { board.issue_parts(pieces) }
+  board.issue_parts([recast(pieces[0]), pieces[1]])
   for id in [1, 2] { board.review(id, :accept) }
   expect board.open_ids() == ["q3"]
 
-  board.write(pieces)
+  board.issue_parts(pieces)
   for id in [1, 2] {
     expect board.open_ids() == ["q3"]
     board.review(id, :accept)
@@ -788,16 +749,16 @@ test "recasting a new piece reopens it, and after a change back its takes can be
 test "the new pieces of a rejoined whole can't count a line twice" {
   var board = unfilmed_q()
   board.finish(halves())
-  overlapping = [pieces_of_q("q3", "q4", 3)[0], pieces_of_q("q3", "q4", 2)[1]]
-  expect board.issue(overlapping) fails :footage_used_twice("q2")
+  overlapping = [split_q("q3", "q4", 3)[0], split_q("q3", "q4", 2)[1]]
+  expect board.issue_parts(overlapping) fails :footage_used_twice("q2")
 }
 
 test "a piece that has the same lines as another, and a take of its own, can still be split" {
   var board = unfilmed_q()
   pieces = halves() + [piece("q3", "q", 4, four_lines[2..])]
   board.finish(pieces)
-  board.write(pieces[2..] + [piece("r1", "q2", 2, ["Üç."]), piece("r2", "q2", 2, ["Dört."])])
-  board.write(pieces[..2] + [piece("r3", "q3", 2, ["Üç."]), piece("r4", "q3", 2, ["Dört."])])
+  board.issue_parts(pieces[2..] + [piece("r1", "q2", 2, ["Üç."]), piece("r2", "q2", 2, ["Dört."])])
+  board.issue_parts(pieces[..2] + [piece("r3", "q3", 2, ["Üç."]), piece("r4", "q3", 2, ["Dört."])])
   expect board.open_ids() == []
 }
 
@@ -807,14 +768,10 @@ test "two pieces that each have a take of their own can always be finished by th
   var board = unfilmed_q()
   board.finish(pieces)
   if each(false, true) { board.review(1, :retake) }
-  board.write(
-    each(
-      pieces[1..],
-      [ScenePart { ..pieces[0], cast: samples.cast(["Can"]) }, pieces[1]],
-      [piece("q1", "q", 4, ["Beş."]), pieces[1]],
-    )
+  board.issue_parts(
+    each(pieces[1..], [recast(pieces[0]), pieces[1]], [piece("q1", "q", 4, ["Beş."]), pieces[1]])
   )
-  board.write(pieces)
+  board.issue_parts(pieces)
   board.review(1, :accept)
   expect board.open_ids() == []
 }
@@ -824,21 +781,21 @@ test "a whole can be split when one take could be either of two stretches with t
   thirds = ["q1", "q2", "q3"].map(id => piece(id, "q", 4, lines[..2]))
   var board = unfilmed_q(lines)
   board.finish(thirds[..2])
-  board.write(thirds[1..])
+  board.issue_parts(thirds[1..])
   filmed = board.film("q3")
   board.review(filmed, :accept)
-  board.issue(whole_q(lines))
-  board.issue(pieces_of_q("q4", "q5", each(0..=4), lines))
+  board.issue_parts([whole_q(lines)])
+  board.issue_parts(split_q("q4", "q5", each(0..=4), lines))
   expect board.open_ids() == []
 }
 
 test "a retake that names the part that was filmed is about all of that take" {
   var board = unfilmed_q()
   board.finish(halves())
-  board.issue(whole_q())
-  board.write([piece("q1", "q", 2, ["Dört."])])
+  board.issue_parts([whole_q()])
+  board.issue_parts([piece("q1", "q", 2, ["Dört."])])
   board.review(1, :retake, "q1")
-  board.issue(pieces_of_q("q3", "q4", 1))
+  board.issue_parts(split_q("q3", "q4", 1))
   expect board.open_ids() == ["q3", "q4"]
 }
 
@@ -847,8 +804,11 @@ test "a piece keeps its place among the same words, however it returns" {
   var board = unfilmed_q(["Git.", "Git."])
   board.finish(pieces)
   board.review(2, :retake)
-  board.issue(whole_q(["Git.", "Git."]))
-  board.write(each(pieces[1..], pieces.reversed(), [pieces[1], piece("q3", "q", 4, ["Git."])]))
+  board.issue_parts([whole_q(["Git.", "Git."])])
+  board.issue_parts(each(pieces[1..], pieces.reversed(), [
+    pieces[1],
+    piece("q3", "q", 4, ["Git."]),
+  ]))
   expect board.open_ids() == ["q2"]
 }
 
@@ -858,13 +818,13 @@ test "a new piece that could be in either of two places needs the footage of bot
   var board = unfilmed_q(lines)
   board.finish(pieces)
   unclear = piece("q3", "q", 4, ["Git."])
-  board.write([unclear])
+  board.issue_parts([unclear])
   expect board.open_ids() == []
   faulty = each(1, 2)
   board.review(faulty, :retake)
   expect board.open_ids() == ["q3"]
 
-  board.write([pieces[0], unclear])
+  board.issue_parts([pieces[0], unclear])
   expect board.open_ids() == [if faulty == 1 { "q1" } else { "q3" }]
 }
 
@@ -873,8 +833,8 @@ test "so do its own pieces" {
   var board = unfilmed_q(lines)
   board.finish([piece("q1", "q", 2, lines[..1]), piece("q2", "q", 6, lines[1..])])
   board.review(2, :retake)
-  board.write([piece("q3", "q", 4, lines[2..])])
-  board.write([piece("r1", "q3", 2, ["Git."]), piece("r2", "q3", 2, ["Dur."])])
+  board.issue_parts([piece("q3", "q", 4, lines[2..])])
+  board.issue_parts([piece("r1", "q3", 2, ["Git."]), piece("r2", "q3", 2, ["Dur."])])
   expect board.open_ids() == ["r1", "r2"]
 }
 
@@ -882,12 +842,12 @@ test "so do its own pieces" {
 
 test "a trimmed scene isn't finished by a reshoot of what was left, but its trimmed lines are" {
   var board = finished_q()
-  board.write(halves()[..1])
+  board.issue_parts(halves()[..1])
   board.review(1, :retake, "q1")
   board.finish(halves()[..1])
-  board.issue(whole_q())
+  board.issue_parts([whole_q()])
   expect board.open_ids() == ["q"]
-  board.write(halves())
+  board.issue_parts(halves())
   expect board.open_ids() == []
 }
 
@@ -895,23 +855,23 @@ test "when a split is moved after a rewrite, only the unchanged lines keep their
   changed = ["Bir.", "İki.", "Üç.", "Beş."]
   var board = unfilmed_q()
   board.finish(halves(changed))
-  board.issue(pieces_of_q("r1", "r2", 1, changed))
+  board.issue_parts(split_q("r1", "r2", 1, changed))
   expect board.open_ids() == ["r2"]
 }
 
 test "a finished piece's lines stay finished when a rewritten piece beside it is turned down" {
   var board = finished_q()
   faulty = piece("q2", "q", 4, ["Beş."])
-  board.write([halves()[0], faulty])
+  board.issue_parts([halves()[0], faulty])
   board.review(1, :retake, "q2")
-  board.write([piece("r1", "q", 2, ["Bir."]), piece("r2", "q", 2, ["İki."]), faulty])
+  board.issue_parts([piece("r1", "q", 2, ["Bir."]), piece("r2", "q", 2, ["İki."]), faulty])
   expect board.open_ids() == ["q2"]
 }
 
 test "finished lines count for a new piece if a silent piece is finished, or is still there" {
   silent = piece("s", "q", 1, [])
   var board = unfilmed_q()
-  board.write(halves() + [silent])
+  board.issue_parts(halves() + [silent])
   is_filmed = each(false, true)
   for id in ["q2", "s"][..if is_filmed { 2 } else { 1 }] {
     filmed = board.film(id)
@@ -919,7 +879,7 @@ test "finished lines count for a new piece if a silent piece is finished, or is 
   }
 
   stays = each(false, true)
-  board.write([piece("r3", "q", 4, four_lines[2..]), silent][..if stays { 2 } else { 1 }])
+  board.issue_parts([piece("r3", "q", 4, four_lines[2..]), silent][..if stays { 2 } else { 1 }])
   expect board.open_ids().has("r3") == not (is_filmed or stays)
 }
 
@@ -928,10 +888,10 @@ test "a reshoot beside a rewritten piece counts for a whole with a silent piece,
   var board = unfilmed_q()
   board.finish(halves() + [silent])
   board.review(2, :retake)
-  board.write([piece("q1", "q", 4, ["Beş."]), halves()[1], silent])
+  board.issue_parts([piece("q1", "q", 4, ["Beş."]), halves()[1], silent])
   reshot = board.film("q2")
   board.review(reshot, :accept)
-  board.issue(whole_q())
+  board.issue_parts([whole_q()])
   expect board.open_ids() == []
   board.review(3, :retake)
   expect board.open_ids() == ["q"]
@@ -940,18 +900,18 @@ test "a reshoot beside a rewritten piece counts for a whole with a silent piece,
 test "a withdrawn retake doesn't count, even of a silent piece or one that repeats a line" {
   lines = each(refrain, [])
   var board = finished_q(lines)
-  board.write([piece("q1", "q", 2, lines[each(lines.size, max(lines.size - 1, 0))..])])
+  board.issue_parts([piece("q1", "q", 2, lines[each(lines.size, max(lines.size - 1, 0))..])])
   board.review(1, :retake, "q1")
   board.review(1, :accept, "q1")
-  board.issue(whole_q(lines))
+  board.issue_parts([whole_q(lines)])
   expect board.open_ids() == []
 }
 
 test "a piece doesn't take up a line that a finished piece beside it counts" {
   var board = filmed_q()
-  board.write(halves())
+  board.issue_parts(halves())
   board.review(1, :accept, "q1")
-  board.write(halves() + [piece("r1", "q", 2, ["Bir."])])
+  board.issue_parts(halves() + [piece("r1", "q", 2, ["Bir."])])
   expect board.open_ids() == ["q2", "r1"]
 }
 
@@ -959,10 +919,10 @@ test "a piece has its line of a take whose own id now has the same words elsewhe
   lines: [Str] = ["Git.", "Dur.", "Git.", "Bir."]
   pieces = [piece("q1", "q", 6, lines[..3]), piece("q2", "q", 2, lines[3..])]
   var board = unfilmed_q(lines)
-  board.write(pieces)
+  board.issue_parts(pieces)
   board.finish(pieces[..each(1, 2)])
-  board.issue(whole_q(lines))
-  board.write([piece("q1", "q", 4, lines[..2]), piece("q3", "q", 2, ["Git."]), pieces[1]])
+  board.issue_parts([whole_q(lines)])
+  board.issue_parts([piece("q1", "q", 4, lines[..2]), piece("q3", "q", 2, ["Git."]), pieces[1]])
   expect board.open_ids().all(id => id == "q2")
 
   // It keeps that if it was saved with no place settled.
@@ -974,7 +934,7 @@ test "a piece has its line of a take whose own id now has the same words elsewhe
 test "accepting a take that fits only cut pieces finishes nothing once their whole has changed" {
   var board = unfilmed_q()
   board.finish(halves())
-  board.issue(whole_q(four_lines[..2]))
+  board.issue_parts([whole_q(four_lines[..2])])
   board.review(1, :accept)
   expect board.open_ids() == ["q"]
 }
@@ -987,12 +947,12 @@ fn Board.stages(self, since: Int = 0) -> Text {
 
 test "each line of a take has the latest verdict that reaches it, whatever becomes of its pieces" {
   var board = filmed_q()
-  board.write(halves())
+  board.issue_parts(halves())
   board.review(1, :accept, "q1")
   expect board.stages() == "aauu" and board.stages(since: 3) == "uuuu"
   board.review(1, :accept)
   board.review(1, :retake, "q2")
-  board.write(thirds_of_q(four_lines, 1, 3))
+  board.issue_parts(thirds_of_q(four_lines, 1, 3))
   expect board.stages() == "aatt"
   board.review(1, :accept, "q3")
   expect board.stages() == "aata"
@@ -1001,7 +961,7 @@ test "each line of a take has the latest verdict that reaches it, whatever becom
 test "a retake reaches any line that its piece may be, until it's withdrawn" {
   var board = finished_q(refrain)
   (lines, reached) = each((refrain[3..], "atat"), (refrain[..0], "tttt"))
-  board.write([piece("q1", "q", 2, lines)])
+  board.issue_parts([piece("q1", "q", 2, lines)])
   board.review(1, :retake, "q1")
   expect board.stages() == reached
   board.review(1, :accept, "q1")
@@ -1017,33 +977,29 @@ test "a retake reaches any line that its piece may be, until it's withdrawn" {
 fn Board.expect_moving_changes_nothing(edit self, parts: [ScenePart]) {
   open = @open_ids().sorted()
   moved = if each(false, true) { parts.reversed() } else { copy parts }
-  @issue(moved.map(written => scene(written.id, "Yalı", [written])))
+  @issue_parts(moved)
   expect @open_ids().sorted() == open
 }
 
 test "renumbering or moving doesn't finish a rejoined whole that's open" {
   var board = filmed_q()
-  shortened = [part("q", 8, lines: four_lines[..2]), part("a", 1)]
-  board.write(halves())
-  board.write(shortened)
+  shortened = [whole_q(four_lines[..2]), part("a", 1)]
+  board.issue_parts(halves())
+  board.issue_parts(shortened)
   board.review(1, :accept)
-  board.issue(pieces_of_q("q3", "q4", 1, four_lines[..2]))
-  board.write(shortened)
+  board.issue_parts(split_q("q3", "q4", 1, four_lines[..2]))
+  board.issue_parts(shortened)
   expect board.open_ids() == ["q", "a"]
   board.expect_moving_changes_nothing(shortened)
 }
 
 test "nor a piece that's open, while some of its lines are finished in old pieces" {
   var board = filmed_q()
-  board.write(halves())
-  board.write([
-    part("q", 8, lines: four_lines),
-    piece("r1", "q2", 2, ["Üç."]),
-    piece("r2", "q2", 2, ["Dört."]),
-  ])
+  board.issue_parts(halves())
+  board.issue_parts([whole_q(), piece("r1", "q2", 2, ["Üç."]), piece("r2", "q2", 2, ["Dört."])])
   for id in ["r1", "r2"] { board.review(1, :accept, id) }
   recut = [piece("q1", "q", 6, four_lines[..3]), piece("q2", "q", 2, four_lines[3..])]
-  board.write(recut)
+  board.issue_parts(recut)
   expect board.open_ids() == ["q1"]
   board.expect_moving_changes_nothing(recut)
 }

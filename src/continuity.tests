@@ -4,7 +4,7 @@
 import random { Rng }
 import ./board { Board, Verdict }
 import ./progress
-import ./samples { part, piece, scene }
+import ./samples { piece, scene, whole_q }
 import ./script { ScenePart, Script }
 
 // The places `from..to` of q, under this id. A piece's id is its whole's, a hyphen, and some more.
@@ -41,7 +41,7 @@ fn Notes.whole(self) -> Span { Span { id: "q", from: 0, to: @lines.size } }
 
 fn Notes.written(self, span: Span) -> ScenePart {
   lines = @lines[span.from..span.to].map(line => line[..])
-  if span.id == "q" { return part("q", 2 * lines.size, lines: lines) }
+  if span.id == "q" { return whole_q(lines, 2 * lines.size) }
   piece(span.id, span.id.cut_last('-').0, 2 * lines.size, lines)
 }
 

@@ -13,8 +13,11 @@ import ./chart { Chart, Shoot }
 import ./diary { Action, Dialogue, Request, View }
 import ./outlook { Group }
 import ./plan { PartName }
-import ./samples { name, part, piece, scene, scene_for_each }
-import ./script { Eighths, Light, PartId, Scene, ScenePart, Setting }
+import ./samples {
+  couple, four_lines, halves, name, part, piece, piece_of_lines, recast, scene, scene_for_each,
+  whole_q, without_split_from,
+}
+import ./script { Scene, ScenePart, Setting }
 
 with scenarios
 
@@ -105,7 +108,9 @@ fn Crew.issue(self, scenes: List<Scene>, episode: Int = 12) {
   expect @send_revision(latest, scenes, episode).status() == 201
 }
 
-fn Crew.issue_parts(self, parts: [ScenePart]) { @issue(scene_for_each(parts)) }
+fn Crew.issue_parts(self, parts: [ScenePart], episode: Int = 12) {
+  @issue(scene_for_each(parts), episode)
+}
 
 fn Crew.get(self, path: Str) -> Reply { @director.get("/episodes/12{path}") }
 
@@ -294,10 +299,10 @@ test "a revision, reports and reviews that are sent at once all take effect" {
     crew = Crew()
     crew.issue(first_draft())
     _ = crew.send_report(1, `[{"number":"1"},{"number":"2"}]`)
-    recast = [first_draft()[0], scene("2", "Vapur", [part("c", 5, ["Sıla"])])]
+    with_sila = [first_draft()[0], scene("2", "Vapur", [part("c", 5, ["Sıla"])])]
     statuses = tasks.map_index(6, i => {
       reply = match i {
-        0 => crew.send_revision(1, recast)
+        0 => crew.send_revision(1, with_sila)
         1 | 2 => crew.send_report(1, `[{"number":"2"}]`)
         else => crew.send_verdict(i - 2, :accept)
       }
@@ -315,7 +320,7 @@ test "a revision, reports and reviews that are sent at once all take effect" {
 test "in any order, a split and the verdicts and reports that race it all take effect" {
   with_server(() => {
     crew = Crew()
-    crew.issue([scene("1", "Yalı", [part("q", 6, lines: ["Bir.", "İki."]), part("a", 1)])])
+    crew.issue([scene("1", "Yalı", [whole_q(["Bir.", "İki."], 6), part("a", 1)])])
     _ = crew.send_report(1, `[{"number":"1"}]`)
     _ = crew.send_report(1, `[{"number":"1","parts":["q"]}]`)
     split = [
@@ -354,10 +359,10 @@ test "in either order, a part that's recast as its take is accepted ends up open
     crew = Crew()
     crew.issue([scene("2", "Vapur", [part("c", 4)])])
     _ = crew.send_report(1, `[{"number":"2"}]`)
-    recast = [scene("2", "Vapur", [part("c", 5, ["Sıla"])])]
+    with_sila = [scene("2", "Vapur", [part("c", 5, ["Sıla"])])]
     statuses = simulate(only: [], () => tasks.map_index(2, i => {
       if i == 0 {
-        crew.send_revision(1, recast).status()
+        crew.send_revision(1, with_sila).status()
       } else {
         crew.send_verdict(1, :accept).status()
       }
@@ -372,7 +377,7 @@ test "in either order, a part that's recast as its take is accepted ends up open
 test "a part that was split while it was being filmed counts for its pieces" {
   with_server(() => {
     crew = Crew()
-    crew.issue([scene("1", "Yalı", [part("q", 6, lines: ["Bir.", "İki."])])])
+    crew.issue([scene("1", "Yalı", [whole_q(["Bir.", "İki."], 6)])])
     crew.issue([
       scene("1A", "Yalı", [piece("q1", "q", 2, ["Bir."])]),
       scene("1B", "Yalı", [piece("q2", "q", 4, ["İki."])]),
@@ -391,7 +396,7 @@ test "a take's lines aren't counted twice, whether it's accepted before the spli
   with_server(() => {
     crew = Crew()
     copies = [scene("1", "Yalı", [piece("q1", "q", 3, ["Git."]), piece("q2", "q", 3, ["Git."])])]
-    crew.issue([scene("1", "Yalı", [part("q", 3, lines: ["Git."])])])
+    crew.issue([scene("1", "Yalı", [whole_q(["Git."], 3)])])
     _ = crew.send_report(1, `[{"number":"1"}]`)
     crew.judge(1, :accept)
     refused = crew.send_revision(1, copies)
@@ -687,7 +692,7 @@ test "an episode that was saved before there was a plan starts unplanned" {
 test "a silent piece that was turned down is remembered after it's given a line" {
   with_server(() => {
     crew = Crew()
-    whole: List<Scene> = [scene("1", "Yalı", [part("q", 8)])]
+    whole: List<Scene> = [scene("1", "Yalı", [whole_q(["Gitme."])])]
     spoken = piece("q1", "q", 4, ["Gitme."])
     crew.issue(whole)
     _ = crew.send_report(1, `[{"number":"1"}]`)
@@ -703,8 +708,8 @@ test "a silent piece that was turned down is remembered after it's given a line"
 test "a silent piece has to fit the length that its whole was last saved with" {
   with_server(() => {
     crew = Crew()
-    crew.issue([scene("1", "Yalı", [part("q", 3)])])
-    crew.issue([scene("1", "Yalı", [part("q", 8)])])
+    crew.issue([scene("1", "Yalı", [whole_q(["Gitme."], 3)])])
+    crew.issue([scene("1", "Yalı", [whole_q(["Gitme."])])])
     crew.issue([])
     expect test_db.rows("select scenes->0->'parts'->0->>'eighths' from revision where number = 2")
       == [["8"]]
@@ -715,14 +720,6 @@ test "a silent piece has to fit the length that its whole was last saved with" {
 }
 
 // ## One part, as it's retyped, split and rejoined
-
-const four_lines: [Str] = ["Bir.", "İki.", "Üç.", "Dört."]
-
-fn whole_q(lines: [Str] = four_lines) -> ScenePart { part("q", 8, ["İpek", "Can"], lines) }
-
-fn piece_of_q(id: Str, eighths: Eighths, lines: [Str] = []) -> ScenePart {
-  ScenePart { ..whole_q(lines), id, eighths, split_from: "q" }
-}
 
 fn Crew.film(self, revision: Int, id: Str) {
   expect @send_report(revision, "[\{\"number\":\"{id}\"}]").status() == 201
@@ -775,7 +772,7 @@ test "a part that moves to another episode is new there, and its work waits in t
     crew.finish_q()
     crew.issue_parts([])
     _ = add_episode(13)
-    crew.issue([scene_of(whole_q())], episode: 13)
+    crew.issue_parts([whole_q()], episode: 13)
     expect crew.writer.get("/episodes/13/parts").text_at("parts.0.status") == "not_filmed"
     expect crew.writer.get("/episodes/13").json_at("eighths")
       == `{"length":8,"finished":0,"open":8}`
@@ -791,9 +788,9 @@ test "lengthening an accepted piece doesn't finish the rest of its whole" {
     crew = Crew()
     crew.issue_parts([whole_q([])])
     crew.film(1, "q")
-    crew.issue_parts([piece_of_q("q1", 4), piece_of_q("q2", 4)])
+    crew.issue_parts([piece("q1", "q", 4, []), piece("q2", "q", 4, [])])
     crew.judge(1, :accept, "q1")
-    crew.issue_parts([piece_of_q("q1", 8)])
+    crew.issue_parts([piece("q1", "q", 8, [])])
     expect crew.eighths() == (8, 8, 0)
     crew.issue_parts([whole_q([])])
     expect crew.statuses() == ["in_review"] and crew.eighths() == (8, 0, 8)
@@ -805,21 +802,17 @@ test "lengthening an accepted piece doesn't finish the rest of its whole" {
 test "silent pieces can't return beside another split, or beside their whole" {
   with_server(() => {
     crew = Crew()
-    pieces = ["q1", "q2", "q3", "q4"].map(id => piece_of_q(id, 4))
+    pieces = ["q1", "q2", "q3", "q4"].map(id => piece(id, "q", 4, []))
     crew.finish_q([])
     crew.issue_parts(pieces[..2])
     crew.issue_parts(pieces[2..])
     expect crew.send_revision(3, scene_for_each(pieces)).status() == 400
 
-    unnamed = pieces.map(written => ScenePart { ..written, split_from: none })
+    unnamed = pieces.map(written => without_split_from(written))
     expect crew.send_revision(3, scene_for_each([whole_q([])] + unnamed[2..])).status() == 400
     crew.issue_parts(pieces[..2])
     expect crew.eighths() == (8, 8, 0)
   })
-}
-
-fn halves() -> List<ScenePart> {
-  [piece_of_q("q1", 4, four_lines[..2]), piece_of_q("q2", 4, four_lines[2..])]
 }
 
 // The halves are takes 1 and 2.
@@ -891,11 +884,7 @@ test "a change reopens a rejoined whole, and after a change back its takes can b
     crew.film_apart()
     crew.issue_parts([whole_q()])
     crew.issue_parts([
-      each(
-        part("q", 8, ["Can"], four_lines),
-        whole_q(four_lines[..2]),
-        whole_q(four_lines[2..] + four_lines[..2]),
-      ),
+      each(recast(whole_q()), whole_q(four_lines[..2]), whole_q(four_lines[2..] + four_lines[..2])),
     ])
     expect crew.statuses() == ["changed"] and crew.eighths() == (8, 0, 8)
     crew.issue_parts([whole_q()])
@@ -916,8 +905,8 @@ test "a rejoined whole keeps its work when it's split again, and a retake reopen
     crew.issue_parts([whole_q()])
     (first, second) = each(("q3", "q4"), ("q1", "q2"))
     crew.issue_parts([
-      piece_of_q(first, 6, four_lines[..3]),
-      piece_of_q(second, 2, four_lines[3..]),
+      piece(first, "q", 6, four_lines[..3]),
+      piece(second, "q", 2, four_lines[3..]),
     ])
     expect crew.statuses() == ["finished", "finished"]
     expect crew.view().parts.map(found => found.takes.keys()) == [[1, 2], [2]]
@@ -942,9 +931,8 @@ test "the pieces of a rejoined whole that was recast are changed too" {
   with_server(() => {
     crew = Crew()
     crew.film_apart()
-    recast = part("q", 8, ["Can"], four_lines)
-    crew.issue_parts([recast])
-    crew.issue_parts([ScenePart { ..recast, id: "q3", split_from: "q" }])
+    crew.issue_parts([recast(whole_q())])
+    crew.issue_parts([recast(piece_of_lines("q3", "q", 1, 4))])
     expect crew.statuses() == ["changed"]
   })
 }
@@ -1049,16 +1037,14 @@ test "an absence has an actor, and up to 400 real dates" {
 
 // ## Shooting days
 
-fn scene_of(written: ScenePart, light: Light = :day) -> Scene {
-  Scene {
-    ..scene(written.id, "Yalı", [written]),
-    setting: Setting { location: name("Yalı"), space: :interior, light },
-  }
+fn whole_a(lines: [Str] = four_lines) -> ScenePart { part("a", 8, couple, lines) }
+
+fn scene_a() -> Scene { scene("a", "Yalı", [whole_a()]) }
+
+fn scene_b() -> Scene {
+  setting = Setting { location: name("Yalı"), space: :interior, light: :night }
+  Scene { number: "b", setting, parts: [part("b", 4, ["Can"])] }
 }
-
-fn scene_a(lines: [Str] = four_lines) -> Scene { scene_of(part("a", 8, ["İpek", "Can"], lines)) }
-
-fn scene_b() -> Scene { scene_of(part("b", 4, ["Can"]), :night) }
 
 fn scene_c(actors: [Str] = ["Sıla"]) -> Scene {
   setting = Setting { location: name("Vapur"), space: :exterior, light: :day }
@@ -1071,7 +1057,7 @@ fn with_two_episodes(steps: fn(Crew)) {
     crew = Crew()
     _ = add_episode(13, "2027-03-12")
     crew.issue([scene_a(), scene_b(), scene_c()])
-    crew.issue([scene_of(part("d", 2))], episode: 13)
+    crew.issue_parts([part("d", 2)], episode: 13)
     steps(crew)
   })
 }
@@ -1312,17 +1298,22 @@ test "the days that have parts are paged by date and unit" {
 
 // ## Planned parts that are split and rejoined
 
-// A piece of a, or of one of its pieces, with the lines `from..to`.
-fn piece_scene(id: Str, from: Int, to: Int, whole: PartId = "a") -> Scene {
-  written = part(id, 2 * (to - from), ["İpek", "Can"], four_lines[from..to])
-  scene_of(ScenePart { ..written, split_from: whole })
+fn halves_of_a() -> List<ScenePart> {
+  [piece_of_lines("a1", "a", 1, 2), piece_of_lines("a2", "a", 3, 4)]
 }
 
-fn halves_of_a() -> List<Scene> { [piece_scene("a1", 0, 2), piece_scene("a2", 2, 4)] }
+// The same, but a2 is split again.
+fn nested_split_of_a() -> List<ScenePart> {
+  [halves_of_a()[0], piece_of_lines("r1", "a2", 3, 3), piece_of_lines("r2", "a2", 4, 4)]
+}
 
-fn other_split_of_a() -> List<Scene> { [piece_scene("a3", 0, 1), piece_scene("a4", 1, 4)] }
+fn other_split_of_a() -> List<ScenePart> {
+  [piece_of_lines("a3", "a", 1, 1), piece_of_lines("a4", "a", 2, 4)]
+}
 
-fn beside_b_and_c(scenes: [Scene]) -> List<Scene> { scenes + [scene_b(), scene_c()] }
+fn beside_b_and_c(parts: [ScenePart]) -> List<Scene> {
+  scene_for_each(parts) + [scene_b(), scene_c()]
+}
 
 test "pieces take their whole's place, and it takes theirs" {
   with_two_episodes(crew => {
@@ -1330,10 +1321,10 @@ test "pieces take their whole's place, and it takes theirs" {
     crew.issue(beside_b_and_c(halves_of_a()))
     expect crew.on(monday_1) == ["b", "a1", "a2", "c"]
     expect crew.writer.get(monday_1).int_at("version") == 1
-    crew.issue(beside_b_and_c([scene_a()]))
+    crew.issue(beside_b_and_c([whole_a()]))
     expect crew.on(monday_1) == ["b", "a", "c"]
     crew.issue([scene_a(), scene_b()])
-    crew.issue(beside_b_and_c([scene_a()]))
+    crew.issue(beside_b_and_c([whole_a()]))
     expect crew.on(monday_1) == ["b", "a"]
     expect crew.outlook() == (12, 0, 6)
   })
@@ -1348,11 +1339,11 @@ test "pieces come in script order, and keep their places when they're moved or s
     expect crew.on(monday_1) == ["a2", "a1", "d"]
     crew.issue(beside_b_and_c([
       halves_of_a()[0],
-      piece_scene("r1", 2, 3, "a2"),
-      piece_scene("r2", 3, 4, "a2"),
+      piece_of_lines("r1", "a2", 3, 3),
+      piece_of_lines("r2", "a2", 4, 4),
     ]))
     expect crew.on(monday_1) == ["r1", "r2", "a1", "d"]
-    crew.issue(beside_b_and_c([scene_a()]))
+    crew.issue(beside_b_and_c([whole_a()]))
     expect crew.on(monday_1) == ["a", "d"]
   })
 }
@@ -1368,7 +1359,7 @@ test "a whole or another split takes the earliest place, if the pieces were all 
 
     crew.book(monday_1, ["a1"])
     if each(false, true) { crew.book(tuesday_1, ["a2"]) }
-    crew.issue(beside_b_and_c(if each(false, true) { other_split_of_a() } else { [scene_a()] }))
+    crew.issue(beside_b_and_c(if each(false, true) { other_split_of_a() } else { [whole_a()] }))
     expect crew.on(monday_1).is_empty() and crew.on(tuesday_1).is_empty()
     expect crew.writer.get("/days").int_at("items.size") == 0
     expect crew.outlook() == (0, 0, 18)
@@ -1377,11 +1368,11 @@ test "a whole or another split takes the earliest place, if the pieces were all 
 
 test "two units on one date are two days" {
   with_two_episodes(crew => {
-    recast = ScenePart { ..part("a2", 4, ["Sıla"], four_lines[2..]), split_from: "a" }
-    crew.issue(beside_b_and_c([halves_of_a()[0], scene_of(recast)]))
+    with_sila = ScenePart { ..halves_of_a()[1], cast: samples.cast(["Sıla"]) }
+    crew.issue(beside_b_and_c([halves_of_a()[0], with_sila]))
     crew.book(monday_1, ["a1"])
     crew.book(monday_2, ["a2"])
-    crew.issue(beside_b_and_c([scene_a()]))
+    crew.issue(beside_b_and_c([whole_a()]))
     expect crew.outlook() == (0, 0, 18)
   })
 }
@@ -1392,14 +1383,14 @@ test "a piece that's been filmed doesn't keep its whole off the other's day" {
     crew.book(monday_1, ["a1"])
     crew.book(tuesday_1, ["a2"])
     crew.film(2, "a1")
-    crew.issue(beside_b_and_c([scene_a()]))
+    crew.issue(beside_b_and_c([whole_a()]))
     expect crew.on(monday_1).is_empty() and crew.on(tuesday_1) == ["a"]
     expect crew.outlook() == (8, 0, 10)
 
     // Only the piece that needs filming takes the place back.
     crew.issue(beside_b_and_c(halves_of_a()))
     expect crew.on(tuesday_1) == ["a2"]
-    crew.issue(beside_b_and_c([scene_a()]))
+    crew.issue(beside_b_and_c([whole_a()]))
     crew.film(2, "a2")
     expect crew.on(tuesday_1).is_empty()
   })
@@ -1410,10 +1401,16 @@ test "only the pieces that leave hand on a place, and not to one that was cut fr
     crew.issue(beside_b_and_c(halves_of_a()))
     crew.book(monday_1, ["a1"])
     crew.book(tuesday_1, ["a2"])
-    crew.issue(beside_b_and_c([halves_of_a()[0], piece_scene("a5", 2, 3), piece_scene("a6", 3, 4)]))
+    crew.issue(beside_b_and_c([
+      halves_of_a()[0],
+      piece_of_lines("a5", "a", 3, 3),
+      piece_of_lines("a6", "a", 4, 4),
+    ]))
     expect crew.on(monday_1) == ["a1"] and crew.on(tuesday_1) == ["a5", "a6"]
     crew.issue(beside_b_and_c([halves_of_a()[0]]))
-    crew.issue(beside_b_and_c([each(piece_scene("a5", 2, 3), piece_scene("r", 2, 3, "a5"))]))
+    crew.issue(beside_b_and_c([
+      each(piece_of_lines("a5", "a", 3, 3), piece_of_lines("r", "a5", 3, 3)),
+    ]))
     expect crew.on(monday_1).is_empty() and crew.on(tuesday_1).is_empty()
   })
 }
@@ -1439,11 +1436,6 @@ test "in any order, a plan and the changes that race it leave only what needs fi
 
 // ## Footage that follows its lines from one split to another
 
-// The lines `first` to `last` of q, counting from 1.
-fn lines_of_q(id: Str, first: Int, last: Int, lines: [Str] = four_lines) -> ScenePart {
-  piece_of_q(id, 2 * (last + 1 - first), lines[first - 1..last])
-}
-
 // Each part's status, and then the episode's finished and open eighths.
 fn Crew.summary(self) -> Text {
   (_, finished, open) = @eighths()
@@ -1452,9 +1444,11 @@ fn Crew.summary(self) -> Text {
 
 const plea: [Str] = ["DEFNE: Gitme.", "ALİ: Neden?", "DEFNE: Gitme."]
 
-fn whole_plea() -> ScenePart { ScenePart { ..whole_q(plea), eighths: 6 } }
+fn whole_plea() -> ScenePart { whole_q(plea, 6) }
 
-fn split_plea() -> List<ScenePart> { [lines_of_q("q1", 1, 2, plea), lines_of_q("q2", 3, 3, plea)] }
+fn split_plea() -> List<ScenePart> {
+  [piece("q1", "q", 4, plea[..2]), piece("q2", "q", 2, plea[2..])]
+}
 
 test "a turned-down closing line isn't finished by the same words earlier in its scene" {
   with_server(() => {
@@ -1479,12 +1473,12 @@ test "a turned-down closing line isn't finished by the same words earlier in its
 test "a piece's own take can be accepted again, beside a piece that has its own" {
   with_server(() => {
     crew = Crew()
-    (w, r4) = (lines_of_q("w", 1, 4), lines_of_q("r4", 4, 4))
+    (w, r4) = (piece_of_lines("w", "q", 1, 4), piece_of_lines("r4", "q", 4, 4))
     crew.issue_parts([whole_q()])
     crew.issue_parts([w, r4])
     for id in ["w", "r4"] { crew.film(2, id) }
     for id in [1, 2] { crew.judge(id, :accept) }
-    crew.issue_parts([ScenePart { ..w, cast: samples.cast(["Can"]) }, r4])
+    crew.issue_parts([recast(w), r4])
     crew.issue_parts([w, r4])
     crew.judge(1, :accept, if each(false, true) { "w" } else { none })
     expect crew.summary() == "finished finished 10/0"
@@ -1492,7 +1486,11 @@ test "a piece's own take can be accepted again, beside a piece that has its own"
 }
 
 fn thirds() -> List<ScenePart> {
-  [lines_of_q("r1", 1, 1), lines_of_q("r2", 2, 2), lines_of_q("r3", 3, 4)]
+  [
+    piece_of_lines("r1", "q", 1, 1),
+    piece_of_lines("r2", "q", 2, 2),
+    piece_of_lines("r3", "q", 3, 4),
+  ]
 }
 
 // Only q2 is filmed, and its take 1 is accepted.
@@ -1514,7 +1512,7 @@ test "a report of other pieces finishes nothing" {
   })
 }
 
-fn merged_thirds() -> List<ScenePart> { [lines_of_q("m", 1, 2), thirds()[2]] }
+fn merged_thirds() -> List<ScenePart> { [piece_of_lines("m", "q", 1, 2), thirds()[2]] }
 
 test "one piece's retake doesn't spread to finished lines that are merged" {
   with_server(() => {
@@ -1523,7 +1521,7 @@ test "one piece's retake doesn't spread to finished lines that are merged" {
     crew.issue_parts(thirds())
     crew.judge(1, :retake, "r3")
     if each(false, true) {
-      crew.issue_parts([thirds()[0], lines_of_q("n", 2, 4)])
+      crew.issue_parts([thirds()[0], piece_of_lines("n", "q", 2, 4)])
       expect crew.summary() == "finished retake 2/6"
       return
     }
@@ -1569,7 +1567,7 @@ test "a piece that takes in some of that half still needs filming" {
   with_server(() => {
     crew = Crew()
     crew.film_half()
-    crew.issue_parts([lines_of_q("n", 1, 3), lines_of_q("r4", 4, 4)])
+    crew.issue_parts([piece_of_lines("n", "q", 1, 3), piece_of_lines("r4", "q", 4, 4)])
     expect crew.summary() == "not_filmed finished 2/6"
   })
 }
@@ -1670,7 +1668,7 @@ test "it drops them in shooting order, from no other day, and not if it's refuse
 test "with no unit, a part that was filmed from old pages stays on its day" {
   with_two_episodes(crew => {
     crew.book(monday_1, ["a", "b"])
-    crew.issue(beside_b_and_c([scene_a(four_lines[..3] + ["Beş."])]))
+    crew.issue(beside_b_and_c([whole_a(four_lines[..3] + ["Beş."])]))
     expect crew.on(monday_1) == ["a", "b"]
     expect crew.send_report(1, `[{"number":"a"},{"number":"b"}]`).json_at("dropped") == "[]"
     expect crew.on(monday_1) == ["a"]
@@ -1755,7 +1753,7 @@ test "with nothing to carry, the other day is left alone" {
 test "a part that was filmed from old pages is carried" {
   with_two_episodes(crew => {
     crew.book(monday_1, ["a", "b"])
-    crew.issue(beside_b_and_c([scene_a(four_lines[..3] + ["Beş."])]))
+    crew.issue(beside_b_and_c([whole_a(four_lines[..3] + ["Beş."])]))
     expect crew.carry(tuesday_1, `[{"number":"a"},{"number":"b"}]`).json_at("carried") == `["a"]`
     expect crew.editor.get(tuesday_1).text_at("parts.0.status") == "changed"
     expect crew.outlook() == (8, 0, 6)
@@ -1875,19 +1873,19 @@ test "carried parts stay last, though the others have left gaps or are split" {
     crew.book(tuesday_1, ["d", "c", "a"])
     crew.book(monday_1, ["b"])
     _ = crew.carry(wednesday_2, from: tuesday_1, episode: 13)
-    crew.issue(halves_of_a() + [scene_b()])
+    crew.issue(scene_for_each(halves_of_a()) + [scene_b()])
     expect crew.carry(tuesday_1).json_at("carried") == `["b"]`
     expect crew.on(tuesday_1) == ["a1", "a2", "b"]
     crew.issue(beside_b_and_c([
       halves_of_a()[0],
-      piece_scene("r1", 2, 3, "a2"),
-      piece_scene("r2", 3, 4, "a2"),
+      piece_of_lines("r1", "a2", 3, 3),
+      piece_of_lines("r2", "a2", 4, 4),
     ]))
     expect crew.on(tuesday_1) == ["a1", "r1", "r2", "b"]
 
     // Pieces are carried like any part, and still hand their places on.
     expect crew.carry(wednesday_2, from: tuesday_1).json_at("carried") == `["a1","r1","r2","b"]`
-    crew.issue(beside_b_and_c([scene_a()]))
+    crew.issue(beside_b_and_c([whole_a()]))
     expect crew.on(wednesday_2) == ["d", "a", "b"] and crew.on(tuesday_1).is_empty()
   })
 }
@@ -1963,7 +1961,7 @@ test "what's left to film is divided by the plan, and each open part shows its d
 
 test "a part isn't at risk for another episode's part with the same id" {
   with_two_episodes(crew => {
-    crew.issue([scene_of(part("a", 2, ["Nil"]))], episode: 13)
+    crew.issue_parts([part("a", 2, ["Nil"])], episode: 13)
     both = `{"based_on":0,"parts":[{"episode":12,"part":"a"},{"episode":13,"part":"a"}]}`
     expect crew.director.put(monday_1, both).int_at("eighths") == 10
     _ = send_away("Nil", [monday])
@@ -2131,7 +2129,7 @@ test "the server agrees with a wall chart, and still with the diary" (
   with_server(() => {
     crew = Crew()
     _ = add_episode(13, "2027-03-12")
-    crew.issue([scene_of(part("d", 2))], episode: 13)
+    crew.issue_parts([part("d", 2)], episode: 13)
 
     var wall = Chart(), rng = random.new(seed)
     for step in diary.play(dialogue, chart.story(seed, 16)) {
@@ -2167,7 +2165,7 @@ fn set_up_crew(name: Str) -> Customer {
   _ = crew.send_report(1, `[{"number":"1","parts":["a","b"]},{"number":"2"}]`)
   _ = crew.send_verdict(1, :accept, note: "Seen at rushes")
   _ = crew.send_revision(crew.get("").int_at("revision"), [
-    scene("2", "Vapur", [piece("c1", "c", 1, [])]),
+    scene("2", "Vapur", [ScenePart { ..part("c1", 1, lines: []), split_from: "c" }]),
   ])
   _ = crew.send_verdict(3, :retake, "c1")
 

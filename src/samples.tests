@@ -24,11 +24,37 @@ pub fn scene(number: Str, location: Str, parts: [ScenePart]) -> Scene {
   Scene { number, setting, parts: copy parts }
 }
 
-pub fn piece(id: Str, whole: PartId, eighths: Eighths, lines: [Str]) -> ScenePart {
-  ScenePart { ..part(id, eighths, lines: lines), split_from: whole }
-}
-
 // Puts each part in a scene of its own, whose number is the part's id.
 pub fn scene_for_each(parts: [ScenePart]) -> List<Scene> {
   parts.map(written => scene(written.id, "Yalı", [written]))
+}
+
+// ## Part q, and its pieces
+
+pub const couple: [Str] = ["İpek", "Can"]
+pub const four_lines: [Str] = ["Bir.", "İki.", "Üç.", "Dört."]
+
+pub fn whole_q(lines: [Str] = four_lines, eighths: Eighths = 8) -> ScenePart {
+  part("q", eighths, couple, lines)
+}
+
+// It has q's cast.
+pub fn piece(id: Str, whole: PartId, eighths: Eighths, lines: [Str]) -> ScenePart {
+  ScenePart { ..part(id, eighths, couple, lines), split_from: whole }
+}
+
+// The lines `first` to `last` of `four_lines`, counting from 1, at two eighths each.
+pub fn piece_of_lines(id: Str, whole: PartId, first: Int, last: Int) -> ScenePart {
+  piece(id, whole, 2 * (last + 1 - first), four_lines[first - 1..last])
+}
+
+pub fn halves(lines: [Str] = four_lines) -> List<ScenePart> {
+  [piece("q1", "q", 4, lines[..lines.size / 2]), piece("q2", "q", 4, lines[lines.size / 2..])]
+}
+
+pub fn recast(written: ScenePart) -> ScenePart { ScenePart { ..written, cast: cast(["Can"]) } }
+
+// A piece that has been issued is still a piece without this.
+pub fn without_split_from(written: ScenePart) -> ScenePart {
+  ScenePart { ..written, split_from: none }
 }
