@@ -58,3 +58,12 @@ pub fn recast(written: ScenePart) -> ScenePart { ScenePart { ..written, cast: ca
 pub fn without_split_from(written: ScenePart) -> ScenePart {
   ScenePart { ..written, split_from: none }
 }
+
+// Another q, which says a line twice.
+const plea: [Str] = ["DEFNE: Gitme.", "ALİ: Neden?", "DEFNE: Gitme."]
+
+pub fn whole_plea() -> ScenePart { whole_q(plea, 6) }
+
+pub fn split_plea() -> List<ScenePart> {
+  [piece("q1", "q", 4, plea[..2]), piece("q2", "q", 2, plea[2..])]
+}
