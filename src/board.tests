@@ -251,7 +251,7 @@ test "a finished part can be split again at any line, with the same ids" {
   expect board.totals() == Totals { length: 8, finished: 8, open: 0 }
 }
 
-test "so can one that was cut after its first split was undone" {
+test "a finished part that was cut after its split was undone can be split at another line" {
   var board = finished_q()
   board.issue_parts(halves())
   board.issue_parts([whole_q()])
@@ -293,7 +293,7 @@ test "a revision can't finish two pieces with the same line of a take" {
   expect board.totals() == Totals { length: 8, finished: 8, open: 0 }
 }
 
-test "nor can a later one, by adding a piece or bringing back the whole" {
+test "a later revision can't count a line twice by adding a piece or bringing back the whole" {
   var board = finished_q()
   board.issue_parts(halves())
   first = without_split_from(halves()[0])
@@ -361,7 +361,7 @@ test "a take that's accepted for each piece counts for their whole, and for its 
   expect board.totals() == Totals { length: 8, finished: 8, open: 0 }
 }
 
-test "it doesn't count for the whole while a piece is unreviewed, turned down or missing" {
+test "a take doesn't count for a whole while a piece is unreviewed, turned down or missing" {
   lines = each(four_lines, ["Git.", "Git."], [])
   var board = filmed_q(lines)
   pieces = split_q("q1", "q2", each(lines.size / 2, lines.size), lines)
@@ -373,7 +373,7 @@ test "it doesn't count for the whole while a piece is unreviewed, turned down or
   expect board.open_ids() == ["q"]
 }
 
-test "nor if a silent piece was turned down, and the others have grown to fill its place" {
+test "a whole stays open if the other pieces grow to fill the place of a turned-down silent one" {
   var board = finished_q()
   board.issue_parts(with_silence(2))
   board.review(1, :retake, "q2")
@@ -828,7 +828,7 @@ test "a new piece that could be in either of two places needs the footage of bot
   expect board.open_ids() == [if faulty == 1 { "q1" } else { "q3" }]
 }
 
-test "so do its own pieces" {
+test "the pieces of a piece that could be in either of two places need the footage of both" {
   lines: [Str] = ["Git.", "Dur.", "Git.", "Dur."]
   var board = unfilmed_q(lines)
   board.finish([piece("q1", "q", 2, lines[..1]), piece("q2", "q", 6, lines[1..])])
@@ -993,7 +993,7 @@ test "renumbering or moving doesn't finish a rejoined whole that's open" {
   board.expect_moving_changes_nothing(shortened)
 }
 
-test "nor a piece that's open, while some of its lines are finished in old pieces" {
+test "renumbering or moving doesn't finish an open piece, though old pieces have some of it" {
   var board = filmed_q()
   board.issue_parts(halves())
   board.issue_parts([whole_q(), piece("r1", "q2", 2, ["Üç."]), piece("r2", "q2", 2, ["Dört."])])

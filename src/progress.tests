@@ -43,17 +43,17 @@ test "the remaining work agrees with a diary" (dialogue: Dialogue, actions: List
   expect_agreement(dialogue, actions)
 }
 
-test "it still does after a long run of splits and verdicts" (dialogue: Dialogue, seed: u64) {
+test "the diary agrees after a long run of splits and verdicts" (dialogue: Dialogue, seed: u64) {
   set_time_limit(120s)
   expect_agreement(dialogue, diary.long_story(seed, 60))
 }
 
-test "it does when pieces are often filmed apart" (dialogue: Dialogue, seed: u64) {
+test "the diary agrees when pieces are often filmed apart" (dialogue: Dialogue, seed: u64) {
   set_time_limit(120s)
   expect_agreement(dialogue, diary.long_story(seed, 40, films_apart: true))
 }
 
-test "it does whatever becomes of a piece that was turned down" {
+test "the diary agrees whatever becomes of a piece that was turned down" {
   expect_agreement(each(Dialogue.all), [
     :judge(0, :accept),
     :split(:usual, u8(each(0..5))),
@@ -63,7 +63,7 @@ test "it does whatever becomes of a piece that was turned down" {
   ])
 }
 
-test "it does whatever comes between undoing a split and making it again" {
+test "the diary agrees whatever comes between undoing a split and making it again" {
   expect_agreement(each(Dialogue.all), [
     :judge(0, :accept),
     :split(:usual, 0),
@@ -73,7 +73,7 @@ test "it does whatever comes between undoing a split and making it again" {
   ])
 }
 
-test "it does when a cut piece is split beside the pieces that replaced it" {
+test "the diary agrees when a cut piece is split beside the pieces that replaced it" {
   expect_agreement(:plain, [
     :judge(0, :accept),
     :split(:usual, 0),
@@ -82,11 +82,11 @@ test "it does when a cut piece is split beside the pieces that replaced it" {
   ])
 }
 
-test "it does when a leftover piece is turned down beside a whole split" {
+test "the diary agrees when a leftover piece is turned down beside a whole split" {
   expect_agreement(:repeating, diary.long_story(10, 60))
 }
 
-test "it does when a retake reaches a cut piece that was once silent" {
+test "the diary agrees when a retake reaches a cut piece that was once silent" {
   expect_agreement(:plain, [
     :split(:other, 3),
     :split(:other, 1),
@@ -97,16 +97,16 @@ test "it does when a retake reaches a cut piece that was once silent" {
   ])
 }
 
-test "it does when old pages of a piece show its own pieces, but not it" {
+test "the diary agrees when old pages of a piece show its own pieces, but not it" {
   expect_agreement(:plain, diary.long_story(1098, 40, films_apart: true))
 }
 
-test "it does when a piece's id is used again, or a silent piece is split with no room" {
+test "the diary agrees when a piece's id is used again, or a silent piece is split with no room" {
   expect_agreement(:plain, diary.long_story(each(1958, 3221, 6482), 40, films_apart: true))
   expect_agreement(:silent, diary.long_story(9325, 40, films_apart: true))
 }
 
-test "it does when pieces with the same lines are filmed in different places" {
+test "the diary agrees when pieces with the same lines are filmed in different places" {
   expect_agreement(:repeating, diary.long_story(each(126, 134, 698, 1613), 40, films_apart: true))
 }
 
@@ -121,7 +121,7 @@ test "moving parts after each step of a story changes no status" (dialogue: Dial
   expect_moving_is_free(dialogue, seed)
 }
 
-test "nor does it in the stories where it once finished a part" {
+test "moving parts changes no status in the stories where it once finished a part" {
   set_time_limit(120s)
   expect_moving_is_free(:plain, each(64, 349, 797, 991, 1798, 1881, 1984))
 }

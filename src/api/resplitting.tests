@@ -93,7 +93,7 @@ test "one piece's retake doesn't spread to finished lines that are merged" {
   })
 }
 
-test "nor to ones that are split again, or given a new id" {
+test "one piece's retake doesn't spread to finished lines that are split again or given a new id" {
   with_server(() => {
     crew = Crew()
     crew.finish_q()
@@ -123,7 +123,7 @@ test "a half-filmed scene keeps its finished half when it's split another way" {
   })
 }
 
-test "a piece that takes in some of that half still needs filming" {
+test "a piece that has both filmed and unfilmed lines still needs filming" {
   with_server(() => {
     crew = Crew()
     crew.film_half()

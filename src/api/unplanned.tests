@@ -46,7 +46,7 @@ test "unplanned parts are grouped by location and light" {
   })
 }
 
-test "they go by air date, episode number and script order, whether inside or out" {
+test "unplanned parts go by air date, episode number and script order, whether inside or out" {
   with_two_episodes(crew => {
     outside = Setting { location: name("Yalı"), space: :exterior, light: :day }
     crew.issue([scene_c(), Scene { ..scene_b(), setting: outside }, scene_a()])
@@ -57,7 +57,7 @@ test "they go by air date, episode number and script order, whether inside or ou
   })
 }
 
-test "they're asked for by one to five episodes, which have to exist" {
+test "unplanned parts are asked for by one to five episodes, which have to exist" {
   with_two_episodes(crew => {
     for query in ["", "?episodes=", "?episodes=12,", "?episodes=a", "?episodes=1,2,3,4,5,6"] {
       expect crew.writer.get("/unplanned{query}").status() == 400

@@ -27,7 +27,7 @@ test "a report with a unit drops what's left of its episode on that day" {
   })
 }
 
-test "it drops them in shooting order, from no other day, and not if it's refused" {
+test "a report drops parts in shooting order, from no other day, and not if it's refused" {
   with_two_episodes(crew => {
     crew.book(monday_2, ["c", "a"])
     crew.book("/days/2027-03-02/2", ["b"])
