@@ -10,17 +10,17 @@ import sys
 
 sys.dont_write_bytecode = True
 sys.path.insert(0, os.path.join(os.path.dirname(__file__), "..", "test"))
-from largest import ADMIN, Episode, call, script, serving, split
-from planned import carry, date, fill_days, plan
+from days import carry, date, fill_days, plan
+from harness import ADMIN, Episode, call, serving
+from samples import SHORT_NAMES, script, split
 
 
 def plan_five_full_episodes():
     """Each is at its quotas, with the values that take the most memory."""
-    names = [chr(c) for c in range(35, 92)] + [f"{n:02}" for n in range(72)]
     episodes = [Episode(number) for number in range(1, 6)]
     for episode in episodes:
         for revision, prefix in enumerate("pqrs"):
-            episode.issue(revision, script(200, lambda n: names, ["a"] * 65, prefix))
+            episode.issue(revision, script(200, lambda n: SHORT_NAMES, ["a"] * 65, prefix))
         for scenes in [200] * 4 + [199]:
             episode.film(scenes)
 
@@ -31,14 +31,14 @@ def plan_five_full_episodes():
     first = episodes[0]
     first.accept(1)
     first.film(1, revision=4)
-    first.issue(4, script(200, lambda n: names, ["a"] * 65, "s")[::-1])
+    first.issue(4, script(200, lambda n: SHORT_NAMES, ["a"] * 65, "s")[::-1])
     assert first.get("/remaining")["plan"] == {"planned": 60, "at_risk": 0, "unplanned": 3920}
     assert len(call(ADMIN, "/days/2027-03-01/1")["parts"]) == 190
 
     # A sixth is carried on top of them.
     sixth = Episode(8)
     for revision, prefix in enumerate("pqrs"):
-        sixth.issue(revision, script(200, lambda n: names, ["a"] * 65, prefix))
+        sixth.issue(revision, script(200, lambda n: SHORT_NAMES, ["a"] * 65, prefix))
     plan(sixth, "2027-02-28/1", [(8, f"s{n}") for n in range(200)])
     assert len(carry(sixth, "2027-02-28/1", "2027-03-01/1")) == 200
     assert len(call(ADMIN, "/days/2027-03-01/1")["parts"]) == 390

@@ -3,11 +3,8 @@
 import sys
 
 sys.dont_write_bytecode = True
-from largest import Episode, script, serving, split
-
-
-def statuses(episode):
-    return [part["status"] for part in episode.get("/parts")["parts"]]
+from harness import Episode, serving
+from samples import script, split
 
 
 def rejoin_and_split_again(number, wholes, size):
@@ -22,10 +19,10 @@ def rejoin_and_split_again(number, wholes, size):
         episode.accept(take)
 
     assert episode.issue(2, wholes)["eighths"]["finished"] == 2
-    assert statuses(episode) == ["finished"] + ["in_review"] * (2000 // of_first - 1)
+    assert episode.statuses() == ["finished"] + ["in_review"] * (2000 // of_first - 1)
     assert episode.issue(3, split(wholes, "b", size))["eighths"]["finished"] == of_first
     assert episode.review(1, "retake")["eighths"]["finished"] == of_first - 1
-    assert statuses(episode)[:2] == ["retake", "finished"]
+    assert episode.statuses()[:2] == ["retake", "finished"]
     return episode
 
 
@@ -52,7 +49,7 @@ def split_a_silence_again(number, count, expect):
     episode.film(1, revision=2)
     episode.issue(2, [{**whole[0], "parts": pieces["b"]}], expect)
     episode.accept(1)
-    assert statuses(episode).count("in_review") >= count - 1
+    assert episode.statuses().count("in_review") >= count - 1
 
 
 with serving():

@@ -3,27 +3,23 @@
 import sys
 
 sys.dont_write_bytecode = True
-from largest import Episode, script, serving
-
-
-def one_scene(ids, dialogue, whole=None):
-    parts = [{"id": id, "eighths": 1, "cast": [], "dialogue": dialogue, "split_from": whole} for id in ids]
-    return [{"number": "0", "setting": {"location": "Yalı", "space": "both", "light": "day"}, "parts": parts}]
+from harness import Episode, serving
+from samples import SHORT_NAMES, one_scene, script
 
 
 def split_a_chant(number):
     """Each of 2,000 pieces nearly matches each of 100 takes, at every line."""
     episode = Episode(number)
-    episode.issue(0, one_scene(["q"], ["a"] * 500))
+    episode.issue(0, one_scene({"q": ["a"] * 500}))
     for _ in range(100):
         episode.film(1)
-    episode.issue(1, one_scene([f"q{n}" for n in range(2000)], ["a"] * 229 + ["b"], "q"))
+    episode.issue(1, one_scene({f"q{n}": ["a"] * 229 + ["b"] for n in range(2000)}, "q"))
     assert [part["status"] for part in episode.get("/remaining")["parts"]] == ["changed"] * 2000
     assert "at most" in episode.film(1, expect=409)["error"]
 
 
 def fill_with_the_smallest_values(number, cast, dialogue):
-    """These take the most memory for each byte that the quotas count."""
+    """These take the most memory for each byte that the quotas count, as each list has just doubled."""
     episode = Episode(number)
     for revision, prefix in enumerate("pqrs"):
         episode.issue(revision, script(200, lambda n: cast, dialogue, prefix))
@@ -39,30 +35,27 @@ def split_over_and_over(number):
     episode = Episode(number)
     ids = [f"{n:064}" for n in range(301)]
     for revision, id in enumerate(ids):
-        episode.issue(revision, one_scene([id], ["a"], ids[revision - 1] if revision else None))
-    pieces = [f"q{n}" for n in range(2000)]
-    assert "at most" in episode.issue(301, one_scene(pieces, ["b"], ids[300]), expect=409)["error"]
-    assert episode.issue(301, one_scene(pieces, ["b"], ids[26]))["eighths"]["open"] == 2000
+        episode.issue(revision, one_scene({id: ["a"]}, ids[revision - 1] if revision else None))
+    pieces = {f"q{n}": ["b"] for n in range(2000)}
+    assert "at most" in episode.issue(301, one_scene(pieces, ids[300]), expect=409)["error"]
+    assert episode.issue(301, one_scene(pieces, ids[26]))["eighths"]["open"] == 2000
 
 
 def accept_the_last_of_many_splits(number):
     """Each of 100 takes is accepted for a piece that makes up each of its 200 wholes."""
     episode, lines = Episode(number), [str(n) for n in range(500)]
-    episode.issue(0, one_scene(["q0"], lines))
+    episode.issue(0, one_scene({"q0": lines}))
     for _ in range(100):
         episode.film(1)
     for n in range(1, 201):
-        episode.issue(n, one_scene([f"q{n}"], lines, f"q{n - 1}"))
+        episode.issue(n, one_scene({f"q{n}": lines}, f"q{n - 1}"))
     for take in range(1, 101):
         episode.review(take, "accept", "q200")
-    assert episode.issue(201, one_scene(["q0"], lines))["eighths"]["open"] == 0
+    assert episode.issue(201, one_scene({"q0": lines}))["eighths"]["open"] == 0
 
 
 with serving():
     split_a_chant(7)
-
-    # A list or a set has the most spare room just after it has doubled.
-    names = [chr(c) for c in range(35, 92)] + [f"{n:02}" for n in range(72)]
-    fill_with_the_smallest_values(8, names, ["a"] * 65)
+    fill_with_the_smallest_values(8, SHORT_NAMES, ["a"] * 65)
     split_over_and_over(9)
     accept_the_last_of_many_splits(10)
