@@ -197,7 +197,7 @@ test "a part is only finished by accepted footage of its own place" (refrain: Re
   play(refrain, seed)
 }
 
-// A whole that was trimmed may be left open, as REVIEWS.md says.
+// A whole that was trimmed may be left open, as README.md's limits of splitting say.
 fn Notes.is_trimmed(self, span: Span) -> Bool {
   span.id == "q" and @rewritten.is_empty() and any place in 0..@lines.size {
     not @issued.any(other => other.id != "q" and other.has(place))

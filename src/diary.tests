@@ -1,5 +1,6 @@
-// A plain model of an episode, written from NOTES.md. It shares none of the board's code. A test
-// plays generated actions on it, sends the same requests to the real thing, and compares the two.
+// A plain model of an episode, written from README.md and NOTES.md. It shares none of the board's
+// code. A test plays generated actions on it, sends the same requests to the real thing, and
+// compares the two.
 import json { Json }
 import random
 import ./board { Verdict }

@@ -78,6 +78,8 @@ fn set_up_crew(name: Str) -> Customer {
   _ = crew.send_revision(crew.get("").int_at("revision"), first_draft())
   _ = crew.send_report(1, `[{"number":"1","parts":["a","b"]},{"number":"2"}]`)
   _ = crew.send_verdict(1, :accept, note: "Seen at rushes")
+
+  // If this piece has a second actor, the run reports that it didn't test revisions.
   _ = crew.send_revision(crew.get("").int_at("revision"), [
     scene("2", "Vapur", [ScenePart { ..part("c1", 1, lines: []), split_from: "c" }]),
   ])

@@ -488,7 +488,7 @@ spec fn are_judged(
   }
 }
 
-// NOTES.md's rule for which parts a verdict is about.
+// Which parts a verdict is about, by README.md and NOTES.md.
 pub spec fn is_about(
   board: Board,
   take_id: TakeId,
