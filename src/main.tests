@@ -4,11 +4,12 @@ import server/scenarios { anonymous }
 import ./samples { part, scene }
 import ./script { ScenePart }
 import ./api/crew {
-  Crew, add_episode, first_draft, hire, monday_1, monday_2, producer, send_away, tuesday, tuesday_1,
-  with_server,
+  Crew, add_episode, first_draft, hire, monday_1, monday_2, producer, send_away, server_keys,
+  tuesday, tuesday_1, with_server,
 }
 
 with scenarios
+with Keys, KeyChecks = server_keys()
 
 // ## Accounts
 

@@ -21,13 +21,14 @@ import /src/script { Scene, ScenePart }
 
 const admin_token: Str = "the admin's token for tests"
 
+// The test database accepts any client, so its password is empty.
+pub fn server_keys() -> FakeKeys {
+  FakeKeys.with_keys([("DATABASE_URL", "".bytes), ("ADMIN_TOKEN", admin_token.bytes)])
+}
+
 // Starts the server on a database that has had these migrations, and then these `inserts`.
 pub fn with_server_on(migrations: [db.Step], inserts: [sql.Sql], steps: fn()) {
-  // The test database accepts any client, so its password is empty.
-  secrets = FakeKeys.with_keys([("DATABASE_URL", "".bytes), ("ADMIN_TOKEN", admin_token.bytes)])
-  with Keys, KeyChecks = take secrets {
-    test_db.run(main.main, migrations, inserts: inserts, steps)
-  }
+  test_db.run(main.main, migrations, inserts: inserts, steps)
 }
 
 pub fn with_server(steps: fn()) { with_server_on(database.Migrations.steps, [], steps) }

@@ -1,17 +1,19 @@
 // Planning shooting days, and the actors who are away on them.
 import json
+import keys
 import tasks
 import server/scenarios
 import /src/plan { PartName }
 import /src/samples { four_lines, part }
 import /src/script { Scene }
 import ./crew {
-  Crew, friday_1, hire, monday, monday_1, monday_2, plan_of, producer, send_away, tuesday,
-  tuesday_1, with_server,
+  Crew, friday_1, hire, monday, monday_1, monday_2, plan_of, producer, send_away, server_keys,
+  tuesday, tuesday_1, with_server,
 }
 import ./two_episodes { scene_a, scene_b, scene_c, with_two_episodes }
 
 with scenarios
+with Keys, keys.KeyChecks = server_keys()
 
 // ## Plans
 

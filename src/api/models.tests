@@ -1,13 +1,15 @@
 // Generated stories, played through the routes and the database, and compared with plain models.
 import json { Json }
+import keys
 import random
 import server/scenarios { Reply }
 import /src/chart { Chart, Shoot }
 import /src/diary { Action, Dialogue, Request }
 import /src/samples { part }
-import ./crew { Crew, add_episode, send_away, with_server }
+import ./crew { Crew, add_episode, send_away, server_keys, with_server }
 
 with scenarios
+with Keys, keys.KeyChecks = server_keys()
 
 // ## The diary
 

@@ -1,14 +1,16 @@
 // The places on the plan that parts hand on when they're split and rejoined.
+import keys
 import tasks
 import server/scenarios
 import /src/samples { piece_of_lines }
 import /src/script { ScenePart }
-import ./crew { monday_1, monday_2, tuesday_1 }
+import ./crew { monday_1, monday_2, server_keys, tuesday_1 }
 import ./two_episodes {
   beside_b_and_c, halves_of_a, other_split_of_a, scene_a, scene_b, whole_a, with_two_episodes,
 }
 
 with scenarios
+with Keys, keys.KeyChecks = server_keys()
 
 test "pieces take their whole's place, and it takes theirs" {
   with_two_episodes(crew => {

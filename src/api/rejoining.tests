@@ -1,10 +1,12 @@
 // Wholes that come back in place of pieces with takes of their own.
+import keys
 import tasks
 import server/scenarios
 import /src/samples { four_lines, halves, piece, piece_of_lines, recast, scene, whole_q }
-import ./crew { Crew, with_server }
+import ./crew { Crew, server_keys, with_server }
 
 with scenarios
+with Keys, keys.KeyChecks = server_keys()
 
 test "finished pieces finish their whole, until one needs a retake" {
   with_server(() => {

@@ -1,9 +1,11 @@
 // What an episode still needs.
+import keys
 import server/scenarios
 import /src/samples { part, scene }
-import ./crew { Crew, first_draft, with_server }
+import ./crew { Crew, first_draft, server_keys, with_server }
 
 with scenarios
+with Keys, keys.KeyChecks = server_keys()
 
 test "a part's status says why it's open" {
   with_server(() => {

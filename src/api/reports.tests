@@ -1,9 +1,11 @@
 // Filing reports. Those that wrap a day are in wrapping.tests.
+import keys
 import server/scenarios
 import /src/script { Scene }
-import ./crew { Crew, first_draft, with_server }
+import ./crew { Crew, first_draft, server_keys, with_server }
 
 with scenarios
+with Keys, keys.KeyChecks = server_keys()
 
 test "a report makes a take of each part that it names, or of all of a scene's" {
   with_server(() => {

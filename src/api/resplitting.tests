@@ -1,10 +1,12 @@
 // Footage that follows its lines from one split to another.
+import keys
 import server/scenarios
 import /src/samples { halves, piece_of_lines, recast, split_plea, whole_plea, whole_q }
 import /src/script { ScenePart }
-import ./crew { Crew, monday_1, with_server }
+import ./crew { Crew, monday_1, server_keys, with_server }
 
 with scenarios
+with Keys, keys.KeyChecks = server_keys()
 
 fn thirds() -> List<ScenePart> {
   [

@@ -1,10 +1,12 @@
 // Editors' verdicts, and the changes that may race them.
+import keys
 import tasks
 import server/scenarios
 import /src/samples { part, piece, scene, whole_q }
-import ./crew { Crew, first_draft, with_server }
+import ./crew { Crew, first_draft, server_keys, with_server }
 
 with scenarios
+with Keys, keys.KeyChecks = server_keys()
 
 test "an editor's latest verdict on a take counts, and the earlier ones are kept" {
   with_server(() => {

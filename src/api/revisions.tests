@@ -1,11 +1,13 @@
 // Issuing revisions, and what they do to a part that isn't split.
 import json
+import keys
 import tasks
 import server/scenarios { kill, start }
 import /src/samples { four_lines, part, scene, whole_q }
-import ./crew { Crew, add_episode, first_draft, with_server }
+import ./crew { Crew, add_episode, first_draft, server_keys, with_server }
 
 with scenarios
+with Keys, keys.KeyChecks = server_keys()
 
 test "each revision is kept as it was issued" {
   with_server(() => {

@@ -1,11 +1,13 @@
 // Parts that are split into pieces.
+import keys
 import server/scenarios
 import server/test_db
 import /src/samples { piece, scene, scene_for_each, whole_q, without_split_from }
 import /src/script { Scene }
-import ./crew { Crew, with_server }
+import ./crew { Crew, server_keys, with_server }
 
 with scenarios
+with Keys, keys.KeyChecks = server_keys()
 
 test "a part that was split while it was being filmed counts for its pieces" {
   with_server(() => {

@@ -1,11 +1,13 @@
 // What's left to film, and has no day.
+import keys
 import server/scenarios
 import /src/samples { name, part }
 import /src/script { Scene, Setting }
-import ./crew { add_episode, monday, monday_1, producer, send_away }
+import ./crew { add_episode, monday, monday_1, producer, send_away, server_keys }
 import ./two_episodes { scene_a, scene_b, scene_c, with_two_episodes }
 
 with scenarios
+with Keys, keys.KeyChecks = server_keys()
 
 test "what's left to film is divided by the plan, and each open part shows its day" {
   with_two_episodes(crew => {

@@ -1,5 +1,6 @@
 // Episodes that an older release saved, as this one finds them when it starts.
 import json
+import keys
 import sql
 import server/db { Schema }
 import server/scenarios
@@ -7,9 +8,10 @@ import server/test_db
 import /src/database
 import /src/samples { part, scene, split_plea }
 import /src/script { Scene }
-import ./crew { Crew, monday_1, producer, with_server_on }
+import ./crew { Crew, monday_1, producer, server_keys, with_server_on }
 
 with scenarios
+with Keys, keys.KeyChecks = server_keys()
 
 // A step doesn't give out its name, so each is found by some words that only its statement has.
 table Migration    | words: Str {

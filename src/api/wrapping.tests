@@ -1,16 +1,18 @@
 // Reports that wrap a day, and carry what they drop to another.
 import json
+import keys
 import tasks
 import server/scenarios
 import /src/plan { PartName }
 import /src/samples { four_lines, part, piece_of_lines, scene, scene_for_each, whole_q }
 import ./crew {
-  Crew, add_episode, friday_1, monday_1, monday_2, send_away, tuesday, tuesday_1, wednesday_2,
-  with_server,
+  Crew, add_episode, friday_1, monday_1, monday_2, send_away, server_keys, tuesday, tuesday_1,
+  wednesday_2, with_server,
 }
 import ./two_episodes { beside_b_and_c, halves_of_a, scene_b, whole_a, with_two_episodes }
 
 with scenarios
+with Keys, keys.KeyChecks = server_keys()
 
 // ## Wrapping a day
 
