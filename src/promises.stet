@@ -100,6 +100,8 @@ pub fn returning_adds_no_work(
   for script in without {
     // While it's cut, nothing about it changes.
     invariant is_left_alone(old board, board, after.id)
+
+    // Nor does the footage.
     invariant identical(board.takes, (old board).takes)
 
     board.revise(script)

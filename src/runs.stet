@@ -18,8 +18,10 @@ pub fn find_run(lines: [Line], run: [Line]) -> Int? {
   shifts = shifts_of(run)
   var start = 0
   for end in 0..lines.size {
-    // The match so far is the longest there is, and the run doesn't start before it.
+    // The match so far is the longest there is.
     invariant is_first_match(lines, run, 0, start, end) and end - start < run.size
+
+    // The run doesn't start before it.
     invariant every earlier in 0..start { not is_run_at(lines, run, earlier) }
 
     start = advance(lines, run, shifts, 0, start, end)

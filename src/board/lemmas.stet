@@ -44,11 +44,7 @@ proof fn retake_finishes_nothing(was: Board, now: Board, take_id: TakeId, part: 
   require not is_made_up(now.joins.get(part.id), part.content, now.takes)
   claim not now.is_finished(part)
 
-  finished_by_either(was, part)
   finished_by_either(now, part)
-  prove every _, footage in was.takes {
-    footage.shows(part.id, was.work[part.id]) == footage.shows(part.id, now.work[part.id])
-  }
 }
 
 // A verdict can only finish more parts with its own take, and only those that were checked.
